@@ -1,0 +1,86 @@
+// The operator's file: nested prize tables, and the boxes that draw from them.
+import json { Json }
+import unicode
+
+// Korean can be written in two ways that look alike, so a name has to be in the composed form.
+// Otherwise one item could be counted as two.
+pub type Name = Text where is_name(it), "must be printable text in NFC, with no space at either end"
+
+fn is_name(text: Str) -> Bool {
+  not text.is_empty()
+    and unicode.trim(text) == text
+    and unicode.nfc(text) == text
+    and not text.char_list().any(char => char.is_unsafe_to_print())
+}
+
+// An id names a notice's file, so it's kept to what every file system tells apart.
+pub type BoxId = Text where is_id(it), "must be made of a to z, 0 to 9, - and _"
+
+fn is_id(text: Str) -> Bool {
+  not text.is_empty() and text.bytes.all(byte => byte is 'a'..='z' | '0'..='9' | '-' | '_')
+}
+
+pub type Draws = Int where it >= 1
+pub type Weight = Int where it >= 0
+pub type Places = Int where 0 <= it <= 18
+
+pub type DrawCounts = List<Draws>
+  where is_rising(it), "must have at least one count, and each must be above the one before"
+
+fn is_rising(counts: [Draws]) -> Bool {
+  for at in 1..counts.size {
+    if counts[at - 1] >= counts[at] { return false }
+  }
+
+  not counts.is_empty()
+}
+
+pub data Entry { item: Name?, inner: Name?, weight: Weight }
+  where (item is none) != (inner is none), "must have either an item or a table"
+
+pub Entry is Json { inner as "table" }
+
+pub fn Entry.name(self) -> Text { @item else @inner else panic("an entry has a name") }
+
+pub data PrizeBox { id: BoxId, name: Name, root: Name, draws: DrawCounts }
+
+pub PrizeBox is Json { root as "table" }
+
+pub data Catalog { places: Places = 2, tables: Map<Name, List<Entry>>, boxes: List<PrizeBox> }
+
+pub Catalog is Json
+
+// The file can't be used, and the message tells its author why.
+pub data Invalid { message: Text }
+
+pub fn read(source: [u8]) -> Catalog {
+  catalog = json.decode_strict<Catalog>(source) catch e { fail Invalid { message: "{e}" } }
+  for _, entries in catalog.tables {
+    for entry in entries {
+      if entry.inner is some(name) { catalog.check_table(name) }
+
+      // The Python module tells tables from items by their names alone.
+      if entry.item is some(name) and catalog.tables.has(name) {
+        fail Invalid { message: "\"{name}\" is both an item and a table" }
+      }
+    }
+  }
+
+  var ids = Set<Text>()
+  for box in catalog.boxes {
+    if ids.has(box.id) {
+      fail Invalid { message: "two boxes have the id \"{box.id}\"" }
+    }
+
+    ids.add(box.id)
+    catalog.check_table(box.root)
+  }
+
+  catalog
+}
+
+fn Catalog.check_table(self, name: Str) {
+  if not @tables.has(name) {
+    fail Invalid { message: "there's no table named \"{name}\"" }
+  }
+}

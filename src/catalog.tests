@@ -1,0 +1,48 @@
+const valid = `
+  {
+    "tables": {
+      "all": [{"table": "rare", "weight": 1}, {"item": "gold", "weight": 9}],
+      "rare": [{"item": "검", "weight": 1}]
+    },
+    "boxes": [
+      {"id": "a", "name": "A", "table": "all", "draws": [1, 10]},
+      {"id": "b", "name": "B", "table": "rare", "draws": [5]}
+    ]
+  }
+  `
+
+// Returns why the valid file is refused after one replacement.
+fn refusal(from: Str, to: Str) -> Text {
+  _ = read(valid.replace(from, to)) catch e { return e.message }
+  "accepted"
+}
+
+test "a valid file is read" {
+  catalog = read(valid)
+  expect catalog.places == 2 and catalog.boxes[0].draws == [1, 10]
+  expect catalog.tables.get("all")?.map(entry => entry.name()) == ["rare", "gold"]
+}
+
+test "names have to mean one thing" {
+  expect refusal(`"rare", "weight"`, `"rar", "weight"`) == `there's no table named "rar"`
+  expect refusal(`"table": "all"`, `"table": "al"`) == `there's no table named "al"`
+  expect refusal(`"gold"`, `"rare"`) == `"rare" is both an item and a table`
+  expect refusal(`"id": "b"`, `"id": "a"`) == `two boxes have the id "a"`
+  expect refusal(`"item": "gold"`, `"item": "gold", "table": "rare"`).contains("either an item")
+  expect refusal("검", each("", "gold ", `a\nb`, "\u{1100}\u{1165}\u{11b7}")).contains("printable")
+}
+
+test "values are checked as they're read" {
+  expect refusal(`"weight": 9`, each(`"weight": -1`, `"weight": 0.5`)).contains("weight")
+  expect refusal("[1, 10]", each("[]", "[0]", "[10, 1]", "[1, 1]")).contains("draws")
+  expect refusal(`"id": "b"`, each(`"id": "../b"`, `"id": "B"`, `"id": ""`)).contains("a to z")
+  expect refusal(`"tables"`, `"places": 19, "tables"`).contains("places")
+  expect refusal(`"name": "B"`, `"name": "B", "pitty": 1`).contains("isn't allowed")
+}
+
+test "a damaged file is read or refused, without a panic" (position: u16, new_byte: u8?) {
+  var source = copy valid.bytes
+  at = Int(position) % source.size
+  if new_byte is some(byte) { source[at] = byte } else { source.truncate(at) }
+  _ = read(source) catch _ {}
+}

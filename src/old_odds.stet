@@ -1,0 +1,27 @@
+// The older Python module, legacy/prize_tables.py. old_odds.py answers the port.
+import big { Nat }
+import ./catalog { Catalog, Invalid }
+
+// A name that has no table of its own is a prize.
+pub type Tables = Map<Text, List<(Text, Int)>>
+
+// A prize's published figures. Each is a count of the last displayed digit, so with two places 1250
+// is 12.50. `within` has a percentage for each draw count.
+pub data OldLine { name: Text, per_draw: Nat, within: List<Nat>, expected_draws: Nat? }
+
+pub port OldOdds {
+  notice(tables: Tables, root: Str, draw_counts: [Int], places: Int) readonly -> List<OldLine>
+    fails Invalid
+}
+
+// Returns the catalog's tables. Those in `closed` are left out, so that each counts as one prize.
+pub fn tables_of(source: Catalog, closed: [Text] = []) -> Tables {
+  var tables = Tables()
+  for name, entries in source.tables {
+    if not closed.has(name) {
+      tables[name] = entries.map(entry => (entry.name(), entry.weight))
+    }
+  }
+
+  tables
+}
