@@ -1,0 +1,93 @@
+// How an exact figure is shown. Nothing is rounded anywhere else in the new calculation.
+import big { Nat }
+import ./catalog { Places }
+import ./fraction { Chance, Fraction }
+
+// A *step* is the last displayed digit, so with two places 12.50 is 1250 steps.
+pub type ShownChance =
+  | impossible
+  | almost_impossible  // It can happen, but would round to 0%.
+  | percent(steps: Nat)
+  | almost_certain  // It can fail, but would round to 100%.
+  | guaranteed
+
+pub fn steps_in_one(places: Places) -> Nat {
+  claim result.value() == big.power(10, places)
+
+  Nat.from_u64(10).pow(places)
+}
+
+pub fn steps_in_100(places: Places) -> Nat {
+  claim result.value() == 100 * big.power(10, places)
+
+  steps_in_one(places).mul(Nat.from_u64(100))
+}
+
+// Whether `steps` is the whole number nearest to `exact * scale`, with halves going up.
+pub spec fn is_nearest(steps: Int, exact: Fraction, scale: Int) -> Bool {
+  error = steps * exact.denominator.value() - exact.numerator.value() * scale
+  -exact.denominator.value() < 2 * error <= exact.denominator.value()
+}
+
+pub fn rounded(exact: Fraction, scale: Nat) -> Nat {
+  claim is_nearest(result.value(), exact, scale.value())
+
+  division =
+    exact.numerator.mul(scale).div_rem(exact.denominator) else panic("a denominator isn't zero")
+  is_below_half = division.remainder.add(division.remainder).compare(exact.denominator) < 0
+  if is_below_half { division.quotient } else { division.quotient.add(fraction.one()) }
+}
+
+pub fn show(chance: Chance, places: Places) -> ShownChance {
+  // **No false promise.** It says guaranteed exactly when failure is impossible.
+  claim (result is :guaranteed) == (chance.numerator.value() == chance.denominator.value())
+
+  // **No hidden prize.** It says zero exactly when winning is impossible.
+  claim (result is :impossible) == (chance.numerator.value() == 0)
+
+  // A number is the nearest one, and is never 0% or 100%.
+  claim if result is :percent(steps) {
+    is_nearest(steps.value(), chance, 100 * big.power(10, places))
+      and steps.value() != 0
+      and steps.value() != 100 * big.power(10, places)
+  }
+
+  claim if result is :almost_impossible { is_nearest(0, chance, 100 * big.power(10, places)) }
+  claim if result is :almost_certain {
+    is_nearest(100 * big.power(10, places), chance, 100 * big.power(10, places))
+  }
+
+  if chance.is_zero() { return :impossible }
+  if chance.is_one() { return :guaranteed }
+
+  full = steps_in_100(places)
+  steps = rounded(chance, full)
+  if steps.is_zero() { return :almost_impossible }
+  if steps.compare(full) == 0 { return :almost_certain }
+  :percent(steps)
+}
+
+pub fn decimal_text(steps: Nat, places: Places) -> Text {
+  digits = steps.decimal().pad_start(places + 1, '0')
+  point = digits.size - places
+  if places == 0 { digits } else { "{digits[..point]}.{digits[point..]}" }
+}
+
+pub fn percent_text(steps: Nat, places: Places) -> Text { "{decimal_text(steps, places)}%" }
+
+pub fn chance_text(chance: Chance, places: Places) -> Text {
+  match show(chance, places) {
+    :impossible => percent_text(Nat.zero(), places)
+    :almost_impossible => "<{percent_text(fraction.one(), places)}"
+    :percent(steps) => percent_text(steps, places)
+    :almost_certain =>
+      ">{percent_text(fraction.subtract(steps_in_100(places), fraction.one()), places)}"
+    :guaranteed => "guaranteed"
+  }
+}
+
+// `expected` is none for a prize that can't be won.
+pub fn draws_text(expected: Fraction?, places: Places) -> Text {
+  draws = expected else return "never"
+  decimal_text(rounded(draws, steps_in_one(places)), places)
+}

@@ -1,0 +1,100 @@
+// Exact fractions that are 0 or more. They aren't kept in lowest terms, since a chance over many
+// draws has thousands of digits, and reducing it would cost more than working it out.
+import big { Nat }
+
+pub type Positive = Nat where not it.is_zero()
+
+pub data Fraction { numerator: Nat, denominator: Positive }
+
+pub type Chance = Fraction where it.numerator.compare(it.denominator) <= 0
+
+pub fn one() -> Positive {
+  claim result.value() == 1
+
+  Nat.from_u64(1)
+}
+
+pub fn whole(number: u64) -> Fraction {
+  claim result.numerator.value() == number and result.denominator.value() == 1
+
+  Fraction { numerator: Nat.from_u64(number), denominator: one() }
+}
+
+pub fn ratio(numerator: u64, denominator: u64) -> Fraction {
+  require denominator > 0
+
+  Fraction { numerator: Nat.from_u64(numerator), denominator: Nat.from_u64(denominator) }
+}
+
+pub fn Fraction.is_zero(self) -> Bool { @numerator.is_zero() }
+
+pub fn Fraction.is_one(self) -> Bool { @numerator.compare(@denominator) == 0 }
+
+pub fn Fraction.plus(self, other: Fraction) -> Fraction {
+  Fraction {
+    numerator: @numerator.mul(other.denominator).add(other.numerator.mul(@denominator)),
+    denominator: @denominator.mul(other.denominator),
+  }
+}
+
+pub fn Fraction.times(self, other: Fraction) -> Fraction {
+  Fraction {
+    numerator: @numerator.mul(other.numerator),
+    denominator: @denominator.mul(other.denominator),
+  }
+}
+
+pub fn Fraction.reduced(self) -> Fraction {
+  common = @numerator.gcd(@denominator)
+  Fraction {
+    numerator: divide_exactly(@numerator, common),
+    denominator: divide_exactly(@denominator, common),
+  }
+}
+
+// Returns the chance that it doesn't happen.
+pub fn opposite(chance: Chance) -> Chance {
+  claim result.denominator == chance.denominator
+  claim result.numerator.value() + chance.numerator.value() == chance.denominator.value()
+
+  Fraction { ..chance, numerator: subtract(chance.denominator, chance.numerator) }
+}
+
+// The caller knows that `part` isn't the larger.
+pub fn subtract(total: Nat, part: Nat) -> Nat {
+  claim result.value() == total.value() - part.value()
+
+  total.checked_sub(part) else panic("a part is at most its total")
+}
+
+// The caller knows that there's no remainder.
+pub fn divide_exactly(number: Nat, divisor: Nat) -> Nat {
+  claim result.value() * divisor.value() == number.value()
+
+  division = number.div_rem(divisor) else panic("a divisor isn't zero")
+  if not division.remainder.is_zero() { panic("the division is exact") }
+  division.quotient
+}
+
+// Returns the least number that all of these divide.
+pub fn common_multiple(numbers: [Nat]) -> Positive {
+  var multiple: Nat = one()
+  for number in numbers {
+    multiple = multiple.mul(divide_exactly(number, multiple.gcd(number)))
+  }
+
+  multiple
+}
+
+pub fn sum_of(numbers: [Nat]) -> Nat {
+  claim result.value() == numbers.sum(number => number.value())
+
+  var sum = Nat.zero()
+  for at, number in numbers {
+    invariant sum.value() == numbers[..at].sum(each_number => each_number.value())
+
+    sum = sum.add(number)
+  }
+
+  sum
+}
