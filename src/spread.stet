@@ -1,0 +1,123 @@
+// The chances of all the outcomes of something, and how a draw changes them.
+import big { Nat }
+import ./fraction { Chance, Fraction, Positive, sum_of }
+
+// Outcome `i` has the chance `weights[i] / total`. With one denominator for all of them, a draw
+// only has to multiply and add.
+pub type Spread { pub readonly weights: List<Nat>, pub readonly total: Positive }
+  // **Nothing missing.** The chances of all the outcomes add up to exactly one.
+  claim @weights.sum(weight => weight.value()) == @total.value()
+
+pub fn Spread.new(take weights: List<Nat>, take total: Positive) -> Spread {
+  proved require weights.sum(weight => weight.value()) == total.value()
+  claim result.weights == old weights and result.total == old total
+
+  Spread { weights, total }
+}
+
+// Returns none unless the weights add up to `total`.
+pub fn Spread.checked(take weights: List<Nat>, take total: Positive) -> Spread? {
+  claim (result is not none) == old (weights.sum(weight => weight.value()) == total.value())
+  claim if result is some(spread) { spread.weights == old weights and spread.total == old total }
+
+  if sum_of(weights).compare(total) != 0 { return none }
+  Spread(weights, total)
+}
+
+// Returns none unless the chances add up to exactly one. It never rescales them to fit.
+pub fn Spread.of(chances: [Chance]) -> Spread? {
+  claim if result is some(spread) {
+    spread.weights.size == chances.size
+      and every at, chance in chances { is_same(spread.weights[at], spread.total, chance) }
+  }
+
+  total = fraction.common_multiple(chances.map(chance => chance.denominator))
+  var weights = List<Nat>()
+  for done, chance in chances {
+    invariant weights.size == done
+    invariant every at in 0..done { is_same(weights[at], total, chances[at]) }
+
+    weights.push(fraction.divide_exactly(chance.numerator.mul(total), chance.denominator))
+  }
+
+  Spread.checked(weights, total)
+}
+
+spec fn is_same(weight: Nat, total: Nat, chance: Fraction) -> Bool {
+  weight.value() * chance.denominator.value() == chance.numerator.value() * total.value()
+}
+
+// One outcome out of `size` is certain.
+pub fn Spread.certain(outcome: Size, size: Size) -> Spread {
+  require outcome < size
+  claim result.weights.size == size
+
+  var weights = List.filled(size, Nat.zero())
+  weights[outcome] = fraction.one()
+  Spread(weights, fraction.one())
+}
+
+pub fn Spread.chance(self, outcome: Size) -> Chance {
+  claim result.numerator == @weights[outcome] and result.denominator == @total
+
+  Fraction { numerator: @weights[outcome], denominator: @total }
+}
+
+// Returns the average value, if outcome `i` is worth `values[i] / denominator`.
+pub fn Spread.average(self, values: [Nat], denominator: Positive) -> Fraction {
+  require values.size == @weights.size
+
+  var sum = Nat.zero()
+  for at, weight in @weights { sum = sum.add(weight.mul(values[at])) }
+  Fraction { numerator: sum, denominator: @total.mul(denominator) }
+}
+
+pub data Move { to: Size, weight: Nat }
+
+// What one draw does: from state `i`, each of `moves[i]` has the chance `weight / total`.
+pub type Chain { pub readonly moves: List<List<Move>>, pub readonly total: Positive }
+  // From any state, the chances of all the moves add up to exactly one.
+  claim every row in @moves { row.sum(move => move.weight.value()) == @total.value() }
+
+pub fn Chain.new(take total: Positive) -> Chain {
+  claim result.total == old total and result.moves.is_empty()
+
+  Chain { moves: [], total }
+}
+
+pub fn Chain.add_state(edit self, take moves: List<Move>) {
+  proved require moves.sum(move => move.weight.value()) == @total.value()
+  claim @total == old @total and @moves.size == (old @moves).size + 1
+
+  @moves.push(moves)
+}
+
+// Returns the chance of each state one draw later. The weights and the total are worked out
+// separately, so the claim on Spread shows that a draw neither loses nor invents any chance.
+pub fn Spread.after(self, chain: Chain) -> Spread {
+  require chain.moves.size == @weights.size
+
+  var next = List.filled(@weights.size, Nat.zero())
+  for state, weight in @weights {
+    invariant next.sum(each_weight => each_weight.value())
+      == @weights[..state].sum(each_weight => each_weight.value()) * chain.total.value()
+
+    if not weight.is_zero() { share_out(weight, chain.moves[state], edit next) }
+  }
+
+  Spread(next, @total.mul(chain.total))
+}
+
+fn share_out(weight: Nat, moves: [Move], edit next: [Nat]) {
+  claim next.sum(state => state.value())
+    == (old next).sum(state => state.value())
+      + weight.value() * moves.sum(move => move.weight.value())
+
+  for done, move in moves {
+    invariant next.sum(state => state.value())
+      == (old next).sum(state => state.value())
+        + weight.value() * moves[..done].sum(each_move => each_move.weight.value())
+
+    if not move.weight.is_zero() { next[move.to] = next[move.to].add(weight.mul(move.weight)) }
+  }
+}
