@@ -42,7 +42,20 @@ pub Entry is Json { inner as "table" }
 
 pub fn Entry.name(self) -> Text { @item else @inner else panic("an entry has a name") }
 
-pub data PrizeBox { id: BoxId, name: Name, root: Name, draws: DrawCounts }
+// Sixteen places are the most with which 100 fits in a Decimal.
+pub type Percent = Decimal(16)
+
+// After `after` misses in a row, the next draw and each later one add `percent` to the chance.
+pub data Rise { after: Size, percent: Percent }
+  where 0 < percent <= 100, "percent must be above 0 and at most 100"
+
+// Makes a nested table likelier the longer it has been missed.
+pub data Pity { inner: Name, rise: Rise?, guaranteed_at: Draws? }
+  where rise is not none or guaranteed_at is not none, "must have a rise or guaranteed_at"
+
+pub Pity is Json { inner as "table" }
+
+pub data PrizeBox { id: BoxId, name: Name, root: Name, draws: DrawCounts, pity: Pity? }
 
 pub PrizeBox is Json { root as "table" }
 
@@ -74,6 +87,7 @@ pub fn read(source: [u8]) -> Catalog {
 
     ids.add(box.id)
     catalog.check_table(box.root)
+    if box.pity is some(pity) { catalog.check_table(pity.inner) }
   }
 
   catalog

@@ -40,6 +40,18 @@ test "values are checked as they're read" {
   expect refusal(`"name": "B"`, `"name": "B", "pitty": 1`).contains("isn't allowed")
 }
 
+fn refusal_of_pity(pity: Str) -> Text { refusal(`"name": "A"`, `"name": "A", "pity": ` + pity) }
+
+test "a pity names a table, and does something" {
+  expect refusal_of_pity(`{"table": "rare", "rise": {"after": 0, "percent": 0.5}}`) == "accepted"
+  expect refusal_of_pity(`{"table": "x", "guaranteed_at": 9}`) == `there's no table named "x"`
+  expect refusal_of_pity(`{"table": "rare"}`).contains("must have a rise or guaranteed_at")
+  expect refusal_of_pity(`{"table": "rare", "guaranteed_at": 0}`).contains("guaranteed_at")
+  percent = each("0", "-1", "100.1", "0.00000000000000015")
+  expect refusal_of_pity(`{"table": "rare", "rise": {"after": 0, "percent": ` + percent + `}}`)
+    .contains("percent")
+}
+
 test "a damaged file is read or refused, without a panic" (position: u16, new_byte: u8?) {
   var source = copy valid.bytes
   at = Int(position) % source.size
