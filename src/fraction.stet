@@ -86,6 +86,29 @@ pub fn common_multiple(numbers: [Nat]) -> Positive {
   multiple
 }
 
+// Several fractions with one denominator.
+pub data Fractions { numerators: List<Nat>, denominator: Positive }
+
+pub spec fn is_same(numerator: Nat, denominator: Nat, other: Fraction) -> Bool {
+  numerator.value() * other.denominator.value() == other.numerator.value() * denominator.value()
+}
+
+pub fn Fractions.of(values: [Fraction]) -> Fractions {
+  claim result.numerators.size == values.size
+  claim every at, value in values { is_same(result.numerators[at], result.denominator, value) }
+
+  denominator = common_multiple(values.map(value => value.denominator))
+  var numerators = List<Nat>()
+  for done, value in values {
+    invariant numerators.size == done
+    invariant every at in 0..done { is_same(numerators[at], denominator, values[at]) }
+
+    numerators.push(value.numerator.mul(divide_exactly(denominator, value.denominator)))
+  }
+
+  Fractions { numerators, denominator }
+}
+
 pub fn sum_of(numbers: [Nat]) -> Nat {
   claim result.value() == numbers.sum(number => number.value())
 

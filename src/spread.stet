@@ -1,6 +1,6 @@
 // The chances of all the outcomes of something, and how a draw changes them.
 import big { Nat }
-import ./fraction { Chance, Fraction, Positive, sum_of }
+import ./fraction { Chance, Fraction, Fractions, Positive, sum_of }
 
 // Outcome `i` has the chance `weights[i] / total`. With one denominator for all of them, a draw
 // only has to multiply and add.
@@ -25,26 +25,14 @@ pub fn Spread.checked(take weights: List<Nat>, take total: Positive) -> Spread? 
 }
 
 // Returns none unless the chances add up to exactly one. It never rescales them to fit.
-pub fn Spread.of(chances: [Chance]) -> Spread? {
+pub fn Spread.of(chances: [Fraction]) -> Spread? {
   claim if result is some(spread) {
     spread.weights.size == chances.size
-      and every at, chance in chances { is_same(spread.weights[at], spread.total, chance) }
+      and every at, chance in chances { fraction.is_same(spread.weights[at], spread.total, chance) }
   }
 
-  total = fraction.common_multiple(chances.map(chance => chance.denominator))
-  var weights = List<Nat>()
-  for done, chance in chances {
-    invariant weights.size == done
-    invariant every at in 0..done { is_same(weights[at], total, chances[at]) }
-
-    weights.push(fraction.divide_exactly(chance.numerator.mul(total), chance.denominator))
-  }
-
-  Spread.checked(weights, total)
-}
-
-spec fn is_same(weight: Nat, total: Nat, chance: Fraction) -> Bool {
-  weight.value() * chance.denominator.value() == chance.numerator.value() * total.value()
+  common = Fractions.of(chances)
+  Spread.checked(common.numerators, common.denominator)
 }
 
 // One outcome out of `size` is certain.
@@ -63,13 +51,13 @@ pub fn Spread.chance(self, outcome: Size) -> Chance {
   Fraction { numerator: @weights[outcome], denominator: @total }
 }
 
-// Returns the average value, if outcome `i` is worth `values[i] / denominator`.
-pub fn Spread.average(self, values: [Nat], denominator: Positive) -> Fraction {
-  require values.size == @weights.size
+// Returns the average of the values, which has one for each outcome.
+pub fn Spread.average(self, values: Fractions) -> Fraction {
+  require values.numerators.size == @weights.size
 
   var sum = Nat.zero()
-  for at, weight in @weights { sum = sum.add(weight.mul(values[at])) }
-  Fraction { numerator: sum, denominator: @total.mul(denominator) }
+  for at, weight in @weights { sum = sum.add(weight.mul(values.numerators[at])) }
+  Fraction { numerator: sum, denominator: @total.mul(values.denominator) }
 }
 
 pub data Move { to: Size, weight: Nat }

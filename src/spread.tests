@@ -5,7 +5,8 @@ fn nats(numbers: [u64]) -> List<Nat> { numbers.map(number => Nat.from_u64(number
 test "chances are put over one denominator" {
   spread = Spread.of([ratio(1, 2), ratio(1, 3), ratio(0, 1), ratio(1, 6)]) else panic("it's whole")
   expect spread.weights == nats([3, 2, 0, 1]) and spread.chance(1) == ratio(2, 6)
-  expect spread.average(nats([2, 3, 100, 0]), Nat.from_u64(2)) == ratio(12, 12)
+  values = Fractions.of([ratio(1, 1), ratio(3, 2), ratio(50, 1), ratio(0, 1)])
+  expect spread.average(values) == ratio(12, 12)
 }
 
 test "chances that don't add up to one are refused" {
