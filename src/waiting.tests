@@ -1,0 +1,36 @@
+import ./catalog { Pity }
+import ./fraction { Chance, ratio, whole }
+import ./stages { Rate }
+
+fn waits(schedule: Schedule, all: Stages) -> List<Fraction>? {
+  found = try expected_draws(schedule, all)
+  found.numerators.map(
+    numerator => Fraction { numerator, denominator: found.denominator }.reduced()
+  )
+}
+
+fn guarantee(base: Chance, draw: Int) -> Schedule {
+  Schedule.of(Pity { inner: "rare", rise: none, guaranteed_at: draw }, base)
+}
+
+test "with no pity, each stage takes one over its chance" {
+  rate = Rate(ratio(3, 500), whole(0))
+  expect waits(Schedule.always(), [rate, rate]) == [ratio(500, 3), ratio(1000, 3)]
+}
+
+test "a guarantee cuts the wait short" {
+  // A hit takes 1 + 1/2 + 1/4 draws, and one of two items takes two hits.
+  expect waits(guarantee(ratio(1, 2), 3), [Rate(whole(1), whole(0))]) == [ratio(7, 4)]
+  expect waits(guarantee(ratio(1, 2), 3), [Rate(ratio(1, 2), whole(0))]) == [ratio(7, 2)]
+}
+
+test "the misses carry over from one stage to the next" {
+  // Every third draw hits, and all the others win.
+  rate = Rate(whole(0), whole(1))
+  expect waits(guarantee(whole(0), 3), [rate, rate, rate]) == [whole(1), whole(2), whole(4)]
+}
+
+test "a prize that can't be won has no expected draws" {
+  expect waits(guarantee(ratio(1, 2), 3), [Rate(whole(0), whole(0))]) is none
+  expect waits(guarantee(ratio(1, 2), 1), [Rate(whole(0), whole(1))]) is none
+}
