@@ -1,0 +1,34 @@
+import ./fraction { ratio, whole }
+
+fn chances(weight: u64, others: [u64]) -> List<Fraction> {
+  found = position(Nat.from_u64(weight), others.map(other => Positive(Nat.from_u64(other))))
+  List.filled_by(found.weights.size, at => found.chance(at).reduced())
+}
+
+expect chances(5, []) == [whole(1)]
+expect chances(1, [2, 3]) == [ratio(1, 6), ratio(1, 4), ratio(7, 12)]
+expect chances(7, List.filled(99, u64(7))) == List.filled(100, ratio(1, 100))
+
+// Tries every order.
+fn chance_of_position(weight: u64, others: [u64], at: Int) -> Fraction {
+  total = weight + others.sum()
+  if at == 0 { return ratio(weight, total) }
+
+  var sum = whole(0)
+  for first, other in others {
+    var rest = copy others
+    _ = rest.remove(first)
+    sum = sum.plus(ratio(other, total).times(chance_of_position(weight, rest, at - 1))).reduced()
+  }
+
+  sum
+}
+
+type SmallWeight = u64 where 1 <= it <= 1000
+type Few = List<SmallWeight> where it.size <= 5
+
+test "it agrees with trying every order" (weight: SmallWeight, few: Few) {
+  others = few.map(other => u64(other))
+  expect chances(weight, others)
+    == List.filled_by(others.size + 1, at => chance_of_position(weight, others, at).reduced())
+}
