@@ -55,9 +55,24 @@ pub data Pity { inner: Name, rise: Rise?, guaranteed_at: Draws? }
 
 pub Pity is Json { inner as "table" }
 
-pub data PrizeBox { id: BoxId, name: Name, root: Name, draws: DrawCounts, pity: Pity? }
+pub data PrizeBox {
+  id: BoxId,
+  name: Name,
+  root: Name,
+  draws: DrawCounts,
+  pity: Pity?,
+  no_duplicates: List<Name> = [],  // the tables with duplicate protection
+  owned: List<Name> = [],          // the items that the player has before the first draw
+}
 
 pub PrizeBox is Json { root as "table" }
+
+pub fn PrizeBox.tables_with_rules(self) -> List<Text> {
+  var names = List<Text>()
+  if @pity is some(pity) { names.push(pity.inner) }
+  for name in @no_duplicates { names.push(name) }
+  names
+}
 
 pub data Catalog { places: Places = 2, tables: Map<Name, List<Entry>>, boxes: List<PrizeBox> }
 
@@ -87,7 +102,7 @@ pub fn read(source: [u8]) -> Catalog {
 
     ids.add(box.id)
     catalog.check_table(box.root)
-    if box.pity is some(pity) { catalog.check_table(pity.inner) }
+    for name in box.tables_with_rules() { catalog.check_table(name) }
   }
 
   catalog

@@ -26,6 +26,7 @@ test "a valid file is read" {
 test "names have to mean one thing" {
   expect refusal(`"rare", "weight"`, `"rar", "weight"`) == `there's no table named "rar"`
   expect refusal(`"table": "all"`, `"table": "al"`) == `there's no table named "al"`
+  expect refusal("[5]", `[5], "no_duplicates": ["x"]`) == `there's no table named "x"`
   expect refusal(`"gold"`, `"rare"`) == `"rare" is both an item and a table`
   expect refusal(`"id": "b"`, `"id": "a"`) == `two boxes have the id "a"`
   expect refusal(`"item": "gold"`, `"item": "gold", "table": "rare"`).contains("either an item")

@@ -44,6 +44,12 @@ pub fn Fraction.times(self, other: Fraction) -> Fraction {
   }
 }
 
+pub fn Fraction.divided_by(self, other: Fraction) -> Fraction {
+  require not other.is_zero()
+
+  @times(Fraction { numerator: other.denominator, denominator: other.numerator })
+}
+
 pub fn Fraction.reduced(self) -> Fraction {
   common = @numerator.gcd(@denominator)
   Fraction {

@@ -1,6 +1,7 @@
 // The older Python module, legacy/prize_tables.py. old_odds.py answers the port.
 import big { Nat }
 import ./catalog { Catalog, Invalid }
+import ./fraction { Chance }
 
 // A name that has no table of its own is a prize.
 pub type Tables = Map<Text, List<(Text, Int)>>
@@ -9,7 +10,11 @@ pub type Tables = Map<Text, List<(Text, Int)>>
 // is 12.50. `within` has a percentage for each draw count.
 pub data OldLine { name: Text, per_draw: Nat, within: List<Nat>, expected_draws: Nat? }
 
+// A prize's chance in one draw. Its type is tested as it arrives from Python.
+pub data Share { name: Text, chance: Chance }
+
 pub port OldOdds {
+  flatten(tables: Tables, root: Str) readonly -> List<Share> fails Invalid
   notice(tables: Tables, root: Str, draw_counts: [Int], places: Int) readonly -> List<OldLine>
     fails Invalid
 }

@@ -1,0 +1,115 @@
+// A box with its nesting taken out by the older module's flattening. Only the tables that have a
+// rule are kept apart.
+import ./catalog { Catalog, Invalid, PrizeBox }
+import ./fraction { Chance, Fraction, whole }
+import ./old_odds { OldOdds }
+import ./schedule { Schedule }
+import ./spread { Spread }
+import ./stages { Rate }
+
+// How one draw from a table is shared among its prizes.
+pub data Shares { names: List<Text>, spread: Spread } where names.size == spread.weights.size
+
+// Where items come from. It's a protected table, or else a single item, which behaves just as a
+// protected table that holds nothing else would.
+pub data Source { rate: Rate, items: Shares }
+
+// No item is in two sources.
+pub data Layout { schedule: Schedule, sources: List<Source> }
+
+// Python's answer can't be right, so nothing is published.
+pub data WrongAnswer { message: Text }
+
+pub fn Layout.of(prizes: Catalog, box: PrizeBox) -> Layout {
+  // Closing a table could hide a cycle through it, so the whole box is flattened first.
+  everything = flatten(prizes, box.root, [])
+  for name in box.owned {
+    if not everything.names.has(name) { refuse("the owned item \"{name}\" isn't in this box") }
+  }
+
+  top = flatten(prizes, box.root, box.tables_with_rules())
+  var schedule = Schedule.always(), rates = Map<Text, Rate>()
+  if box.pity is some(pity) {
+    protected = box.no_duplicates.map(name => Text(name))
+    schedule = Schedule.of(pity, top.chance_of(pity.inner))
+    rates = rates_with_pity(top, flatten(prizes, pity.inner, protected), pity.inner)
+  } else {
+    for at, name in top.names { rates[name] = Rate(top.spread.chance(at), whole(0)) }
+  }
+
+  var sources = List<Source>()
+  for name, rate in rates {
+    items = if box.no_duplicates.has(name) {
+      protected_items(prizes, box, name)
+    } else {
+      Shares { names: [name], spread: Spread.certain(0, 1) }
+    }
+
+    sources.push(Source { rate, items })
+  }
+
+  for name in box.tables_with_rules() {
+    if not top.names.has(name) and not (box.no_duplicates.has(name) and rates.has(name)) {
+      refuse("the table \"{name}\" isn't in this box")
+    }
+  }
+
+  check_sources_are_apart(sources)
+  Layout { schedule, sources }
+}
+
+fn refuse(take message: Text) { fail Invalid { message } }
+
+// Flattens everything below `root`, except that each table in `closed` stays one prize.
+fn flatten(prizes: Catalog, root: Str, closed: [Text]) -> Shares {
+  shares = OldOdds.flatten(old_odds.tables_of(prizes, closed), root)
+  spread = Spread.of(shares.map(share => share.chance))
+    else fail WrongAnswer { message: "the flattened chances of \"{root}\" don't add up to one" }
+  Shares { names: shares.map(share => share.name), spread }
+}
+
+fn Shares.chance_of(self, name: Str) -> Chance {
+  at = @names.find_where(each_name => each_name == name) else return whole(0)
+  @spread.chance(at)
+}
+
+// A hit is shared as in `inside`, and a miss among the rest of `top`.
+fn rates_with_pity(top: Shares, inside: Shares, pity_table: Str) -> Map<Text, Rate> {
+  miss = fraction.opposite(top.chance_of(pity_table))
+  var rates = Map<Text, Rate>()
+  for at, name in inside.names { rates[name] = Rate(inside.spread.chance(at), whole(0)) }
+  for at, name in top.names {
+    if name == pity_table { continue }
+
+    // If the box gives nothing but the pity table, no draw misses.
+    on_miss = if miss.is_zero() { whole(0) } else { top.spread.chance(at).divided_by(miss) }
+    rates[name] = Rate(inside.chance_of(name), on_miss)
+  }
+
+  rates
+}
+
+// A rule inside a protected table would compete with it for the same items, in a way that only the
+// game's server knows.
+fn protected_items(prizes: Catalog, box: PrizeBox, name: Str) -> Shares {
+  others = box.tables_with_rules().filter(other => other != name)
+  items = flatten(prizes, name, others)
+  if others.first_where(other => items.names.has(other)) is some(inner) {
+    refuse("the protected table \"{name}\" contains \"{inner}\", which has a rule of its own")
+  }
+
+  items
+}
+
+fn check_sources_are_apart(sources: [Source]) {
+  var seen = Set<Text>()
+  for source in sources {
+    for name in source.items.names {
+      if seen.has(name) {
+        refuse("\"{name}\" is in a protected table, and also outside that table")
+      }
+
+      seen.add(name)
+    }
+  }
+}

@@ -1,0 +1,66 @@
+import ./fraction { ratio }
+import ./old_odds { Share }
+import ./samples
+
+fn layout_with(rules: Str, from: Str = "gold", to: Str = "gold") -> Layout {
+  prizes = catalog.read(samples.file_with(`"draws": [1], ` + rules).replace(from, to))
+  Layout.of(prizes, prizes.boxes[0])
+}
+
+fn described(layout: Layout) -> List<Text> {
+  layout.sources
+    .map(source => {
+      rate = source.rate
+      "{source.items.names.join("+")} {rate.on_hit}|{rate.on_miss}/{rate.total}"
+    })
+    .sorted()
+}
+
+const pity = `"pity": {"table": "rare", "guaranteed_at": 5}`
+
+test "with no rules, each item is its own source" {
+  expect described(layout_with(`"owned": ["hat"]`))
+    == ["cape 1|0/5", "gold 3|0/5", "hat 1|0/10", "shield 1|0/20", "sword 1|0/20"]
+}
+
+test "a protected table is one source, inside or outside the pity table" {
+  layout = layout_with(pity + `, "no_duplicates": ["rare", "looks"]`)
+  expect described(layout) == ["gold 0|2/3", "hat+cape 0|1/3", "sword+shield 1|0/1"]
+  expect layout.schedule.chance(0).reduced() == ratio(1, 10)
+}
+
+test "an item can be on both sides of the pity table" {
+  expect described(layout_with(pity, "shield", "gold")).has("gold 3|4/6")
+}
+
+test "rules that don't fit the box are refused" {
+  expect layout_with(`"owned": ["crown"]`) fails Invalid {
+    message: `the owned item "crown" isn't in this box`,
+  }
+
+  expect layout_with(
+    each(`"no_duplicates": ["unused"]`, pity.replace("rare", "unused"))
+  ) fails Invalid { message: `the table "unused" isn't in this box` }
+  expect layout_with(`"no_duplicates": ["rare"]`, "shield", "gold") fails Invalid {
+    message: `"gold" is in a protected table, and also outside that table`,
+  }
+
+  expect layout_with(
+    each(`"no_duplicates": ["all", "rare"]`, pity + `, "no_duplicates": ["all"]`)
+  ) fails Invalid {
+    message: `the protected table "all" contains "rare", which has a rule of its own`,
+  }
+}
+
+test "a cycle through a table with a rule is refused" {
+  expect layout_with(
+    `"no_duplicates": ["rare"]`,
+    `"item": "sword"`,
+    `"table": "rare"`,
+  ) fails Invalid { message: `the table "rare" contains itself` }
+}
+
+test "a flattening that doesn't add up to one is refused" {
+  OldOdds.flatten.answer_next([Share { name: "gold", chance: ratio(99, 100) }])
+  expect layout_with(pity) fails WrongAnswer { .. }
+}
