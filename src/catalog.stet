@@ -113,3 +113,15 @@ fn Catalog.check_table(self, name: Str) {
     fail Invalid { message: "there's no table named \"{name}\"" }
   }
 }
+
+// Returns each item once, in the order that the file first names them.
+pub fn Catalog.item_names(self) -> List<Text> {
+  var names = Set<Text>()
+  for _, entries in @tables {
+    for entry in entries {
+      if entry.item is some(name) { names.add(name) }
+    }
+  }
+
+  names.keys()
+}

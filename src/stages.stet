@@ -15,6 +15,15 @@ pub fn Rate.new(on_hit: Chance, on_miss: Chance) -> Rate {
   Rate { on_hit: common.numerators[0], on_miss: common.numerators[1], total: common.denominator }
 }
 
+// Returns the rate of winning and then passing a test with this chance.
+pub fn Rate.times(self, chance: Chance) -> Rate {
+  Rate {
+    on_hit: @on_hit.mul(chance.numerator),
+    on_miss: @on_miss.mul(chance.numerator),
+    total: @total.mul(chance.denominator),
+  }
+}
+
 // The rates share their total, so that every draw has the same denominator.
 pub type Stages = List<Rate> where it.size > 0 and it.all(rate => rate.total == it[0].total)
 
