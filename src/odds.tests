@@ -1,5 +1,6 @@
 import ./fraction { ratio }
-import ./samples
+import ./model { Game, Ratio }
+import ./samples { Sketch }
 
 fn odds_with(fields: Str) -> Odds {
   prizes = samples.catalog_with(fields)
@@ -39,4 +40,50 @@ test "an owned item waits until the others are owned" {
   odds = odds_with(`"draws": [1, 2], "owned": ["shield"], ` + protected)
   expect odds.figures("sword") == [ratio(1, 10), whole(1), ratio(19, 10)]
   expect odds.figures("shield") == [whole(0), ratio(1, 200), ratio(57, 10)]
+}
+
+fn Fraction.in_model(self) -> Ratio { Ratio(@numerator.to_integer(), @denominator.to_integer()) }
+
+fn expect_same_as_model(prizes: Catalog) {
+  game = Game(prizes)
+  draws = prizes.boxes[0].draws
+  most = draws[draws.size - 1]
+  odds = Odds.of(prizes, prizes.boxes[0])
+  expect odds.items.map(item => item.name) == prizes.item_names()
+  expect odds.pity_table?.name == prizes.boxes[0].pity?.inner
+
+  for at, item in odds.items {
+    on_draw = game.by_draw(item.name, most, first_only: false)
+    expect odds.on_draw.map(all => all.chance(at).in_model()) == draws.map(n => on_draw[n - 1])
+  }
+
+  var all = copy odds.items
+  if odds.pity_table is some(prize) { all.push(prize) }
+  for prize in all {
+    within = game.within(prize.name, most)
+    expect prize.within.map(chance => chance.in_model()) == draws.map(n => within[n - 1])
+    expect prize.expected_draws?.in_model() == game.expected_draws(prize.name)
+  }
+}
+
+test "every figure is exactly the plain model's" (sketch: Sketch) {
+  set_time_limit(120s)
+  expect_same_as_model(sketch.catalog())
+}
+
+// Generated weights are often 0, so this has a box in which everything can happen.
+test "so is every figure of a box with all the rules at once" {
+  set_time_limit(120s)
+  expect_same_as_model(
+    Sketch {
+      weights: [1, 3, 2, 1, 2, 1, 1, 1, 3, 1, 2, 3],
+      shares_prizes: each(true, false),
+      protects_rare: true,
+      protects_gems: true,
+      protects_looks: true,
+      owns: [each(true, false), false, each(true, false), false],
+      guarantee: 2,
+      rises_after: 1,
+    }.catalog()
+  )
 }

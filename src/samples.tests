@@ -1,8 +1,8 @@
 // Boxes for the tests of several modules.
-import ./catalog { Catalog }
+import ./catalog { Catalog, Entry, Name, Pity, PrizeBox, Rise }
 
 // One draw gives a sword or a shield with 5% each, a hat or a cape with 10% and 20%, or else gold.
-const tables = `
+const hero_tables = `
   "tables": {
     "all": [
       {"table": "rare", "weight": 1}, {"table": "looks", "weight": 3}, {"item": "gold", "weight": 6}
@@ -15,7 +15,76 @@ const tables = `
 
 // Returns a file with one box, which has these further fields.
 pub fn file_with(fields: Str) -> Text {
-  "\{" + tables + `, "boxes": [{"id": "hero", "name": "Hero Box", "table": "all", ` + fields + "}]}"
+  "\{"
+    + hero_tables
+    + `, "boxes": [{"id": "hero", "name": "Hero Box", "table": "all", `
+    + fields
+    + "}]}"
 }
 
 pub fn catalog_with(fields: Str) -> Catalog { catalog.read(file_with(fields)) }
+
+pub type Small = Int where 0 <= it <= 3
+
+// The choices for a generated box.
+pub data Sketch {
+  weights: [Small; 12],
+  shares_prizes: Bool,  // whether gold and the gems are both inside and outside "rare"
+  protects_rare: Bool,
+  protects_gems: Bool,
+  protects_looks: Bool,
+  owns: [Bool; 4],
+  guarantee: Small?,
+  rises_after: Small?,
+}
+
+fn item(name: Name, weight: Int) -> Entry { Entry { item: name, inner: none, weight } }
+fn inner(name: Name, weight: Int) -> Entry { Entry { item: none, inner: name, weight } }
+
+// Gives a table that has no weight some, since it would be refused.
+fn drawable(take entries: List<Entry>) -> List<Entry> {
+  if entries.all(entry => entry.weight == 0) {
+    for edit entry in entries { entry.weight = 1 }
+  }
+
+  entries
+}
+
+pub fn Sketch.catalog(self) -> Catalog {
+  w = @weights
+  var all: List<Entry> = [inner("rare", w[0]), inner("looks", w[1]), item("gold", w[2])]
+  var rare: List<Entry> = [item("sword", w[3]), inner("gems", w[4])]
+  if @shares_prizes {
+    all.push(inner("gems", w[5]))
+    rare.push(item("gold", w[6]))
+  }
+
+  var tables = Map<Name, List<Entry>>()
+  tables["all"] = drawable(all)
+  tables["rare"] = drawable(rare)
+  tables["gems"] = drawable([item("ruby", w[7]), item("pearl", w[8])])
+  tables["looks"] = drawable([item("hat", w[9]), item("cape", w[10]), item("boots", w[11])])
+
+  var box = PrizeBox { id: "a", name: "A", root: "all", draws: [1, 2, 3, 6], pity: none }
+  if @protects_looks { box.no_duplicates.push("looks") }
+  if @protects_rare and not @shares_prizes {
+    box.no_duplicates.push("rare")
+  } else if @protects_gems {
+    box.no_duplicates.push("gems")
+  }
+
+  ownable: List<Name> = ["hat", "cape", "ruby", "sword"]
+  for at, name in ownable {
+    if @owns[at] { box.owned.push(name) }
+  }
+
+  if @guarantee is not none or @rises_after is not none {
+    box.pity = Pity {
+      inner: "rare",
+      rise: @rises_after.map(after => Rise { after, percent: 37.5 }),
+      guaranteed_at: @guarantee.map(misses => misses + 1),
+    }
+  }
+
+  Catalog { tables, boxes: [box] }
+}

@@ -1,0 +1,170 @@
+// A slow, plain model of the game. It walks the nested tables for every state that a player can be
+// in, and uses neither the Python nor any of the program's arithmetic.
+import big { Integer }
+import ./catalog { Catalog, PrizeBox }
+
+// In lowest terms, so `==` compares values.
+pub data Ratio { top: Integer, bottom: Integer }
+
+pub fn Ratio.new(top: Integer, bottom: Integer) -> Ratio {
+  common = top.magnitude.gcd(bottom.magnitude).to_integer()
+  Ratio { top: quotient(top, common), bottom: quotient(bottom, common) }
+}
+
+fn quotient(a: Integer, b: Integer) -> Integer { a.div_rounded(b, :floor) else panic("zero") }
+
+pub fn of(top: Int, bottom: Int = 1) -> Ratio {
+  Ratio(Integer.from_int(top), Integer.from_int(bottom))
+}
+
+fn Ratio.add(self, b: Ratio) -> Ratio {
+  Ratio(@top.mul(b.bottom).add(b.top.mul(@bottom)), @bottom.mul(b.bottom))
+}
+
+fn Ratio.mul(self, b: Ratio) -> Ratio { Ratio(@top.mul(b.top), @bottom.mul(b.bottom)) }
+fn Ratio.div(self, b: Ratio) -> Ratio { Ratio(@top.mul(b.bottom), @bottom.mul(b.top)) }
+fn Ratio.rest(self) -> Ratio { Ratio(@bottom.sub(@top), @bottom) }
+
+// `owned` is sorted, and has only the items of protected tables.
+data State { misses: Int, owned: List<Text> }
+
+// One way down through the tables to an item.
+data Way { item: Text, chance: Ratio, is_hit: Bool, is_protected: Bool }
+
+pub type Game { prizes: Catalog, box: PrizeBox }
+
+pub fn Game.new(prizes: Catalog) -> Game { Game { prizes, box: prizes.boxes[0] } }
+
+fn Game.ways(self, name: Text, owned: [Text]) -> List<Way> {
+  entries = @prizes.tables.get(name)
+    else return [Way { item: name, chance: of(1), is_hit: false, is_protected: false }]
+
+  var ways = List<Way>()
+  total = entries.sum(entry => entry.weight)
+  for entry in entries {
+    if entry.weight == 0 { continue }
+    for way in @ways(entry.item else entry.inner else "", owned) {
+      ways.push(Way { ..way, chance: way.chance.mul(of(entry.weight, total)) })
+    }
+  }
+
+  if @box.no_duplicates.has(name) {
+    fresh = ways.filter(way => not owned.has(way.item))
+    if not fresh.is_empty() { ways = rescaled(fresh, of(1)) }
+    for edit way in ways { way.is_protected = true }
+  }
+
+  if @box.pity?.inner == name {
+    for edit way in ways { way.is_hit = true }
+  }
+
+  ways
+}
+
+fn total_of(ways: [Way]) -> Ratio {
+  var total = of(0)
+  for way in ways { total = total.add(way.chance) }
+  total
+}
+
+fn rescaled(ways: [Way], total: Ratio) -> List<Way> {
+  factor = total.div(total_of(ways))
+  ways.map(way => Way { ..way, chance: way.chance.mul(factor) })
+}
+
+// Returns every way that the next draw can go.
+fn Game.draw(self, state: State) -> List<Way> {
+  plain = @ways(@box.root, state.owned)
+  pity = @box.pity else return plain
+  var hit = total_of(plain.filter(way => way.is_hit))
+  if pity.rise is some(rise) and state.misses >= rise.after {
+    hit = hit.add(of(rise.percent.units, 10.pow(18)).mul(of(state.misses - rise.after + 1)))
+  }
+
+  hits = @ways(pity.inner, state.owned)
+  if pity.guaranteed_at == state.misses + 1 or hit.rest().top.sign() <= 0 { return hits }
+  misses = rescaled(plain.filter(way => not way.is_hit), hit.rest())
+  if hit == of(0) { misses } else { rescaled(hits, hit) + misses }
+}
+
+fn Game.start(self) -> State {
+  State { misses: 0, owned: @box.owned.map(name => "{name}").sorted() }
+}
+
+fn Game.after(self, state: State, way: Way) -> State {
+  var owned = copy state.owned
+  if way.is_protected { owned.push_unique(way.item) }
+  misses = if way.is_hit or @box.pity is none { 0 } else { state.misses + 1 }
+  State { misses, owned: owned.sorted() }
+}
+
+fn add_to(edit chances: Map<State, Ratio>, state: State, chance: Ratio) {
+  chances[state] = (chances.get(state) else of(0)).add(chance)
+}
+
+// A prize is an item's name, or the pity table's.
+fn Game.gives(self, way: Way, prize: Str) -> Bool {
+  way.item == prize or (way.is_hit and @box.pity?.inner == prize)
+}
+
+// Returns the chance that each draw gives the prize, or with `first_only`, gives it first.
+pub fn Game.by_draw(self, prize: Str, draws: Int, first_only: Bool) -> List<Ratio> {
+  var states = Map.of_pairs([(@start(), of(1))]), found = List<Ratio>()
+  for _ in 0..draws {
+    var next = Map<State, Ratio>(), won = of(0)
+    for state, reached in states {
+      for way in @draw(state) {
+        chance = reached.mul(way.chance)
+        if @gives(way, prize) { won = won.add(chance) }
+        if not (first_only and @gives(way, prize)) { add_to(edit next, @after(state, way), chance) }
+      }
+    }
+
+    states = next
+    found.push(won)
+  }
+
+  found
+}
+
+pub fn Game.within(self, prize: Str, draws: Int) -> List<Ratio> {
+  var sums = @by_draw(prize, draws, first_only: true)
+  for at in 1..draws { sums[at] = sums[at].add(sums[at - 1]) }
+  sums
+}
+
+// Says that the expected draws from a state are `draws`, plus those from each next state times its
+// chance.
+data Equation { draws: Ratio, next: Map<State, Ratio> }
+
+// Writes an equation for each state, and solves them by substitution.
+pub fn Game.expected_draws(self, prize: Str) -> Ratio? {
+  var states: List<State> = [@start()], equations = List<Equation>()
+  while equations.size < states.size {
+    state = copy states[equations.size]
+    var next = Map<State, Ratio>()
+    for way in @draw(state) {
+      if @gives(way, prize) { continue }
+      states.push_unique(@after(state, way))
+      add_to(edit next, @after(state, way), way.chance)
+    }
+
+    equations.push(Equation { draws: of(1), next })
+  }
+
+  while equations.pop() is some(popped) {
+    var last = popped
+    state = states[equations.size]
+    leaves = (last.next.swap_remove(state) else of(0)).rest()
+    if leaves == of(0) { return none }
+    if equations.is_empty() { return last.draws.div(leaves) }
+
+    for edit equation in equations {
+      factor = (equation.next.swap_remove(state) else continue).div(leaves)
+      equation.draws = equation.draws.add(factor.mul(last.draws))
+      for other, chance in last.next { add_to(edit equation.next, other, factor.mul(chance)) }
+    }
+  }
+
+  panic("the start has an equation")
+}
