@@ -27,10 +27,10 @@ pub fn Layout.of(prizes: Catalog, box: PrizeBox) -> Layout {
     if not everything.names.has(name) { refuse("the owned item \"{name}\" isn't in this box") }
   }
 
+  protected = box.no_duplicates.map(name => Text(name))
   top = flatten(prizes, box.root, box.tables_with_rules())
   var schedule = Schedule.always(), rates = Map<Text, Rate>()
   if box.pity is some(pity) {
-    protected = box.no_duplicates.map(name => Text(name))
     schedule = Schedule.of(pity, top.chance_of(pity.inner))
     rates = rates_with_pity(top, flatten(prizes, pity.inner, protected), pity.inner)
   } else {
@@ -39,7 +39,7 @@ pub fn Layout.of(prizes: Catalog, box: PrizeBox) -> Layout {
 
   var sources = List<Source>()
   for name, rate in rates {
-    items = if box.no_duplicates.has(name) {
+    items = if protected.has(name) {
       protected_items(prizes, box, name)
     } else {
       Shares { names: [name], spread: Spread.certain(0, 1) }
@@ -49,7 +49,7 @@ pub fn Layout.of(prizes: Catalog, box: PrizeBox) -> Layout {
   }
 
   for name in box.tables_with_rules() {
-    if not top.names.has(name) and not (box.no_duplicates.has(name) and rates.has(name)) {
+    if not top.names.has(name) and not (protected.has(name) and rates.has(name)) {
       refuse("the table \"{name}\" isn't in this box")
     }
   }

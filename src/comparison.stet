@@ -1,0 +1,132 @@
+// Sets each figure that the older module publishes beside the exact one.
+import big { Nat }
+import ./catalog { Catalog, Places, PrizeBox }
+import ./display { is_nearest }
+import ./fraction { Chance, Fraction }
+import ./layout { WrongAnswer }
+import ./odds { Odds, Prize }
+import ./old_odds { OldLine, OldOdds }
+
+// Why a published figure misleads. The last two are correctly rounded.
+pub type Fault = wrong | hides_prize | hides_failure
+
+// `published` is in steps of the last displayed digit.
+pub fn fault_of_chance(published: Nat, exact: Chance, places: Places) -> Fault? {
+  spec full = 100 * big.power(10, places)
+  claim (result == :wrong) == not is_nearest(published.value(), exact, full)
+
+  // It passes exactly when it's rounded right, and says 0% or 100% only if that's exactly so.
+  claim (result is none)
+    == (is_nearest(published.value(), exact, full)
+      and (published.value() != 0 or exact.numerator.value() == 0)
+      and (published.value() != full or exact.numerator.value() == exact.denominator.value()))
+
+  scale = display.steps_in_100(places)
+  if not is_rounding_of(published, exact, scale) { return :wrong }
+  if published.is_zero() and not exact.is_zero() { return :hides_prize }
+  if published.compare(scale) == 0 and not exact.is_one() { return :hides_failure }
+  none
+}
+
+// Each is none for a prize that's never won.
+pub fn fault_of_draws(published: Nat?, exact: Fraction?, places: Places) -> Fault? {
+  claim (result is none) == match (published, exact) {
+    (some(steps), some(draws)) => is_nearest(steps.value(), draws, big.power(10, places))
+    (none, none) => true
+    else => false
+  }
+
+  is_right = match (published, exact) {
+    (some(steps), some(draws)) => is_rounding_of(steps, draws, display.steps_in_one(places))
+    (none, none) => true
+    else => false
+  }
+
+  if is_right { none } else { :wrong }
+}
+
+fn is_rounding_of(steps: Nat, exact: Fraction, scale: Nat) -> Bool {
+  claim result == is_nearest(steps.value(), exact, scale.value())
+
+  steps.compare(display.rounded(exact, scale)) == 0
+}
+
+pub data Figure { published: Text, exact: Text, fault: Fault? }
+
+// The lists have a figure for each draw count. The pity table's row has none in `on_draw`, since
+// its items have theirs.
+pub data Row { name: Text, on_draw: List<Figure>, within: List<Figure>, expected_draws: Figure }
+
+pub data Comparison { box: PrizeBox, odds: Odds, items: List<Row>, pity_table: Row? }
+
+pub fn Comparison.of(prizes: Catalog, box: PrizeBox) -> Comparison {
+  // **Both versions agree.** A box with no rules is never reported with figures that differ.
+  claim if succeeds and box.pity is none and box.no_duplicates.is_empty() {
+    not result.faults().has(:wrong)
+  }
+
+  odds = Odds.of(prizes, box)
+  lines = old_lines(prizes, box, [])
+  var items = List<Row>()
+  for at, item in odds.items {
+    on_draw = odds.on_draw.map(spread => spread.chance(at))
+    items.push(row_for(item, on_draw, lines, prizes.places))
+  }
+
+  pity_table = odds.pity_table.map(prize => {
+    row_for(prize, [], old_lines(prizes, box, [prize.name]), prizes.places)
+  })
+
+  comparison = Comparison { box, odds, items, pity_table }
+  if box.pity is none and box.no_duplicates.is_empty() and comparison.faults().has(:wrong) {
+    fail WrongAnswer { message: "the two versions disagree, though every draw is independent" }
+  }
+
+  comparison
+}
+
+fn old_lines(prizes: Catalog, box: PrizeBox, closed: [Text]) -> Map<Text, OldLine> {
+  draws = box.draws.map(count => Int(count))
+  lines = OldOdds.notice(old_odds.tables_of(prizes, closed), box.root, draws, prizes.places)
+  Map.of(lines, line => (line.name, line))
+}
+
+fn row_for(prize: Prize, on_draw: [Chance], lines: Map<Text, OldLine>, places: Places) -> Row {
+  line = lines.get(prize.name)
+    else fail WrongAnswer { message: "the old notice leaves out \"{prize.name}\"" }
+  if line.within.size != prize.within.size {
+    fail WrongAnswer { message: "the old notice has other draw counts" }
+  }
+
+  Row {
+    name: prize.name,
+    on_draw: on_draw.map(chance => chance_figure(line.per_draw, chance, places)),
+    within: List.filled_by(prize.within.size, at => {
+      chance_figure(line.within[at], prize.within[at], places)
+    }),
+    expected_draws: Figure {
+      published: line.expected_draws.map(steps => display.decimal_text(steps, places)) else "never",
+      exact: display.draws_text(prize.expected_draws, places),
+      fault: fault_of_draws(line.expected_draws, prize.expected_draws, places),
+    },
+  }
+}
+
+fn chance_figure(published: Nat, exact: Chance, places: Places) -> Figure {
+  Figure {
+    published: display.percent_text(published, places),
+    exact: display.chance_text(exact, places),
+    fault: fault_of_chance(published, exact, places),
+  }
+}
+
+fn Row.faults(self) -> List<Fault> {
+  (@on_draw + @within + [@expected_draws]).filter_map(figure => figure.fault)
+}
+
+// The notice needs correcting if there are any.
+pub fn Comparison.faults(self) -> List<Fault> {
+  var faults = @items.flat_map(row => row.faults())
+  if @pity_table is some(row) { faults.append(row.faults()) }
+  faults
+}

@@ -1,0 +1,69 @@
+import ./fraction { ratio, whole }
+import ./samples { Sketch }
+
+fn steps(count: u64) -> Nat { Nat.from_u64(count) }
+
+fn compared(prizes: Catalog) -> Comparison { Comparison.of(prizes, prizes.boxes[0]) }
+
+test "each way that a figure can mislead" {
+  expect fault_of_chance(steps(3333), ratio(1, 3), 2) is none
+  expect fault_of_chance(steps(3334), ratio(1, 3), 2) == :wrong
+  expect fault_of_chance(steps(0), ratio(1, 30_000), 2) == :hides_prize
+  expect fault_of_chance(steps(10_000), ratio(29_999, 30_000), 2) == :hides_failure
+  expect fault_of_chance(steps(0), whole(0), 2) is none
+  expect fault_of_chance(steps(10_000), whole(1), 2) is none
+  expect fault_of_draws(none, whole(90), 2) == :wrong and fault_of_draws(none, none, 2) is none
+}
+
+test "a guarantee changes the published figures" {
+  found =
+    compared(samples.catalog_with(`"draws": [1, 2], "pity": {"table": "rare", "guaranteed_at": 2}`))
+  expect found.pity_table == Row {
+    name: "rare",
+    on_draw: [],
+    within: [
+      Figure { published: "10.00%", exact: "10.00%", fault: none },
+      Figure { published: "19.00%", exact: "guaranteed", fault: :wrong },
+    ],
+    expected_draws: Figure { published: "10.00", exact: "1.90", fault: :wrong },
+  }
+
+  expect found.items[0].on_draw[1] == Figure { published: "60.00%", exact: "6.00%", fault: :wrong }
+}
+
+test "a guarantee that changes no displayed figure needs no correction" {
+  prizes = samples.catalog_with(`"draws": [1, 2], "pity": {"table": "rare", "guaranteed_at": 200}`)
+  expect compared(prizes).faults() == []
+}
+
+test "without rules, both versions agree to the displayed precision" (
+  sketch: Sketch,
+  weights: [u32; 3],
+  places: Places,
+) {
+  var prizes = Catalog { ..sketch.catalog(), places }
+  prizes.boxes[0] = PrizeBox { ..prizes.boxes[0], pity: none, no_duplicates: [], draws: [1, 2, 50] }
+  edit looks = prizes.tables.get("looks") else panic("a sketch has looks")
+  for at, weight in weights { looks[at].weight += weight }
+  expect not compared(prizes).faults().has(:wrong)
+}
+
+test "they agree on a figure that's exactly half way" {
+  // The sword's chance is 1/800, or 0.125%.
+  source = samples.file_with(`"draws": [1]`).replace(`"weight": 6`, `"weight": 396`)
+  found = compared(catalog.read(source))
+  expect found.faults() == [] and found.items[1].within[0].published == "0.13%"
+}
+
+test "an old notice that's incomplete, or disagrees for no reason, is refused" {
+  prizes = samples.catalog_with(`"draws": [1]`)
+  var lines = OldOdds.notice(old_odds.tables_of(prizes), "all", [1], 2)
+  match each(0..3) {
+    0 => lines[0].per_draw = lines[0].per_draw.add(steps(1))
+    1 => lines[0].within = []
+    else => _ = lines.pop()
+  }
+
+  OldOdds.notice.answer_next(lines)
+  expect compared(prizes) fails WrongAnswer { .. }
+}
