@@ -1,5 +1,6 @@
 // How an exact figure is shown. Nothing is rounded anywhere else in the new calculation.
 import big { Nat }
+import unicode { Align }
 import ./catalog { Places }
 import ./fraction { Chance, Fraction }
 
@@ -90,4 +91,12 @@ pub fn chance_text(chance: Chance, places: Places) -> Text {
 pub fn draws_text(expected: Fraction?, places: Places) -> Text {
   draws = expected else return "never"
   decimal_text(rounded(draws, steps_in_one(places)), places)
+}
+
+// Lines up a heading and its rows, with names on the left and figures to their right.
+pub fn table_text(rows: [List<Text>]) -> Text {
+  require not rows.is_empty()
+
+  alignments = List.filled_by(rows[0].size, at => if at == 0 { Align.left } else { Align.right })
+  unicode.format_table(rows, alignments)
 }

@@ -1,35 +1,38 @@
 // prize-odds FILE
 //
-// Prints the figures that the older module publishes for each box.
+// Compares each box's published odds with the exact ones, and lists the notices that need
+// correcting.
 import cli
 import io
 import system
-import ./catalog { Invalid }
-import ./old_odds { OldOdds }
+import ./catalog { Catalog, Invalid }
+import ./comparison { Comparison }
+import ./layout { WrongAnswer }
+import ./report
 
-// Prints the published odds of each box.
+// Compares published prize odds with the exact ones.
 data Options { file: cli.File }
 
 Options is cli.Cli { file as "FILE" }
 
-type Failure = invalid(Text) | read_failed(Text) | write_failed(Text)
+type Failure = invalid(Text) | read_failed(Text) | write_failed(Text) | wrong_answer(Text)
 
-fn report_on(source: [u8]) -> Text {
-  prizes = catalog.read(source)
-  var report = ""
-  for box in prizes.boxes {
-    for line in OldOdds.notice(old_odds.tables_of(prizes), box.root, box.draws, prizes.places) {
-      report.add("{box.id} {line.name} {line.per_draw}\n")
+fn compare_all(prizes: Catalog) -> List<Comparison> {
+  prizes.boxes.map(box => Comparison.of(prizes, box) catch e {
+    fail match e {
+      Invalid(problem) => Failure.invalid("{box.id}: {problem.message}")
+      WrongAnswer(problem) => Failure.wrong_answer("{box.id}: {problem.message}")
     }
-  }
-
-  report
+  })
 }
 
 fn run(options: Options) {
   source = io.read(options.file.path()) catch e { fail Failure.read_failed("{e}") }
-  report = report_on(source) catch Invalid(e) { fail Failure.invalid(e.message) }
-  io.write_stdout(report) catch e { fail Failure.write_failed("the report is incomplete: {e}") }
+  prizes = catalog.read(source) catch e { fail Failure.invalid(e.message) }
+  comparisons = compare_all(prizes)
+  io.write_stdout(report.text(comparisons)) catch e {
+    fail Failure.write_failed("the report is incomplete: {e}")
+  }
 }
 
 // Prints the message on standard error, with any control characters escaped, and returns the code.
@@ -44,6 +47,7 @@ fn main() -> u8 {
       :invalid(message) => report_error(1, message)
       :read_failed(message) => report_error(2, message)
       :write_failed(message) => report_error(3, message)
+      :wrong_answer(message) => report_error(4, message)
     }
   }
 

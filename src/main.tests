@@ -1,10 +1,19 @@
 // These tests run the real main, and the real Python, on a simulated machine.
 import server/scenarios { CommandResult, run_command }
 
-const coin = `
+const coins = `
   {
-    "tables": {"coin": [{"item": "heads", "weight": 1}, {"item": "tails", "weight": 3}]},
-    "boxes": [{"id": "coin", "name": "Coin", "table": "coin", "draws": [2]}]
+    "tables": {
+      "coin": [{"table": "win", "weight": 1}, {"item": "tails", "weight": 3}],
+      "win": [{"item": "앞면", "weight": 1}]
+    },
+    "boxes": [
+      {"id": "plain", "name": "Plain", "table": "coin", "draws": [2]},
+      {
+        "id": "kind", "name": "Kind", "table": "coin", "draws": [2],
+        "pity": {"table": "win", "guaranteed_at": 2}
+      }
+    ]
   }
   `
 
@@ -12,21 +21,64 @@ fn with_file(source: Str, scene: fn()) {
   scenarios.run(main, autostart: false, files: [("in.json", source)], scene)
 }
 
-test "the old figures are printed" with scenarios {
-  with_file(coin, () => {
-    expect run_command("in.json") == CommandResult { stdout: "coin heads 2500\ncoin tails 7500\n" }
+const coins_report = """
+  plain (Plain)
+
+  Prize  On draw 2
+  tails     75.00%
+  앞면      25.00%
+
+  Prize  Within 2  Expected draws
+  tails    93.75%            1.33
+  앞면     43.75%            4.00
+
+  kind (Kind)
+
+  Prize         On draw 2
+  tails  75.00% -> 18.75%
+  앞면   25.00% -> 81.25%
+
+  Prize                     Within 2  Expected draws
+  Any from win  43.75% -> guaranteed    4.00 -> 1.75
+  tails                       93.75%            1.33
+  앞면          43.75% -> guaranteed    4.00 -> 1.75
+
+  Notices that need correcting: 1 of 2
+    kind (Kind): 6 wrong figures
+
+  """
+
+test "the report compares every box, and lists those that need correcting" with scenarios {
+  with_file(coins, () => {
+    expect run_command("in.json") == CommandResult { stdout: coins_report }
+  })
+}
+
+test "a notice is listed if its rounding hides a prize or a failure" with scenarios {
+  with_file(coins.replace(`"weight": 3`, `"weight": 999999`), () => {
+    expect run_command("in.json").stdout
+      .contains("  plain (Plain): 2 possible wins shown as 0%, 2 uncertain wins shown as 100%\n")
+  })
+}
+
+test "a file with no boxes has nothing to correct" with scenarios {
+  with_file(`{"tables": {}, "boxes": []}`, () => {
+    expect run_command("in.json")
+      == CommandResult { stdout: "Notices that need correcting: 0 of 0\n" }
   })
 }
 
 test "a table that Python refuses is reported" with scenarios {
-  with_file(coin.replace(`"item": "heads"`, `"table": "coin"`), () => {
-    expect run_command("in.json")
-      == CommandResult { exit_code: 1, stderr: "prize-odds: the table \"coin\" contains itself\n" }
+  with_file(coins.replace(`"item": "tails"`, `"table": "coin"`), () => {
+    expect run_command("in.json") == CommandResult {
+      exit_code: 1,
+      stderr: "prize-odds: plain: the table \"coin\" contains itself\n",
+    }
   })
 }
 
 test "a missing file is reported" with scenarios {
-  with_file(coin, () => {
+  with_file(coins, () => {
     expect run_command("x")
       == CommandResult { exit_code: 2, stderr: "prize-odds: \"x\": no such file or folder\n" }
   })

@@ -2,11 +2,6 @@
 # Runs the built program, $PROGRAM, with the Python that's built beside it.
 set -eu
 
-cat > in.json <<'END'
-{
-  "tables": {"coin": [{"item": "heads", "weight": 1}, {"item": "tails", "weight": 3}]},
-  "boxes": [{"id": "coin", "name": "Coin", "table": "coin", "draws": [2]}]
-}
-END
-"$PROGRAM" in.json > out
-grep -q 'heads 2500' out
+"$PROGRAM" "$(dirname "$0")/../examples/shop.json" > out
+grep -q '^Any from 전설 .* 41.82% -> guaranteed .* 166.67 -> 69.09$' out
+grep -q '^Notices that need correcting: 2 of 3$' out
