@@ -58,6 +58,12 @@ pub fn Layout.of(prizes: Catalog, box: PrizeBox) -> Layout {
   Layout { schedule, sources }
 }
 
+// Returns the items that a draw from this table can give.
+pub fn items_in(prizes: Catalog, name: Str) -> List<Text> {
+  shares = flatten(prizes, name, [])
+  prizes.item_names().filter(item => not shares.chance_of(item).is_zero())
+}
+
 fn refuse(take message: Text) { fail Invalid { message } }
 
 // Flattens everything below `root`, except that each table in `closed` stays one prize.

@@ -1,19 +1,23 @@
-// prize-odds FILE
+// prize-odds FILE [--out FOLDER]
 //
 // Compares each box's published odds with the exact ones, and lists the notices that need
-// correcting.
+// correcting. With --out, it also writes each box's new notice.
 import cli
 import io
 import system
-import ./catalog { Catalog, Invalid }
+import ./catalog { Catalog, Invalid, Places }
 import ./comparison { Comparison }
 import ./layout { WrongAnswer }
+import ./notice
 import ./report
 
 // Compares published prize odds with the exact ones.
-data Options { file: cli.File }
+data Options {
+  file: cli.File,
+  out: cli.File?,  // write each box's notice in this folder
+}
 
-Options is cli.Cli { file as "FILE" }
+Options is cli.Cli { file as "FILE", out as "-o --out FOLDER" }
 
 type Failure = invalid(Text) | read_failed(Text) | write_failed(Text) | wrong_answer(Text)
 
@@ -26,10 +30,32 @@ fn compare_all(prizes: Catalog) -> List<Comparison> {
   })
 }
 
+// A notice that needed no correction is written too, so that it replaces one from an earlier run.
+fn save_notices(folder: Path, input: Path, comparisons: [Comparison], places: Places) {
+  for compared in comparisons {
+    if io.is_same_file(notice_path(folder, compared), input) {
+      fail Failure.write_failed("the notice of {compared.box.id} would replace the input")
+    }
+  }
+
+  io.make_folders(folder)
+  for compared in comparisons {
+    io.save(notice_path(folder, compared), notice.text(compared.box, compared.odds, places))
+  }
+}
+
+fn notice_path(folder: Path, compared: Comparison) -> Path { "{folder}/{compared.box.id}.txt" }
+
 fn run(options: Options) {
   source = io.read(options.file.path()) catch e { fail Failure.read_failed("{e}") }
   prizes = catalog.read(source) catch e { fail Failure.invalid(e.message) }
   comparisons = compare_all(prizes)
+  if options.out is some(folder) {
+    save_notices(folder.path(), options.file.path(), comparisons, prizes.places) catch io.Error(e) {
+      fail Failure.write_failed("the notices are incomplete: {e}")
+    }
+  }
+
   io.write_stdout(report.text(comparisons)) catch e {
     fail Failure.write_failed("the report is incomplete: {e}")
   }

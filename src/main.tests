@@ -1,5 +1,8 @@
 // These tests run the real main, and the real Python, on a simulated machine.
-import server/scenarios { CommandResult, run_command }
+import server/scenarios {
+  CommandResult, check_all_or_nothing, check_concurrent, read_file, run_command, write_file,
+}
+import ./samples
 
 const coins = `
   {
@@ -81,5 +84,55 @@ test "a missing file is reported" with scenarios {
   with_file(coins, () => {
     expect run_command("x")
       == CommandResult { exit_code: 2, stderr: "prize-odds: \"x\": no such file or folder\n" }
+  })
+}
+
+test "--out writes every box's notice, and replaces an earlier one" with scenarios {
+  with_file(coins, () => {
+    write_file("out/plain.txt", "stale")
+    expect run_command("in.json --out out") == CommandResult { stdout: coins_report }
+    expect read_file("out/plain.txt")?.starts_with("Plain: prize odds\n") == true
+    expect read_file("out/kind.txt")?.contains("is guaranteed within 2 draws") == true
+  })
+}
+
+test "no notice is written if any box is refused" with scenarios {
+  with_file(coins.replace(`"pity"`, `"owned": ["crown"], "pity"`), () => {
+    expect run_command("in.json --out out").exit_code == 1
+    expect read_file("out/plain.txt") is none
+  })
+}
+
+test "a notice never replaces the input" with scenarios {
+  with_file(coins, () => {
+    write_file("out/kind.txt", coins)
+    expect run_command("out/kind.txt --out out") == CommandResult {
+      exit_code: 3,
+      stderr: "prize-odds: the notice of kind would replace the input\n",
+    }
+
+    expect read_file("out/kind.txt") == coins and read_file("out/plain.txt") is none
+  })
+}
+
+test "a folder that can't be made is reported" with scenarios {
+  with_file(coins, () => {
+    write_file("out", "a file")
+    found = run_command("in.json --out out")
+    expect found.exit_code == 3 and found.stderr.contains("the notices are incomplete")
+  })
+}
+
+test "whatever fails, a notice is the old one or the whole new one" with scenarios {
+  with_file(samples.file_with(`"draws": [1]`), () => {
+    write_file("out/hero.txt", "old")
+    check_all_or_nothing("in.json --out out")
+  })
+}
+
+test "two runs at once act as if one ran after the other" with scenarios {
+  with_file(samples.file_with(`"draws": [1]`), () => {
+    write_file("other.json", samples.file_with(`"draws": [2]`))
+    check_concurrent("in.json --out out", "other.json --out out")
   })
 }

@@ -16,8 +16,9 @@ pub data Prize { name: Text, within: List<Chance>, expected_draws: Fraction? }
 pub data Odds {
   schedule: Schedule,
   items: List<Prize>,
-  pity_table: Prize?,     // winning anything through the pity table
+  pity_table: Prize?,  // winning anything through the pity table
   on_draw: List<Spread>,  // for each draw count, the chance that this very draw gives each item
+  contents: Map<Text, List<Text>>,  // the items of each table that has a rule
 }
 
 pub fn Odds.of(prizes: Catalog, box: PrizeBox) -> Odds {
@@ -35,7 +36,9 @@ pub fn Odds.of(prizes: Catalog, box: PrizeBox) -> Odds {
 
   pity_table =
     box.pity.map(pity => solver.solve(Route.single(Rate(whole(1), whole(0)))).prize(pity.inner))
-  Odds { schedule, items, pity_table, on_draw }
+  var contents = Map<Text, List<Text>>()
+  for name in box.tables_with_rules() { contents[name] = layout.items_in(prizes, name) }
+  Odds { schedule, items, pity_table, on_draw, contents }
 }
 
 // How an item is won. It first comes as one of `stages` is cleared, and `first_at` has the chance
