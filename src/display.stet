@@ -3,6 +3,7 @@ import big { Nat }
 import unicode { Align }
 import ./catalog { Places }
 import ./fraction { Chance, Fraction }
+import ./wording { Language }
 
 // A *step* is the last displayed digit, so with two places 12.50 is 1250 steps.
 pub type ShownChance =
@@ -76,20 +77,20 @@ pub fn decimal_text(steps: Nat, places: Places) -> Text {
 
 pub fn percent_text(steps: Nat, places: Places) -> Text { "{decimal_text(steps, places)}%" }
 
-pub fn chance_text(chance: Chance, places: Places) -> Text {
+pub fn chance_text(chance: Chance, places: Places, language: Language = :en) -> Text {
   match show(chance, places) {
     :impossible => percent_text(Nat.zero(), places)
     :almost_impossible => "<{percent_text(fraction.one(), places)}"
     :percent(steps) => percent_text(steps, places)
     :almost_certain =>
       ">{percent_text(fraction.subtract(steps_in_100(places), fraction.one()), places)}"
-    :guaranteed => "guaranteed"
+    :guaranteed => language.say(:guaranteed)
   }
 }
 
 // `expected` is none for a prize that can't be won.
-pub fn draws_text(expected: Fraction?, places: Places) -> Text {
-  draws = expected else return "never"
+pub fn draws_text(expected: Fraction?, places: Places, language: Language = :en) -> Text {
+  draws = expected else return language.say(:never_won)
   decimal_text(rounded(draws, steps_in_one(places)), places)
 }
 

@@ -1,4 +1,4 @@
-// prize-odds FILE [--out FOLDER]
+// prize-odds FILE [--out FOLDER] [--language en|ko]
 //
 // Compares each box's published odds with the exact ones, and lists the notices that need
 // correcting. With --out, it also writes each box's new notice.
@@ -10,14 +10,18 @@ import ./comparison { Comparison }
 import ./layout { WrongAnswer }
 import ./notice
 import ./report
+import ./wording { Language }
 
 // Compares published prize odds with the exact ones.
 data Options {
   file: cli.File,
-  out: cli.File?,  // write each box's notice in this folder
+  out: cli.File?,            // write each box's notice in this folder
+  language: Language = :en,  // the notices' language
 }
 
-Options is cli.Cli { file as "FILE", out as "-o --out FOLDER" }
+Options is cli.Cli {
+  file as "FILE", out as "-o --out FOLDER", language as "--language"
+}
 
 type Failure = invalid(Text) | read_failed(Text) | write_failed(Text) | wrong_answer(Text)
 
@@ -31,7 +35,13 @@ fn compare_all(prizes: Catalog) -> List<Comparison> {
 }
 
 // A notice that needed no correction is written too, so that it replaces one from an earlier run.
-fn save_notices(folder: Path, input: Path, comparisons: [Comparison], places: Places) {
+fn save_notices(
+  folder: Path,
+  input: Path,
+  comparisons: [Comparison],
+  places: Places,
+  language: Language,
+) {
   for compared in comparisons {
     if io.is_same_file(notice_path(folder, compared), input) {
       fail Failure.write_failed("the notice of {compared.box.id} would replace the input")
@@ -40,7 +50,8 @@ fn save_notices(folder: Path, input: Path, comparisons: [Comparison], places: Pl
 
   io.make_folders(folder)
   for compared in comparisons {
-    io.save(notice_path(folder, compared), notice.text(compared.box, compared.odds, places))
+    text = notice.text(compared.box, compared.odds, places, language)
+    io.save(notice_path(folder, compared), text)
   }
 }
 
@@ -51,7 +62,13 @@ fn run(options: Options) {
   prizes = catalog.read(source) catch e { fail Failure.invalid(e.message) }
   comparisons = compare_all(prizes)
   if options.out is some(folder) {
-    save_notices(folder.path(), options.file.path(), comparisons, prizes.places) catch io.Error(e) {
+    save_notices(
+      folder.path(),
+      options.file.path(),
+      comparisons,
+      prizes.places,
+      options.language,
+    ) catch io.Error(e) {
       fail Failure.write_failed("the notices are incomplete: {e}")
     }
   }

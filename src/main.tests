@@ -96,6 +96,14 @@ test "--out writes every box's notice, and replaces an earlier one" with scenari
   })
 }
 
+test "--language chooses the notices' language" with scenarios {
+  with_file(coins, () => {
+    expect run_command("in.json --out out --language ko") == CommandResult { stdout: coins_report }
+    expect read_file("out/plain.txt")?.starts_with("Plain 확률 정보\n") == true
+    expect run_command("in.json --out out --language fr").exit_code == 2
+  })
+}
+
 test "no notice is written if any box is refused" with scenarios {
   with_file(coins.replace(`"pity"`, `"owned": ["crown"], "pity"`), () => {
     expect run_command("in.json --out out").exit_code == 1

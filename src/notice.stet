@@ -1,80 +1,81 @@
 // What a player reads. It's made from the exact odds alone.
 import ./catalog { Places, PrizeBox }
 import ./display
+import ./fraction { Chance }
 import ./odds { Odds, Prize }
+import ./wording { Language, Phrase }
 
-type Notice { box: read PrizeBox, odds: read Odds, places: Places }
+type Notice { box: read PrizeBox, odds: read Odds, places: Places, language: Language }
 
-pub fn text(box: PrizeBox, odds: Odds, places: Places) -> Text {
-  notice = Notice { box, odds, places }
-  var sections: List<Text> = ["{box.name}: prize odds\n", notice.rules()]
+pub fn text(box: PrizeBox, odds: Odds, places: Places, language: Language) -> Text {
+  notice = Notice { box, odds, places, language }
+  var sections: List<Text> = [notice.line(:title(box.name)), notice.rules()]
   if box.pity is some(pity) { sections.push(notice.schedule_table(pity.inner)) }
   sections.push(notice.on_draw_table())
   sections.push(notice.within_table())
-  sections.push("Figures are rounded, so a column may not add up to exactly 100%.\n")
+  sections.push(notice.line(:rounding))
   sections.join("\n")
 }
 
+fn Notice.say(self, phrase: Phrase) -> Text { @language.say(phrase) }
+
+fn Notice.line(self, phrase: Phrase) -> Text { "{@say(phrase)}\n" }
+
+fn Notice.chance(self, chance: Chance) -> Text { display.chance_text(chance, @places, @language) }
+
 fn Notice.rules(self) -> Text {
   var lines = List<Text>()
-  for name, items in @odds.contents { lines.push("[{name}] holds {items.join(", ")}.") }
+  for name, items in @odds.contents { lines.push(@line(:holds(name, items.join(", ")))) }
   if @box.pity is some(pity) {
-    wait = @odds.schedule.longest_wait()
-    lines.push(
-      "A prize from [{pity.inner}] is guaranteed within {wait.with_noun("draw", "draws")}."
-    )
-    lines.push("The count starts at zero, and again whenever a prize comes from [{pity.inner}].")
+    lines.push(@line(:guarantee(pity.inner, @odds.schedule.longest_wait())))
+    lines.push(@line(:count_restarts(pity.inner)))
   }
 
-  for name in @odds.contents.keys().filter(name => @box.no_duplicates.any(other => other == name)) {
-    lines.push("[{name}] gives no item that you own, until you own all of its items.")
-  }
-
+  for name in @box.no_duplicates { lines.push(@line(:no_duplicates(name))) }
   if @box.no_duplicates.is_empty() {
-    if @box.pity is none { lines.push("Every draw is independent.") }
+    if @box.pity is none { lines.push(@line(:independent)) }
   } else if @box.owned.is_empty() {
-    lines.push("These odds are for a player who starts with no items.")
+    lines.push(@line(:owns_nothing))
   } else {
-    lines.push("These odds are for a player who starts with only {@box.owned.join(", ")}.")
+    lines.push(@line(:owns(@box.owned.join(", "))))
   }
 
-  lines.map(line => "- {line}\n").join("")
+  lines.map(line => "- {line}").join("")
 }
 
 // Neighboring draws with the very same chance share a row.
 fn Notice.schedule_table(self, name: Str) -> Text {
-  schedule = @odds.schedule
-  var rows: List<List<Text>> = [["Draw", "Chance"]], first = 1
-  for run in schedule.hits.chunks_by(hit => hit) {
+  var rows: List<List<Text>> = [[@say(:draw_column), @say(:chance_column)]], first = 1
+  for run in @odds.schedule.hits.chunks_by(hit => hit) {
     last = first + run.size - 1
     draws = if first == last { "{first}" } else { "{first}-{last}" }
-    rows.push([draws, display.chance_text(schedule.chance(first - 1), @places)])
+    rows.push([draws, @chance(@odds.schedule.chance(first - 1))])
     first = last + 1
   }
 
-  "Chance of a prize from [{name}], counting draws since the last one\n{display.table_text(rows)}"
+  @line(:schedule_heading(name)) + display.table_text(rows)
 }
 
 fn Notice.on_draw_table(self) -> Text {
-  var rows: List<List<Text>> = [["Prize"] + @box.draws.map(count => "Draw {count}")]
+  counts = @box.draws.map(count => @say(:on_draw_column(count)))
+  var rows: List<List<Text>> = [[@say(:prize_column)] + counts]
   for at, item in @odds.items {
-    chances = @odds.on_draw.map(spread => display.chance_text(spread.chance(at), @places))
-    rows.push([item.name] + chances)
+    rows.push([item.name] + @odds.on_draw.map(spread => @chance(spread.chance(at))))
   }
 
-  "Chance that a given draw gives each prize\n{display.table_text(rows)}"
+  @line(:on_draw_heading) + display.table_text(rows)
 }
 
 fn Notice.within_table(self) -> Text {
-  counts = @box.draws.map(count => count.with_noun("draw", "draws"))
-  var rows: List<List<Text>> = [["Prize"] + counts + ["Expected draws"]]
-  if @odds.pity_table is some(prize) { rows.push(@within_row("Any from [{prize.name}]", prize)) }
+  counts = @box.draws.map(count => @say(:within_column(count)))
+  var rows: List<List<Text>> = [[@say(:prize_column)] + counts + [@say(:expected_column)]]
+  if @odds.pity_table is some(prize) { rows.push(@within_row(@say(:any_from(prize.name)), prize)) }
   for item in @odds.items { rows.push(@within_row(item.name, item)) }
-  "Chance of winning each prize at least once\n{display.table_text(rows)}"
+  @line(:within_heading) + display.table_text(rows)
 }
 
 fn Notice.within_row(self, label: Str, prize: Prize) -> List<Text> {
   [Text(label)]
-    + prize.within.map(chance => display.chance_text(chance, @places))
-    + [display.draws_text(prize.expected_draws, @places)]
+    + prize.within.map(chance => @chance(chance))
+    + [display.draws_text(prize.expected_draws, @places, @language)]
 }

@@ -2,8 +2,8 @@ import ./catalog { Catalog }
 import ./model { Game }
 import ./samples { Sketch }
 
-fn notice_of(prizes: Catalog) -> Text {
-  text(prizes.boxes[0], Odds.of(prizes, prizes.boxes[0]), prizes.places)
+fn notice_of(prizes: Catalog, language: Language = :en) -> Text {
+  text(prizes.boxes[0], Odds.of(prizes, prizes.boxes[0]), prizes.places, language)
 }
 
 const every_rule = `
@@ -49,14 +49,34 @@ test "a notice gives the rules and the exact figures" {
     """
 }
 
+test "a Korean notice has the same figures, and no English" {
+  prizes = samples.catalog_with(every_rule)
+  korean = notice_of(prizes, :ko)
+  expect korean.contains("- 4회 이내에 [rare] 보상을 확정 획득합니다.\n")
+  expect korean.count("확정") == notice_of(prizes).count("guaranteed")
+  expect figures_in(korean) == figures_in(notice_of(prizes))
+
+  var rest = korean
+  for name in prizes.item_names() + ["rare", "Hero Box"] { rest = rest.replace(name, "") }
+  expect not rest.bytes.any(byte => byte.is_letter())
+}
+
+fn figures_in(notice: Str) -> List<Text> {
+  notice.words()
+    .map(word => Text(word))
+    .filter(word => word.has('.') and word[0].is_digit() and not word.starts_with("100%"))
+}
+
 test "a rise that reaches 100% first brings the guarantee forward" {
   found = notice_of(samples.catalog_with(every_rule.replace("40", "90")))
   expect found.contains("is guaranteed within 3 draws")
 }
 
 test "a long run of draws isn't a guarantee" {
-  found = notice_of(samples.catalog_with(`"draws": [5000]`))
-  expect found.contains(">99.99%") and not found.contains("guaranteed")
+  found = notice_of(samples.catalog_with(`"draws": [5000]`), each(Language.all))
+  expect found.contains(">99.99%")
+    and not found.contains("guaranteed")
+    and not found.contains("확정")
 }
 
 test "the text says guaranteed or zero exactly when the plain model does" (sketch: Sketch) {

@@ -1,0 +1,90 @@
+// Every phrase of a notice, in each language.
+
+pub type Language = en | ko
+
+pub type Phrase =
+  | title(box: Str)
+  | holds(group: Str, items: Str)
+  | guarantee(group: Str, draws: Int)
+  | count_restarts(group: Str)
+  | no_duplicates(group: Str)
+  | independent
+  | owns_nothing
+  | owns(items: Str)
+  | schedule_heading(group: Str)
+  | on_draw_heading
+  | within_heading
+  | draw_column
+  | chance_column
+  | prize_column
+  | on_draw_column(draw: Int)
+  | within_column(draws: Int)
+  | expected_column
+  | any_from(group: Str)
+  | guaranteed
+  | never_won
+  | rounding
+
+pub fn Language.say(self, phrase: Phrase) -> Text {
+  match self {
+    :en => english(phrase)
+    :ko => korean(phrase)
+  }
+}
+
+fn english(phrase: Phrase) -> Text {
+  match phrase {
+    :title(box) => "{box}: prize odds"
+    :holds(group, items) => "[{group}] holds {items}."
+    :guarantee(group, draws) =>
+      "A prize from [{group}] is guaranteed within {draws.with_noun("draw", "draws")}."
+    :count_restarts(group) =>
+      "The count starts at zero, and again whenever a prize comes from [{group}]."
+    :no_duplicates(group) => "[{group}] gives no item that you own, until you own all of its items."
+    :independent => "Every draw is independent."
+    :owns_nothing => "These odds are for a player who starts with no items."
+    :owns(items) => "These odds are for a player who starts with only {items}."
+    :schedule_heading(group) =>
+      "Chance of a prize from [{group}], counting draws since the last one"
+    :on_draw_heading => "Chance that a given draw gives each prize"
+    :within_heading => "Chance of winning each prize at least once"
+    :draw_column => "Draw"
+    :chance_column => "Chance"
+    :prize_column => "Prize"
+    :on_draw_column(draw) => "Draw {draw}"
+    :within_column(draws) => draws.with_noun("draw", "draws")
+    :expected_column => "Expected draws"
+    :any_from(group) => "Any from [{group}]"
+    :guaranteed => "guaranteed"
+    :never_won => "never"
+    :rounding => "Figures are rounded, so a column may not add up to exactly 100%."
+  }
+}
+
+// No particle follows a name unless it's the same after every syllable, as 에서 is.
+fn korean(phrase: Phrase) -> Text {
+  match phrase {
+    :title(box) => "{box} 확률 정보"
+    :holds(group, items) => "[{group}] 구성품: {items}"
+    :guarantee(group, draws) => "{draws.with_commas()}회 이내에 [{group}] 보상을 확정 획득합니다."
+    :count_restarts(group) =>
+      "누적 횟수는 0에서 시작하며, [{group}]에서 보상을 얻을 때마다 초기화됩니다."
+    :no_duplicates(group) => "[{group}] 구성품을 모두 모을 때까지 보유한 아이템은 나오지 않습니다."
+    :independent => "모든 뽑기는 독립 시행입니다."
+    :owns_nothing => "보유한 아이템이 없는 이용자 기준입니다."
+    :owns(items) => "다음 아이템만 보유한 이용자 기준입니다: {items}"
+    :schedule_heading(group) => "[{group}] 보상의 회차별 확률 (마지막 획득 이후)"
+    :on_draw_heading => "해당 회차에 각 보상이 나올 확률"
+    :within_heading => "각 보상을 한 번 이상 획득할 확률"
+    :draw_column => "회차"
+    :chance_column => "확률"
+    :prize_column => "보상"
+    :on_draw_column(draw) => "{draw}회차"
+    :within_column(draws) => "{draws.with_commas()}회 이내"
+    :expected_column => "기대 횟수"
+    :any_from(group) => "[{group}] 중 하나"
+    :guaranteed => "확정"
+    :never_won => "획득 불가"
+    :rounding => "반올림한 값이므로 합계가 정확히 100%가 아닐 수 있습니다."
+  }
+}
