@@ -5,7 +5,7 @@
 // that the stage before left, and every later one starts with none. Those later runs are all alike,
 // so their number is geometric, and its average is exact.
 import big { Nat }
-import ./fraction { Fraction, Fractions, Positive, divide_exactly, subtract, sum_of }
+import ./fraction { Fraction, Fractions, Positive, divide_exactly, subtract }
 import ./schedule { Schedule }
 import ./spread { Spread }
 import ./stages { Outcomes, Stages }
@@ -33,67 +33,78 @@ pub fn expected_draws(schedule: Schedule, all: Stages) -> Fractions? {
   elapsed
 }
 
-// The expected number of draws that a stage makes after `i` misses is
-// `(first_run[i] * escape + later_run[i] * restart) / denominator`.
+// The draws that a stage is expected to make, in all or after some number of misses, are
+// `(first * escape + later * restart) / denominator`, if its first run makes `first` of them and a
+// later run makes `later`.
 type Stage {
-  ways: List<Outcomes>,
-  total: Positive,  // what each of `ways` is out of
-  first_run: List<Nat>,
-  later_run: List<Nat>,
-  restart: Nat,  // the weight of the first run ending without a win
-  escape: Nat,   // the weight of a later run ending with a win
+  runs: Runs,
+  start: Spread,
+  first: RunTotals,
+  later: RunTotals,
+  escape: Nat,  // the weight of a later run ending with a win
   denominator: Positive,
 }
 
 // `start` has the chance of each number of misses as the stage begins.
 fn Stage.solve(ways: [Outcomes], total: Positive, start: Spread) -> Stage? {
-  // A run has at most this many misses, so scaling by it keeps every weight whole.
-  scale = total.pow(ways.size - 1)
-  first_run = run_from(start, ways, total, scale)
-  later_run = run_from(Spread.certain(0, ways.size), ways, total, scale)
-  restart = restart_weight(first_run, ways)
-  escape = subtract(scale.mul(total), restart_weight(later_run, ways))
+  runs = Runs { ways, total, scale: total.pow(ways.size - 1) }
+  first = runs.totals(start)
+  later = runs.totals(runs.no_misses())
+  escape = subtract(runs.scale.mul(total), later.restart)
   if escape.is_zero() { return none }
 
-  denominator = start.total.mul(scale).mul(escape)
-  Stage { ways, total, first_run, later_run, restart, escape, denominator }
-}
-
-// Returns the chance that a run makes a draw after each number of misses, out of
-// `start.total * scale`.
-fn run_from(start: Spread, ways: [Outcomes], total: Positive, scale: Nat) -> List<Nat> {
-  var reached = List<Nat>(), carried = Nat.zero()
-  for misses, weight in start.weights {
-    reached.push(carried.add(weight.mul(scale)))
-    carried = divide_exactly(reached[misses].mul(ways[misses].miss_loss), total)
-  }
-
-  reached
-}
-
-fn restart_weight(run: [Nat], ways: [Outcomes]) -> Nat {
-  sum_of(List.filled_by(run.size, misses => run[misses].mul(ways[misses].hit_loss)))
+  denominator = start.total.mul(runs.scale).mul(escape)
+  Stage { runs, start, first, later, escape, denominator }
 }
 
 fn Stage.combine(self, first: Nat, later: Nat) -> Nat {
-  first.mul(@escape).add(later.mul(@restart))
+  first.mul(@escape).add(later.mul(@first.restart))
 }
 
 fn Stage.length(self) -> Fraction {
-  Fraction {
-    numerator: @combine(sum_of(@first_run), sum_of(@later_run)),
-    denominator: @denominator,
-  }
+  Fraction { numerator: @combine(@first.draws, @later.draws), denominator: @denominator }
 }
 
 // Returns the chance of each number of misses just after the draw that clears this stage.
 fn Stage.misses_at_end(self) -> Spread {
-  var weights = List.filled(@ways.size, Nat.zero())
-  for misses, ways in @ways {
-    draws = @combine(@first_run[misses], @later_run[misses])
-    weights[0] = weights[0].add(draws.mul(ways.hit_win))
-    if misses + 1 < weights.size { weights[misses + 1] = draws.mul(ways.miss_win) }
-  }
+  var later = List<Nat>(), weights = List.filled(@runs.ways.size, Nat.zero())
+  @runs.follow(@runs.no_misses(), (_, reached) => later.push(reached))
+  @runs.follow(@start, (misses, reached) => {
+    draws = @combine(reached, later[misses])
+    weights[0] = weights[0].add(draws.mul(@runs.ways[misses].hit_win))
+    if misses + 1 < weights.size { weights[misses + 1] = draws.mul(@runs.ways[misses].miss_win) }
+  })
 
-  Spread.checked(weights, @denominator.mul(@total)) else panic("a stage is cleared exactly once")
+  Spread.checked(weights, @denominator.mul(@runs.total))
+    else panic("a stage is cleared exactly once")
+}
+
+// Each of `ways` is out of `total`. `scale` has a factor of `total` for each miss that a run can
+// have, which keeps every weight whole.
+type Runs { ways: List<Outcomes>, total: Positive, scale: Nat }
+
+// The weights of a run's draws, and of its ending in a hit that doesn't win.
+data RunTotals { draws: Nat, restart: Nat }
+
+fn Runs.no_misses(self) -> Spread { Spread.certain(0, @ways.size) }
+
+// Passes on the chance that a run makes a draw after each number of misses, out of
+// `start.total * scale`. For a slow rise, a list of them all would take gigabytes.
+fn Runs.follow(self, start: Spread, visit: fn(Size, Nat)) {
+  var carried = Nat.zero()
+  for misses, weight in start.weights {
+    reached = carried.add(weight.mul(@scale))
+    visit(misses, reached)
+    carried = divide_exactly(reached.mul(@ways[misses].miss_loss), @total)
+  }
+}
+
+fn Runs.totals(self, start: Spread) -> RunTotals {
+  var draws = Nat.zero(), restart = Nat.zero()
+  @follow(start, (misses, reached) => {
+    draws = draws.add(reached)
+    restart = restart.add(reached.mul(@ways[misses].hit_loss))
+  })
+
+  RunTotals { draws, restart }
 }
