@@ -20,6 +20,9 @@ pub fn whole(number: u64) -> Fraction {
   Fraction { numerator: Nat.from_u64(number), denominator: one() }
 }
 
+pub const impossible: Chance = whole(0)
+pub const certain: Chance = whole(1)
+
 pub fn ratio(numerator: u64, denominator: u64) -> Fraction {
   require denominator > 0
 

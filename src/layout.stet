@@ -1,7 +1,7 @@
 // A box with its nesting taken out by the older module's flattening. Only the tables that have a
 // rule are kept apart.
 import ./catalog { Catalog, Invalid, PrizeBox }
-import ./fraction { Chance, Fraction, whole }
+import ./fraction { Chance, impossible }
 import ./old_odds { OldOdds }
 import ./schedule { Schedule }
 import ./spread { Spread }
@@ -34,7 +34,7 @@ pub fn Layout.of(prizes: Catalog, box: PrizeBox) -> Layout {
     schedule = Schedule.of(pity, top.chance_of(pity.inner))
     rates = rates_with_pity(top, flatten(prizes, pity.inner, protected), pity.inner)
   } else {
-    for at, name in top.names { rates[name] = Rate(top.spread.chance(at), whole(0)) }
+    for at, name in top.names { rates[name] = Rate(top.spread.chance(at), impossible) }
   }
 
   var sources = List<Source>()
@@ -75,7 +75,7 @@ fn flatten(prizes: Catalog, root: Str, closed: [Text]) -> Shares {
 }
 
 fn Shares.chance_of(self, name: Str) -> Chance {
-  at = @names.find_where(each_name => each_name == name) else return whole(0)
+  at = @names.find_where(each_name => each_name == name) else return impossible
   @spread.chance(at)
 }
 
@@ -83,12 +83,12 @@ fn Shares.chance_of(self, name: Str) -> Chance {
 fn rates_with_pity(top: Shares, inside: Shares, pity_table: Str) -> Map<Text, Rate> {
   miss = fraction.opposite(top.chance_of(pity_table))
   var rates = Map<Text, Rate>()
-  for at, name in inside.names { rates[name] = Rate(inside.spread.chance(at), whole(0)) }
+  for at, name in inside.names { rates[name] = Rate(inside.spread.chance(at), impossible) }
   for at, name in top.names {
     if name == pity_table { continue }
 
     // If the box gives nothing but the pity table, no draw misses.
-    on_miss = if miss.is_zero() { whole(0) } else { top.spread.chance(at).divided_by(miss) }
+    on_miss = if miss.is_zero() { impossible } else { top.spread.chance(at).divided_by(miss) }
     rates[name] = Rate(inside.chance_of(name), on_miss)
   }
 

@@ -1,7 +1,7 @@
 // A box's exact odds, for a player who starts with no misses.
 import big { Nat }
 import ./catalog { Catalog, Draws, PrizeBox }
-import ./fraction { Chance, Fraction, Fractions, Positive, whole }
+import ./fraction { Chance, Fraction, Fractions, Positive, certain, impossible }
 import ./layout { Layout, Source }
 import ./pick_order
 import ./schedule { Schedule }
@@ -35,7 +35,7 @@ pub fn Odds.of(prizes: Catalog, box: PrizeBox) -> Odds {
   })
 
   pity_table =
-    box.pity.map(pity => solver.solve(Route.single(Rate(whole(1), whole(0)))).prize(pity.inner))
+    box.pity.map(pity => solver.solve(Route.single(Rate(certain, impossible))).prize(pity.inner))
   var contents = Map<Text, List<Text>>()
   for name in box.tables_with_rules() { contents[name] = layout.items_in(prizes, name) }
   Odds { schedule, items, pity_table, on_draw, contents }
@@ -46,19 +46,19 @@ pub fn Odds.of(prizes: Catalog, box: PrizeBox) -> Odds {
 data Route { stages: Stages, first_at: Spread, again: Chance }
 
 fn Route.single(rate: Rate) -> Route {
-  Route { stages: [rate], first_at: Spread.certain(0, 1), again: whole(1) }
+  Route { stages: [rate], first_at: Spread.certain(0, 1), again: certain }
 }
 
 // `missing` has the weights of the source's items that the player can win and doesn't own.
 fn route_to(source: Source, item: Size, is_owned: Bool, missing: [Positive]) -> Route {
   share = source.items.spread.chance(item)
-  if share.is_zero() { return Route.single(Rate(whole(0), whole(0))) }
+  if share.is_zero() { return Route.single(Rate(impossible, impossible)) }
 
   if is_owned {
     // It can't come until every missing item has. Those stages are put over the last one's total.
-    certain = Fraction { numerator: share.denominator, denominator: share.denominator }
-    all = List.filled(missing.size, source.rate.times(certain)) + [source.rate.times(share)]
-    return Route { stages: all, first_at: Spread.certain(missing.size, all.size), again: whole(1) }
+    unchanged = Fraction { numerator: share.denominator, denominator: share.denominator }
+    all = List.filled(missing.size, source.rate.times(unchanged)) + [source.rate.times(share)]
+    return Route { stages: all, first_at: Spread.certain(missing.size, all.size), again: certain }
   }
 
   var others = copy missing

@@ -1,4 +1,4 @@
-import ./fraction { ratio }
+import ./fraction { ratio, whole }
 import ./model { Game, Ratio }
 import ./samples { Sketch }
 
