@@ -2,6 +2,7 @@
 import server/scenarios {
   CommandResult, check_all_or_nothing, check_concurrent, read_file, run_command, write_file,
 }
+import ./old_odds { OldOdds }
 import ./samples
 
 const coins = `
@@ -76,6 +77,16 @@ test "a table that Python refuses is reported" with scenarios {
     expect run_command("in.json") == CommandResult {
       exit_code: 1,
       stderr: "prize-odds: plain: the table \"coin\" contains itself\n",
+    }
+  })
+}
+
+test "a wrong answer from Python stops the run" with scenarios {
+  with_file(coins, () => {
+    OldOdds.flatten.answer_next([])
+    expect run_command("in.json") == CommandResult {
+      exit_code: 4,
+      stderr: "prize-odds: plain: the flattened chances of \"coin\" don't add up to one\n",
     }
   })
 }

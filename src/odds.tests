@@ -87,3 +87,15 @@ test "so is every figure of a box with all the rules at once" {
     }.catalog()
   )
 }
+
+test "so is every figure when a rule covers the whole box" {
+  rules = each(
+    `"no_duplicates": ["all"], "owned": ["gold"]`,
+    `"pity": {"table": "all", "guaranteed_at": 3}`,
+    `"pity": {"table": "all", "guaranteed_at": 3}, "no_duplicates": ["all", "all"]`,
+  )
+
+  var prizes = samples.catalog_with(`"draws": [1, 5, 6], ` + rules)
+  _ = prizes.tables.swap_remove("unused")  // The comparison expects every item to be in the box.
+  expect_same_as_model(prizes)
+}
