@@ -6,10 +6,14 @@ checked against the game's server before a notice is published.
 
 - **What does a guarantee count?** Draws in a row that missed one nested table. Any prize drawn
   through that table starts the count again. A box has one such count, and it starts at zero.
+  Two counts in one box, or a guarantee of a featured item after a lost coin toss, can't be
+  described.
 - **Who pays for a rising chance?** Everything outside that table, in proportion.
 - **Where does an owned item's share go?** To the other items of its protected table, in proportion,
   so the table's own chance doesn't change. Once all of them are owned, the table gives duplicates
   at its listed weights.
+- **What if protection is ambiguous?** A box is refused if a protected table's item can also be
+  reached outside that table, or if a protected table contains another table that has a rule.
 - **What if the old version rounds a possible prize to 0.00%, or a possible failure to 100.00%?**
   The versions still agree to the displayed precision, but the notice is listed as needing
   correction, and the new one says `<0.01%` or `>99.99%`.
@@ -22,3 +26,20 @@ checked against the game's server before a notice is published.
    precision.
 5. Every figure is the exact one, rounded once.
 6. A notice is listed for correction exactly when one of its figures misleads me.
+
+## Other rules
+- Both versions round halves up. The old one also works in fractions, so ties can't divide them.
+- A chance that rises counts as a guarantee for rule 4, since it always reaches 100%.
+- An item that's both inside and outside the pity table starts the count again only when it comes
+  through that table, and only then counts for "Any from".
+- Winning an owned item means winning it again. Owning an item outside a protected table changes
+  nothing.
+- An item with a weight of 0 is shown as 0%, with "never" for its expected draws. A protected table
+  doesn't wait for it.
+- Items are listed in the order that the file first names them.
+- A name has to be printable, in NFC, and have no space at either end. An item can't share a name
+  with a table. An id is made of a to z, 0 to 9, - and _.
+- A box is refused if it has a cycle or a table with no weight, or names a rule's table or an owned
+  item that it doesn't contain. An unknown field is refused too.
+- If any box is refused, no notice is written. `--out` never removes the notice of a box that has
+  left the file, and never replaces the input.
