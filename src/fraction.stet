@@ -122,11 +122,7 @@ pub fn sum_of(numbers: [Nat]) -> Nat {
   claim result.value() == numbers.sum(number => number.value())
 
   var sum = Nat.zero()
-  for at, number in numbers {
-    invariant sum.value() == numbers[..at].sum(each_number => each_number.value())
-
-    sum = sum.add(number)
-  }
+  for number in numbers { sum = sum.add(number) }
 
   sum
 }

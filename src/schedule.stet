@@ -44,10 +44,6 @@ fn Schedule.rising(base: Chance, step: Fraction, after: Size, guaranteed_at: Dra
   var hits = List<Nat>(), hit = base.numerator.mul(step.denominator)
   loop {
     invariant hit.value() == risen(base, step, after, hits.size - 1)
-    invariant every misses in 0..hits.size {
-      hits[misses].value() == risen(base, step, after, misses)
-        and hits[misses].value() < total.value()
-    }
 
     if hits.size >= after { hit = hit.add(increase) }
     if guaranteed_at == hits.size + 1 or hit.compare(total) >= 0 { break }
