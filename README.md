@@ -55,7 +55,7 @@ These are about the Stet code, for calls that return. Nothing is proved about th
 - From every state a player can be in, the chances of a draw's outcomes add up to exactly one, so
   the calculation never loses or invents any chance from draw to draw.
 - An exact chance is classed as guaranteed only if it's one, and as zero only if it's zero. Any
-  number that's shown for it is the nearest, and is never 0% or 100%.
+  other chance is rounded to the nearest digit, or gets `<` or `>` if that would be 0% or 100%.
 - Given the base chance and the step, a rising chance grows by that step for each draw. A guarantee
   is never late, and comes early only if the chance has reached 100%.
 - A published figure passes exactly when it's the exact one correctly rounded, and says 0% or 100%
