@@ -25,6 +25,28 @@ fn Ratio.mul(self, b: Ratio) -> Ratio { Ratio(@top.mul(b.top), @bottom.mul(b.bot
 fn Ratio.div(self, b: Ratio) -> Ratio { Ratio(@top.mul(b.bottom), @bottom.mul(b.top)) }
 fn Ratio.rest(self) -> Ratio { Ratio(@bottom.sub(@top), @bottom) }
 
+// Counts the last displayed digit of this number times `scale`, with halves going up.
+pub fn Ratio.steps(self, scale: Int, places: Int) -> Integer {
+  raised = @mul(of(scale)).mul(of(10.pow(places))).add(of(1, 2))
+  quotient(raised.top, raised.bottom)
+}
+
+pub fn written(steps: Integer, places: Int) -> Text {
+  one = Integer.from_int(10.pow(places))
+  units = quotient(steps, one)
+  if places == 0 { return units.decimal() }
+  "{units.decimal()}.{steps.sub(units.mul(one)).add(one).decimal()[1..]}"
+}
+
+// Writes a chance as NOTES.md says to, with this word for a certain one.
+pub fn Ratio.percent(self, places: Int, guaranteed: Str) -> Text {
+  if self == of(1) { return guaranteed }
+  steps = @steps(100, places)
+  if steps == of(1).steps(100, places) { return ">{written(steps.sub_int(1), places)}%" }
+  if steps.is_zero() and self != of(0) { return "<{written(steps.add_int(1), places)}%" }
+  "{written(steps, places)}%"
+}
+
 // `owned` is sorted, and has only the items of protected tables.
 data State { misses: Int, owned: List<Text> }
 
@@ -105,6 +127,16 @@ fn add_to(edit chances: Map<State, Ratio>, state: State, chance: Ratio) {
 // A prize is an item's name, or the pity table's.
 fn Game.gives(self, way: Way, prize: Str) -> Bool {
   way.item == prize or (way.is_hit and @box.pity?.inner == prize)
+}
+
+// Returns the pity table's chance on each draw of a player who keeps missing it.
+pub fn Game.hits_while_missing(self) -> List<Ratio> {
+  var hits = List<Ratio>()
+  while hits.last() != of(1) {
+    hits.push(total_of(@draw(State { ..@start(), misses: hits.size }).filter(way => way.is_hit)))
+  }
+
+  hits
 }
 
 // Returns the chance that each draw gives the prize, or with `first_only`, gives it first.

@@ -49,6 +49,80 @@ test "a notice gives the rules and the exact figures" {
     """
 }
 
+test "so does a Korean notice, here with a hat that can't be won" {
+  source = samples.file_with(every_rule).replace(`"hat", "weight": 1`, `"hat", "weight": 0`)
+  expect notice_of(catalog.read(source), :ko) == """
+    Hero Box 확률 정보
+
+    - [rare] 구성품: sword, shield
+    - 4회 이내에 [rare] 보상을 확정 획득합니다.
+    - 누적 횟수는 0에서 시작하며, [rare]에서 보상을 얻을 때마다 초기화됩니다.
+    - [rare] 구성품을 모두 모을 때까지 보유한 아이템은 나오지 않습니다.
+    - 다음 아이템만 보유한 이용자 기준입니다: shield
+
+    [rare] 보상의 회차별 확률 (마지막 획득 이후)
+    회차    확률
+    1-2   10.00%
+    3     50.00%
+    4       확정
+
+    해당 회차에 각 보상이 나올 확률
+    보상     1회차   4회차
+    gold    60.00%  33.54%
+    sword   10.00%  45.10%
+    shield   0.00%   4.60%
+    hat      0.00%   0.00%
+    cape    30.00%  16.77%
+
+    각 보상을 한 번 이상 획득할 확률
+    보상            1회 이내  4회 이내  기대 횟수
+    [rare] 중 하나    10.00%      확정       3.12
+    gold              60.00%    95.34%       1.73
+    sword             10.00%      확정       3.12
+    shield             0.00%     5.95%       9.35
+    hat                0.00%     0.00%  획득 불가
+    cape              30.00%    68.55%       3.85
+
+    반올림한 값이므로 합계가 정확히 100%가 아닐 수 있습니다.
+
+    """
+}
+
+// Returns the sentences below the title, for a box with these rules.
+fn rules_with(rules: Str, language: Language) -> List<Text> {
+  notice_of(samples.catalog_with(`"draws": [1], ` + rules), language)
+    .lines()
+    .filter_map(line => line.strip_prefix("- ").map(sentence => Text(sentence)))
+}
+
+test "a box with no rules says that its draws are independent" {
+  expect rules_with(`"owned": ["hat"]`, :en) == ["Every draw is independent."]
+  expect rules_with(`"owned": ["hat"]`, :ko) == ["모든 뽑기는 독립 시행입니다."]
+}
+
+test "a box with only a guarantee doesn't" {
+  rules = `"pity": {"table": "looks", "guaranteed_at": 7}`
+  expect rules_with(rules, :en) == [
+    "[looks] holds hat, cape.",
+    "A prize from [looks] is guaranteed within 7 draws.",
+    "The count starts at zero, and again whenever a prize comes from [looks].",
+  ]
+}
+
+test "nor does a box with only duplicate protection" {
+  expect rules_with(`"no_duplicates": ["looks"]`, :en) == [
+    "[looks] holds hat, cape.",
+    "[looks] gives no item that you own, until you own all of its items.",
+    "These odds are for a player who starts with no items.",
+  ]
+
+  expect rules_with(`"no_duplicates": ["looks"]`, :ko) == [
+    "[looks] 구성품: hat, cape",
+    "[looks] 구성품을 모두 모을 때까지 보유한 아이템은 나오지 않습니다.",
+    "보유한 아이템이 없는 이용자 기준입니다.",
+  ]
+}
+
 test "a Korean notice has the same figures, and no English" {
   prizes = samples.catalog_with(every_rule)
   korean = notice_of(prizes, :ko)
@@ -94,5 +168,67 @@ test "the text says guaranteed or zero exactly when the plain model does" (sketc
         expect (cells[at + 1] == "0%") == (exact[section][draws - 1] == model.of(0))
       }
     }
+  }
+}
+
+// Returns the cells of a table, without its title and its columns' headings.
+fn cells_of(section: Str) -> List<List<Text>> {
+  section.lines()[2..].map(line => {
+    line.split_text("  ").map(cell => Text(cell.trim())).filter(cell => not cell.is_empty())
+  })
+}
+
+// Returns the chance that the pity table's section gives for each draw, in order.
+fn hits_in(section: Str) -> List<Text> {
+  var hits = List<Text>()
+  for row in cells_of(section) {
+    (first, last) = row[0].cut('-')
+    expect first.to_int() == hits.size + 1
+    hits.grow_to((last else first).to_int() else panic("it's a draw"), row[1])
+  }
+
+  hits
+}
+
+// These words are written out again, so that a slip in wording.stet isn't in the test too.
+fn expect_notice_of_model(prizes: Catalog, language: Language) {
+  (guaranteed, never_won, any_rare, promise) = match language {
+    :en => ("guaranteed", "never", "Any from [rare]", "is guaranteed within N draw")
+    :ko => ("확정", "획득 불가", "[rare] 중 하나", "- N회 이내에 [rare] 보상을 확정")
+  }
+
+  (game, box, places) = (Game(prizes), prizes.boxes[0], prizes.places)
+  var on_draw = List<List<Text>>(), within = List<List<Text>>()
+  for name in (if box.pity is none { [] } else { [Text("rare")] }) + prizes.item_names() {
+    if name != "rare" {
+      each_draw = game.by_draw(name, 6, first_only: false)
+      on_draw.push([name] + box.draws.map(n => each_draw[n - 1].percent(places, guaranteed)))
+    }
+
+    so_far = game.within(name, 6)
+    wait = game.expected_draws(name).map(draws => model.written(draws.steps(1, places), places))
+    within.push(
+      [if name == "rare" { Text(any_rare) } else { name }]
+        + box.draws.map(n => so_far[n - 1].percent(places, guaranteed))
+        + [wait else Text(never_won)]
+    )
+  }
+
+  notice = notice_of(prizes, language)
+  sections = notice.split_text("\n\n")
+  expect sections.size == if box.pity is none { 5 } else { 6 }
+  expect cells_of(sections[sections.size - 3]) == on_draw
+  expect cells_of(sections[sections.size - 2]) == within
+  if box.pity is not none {
+    hits = game.hits_while_missing()
+    expect hits_in(sections[2]) == hits.map(hit => hit.percent(places, guaranteed))
+    expect sections[1].contains(promise.replace("N", "{hits.size}"))
+  }
+}
+
+test "every printed figure is the plain model's, rounded once" (sketch: Sketch, places: Places) {
+  set_time_limit(120s)
+  for language in Language.all {
+    expect_notice_of_model(Catalog { ..sketch.catalog(), places }, language)
   }
 }
