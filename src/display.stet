@@ -3,7 +3,7 @@ import big { Nat }
 import unicode { Align }
 import ./catalog { Places }
 import ./fraction { Chance, Fraction }
-import ./wording { Language }
+import ./wording { Language, says_guaranteed, says_never }
 
 // A *step* is the last displayed digit, so with two places 12.50 is 1250 steps.
 pub type ShownChance =
@@ -69,15 +69,69 @@ pub fn show(chance: Chance, places: Places) -> ShownChance {
   :percent(steps)
 }
 
+// Whether the text is this many steps, written as digits with `places` of them after a point.
+pub spec fn spells(text: [u8], steps: Int, places: Int) -> Bool {
+  point = if places <= 0 { text.size } else { text.size - places - 1 }
+  if point < 1 or (places > 0 and text[point] != '.') { return false }
+  digits = if places <= 0 { text } else { text[..point] + text[point + 1..] }
+  (every digit in digits { '0' <= digit <= '9' }) and value_of_digits(digits, 10) == steps
+}
+
+pub spec fn spells_percent(text: [u8], steps: Int, places: Int) -> Bool {
+  text.last() == '%' and spells(text[..text.size - 1], steps, places)
+}
+
+// Whether the text is a percentage with no digit but 0, and no `<` in front.
+pub spec fn says_zero(text: [u8]) -> Bool {
+  every byte in text { byte == '0' or byte == '.' or byte == '%' }
+}
+
+proof fn leading_zeros(count: Int, digits: [u8]) {
+  claim value_of_digits(repeated_byte('0', count) + digits, 10) == value_of_digits(digits, 10)
+}
+
 pub fn decimal_text(steps: Nat, places: Places) -> Text {
+  claim spells(result, steps.value(), places)
+
   digits = steps.decimal().pad_start(places + 1, '0')
+  proof decimal_back(steps.value())
+  proof leading_zeros(places + 1 - decimal(steps.value()).char_count(), decimal(steps.value()))
+  prove value_of_digits(digits, 10) == steps.value()
+  prove every digit in digits.bytes { '0' <= digit <= '9' }
   point = digits.size - places
+  prove digits.bytes[..point] + digits.bytes[point..] == digits.bytes
   if places == 0 { digits } else { "{digits[..point]}.{digits[point..]}" }
 }
 
-pub fn percent_text(steps: Nat, places: Places) -> Text { "{decimal_text(steps, places)}%" }
+pub fn percent_text(steps: Nat, places: Places) -> Text {
+  claim spells_percent(result, steps.value(), places)
+  claim says_zero(result) == (steps.value() == 0)
+
+  "{decimal_text(steps, places)}%"
+}
 
 pub fn chance_text(chance: Chance, places: Places, language: Language = :en) -> Text {
+  spec full = 100 * big.power(10, places)
+
+  // **No false promise in print,** in either language.
+  claim says_guaranteed(result) == (chance.numerator.value() == chance.denominator.value())
+  claim not spells_percent(result, full, places)
+
+  // **No hidden prize in print.**
+  claim says_zero(result) == (chance.numerator.value() == 0)
+  claim not says_never(result)
+
+  // The digits are those of the figure that `show` chose.
+  claim match show(chance, places) {
+    :impossible => spells_percent(result, 0, places)
+    :almost_impossible =>
+      result.bytes.first() == '<' and spells_percent(result.bytes[1..], 1, places)
+    :percent(steps) => spells_percent(result, steps.value(), places)
+    :almost_certain =>
+      result.bytes.first() == '>' and spells_percent(result.bytes[1..], full - 1, places)
+    :guaranteed => says_guaranteed(result)
+  }
+
   match show(chance, places) {
     :impossible => percent_text(Nat.zero(), places)
     :almost_impossible => "<{percent_text(fraction.one(), places)}"
@@ -90,6 +144,12 @@ pub fn chance_text(chance: Chance, places: Places, language: Language = :en) -> 
 
 // `expected` is none for a prize that can't be won.
 pub fn draws_text(expected: Fraction?, places: Places, language: Language = :en) -> Text {
+  claim says_never(result) == (expected is none)
+  claim not says_guaranteed(result)
+  claim if expected is some(draws) {
+    spells(result, rounded(draws, steps_in_one(places)).value(), places)
+  }
+
   draws = expected else return language.say(:never_won)
   decimal_text(rounded(draws, steps_in_one(places)), places)
 }

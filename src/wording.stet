@@ -25,7 +25,16 @@ pub type Phrase =
   | never_won
   | rounding
 
+// Whether a player would read this cell of a table as a promise, in either language.
+pub spec fn says_guaranteed(cell: [u8]) -> Bool { cell == "guaranteed" or cell == "확정" }
+
+// Whether a player would read it as a prize that can't be won.
+pub spec fn says_never(cell: [u8]) -> Bool { cell == "never" or cell == "획득 불가" }
+
 pub fn Language.say(self, phrase: Phrase) -> Text {
+  claim if phrase is :guaranteed { says_guaranteed(result) }
+  claim if phrase is :never_won { says_never(result) }
+
   match self {
     :en => english(phrase)
     :ko => korean(phrase)
