@@ -67,3 +67,20 @@ test "an old notice that's incomplete, or disagrees for no reason, is refused" {
   OldOdds.notice.answer_next(lines)
   expect compared(prizes) fails WrongAnswer { .. }
 }
+
+test "one wrong figure is enough, wherever it is" {
+  // The guarantee is too far off to change a displayed figure.
+  prizes = samples.catalog_with(`"draws": [1, 2], "pity": {"table": "rare", "guaranteed_at": 200}`)
+  box = prizes.boxes[0]
+  var of_items = old_lines(prizes, box, []), of_pity_table = old_lines(prizes, box, ["rare"])
+  name = each("gold", "sword", "shield", "hat", "cape", "rare")
+  edit notice = if name == "rare" { of_pity_table } else { of_items }
+  edit line = notice.get(name) else panic("it's in the box")
+  match each(0..3) {
+    0 => line.within[0] = line.within[0].add(steps(1))
+    1 => line.within[1] = line.within[1].add(steps(1))
+    else => line.expected_draws = none
+  }
+
+  expect compare(box, Odds.of(prizes, box), of_items, of_pity_table, 2).faults() == [:wrong]
+}

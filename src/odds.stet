@@ -41,6 +41,14 @@ pub fn Odds.of(prizes: Catalog, box: PrizeBox) -> Odds {
   Odds { schedule, items, pity_table, on_draw, contents }
 }
 
+// Returns the chance that the draw at each count gives this item.
+pub fn Odds.chances_on_draw(self, item: Size) -> List<Chance> {
+  claim result.size == @on_draw.size
+  claim every at, spread in @on_draw { result[at] == spread.chance(item) }
+
+  @on_draw.map(spread => spread.chance(item))
+}
+
 // How an item is won. It first comes as one of `stages` is cleared, and `first_at` has the chance
 // of each. After the last stage, a win gives it with the chance `again`.
 data Route { stages: Stages, first_at: Spread, again: Chance }

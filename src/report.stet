@@ -39,7 +39,7 @@ table description(fault: Fault) -> (Str, Str) {
 
 fn needing_correction(comparisons: [Comparison]) -> List<Comparison> {
   // **The right notices.** A notice is listed exactly when one of its figures misleads.
-  claim every compared in comparisons { result.has(compared) == not compared.faults().is_empty() }
+  claim every compared in comparisons { result.has(compared) == not compared.is_fair() }
 
   comparisons.filter(compared => not compared.faults().is_empty())
 }

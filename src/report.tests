@@ -1,0 +1,74 @@
+import ./catalog { Catalog, Places, PrizeBox }
+import ./model { Game, Ratio }
+import ./samples { Sketch }
+
+fn report_of(prizes: Catalog) -> Text { text([Comparison.of(prizes, prizes.boxes[0])]) }
+
+test "a notice is listed if only a later draw's chance is wrong" {
+  // The rise is too small to change any other whole number.
+  source = `
+    {
+      "places": 0,
+      "tables": {
+        "all": [{"table": "rare", "weight": 1}, {"item": "gold", "weight": 1}],
+        "rare": [{"item": "sword", "weight": 1}]
+      },
+      "boxes": [{
+        "id": "a", "name": "A", "table": "all", "draws": [1, 3],
+        "pity": {"table": "rare", "rise": {"after": 2, "percent": 2}}
+      }]
+    }
+    `
+  found = report_of(catalog.read(source))
+  expect found.contains("sword        50%  50% -> 51%\n")
+  expect found.ends_with("1 of 1\n  a (A): 1 wrong figure\n")
+}
+
+// Returns why a published chance misleads.
+fn chance_fault(published: Ratio, exact: Ratio, places: Int) -> Fault? {
+  shown = published.steps(100, places)
+  if shown != exact.steps(100, places) { return :wrong }
+  if shown.is_zero() and exact != model.of(0) { return :hides_prize }
+  if shown == model.of(1).steps(100, places) and exact != model.of(1) { return :hides_failure }
+  none
+}
+
+// The old version is the model of a game with no rules.
+fn faults_in_model(prizes: Catalog) -> List<Fault> {
+  (game, box, places) = (Game(prizes), prizes.boxes[0], prizes.places)
+  var faults = List<Fault?>()
+  for name in prizes.item_names() + if box.pity is none { [] } else { [Text("rare")] } {
+    var without_rules = copy prizes
+    without_rules.boxes[0] = PrizeBox { ..box, pity: none, no_duplicates: [] }
+    if name == "rare" { _ = without_rules.tables.swap_remove(name) }
+    plain = Game(without_rules)
+
+    var pairs: List<(List<Ratio>, List<Ratio>)> = [(plain.within(name, 6), game.within(name, 6))]
+    if name != "rare" {
+      pairs.push((plain.by_draw(name, 6, false), game.by_draw(name, 6, false)))
+    }
+
+    for (published, exact) in pairs {
+      for n in box.draws {
+        faults.push(chance_fault(published[n - 1], exact[n - 1], places))
+      }
+    }
+
+    if plain.expected_draws(name)?.steps(1, places) != game.expected_draws(name)?.steps(1, places) {
+      faults.push(:wrong)
+    }
+  }
+
+  faults.filter_map(fault => fault)
+}
+
+test "a notice is listed with just the faults that the plain model finds" (
+  sketch: Sketch,
+  places: Places,
+) {
+  set_time_limit(120s)
+  prizes = Catalog { ..sketch.catalog(), places }
+  faults = faults_in_model(prizes)
+  expect report_of(prizes).cut_text("Notices that need correcting: ").1
+    == if faults.is_empty() { "0 of 1\n" } else { "1 of 1\n  a (A): {count_faults(faults)}\n" }
+}
