@@ -87,7 +87,7 @@ spec fn Row.is_fair(self) -> Bool {
     and @expected_draws.fault is none
 }
 
-pub data Comparison { box: PrizeBox, odds: Odds, items: List<Row>, pity_table: Row? }
+pub data Comparison { odds: Odds, items: List<Row>, pity_table: Row? }
 
 pub spec fn Comparison.is_fair(self) -> Bool {
   (every row in @items { row.is_fair() }) and if @pity_table is some(row) { row.is_fair() }
@@ -102,7 +102,7 @@ pub fn Comparison.of(prizes: Catalog, box: PrizeBox) -> Comparison {
   odds = Odds.of(prizes, box)
   of_items = old_lines(prizes, box, [])
   of_pity_table = odds.pity_table.map(prize => old_lines(prizes, box, [prize.name])) else Map()
-  comparison = compare(box, odds, of_items, of_pity_table, prizes.places)
+  comparison = compare(odds, of_items, of_pity_table, prizes.places)
   if box.pity is none and box.no_duplicates.is_empty() and comparison.faults().has(:wrong) {
     fail WrongAnswer { message: "the two versions disagree, though every draw is independent" }
   }
@@ -111,7 +111,6 @@ pub fn Comparison.of(prizes: Catalog, box: PrizeBox) -> Comparison {
 }
 
 fn compare(
-  box: PrizeBox,
   odds: Odds,
   of_items: OldNotice,
   of_pity_table: OldNotice,
@@ -137,7 +136,7 @@ fn compare(
   }
 
   pity_table = odds.pity_table.map(prize => row_for(prize, [], of_pity_table, places))
-  Comparison { box, odds, items, pity_table }
+  Comparison { odds, items, pity_table }
 }
 
 fn old_lines(prizes: Catalog, box: PrizeBox, closed: [Text]) -> OldNotice {

@@ -82,5 +82,5 @@ test "one wrong figure is enough, wherever it is" {
     else => line.expected_draws = none
   }
 
-  expect compare(box, Odds.of(prizes, box), of_items, of_pity_table, 2).faults() == [:wrong]
+  expect compare(Odds.of(prizes, box), of_items, of_pity_table, 2).faults() == [:wrong]
 }

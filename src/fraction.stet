@@ -25,6 +25,7 @@ pub const certain: Chance = whole(1)
 
 pub fn ratio(numerator: u64, denominator: u64) -> Fraction {
   require denominator > 0
+  claim result.numerator.value() == numerator and result.denominator.value() == denominator
 
   Fraction { numerator: Nat.from_u64(numerator), denominator: Nat.from_u64(denominator) }
 }
@@ -54,6 +55,8 @@ pub fn Fraction.divided_by(self, other: Fraction) -> Fraction {
 }
 
 pub fn Fraction.reduced(self) -> Fraction {
+  claim is_same(result.numerator, result.denominator, self)
+
   common = @numerator.gcd(@denominator)
   Fraction {
     numerator: divide_exactly(@numerator, common),

@@ -21,6 +21,8 @@ pub data Layout { schedule: Schedule, sources: List<Source> }
 pub data WrongAnswer { message: Text }
 
 pub fn Layout.of(prizes: Catalog, box: PrizeBox) -> Layout {
+  claim if succeeds { result.schedule.follows(box.pity) }
+
   // Closing a table could hide a cycle through it, so the whole box is flattened first.
   everything = flatten(prizes, box.root, [])
   for name in box.owned {

@@ -44,18 +44,18 @@ fn save_notices(
 ) {
   for compared in comparisons {
     if io.is_same_file(notice_path(folder, compared), input) {
-      fail Failure.write_failed("the notice of {compared.box.id} would replace the input")
+      fail Failure.write_failed("the notice of {compared.odds.box.id} would replace the input")
     }
   }
 
   io.make_folders(folder)
   for compared in comparisons {
-    text = notice.text(compared.box, compared.odds, places, language)
+    text = notice.text(compared.odds, places, language)
     io.save(notice_path(folder, compared), text)
   }
 }
 
-fn notice_path(folder: Path, compared: Comparison) -> Path { "{folder}/{compared.box.id}.txt" }
+fn notice_path(folder: Path, compared: Comparison) -> Path { "{folder}/{compared.odds.box.id}.txt" }
 
 fn run(options: Options) {
   source = io.read(options.file.path()) catch e { fail Failure.read_failed("{e}") }

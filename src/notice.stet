@@ -1,16 +1,17 @@
 // What a player reads. It's made from the exact odds alone.
-import ./catalog { Places, PrizeBox }
+import ./catalog { Places }
 import ./display
 import ./fraction { Chance }
 import ./odds { Odds, Prize }
+import ./schedule { is_longest_wait }
 import ./wording { Language, Phrase }
 
-type Notice { box: read PrizeBox, odds: read Odds, places: Places, language: Language }
+type Notice { odds: read Odds, places: Places, language: Language }
 
-pub fn text(box: PrizeBox, odds: Odds, places: Places, language: Language) -> Text {
-  notice = Notice { box, odds, places, language }
-  var sections: List<Text> = [notice.line(:title(box.name)), notice.rules()]
-  if box.pity is some(pity) { sections.push(notice.schedule_table(pity.inner)) }
+pub fn text(odds: Odds, places: Places, language: Language) -> Text {
+  notice = Notice { odds, places, language }
+  var sections: List<Text> = [notice.line(:title(odds.box.name)), notice.rule_list()]
+  if odds.box.pity is some(pity) { sections.push(notice.schedule_table(pity.inner)) }
   sections.push(notice.on_draw_table())
   sections.push(notice.within_table())
   sections.push(notice.line(:rounding))
@@ -23,25 +24,43 @@ fn Notice.line(self, phrase: Phrase) -> Text { "{@say(phrase)}\n" }
 
 fn Notice.chance(self, chance: Chance) -> Text { display.chance_text(chance, @places, @language) }
 
-fn Notice.rules(self) -> Text {
-  var lines = List<Text>()
-  for name, items in @odds.contents { lines.push(@line(:holds(name, items.join(", ")))) }
-  if @box.pity is some(pity) {
-    lines.push(@line(:guarantee(pity.inner, @odds.schedule.longest_wait())))
-    lines.push(@line(:count_restarts(pity.inner)))
+fn rules(odds: Odds) -> List<Phrase> {
+  // Draws are called independent only in a box that has no rule.
+  claim result.any(rule => rule is :independent)
+    == (odds.box.pity is none and odds.box.no_duplicates.is_empty())
+
+  // **The guarantee is the file's.** It's stated if the box has one, and it names the box's pity
+  // table and the first draw that the file makes certain.
+  claim result.any(rule => rule is :guarantee(_, _)) == (odds.box.pity is not none)
+  claim every rule in result {
+    if rule is :guarantee(group, draws) {
+      odds.box.pity is some(pity)
+        and group == pity.inner
+        and is_longest_wait(draws, pity, odds.schedule.base)
+    }
   }
 
-  for name in @box.no_duplicates { lines.push(@line(:no_duplicates(name))) }
-  if @box.no_duplicates.is_empty() {
-    if @box.pity is none { lines.push(@line(:independent)) }
-  } else if @box.owned.is_empty() {
-    lines.push(@line(:owns_nothing))
+  box = odds.box
+  var found = List<Phrase>()
+  for name, items in odds.contents { found.push(:holds(name, items.join(", "))) }
+  if box.pity is some(pity) {
+    found.push(:guarantee(pity.inner, odds.schedule.longest_wait()))
+    found.push(:count_restarts(pity.inner))
+  }
+
+  for name in box.no_duplicates { found.push(:no_duplicates(name)) }
+  if box.no_duplicates.is_empty() {
+    if box.pity is none { found.push(:independent) }
+  } else if box.owned.is_empty() {
+    found.push(:owns_nothing)
   } else {
-    lines.push(@line(:owns(@box.owned.join(", "))))
+    found.push(:owns(box.owned.join(", ")))
   }
 
-  lines.map(line => "- {line}").join("")
+  found
 }
+
+fn Notice.rule_list(self) -> Text { rules(@odds).map(rule => "- {@line(rule)}").join("") }
 
 // Neighboring draws with the very same chance share a row.
 fn Notice.schedule_table(self, name: Str) -> Text {
@@ -57,7 +76,7 @@ fn Notice.schedule_table(self, name: Str) -> Text {
 }
 
 fn Notice.on_draw_table(self) -> Text {
-  counts = @box.draws.map(count => @say(:on_draw_column(count)))
+  counts = @odds.box.draws.map(count => @say(:on_draw_column(count)))
   var rows: List<List<Text>> = [[@say(:prize_column)] + counts]
   for at, item in @odds.items {
     rows.push([item.name] + @odds.on_draw.map(spread => @chance(spread.chance(at))))
@@ -67,7 +86,7 @@ fn Notice.on_draw_table(self) -> Text {
 }
 
 fn Notice.within_table(self) -> Text {
-  counts = @box.draws.map(count => @say(:within_column(count)))
+  counts = @odds.box.draws.map(count => @say(:within_column(count)))
   var rows: List<List<Text>> = [[@say(:prize_column)] + counts + [@say(:expected_column)]]
   if @odds.pity_table is some(prize) { rows.push(@within_row(@say(:any_from(prize.name)), prize)) }
   for item in @odds.items { rows.push(@within_row(item.name, item)) }

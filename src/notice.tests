@@ -3,7 +3,7 @@ import ./model { Game }
 import ./samples { Sketch }
 
 fn notice_of(prizes: Catalog, language: Language = :en) -> Text {
-  text(prizes.boxes[0], Odds.of(prizes, prizes.boxes[0]), prizes.places, language)
+  text(Odds.of(prizes, prizes.boxes[0]), prizes.places, language)
 }
 
 const every_rule = `

@@ -13,15 +13,19 @@ import ./waiting
 // `expected_draws` is none if it can't be won.
 pub data Prize { name: Text, within: List<Chance>, expected_draws: Fraction? }
 
-pub data Odds {
-  schedule: Schedule,
-  items: List<Prize>,
-  pity_table: Prize?,  // winning anything through the pity table
-  on_draw: List<Spread>,  // for each draw count, the chance that this very draw gives each item
-  contents: Map<Text, List<Text>>,  // the items of each table that has a rule
+pub type Odds {
+  pub readonly box: PrizeBox,
+  pub readonly schedule: Schedule,
+  pub readonly items: List<Prize>,
+  pub readonly pity_table: Prize?,  // winning anything through the pity table
+  pub readonly on_draw: List<Spread>,  // for each draw count, each item's chance on that very draw
+  pub readonly contents: Map<Text, List<Text>>,  // the items of each table that has a rule
 }
+  claim @schedule.follows(@box.pity)
 
 pub fn Odds.of(prizes: Catalog, box: PrizeBox) -> Odds {
+  claim if succeeds { result.box == box }
+
   Layout { schedule, sources } = Layout.of(prizes, box)
   var solver = Solver { schedule, draw_counts: box.draws }, found = Map<Text, Figures>()
   for source in sources {
@@ -38,7 +42,7 @@ pub fn Odds.of(prizes: Catalog, box: PrizeBox) -> Odds {
     box.pity.map(pity => solver.solve(Route.single(Rate(certain, impossible))).prize(pity.inner))
   var contents = Map<Text, List<Text>>()
   for name in box.tables_with_rules() { contents[name] = layout.items_in(prizes, name) }
-  Odds { schedule, items, pity_table, on_draw, contents }
+  Odds { box, schedule, items, pity_table, on_draw, contents }
 }
 
 // Returns the chance that the draw at each count gives this item.

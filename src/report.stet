@@ -6,7 +6,7 @@ pub fn text(comparisons: [Comparison]) -> Text {
   comparisons.map(compared => box_section(compared)).join("") + summary(comparisons)
 }
 
-fn title(compared: Comparison) -> Text { "{compared.box.id} ({compared.box.name})" }
+fn title(compared: Comparison) -> Text { "{compared.odds.box.id} ({compared.odds.box.name})" }
 
 fn cell(figure: Figure) -> Text {
   if figure.fault is none { figure.exact } else { "{figure.published} -> {figure.exact}" }
@@ -17,7 +17,7 @@ fn within_row(name: Str, row: Row) -> List<Text> {
 }
 
 fn box_section(compared: Comparison) -> Text {
-  draws = compared.box.draws
+  draws = compared.odds.box.draws
   var on_draw: List<List<Text>> = [["Prize"] + draws.map(count => "On draw {count}")]
   var within: List<List<Text>> = [
     ["Prize"] + draws.map(count => "Within {count}") + ["Expected draws"],

@@ -4,19 +4,85 @@ import big { Nat }
 import ./catalog { Draws, Pity }
 import ./fraction { Chance, Fraction, Positive }
 
-// After `i` misses in a row, the next draw hits with the chance `hits[i] / total`.
-pub type Schedule { pub readonly hits: List<Nat>, pub readonly total: Positive }
+// After `i` misses in a row, the next draw hits with the chance `hits[i] / total`. `base` is the
+// table's chance by its weights alone.
+pub type Schedule {
+  pub readonly hits: List<Nat>,
+  pub readonly total: Positive,
+  pub readonly base: Chance,
+}
   // It ends at the first draw that can't miss.
   claim @hits.size > 0 and @hits[@hits.size - 1].value() == @total.value()
   claim every misses in 0..@hits.size - 1 { @hits[misses].value() < @total.value() }
 
+// 100%, in the units of a file's `percent`, which has sixteen places.
+const all_units = 100 * 10_000_000_000_000_000
+
+// The chance that the file gives the draw after this many misses, out of `base`'s denominator times
+// `all_units`. It may be above 100%.
+spec fn promised(pity: Pity, base: Fraction, misses: Int) -> Int {
+  draw = misses + 1
+  if pity.guaranteed_at == draw { return base.denominator.value() * all_units }
+  added = if pity.rise is some(rise) { max(draw - rise.after, 0) * rise.percent.units } else { 0 }
+  base.numerator.value() * all_units + added * base.denominator.value()
+}
+
+// Whether each draw has the chance that the file gives it, up to 100%.
+pub spec fn Schedule.follows(self, pity: Pity?) -> Bool {
+  rule = pity else return @hits.size == 1
+  full = @base.denominator.value() * all_units
+  every misses, hit in @hits {
+    hit.value() * full == min(promised(rule, @base, misses), full) * @total.value()
+  }
+}
+
+// Whether the file makes this draw certain for a player who has missed so far, and no earlier one.
+pub spec fn is_longest_wait(draws: Int, pity: Pity, base: Fraction) -> Bool {
+  full = base.denominator.value() * all_units
+  draws >= 1
+    and promised(pity, base, draws - 1) >= full
+    and every misses in 0..draws - 1 { promised(pity, base, misses) < full }
+}
+
 // A box with no pity is treated as one whose every draw hits.
-pub fn Schedule.always() -> Schedule { Schedule { hits: [fraction.one()], total: fraction.one() } }
+pub fn Schedule.always() -> Schedule {
+  claim result.follows(none)
+
+  Schedule { hits: [fraction.one()], total: fraction.one(), base: fraction.certain }
+}
 
 pub fn Schedule.of(pity: Pity, base: Chance) -> Schedule {
-  rise = pity.rise else return Schedule.rising(base, fraction.whole(0), 0, pity.guaranteed_at)
-  step = fraction.ratio(u64(rise.percent.units), 1_000_000_000_000_000_000).reduced()
-  Schedule.rising(base, step, rise.after, pity.guaranteed_at)
+  // **The file's schedule.**
+  claim result.base == base and result.follows(pity)
+
+  // Nobody waits longer than the file's guarantee.
+  claim if pity.guaranteed_at is some(draw) { result.hits.size <= draw }
+
+  (units, after) = if pity.rise is some(rise) { (rise.percent.units, rise.after) } else { (0, 0) }
+  step = fraction.ratio(u64(units), all_units).reduced()
+  schedule = Schedule.rising(base, step, after, pity.guaranteed_at)
+  prove every misses in 0..schedule.hits.size {
+    schedule.hits[misses].value() * (base.denominator.value() * all_units)
+      == min(promised(pity, base, misses), base.denominator.value() * all_units)
+        * schedule.total.value()
+  } by {
+    in_units(base, step, units, max(misses + 1 - after, 0))
+  }
+
+  schedule
+}
+
+// A chance that has risen this many times is the same in the file's units as in the step's.
+proof fn in_units(base: Fraction, step: Fraction, units: Int, rises: Int) {
+  require step.numerator.value() * all_units == units * step.denominator.value()
+
+  spec (top, bottom) = (base.numerator.value(), base.denominator.value())
+  spec by_step = top * step.denominator.value() + rises * step.numerator.value() * bottom
+  spec by_file = top * all_units + rises * units * bottom
+  claim by_step * (bottom * all_units) == by_file * (bottom * step.denominator.value())
+  claim (by_step < bottom * step.denominator.value()) == (by_file < bottom * all_units)
+
+  prove by_step * all_units == by_file * step.denominator.value()
 }
 
 // The chance that the rise alone gives after this many misses, times both denominators.
@@ -27,6 +93,7 @@ spec fn risen(base: Fraction, step: Fraction, after: Int, misses: Int) -> Int {
 
 fn Schedule.rising(base: Chance, step: Fraction, after: Size, guaranteed_at: Draws?) -> Schedule {
   require not step.is_zero() or guaranteed_at is not none
+  claim result.base == base
   claim result.total.value() == base.denominator.value() * step.denominator.value()
 
   // Until the last draw, the chance is the base chance plus a step for each draw past `after`.
@@ -51,10 +118,16 @@ fn Schedule.rising(base: Chance, step: Fraction, after: Size, guaranteed_at: Dra
   }
 
   hits.push(total)
-  Schedule { hits, total }
+  Schedule { hits, total, base }
 }
 
-pub fn Schedule.longest_wait(self) -> Size { @hits.size }
+pub fn Schedule.longest_wait(self) -> Size {
+  claim every pity: Pity {
+    if @follows(pity) { is_longest_wait(result, pity, @base) }
+  }
+
+  @hits.size
+}
 
 pub fn Schedule.chance(self, misses: Size) -> Chance {
   claim result.numerator == @hits[misses] and result.denominator == @total

@@ -3,15 +3,15 @@
 pub type Language = en | ko
 
 pub type Phrase =
-  | title(box: Str)
-  | holds(group: Str, items: Str)
-  | guarantee(group: Str, draws: Int)
-  | count_restarts(group: Str)
-  | no_duplicates(group: Str)
+  | title(box: Text)
+  | holds(group: Text, items: Text)
+  | guarantee(group: Text, draws: Int)
+  | count_restarts(group: Text)
+  | no_duplicates(group: Text)
   | independent
   | owns_nothing
-  | owns(items: Str)
-  | schedule_heading(group: Str)
+  | owns(items: Text)
+  | schedule_heading(group: Text)
   | on_draw_heading
   | within_heading
   | draw_column
@@ -20,7 +20,7 @@ pub type Phrase =
   | on_draw_column(draw: Int)
   | within_column(draws: Int)
   | expected_column
-  | any_from(group: Str)
+  | any_from(group: Text)
   | guaranteed
   | never_won
   | rounding
@@ -34,6 +34,22 @@ pub spec fn says_never(cell: [u8]) -> Bool { cell == "never" or cell == "획득 
 pub fn Language.say(self, phrase: Phrase) -> Text {
   claim if phrase is :guaranteed { says_guaranteed(result) }
   claim if phrase is :never_won { says_never(result) }
+
+  // The sentence about a guarantee gives the number of draws that it was handed.
+  claim if phrase is :guarantee(group, draws) {
+    match self {
+      :en => result.bytes.starts_with(
+        "A prize from ["
+          + group.bytes
+          + "] is guaranteed within "
+          + decimal_with_commas(draws)
+          + " draw"
+      )
+      :ko => result.bytes.starts_with(
+        decimal_with_commas(draws) + "회 이내에 [" + group.bytes + "]"
+      )
+    }
+  }
 
   match self {
     :en => english(phrase)
