@@ -28,6 +28,8 @@ pub type DrawCounts = List<Draws>
   where is_rising(it), "must have at least one count, and each must be above the one before"
 
 fn is_rising(counts: [Draws]) -> Bool {
+  claim result == (counts.size > 0 and every at in 1..counts.size { counts[at - 1] < counts[at] })
+
   for at in 1..counts.size {
     if counts[at - 1] >= counts[at] { return false }
   }

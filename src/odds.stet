@@ -1,6 +1,6 @@
 // A box's exact odds, for a player who starts with no misses.
 import big { Nat }
-import ./catalog { Catalog, Draws, PrizeBox }
+import ./catalog { Catalog, DrawCounts, PrizeBox }
 import ./fraction { Chance, Fraction, Fractions, Positive, certain, impossible }
 import ./layout { Layout, Source }
 import ./pick_order
@@ -93,7 +93,7 @@ data Timeline { progress: List<Progress>, expected_draws: Fractions? }
 // Most items share their stages with others, and a timeline is the slow part, so each is kept.
 type Solver {
   schedule: Schedule,
-  draw_counts: List<Draws>,
+  draw_counts: DrawCounts,
   timelines: Map<List<Rate>, Timeline> = Map(),
 }
 

@@ -134,3 +134,9 @@ pub fn Schedule.chance(self, misses: Size) -> Chance {
 
   Fraction { numerator: @hits[misses], denominator: @total }
 }
+
+// Whether the draw after this many misses has any chance of hitting, or of missing.
+pub spec fn Schedule.allows(self, misses: Int, is_hit: Bool) -> Bool {
+  0 <= misses < @hits.size
+    and if is_hit { @hits[misses].value() > 0 } else { @hits[misses].value() < @total.value() }
+}

@@ -35,10 +35,15 @@ pub fn Spread.of(chances: [Fraction]) -> Spread? {
   Spread.checked(common.numerators, common.denominator)
 }
 
+// Whether this outcome has a chance above zero.
+pub spec fn Spread.allows(self, outcome: Int) -> Bool {
+  0 <= outcome < @weights.size and @weights[outcome].value() > 0
+}
+
 // One outcome out of `size` is certain.
 pub fn Spread.certain(outcome: Size, size: Size) -> Spread {
   require outcome < size
-  claim result.weights.size == size
+  claim result.weights.size == size and result.allows(outcome)
 
   var weights = List.filled(size, Nat.zero())
   weights[outcome] = fraction.one()
@@ -51,6 +56,18 @@ pub fn Spread.chance(self, outcome: Size) -> Chance {
   Fraction { numerator: @weights[outcome], denominator: @total }
 }
 
+// Returns the weight of this outcome and all the later ones.
+pub fn Spread.weight_from(self, first: Size) -> Nat {
+  claim result.value() <= @total.value()
+  claim every outcome in 0..@weights.size {
+    if @allows(outcome) {
+      if outcome >= first { result.value() > 0 } else { result.value() < @total.value() }
+    }
+  }
+
+  sum_of(@weights[first..])
+}
+
 // Returns the average of the values, which has one for each outcome.
 pub fn Spread.average(self, values: Fractions) -> Fraction {
   require values.numerators.size == @weights.size
@@ -61,6 +78,10 @@ pub fn Spread.average(self, values: Fractions) -> Fraction {
 }
 
 pub data Move { to: Size, weight: Nat }
+
+pub spec fn leads_to(moves: [Move], state: Int) -> Bool {
+  any move in moves { move.to == state and move.weight.value() > 0 }
+}
 
 // What one draw does: from state `i`, each of `moves[i]` has the chance `weight / total`.
 pub type Chain { pub readonly moves: List<List<Move>>, pub readonly total: Positive }
@@ -75,7 +96,7 @@ pub fn Chain.new(take total: Positive) -> Chain {
 
 pub fn Chain.add_state(edit self, take moves: List<Move>) {
   proved require moves.sum(move => move.weight.value()) == @total.value()
-  claim @total == old @total and @moves.size == (old @moves).size + 1
+  claim @total == old @total and @moves == old @moves + [old moves]
 
   @moves.push(moves)
 }
@@ -84,11 +105,25 @@ pub fn Chain.add_state(edit self, take moves: List<Move>) {
 // separately, so the claim on Spread shows that a draw neither loses nor invents any chance.
 pub fn Spread.after(self, chain: Chain) -> Spread {
   require chain.moves.size == @weights.size
+  claim result.weights.size == @weights.size
+
+  // Whatever can happen keeps a chance above zero.
+  claim every from in 0..@weights.size {
+    every to in 0..@weights.size {
+      if @allows(from) and leads_to(chain.moves[from], to) { result.allows(to) }
+    }
+  }
 
   var next = List.filled(@weights.size, Nat.zero())
   for state, weight in @weights {
     invariant next.sum(each_weight => each_weight.value())
       == @weights[..state].sum(each_weight => each_weight.value()) * chain.total.value()
+    invariant next.size == @weights.size
+    invariant every from in 0..state {
+      every to in 0..next.size {
+        if @allows(from) and leads_to(chain.moves[from], to) { next[to].value() > 0 }
+      }
+    }
 
     if not weight.is_zero() { share_out(weight, chain.moves[state], edit next) }
   }
@@ -100,8 +135,19 @@ fn share_out(weight: Nat, moves: [Move], edit next: [Nat]) {
   claim next.sum(state => state.value())
     == (old next).sum(state => state.value())
       + weight.value() * moves.sum(move => move.weight.value())
+  claim every to in 0..next.size {
+    if (old next)[to].value() > 0 or (weight.value() > 0 and leads_to(moves, to)) {
+      next[to].value() > 0
+    }
+  }
 
   for done, move in moves {
+    invariant every to in 0..next.size {
+      if (old next)[to].value() > 0 or (weight.value() > 0 and leads_to(moves[..done], to)) {
+        next[to].value() > 0
+      }
+    }
+
     invariant next.sum(state => state.value())
       == (old next).sum(state => state.value())
         + weight.value() * moves[..done].sum(each_move => each_move.weight.value())
