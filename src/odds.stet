@@ -3,10 +3,11 @@ import big { Nat }
 import ./catalog { Catalog, DrawCounts, PrizeBox }
 import ./fraction { Chance, Fraction, Fractions, Positive, certain, impossible }
 import ./layout { Layout, Source }
-import ./pick_order
+import ./route { Route }
 import ./schedule { Schedule }
 import ./spread { Spread }
-import ./stages { Progress, Rate, Stages }
+import ./stages { Progress, Rate }
+import ./target { Target }
 import ./waiting
 
 // `within` has the chance of winning it at least once, for each of the box's draw counts.
@@ -38,8 +39,7 @@ pub fn Odds.of(prizes: Catalog, box: PrizeBox) -> Odds {
     Spread.of(in_order.map(figures => figures.on_draw[at])) else panic("a draw gives one item")
   })
 
-  pity_table =
-    box.pity.map(pity => solver.solve(Route.single(Rate(certain, impossible))).prize(pity.inner))
+  pity_table = box.pity.map(pity => solver.solve(any_hit()).prize(pity.inner))
   var contents = Map<Text, List<Text>>()
   for name in box.tables_with_rules() { contents[name] = layout.items_in(prizes, name) }
   Odds { box, schedule, items, pity_table, on_draw, contents }
@@ -53,33 +53,16 @@ pub fn Odds.chances_on_draw(self, item: Size) -> List<Chance> {
   @on_draw.map(spread => spread.chance(item))
 }
 
-// How an item is won. It first comes as one of `stages` is cleared, and `first_at` has the chance
-// of each. After the last stage, a win gives it with the chance `again`.
-data Route { stages: Stages, first_at: Spread, again: Chance }
-
-fn Route.single(rate: Rate) -> Route {
-  Route { stages: [rate], first_at: Spread.certain(0, 1), again: certain }
-}
-
-// `missing` has the weights of the source's items that the player can win and doesn't own.
-fn route_to(source: Source, item: Size, is_owned: Bool, missing: [Positive]) -> Route {
-  share = source.items.spread.chance(item)
-  if share.is_zero() { return Route.single(Rate(impossible, impossible)) }
-
-  if is_owned {
-    // It can't come until every missing item has. Those stages are put over the last one's total.
-    unchanged = Fraction { numerator: share.denominator, denominator: share.denominator }
-    all = List.filled(missing.size, source.rate.times(unchanged)) + [source.rate.times(share)]
-    return Route { stages: all, first_at: Spread.certain(missing.size, all.size), again: certain }
+// Returns the route to a prize that every hit gives.
+fn any_hit() -> Route {
+  target = Target {
+    rate: Rate(certain, impossible),
+    share: certain,
+    is_owned: false,
+    others_missing: 0,
   }
 
-  var others = copy missing
-  weight = others.remove(others.find(share.numerator) else panic("the item is missing"))
-  Route {
-    stages: List.filled(missing.size, source.rate),
-    first_at: pick_order.position(weight, others),
-    again: share,
-  }
+  Route.to(target, [certain.numerator])
 }
 
 data Figures { on_draw: List<Fraction>, within: List<Chance>, expected_draws: Fraction? }
@@ -107,10 +90,8 @@ fn Solver.solve(edit self, route: Route) -> Figures {
 
   timeline = @timelines.get(route.stages) else panic("it was just added")
   Figures {
-    on_draw: timeline.progress.map(at => {
-      route.first_at.average(at.clearing).plus(at.extra_win.times(route.again))
-    }),
-    within: timeline.progress.map(at => route.first_at.average(at.cleared)),
+    on_draw: timeline.progress.map(at => route.on_draw(at)),
+    within: timeline.progress.map(at => route.within(at)),
     expected_draws: timeline.expected_draws.map(draws => route.first_at.average(draws)),
   }
 }
@@ -127,7 +108,9 @@ fn Solver.solve_source(edit self, source: Source, owned: [Text]) -> Map<Text, Fi
   for at, name in source.items.names {
     is_owned = owned.has(name)
     found[name] = solved.get_or_insert_by((weights[at], is_owned), () => {
-      @solve(route_to(source, at, is_owned, missing))
+      share = source.items.spread.chance(at)
+      others_missing = if is_owned or share.is_zero() { missing.size } else { missing.size - 1 }
+      @solve(Route.to(Target { rate: copy source.rate, share, is_owned, others_missing }, missing))
     })
   }
 

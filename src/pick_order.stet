@@ -10,6 +10,10 @@ import ./spread { Spread }
 
 // Returns the chance that an item of this weight is the first pick, the second, and so on.
 pub fn position(weight: Positive, others: [Positive]) -> Spread {
+  // It can come at any position. That's checked below, and not derived.
+  claim result.weights.size == others.size + 1
+  claim every at in 0..=others.size { result.allows(at) }
+
   sets = count_sets(others)
 
   // The chance of coming before all of a set, for each weight that a set can have.
@@ -35,6 +39,7 @@ pub fn position(weight: Positive, others: [Positive]) -> Spread {
     for size in reverse done..others.size { later[size] = subtract(later[size], later[size + 1]) }
   }
 
+  if later.any(chance => chance.is_zero()) { panic("the items can come in any order") }
   Spread.checked(later.reversed(), before.denominator) else panic("an item is picked exactly once")
 }
 

@@ -71,9 +71,39 @@ pub fn Spread.weight_from(self, first: Size) -> Nat {
 // Returns the average of the values, which has one for each outcome.
 pub fn Spread.average(self, values: Fractions) -> Fraction {
   require values.numerators.size == @weights.size
+  spec one = values.denominator.value()
+
+  // It's zero only if each outcome that can happen has the value zero.
+  claim every at, value in values.numerators {
+    if @allows(at) and value.value() > 0 { result.numerator.value() > 0 }
+  }
+
+  // An average of chances is one only if each outcome that can happen has the chance one.
+  claim if every value in values.numerators { value.value() <= one } {
+    every at, value in values.numerators {
+      if @allows(at) and value.value() < one {
+        result.numerator.value() < result.denominator.value()
+      }
+    }
+  }
 
   var sum = Nat.zero()
-  for at, weight in @weights { sum = sum.add(weight.mul(values.numerators[at])) }
+  for at, weight in @weights {
+    spec most = @weights[..at].sum(each_weight => each_weight.value()) * one
+
+    invariant every done in 0..at {
+      if @allows(done) and values.numerators[done].value() > 0 { sum.value() > 0 }
+    }
+
+    invariant if every value in values.numerators { value.value() <= one } {
+      sum.value() <= most and every done in 0..at {
+        if @allows(done) and values.numerators[done].value() < one { sum.value() < most }
+      }
+    }
+
+    sum = sum.add(weight.mul(values.numerators[at]))
+  }
+
   Fraction { numerator: sum, denominator: @total.mul(values.denominator) }
 }
 

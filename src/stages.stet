@@ -17,12 +17,21 @@ pub spec fn Rate.allows(self, is_hit: Bool, is_win: Bool) -> Bool {
 }
 
 pub fn Rate.new(on_hit: Chance, on_miss: Chance) -> Rate {
+  claim fraction.is_same(result.on_hit, result.total, on_hit)
+  claim fraction.is_same(result.on_miss, result.total, on_miss)
+
   common = Fractions.of([on_hit.reduced(), on_miss.reduced()])
   Rate { on_hit: common.numerators[0], on_miss: common.numerators[1], total: common.denominator }
 }
 
 // Returns the rate of winning and then passing a test with this chance.
 pub fn Rate.times(self, chance: Chance) -> Rate {
+  claim every is_hit: Bool {
+    result.allows(is_hit, true) == (@allows(is_hit, true) and chance.numerator.value() > 0)
+      and result.allows(is_hit, false)
+        == (@allows(is_hit, false) or chance.numerator.value() < chance.denominator.value())
+  }
+
   Rate {
     on_hit: @on_hit.mul(chance.numerator),
     on_miss: @on_miss.mul(chance.numerator),

@@ -1,0 +1,124 @@
+// Turns the wait for one prize into stages, and the progress through them back into its chances.
+part proofs/route
+
+import ./fraction { Chance, Fraction, Positive, certain, impossible }
+import ./pick_order
+import ./schedule { Schedule }
+import ./spread { Spread }
+import ./stages { Progress, Rate, Stages, Turn, can_go, can_reach, can_win }
+import ./target { Draw, Player, Target }
+
+// How a prize is won. It first comes as one of `stages` is cleared, and `first_at` has the chance
+// of each. After the last stage, a win gives it with the chance `again`.
+pub type Route {
+  pub readonly target: Target,
+  pub readonly stages: Stages,
+  pub readonly first_at: Spread,
+  again: Chance,
+}
+  claim @first_at.weights.size == @stages.size and @first_at.allows(@stages.size - 1)
+  claim @again.numerator.value() > 0
+  claim stages_fit(@target, @stages)
+  claim if @target.share.numerator.value() > 0 and not @target.is_owned {
+    every stage in 0..@stages.size { @first_at.allows(stage) }
+  }
+
+// `missing` has the weights of the source's items that the player can win and doesn't own.
+pub fn Route.to(target: Target, missing: [Positive]) -> Route {
+  proved require missing.size
+    == target.others_missing + if target.is_owned or target.share.is_zero() { 0 } else { 1 }
+  claim result.target == target
+
+  Target { rate, share, .. } = target
+  if share.is_zero() {
+    return Route {
+      target,
+      stages: [Rate(impossible, impossible)],
+      first_at: Spread.certain(0, 1),
+      again: certain,
+    }
+  }
+
+  if target.is_owned {
+    // It can't come until every missing item has. Those stages are put over the last one's total.
+    unchanged = Fraction { numerator: share.denominator, denominator: share.denominator }
+    all = List.filled(missing.size, rate.times(unchanged)) + [rate.times(share)]
+    return Route {
+      target,
+      stages: all,
+      first_at: Spread.certain(missing.size, all.size),
+      again: certain,
+    }
+  }
+
+  var others = copy missing
+  weight = others.remove(others.find(share.numerator) else panic("the item is missing"))
+  Route {
+    target,
+    stages: List.filled(missing.size, rate),
+    first_at: pick_order.position(weight, others),
+    again: share,
+  }
+}
+
+// Returns the chance of having won the prize by the draw that this progress is for.
+pub fn Route.within(self, progress: Progress) -> Chance {
+  claim every schedule: Schedule {
+    every draws: Int {
+      if progress.is_honest(schedule, @stages, draws) {
+        @target.is_honest_within(schedule, draws, result)
+      }
+    }
+  }
+
+  chance = @first_at.average(progress.cleared)
+  prove every schedule: Schedule {
+    every run: List<Draw> {
+      if progress.is_honest(schedule, @stages, run.size) and @target.is_possible(schedule, run) {
+        if @target.player_after(run).has_won {
+          chance.numerator.value() > 0
+        } else {
+          chance.numerator.value() < chance.denominator.value()
+        }
+      }
+    }
+  } by {
+    run_is_reached(@target, schedule, @stages, run)
+  }
+
+  chance
+}
+
+// Returns the chance that this very draw gives the prize.
+pub fn Route.on_draw(self, progress: Progress) -> Fraction {
+  claim every schedule: Schedule {
+    every draws: Int {
+      if progress.is_honest(schedule, @stages, draws) and @target.can_come_on(schedule, draws) {
+        result.numerator.value() > 0
+      }
+    }
+  }
+
+  chance = @first_at.average(progress.clearing).plus(progress.extra_win.times(@again))
+  prove every schedule: Schedule {
+    every run: List<Draw> {
+      if progress.is_honest(schedule, @stages, run.size)
+          and @target.is_possible(schedule, run)
+          and run.last() is some(last)
+          and last.gift is :the_prize {
+        chance.numerator.value() > 0
+      }
+    }
+  } by {
+    run_is_reached(@target, schedule, @stages, run[..run.size - 1])
+    draw_is_a_turn(
+      @target,
+      schedule,
+      @stages,
+      @target.player_after(run[..run.size - 1]),
+      run[run.size - 1],
+    )
+  }
+
+  chance
+}

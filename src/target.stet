@@ -1,0 +1,109 @@
+// The game as it looks to a player who wants one prize: which runs of draws can happen, and which
+// of them win it. This says only what's possible, and works out no chance. The claims on the exact
+// odds are about these runs.
+import ./fraction { Chance, Fraction }
+import ./schedule { Schedule }
+import ./stages { Rate }
+
+// A prize, and how it stands before the first draw.
+pub data Target {
+  rate: Rate,     // the chance that a draw comes from the prize's source
+  share: Chance,  // its share of that source, by the listed weights
+  is_owned: Bool,
+  others_missing: Size,  // how many of the source's other items can be won, and aren't owned
+}
+
+pub spec type Gift = the_prize | from_same_source | from_elsewhere
+pub spec data Draw { is_hit: Bool, gift: Gift }
+pub spec data Player { misses: Int, has_won: Bool, others_missing: Int }
+
+pub spec fn Target.player_after(self, run: [Draw]) -> Player {
+  claim 0 <= result.others_missing <= @others_missing
+  claim result.has_won == any draw in run { draw.gift is :the_prize }
+
+  last = run.last()
+    else return Player { misses: 0, has_won: false, others_missing: @others_missing }
+  player = @player_after(run[..run.size - 1])
+  Player {
+    misses: if last.is_hit { 0 } else { player.misses + 1 },
+    has_won: player.has_won or last.gift is :the_prize,
+    others_missing: max(
+      player.others_missing - if last.gift is :from_same_source { 1 } else { 0 },
+      0,
+    ),
+  }
+}
+
+// Whether the player's next draw can go this way. A source gives nothing that's owned until it has
+// nothing else to give.
+pub spec fn Target.allows(self, schedule: Schedule, player: Player, draw: Draw) -> Bool {
+  is_missing = @share.numerator.value() > 0 and not @is_owned and not player.has_won
+  owns_all = not is_missing and player.others_missing == 0
+  schedule.allows(player.misses, draw.is_hit)
+    and @rate.allows(draw.is_hit, draw.gift is not :from_elsewhere)
+    and match draw.gift {
+      :the_prize => is_missing or (owns_all and @share.numerator.value() > 0)
+      :from_same_source => player.others_missing > 0
+        or (owns_all and @share.numerator.value() < @share.denominator.value())
+      :from_elsewhere => true
+    }
+}
+
+pub spec fn Target.is_possible(self, schedule: Schedule, run: [Draw]) -> Bool {
+  last = run.last() else return true
+  earlier = run[..run.size - 1]
+  @is_possible(schedule, earlier) and @allows(schedule, @player_after(earlier), last)
+}
+
+// A claim about every possible run would say nothing if there were none.
+pub proof fn a_player_can_always_draw(target: Target, schedule: Schedule, run: [Draw]) {
+  require target.is_possible(schedule, run)
+  claim any draw: Draw { target.is_possible(schedule, run + [draw]) }
+
+  player = target.player_after(run)
+  prove 0 <= player.misses < schedule.hits.size
+  is_hit = schedule.allows(player.misses, true)
+  gift: Gift = if target.rate.allows(is_hit, false) {
+    :from_elsewhere
+  } else if target.allows(schedule, player, Draw { is_hit, gift: :the_prize }) {
+    :the_prize
+  } else {
+    :from_same_source
+  }
+
+  prove target.is_possible(schedule, run + [Draw { is_hit, gift }])
+}
+
+// Whether this is an honest chance of winning the prize within so many draws: it's above zero if
+// some run wins it, and below one if some run doesn't.
+pub spec fn Target.is_honest_within(
+  self,
+  schedule: Schedule,
+  draws: Int,
+  chance: Fraction,
+) -> Bool {
+  every run: List<Draw> {
+    if run.size == draws and @is_possible(schedule, run) {
+      if @player_after(run).has_won {
+        chance.numerator.value() > 0
+      } else {
+        chance.numerator.value() < chance.denominator.value()
+      }
+    }
+  }
+}
+
+// Whether the draw with this number can give the prize.
+pub spec fn Target.can_come_on(self, schedule: Schedule, draws: Int) -> Bool {
+  any run: List<Draw> {
+    run.size == draws
+      and @is_possible(schedule, run)
+      and run.last() is some(last)
+      and last.gift is :the_prize
+  }
+}
+
+// Whether any run can, however long.
+pub spec fn Target.can_be_won(self, schedule: Schedule) -> Bool {
+  any run: List<Draw> { @is_possible(schedule, run) and @player_after(run).has_won }
+}
