@@ -1,18 +1,25 @@
 // A box's exact odds, for a player who starts with no misses.
-import big { Nat }
-import ./catalog { Catalog, DrawCounts, PrizeBox }
+import ./catalog { Catalog, DrawCounts, Draws, PrizeBox }
 import ./fraction { Chance, Fraction, Fractions, Positive, certain, impossible }
 import ./layout { Layout, Source }
 import ./route { Route }
 import ./schedule { Schedule }
 import ./spread { Spread }
-import ./stages { Progress, Rate }
+import ./stages { Progress, Rate, Stages }
 import ./target { Target }
 import ./waiting
 
 // `within` has the chance of winning it at least once, for each of the box's draw counts.
 // `expected_draws` is none if it can't be won.
-pub data Prize { name: Text, within: List<Chance>, expected_draws: Fraction? }
+pub data Prize { name: Text, target: Target, within: List<Chance>, expected_draws: Fraction? }
+
+// **No false promise, and no hidden prize.** A chance is one only if no run of that many draws can
+// fail, and zero only if none can win. A prize that some run wins has its expected draws.
+pub spec fn Prize.is_honest(self, schedule: Schedule, draw_counts: [Draws]) -> Bool {
+  @within.size == draw_counts.size
+    and (every at, draws in draw_counts { @target.is_honest_within(schedule, draws, @within[at]) })
+    and if @target.can_be_won(schedule) { @expected_draws is not none }
+}
 
 pub type Odds {
   pub readonly box: PrizeBox,
@@ -23,26 +30,75 @@ pub type Odds {
   pub readonly contents: Map<Text, List<Text>>,  // the items of each table that has a rule
 }
   claim @schedule.follows(@box.pity)
+  claim every item in @items { item.is_honest(@schedule, @box.draws) }
+  claim if @pity_table is some(prize) { prize.is_honest(@schedule, @box.draws) }
+
+  // Each published draw has a chance for every item, which is above zero if it can give that item.
+  claim @on_draw.size == @box.draws.size
+  claim every at, spread in @on_draw {
+    spread.weights.size == @items.size and every index, item in @items {
+      if item.target.can_come_on(@schedule, @box.draws[at]) { spread.allows(index) }
+    }
+  }
 
 pub fn Odds.of(prizes: Catalog, box: PrizeBox) -> Odds {
   claim if succeeds { result.box == box }
 
+  // Each item's target is the one that its source gives it.
+  claim if succeeds {
+    any Layout.of returned laid_out {
+      result.schedule == laid_out.schedule and every item in result.items {
+        any source in laid_out.sources { is_target_in(source, box.owned, item.name, item.target) }
+      }
+    }
+  }
+
+  // Every hit wins the pity table, and nothing else does.
+  claim if succeeds {
+    result.pity_table?.name == box.pity?.inner
+      and if result.pity_table is some(prize) { is_any_hit(prize.target) }
+  }
+
   Layout { schedule, sources } = Layout.of(prizes, box)
   var solver = Solver { schedule, draw_counts: box.draws }, found = Map<Text, Figures>()
   for source in sources {
-    for name, figures in solver.solve_source(source, box.owned) { found[name] = figures }
+    invariant solver.schedule == schedule and solver.draw_counts == box.draws
+    invariant every name, figures in found {
+      figures.is_honest(schedule, box.draws)
+        and any from in sources { is_target_in(from, box.owned, name, figures.target) }
+    }
+
+    for at, figures in solver.solve_source(source, box.owned) {
+      invariant every name, known in found {
+        known.is_honest(schedule, box.draws)
+          and any from in sources { is_target_in(from, box.owned, name, known.target) }
+      }
+
+      found[source.items.names[at]] = figures
+    }
   }
 
-  items = prizes.item_names().filter_map(name => found.get(name)?.prize(name))
-  in_order = items.map(item => found.get(item.name) else panic("each item was found"))
-  on_draw = List.filled_by(box.draws.size, at => {
-    Spread.of(in_order.map(figures => figures.on_draw[at])) else panic("a draw gives one item")
-  })
+  names = prizes.item_names().filter(name => found.has(name))
+  in_order = names.map(name => found.get(name) else panic("each item was found"))
+  items = List.filled_by(names.size, at => in_order[at].prize(names[at]))
+  on_draw = List.filled_by(box.draws.size, at => one_draw(in_order, at))
 
   pity_table = box.pity.map(pity => solver.solve(any_hit()).prize(pity.inner))
   var contents = Map<Text, List<Text>>()
   for name in box.tables_with_rules() { contents[name] = layout.items_in(prizes, name) }
   Odds { box, schedule, items, pity_table, on_draw, contents }
+}
+
+// Returns each item's chance on the draw at this position among the draw counts.
+fn one_draw(items: [Figures], at: Size) -> Spread {
+  claim result.weights.size == items.size
+  claim every index, item in items {
+    if item.on_draw.get(at) is some(chance) and chance.numerator.value() > 0 {
+      result.allows(index)
+    }
+  }
+
+  Spread.of(items.map(item => item.on_draw[at])) else panic("a draw gives one item")
 }
 
 // Returns the chance that the draw at each count gives this item.
@@ -53,8 +109,17 @@ pub fn Odds.chances_on_draw(self, item: Size) -> List<Chance> {
   @on_draw.map(spread => spread.chance(item))
 }
 
-// Returns the route to a prize that every hit gives.
+spec fn is_any_hit(target: Target) -> Bool {
+  target.rate.on_hit.value() == target.rate.total.value()
+    and target.rate.on_miss.value() == 0
+    and target.share.numerator.value() == target.share.denominator.value()
+    and not target.is_owned
+    and target.others_missing == 0
+}
+
 fn any_hit() -> Route {
+  claim is_any_hit(result.target)
+
   target = Target {
     rate: Rate(certain, impossible),
     share: certain,
@@ -65,10 +130,52 @@ fn any_hit() -> Route {
   Route.to(target, [certain.numerator])
 }
 
-data Figures { on_draw: List<Fraction>, within: List<Chance>, expected_draws: Fraction? }
+spec fn is_missing(source: Source, owned: [Text], at: Int) -> Bool {
+  source.items.spread.allows(at)
+    and source.items.names.get(at) is some(name)
+    and not owned.has(name)
+}
+
+spec fn missing_count(source: Source, owned: [Text], end: Int) -> Int {
+  range_list(0, end).count(at => is_missing(source, owned, at))
+}
+
+spec fn is_target_at(source: Source, owned: [Text], at: Int, target: Target) -> Bool {
+  target.rate == source.rate
+    and source.items.spread.weights.get(at) == target.share.numerator
+    and target.share.denominator == source.items.spread.total
+    and source.items.names.get(at) is some(name)
+    and target.is_owned == owned.has(name)
+    and target.others_missing
+      == missing_count(source, owned, source.items.names.size)
+        - if is_missing(source, owned, at) { 1 } else { 0 }
+}
+
+spec fn is_target_in(source: Source, owned: [Text], name: [u8], target: Target) -> Bool {
+  any at, listed in source.items.names {
+    listed == name and is_target_at(source, owned, at, target)
+  }
+}
+
+data Figures {
+  target: Target,
+  on_draw: List<Fraction>,
+  within: List<Chance>,
+  expected_draws: Fraction?,
+}
+
+spec fn Figures.is_honest(self, schedule: Schedule, draw_counts: [Draws]) -> Bool {
+  @within.size == draw_counts.size
+    and @on_draw.size == draw_counts.size
+    and (every at, draws in draw_counts { @target.is_honest_within(schedule, draws, @within[at]) })
+    and (every at, draws in draw_counts {
+      if @target.can_come_on(schedule, draws) { @on_draw[at].numerator.value() > 0 }
+    })
+    and if @target.can_be_won(schedule) { @expected_draws is not none }
+}
 
 fn Figures.prize(self, name: Str) -> Prize {
-  Prize { name, within: @within, expected_draws: @expected_draws }
+  Prize { name, target: @target, within: @within, expected_draws: @expected_draws }
 }
 
 data Timeline { progress: List<Progress>, expected_draws: Fractions? }
@@ -77,10 +184,22 @@ data Timeline { progress: List<Progress>, expected_draws: Fractions? }
 type Solver {
   schedule: Schedule,
   draw_counts: DrawCounts,
-  timelines: Map<List<Rate>, Timeline> = Map(),
+  timelines: Map<Stages, Timeline> = Map(),
 }
+  // A timeline is kept under the stages that it's for.
+  claim every all, timeline in @timelines {
+    timeline.progress.size == @draw_counts.size
+      and (every at, draws in @draw_counts {
+        timeline.progress[at].is_honest(@schedule, all, draws)
+      })
+      and (timeline.expected_draws is not none)
+        == every rate in all { waiting.can_clear(@schedule, rate) }
+  }
 
 fn Solver.solve(edit self, route: Route) -> Figures {
+  claim @schedule == old @schedule and @draw_counts == old @draw_counts
+  claim result.target == route.target and result.is_honest(@schedule, @draw_counts)
+
   if not @timelines.has(route.stages) {
     @timelines[route.stages] = Timeline {
       progress: stages.progress(@schedule, route.stages, @draw_counts),
@@ -90,28 +209,56 @@ fn Solver.solve(edit self, route: Route) -> Figures {
 
   timeline = @timelines.get(route.stages) else panic("it was just added")
   Figures {
+    target: route.target,
     on_draw: timeline.progress.map(at => route.on_draw(at)),
     within: timeline.progress.map(at => route.within(at)),
-    expected_draws: timeline.expected_draws.map(draws => route.first_at.average(draws)),
+    expected_draws: route.expected_draws(timeline.expected_draws),
   }
 }
 
-fn Solver.solve_source(edit self, source: Source, owned: [Text]) -> Map<Text, Figures> {
+// Returns the weights of the source's items that the player can win and doesn't own.
+fn missing_weights(source: Source, owned: [Text]) -> List<Positive> {
+  claim result.size == missing_count(source, owned, source.items.names.size)
+
   weights = source.items.spread.weights
   var missing = List<Positive>()
   for at, name in source.items.names {
+    invariant missing.size == missing_count(source, owned, at)
+
     if not owned.has(name) and not weights[at].is_zero() { missing.push(weights[at]) }
   }
 
-  // Items of one weight have the same figures, unless only some of them are owned.
-  var solved = Map<(Nat, Bool), Figures>(), found = Map<Text, Figures>()
+  missing
+}
+
+// Returns the figures of each of the source's items, in its order.
+fn Solver.solve_source(edit self, source: Source, owned: [Text]) -> List<Figures> {
+  claim @schedule == old @schedule and @draw_counts == old @draw_counts
+  claim result.size == source.items.names.size
+  claim every at, figures in result {
+    is_target_at(source, owned, at, figures.target) and figures.is_honest(@schedule, @draw_counts)
+  }
+
+  missing = missing_weights(source, owned)
+
+  // Items of one weight have the same target, unless only some of them are owned.
+  var solved = Map<Target, Figures>(), found = List<Figures>()
   for at, name in source.items.names {
-    is_owned = owned.has(name)
-    found[name] = solved.get_or_insert_by((weights[at], is_owned), () => {
-      share = source.items.spread.chance(at)
-      others_missing = if is_owned or share.is_zero() { missing.size } else { missing.size - 1 }
-      @solve(Route.to(Target { rate: copy source.rate, share, is_owned, others_missing }, missing))
-    })
+    invariant @schedule == old @schedule and @draw_counts == old @draw_counts
+    invariant every target, figures in solved {
+      figures.target == target and figures.is_honest(@schedule, @draw_counts)
+    }
+
+    invariant found.size == at
+    invariant every done, figures in found {
+      is_target_at(source, owned, done, figures.target)
+        and figures.is_honest(@schedule, @draw_counts)
+    }
+
+    (share, is_owned) = (source.items.spread.chance(at), owned.has(name))
+    others_missing = if is_owned or share.is_zero() { missing.size } else { missing.size - 1 }
+    wanted = Target { rate: copy source.rate, share, is_owned, others_missing }
+    found.push(solved.get_or_insert_by(wanted, () => @solve(Route.to(wanted, missing))))
   }
 
   found

@@ -1,19 +1,20 @@
 // Turns the wait for one prize into stages, and the progress through them back into its chances.
 part proofs/route
 
-import ./fraction { Chance, Fraction, Positive, certain, impossible }
+import ./fraction { Chance, Fraction, Fractions, Positive, certain, impossible }
 import ./pick_order
 import ./schedule { Schedule }
 import ./spread { Spread }
 import ./stages { Progress, Rate, Stages, Turn, can_go, can_reach, can_win }
 import ./target { Draw, Player, Target }
+import ./waiting { can_clear }
 
 // How a prize is won. It first comes as one of `stages` is cleared, and `first_at` has the chance
 // of each. After the last stage, a win gives it with the chance `again`.
 pub type Route {
   pub readonly target: Target,
   pub readonly stages: Stages,
-  pub readonly first_at: Spread,
+  first_at: Spread,
   again: Chance,
 }
   claim @first_at.weights.size == @stages.size and @first_at.allows(@stages.size - 1)
@@ -121,4 +122,26 @@ pub fn Route.on_draw(self, progress: Progress) -> Fraction {
   }
 
   chance
+}
+
+// `until_cleared` has the expected draws for each stage, or is none if one can't be cleared.
+pub fn Route.expected_draws(self, until_cleared: Fractions?) -> Fraction? {
+  claim every schedule: Schedule {
+    if @target.can_be_won(schedule)
+        and (until_cleared is not none) == every rate in @stages { can_clear(schedule, rate) } {
+      result is not none
+    }
+  }
+
+  prove every schedule: Schedule {
+    every run: List<Draw> {
+      if @target.is_possible(schedule, run) and @target.player_after(run).has_won {
+        every rate in @stages { can_clear(schedule, rate) }
+      }
+    }
+  } by {
+    a_win_clears(@target, schedule, @stages, run)
+  }
+
+  until_cleared.map(draws => @first_at.average(draws))
 }

@@ -8,15 +8,32 @@ import big { Nat }
 import ./fraction { Fraction, Fractions, Positive, divide_exactly, subtract }
 import ./schedule { Schedule }
 import ./spread { Spread }
-import ./stages { Outcomes, Stages }
+import ./stages { Outcomes, Rate, Stages }
+
+// A player who keeps missing reaches a hit in the end, and the first draw can miss unless it's the
+// last.
+pub fn can_clear(schedule: Schedule, rate: Rate) -> Bool {
+  claim result == any misses in 0..schedule.hits.size {
+    any is_hit: Bool {
+      schedule.allows(misses, is_hit) and rate.allows(is_hit, true)
+    }
+  }
+
+  prove schedule.allows(schedule.hits.size - 1, true)
+  prove schedule.allows(0, false) == (schedule.hits.size > 1)
+  not rate.on_hit.is_zero() or (schedule.longest_wait() > 1 and not rate.on_miss.is_zero())
+}
 
 // For each stage, returns the expected draws from the start until it's cleared. Returns none if
 // some stage can't be cleared.
 pub fn expected_draws(schedule: Schedule, all: Stages) -> Fractions? {
+  claim (result is not none) == every rate in all { can_clear(schedule, rate) }
+
+  if not all.all(rate => can_clear(schedule, rate)) { return none }
   var start = Spread.certain(0, schedule.longest_wait()), lengths = List<Fraction>()
   for at, rate in all {
     ways = stages.outcomes_by_misses(schedule, rate)
-    stage = try Stage.solve(ways, schedule.total.mul(rate.total), start)
+    stage = Stage.solve(ways, schedule.total.mul(rate.total), start)
     lengths.push(stage.length())
     if at + 1 < all.size and not rate.on_miss.is_zero() {
       start = stage.misses_at_end()
@@ -46,12 +63,12 @@ type Stage {
 }
 
 // `start` has the chance of each number of misses as the stage begins.
-fn Stage.solve(ways: [Outcomes], total: Positive, start: Spread) -> Stage? {
+fn Stage.solve(ways: [Outcomes], total: Positive, start: Spread) -> Stage {
   runs = Runs { ways, total, scale: total.pow(ways.size - 1) }
   first = runs.totals(start)
   later = runs.totals(runs.no_misses())
   escape = subtract(runs.scale.mul(total), later.restart)
-  if escape.is_zero() { return none }
+  if escape.is_zero() { panic("the stage can be cleared") }
 
   denominator = start.total.mul(runs.scale).mul(escape)
   Stage { runs, start, first, later, escape, denominator }

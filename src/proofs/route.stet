@@ -80,3 +80,13 @@ proof fn run_is_reached(target: Target, schedule: Schedule, all: Stages, run: [D
     prove player.misses == turn.misses(before.misses)
   }
 }
+
+proof fn a_win_clears(target: Target, schedule: Schedule, all: Stages, run: [Draw]) {
+  require stages_fit(target, all),
+    target.is_possible(schedule, run),
+    target.player_after(run).has_won
+  claim every rate in all { can_clear(schedule, rate) }
+
+  earlier = run[..run.size - 1]
+  if target.player_after(earlier).has_won { a_win_clears(target, schedule, all, earlier) }
+}
