@@ -1,10 +1,10 @@
 // What a player reads. It's made from the exact odds alone.
 import ./catalog { Places }
-import ./display
+import ./display { says_zero }
 import ./fraction { Chance }
 import ./odds { Odds, Prize }
 import ./schedule { is_longest_wait }
-import ./wording { Language, Phrase }
+import ./wording { Language, Phrase, says_guaranteed, says_never }
 
 type Notice { odds: read Odds, places: Places, language: Language }
 
@@ -77,12 +77,30 @@ fn Notice.schedule_table(self, name: Str) -> Text {
 
 fn Notice.on_draw_table(self) -> Text {
   counts = @odds.box.draws.map(count => @say(:on_draw_column(count)))
-  var rows: List<List<Text>> = [[@say(:prize_column)] + counts]
-  for at, item in @odds.items {
-    rows.push([item.name] + @odds.on_draw.map(spread => @chance(spread.chance(at))))
+  rows = List.filled_by(@odds.items.size, item => @on_draw_row(item))
+  @line(:on_draw_heading) + display.table_text([[@say(:prize_column)] + counts] + rows)
+}
+
+fn Notice.on_draw_row(self, item: Size) -> List<Text> {
+  claim result.size == @odds.box.draws.size + 1 and result[0] == @odds.items[item].name
+
+  // **No hidden prize on a draw.** A cell says zero only if that draw can't give the item.
+  claim every at, draws in @odds.box.draws {
+    if says_zero(result[at + 1]) {
+      not @odds.items[item].target.can_come_on(@odds.schedule, draws)
+    }
   }
 
-  @line(:on_draw_heading) + display.table_text(rows)
+  // **No false promise on a draw.** It says guaranteed only if that draw can't give another item.
+  claim every at, draws in @odds.box.draws {
+    every index, other in @odds.items {
+      if says_guaranteed(result[at + 1]) and index != item {
+        not other.target.can_come_on(@odds.schedule, draws)
+      }
+    }
+  }
+
+  [@odds.items[item].name] + @odds.on_draw.map(spread => @chance(spread.chance(item)))
 }
 
 fn Notice.within_table(self) -> Text {
@@ -94,6 +112,23 @@ fn Notice.within_table(self) -> Text {
 }
 
 fn Notice.within_row(self, label: Str, prize: Prize) -> List<Text> {
+  proved require prize.is_honest(@odds.schedule, @odds.box.draws)
+  claim result.size == @odds.box.draws.size + 2 and result[0] == label
+
+  // **No false promise.** A cell says guaranteed only if no run of that many draws can fail.
+  claim every at, draws in @odds.box.draws {
+    if says_guaranteed(result[at + 1]) { not prize.target.can_end(@odds.schedule, draws, false) }
+  }
+
+  // **No hidden prize.** It says zero only if no such run can win.
+  claim every at, draws in @odds.box.draws {
+    if says_zero(result[at + 1]) { not prize.target.can_end(@odds.schedule, draws, true) }
+  }
+
+  // The expected draws promise nothing, and say never only if no run of any length can win.
+  claim not says_guaranteed(result[result.size - 1])
+  claim if says_never(result[result.size - 1]) { not prize.target.can_be_won(@odds.schedule) }
+
   [Text(label)]
     + prize.within.map(chance => @chance(chance))
     + [display.draws_text(prize.expected_draws, @places, @language)]

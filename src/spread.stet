@@ -53,6 +53,11 @@ pub fn Spread.certain(outcome: Size, size: Size) -> Spread {
 pub fn Spread.chance(self, outcome: Size) -> Chance {
   claim result.numerator == @weights[outcome] and result.denominator == @total
 
+  // A certain outcome leaves no chance for any other.
+  claim every other in 0..@weights.size {
+    if other != outcome and @allows(other) { result.numerator.value() < @total.value() }
+  }
+
   Fraction { numerator: @weights[outcome], denominator: @total }
 }
 

@@ -74,23 +74,24 @@ pub proof fn a_player_can_always_draw(target: Target, schedule: Schedule, run: [
   prove target.is_possible(schedule, run + [Draw { is_hit, gift }])
 }
 
-// Whether this is an honest chance of winning the prize within so many draws: it's above zero if
-// some run wins it, and below one if some run doesn't.
+// Whether some run of this many draws wins the prize, or with `has_won` false, fails to.
+pub spec fn Target.can_end(self, schedule: Schedule, draws: Int, has_won: Bool) -> Bool {
+  any run: List<Draw> {
+    run.size == draws and @is_possible(schedule, run) and @player_after(run).has_won == has_won
+  }
+}
+
+// Whether this is an honest chance of winning the prize within so many draws.
 pub spec fn Target.is_honest_within(
   self,
   schedule: Schedule,
   draws: Int,
   chance: Fraction,
 ) -> Bool {
-  every run: List<Draw> {
-    if run.size == draws and @is_possible(schedule, run) {
-      if @player_after(run).has_won {
-        chance.numerator.value() > 0
-      } else {
-        chance.numerator.value() < chance.denominator.value()
-      }
+  (if @can_end(schedule, draws, true) { chance.numerator.value() > 0 })
+    and if @can_end(schedule, draws, false) {
+      chance.numerator.value() < chance.denominator.value()
     }
-  }
 }
 
 // Whether the draw with this number can give the prize.
