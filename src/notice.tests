@@ -123,6 +123,12 @@ test "nor does a box with only duplicate protection" {
   ]
 }
 
+test "a table isn't said to hold an item that it can't give" {
+  source = samples.file_with(`"draws": [1], "no_duplicates": ["looks"]`)
+  found = notice_of(catalog.read(source.replace(`"hat", "weight": 1`, `"hat", "weight": 0`)))
+  expect found.contains("- [looks] holds cape.\n")
+}
+
 test "a Korean notice has the same figures, and no English" {
   prizes = samples.catalog_with(every_rule)
   korean = notice_of(prizes, :ko)

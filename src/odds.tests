@@ -1,6 +1,6 @@
 import ./fraction { ratio, whole }
 import ./model { Game, Ratio }
-import ./samples { Sketch }
+import ./samples { Nest, Sketch }
 
 fn odds_with(fields: Str) -> Odds {
   prizes = samples.catalog_with(fields)
@@ -98,4 +98,30 @@ test "so is every figure when a rule covers the whole box" {
   var prizes = samples.catalog_with(`"draws": [1, 5, 6], ` + rules)
   _ = prizes.tables.swap_remove("unused")  // The comparison expects every item to be in the box.
   expect_same_as_model(prizes)
+}
+
+// Returns the tables and items below this table, whatever their weights, without entering `closed`.
+fn below(prizes: Catalog, name: Str, closed: Str = "") -> List<Text> {
+  entries = prizes.tables.get(name) else return []
+  if name == closed { return [] }
+  entries.flat_map(entry => [entry.name()] + below(prizes, entry.name(), closed))
+}
+
+// This is the rule in NOTES.md.
+fn has_ambiguous_protection(prizes: Catalog) -> Bool {
+  box = prizes.boxes[0]
+  box.no_duplicates.any(name => below(prizes, name).any(inside => {
+    box.tables_with_rules().has(inside)
+      or (not prizes.tables.has(inside) and below(prizes, box.root, closed: name).has(inside))
+  }))
+}
+
+test "however tables nest, a box has the model's figures unless it's ambiguous" (nest: Nest) {
+  set_time_limit(120s)
+  prizes = nest.catalog()
+  if has_ambiguous_protection(prizes) {
+    expect Odds.of(prizes, prizes.boxes[0]) fails catalog.Invalid { .. }
+  } else {
+    expect_same_as_model(prizes)
+  }
 }

@@ -88,3 +88,44 @@ pub fn Sketch.catalog(self) -> Catalog {
 
   Catalog { tables, boxes: [box] }
 }
+
+pub type Level = Int where 0 <= it <= 3
+
+// The choices for a box whose nesting is generated too. Each table holds an item of its own and the
+// next table, and may also hold any later table or another table's item.
+pub data Nest {
+  weights: [[Small; 2]; 4],
+  shortcuts: [(Level, Small)?; 4],
+  shared_item: (Level, Level)?,
+  pity_table: Level?,
+  guarantee: Small,
+  rises_after: Small?,
+  protected: (Level?, Level?),
+  owns: [Bool; 4],
+}
+
+pub fn Nest.catalog(self) -> Catalog {
+  (names, items): (List<Name>, List<Name>) = (["t0", "t1", "t2", "t3"], ["a", "b", "c", "d"])
+  var tables = Map<Name, List<Entry>>()
+  var box = PrizeBox { id: "a", name: "A", root: "t0", draws: [1, 2, 5], pity: none }
+  for level, [own, next] in @weights {
+    var entries: List<Entry> = [item(items[level], own)]
+    entries.push(if level < 3 { inner(names[level + 1], next) } else { item("e", next) })
+    if @shortcuts[level] is some((to, weight)) and to > level {
+      entries.push(inner(names[to], weight))
+    }
+
+    if @shared_item is some((from, to)) and to == level { entries.push(item(items[from], 1)) }
+    tables[names[level]] = drawable(entries)
+    if @owns[level] { box.owned.push(items[level]) }
+  }
+
+  box.no_duplicates = [@protected.0, @protected.1].filter_map(level => level.map(at => names[at]))
+  box.pity = @pity_table.map(level => Pity {
+    inner: names[level],
+    rise: @rises_after.map(after => Rise { after, percent: 20 }),
+    guaranteed_at: @guarantee + 1,
+  })
+
+  Catalog { tables, boxes: [box] }
+}
