@@ -12,6 +12,14 @@ import ./notice
 import ./report
 import ./wording { Language }
 
+// A file is only ever replaced by the notice that was just made, and only once every box has been
+// accepted. Nothing is removed.
+claim before io.save(_, contents, _) {
+  compare_all returned _ and last notice.text returned text and contents == text
+}
+
+claim never uses files except [files.read, io.make_folders, io.save]
+
 // Compares published prize odds with the exact ones.
 data Options {
   file: cli.File,

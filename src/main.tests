@@ -2,6 +2,7 @@
 import server/scenarios {
   CommandResult, check_all_or_nothing, check_concurrent, read_file, run_command, write_file,
 }
+import ./odds { Odds }
 import ./old_odds { OldOdds }
 import ./samples
 
@@ -104,6 +105,24 @@ test "--out writes every box's notice, and replaces an earlier one" with scenari
     expect run_command("in.json --out out") == CommandResult { stdout: coins_report }
     expect read_file("out/plain.txt")?.starts_with("Plain: prize odds\n") == true
     expect read_file("out/kind.txt")?.contains("is guaranteed within 2 draws") == true
+  })
+}
+
+test "--out keeps the notice of a box that has left the file" with scenarios {
+  with_file(coins, () => {
+    write_file("out/retired.txt", "old")
+    expect run_command("in.json --out out").exit_code == 0
+    expect read_file("out/retired.txt") == "old"
+  })
+}
+
+test "each box's file has its own notice, with the file's places" with scenarios {
+  source = coins.replace(`"tables"`, `"places": 3, "tables"`)
+  prizes = catalog.read(source)
+  expected = prizes.boxes.map(box => notice.text(Odds.of(prizes, box), 3, :ko))
+  with_file(source, () => {
+    expect run_command("in.json --out out --language ko").exit_code == 0
+    expect read_file("out/plain.txt") == expected[0] and read_file("out/kind.txt") == expected[1]
   })
 }
 

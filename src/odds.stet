@@ -103,8 +103,12 @@ fn one_draw(items: [Figures], at: Size) -> Spread {
 
 // Returns the chance that the draw at each count gives this item.
 pub fn Odds.chances_on_draw(self, item: Size) -> List<Chance> {
+  require item < @items.size
+  claim never panics
   claim result.size == @on_draw.size
-  claim every at, spread in @on_draw { result[at] == spread.chance(item) }
+  claim every at, spread in @on_draw {
+    result[at].numerator == spread.weights[item] and result[at].denominator == spread.total
+  }
 
   @on_draw.map(spread => spread.chance(item))
 }
