@@ -94,12 +94,8 @@ pub fn decimal_text(steps: Nat, places: Places) -> Text {
   claim spells(result, steps.value(), places)
 
   digits = steps.decimal().pad_start(places + 1, '0')
-  proof decimal_back(steps.value())
   proof leading_zeros(places + 1 - decimal(steps.value()).char_count(), decimal(steps.value()))
-  prove value_of_digits(digits, 10) == steps.value()
-  prove every digit in digits.bytes { '0' <= digit <= '9' }
   point = digits.size - places
-  prove digits.bytes[..point] + digits.bytes[point..] == digits.bytes
   if places == 0 { digits } else { "{digits[..point]}.{digits[point..]}" }
 }
 

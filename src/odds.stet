@@ -62,18 +62,12 @@ pub fn Odds.of(prizes: Catalog, box: PrizeBox) -> Odds {
   Layout { schedule, sources } = Layout.of(prizes, box)
   var solver = Solver { schedule, draw_counts: box.draws }, found = Map<Text, Figures>()
   for source in sources {
-    invariant solver.schedule == schedule and solver.draw_counts == box.draws
     invariant every name, figures in found {
       figures.is_honest(schedule, box.draws)
         and any from in sources { is_target_in(from, box.owned, name, figures.target) }
     }
 
     for at, figures in solver.solve_source(source, box.owned) {
-      invariant every name, known in found {
-        known.is_honest(schedule, box.draws)
-          and any from in sources { is_target_in(from, box.owned, name, known.target) }
-      }
-
       found[source.items.names[at]] = figures
     }
   }
@@ -248,7 +242,6 @@ fn Solver.solve_source(edit self, source: Source, owned: [Text]) -> List<Figures
   // Items of one weight have the same target, unless only some of them are owned.
   var solved = Map<Target, Figures>(), found = List<Figures>()
   for at, name in source.items.names {
-    invariant @schedule == old @schedule and @draw_counts == old @draw_counts
     invariant every target, figures in solved {
       figures.target == target and figures.is_honest(@schedule, @draw_counts)
     }

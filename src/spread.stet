@@ -153,7 +153,6 @@ pub fn Spread.after(self, chain: Chain) -> Spread {
   for state, weight in @weights {
     invariant next.sum(each_weight => each_weight.value())
       == @weights[..state].sum(each_weight => each_weight.value()) * chain.total.value()
-    invariant next.size == @weights.size
     invariant every from in 0..state {
       every to in 0..next.size {
         if @allows(from) and leads_to(chain.moves[from], to) { next[to].value() > 0 }
@@ -177,12 +176,6 @@ fn share_out(weight: Nat, moves: [Move], edit next: [Nat]) {
   }
 
   for done, move in moves {
-    invariant every to in 0..next.size {
-      if (old next)[to].value() > 0 or (weight.value() > 0 and leads_to(moves[..done], to)) {
-        next[to].value() > 0
-      }
-    }
-
     invariant next.sum(state => state.value())
       == (old next).sum(state => state.value())
         + weight.value() * moves[..done].sum(each_move => each_move.weight.value())

@@ -186,7 +186,6 @@ fn chain_of(schedule: Schedule, stages: Stages) -> Chain {
   width = schedule.longest_wait()
   var chain = Chain(schedule.total.mul(stages[0].total))
   for state in 0..(stages.size + 1) * width {
-    invariant chain.total.value() == schedule.total.value() * stages[0].total.value()
     invariant chain.moves.size == state
     invariant every done in 0..state {
       has_every_turn(chain.moves[done], schedule, stages, done / width, done % width)
@@ -213,8 +212,6 @@ proof fn state_is_numbered(schedule: Schedule, stages: Stages, cleared: Int, mis
   spec state = state_of(schedule, cleared, misses)
   claim 0 <= state < state_of(schedule, stages.size + 1, 0)
   claim state / schedule.hits.size == cleared and state % schedule.hits.size == misses
-
-  big.division_is_unique(state, schedule.hits.size, cleared, misses)
 }
 
 // Whether every state that this many draws can reach has a chance above zero.
@@ -243,9 +240,6 @@ fn draw(states: Spread, chain: Chain, schedule: Schedule, stages: Stages, made: 
         }
       }
     }
-  } by {
-    state_is_numbered(schedule, stages, cleared, misses)
-    state_is_numbered(schedule, stages, turn.cleared(cleared, stages), turn.misses(misses))
   }
 
   next
@@ -307,11 +301,11 @@ pub fn progress(schedule: Schedule, stages: Stages, draw_counts: DrawCounts) -> 
     invariant covers(states, schedule, stages, made)
     invariant made == if at == 0 { 0 } else { draw_counts[at - 1] }
     invariant found.size == at
+
+    // Each progress so far is for its own draw count.
     invariant every done in 0..at { found[done].is_honest(schedule, stages, draw_counts[done]) }
 
     while made < draws - 1 {
-      invariant covers(states, schedule, stages, made) and made < draws
-
       states = draw(states, chain, schedule, stages, made)
       made += 1
     }

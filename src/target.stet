@@ -61,7 +61,6 @@ pub proof fn a_player_can_always_draw(target: Target, schedule: Schedule, run: [
   claim any draw: Draw { target.is_possible(schedule, run + [draw]) }
 
   player = target.player_after(run)
-  prove 0 <= player.misses < schedule.hits.size
   is_hit = schedule.allows(player.misses, true)
   gift: Gift = if target.rate.allows(is_hit, false) {
     :from_elsewhere

@@ -19,8 +19,6 @@ pub fn can_clear(schedule: Schedule, rate: Rate) -> Bool {
     }
   }
 
-  prove schedule.allows(schedule.hits.size - 1, true)
-  prove schedule.allows(0, false) == (schedule.hits.size > 1)
   not rate.on_hit.is_zero() or (schedule.longest_wait() > 1 and not rate.on_miss.is_zero())
 }
 

@@ -75,9 +75,11 @@ proof fn run_is_reached(target: Target, schedule: Schedule, all: Stages, run: [D
     before = target.player_after(earlier)
     run_is_reached(target, schedule, all, earlier)
     draw_is_a_turn(target, schedule, all, before, last)
+
+    // That turn leaves the stages just where the draw leaves the player.
     turn = turn_of(target, before, last)
     prove cleared_by(target, player) == turn.cleared(cleared_by(target, before), all)
-    prove player.misses == turn.misses(before.misses)
+      and player.misses == turn.misses(before.misses)
   }
 }
 
