@@ -4,6 +4,34 @@ import ./samples { Sketch }
 
 fn report_of(prizes: Catalog) -> Text { text([Comparison.of(prizes, prizes.boxes[0])]) }
 
+test "each figure is under its own draw count" {
+  found = report_of(
+    samples.catalog_with(`"draws": [1, 2], "pity": {"table": "rare", "guaranteed_at": 2}`)
+  )
+  expect found == """
+    hero (Hero Box)
+
+    Prize   On draw 1        On draw 2
+    gold       60.00%  60.00% -> 6.00%
+    sword       5.00%  5.00% -> 45.50%
+    shield      5.00%  5.00% -> 45.50%
+    hat        10.00%  10.00% -> 1.00%
+    cape       20.00%  20.00% -> 2.00%
+
+    Prize          Within 1              Within 2  Expected draws
+    Any from rare    10.00%  19.00% -> guaranteed   10.00 -> 1.90
+    gold             60.00%      84.00% -> 66.00%    1.67 -> 2.17
+    sword             5.00%       9.75% -> 50.25%   20.00 -> 3.80
+    shield            5.00%       9.75% -> 50.25%   20.00 -> 3.80
+    hat              10.00%      19.00% -> 11.00%  10.00 -> 18.00
+    cape             20.00%      36.00% -> 22.00%    5.00 -> 8.50
+
+    Notices that need correcting: 1 of 1
+      hero (Hero Box): 17 wrong figures
+
+    """
+}
+
 test "a notice is listed if only a later draw's chance is wrong" {
   // The rise is too small to change any other whole number.
   source = `
