@@ -47,8 +47,23 @@ See `examples/shop.json`, and NOTES.md for exactly how the rules are read.
 
 Exact fractions get long, and nothing limits the work. A box of 340 items with a guarantee at 90 and
 two protected tables takes about a second for 300 draws, and ten for 900. Time grows with the
-square of the draw count and of the longest wait for a guarantee. A protected table whose weights
-are all large and different is slow beyond about 25 items.
+square of the draw count and of the longest wait for a guarantee.
+
+**A protected table whose weights are large and different is only practical up to about 16 items.**
+Each further item takes about three times the time and the memory, until memory runs out. What
+counts is how many different totals the weights can make, so small or repeated weights allow more
+items. These were measured on one protected table of different weights, with a guarantee at 90 and
+draws 1, 10 and 100.
+
+| Items | Weights | Time | Memory |
+|-:|-|-:|-:|
+| 14 | 1,000 to 100,000 | 1.4 s | 80 MB |
+| 16 | 1,000 to 100,000 | 15 s | 760 MB |
+| 17 | 1,000 to 100,000 | 50 s | 2.5 GB |
+| 18 | 1,000 to 100,000 | 160 s | 6.4 GB |
+| 14 | 10 million to a billion | 4 s | 210 MB |
+| 25 | 1 to 1,000 | 6 s | 60 MB |
+| 50 | 1 to 100 | 5 s | 60 MB |
 
 ## What's proved
 These are about the Stet code, for calls that return. Nothing is proved about the Python.
