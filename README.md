@@ -66,25 +66,53 @@ draws 1, 10 and 100.
 | 50 | 1 to 100 | 5 s | 60 MB |
 
 ## What's proved
-These are about the Stet code, for calls that return. Nothing is proved about the Python.
-- From every state a player can be in, the chances of a draw's outcomes add up to exactly one, so
-  the calculation never loses or invents any chance from draw to draw.
-- An exact chance is classed as guaranteed only if it's one, and as zero only if it's zero. Any
-  other chance is rounded to the nearest digit, or gets `<` or `>` if that would be 0% or 100%.
-- Given the base chance and the step, a rising chance grows by that step for each draw. A guarantee
-  is never late, and comes early only if the chance has reached 100%.
-- A published figure passes exactly when it's the exact one correctly rounded, and says 0% or 100%
-  only if that's exactly so. A notice is listed exactly when a fault was gathered for it.
+These are about the Stet code, for calls that return. Nothing is proved about the Python. The
+numbers are those of the rules in NOTES.md.
+
+- **The chances add up to one (1).** From every state a player can be in, the chances of a draw's
+  outcomes add up to exactly one, so the calculation never loses or invents any from draw to draw.
+- **No false promise (2).** In either language, a notice's cell for winning a prize within N draws
+  says guaranteed only if no run of N draws can miss that prize. Its cell for one draw says so only
+  if that draw can give none of the other listed items. A chance is never written as 100%.
+- **No hidden prize (3).** Those cells show zero only if no such run, or that draw, can give the
+  prize. Its expected draws say never only if no run of any length can.
+- **The guarantee is the file's (2).** The pity table's chance on each draw is its base chance with
+  the file's `percent`, `after` and `guaranteed_at` applied. A notice's rules have "guaranteed within
+  N draws" exactly when the box has a pity, and N is the first draw that the file makes certain. They
+  call the draws independent exactly when the box has no rule.
+- **Rounding (5).** The digits of a chance or of expected draws are the nearest to the fraction that
+  was worked out. A chance gets `<` or `>` instead if rounding would make it 0% or 100%.
+- **The right notices are listed (6).** A box is picked for the list exactly when one of the old
+  figures that it's compared with isn't the new one correctly rounded, or says 0% or 100% when that
+  isn't exactly so. That covers every item, the pity table, every draw count and the expected draws.
+- **Only notices are written,** and only once every box has been accepted. No file is removed.
+
+The proofs stop at these places. What lies beyond each is only tested.
+- They start from the flattened box: the pity table's base chance, and each item's or protected
+  table's chance on a hit and on a miss. Getting those from the nested tables isn't proved, and nor
+  is it that every item gets a row. `src/target.stet` says which runs of draws can happen.
+- They end at a row's cells, the opening of the guarantee's sentence, and the list of boxes. The
+  headings, the rest of the wording, the rows of the pity table's own chances, and putting all that
+  together as a notice or a report aren't proved.
+- They show when a chance can't be zero or one, and not that its fraction is the right one. Nor do
+  they show that a certain prize is always called guaranteed, or an impossible one zero.
 
 ## What's checked on every run
 The run stops, and writes nothing, unless all of these hold.
 - Python's flattened chances add up to exactly one.
-- At each published draw, the items' chances add up to exactly one.
+- At each published draw, the items' chances add up to exactly one (1).
+- A protected table's missing item has some chance of coming at each position in the order of its
+  items, and those chances add up to exactly one. The proofs of rules 2 and 3 rest on this check.
 - For a box with no pity and no duplicate protection, both versions agree to the displayed
-  precision.
+  precision (4). That such a box gets through the check is only tested.
 
 ## What's only tested
-That the exact chances and expected draws are the right ones for the file is only tested, against a
-plain model that tries every state of small generated boxes (`src/model.tests`), and on one box of
-real size. So is the rest: reading the file, the Python module, gathering a box's faults, the text
-of the report and the notices, and that a crash never leaves half a notice.
+That the exact chances and expected draws are the right ones for the file (5) is only tested, against
+a plain model that tries every state of small generated boxes (`src/model.tests`). The same model
+checks every figure that a notice prints, in both languages, and the faults that the report lists.
+Scripts run a box of real size, and a protected table of 14 large weights.
+
+So is the rest: reading the file, which boxes are refused, the Python module, which old figures are
+asked of it, the text of the report and the notices, that the input is never replaced, and that a
+crash never leaves half a notice. The tests keep the Korean wording as it is, but no Korean speaker
+has reviewed it.
