@@ -73,13 +73,13 @@ numbers are those of the rules in NOTES.md.
   outcomes add up to exactly one, so the calculation never loses or invents any from draw to draw.
 - **No false promise (2).** In either language, a notice's cell for winning a prize within N draws
   says guaranteed only if no run of N draws can miss that prize. Its cell for one draw says so only
-  if that draw can give none of the other listed items. A chance is never written as 100%.
+  if that draw can give none of the other listed items. A new chance is never written as 100%.
 - **No hidden prize (3).** Those cells show zero only if no such run, or that draw, can give the
   prize. Its expected draws say never only if no run of any length can.
 - **The guarantee is the file's (2).** The pity table's chance on each draw is its base chance with
-  the file's `percent`, `after` and `guaranteed_at` applied. A notice's rules have "guaranteed within
-  N draws" exactly when the box has a pity, and N is the first draw that the file makes certain. They
-  call the draws independent exactly when the box has no rule.
+  the file's `percent`, `after` and `guaranteed_at` applied. A notice's rules have "guaranteed
+  within N draws" exactly when the box has a pity, and N is the first draw that the file makes
+  certain. They call the draws independent exactly when the box has no rule.
 - **Rounding (5).** The digits of a chance or of expected draws are the nearest to the fraction that
   was worked out. A chance gets `<` or `>` instead if rounding would make it 0% or 100%.
 - **The right notices are listed (6).** A box is picked for the list exactly when one of the old
@@ -107,10 +107,10 @@ The run stops, and writes nothing, unless all of these hold.
   precision (4). That such a box gets through the check is only tested.
 
 ## What's only tested
-That the exact chances and expected draws are the right ones for the file (5) is only tested, against
-a plain model that tries every state of small generated boxes (`src/model.tests`). The same model
-checks every figure that a notice prints, in both languages, and the faults that the report lists.
-Scripts run a box of real size, and a protected table of 14 large weights.
+That the exact chances and expected draws are the right ones for the file (5) is only tested,
+against a plain model that tries every state of small generated boxes (`src/model.tests`). The same
+model checks every figure that a notice prints, in both languages, and the faults that the report
+lists. Scripts run a box of real size, and a protected table of 14 large weights.
 
 So is the rest: reading the file, which boxes are refused, the Python module, which old figures are
 asked of it, the text of the report and the notices, that the input is never replaced, and that a
