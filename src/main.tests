@@ -82,6 +82,16 @@ test "a table that Python refuses is reported" with scenarios {
   })
 }
 
+test "a protected pity table that isn't in its box is a mistake in the file" with scenarios {
+  rules = `"pity": {"table": "unused", "guaranteed_at": 2}, "no_duplicates": ["unused"]`
+  with_file(samples.file_with(`"draws": [1], ` + rules), () => {
+    expect run_command("in.json") == CommandResult {
+      exit_code: 1,
+      stderr: "prize-odds: hero: the table \"unused\" isn't in this box\n",
+    }
+  })
+}
+
 test "a wrong answer from Python stops the run" with scenarios {
   with_file(coins, () => {
     OldOdds.flatten.answer_next([])
