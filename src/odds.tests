@@ -1,3 +1,4 @@
+import ./catalog { Pity }
 import ./fraction { ratio, whole }
 import ./model { Game, Ratio }
 import ./samples { Nest, Sketch }
@@ -49,7 +50,8 @@ fn expect_same_as_model(prizes: Catalog) {
   draws = prizes.boxes[0].draws
   most = draws[draws.size - 1]
   odds = Odds.of(prizes, prizes.boxes[0])
-  expect odds.items.map(item => item.name) == prizes.item_names()
+  in_box = below(prizes, prizes.boxes[0].root)
+  expect odds.items.map(item => item.name) == prizes.item_names().filter(name => in_box.has(name))
   expect odds.pity_table?.name == prizes.boxes[0].pity?.inner
 
   for at, item in odds.items {
@@ -95,9 +97,7 @@ test "so is every figure when a rule covers the whole box" {
     `"pity": {"table": "all", "guaranteed_at": 3}, "no_duplicates": ["all", "all"]`,
   )
 
-  var prizes = samples.catalog_with(`"draws": [1, 5, 6], ` + rules)
-  _ = prizes.tables.swap_remove("unused")  // The comparison expects every item to be in the box.
-  expect_same_as_model(prizes)
+  expect_same_as_model(samples.catalog_with(`"draws": [1, 5, 6], ` + rules))
 }
 
 // Returns the tables and items below this table, whatever their weights, without entering `closed`.
@@ -116,12 +116,39 @@ fn has_ambiguous_protection(prizes: Catalog) -> Bool {
   }))
 }
 
-test "however tables nest, a box has the model's figures unless it's ambiguous" (nest: Nest) {
-  set_time_limit(120s)
-  prizes = nest.catalog()
-  if has_ambiguous_protection(prizes) {
+// So is this.
+fn names_what_it_lacks(prizes: Catalog) -> Bool {
+  box = prizes.boxes[0]
+  in_box = [Text(box.root)] + below(prizes, box.root)
+  box.tables_with_rules().any(name => not in_box.has(name))
+    or box.owned.any(name => not in_box.has(name))
+}
+
+fn expect_refused_or_same_as_model(prizes: Catalog) {
+  if has_ambiguous_protection(prizes) or names_what_it_lacks(prizes) {
     expect Odds.of(prizes, prizes.boxes[0]) fails catalog.Invalid { .. }
   } else {
     expect_same_as_model(prizes)
   }
+}
+
+test "however tables nest, a box has the model's figures unless it's ambiguous" (nest: Nest) {
+  set_time_limit(120s)
+  expect_refused_or_same_as_model(nest.catalog())
+}
+
+// These tables are above, below and beside each other, and each is the box in turn.
+test "whichever tables the rules name, they're accepted only if they fit the box" {
+  set_time_limit(120s)
+  var prizes = samples.catalog_with(`"draws": [1, 3]`)
+  names = prizes.tables.keys()
+  edit box = prizes.boxes[0]
+  box.root = each(names)
+  if each(true, false) {
+    box.pity = Pity { inner: each(names), rise: none, guaranteed_at: 2 }
+  }
+
+  box.no_duplicates = names.filter(_ => each(true, false))
+  if each(true, false) { box.owned = ["sword"] }
+  expect_refused_or_same_as_model(prizes)
 }
