@@ -29,6 +29,12 @@ pub fn Layout.of(prizes: Catalog, box: PrizeBox) -> Layout {
     if not everything.names.has(name) { refuse("the owned item \"{name}\" isn't in this box") }
   }
 
+  for name in box.tables_with_rules() {
+    if not flatten(prizes, box.root, [name]).names.has(name) {
+      refuse("the table \"{name}\" isn't in this box")
+    }
+  }
+
   protected = box.no_duplicates.map(name => Text(name))
   top = flatten(prizes, box.root, box.tables_with_rules())
   var schedule = Schedule.always(), rates = Map<Text, Rate>()
@@ -48,12 +54,6 @@ pub fn Layout.of(prizes: Catalog, box: PrizeBox) -> Layout {
     }
 
     sources.push(Source { rate, items })
-  }
-
-  for name in box.tables_with_rules() {
-    if not top.names.has(name) and not (protected.has(name) and rates.has(name)) {
-      refuse("the table \"{name}\" isn't in this box")
-    }
   }
 
   check_sources_are_apart(sources)
