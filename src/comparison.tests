@@ -1,5 +1,5 @@
 import ./fraction { ratio, whole }
-import ./samples { Sketch }
+import ./samples { Level, Nest, Sketch }
 
 fn steps(count: u64) -> Nat { Nat.from_u64(count) }
 
@@ -83,4 +83,19 @@ test "one wrong figure is enough, wherever it is" {
   }
 
   expect compare(Odds.of(prizes, box), of_items, of_pity_table, 2).faults() == [:wrong]
+}
+
+// Otherwise each box would cost as much as the whole file.
+test "Python is only ever sent the tables that it's asked about" (nest: Nest, root: Level) {
+  var prizes = nest.catalog()
+  prizes.boxes[0].root = "t{root}"
+  _ = compared(prizes) catch catalog.Invalid(_) {}
+  for call in OldOdds.flatten.calls { expect is_all_below(call.args.tables, call.args.root) }
+  for call in OldOdds.notice.calls { expect is_all_below(call.args.tables, call.args.root) }
+}
+
+// With no cycles, the root leads to every table if each of the others is in some table.
+fn is_all_below(tables: old_odds.Tables, root: Str) -> Bool {
+  held = tables.values().flat_map(entries => entries.map(entry => entry.0))
+  tables.keys().all(name => name == root or held.has(name))
 }

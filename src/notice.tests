@@ -129,6 +129,15 @@ test "a table isn't said to hold an item that it can't give" {
   expect found.contains("- [looks] holds cape.\n")
 }
 
+test "items are in the order that the file first names them, even in another box's table" {
+  source = samples.file_with(`"draws": [1], "no_duplicates": ["looks"]`)
+    .replace(`"all": [`, `"first": [{"item": "cape", "weight": 1}], "all": [`)
+  found = notice_of(catalog.read(source))
+  expect found.contains("- [looks] holds cape, hat.\n")
+  expect cells_of(found.split_text("\n\n")[2]).map(row => row[0])
+    == ["cape", "gold", "sword", "shield", "hat"]
+}
+
 test "a Korean notice has the same figures, and no English" {
   prizes = samples.catalog_with(every_rule)
   korean = notice_of(prizes, :ko)
