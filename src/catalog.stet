@@ -76,15 +76,39 @@ pub fn PrizeBox.tables_with_rules(self) -> List<Text> {
   names
 }
 
-pub data Catalog { places: Places = 2, tables: Map<Name, List<Entry>>, boxes: List<PrizeBox> }
+pub data File { places: Places = 2, tables: Map<Name, List<Entry>>, boxes: List<PrizeBox> }
 
-pub Catalog is Json
+pub File is Json
+
+// `item_order` numbers the items as the file first names them, so that no box has to go through
+// the whole file.
+pub data Catalog {
+  places: Places,
+  tables: Map<Name, List<Entry>>,
+  boxes: List<PrizeBox>,
+  item_order: Map<Text, Size>,
+}
+
+pub fn Catalog.of(take file: File) -> Catalog {
+  File { places, tables, boxes } = take file
+  var item_order = Map<Text, Size>()
+  for _, entries in tables {
+    for entry in entries {
+      if entry.item is some(name) and not item_order.has(name) {
+        item_order[name] = item_order.size
+      }
+    }
+  }
+
+  Catalog { places, tables, boxes, item_order }
+}
 
 // The file can't be used, and the message tells its author why.
 pub data Invalid { message: Text }
 
 pub fn read(source: [u8]) -> Catalog {
-  catalog = json.decode_strict<Catalog>(source) catch e { fail Invalid { message: "{e}" } }
+  file = json.decode_strict<File>(source) catch e { fail Invalid { message: "{e}" } }
+  catalog = Catalog.of(file)
   for _, entries in catalog.tables {
     for entry in entries {
       if entry.inner is some(name) { catalog.check_table(name) }
@@ -116,14 +140,7 @@ fn Catalog.check_table(self, name: Str) {
   }
 }
 
-// Returns each item once, in the order that the file first names them.
-pub fn Catalog.item_names(self) -> List<Text> {
-  var names = Set<Text>()
-  for _, entries in @tables {
-    for entry in entries {
-      if entry.item is some(name) { names.add(name) }
-    }
-  }
-
-  names.keys()
+// Returns these items in the order that the file first names them.
+pub fn Catalog.in_file_order(self, items: [Text]) -> List<Text> {
+  items.sorted_by(name => Int(@item_order.get(name) else panic("it's one of the file's items")))
 }

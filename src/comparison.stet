@@ -141,7 +141,8 @@ fn compare(
 
 fn old_lines(prizes: Catalog, box: PrizeBox, closed: [Text]) -> OldNotice {
   draws = box.draws.map(count => Int(count))
-  lines = OldOdds.notice(old_odds.tables_of(prizes, closed), box.root, draws, prizes.places)
+  tables = old_odds.tables_of(prizes, box.root, closed)
+  lines = OldOdds.notice(tables, box.root, draws, prizes.places)
   Map.of(lines, line => (line.name, line))
 }
 

@@ -57,7 +57,7 @@ test "they agree on a figure that's exactly half way" {
 
 test "an old notice that's incomplete, or disagrees for no reason, is refused" {
   prizes = samples.catalog_with(`"draws": [1]`)
-  var lines = OldOdds.notice(old_odds.tables_of(prizes), "all", [1], 2)
+  var lines = OldOdds.notice(old_odds.tables_of(prizes, "all"), "all", [1], 2)
   match each(0..3) {
     0 => lines[0].per_draw = lines[0].per_draw.add(steps(1))
     1 => lines[0].within = []

@@ -63,14 +63,19 @@ pub fn Layout.of(prizes: Catalog, box: PrizeBox) -> Layout {
 // Returns the items that a draw from this table can give.
 pub fn items_in(prizes: Catalog, name: Str) -> List<Text> {
   shares = flatten(prizes, name, [])
-  prizes.item_names().filter(item => not shares.chance_of(item).is_zero())
+  var items = List<Text>()
+  for at, item in shares.names {
+    if not shares.spread.chance(at).is_zero() { items.push(item) }
+  }
+
+  prizes.in_file_order(items)
 }
 
 fn refuse(take message: Text) { fail Invalid { message } }
 
 // Flattens everything below `root`, except that each table in `closed` stays one prize.
 fn flatten(prizes: Catalog, root: Str, closed: [Text]) -> Shares {
-  shares = OldOdds.flatten(old_odds.tables_of(prizes, closed), root)
+  shares = OldOdds.flatten(old_odds.tables_of(prizes, root, closed), root)
   spread = Spread.of(shares.map(share => share.chance))
     else fail WrongAnswer { message: "the flattened chances of \"{root}\" don't add up to one" }
   Shares { names: shares.map(share => share.name), spread }

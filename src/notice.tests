@@ -146,7 +146,7 @@ test "a Korean notice has the same figures, and no English" {
   expect figures_in(korean) == figures_in(notice_of(prizes))
 
   var rest = korean
-  for name in prizes.item_names() + ["rare", "Hero Box"] { rest = rest.replace(name, "") }
+  for name in samples.item_names(prizes) + ["rare", "Hero Box"] { rest = rest.replace(name, "") }
   expect not rest.bytes.any(byte => byte.is_letter())
 }
 
@@ -172,7 +172,7 @@ test "the text says guaranteed or zero exactly when the plain model does" (sketc
   set_time_limit(120s)
   prizes = Catalog { ..sketch.catalog(), places: 0 }
   lines = notice_of(prizes).lines().map(line => Text(line))
-  for name in prizes.item_names() {
+  for name in samples.item_names(prizes) {
     rows =
       lines.filter(line => line.starts_with(name)).map(line => line.words().map(word => Text(word)))
     exact = [Game(prizes).by_draw(name, 6, first_only: false), Game(prizes).within(name, 6)]
@@ -214,7 +214,7 @@ fn expect_notice_of_model(prizes: Catalog, language: Language) {
 
   (game, box, places) = (Game(prizes), prizes.boxes[0], prizes.places)
   var on_draw = List<List<Text>>(), within = List<List<Text>>()
-  for name in (if box.pity is none { [] } else { [Text("rare")] }) + prizes.item_names() {
+  for name in (if box.pity is none { [] } else { [Text("rare")] }) + samples.item_names(prizes) {
     if name != "rare" {
       each_draw = game.by_draw(name, 6, first_only: false)
       on_draw.push([name] + box.draws.map(n => each_draw[n - 1].percent(places, guaranteed)))

@@ -72,7 +72,7 @@ pub fn Odds.of(prizes: Catalog, box: PrizeBox) -> Odds {
     }
   }
 
-  names = prizes.item_names().filter(name => found.has(name))
+  names = prizes.in_file_order(found.keys())
   in_order = names.map(name => found.get(name) else panic("each item was found"))
   items = List.filled_by(names.size, at => in_order[at].prize(names[at]))
   on_draw = List.filled_by(box.draws.size, at => one_draw(in_order, at))

@@ -51,7 +51,8 @@ fn expect_same_as_model(prizes: Catalog) {
   most = draws[draws.size - 1]
   odds = Odds.of(prizes, prizes.boxes[0])
   in_box = below(prizes, prizes.boxes[0].root)
-  expect odds.items.map(item => item.name) == prizes.item_names().filter(name => in_box.has(name))
+  expect odds.items.map(item => item.name)
+    == samples.item_names(prizes).filter(name => in_box.has(name))
   expect odds.pity_table?.name == prizes.boxes[0].pity?.inner
 
   for at, item in odds.items {

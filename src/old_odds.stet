@@ -19,12 +19,16 @@ pub port OldOdds {
     fails Invalid
 }
 
-// Returns the catalog's tables. Those in `closed` are left out, so that each counts as one prize.
-pub fn tables_of(source: Catalog, closed: [Text] = []) -> Tables {
-  var tables = Tables()
-  for name, entries in source.tables {
-    if not closed.has(name) {
+// Returns the tables that `root` leads to, whatever their weights. Those in `closed` are left out,
+// so that each counts as one prize.
+pub fn tables_of(source: Catalog, root: Str, closed: [Text] = []) -> Tables {
+  var tables = Tables(), waiting: List<Text> = [root]
+  while waiting.pop() is some(name) {
+    if source.tables.get(name) is some(entries) and not closed.has(name) and not tables.has(name) {
       tables[name] = entries.map(entry => (entry.name(), entry.weight))
+      for entry in entries {
+        if entry.inner is some(inner) { waiting.push(inner) }
+      }
     }
   }
 

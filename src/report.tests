@@ -65,7 +65,7 @@ fn chance_fault(published: Ratio, exact: Ratio, places: Int) -> Fault? {
 fn faults_in_model(prizes: Catalog) -> List<Fault> {
   (game, box, places) = (Game(prizes), prizes.boxes[0], prizes.places)
   var faults = List<Fault?>()
-  for name in prizes.item_names() + if box.pity is none { [] } else { [Text("rare")] } {
+  for name in samples.item_names(prizes) + if box.pity is none { [] } else { [Text("rare")] } {
     var without_rules = copy prizes
     without_rules.boxes[0] = PrizeBox { ..box, pity: none, no_duplicates: [] }
     if name == "rare" { _ = without_rules.tables.swap_remove(name) }

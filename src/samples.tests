@@ -1,5 +1,5 @@
 // Boxes for the tests of several modules.
-import ./catalog { Catalog, Entry, Name, Pity, PrizeBox, Rise }
+import ./catalog { Catalog, Entry, File, Name, Pity, PrizeBox, Rise }
 
 // One draw gives a sword or a shield with 5% each, a hat or a cape with 10% and 20%, or else gold.
 const hero_tables = `
@@ -23,6 +23,18 @@ pub fn file_with(fields: Str) -> Text {
 }
 
 pub fn catalog_with(fields: Str) -> Catalog { catalog.read(file_with(fields)) }
+
+// Returns each item once, in the order that the file first names them.
+pub fn item_names(prizes: Catalog) -> List<Text> {
+  var names = List<Text>()
+  for _, entries in prizes.tables {
+    for entry in entries {
+      if entry.item is some(name) { names.push_unique(name) }
+    }
+  }
+
+  names
+}
 
 pub type Small = Int where 0 <= it <= 3
 
@@ -86,7 +98,7 @@ pub fn Sketch.catalog(self) -> Catalog {
     }
   }
 
-  Catalog { tables, boxes: [box] }
+  Catalog.of(File { tables, boxes: [box] })
 }
 
 pub type Level = Int where 0 <= it <= 3
@@ -127,5 +139,5 @@ pub fn Nest.catalog(self) -> Catalog {
     guaranteed_at: @guarantee + 1,
   })
 
-  Catalog { tables, boxes: [box] }
+  Catalog.of(File { tables, boxes: [box] })
 }

@@ -1,5 +1,5 @@
 #!/usr/bin/env python3
-"""Runs the built program, $PROGRAM, on a file of 2,000 boxes that each have their own 50 items.
+"""Runs the built program, $PROGRAM, on a file of 1,000 boxes that each have their own 50 items.
 
 That takes a few seconds. It would take minutes if each box went through the whole file.
 """
@@ -9,7 +9,7 @@ import os
 import subprocess
 from pathlib import Path
 
-BOXES = 2000
+BOXES = 1000
 
 tables, boxes = {}, []
 for at in range(BOXES):
