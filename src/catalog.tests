@@ -33,6 +33,11 @@ test "names have to mean one thing" {
   expect refusal("검", each("", "gold ", `a\nb`, "\u{1100}\u{1165}\u{11b7}")).contains("printable")
 }
 
+test "an invisible character doesn't make a second item, or a name" {
+  expect refusal("검", `gold\u200b`) == `"gold" and "gold\u200b" look the same`
+  expect refusal("검", "\u{3164}").contains("printable")  // This is the Hangul filler.
+}
+
 test "values are checked as they're read" {
   expect refusal(`"weight": 9`, each(`"weight": -1`, `"weight": 0.5`)).contains("weight")
   expect refusal("[1, 10]", each("[]", "[0]", "[10, 1]", "[1, 1]")).contains("draws")
