@@ -38,6 +38,56 @@ test "an invisible character doesn't make a second item, or a name" {
   expect refusal("검", "\u{3164}").contains("printable")  // This is the Hangul filler.
 }
 
+// Whether a file can have these two names, as items or tables.
+fn accepts_both(first: Str, second: Str, tables: (Bool, Bool)) -> Bool {
+  var source = valid.replace(if tables.0 { "all" } else { "gold" }, first)
+  source = source.replace(if tables.1 { "rare" } else { "검" }, second)
+  _ = read(source) catch _ { return false }
+  true
+}
+
+// These are a soft hyphen, the Hangul fillers, the zero-width characters, a variation selector, a
+// byte-order mark and a tag.
+const invisible =
+  "\u{ad}\u{115f}\u{1160}\u{3164}\u{ffa0}\u{200b}\u{200c}\u{200d}\u{2060}\u{fe0f}\u{feff}\u{e0041}"
+
+type Spot = Int where 0 <= it <= 4
+type Disguise = hide(Spot, u8) | widen_space | no_break_space | double_space | decompose(u8)
+
+fn Disguise.apply(self, name: Str) -> Text {
+  marks = invisible.char_list()
+  match self {
+    :hide(at, mark) => {
+      var chars = name.char_list()
+      chars.insert(at, marks[Int(mark) % marks.size])
+      chars.map(char => "{char}").join("")
+    }
+    :widen_space => name.replace(" ", "\u{3000}")
+    :no_break_space => name.replace(" ", "\u{a0}")
+    :double_space => name.replace(" ", "  ")
+    :decompose(mark) => name.replace("용", "요{marks[Int(mark) % marks.size]}\u{11bc}")
+  }
+}
+
+test "two spellings that look the same are never two names" (
+  disguises: List<Disguise>,
+  tables: (Bool, Bool),
+) {
+  var name = "용의 활"
+  for disguise in disguises { name = disguise.apply(name) }
+  if name != "용의 활" { expect not accepts_both("용의 활", name, tables) }
+}
+
+test "names that look different are accepted, even if they need an invisible character" {
+  other = each("용의활", "용의 활 2", "bow", "Bow\u{fe0f}!", "👩\u{200d}🚀", "용의\u{a0}창")
+  expect accepts_both(each("용의 활", "Bow"), other, (each(true, false), each(true, false)))
+}
+
+test "a name can't be invisible" {
+  mark = each(invisible.char_list())
+  expect refusal(each(`"검"`, `"B"`), each("\"{mark}\"", "\"{mark} {mark}\"")).contains("printable")
+}
+
 test "values are checked as they're read" {
   expect refusal(`"weight": 9`, each(`"weight": -1`, `"weight": 0.5`)).contains("weight")
   expect refusal("[1, 10]", each("[]", "[0]", "[10, 1]", "[1, 1]")).contains("draws")
