@@ -37,8 +37,10 @@ checked against the game's server before a notice is published.
 - An item with a weight of 0 is shown as 0%, with "never" for its expected draws. A protected table
   doesn't wait for it.
 - Items are listed in the order that the file first names them.
-- A name has to be printable, in NFC, and have no space at either end. An item can't share a name
-  with a table. An id is made of a to z, 0 to 9, - and _.
+- A name has to be printable, in NFC, and have no space at either end. It can't be wholly invisible.
+  An item can't share a name with a table, and no two of their names can differ only in invisible
+  characters or in the kind or number of spaces between words. An id is made of a to z, 0 to 9, -
+  and _.
 - A box is refused if it has a cycle or a table with no weight, or names a rule's table or an owned
   item that it doesn't contain. An unknown field is refused too.
 - If any box is refused, no notice is written. `--out` never removes the notice of a box that has

@@ -7,10 +7,30 @@ import unicode
 pub type Name = Text where is_name(it), "must be printable text in NFC, with no space at either end"
 
 fn is_name(text: Str) -> Bool {
-  not text.is_empty()
+  not as_seen(text).is_empty()
     and unicode.trim(text) == text
     and unicode.nfc(text) == text
     and not text.char_list().any(char => char.is_unsafe_to_print())
+}
+
+// Returns what a reader sees of a name: no invisible characters, and one plain space between words.
+fn as_seen(name: Str) -> Text {
+  var visible = ""
+  for char in name.chars {
+    if not unicode.is_default_ignorable(char) { visible.push_char(char) }
+  }
+
+  unicode.nfc(unicode.words(visible).join(" "))
+}
+
+// Writes out the characters that can't be told by looking, so that a message can point to them.
+fn spelled_out(name: Str) -> Text {
+  name.char_list()
+    .map(char => {
+      is_unseen = unicode.is_default_ignorable(char) or (char.is_space() and char != ' ')
+      if is_unseen { "\\u{Int(char).hex(4)}" } else { "{char}" }
+    })
+    .join("")
 }
 
 // An id names a notice's file, so it's kept to what every file system tells apart.
@@ -120,6 +140,10 @@ pub fn read(source: [u8]) -> Catalog {
     }
   }
 
+  check_names_look_different(
+    catalog.tables.keys().map(name => Text(name)) + catalog.item_order.keys()
+  )
+
   var ids = Set<Text>()
   for box in catalog.boxes {
     if ids.has(box.id) {
@@ -132,6 +156,17 @@ pub fn read(source: [u8]) -> Catalog {
   }
 
   catalog
+}
+
+// A notice would show them as one name with two different chances.
+fn check_names_look_different(names: [Text]) {
+  var seen = Map<Text, Text>()
+  for name in names {
+    first = seen.get_or_insert(as_seen(name), name)
+    if first != name {
+      fail Invalid { message: "\"{spelled_out(first)}\" and \"{spelled_out(name)}\" look the same" }
+    }
+  }
 }
 
 fn Catalog.check_table(self, name: Str) {

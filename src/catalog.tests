@@ -53,6 +53,7 @@ const invisible =
 
 type Spot = Int where 0 <= it <= 4
 type Disguise = hide(Spot, u8) | widen_space | no_break_space | double_space | decompose(u8)
+type Disguises = List<Disguise> where it.size <= 8  // Each can double the spaces.
 
 fn Disguise.apply(self, name: Str) -> Text {
   marks = invisible.char_list()
@@ -70,7 +71,7 @@ fn Disguise.apply(self, name: Str) -> Text {
 }
 
 test "two spellings that look the same are never two names" (
-  disguises: List<Disguise>,
+  disguises: Disguises,
   tables: (Bool, Bool),
 ) {
   var name = "용의 활"
