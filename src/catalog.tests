@@ -97,6 +97,14 @@ test "values are checked as they're read" {
   expect refusal(`"name": "B"`, `"name": "B", "pitty": 1`).contains("isn't allowed")
 }
 
+test "a mistake in a table says which table" {
+  expect read(`{"tables": {"전설": [{"item": "검", "weight": -1}]}, "boxes": []}`) fails Invalid {
+    message: `"tables.전설[0].weight": must be at least 0`,
+  }
+
+  expect refusal(`"rare": [`, `"전설": [], "전설": [], "rare": [`).contains("전설")
+}
+
 fn refusal_of_pity(pity: Str) -> Text { refusal(`"name": "A"`, `"name": "A", "pity": ` + pity) }
 
 test "a pity names a table, and does something" {
