@@ -127,7 +127,7 @@ pub fn Catalog.of(take file: File) -> Catalog {
 pub data Invalid { message: Text }
 
 pub fn read(source: [u8]) -> Catalog {
-  file = json.decode_strict<File>(source) catch e { fail Invalid { message: "{e}" } }
+  file = json.decode_strict<File>(source) catch e { fail Invalid { message: e.public_message() } }
   catalog = Catalog.of(file)
   for _, entries in catalog.tables {
     for entry in entries {
