@@ -123,6 +123,14 @@ test "nor does a box with only duplicate protection" {
   ]
 }
 
+test "a table or an owned item that's listed twice is stated once" {
+  expect rules_with(`"no_duplicates": ["looks", "looks"], "owned": ["hat", "hat"]`, :en) == [
+    "[looks] holds hat, cape.",
+    "[looks] gives no item that you own, until you own all of its items.",
+    "These odds are for a player who starts with only hat.",
+  ]
+}
+
 test "a table isn't said to hold an item that it can't give" {
   source = samples.file_with(`"draws": [1], "no_duplicates": ["looks"]`)
   found = notice_of(catalog.read(source.replace(`"hat", "weight": 1`, `"hat", "weight": 0`)))
