@@ -1,6 +1,6 @@
 import ./catalog { Catalog }
 import ./model { Game }
-import ./samples { Sketch }
+import ./samples { Sketch, Small }
 
 fn notice_of(prizes: Catalog, language: Language = :en) -> Text {
   text(Odds.of(prizes, prizes.boxes[0]), prizes.places, language)
@@ -129,6 +129,22 @@ test "a table or an owned item that's listed twice is stated once" {
     "[looks] gives no item that you own, until you own all of its items.",
     "These odds are for a player who starts with only hat.",
   ]
+}
+
+test "listing a name again changes nothing in a notice" (
+  sketch: Sketch,
+  tables: Small,
+  items: Small,
+) {
+  set_time_limit(120s)
+  prizes = sketch.catalog()
+  var repeated = copy prizes
+  edit box = repeated.boxes[0]
+  box.no_duplicates += copy box.no_duplicates.last_items(tables)
+  box.owned += copy box.owned.last_items(items)
+  for language in Language.all {
+    expect notice_of(repeated, language) == notice_of(prizes, language)
+  }
 }
 
 test "a table isn't said to hold an item that it can't give" {
