@@ -48,13 +48,13 @@ fn rules(odds: Odds) -> List<Phrase> {
     found.push(:count_restarts(pity.inner))
   }
 
-  for name in box.no_duplicates { found.push(:no_duplicates(name)) }
+  for name in Set.of(box.no_duplicates) { found.push(:no_duplicates(name)) }
   if box.no_duplicates.is_empty() {
     if box.pity is none { found.push(:independent) }
   } else if box.owned.is_empty() {
     found.push(:owns_nothing)
   } else {
-    found.push(:owns(box.owned.join(", ")))
+    found.push(:owns(Set.of(box.owned).keys().join(", ")))
   }
 
   found
