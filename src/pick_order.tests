@@ -1,3 +1,4 @@
+import tasks
 import ./fraction { ratio, whole }
 
 fn chances(weight: u64, others: [u64]) -> List<Fraction> {
@@ -31,4 +32,19 @@ test "it agrees with trying every order" (weight: SmallWeight, few: Few) {
   others = few.map(other => u64(other))
   expect chances(weight, others)
     == List.filled_by(others.size + 1, at => chance_of_position(weight, others, at).reduced())
+}
+
+// The answer for twelve such items is twelve numbers of about 5 KB, and the sets take under 1 MB.
+fn expect_to_fit_in_memory(weights: [u64]) {
+  found = tasks.isolated(limits: tasks.Limits { memory: 4 << 20 }, () => {
+    others = weights[1..].map(other => Positive(Nat.from_u64(other)))
+    position(Nat.from_u64(weights[0]), others).weights.size
+  })
+
+  expect found == weights.size
+}
+
+test "large, different weights don't fill memory" {
+  set_time_limit(120s)
+  expect_to_fit_in_memory(List.filled_by(12, at => u64(10_000_000 + 7.pow(at + 9) % 990_000_001)))
 }
