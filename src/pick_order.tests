@@ -1,3 +1,4 @@
+import random
 import tasks
 import ./fraction { ratio, whole }
 
@@ -34,7 +35,8 @@ test "it agrees with trying every order" (weight: SmallWeight, few: Few) {
     == List.filled_by(others.size + 1, at => chance_of_position(weight, others, at).reduced())
 }
 
-// The answer for twelve such items is twelve numbers of about 5 KB, and the sets take under 1 MB.
+// The answer for twelve such items is twelve numbers of at most 16 KB, and the sets take under 1
+// MB.
 fn expect_to_fit_in_memory(weights: [u64]) {
   found = tasks.isolated(limits: tasks.Limits { memory: 4 << 20 }, () => {
     others = weights[1..].map(other => Positive(Nat.from_u64(other)))
@@ -47,4 +49,12 @@ fn expect_to_fit_in_memory(weights: [u64]) {
 test "large, different weights don't fill memory" {
   set_time_limit(120s)
   expect_to_fit_in_memory(List.filled_by(12, at => u64(10_000_000 + 7.pow(at + 9) % 990_000_001)))
+}
+
+type Bits = Int where 1 <= it <= 62
+
+test "nor do weights of any size" (seed: u64, bits: Bits) {
+  set_time_limit(120s)
+  var rng = random.new(seed)
+  expect_to_fit_in_memory(List.filled_by(12, _ => u64(1 + rng.below(1 << bits))))
 }
