@@ -50,20 +50,19 @@ two protected tables takes about a second for 300 draws, and ten for 900. Time g
 square of the draw count and of the longest wait for a guarantee.
 
 **A protected table whose weights are large and different is only practical up to about 16 items.**
-Each further item takes about three times the time and the memory, until memory runs out. What
-counts is how many different totals the weights can make, so small or repeated weights allow more
-items. These were measured on one protected table of different weights, with a guarantee at 90 and
-draws 1, 10 and 100.
+Each further item takes about three times as long. What counts is how many different totals the
+weights can make, so small or repeated weights allow more items. These were measured on one
+protected table of different weights, with a guarantee at 90 and draws 1, 10 and 100.
 
 | Items | Weights | Time | Memory |
 |-:|-|-:|-:|
-| 14 | 1,000 to 100,000 | 1.4 s | 80 MB |
-| 16 | 1,000 to 100,000 | 15 s | 760 MB |
-| 17 | 1,000 to 100,000 | 50 s | 2.5 GB |
-| 18 | 1,000 to 100,000 | 160 s | 6.4 GB |
-| 14 | 10 million to a billion | 4 s | 210 MB |
-| 25 | 1 to 1,000 | 6 s | 60 MB |
-| 50 | 1 to 100 | 5 s | 60 MB |
+| 14 | 1,000 to 100,000 | 1.3 s | 10 MB |
+| 16 | 1,000 to 100,000 | 15 s | 25 MB |
+| 17 | 1,000 to 100,000 | 55 s | 45 MB |
+| 18 | 1,000 to 100,000 | 150 s | 65 MB |
+| 14 | 10 million to a billion | 4 s | 15 MB |
+| 25 | 1 to 1,000 | 10 s | 45 MB |
+| 50 | 1 to 100 | 9 s | 30 MB |
 
 ## What's proved
 These are about the Stet code, for calls that return. Nothing is proved about the Python. The

@@ -5,7 +5,7 @@
 // of a set that weighs s with the chance w / (w + s), whatever else is in the table. So it's enough
 // to count the sets by size and weight, and then use inclusion and exclusion.
 import big { Nat }
-import ./fraction { Fraction, Fractions, Positive, subtract }
+import ./fraction { Positive, divide_exactly, subtract }
 import ./spread { Spread }
 
 // Returns the chance that an item of this weight is the first pick, the second, and so on.
@@ -14,23 +14,19 @@ pub fn position(weight: Positive, others: [Positive]) -> Spread {
   claim result.weights.size == others.size + 1
   claim every at in 0..=others.size { result.allows(at) }
 
-  sets = count_sets(others)
-
-  // The chance of coming before all of a set, for each weight that a set can have.
-  var index_of = Map<Nat, Size>(), chances = List<Fraction>()
-  for (_, sum), _ in sets {
-    if index_of.has(sum) { continue }
-    index_of[sum] = chances.size
-    chances.push(Fraction { numerator: weight, denominator: weight.add(sum) })
-  }
-
-  before = Fractions.of(chances)
+  // The sets, by what they weigh together with this item.
+  by_total = count_sets(others).entry_list().group_by(entry => weight.add(entry.key.1))
+  denominator = fraction.common_multiple(by_total.keys())
 
   // later[j] starts as the expected number of sets of j items that all come after this one.
   var later = List.filled(others.size + 1, Nat.zero())
-  for (size, sum), count in sets {
-    at = index_of.get(sum) else panic("every sum was indexed")
-    later[size] = later[size].add(count.mul(before.numerators[at]))
+  for total, sets in by_total {
+    // The chance of coming before all of such a set. Keeping one for each total would take
+    // gigabytes.
+    before = divide_exactly(denominator, total).mul(weight)
+    for MapEntry { key: (size, _), value: count } in sets {
+      later[size] = later[size].add(count.mul(before))
+    }
   }
 
   // As a polynomial that's E[(1 + y)^r], where r items come later. Putting y - 1 for y leaves the
@@ -40,7 +36,7 @@ pub fn position(weight: Positive, others: [Positive]) -> Spread {
   }
 
   if later.any(chance => chance.is_zero()) { panic("the items can come in any order") }
-  Spread.checked(later.reversed(), before.denominator) else panic("an item is picked exactly once")
+  Spread.checked(later.reversed(), denominator) else panic("an item is picked exactly once")
 }
 
 // Counts the subsets of these items, by their size and their total weight.

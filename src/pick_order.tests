@@ -1,6 +1,6 @@
 import random
 import tasks
-import ./fraction { ratio, whole }
+import ./fraction { Fraction, ratio, whole }
 
 fn chances(weight: u64, others: [u64]) -> List<Fraction> {
   found = position(Nat.from_u64(weight), others.map(other => Positive(Nat.from_u64(other))))
