@@ -84,6 +84,7 @@ numbers are those of the rules in NOTES.md.
 - **The right notices are listed (6).** A box is picked for the list exactly when one of the old
   figures that it's compared with isn't the new one correctly rounded, or says 0% or 100% when that
   isn't exactly so. That covers every item, the pity table, every draw count and the expected draws.
+  Every box in the file is compared, to the file's `places`.
 - **Only notices are written,** and only once every box has been accepted. No file is removed.
 
 The proofs stop at these places. What lies beyond each is only tested.

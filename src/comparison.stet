@@ -99,6 +99,11 @@ pub fn Comparison.of(prizes: Catalog, box: PrizeBox) -> Comparison {
     not result.faults().has(:wrong)
   }
 
+  // The answer is the whole comparison of this box's odds, to the file's places.
+  claim if succeeds {
+    result.odds.box == box and compare(places: prizes.places) returned result
+  }
+
   odds = Odds.of(prizes, box)
   of_items = old_lines(prizes, box, [])
   of_pity_table = odds.pity_table.map(prize => old_lines(prizes, box, [prize.name])) else Map()
@@ -116,6 +121,8 @@ fn compare(
   of_pity_table: OldNotice,
   places: Places,
 ) -> Comparison {
+  claim if succeeds { result.odds == odds }
+
   // **No figure is passed over.** This is about the numbers, and not the faults that were noted.
   claim if succeeds {
     result.is_fair()

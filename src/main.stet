@@ -34,6 +34,13 @@ Options is cli.Cli {
 type Failure = invalid(Text) | read_failed(Text) | write_failed(Text) | wrong_answer(Text)
 
 fn compare_all(prizes: Catalog) -> List<Comparison> {
+  // **No box is passed over.** Each has been accepted, and has its own comparison.
+  claim if succeeds {
+    result.size == prizes.boxes.size and every at, compared in result {
+      compared.odds.box == prizes.boxes[at] and Comparison.of(prizes) returned compared
+    }
+  }
+
   prizes.boxes.map(box => Comparison.of(prizes, box) catch e {
     fail match e {
       Invalid(problem) => Failure.invalid("{box.id}: {problem.message}")

@@ -1,7 +1,7 @@
 // How the chance of a box's pity table grows while it's missed. A draw that comes through that
 // table is a *hit*, and starts the count of misses again.
 import big { Nat }
-import ./catalog { Draws, Pity }
+import ./catalog { Draws, Percent, Pity }
 import ./fraction { Chance, Fraction, Positive }
 
 // After `i` misses in a row, the next draw hits with the chance `hits[i] / total`. `base` is the
@@ -17,6 +17,9 @@ pub type Schedule {
 
 // 100%, in the units of a file's `percent`, which has sixteen places.
 const all_units = 100 * 10_000_000_000_000_000
+
+// The code and its claims both count in these units, so a wrong number would get past them.
+claim Percent(100).units == all_units
 
 // The chance that the file gives the draw after this many misses, out of `base`'s denominator times
 // `all_units`. It may be above 100%.
