@@ -123,6 +123,16 @@ test "nor does a box with only duplicate protection" {
   ]
 }
 
+test "every protected table and every owned item is stated" {
+  expect rules_with(`"no_duplicates": ["rare", "looks"], "owned": ["hat", "sword"]`, :en) == [
+    "[rare] holds sword, shield.",
+    "[looks] holds hat, cape.",
+    "[rare] gives no item that you own, until you own all of its items.",
+    "[looks] gives no item that you own, until you own all of its items.",
+    "These odds are for a player who starts with only hat, sword.",
+  ]
+}
+
 test "a table or an owned item that's listed twice is stated once" {
   expect rules_with(`"no_duplicates": ["looks", "looks"], "owned": ["hat", "hat"]`, :en) == [
     "[looks] holds hat, cape.",

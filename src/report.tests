@@ -52,6 +52,28 @@ test "a notice is listed if only a later draw's chance is wrong" {
   expect found.ends_with("1 of 1\n  a (A): 1 wrong figure\n")
 }
 
+test "a prize that only the guarantee gives was published as never" {
+  source = samples.file_with(`"draws": [2], "pity": {"table": "rare", "guaranteed_at": 2}`)
+  found = report_of(catalog.read(source.replace(`"rare", "weight": 1`, `"rare", "weight": 0`)))
+  expect found.contains("Any from rare  0.00% -> guaranteed   never -> 2.00\n")
+  expect found.contains("sword              0.00% -> 50.00%   never -> 4.00\n")
+}
+
+type Several = List<Bool> where it.size <= 6
+
+test "the summary names each notice that needs correcting, and no other" (are_faulty: Several) {
+  prizes = samples.catalog_with(`"draws": [1, 2], "pity": {"table": "rare", "guaranteed_at": 2}`)
+  var comparisons = List<Comparison>(), lines = ""
+  for at, is_faulty in are_faulty {
+    var box = PrizeBox { ..prizes.boxes[0], id: "box{at}" }
+    if is_faulty { lines.add("  box{at} (Hero Box): 17 wrong figures\n") } else { box.pity = none }
+    comparisons.push(Comparison.of(prizes, box))
+  }
+
+  expect text(comparisons).cut_text("Notices that need correcting: ").1
+    == "{are_faulty.count(is_faulty => is_faulty)} of {are_faulty.size}\n{lines}"
+}
+
 // Returns why a published chance misleads.
 fn chance_fault(published: Ratio, exact: Ratio, places: Int) -> Fault? {
   shown = published.steps(100, places)
