@@ -12,11 +12,20 @@ checked against the game's server before a notice is published.
 - **Where does an owned item's share go?** To the other items of its protected table, in proportion,
   so the table's own chance doesn't change. Once all of them are owned, the table gives duplicates
   at its listed weights.
-- **What if protection is ambiguous?** A box is refused if a protected table's item can also be
-  reached outside that table, or if a protected table contains another table that has a rule.
+- **What if protection is ambiguous?** A box is refused if a protected table's item is also
+  listed outside that table, or if a protected table contains another table that has a rule. That's
+  so even if the entry's weight is 0. The alternative is to ignore such an entry.
 - **What if the old version rounds a possible prize to 0.00%, or a possible failure to 100.00%?**
   The versions still agree to the displayed precision, but the notice is listed as needing
   correction, and the new one says `<0.01%` or `>99.99%`.
+- **Did the old notices give the pity table's own odds?** The old module lists only items, so the
+  old "Any from" row is made by asking it about the pity table as if that were one prize. A notice
+  can be listed for that row alone. If the row was never published, the alternative is to list a
+  notice only for its items' figures.
+- **Should a box that's too much work be refused?** None is, since SPEC.md gives no limit. A
+  mistyped `guaranteed_at` of a billion runs until memory is gone, and a protected table of 25
+  large, different weights would take many hours. README.md has measurements. The alternative is a
+  limit on each, which would also refuse boxes that someone is willing to wait for.
 
 ## Rules that must always hold
 1. The chances of all the outcomes of a draw add up to exactly one.
@@ -36,7 +45,8 @@ checked against the game's server before a notice is published.
   nothing.
 - An item with a weight of 0 is shown as 0%, with "never" for its expected draws. A protected table
   doesn't wait for it.
-- Items are listed in the order that the file first names them.
+- Items are listed in the order that the file first names them, even if that's in another box.
+- Listing a protected table or an owned item twice is the same as listing it once.
 - A name has to be printable, in NFC, and have no space at either end. It can't be wholly invisible.
   An item can't share a name with a table, and no two of their names can differ only in invisible
   characters or in the kind or number of spaces between words. An id is made of a to z, 0 to 9, -

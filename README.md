@@ -29,7 +29,7 @@ draws, and its expected draws. A figure that needs correcting is shown as `old -
 
 The exit code is 0 whether or not anything needs correcting. It's 1 for a mistake in the file, 2 for
 a wrong option or a file that can't be read, 3 if output couldn't be written, and 4 if Python's
-answer can't be right.
+answer can't be right. It's 101 if one of the program's checks on its own arithmetic fails.
 
 ## The file
 See `examples/shop.json`, and NOTES.md for exactly how the rules are read.
@@ -47,7 +47,8 @@ See `examples/shop.json`, and NOTES.md for exactly how the rules are read.
 
 Exact fractions get long, and nothing limits the work. A box of 340 items with a guarantee at 90 and
 two protected tables takes about a second for 300 draws, and ten for 900. Time grows with the
-square of the draw count and of the longest wait for a guarantee.
+square of the draw count and of the longest wait for a guarantee. In a tiny box, 100,000 draws take
+13 s, and a guarantee at 30,000 takes 7 s.
 
 **A protected table whose weights are large and different is only practical up to about 16 items.**
 Each further item takes about three times as long. What counts is how many different totals the
@@ -110,7 +111,8 @@ The run stops, and writes nothing, unless all of these hold.
 That the exact chances and expected draws are the right ones for the file (5) is only tested,
 against a plain model that tries every state of small generated boxes (`src/model.tests`). The same
 model checks every figure that a notice prints, in both languages, and the faults that the report
-lists. Scripts run a box of real size, and a protected table of 14 large weights.
+lists. Scripts run a box of real size, a protected table of 14 large weights, and a file of 1,000
+boxes.
 
 So is the rest: reading the file, which boxes are refused, the Python module, which old figures are
 asked of it, the text of the report and the notices, that the input is never replaced, and that a
