@@ -184,3 +184,30 @@ test "two runs at once act as if one ran after the other" with scenarios {
     check_concurrent("in.json --out out", "other.json --out out")
   })
 }
+
+const rare_or_gold = `
+  "all": [{"table": "rare", "weight": 6}, {"item": "gold", "weight": 994}],
+  "rare": [{"item": "r1", "weight": 1}]
+  `
+
+// Returns a file with these tables, and one box that draws from "all" and has these further fields.
+fn one_box(tables: Str, fields: Str) -> Text {
+  box = `{"id": "box", "name": "Box", "table": "all", ` + fields + "}"
+  `{"tables": {` + tables + `}, "boxes": [` + box + "]}"
+}
+
+fn expect_refused(source: Str, message: Str) {
+  with_file(source, () => {
+    expect run_command("in.json --out out")
+      == CommandResult { exit_code: 1, stderr: "prize-odds: {message}\n" }
+    expect read_file("out/box.txt") is none
+  })
+}
+
+test "a draw count over 100,000 is refused" with scenarios {
+  count = each(100_001, 1_000_000_000, Int.max_value())
+  expect_refused(
+    one_box(rare_or_gold, "\"draws\": [1, {count}]"),
+    "box: a draw count is over 100,000",
+  )
+}
