@@ -57,6 +57,11 @@ fn is_rising(counts: [Draws]) -> Bool {
   not counts.is_empty()
 }
 
+// Work that grows with a draw count requires this.
+pub spec fn are_few_enough(counts: [Draws]) -> Bool {
+  every count in counts { count <= 100_000 }
+}
+
 pub data Entry { item: Name?, inner: Name?, weight: Weight }
   where (item is none) != (inner is none), "must have either an item or a table"
 

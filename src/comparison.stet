@@ -147,6 +147,8 @@ fn compare(
 }
 
 fn old_lines(prizes: Catalog, box: PrizeBox, closed: [Text]) -> OldNotice {
+  proved require catalog.are_few_enough(box.draws)
+
   draws = box.draws.map(count => Int(count))
   tables = old_odds.tables_of(prizes, box.root, closed)
   lines = OldOdds.notice(tables, box.root, draws, prizes.places)

@@ -29,6 +29,7 @@ pub type Odds {
   pub readonly on_draw: List<Spread>,  // for each draw count, each item's chance on that very draw
   pub readonly contents: Map<Text, List<Text>>,  // the items of each table that has a rule
 }
+  claim catalog.are_few_enough(@box.draws)
   claim @schedule.follows(@box.pity)
   claim every item in @items { item.is_honest(@schedule, @box.draws) }
   claim if @pity_table is some(prize) { prize.is_honest(@schedule, @box.draws) }
@@ -184,6 +185,8 @@ type Solver {
   draw_counts: DrawCounts,
   timelines: Map<Stages, Timeline> = Map(),
 }
+  claim catalog.are_few_enough(@draw_counts)
+
   // A timeline is kept under the stages that it's for.
   claim every all, timeline in @timelines {
     timeline.progress.size == @draw_counts.size

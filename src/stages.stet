@@ -292,6 +292,7 @@ pub spec fn can_win(schedule: Schedule, stages: Stages, cleared: Int, misses: In
 
 // Returns the progress at each of these draws.
 pub fn progress(schedule: Schedule, stages: Stages, draw_counts: DrawCounts) -> List<Progress> {
+  proved require catalog.are_few_enough(draw_counts)
   claim result.size == draw_counts.size
   claim every at, draws in draw_counts { result[at].is_honest(schedule, stages, draws) }
 
