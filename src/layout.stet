@@ -1,11 +1,13 @@
 // A box with its nesting taken out by the older module's flattening. Only the tables that have a
 // rule are kept apart.
-import ./catalog { Catalog, Invalid, PrizeBox }
+import ./catalog { Catalog, Draws, Invalid, PrizeBox }
 import ./fraction { Chance, impossible }
 import ./old_odds { OldOdds }
 import ./schedule { Schedule }
 import ./spread { Spread }
 import ./stages { Rate }
+
+const max_draws = 100_000
 
 // How one draw from a table is shared among its prizes.
 pub data Shares { names: List<Text>, spread: Spread } where names.size == spread.weights.size
@@ -21,7 +23,9 @@ pub data Layout { schedule: Schedule, sources: List<Source> }
 pub data WrongAnswer { message: Text }
 
 pub fn Layout.of(prizes: Catalog, box: PrizeBox) -> Layout {
-  claim if succeeds { result.schedule.follows(box.pity) }
+  claim if succeeds {
+    result.schedule.follows(box.pity) and catalog.are_few_enough(box.draws)
+  }
 
   // Closing a table could hide a cycle through it, so the whole box is flattened first.
   everything = flatten(prizes, box.root, [])
@@ -57,6 +61,7 @@ pub fn Layout.of(prizes: Catalog, box: PrizeBox) -> Layout {
   }
 
   check_sources_are_apart(sources)
+  check_draw_counts(box.draws)
   Layout { schedule, sources }
 }
 
@@ -124,5 +129,13 @@ fn check_sources_are_apart(sources: [Source]) {
 
       seen.add(name)
     }
+  }
+}
+
+fn check_draw_counts(counts: [Draws]) {
+  claim succeeds == catalog.are_few_enough(counts)
+
+  if counts.any(count => count > max_draws) {
+    refuse("a draw count is over {max_draws.with_commas()}")
   }
 }

@@ -64,3 +64,7 @@ test "a flattening that doesn't add up to one is refused" {
   OldOdds.flatten.answer_next([Share { name: "gold", chance: ratio(99, 100) }])
   expect layout_with(pity) fails WrongAnswer { .. }
 }
+
+test "a draw count may be 100,000" {
+  expect layout_with(pity, "[1]", "[1, 99999, 100000]") succeeds
+}
