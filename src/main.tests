@@ -211,3 +211,43 @@ test "a draw count over 100,000 is refused" with scenarios {
     "box: a draw count is over 100,000",
   )
 }
+
+fn box_with_pity(rule: Str) -> Text {
+  one_box(rare_or_gold, `"draws": [1, 4], "pity": {"table": "rare", ` + rule + "}")
+}
+
+test "a wait of over 10,000 draws for a guarantee is refused" with scenarios {
+  rule = each(
+    `"guaranteed_at": 10001`,
+    `"guaranteed_at": 1000000000`,
+    `"rise": {"after": 9999, "percent": 50}`,
+    `"rise": {"after": 0, "percent": 0.000000001}`,
+    `"rise": {"after": 1000000000, "percent": 6}`,
+  )
+
+  expect_refused(box_with_pity(rule), "box: the wait for a guarantee is over 10,000 draws")
+}
+
+test "a far guarantee is fine if a rise ends the wait in time" with scenarios {
+  rule = `"guaranteed_at": 1000000000, "rise": {"after": 2, "percent": 50}`
+  with_file(box_with_pity(rule), () => {
+    expect run_command("in.json") == CommandResult {
+      stdout: """
+        box (Box)
+
+        Prize  On draw 1         On draw 4
+        gold      99.40%  99.40% -> 50.59%
+        r1         0.60%   0.60% -> 49.41%
+
+        Prize          Within 1             Within 4  Expected draws
+        Any from rare     0.60%  2.38% -> guaranteed  166.67 -> 3.47
+        gold             99.40%   100.00% -> >99.99%            1.01
+        r1                0.60%  2.38% -> guaranteed  166.67 -> 3.47
+
+        Notices that need correcting: 1 of 1
+          box (Box): 6 wrong figures, 1 uncertain win shown as 100%
+
+        """,
+    }
+  })
+}
