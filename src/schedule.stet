@@ -15,6 +15,9 @@ pub type Schedule {
   claim @hits.size > 0 and @hits[@hits.size - 1].value() == @total.value()
   claim every misses in 0..@hits.size - 1 { @hits[misses].value() < @total.value() }
 
+  // Its length sets the time and the memory of everything that follows it.
+  claim @hits.size <= 10_000
+
 // 100%, in the units of a file's `percent`, which has sixteen places.
 const all_units = 100 * 10_000_000_000_000_000
 
@@ -114,6 +117,7 @@ fn Schedule.rising(base: Chance, step: Fraction, after: Size, guaranteed_at: Dra
   var hits = List<Nat>(), hit = base.numerator.mul(step.denominator)
   loop {
     invariant hit.value() == risen(base, step, after, hits.size - 1)
+    invariant hits.size < 10_000  // It never grows past the limit, even on the way to a refusal.
 
     if hits.size >= after { hit = hit.add(increase) }
     if guaranteed_at == hits.size + 1 or hit.compare(total) >= 0 { break }
