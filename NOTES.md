@@ -54,5 +54,6 @@ checked against the game's server before a notice is published.
 - A box is refused if it has a cycle or a table with no weight, or names a rule's table or an owned
   item that it doesn't contain. An unknown field is refused too.
 - A box is refused if a draw count is over 100,000.
+- A box is refused if its pity makes none of the first 10,000 draws certain.
 - If any box is refused, no notice is written. `--out` never removes the notice of a box that has
   left the file, and never replaces the input.

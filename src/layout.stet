@@ -41,9 +41,8 @@ pub fn Layout.of(prizes: Catalog, box: PrizeBox) -> Layout {
 
   protected = box.no_duplicates.map(name => Text(name))
   top = flatten(prizes, box.root, box.tables_with_rules())
-  var schedule = Schedule.always(), rates = Map<Text, Rate>()
+  var rates = Map<Text, Rate>()
   if box.pity is some(pity) {
-    schedule = Schedule.of(pity, top.chance_of(pity.inner))
     rates = rates_with_pity(top, flatten(prizes, pity.inner, protected), pity.inner)
   } else {
     for at, name in top.names { rates[name] = Rate(top.spread.chance(at), impossible) }
@@ -61,7 +60,15 @@ pub fn Layout.of(prizes: Catalog, box: PrizeBox) -> Layout {
   }
 
   check_sources_are_apart(sources)
+
+  // The limits come last, so that a box with another mistake is told of that one.
   check_draw_counts(box.draws)
+  schedule = if box.pity is some(pity) {
+    Schedule.of(pity, top.chance_of(pity.inner))
+  } else {
+    Schedule.always()
+  }
+
   Layout { schedule, sources }
 }
 

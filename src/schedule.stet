@@ -1,8 +1,10 @@
 // How the chance of a box's pity table grows while it's missed. A draw that comes through that
 // table is a *hit*, and starts the count of misses again.
 import big { Nat }
-import ./catalog { Draws, Percent, Pity }
+import ./catalog { Draws, Invalid, Percent, Pity }
 import ./fraction { Chance, Fraction, Positive }
+
+const max_wait = 10_000
 
 // After `i` misses in a row, the next draw hits with the chance `hits[i] / total`. `base` is the
 // table's chance by its weights alone.
@@ -59,13 +61,25 @@ pub fn Schedule.always() -> Schedule {
 
 pub fn Schedule.of(pity: Pity, base: Chance) -> Schedule {
   // **The file's schedule.**
-  claim result.base == base and result.follows(pity)
+  claim if succeeds { result.base == base and result.follows(pity) }
 
   // Nobody waits longer than the file's guarantee.
-  claim if pity.guaranteed_at is some(draw) { result.hits.size <= draw }
+  claim if succeeds and pity.guaranteed_at is some(draw) { result.hits.size <= draw }
+
+  // It's refused just when the file makes none of the first 10,000 draws certain.
+  claim fails == every misses in 0..10_000 {
+    promised(pity, base, misses) < base.denominator.value() * all_units
+  }
 
   (units, after) = if pity.rise is some(rise) { (rise.percent.units, rise.after) } else { (0, 0) }
   step = fraction.ratio(u64(units), all_units).reduced()
+  prove every misses in 0..10_000 {
+    (promised(pity, base, misses) < base.denominator.value() * all_units)
+      == can_miss(base, step, after, pity.guaranteed_at, misses)
+  } by {
+    in_units(base, step, units, max(misses + 1 - after, 0))
+  }
+
   schedule = Schedule.rising(base, step, after, pity.guaranteed_at)
   prove every misses in 0..schedule.hits.size {
     schedule.hits[misses].value() * (base.denominator.value() * all_units)
@@ -73,6 +87,23 @@ pub fn Schedule.of(pity: Pity, base: Chance) -> Schedule {
         * schedule.total.value()
   } by {
     in_units(base, step, units, max(misses + 1 - after, 0))
+    prove schedule.hits[misses].value()
+      == if misses + 1 < schedule.hits.size {
+        risen(base, step, after, misses)
+      } else {
+        schedule.total.value()
+      }
+
+    prove min(promised(pity, base, misses), base.denominator.value() * all_units)
+      == if misses + 1 < schedule.hits.size {
+        base.numerator.value() * all_units
+          + max(misses + 1 - after, 0) * units * base.denominator.value()
+      } else {
+        base.denominator.value() * all_units
+      }
+
+    prove schedule.total.value() == base.denominator.value() * step.denominator.value()
+    cases misses + 1 < schedule.hits.size
   }
 
   schedule
@@ -97,20 +128,38 @@ spec fn risen(base: Fraction, step: Fraction, after: Int, misses: Int) -> Int {
     + max(misses + 1 - after, 0) * step.numerator.value() * base.denominator.value()
 }
 
+spec fn can_miss(
+  base: Fraction,
+  step: Fraction,
+  after: Int,
+  guaranteed_at: Draws?,
+  misses: Int,
+) -> Bool {
+  guaranteed_at != misses + 1
+    and risen(base, step, after, misses) < base.denominator.value() * step.denominator.value()
+}
+
 fn Schedule.rising(base: Chance, step: Fraction, after: Size, guaranteed_at: Draws?) -> Schedule {
   require not step.is_zero() or guaranteed_at is not none
-  claim result.base == base
-  claim result.total.value() == base.denominator.value() * step.denominator.value()
+  claim fails == every misses in 0..10_000 { can_miss(base, step, after, guaranteed_at, misses) }
+  claim if succeeds {
+    result.base == base
+      and result.total.value() == base.denominator.value() * step.denominator.value()
+  }
 
   // Until the last draw, the chance is the base chance plus a step for each draw past `after`.
-  claim every misses in 0..result.hits.size - 1 {
-    result.hits[misses].value() == risen(base, step, after, misses)
+  claim if succeeds {
+    every misses in 0..result.hits.size - 1 {
+      result.hits[misses].value() == risen(base, step, after, misses)
+    }
   }
 
   // A guarantee is never late, and no draw is certain without a guarantee or a rise to 100%.
-  claim if guaranteed_at is some(draw) { result.hits.size <= draw }
-  claim guaranteed_at == result.hits.size
-    or risen(base, step, after, result.hits.size - 1) >= result.total.value()
+  claim if succeeds and guaranteed_at is some(draw) { result.hits.size <= draw }
+  claim if succeeds {
+    guaranteed_at == result.hits.size
+      or risen(base, step, after, result.hits.size - 1) >= result.total.value()
+  }
 
   total = base.denominator.mul(step.denominator)
   increase = step.numerator.mul(base.denominator)
@@ -122,6 +171,9 @@ fn Schedule.rising(base: Chance, step: Fraction, after: Size, guaranteed_at: Dra
     if hits.size >= after { hit = hit.add(increase) }
     if guaranteed_at == hits.size + 1 or hit.compare(total) >= 0 { break }
     hits.push(hit)
+    if hits.size == max_wait {
+      fail Invalid { message: "the wait for a guarantee is over {max_wait.with_commas()} draws" }
+    }
   }
 
   hits.push(total)
