@@ -4,7 +4,7 @@ import server/scenarios {
 }
 import ./odds { Odds }
 import ./old_odds { OldOdds }
-import ./samples
+import ./samples { one_box, table_of }
 
 const coins = `
   {
@@ -190,12 +190,6 @@ const rare_or_gold = `
   "rare": [{"item": "r1", "weight": 1}]
   `
 
-// Returns a file with these tables, and one box that draws from "all" and has these further fields.
-fn one_box(tables: Str, fields: Str) -> Text {
-  box = `{"id": "box", "name": "Box", "table": "all", ` + fields + "}"
-  `{"tables": {` + tables + `}, "boxes": [` + box + "]}"
-}
-
 fn expect_refused(source: Str, message: Str) {
   with_file(source, () => {
     expect run_command("in.json --out out")
@@ -250,4 +244,20 @@ test "a far guarantee is fine if a rise ends the wait in time" with scenarios {
         """,
     }
   })
+}
+
+// Every set of these has a total of its own.
+fn doubling(count: Size) -> List<Int> { List.filled_by(count, at => 1 << at) }
+
+const half_rare = `"all": [{"table": "rare", "weight": 1}, {"item": "gold", "weight": 1}], `
+
+test "a protected table with too many different weights is refused" with scenarios {
+  large = List.filled_by(40, at => 10_000_000 + (at + 20).pow(9) % 990_000_001)
+  expect_refused(
+    one_box(
+      half_rare + table_of("rare", each(doubling(19), large)),
+      `"draws": [1, 3], "no_duplicates": ["rare"]`,
+    ),
+    `box: the protected table "rare" has too many different weights`,
+  )
 }

@@ -24,6 +24,21 @@ pub fn file_with(fields: Str) -> Text {
 
 pub fn catalog_with(fields: Str) -> Catalog { catalog.read(file_with(fields)) }
 
+// Returns a file with these tables, and one box that draws from "all" and has these further fields.
+pub fn one_box(tables: Str, fields: Str) -> Text {
+  box = `{"id": "box", "name": "Box", "table": "all", ` + fields + "}"
+  `{"tables": {` + tables + `}, "boxes": [` + box + "]}"
+}
+
+// Returns a table with an item of each weight. Those of "rare" are named r1, r2 and so on.
+pub fn table_of(name: Str, weights: [Int]) -> Text {
+  entries = List.filled_by(weights.size, at => {
+    "\{\"item\": \"{name[..1]}{at + 1}\", \"weight\": {weights[at]}}"
+  })
+
+  "\"{name}\": [{entries.join(", ")}]"
+}
+
 // Returns each item once, in the order that the file first names them.
 pub fn item_names(prizes: Catalog) -> List<Text> {
   var names = List<Text>()
