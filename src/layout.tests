@@ -68,3 +68,47 @@ test "a flattening that doesn't add up to one is refused" {
 test "a draw count may be 100,000" {
   expect layout_with(pity, "[1]", "[1, 99999, 100000]") succeeds
 }
+
+// Returns why a box is refused if this is its one table, and is protected.
+fn refusal_of_table(weights: [Int], owned: [Text] = []) -> Text? {
+  var prizes = catalog.read(
+    samples.one_box(samples.table_of("all", weights), `"draws": [1], "no_duplicates": ["all"]`)
+  )
+
+  for name in owned { prizes.boxes[0].owned.push(name) }
+  _ = Layout.of(prizes, prizes.boxes[0]) catch Invalid(e) { return e.message }
+  none
+}
+
+// A set's total says how many items it has of each weight, so each choice of those is one kind.
+fn three_weights(counts: [Int; 3], unit: Int = 1) -> List<Int> {
+  List.filled(counts[0], unit)
+    + List.filled(counts[1], unit * 1000)
+    + List.filled(counts[2], unit * 1_000_000)
+}
+
+const too_varied = `the protected table "all" has too many different weights`
+
+type Count = Int where 55 <= it <= 80  // Three of 66 are the first to be too many.
+type Unit = Int where 1 <= it <= 1_000_000_000_000
+
+test "a table is refused just when its missing items have over 300,000 kinds of set" (
+  counts: [Count; 3],
+  unit: Unit,
+  owned: samples.Small,
+  weightless: samples.Small,
+) {
+  set_time_limit(120s)
+  weights = List.filled_by(owned, at => 7 + at)
+    + List.filled(weightless, 0)
+    + three_weights([counts[0], counts[1], counts[2]], unit)
+  kinds = (counts[0] + 1) * (counts[1] + 1) * (counts[2] + 1)
+  expect refusal_of_table(weights, List.filled_by(owned, at => "a{at + 1}"))
+    == if kinds > 300_000 { too_varied } else { none }
+}
+
+test "300,000 kinds are accepted, and 300,001 aren't" {
+  set_time_limit(120s)
+  expect refusal_of_table(three_weights([49, 59, 99])) is none
+  expect refusal_of_table(three_weights([12, 46, 490])) == too_varied
+}
