@@ -55,5 +55,6 @@ checked against the game's server before a notice is published.
   item that it doesn't contain. An unknown field is refused too.
 - A box is refused if a draw count is over 100,000.
 - A box is refused if its pity makes none of the first 10,000 draws certain.
+- A box is refused if the sets of a protected table's missing items are of over 300,000 kinds.
 - If any box is refused, no notice is written. `--out` never removes the notice of a box that has
   left the file, and never replaces the input.

@@ -1,20 +1,22 @@
 // A box with its nesting taken out by the older module's flattening. Only the tables that have a
 // rule are kept apart.
 import ./catalog { Catalog, Draws, Invalid, PrizeBox }
-import ./fraction { Chance, impossible }
+import ./fraction { Chance, Positive, impossible }
+import ./kinds
 import ./old_odds { OldOdds }
 import ./schedule { Schedule }
 import ./spread { Spread }
 import ./stages { Rate }
 
 const max_draws = 100_000
+const max_kinds = 300_000
 
 // How one draw from a table is shared among its prizes.
 pub data Shares { names: List<Text>, spread: Spread } where names.size == spread.weights.size
 
 // Where items come from. It's a protected table, or else a single item, which behaves just as a
 // protected table that holds nothing else would.
-pub data Source { rate: Rate, items: Shares }
+pub data Source { name: Text, rate: Rate, items: Shares }
 
 // No item is in two sources.
 pub data Layout { schedule: Schedule, sources: List<Source> }
@@ -56,7 +58,7 @@ pub fn Layout.of(prizes: Catalog, box: PrizeBox) -> Layout {
       Shares { names: [name], spread: Spread.certain(0, 1) }
     }
 
-    sources.push(Source { rate, items })
+    sources.push(Source { name, rate, items })
   }
 
   check_sources_are_apart(sources)
@@ -67,6 +69,13 @@ pub fn Layout.of(prizes: Catalog, box: PrizeBox) -> Layout {
     Schedule.of(pity, top.chance_of(pity.inner))
   } else {
     Schedule.always()
+  }
+
+  for name in Set.of(protected) {
+    source = sources.first_where(source => source.name == name) else panic("it's in the box")
+    if kinds.are_over(missing_weights(source, box.owned), max_kinds) {
+      refuse("the protected table \"{name}\" has too many different weights")
+    }
   }
 
   Layout { schedule, sources }
@@ -145,4 +154,29 @@ fn check_draw_counts(counts: [Draws]) {
   if counts.any(count => count > max_draws) {
     refuse("a draw count is over {max_draws.with_commas()}")
   }
+}
+
+pub spec fn is_missing(source: Source, owned: [Text], at: Int) -> Bool {
+  source.items.spread.allows(at)
+    and source.items.names.get(at) is some(name)
+    and not owned.has(name)
+}
+
+pub spec fn missing_count(source: Source, owned: [Text], end: Int) -> Int {
+  range_list(0, end).count(at => is_missing(source, owned, at))
+}
+
+// Returns the weights of the source's items that the player can win and doesn't own.
+pub fn missing_weights(source: Source, owned: [Text]) -> List<Positive> {
+  claim result.size == missing_count(source, owned, source.items.names.size)
+
+  weights = source.items.spread.weights
+  var missing = List<Positive>()
+  for at, name in source.items.names {
+    invariant missing.size == missing_count(source, owned, at)
+
+    if not owned.has(name) and not weights[at].is_zero() { missing.push(weights[at]) }
+  }
+
+  missing
 }

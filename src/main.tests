@@ -261,3 +261,102 @@ test "a protected table with too many different weights is refused" with scenari
     `box: the protected table "rare" has too many different weights`,
   )
 }
+
+test "a box that breaks several limits is told of the first" with scenarios {
+  tables = half_rare.replace("]", `, {"table": "epic", "weight": 0}]`)
+    + "{table_of("rare", doubling(19))}, {table_of("epic", doubling(19))}"
+  (draws, wait, protected, message) = each(
+    (100_001, 10_001, `["rare"]`, "a draw count is over 100,000"),
+    (1, 10_001, `["rare"]`, "the wait for a guarantee is over 10,000 draws"),
+    (1, 2, `["rare", "epic"]`, `the protected table "rare" has too many different weights`),
+    (1, 2, `["epic", "rare"]`, `the protected table "epic" has too many different weights`),
+  )
+
+  pity = "\"pity\": \{\"table\": \"rare\", \"guaranteed_at\": {wait}}"
+  expect_refused(
+    one_box(tables, "\"draws\": [{draws}], {pity}, \"no_duplicates\": {protected}"),
+    "box: {message}",
+  )
+}
+
+test "a box with another mistake too is told of that one" with scenarios {
+  rules = `"pity": {"table": "rare", "guaranteed_at": 10001}, "no_duplicates": ["all"]`
+  expect_refused(
+    one_box(half_rare + table_of("rare", doubling(19)), `"draws": [100001], ` + rules),
+    `box: the protected table "all" contains "rare", which has a rule of its own`,
+  )
+}
+
+test "owned items don't count toward a table's limit" with scenarios {
+  owned = List.filled_by(16, at => "\"r{at + 1}\"").join(", ")
+  fields = `"draws": [1, 3], "no_duplicates": ["rare"], "owned": [` + owned + "]"
+  with_file(one_box(half_rare + table_of("rare", doubling(19)), fields), () => {
+    expect run_command("in.json") == CommandResult {
+      stdout: """
+        box (Box)
+
+        Prize         On draw 1         On draw 3
+        gold             50.00%            50.00%
+        r1                0.00%             0.00%
+        r2                0.00%             0.00%
+        r3                0.00%             0.00%
+        r4                0.00%             0.00%
+        r5                0.00%             0.00%
+        r6                0.00%             0.00%
+        r7       0.01% -> 0.00%    0.01% -> 0.00%
+        r8       0.01% -> 0.00%    0.01% -> 0.00%
+        r9       0.02% -> 0.00%    0.02% -> 0.00%
+        r10      0.05% -> 0.00%    0.05% -> 0.00%
+        r11      0.10% -> 0.00%    0.10% -> 0.00%
+        r12      0.20% -> 0.00%    0.20% -> 0.00%
+        r13      0.39% -> 0.00%    0.39% -> 0.00%
+        r14      0.78% -> 0.00%    0.78% -> 0.00%
+        r15      1.56% -> 0.00%    1.56% -> 0.00%
+        r16      3.13% -> 0.00%    3.13% -> 0.00%
+        r17      6.25% -> 7.14%   6.25% -> 15.60%
+        r18    12.50% -> 14.29%  12.50% -> 17.86%
+        r19    25.00% -> 28.57%  25.00% -> 16.55%
+
+        Prize          Within 1          Within 3            Expected draws
+        gold             50.00%            87.50%                      2.00
+        r1                0.00%             0.00%  1048574.00 -> 1048580.00
+        r2                0.00%             0.00%    524287.00 -> 524293.00
+        r3                0.00%             0.00%    262143.50 -> 262149.50
+        r4                0.00%             0.00%    131071.75 -> 131077.75
+        r5                0.00%             0.00%      65535.88 -> 65541.88
+        r6                0.00%    0.01% -> 0.00%      32767.94 -> 32773.94
+        r7       0.01% -> 0.00%    0.02% -> 0.00%      16383.97 -> 16389.97
+        r8       0.01% -> 0.00%    0.04% -> 0.00%        8191.98 -> 8197.98
+        r9       0.02% -> 0.00%    0.07% -> 0.00%        4095.99 -> 4101.99
+        r10      0.05% -> 0.00%    0.15% -> 0.00%        2048.00 -> 2054.00
+        r11      0.10% -> 0.00%    0.29% -> 0.00%        1024.00 -> 1030.00
+        r12      0.20% -> 0.00%    0.58% -> 0.00%          512.00 -> 518.00
+        r13      0.39% -> 0.00%    1.17% -> 0.00%          256.00 -> 262.00
+        r14      0.78% -> 0.00%    2.33% -> 0.00%          128.00 -> 134.00
+        r15      1.56% -> 0.00%    4.61% -> 0.00%            64.00 -> 70.00
+        r16      3.13% -> 0.00%    9.09% -> 0.00%            32.00 -> 38.00
+        r17      6.25% -> 7.14%  17.60% -> 32.50%             16.00 -> 4.93
+        r18    12.50% -> 14.29%  33.01% -> 50.00%              8.00 -> 4.00
+        r19    25.00% -> 28.57%  57.81% -> 67.50%              4.00 -> 3.07
+
+        Notices that need correcting: 1 of 1
+          box (Box): 72 wrong figures
+
+        """,
+    }
+  })
+}
+
+test "many items of one weight are within the limit" with scenarios {
+  table = table_of("rare", List.filled(20, 1_000_003))
+  source = one_box(table, `"draws": [1, 20], "no_duplicates": ["rare"]`).replace("all", "rare")
+  names = List.filled_by(20, at => "r{at + 1}".pad_end(5))
+  report = ["box (Box)", "", "Prize  On draw 1  On draw 20"]
+    + names.map(name => "{name}      5.00%       5.00%")
+    + ["", "Prize  Within 1             Within 20  Expected draws"]
+    + names.map(name => "{name}     5.00%  64.15% -> guaranteed  20.00 -> 10.50")
+    + ["", "Notices that need correcting: 1 of 1", "  box (Box): 40 wrong figures", ""]
+  with_file(source, () => {
+    expect run_command("in.json") == CommandResult { stdout: report.join("\n") }
+  })
+}

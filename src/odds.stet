@@ -129,16 +129,6 @@ fn any_hit() -> Route {
   Route.to(target, [certain.numerator])
 }
 
-spec fn is_missing(source: Source, owned: [Text], at: Int) -> Bool {
-  source.items.spread.allows(at)
-    and source.items.names.get(at) is some(name)
-    and not owned.has(name)
-}
-
-spec fn missing_count(source: Source, owned: [Text], end: Int) -> Int {
-  range_list(0, end).count(at => is_missing(source, owned, at))
-}
-
 spec fn is_target_at(source: Source, owned: [Text], at: Int, target: Target) -> Bool {
   target.rate == source.rate
     and source.items.spread.weights.get(at) == target.share.numerator
@@ -146,8 +136,8 @@ spec fn is_target_at(source: Source, owned: [Text], at: Int, target: Target) -> 
     and source.items.names.get(at) is some(name)
     and target.is_owned == owned.has(name)
     and target.others_missing
-      == missing_count(source, owned, source.items.names.size)
-        - if is_missing(source, owned, at) { 1 } else { 0 }
+      == layout.missing_count(source, owned, source.items.names.size)
+        - if layout.is_missing(source, owned, at) { 1 } else { 0 }
 }
 
 spec fn is_target_in(source: Source, owned: [Text], name: [u8], target: Target) -> Bool {
@@ -217,21 +207,6 @@ fn Solver.solve(edit self, route: Route) -> Figures {
   }
 }
 
-// Returns the weights of the source's items that the player can win and doesn't own.
-fn missing_weights(source: Source, owned: [Text]) -> List<Positive> {
-  claim result.size == missing_count(source, owned, source.items.names.size)
-
-  weights = source.items.spread.weights
-  var missing = List<Positive>()
-  for at, name in source.items.names {
-    invariant missing.size == missing_count(source, owned, at)
-
-    if not owned.has(name) and not weights[at].is_zero() { missing.push(weights[at]) }
-  }
-
-  missing
-}
-
 // Returns the figures of each of the source's items, in its order.
 fn Solver.solve_source(edit self, source: Source, owned: [Text]) -> List<Figures> {
   claim @schedule == old @schedule and @draw_counts == old @draw_counts
@@ -240,7 +215,7 @@ fn Solver.solve_source(edit self, source: Source, owned: [Text]) -> List<Figures
     is_target_at(source, owned, at, figures.target) and figures.is_honest(@schedule, @draw_counts)
   }
 
-  missing = missing_weights(source, owned)
+  missing = layout.missing_weights(source, owned)
 
   // Items of one weight have the same target, unless only some of them are owned.
   var solved = Map<Target, Figures>(), found = List<Figures>()

@@ -1,0 +1,38 @@
+fn positive(weights: [Int]) -> List<Positive> {
+  weights.map(weight => Positive(Nat.from_u64(u64(weight))))
+}
+
+// Tries every set.
+fn plain_count(weights: [Int]) -> Int {
+  var seen = Set<(Int, Int)>()
+  for members in 0..1 << weights.size {
+    var size = 0, sum = 0
+    for at, weight in weights {
+      if ((members >> at) & 1) == 1 {
+        size += 1
+        sum += weight
+      }
+    }
+
+    seen.add((size, sum))
+  }
+
+  seen.size
+}
+
+fn expect_kinds(weights: [Positive], count: Int) {
+  expect not are_over(weights, count)
+  expect count == 1 or are_over(weights, count - 1)
+}
+
+type SmallWeight = Int where 1 <= it <= 12
+type Few = List<SmallWeight> where it.size <= 10
+
+test "it agrees with trying every set" (few: Few) {
+  weights = few.map(weight => Int(weight))
+  expect_kinds(positive(weights), plain_count(weights))
+}
+
+test "many items of one weight are counted in one pass" {
+  expect_kinds(positive(List.filled(100_000, 7)), 100_001)
+}
