@@ -1,3 +1,5 @@
+import tasks
+
 fn positive(weights: [Int]) -> List<Positive> {
   weights.map(weight => Positive(Nat.from_u64(u64(weight))))
 }
@@ -35,4 +37,13 @@ test "it agrees with trying every set" (few: Few) {
 
 test "many items of one weight are counted in one pass" {
   expect_kinds(positive(List.filled(100_000, 7)), 100_001)
+}
+
+type Digits = Int where 0 <= it <= 10_000
+
+// Nested tables are put over one denominator, so each that's added makes every weight longer.
+test "counting takes little memory, however long the weights are" (digits: Digits) {
+  unit = Nat.from_u64(10).pow(digits)
+  weights = List.filled_by(20, at => Positive(unit.shl(at)))
+  expect tasks.isolated(limits: tasks.Limits { memory: 4 << 20 }, () => are_over(weights, 10_000))
 }
