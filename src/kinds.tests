@@ -47,3 +47,17 @@ test "counting takes little memory, however long the weights are" (digits: Digit
   weights = List.filled_by(20, at => Positive(unit.shl(at)))
   expect tasks.isolated(limits: tasks.Limits { memory: 4 << 20 }, () => are_over(weights, 10_000))
 }
+
+// Scaling every weight, or adding the same to each, keeps each set's kind.
+test "long weights are counted exactly, even if their remainders are alike" (few: Few) {
+  weights = few.map(weight => Int(weight))
+  (scale, added) = each(
+    (prime, Nat.zero()),
+    (prime, Nat.from_u64(5)),
+    (fraction.one(), fraction.subtract(prime, Nat.from_u64(5))),
+    (Positive(Nat.from_u64(7).pow(100)), Nat.zero()),
+  )
+
+  long = positive(weights).map(weight => Positive(weight.mul(scale).add(added)))
+  expect_kinds(long, plain_count(weights))
+}
