@@ -360,3 +360,15 @@ test "many items of one weight are within the limit" with scenarios {
     expect run_command("in.json") == CommandResult { stdout: report.join("\n") }
   })
 }
+
+test "a box beyond a limit is refused without waiting for a slow one before it" with scenarios {
+  slow = `"draws": [1], "no_duplicates": ["rare"]}, `
+  last = `{"id": "last", "name": "Last", "table": "all", "draws": [100001]`
+  expect_refused(
+    one_box(
+      half_rare + table_of("rare", List.filled_by(18, at => 1_000_000_007 + 3.pow(at))),
+      slow + last,
+    ),
+    "last: a draw count is over 100,000",
+  )
+}
