@@ -7,8 +7,9 @@ import io
 import system
 import ./catalog { Catalog, Invalid, Places }
 import ./comparison { Comparison }
-import ./layout { WrongAnswer }
+import ./layout { Layout, WrongAnswer }
 import ./notice
+import ./odds { Odds }
 import ./report
 import ./wording { Language }
 
@@ -39,6 +40,11 @@ fn compare_all(prizes: Catalog) -> List<Comparison> {
     result.size == prizes.boxes.size and every at, compared in result {
       compared.odds.box == prizes.boxes[at] and Comparison.of(prizes) returned compared
     }
+  }
+
+  // **A refusal doesn't wait.** No odds are worked out until every box has been accepted.
+  claim before Odds.of(_, _) {
+    every box in prizes.boxes { Layout.of(prizes, box) returned _ }
   }
 
   prizes.boxes.map(box => Comparison.of(prizes, box) catch e {
