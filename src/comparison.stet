@@ -3,7 +3,7 @@ import big { Nat }
 import ./catalog { Catalog, Places, PrizeBox }
 import ./display { is_nearest }
 import ./fraction { Chance, Fraction }
-import ./layout { WrongAnswer }
+import ./layout { Layout, WrongAnswer }
 import ./odds { Odds, Prize }
 import ./old_odds { OldLine, OldOdds }
 
@@ -93,18 +93,19 @@ pub spec fn Comparison.is_fair(self) -> Bool {
   (every row in @items { row.is_fair() }) and if @pity_table is some(row) { row.is_fair() }
 }
 
-pub fn Comparison.of(prizes: Catalog, box: PrizeBox) -> Comparison {
+pub fn Comparison.of(prizes: Catalog, laid_out: Layout) -> Comparison {
   // **Both versions agree.** A box with no rules is never reported with figures that differ.
-  claim if succeeds and box.pity is none and box.no_duplicates.is_empty() {
+  claim if succeeds and laid_out.box.pity is none and laid_out.box.no_duplicates.is_empty() {
     not result.faults().has(:wrong)
   }
 
   // The answer is the whole comparison of this box's odds, to the file's places.
   claim if succeeds {
-    result.odds.box == box and compare(places: prizes.places) returned result
+    result.odds.box == laid_out.box and compare(places: prizes.places) returned result
   }
 
-  odds = Odds.of(prizes, box)
+  box = laid_out.box
+  odds = Odds.of(prizes, laid_out)
   of_items = old_lines(prizes, box, [])
   of_pity_table = odds.pity_table.map(prize => old_lines(prizes, box, [prize.name])) else Map()
   comparison = compare(odds, of_items, of_pity_table, prizes.places)

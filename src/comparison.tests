@@ -3,7 +3,9 @@ import ./samples { Level, Nest, Sketch }
 
 fn steps(count: u64) -> Nat { Nat.from_u64(count) }
 
-fn compared(prizes: Catalog) -> Comparison { Comparison.of(prizes, prizes.boxes[0]) }
+fn compared(prizes: Catalog) -> Comparison {
+  Comparison.of(prizes, Layout.of(prizes, prizes.boxes[0]))
+}
 
 test "each way that a figure can mislead" {
   expect fault_of_chance(steps(3333), ratio(1, 3), 2) is none
@@ -82,7 +84,8 @@ test "one wrong figure is enough, wherever it is" {
     else => line.expected_draws = none
   }
 
-  expect compare(Odds.of(prizes, box), of_items, of_pity_table, 2).faults() == [:wrong]
+  expect compare(Odds.of(prizes, Layout.of(prizes, box)), of_items, of_pity_table, 2).faults()
+    == [:wrong]
 }
 
 // Otherwise each box would cost as much as the whole file.

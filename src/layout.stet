@@ -18,16 +18,19 @@ pub data Shares { names: List<Text>, spread: Spread } where names.size == spread
 // protected table that holds nothing else would.
 pub data Source { name: Text, rate: Rate, items: Shares }
 
-// No item is in two sources.
-pub data Layout { schedule: Schedule, sources: List<Source> }
+// A box that has been accepted. No item is in two sources.
+pub type Layout {
+  pub readonly box: PrizeBox,
+  pub readonly schedule: Schedule,
+  pub readonly sources: List<Source>,
+}
+  claim @schedule.follows(@box.pity) and catalog.are_few_enough(@box.draws)
 
 // Python's answer can't be right, so nothing is published.
 pub data WrongAnswer { message: Text }
 
 pub fn Layout.of(prizes: Catalog, box: PrizeBox) -> Layout {
-  claim if succeeds {
-    result.schedule.follows(box.pity) and catalog.are_few_enough(box.draws)
-  }
+  claim if succeeds { result.box == box }
 
   // Closing a table could hide a cycle through it, so the whole box is flattened first.
   everything = flatten(prizes, box.root, [])
@@ -78,7 +81,7 @@ pub fn Layout.of(prizes: Catalog, box: PrizeBox) -> Layout {
     }
   }
 
-  Layout { schedule, sources }
+  Layout { box, schedule, sources }
 }
 
 // Returns the items that a draw from this table can give.

@@ -5,7 +5,7 @@
 import cli
 import io
 import system
-import ./catalog { Catalog, Invalid, Places }
+import ./catalog { Catalog, Invalid, Places, PrizeBox }
 import ./comparison { Comparison }
 import ./layout { Layout, WrongAnswer }
 import ./notice
@@ -47,12 +47,19 @@ fn compare_all(prizes: Catalog) -> List<Comparison> {
     every box in prizes.boxes { Layout.of(prizes, box) returned _ }
   }
 
-  prizes.boxes.map(box => Comparison.of(prizes, box) catch e {
+  layouts = prizes.boxes.map(box => for_box(box, () => Layout.of(prizes, box)))
+  prove every at, laid_out in layouts { laid_out.box == prizes.boxes[at] }
+  layouts.map(laid_out => for_box(laid_out.box, () => Comparison.of(prizes, laid_out)))
+}
+
+// Puts the box's id in the message if the work fails.
+fn for_box<T>(box: PrizeBox, work: fn() -> T fails Invalid | WrongAnswer) -> T {
+  work() catch e {
     fail match e {
       Invalid(problem) => Failure.invalid("{box.id}: {problem.message}")
       WrongAnswer(problem) => Failure.wrong_answer("{box.id}: {problem.message}")
     }
-  })
+  }
 }
 
 // A notice that needed no correction is written too, so that it replaces one from an earlier run.

@@ -2,7 +2,6 @@
 import server/scenarios {
   CommandResult, check_all_or_nothing, check_concurrent, read_file, run_command, write_file,
 }
-import ./odds { Odds }
 import ./old_odds { OldOdds }
 import ./samples { one_box, table_of }
 
@@ -129,7 +128,7 @@ test "--out keeps the notice of a box that has left the file" with scenarios {
 test "each box's file has its own notice, with the file's places" with scenarios {
   source = coins.replace(`"tables"`, `"places": 3, "tables"`)
   prizes = catalog.read(source)
-  expected = prizes.boxes.map(box => notice.text(Odds.of(prizes, box), 3, :ko))
+  expected = prizes.boxes.map(box => notice.text(Odds.of(prizes, Layout.of(prizes, box)), 3, :ko))
   with_file(source, () => {
     expect run_command("in.json --out out --language ko").exit_code == 0
     expect read_file("out/plain.txt") == expected[0] and read_file("out/kind.txt") == expected[1]

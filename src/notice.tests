@@ -1,9 +1,10 @@
 import ./catalog { Catalog }
+import ./layout { Layout }
 import ./model { Game }
 import ./samples { Sketch, Small }
 
 fn notice_of(prizes: Catalog, language: Language = :en) -> Text {
-  text(Odds.of(prizes, prizes.boxes[0]), prizes.places, language)
+  text(Odds.of(prizes, Layout.of(prizes, prizes.boxes[0])), prizes.places, language)
 }
 
 const every_rule = `

@@ -42,25 +42,27 @@ pub type Odds {
     }
   }
 
-pub fn Odds.of(prizes: Catalog, box: PrizeBox) -> Odds {
-  claim if succeeds { result.box == box }
+pub fn Odds.of(prizes: Catalog, laid_out: Layout) -> Odds {
+  claim if succeeds {
+    result.box == laid_out.box and result.schedule == laid_out.schedule
+  }
 
   // Each item's target is the one that its source gives it.
   claim if succeeds {
-    any Layout.of returned laid_out {
-      result.schedule == laid_out.schedule and every item in result.items {
-        any source in laid_out.sources { is_target_in(source, box.owned, item.name, item.target) }
+    every item in result.items {
+      any source in laid_out.sources {
+        is_target_in(source, laid_out.box.owned, item.name, item.target)
       }
     }
   }
 
   // Every hit wins the pity table, and nothing else does.
   claim if succeeds {
-    result.pity_table?.name == box.pity?.inner
+    result.pity_table?.name == laid_out.box.pity?.inner
       and if result.pity_table is some(prize) { is_any_hit(prize.target) }
   }
 
-  Layout { schedule, sources } = Layout.of(prizes, box)
+  Layout { box, schedule, sources } = laid_out
   var solver = Solver { schedule, draw_counts: box.draws }, found = Map<Text, Figures>()
   for source in sources {
     invariant every name, figures in found {

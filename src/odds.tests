@@ -5,7 +5,7 @@ import ./samples { Nest, Sketch }
 
 fn odds_with(fields: Str) -> Odds {
   prizes = samples.catalog_with(fields)
-  Odds.of(prizes, prizes.boxes[0])
+  Odds.of(prizes, Layout.of(prizes, prizes.boxes[0]))
 }
 
 // Returns the chance within each draw count, and then the expected draws.
@@ -49,7 +49,7 @@ fn expect_same_as_model(prizes: Catalog) {
   game = Game(prizes)
   draws = prizes.boxes[0].draws
   most = draws[draws.size - 1]
-  odds = Odds.of(prizes, prizes.boxes[0])
+  odds = Odds.of(prizes, Layout.of(prizes, prizes.boxes[0]))
   in_box = below(prizes, prizes.boxes[0].root)
   expect odds.items.map(item => item.name)
     == samples.item_names(prizes).filter(name => in_box.has(name))
@@ -127,7 +127,7 @@ fn names_what_it_lacks(prizes: Catalog) -> Bool {
 
 fn expect_refused_or_same_as_model(prizes: Catalog) {
   if has_ambiguous_protection(prizes) or names_what_it_lacks(prizes) {
-    expect Odds.of(prizes, prizes.boxes[0]) fails catalog.Invalid { .. }
+    expect Layout.of(prizes, prizes.boxes[0]) fails catalog.Invalid { .. }
   } else {
     expect_same_as_model(prizes)
   }

@@ -1,8 +1,11 @@
 import ./catalog { Catalog, Places, PrizeBox }
+import ./layout { Layout }
 import ./model { Game, Ratio }
 import ./samples { Sketch }
 
-fn report_of(prizes: Catalog) -> Text { text([Comparison.of(prizes, prizes.boxes[0])]) }
+fn report_of(prizes: Catalog) -> Text {
+  text([Comparison.of(prizes, Layout.of(prizes, prizes.boxes[0]))])
+}
 
 test "each figure is under its own draw count" {
   found = report_of(
@@ -67,7 +70,7 @@ test "the summary names each notice that needs correcting, and no other" (are_fa
   for at, is_faulty in are_faulty {
     var box = PrizeBox { ..prizes.boxes[0], id: "box{at}" }
     if is_faulty { lines.add("  box{at} (Hero Box): 17 wrong figures\n") } else { box.pity = none }
-    comparisons.push(Comparison.of(prizes, box))
+    comparisons.push(Comparison.of(prizes, Layout.of(prizes, box)))
   }
 
   expect text(comparisons).cut_text("Notices that need correcting: ").1
