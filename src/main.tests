@@ -221,6 +221,31 @@ test "a wait of over 10,000 draws for a guarantee is refused" with scenarios {
   expect_refused(box_with_pity(rule), "box: the wait for a guarantee is over 10,000 draws")
 }
 
+test "a guarantee at the 10,000th draw is accepted" with scenarios {
+  set_time_limit(120s)
+  source = box_with_pity(`"guaranteed_at": 10000`).replace("[1, 4]", "[1, 10]")
+  with_file(source.replace(": 6}", ": 1}").replace("994", "4999"), () => {
+    expect run_command("in.json") == CommandResult {
+      stdout: """
+        box (Box)
+
+        Prize  On draw 1  On draw 10
+        gold      99.98%      99.98%
+        r1         0.02%       0.02%
+
+        Prize          Within 1           Within 10      Expected draws
+        Any from rare     0.02%               0.20%  5000.00 -> 4323.46
+        gold             99.98%  100.00% -> >99.99%                1.00
+        r1                0.02%               0.20%  5000.00 -> 4323.46
+
+        Notices that need correcting: 1 of 1
+          box (Box): 2 wrong figures, 1 uncertain win shown as 100%
+
+        """,
+    }
+  })
+}
+
 test "a far guarantee is fine if a rise ends the wait in time" with scenarios {
   rule = `"guaranteed_at": 1000000000, "rise": {"after": 2, "percent": 50}`
   with_file(box_with_pity(rule), () => {

@@ -1,8 +1,7 @@
 #!/usr/bin/env python3
 """Runs the built program, $PROGRAM, on a protected table of 14 large, different weights.
 
-That's near the limit that README.md gives. The figures are checked in floats, by following every
-set of owned items.
+The figures are checked in floats, by following every set of owned items.
 """
 
 import json
