@@ -22,10 +22,6 @@ checked against the game's server before a notice is published.
   old "Any from" row is made by asking it about the pity table as if that were one prize. A notice
   can be listed for that row alone. If the row was never published, the alternative is to list a
   notice only for its items' figures.
-- **Should a box that's too much work be refused?** None is, since SPEC.md gives no limit. A
-  mistyped `guaranteed_at` of a billion runs until memory is gone, and a protected table of 25
-  large, different weights would take many hours. README.md has measurements. The alternative is a
-  limit on each, which would also refuse boxes that someone is willing to wait for.
 
 ## Rules that must always hold
 1. The chances of all the outcomes of a draw add up to exactly one.
@@ -35,6 +31,10 @@ checked against the game's server before a notice is published.
    precision.
 5. Every figure is the exact one, rounded once.
 6. A notice is listed for correction exactly when one of its figures misleads me.
+7. A box beyond one of README.md's limits is refused within seconds and in little memory, however
+   far beyond it is.
+8. The limits change nothing for a box within them: not its report, its notice or, noticeably, its
+   speed.
 
 ## Other rules
 - Both versions round halves up. The old one also works in fractions, so ties can't divide them.
@@ -53,8 +53,6 @@ checked against the game's server before a notice is published.
   and _.
 - A box is refused if it has a cycle or a table with no weight, or names a rule's table or an owned
   item that it doesn't contain. An unknown field is refused too.
-- A box is refused if a draw count is over 100,000.
-- A box is refused if its pity makes none of the first 10,000 draws certain.
-- A box is refused if the sets of a protected table's missing items are of over 300,000 kinds.
+- A box that breaks a limit and has another mistake too is told of the other mistake.
 - If any box is refused, no notice is written. `--out` never removes the notice of a box that has
   left the file, and never replaces the input.

@@ -45,10 +45,27 @@ See `examples/shop.json`, and NOTES.md for exactly how the rules are read.
 | `no_duplicates` | Optional. The tables that give no owned item until all their items are owned. |
 | `owned` | Optional. The items that the player has before the first draw. |
 
-Exact fractions get long, and nothing limits the work. A box of 340 items with a guarantee at 90 and
-two protected tables takes about a second for 300 draws, and ten for 900. Time grows with the
-square of the draw count and of the longest wait for a guarantee. In a tiny box, 100,000 draws take
-13 s, and a guarantee at 30,000 takes 7 s.
+## Limits
+A box beyond one of these is a mistake in the file. The message gives its id and the first limit that
+it breaks, and for tables the first in `no_duplicates`.
+
+- **Draw counts.** None may be above 100,000.
+- **The wait.** The first draw that the pity makes certain must be the 10,000th or earlier. A large
+  `guaranteed_at` or `after` is fine if something else ends the wait in time.
+- **Protected tables.** Take the table's items that the player doesn't own and that have a chance
+  above 0 in it, and every set of those, the empty one too. Two sets are of one *kind* if they have
+  as many items and the same total chance. A table may have at most 300,000 kinds. So 18 missing
+  items always pass, and so do hundreds of equal weight.
+
+Every box is checked before any odds are worked out, so a refusal costs little more than reading the
+file and flattening its boxes. That grows with the file, and in memory with the square of the number
+of nested tables in one box, if their totals are all different.
+
+**A box inside the limits can still be slow,** because exact fractions get long. A box of 340 items
+with a guarantee at 90 and two protected tables takes about a second for 300 draws, and ten for 900.
+Time grows with the square of the draw count and of the longest wait for a guarantee, and faster
+when both are large. In a tiny box, 100,000 draws take 13 s. With a guarantee at 10,000, 100 draws
+take under a second, and 3,000 take 9 s.
 
 **A protected table whose weights are large and different is only practical up to about 16 items.**
 Each further item takes about three times as long. What counts is how many different totals the
@@ -86,6 +103,10 @@ numbers are those of the rules in NOTES.md.
   figures that it's compared with isn't the new one correctly rounded, or says 0% or 100% when that
   isn't exactly so. That covers every item, the pity table, every draw count and the expected draws.
   Every box in the file is compared, to the file's `places`.
+- **The limits on draws and on the wait.** No odds are worked out for a draw count over 100,000, or
+  for a wait of over 10,000 draws. Each of those two checks refuses exactly what's beyond its limit.
+- **A refusal doesn't wait for other boxes' odds (7).** None are worked out until every box has been
+  through the checks of its rules and limits.
 - **Only notices are written,** and only once every box has been accepted. No file is removed.
 
 The proofs stop at these places. What lies beyond each is only tested.
@@ -114,7 +135,10 @@ model checks every figure that a notice prints, in both languages, and the fault
 lists. Scripts run a box of real size, a protected table of 14 large weights, and a file of 1,000
 boxes.
 
-So is the rest: reading the file, which boxes are refused, the Python module, which old figures are
-asked of it, the text of the report and the notices, that the input is never replaced, and that a
-crash never leaves half a notice. The tests keep the Korean wording as it is, but no Korean speaker
-has reviewed it.
+The limit on a protected table is only tested, against trying every set of small tables, and on
+large ones at the limit. So are the order of the limits, and the time and memory of a refusal (7).
+
+So is the rest: reading the file, the other reasons to refuse a box, the Python module, which old
+figures are asked of it, the text of the report and the notices, that the input is never replaced,
+and that a crash never leaves half a notice. The tests keep the Korean wording as it is, but no
+Korean speaker has reviewed it.
