@@ -1,27 +1,7 @@
 # Notes
 
 ## Open questions
-SPEC.md doesn't say how the game's rules work. These readings were chosen, and each has to be
-checked against the game's server before a notice is published.
-
-- **What does a guarantee count?** Draws in a row that missed one nested table. Any prize drawn
-  through that table starts the count again. A box has one such count, and it starts at zero.
-  Two counts in one box, or a guarantee of a featured item after a lost coin toss, can't be
-  described.
-- **Who pays for a rising chance?** Everything outside that table, in proportion.
-- **Where does an owned item's share go?** To the other items of its protected table, in proportion,
-  so the table's own chance doesn't change. Once all of them are owned, the table gives duplicates
-  at its listed weights.
-- **What if protection is ambiguous?** A box is refused if a protected table's item is also
-  listed outside that table, or if a protected table contains another table that has a rule. That's
-  so even if the entry's weight is 0. The alternative is to ignore such an entry.
-- **What if the old version rounds a possible prize to 0.00%, or a possible failure to 100.00%?**
-  The versions still agree to the displayed precision, but the notice is listed as needing
-  correction, and the new one says `<0.01%` or `>99.99%`.
-- **Did the old notices give the pity table's own odds?** The old module lists only items, so the
-  old "Any from" row is made by asking it about the pity table as if that were one prize. A notice
-  can be listed for that row alone. If the row was never published, the alternative is to list a
-  notice only for its items' figures.
+None.
 
 ## Rules that must always hold
 1. The chances of all the outcomes of a draw add up to exactly one.
@@ -37,6 +17,21 @@ checked against the game's server before a notice is published.
    speed.
 
 ## Other rules
+- A guarantee counts the draws in a row that missed one nested table. Any prize drawn through that
+  table starts the count again. A box has one such count, and it starts at zero. Two counts in one
+  box, or a guarantee of a featured item after a lost coin toss, can't be described.
+- Everything outside that table pays for its rising chance, in proportion.
+- An owned item's share goes to the other items of its protected table, in proportion, so the
+  table's own chance doesn't change. Once all of them are owned, the table gives duplicates at its
+  listed weights.
+- A box is refused as ambiguous if a protected table's item is also listed outside that table, or if
+  a protected table contains another table that has a rule. That's so even if the entry's weight
+  is 0.
+- If the old version rounds a possible prize to 0.00%, or a possible failure to 100.00%, the versions
+  still agree for rule 4. But the notice is listed as needing correction, and the new one says
+  `<0.01%` or `>99.99%`.
+- The pity table's "Any from" row counts as published, so a notice can be listed for that row alone.
+  Its old figures come from asking the old module about the pity table as if that were one prize.
 - Both versions round halves up. The old one also works in fractions, so ties can't divide them.
 - A chance that rises counts as a guarantee for rule 4, since it always reaches 100%.
 - An item that's both inside and outside the pity table starts the count again only when it comes
@@ -49,8 +44,8 @@ checked against the game's server before a notice is published.
 - Listing a protected table or an owned item twice is the same as listing it once.
 - A name has to be printable, in NFC, and have no space at either end. It can't be wholly invisible.
   An item can't share a name with a table, and no two of their names can differ only in invisible
-  characters or in the kind or number of spaces between words. An id is made of a to z, 0 to 9, -
-  and _.
+  characters or in the kind or number of spaces between words. Look-alike letters from different
+  alphabets make different names. An id is made of a to z, 0 to 9, - and _.
 - A box is refused if it has a cycle or a table with no weight, or names a rule's table or an owned
   item that it doesn't contain. An unknown field is refused too.
 - A box that breaks a limit and has another mistake too is told of the other mistake.

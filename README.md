@@ -32,7 +32,8 @@ a wrong option or a file that can't be read, 3 if output couldn't be written, an
 answer can't be right. It's 101 if one of the program's checks on its own arithmetic fails.
 
 ## The file
-See `examples/shop.json`, and NOTES.md for exactly how the rules are read.
+See `examples/shop.json`, and NOTES.md for exactly how the rules are read. **Check those rules
+against the game's server before you publish a notice.**
 
 | Field | Meaning |
 |-|-|

@@ -84,6 +84,10 @@ test "names that look different are accepted, even if they need an invisible cha
   expect accepts_both(each("용의 활", "Bow"), other, (each(true, false), each(true, false)))
 }
 
+test "look-alike letters from different alphabets make different names" {
+  expect accepts_both("Bow", each("B\u{43e}w", "\u{392}ow"), (each(true, false), each(true, false)))
+}
+
 test "a name can't be invisible" {
   mark = each(invisible.char_list())
   expect refusal(each(`"검"`, `"B"`), each("\"{mark}\"", "\"{mark} {mark}\"")).contains("printable")
