@@ -87,6 +87,8 @@ pub fn Schedule.of(pity: Pity, base: Chance) -> Schedule {
         * schedule.total.value()
   } by {
     in_units(base, step, units, max(misses + 1 - after, 0))
+
+    // On both sides, only the last draw is certain.
     prove schedule.hits[misses].value()
       == if misses + 1 < schedule.hits.size {
         risen(base, step, after, misses)
@@ -101,9 +103,6 @@ pub fn Schedule.of(pity: Pity, base: Chance) -> Schedule {
       } else {
         base.denominator.value() * all_units
       }
-
-    prove schedule.total.value() == base.denominator.value() * step.denominator.value()
-    cases misses + 1 < schedule.hits.size
   }
 
   schedule
