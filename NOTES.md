@@ -12,14 +12,17 @@ None.
 5. Every figure is the exact one, rounded once.
 6. A notice is listed for correction exactly when one of its figures misleads me.
 7. A box beyond one of README.md's limits is refused within seconds and in little memory, however
-   far beyond it is.
+   far beyond it is. Only thousands of nested tables, or long weights crafted to share a remainder,
+   may take more memory, as README.md says.
 8. The limits change nothing for a box within them: not its report, its notice or, noticeably, its
    speed.
+9. I never go without a featured prize for longer than the notice says, and no shorter wait could be
+   promised from zero.
 
 ## Other rules
 - A guarantee counts the draws in a row that missed one nested table. Any prize drawn through that
-  table starts the count again. A box has one such count, and it starts at zero. Two counts in one
-  box, or a guarantee of a featured item after a lost coin toss, can't be described.
+  table starts the count again. A box has one such count, and at most one count of losses. Two pity
+  tables in one box, or two featured tables, can't be described.
 - Everything outside that table pays for its rising chance, in proportion.
 - An owned item's share goes to the other items of its protected table, in proportion, so the
   table's own chance doesn't change. Once all of them are owned, the table gives duplicates at its
@@ -30,12 +33,20 @@ None.
 - If the old version rounds a possible prize to 0.00%, or a possible failure to 100.00%, the versions
   still agree for rule 4. But the notice is listed as needing correction, and the new one says
   `<0.01%` or `>99.99%`.
-- The pity table's "Any from" row counts as published, so a notice can be listed for that row alone.
-  Its old figures come from asking the old module about the pity table as if that were one prize.
+- The "Any from" rows of the pity table and the featured table count as published, so a notice can
+  be listed for one of them alone. A row's old figures come from asking the old module about its
+  table as if that were one prize.
 - Both versions round halves up. The old one also works in fractions, so ties can't divide them.
 - A chance that rises counts as a guarantee for rule 4, since it always reaches 100%.
 - An item that's both inside and outside the pity table starts the count again only when it comes
-  through that table, and only then counts for "Any from".
+  through that table, and only then counts for "Any from". The same goes for the featured table and
+  the losses.
+- A "holds" line goes by its table's own weights, and the pity table's adds the featured table's
+  items. So it still lists the others if a featured `guaranteed_at` of 1 keeps them from coming.
+- A featured table that's the pity table itself, or isn't in the box at all, is refused as not being
+  only inside the pity table. A name that's no table in the file is refused as any other is.
+- A notice says that the count starts at zero only if both starting counts are 0. A `start` of zeros
+  is the same as none. A count that's negative or not whole is refused as the file is read.
 - Winning an owned item means winning it again. Owning an item outside a protected table changes
   nothing.
 - An item with a weight of 0 is shown as 0%, with "never" for its expected draws. A protected table
@@ -48,6 +59,7 @@ None.
   alphabets make different names. An id is made of a to z, 0 to 9, - and _.
 - A box is refused if it has a cycle or a table with no weight, or names a rule's table or an owned
   item that it doesn't contain. An unknown field is refused too.
-- A box that breaks a limit and has another mistake too is told of the other mistake.
+- A box that breaks a limit and has another mistake too is told of the other mistake, unless that's
+  a start that no player can have.
 - If any box is refused, no notice is written. `--out` never removes the notice of a box that has
   left the file, and never replaces the input.
