@@ -121,6 +121,15 @@ pub fn Fractions.of(values: [Fraction]) -> Fractions {
   Fractions { numerators, denominator }
 }
 
+pub fn Fractions.reduced(self) -> Fractions {
+  var common: Nat = copy @denominator
+  for numerator in @numerators { common = common.gcd(numerator) }
+  Fractions {
+    numerators: @numerators.map(numerator => divide_exactly(numerator, common)),
+    denominator: divide_exactly(@denominator, common),
+  }
+}
+
 pub fn sum_of(numbers: [Nat]) -> Nat {
   claim result.value() == numbers.sum(number => number.value())
 

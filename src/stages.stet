@@ -39,6 +39,16 @@ pub fn Rate.times(self, chance: Chance) -> Rate {
   }
 }
 
+// Returns the chance that `whole` was multiplied by to make this rate.
+pub fn Rate.share_of(self, whole: Rate) -> Chance {
+  require @total == whole.total and @on_hit.mul(whole.on_miss) == @on_miss.mul(whole.on_hit)
+
+  Fraction {
+    numerator: @on_hit.add(@on_miss),
+    denominator: whole.on_hit.add(whole.on_miss),
+  }.reduced()
+}
+
 // The rates share their total, so that every draw has the same denominator.
 pub type Stages = List<Rate> where it.size > 0 and it.all(rate => rate.total == it[0].total)
 
@@ -73,11 +83,6 @@ pub fn outcomes(hit: Chance, rate: Rate) -> Outcomes {
     miss_win: miss.numerator.mul(rate.on_miss),
     miss_loss: miss.numerator.mul(subtract(rate.total, rate.on_miss)),
   }
-}
-
-// Returns the outcomes after each number of misses.
-pub fn outcomes_by_misses(schedule: Schedule, rate: Rate) -> List<Outcomes> {
-  List.filled_by(schedule.longest_wait(), misses => outcomes(schedule.chance(misses), rate))
 }
 
 // A player who has cleared every stage goes on drawing at the last one's rate.

@@ -1,14 +1,12 @@
 // The expected number of draws to clear each stage.
 //
-// No number of draws is enough for most prizes, so this doesn't add up draw by draw. It splits a
-// stage into *runs*, each of which ends at a hit or a win. The first run starts with the misses
-// that the stage before left, and every later one starts with none. Those later runs are all alike,
-// so their number is geometric, and its average is exact.
+// No number of draws is enough for most prizes, so this doesn't add up draw by draw. It splits the
+// draws into *runs*, each of which ends when the count starts again. The runs are all alike, so one
+// of them says how each stage's draws follow from those of the stages before it.
 import big { Nat }
-import ./fraction { Fraction, Fractions, Positive, divide_exactly, subtract }
+import ./fraction { Chance, Fraction, Fractions, Positive, divide_exactly, subtract }
 import ./schedule { Schedule }
-import ./spread { Spread }
-import ./stages { Outcomes, Rate, Stages }
+import ./stages { Rate, Stages }
 
 // A player who keeps missing reaches a hit in the end, and the first draw can miss unless it's the
 // last.
@@ -23,24 +21,20 @@ pub fn can_clear(schedule: Schedule, rate: Rate) -> Bool {
 }
 
 // For each stage, returns the expected draws from the start until it's cleared. Returns none if
-// some stage can't be cleared.
+// some stage can't be cleared. The stages have one rate, but the last may have just a share of it.
 pub fn expected_draws(schedule: Schedule, all: Stages) -> Fractions? {
+  require all[..all.size - 1].all(rate => rate == all[0])
   claim (result is not none) == every rate in all { can_clear(schedule, rate) }
 
   if not all.all(rate => can_clear(schedule, rate)) { return none }
-  var start = Spread.certain(0, schedule.longest_wait()), lengths = List<Fraction>()
-  for at, rate in all {
-    ways = stages.outcomes_by_misses(schedule, rate)
-    stage = Stage.solve(ways, schedule.total.mul(rate.total), start)
-    lengths.push(stage.length())
-    if at + 1 < all.size and not rate.on_miss.is_zero() {
-      start = stage.misses_at_end()
-    } else {
-      start = Spread.certain(0, schedule.longest_wait())
-    }
+  last = all[all.size - 1]
+  var elapsed = if last == all[0] {
+    lengths(schedule, last, all.size)
+  } else {
+    earlier = lengths(schedule, all[0], all.size - 1)
+    with_slower_stage(earlier, lengths(schedule, last, 1), last.share_of(all[0]))
   }
 
-  var elapsed = Fractions.of(lengths)
   for at in 1..all.size {
     elapsed.numerators[at] = elapsed.numerators[at].add(elapsed.numerators[at - 1])
   }
@@ -48,78 +42,77 @@ pub fn expected_draws(schedule: Schedule, all: Stages) -> Fractions? {
   elapsed
 }
 
-// The draws that a stage is expected to make, in all or after some number of misses, are
-// `(first * escape + later * restart) / denominator`, if its first run makes `first` of them and a
-// later run makes `later`.
-type Stage {
-  runs: Runs,
-  start: Spread,
-  first: RunTotals,
-  later: RunTotals,
-  escape: Nat,  // the weight of a later run ending with a win
-  denominator: Positive,
+// Returns the draws that each of this many stages is expected to take, if all have this rate.
+fn lengths(schedule: Schedule, rate: Rate, count: Size) -> Fractions {
+  run = Run.follow(schedule, rate, count)
+
+  // Each stage makes the denominator longer by `escape`, the weight of a run that has a win.
+  var ends = Fractions { numerators: run.ends, denominator: run.scale }
+  if count > 1 { ends = ends.reduced() }
+  escape = subtract(ends.denominator, ends.numerators[0])
+  escapes = escape.pow(count)
+
+  // If a run ends with some wins, the runs after it have that many fewer stages to go.
+  var draws = List<Nat>()
+  for stage in 0..count {
+    var sum = Nat.zero()
+    if run.draws.get(stage) is some(own) { sum = own.mul(ends.denominator).mul(escapes) }
+    for wins in 1..min(stage + 1, run.ends.size) {
+      sum = sum.add(ends.numerators[wins].mul(draws[stage - wins]))
+    }
+
+    draws.push(divide_exactly(sum, escape))
+  }
+
+  Fractions { numerators: draws, denominator: run.scale.mul(escapes) }
 }
 
-// `start` has the chance of each number of misses as the stage begins.
-fn Stage.solve(ways: [Outcomes], total: Positive, start: Spread) -> Stage {
-  runs = Runs { ways, total, scale: total.pow(ways.size - 1) }
-  first = runs.totals(start)
-  later = runs.totals(runs.no_misses())
-  escape = subtract(runs.scale.mul(total), later.restart)
-  if escape.is_zero() { panic("the stage can be cleared") }
+// Adds the length of a last stage, which only `share` of the wins clear. `alone` is its length if
+// it came first. Wherever it came, it would take as long as the stage in that place does, and then,
+// unless that win cleared it, as long as it takes one place later. This solves for the later one.
+fn with_slower_stage(earlier: Fractions, alone: Fractions, share: Chance) -> Fractions {
+  rest = fraction.opposite(share)
+  var last = alone.numerators[0].mul(earlier.denominator), factor: Nat = alone.denominator
+  for length in earlier.numerators {
+    last = subtract(last, length.mul(factor)).mul(rest.denominator)
+    factor = factor.mul(rest.numerator)
+  }
 
-  denominator = start.total.mul(runs.scale).mul(escape)
-  Stage { runs, start, first, later, escape, denominator }
-}
-
-fn Stage.combine(self, first: Nat, later: Nat) -> Nat {
-  first.mul(@escape).add(later.mul(@first.restart))
-}
-
-fn Stage.length(self) -> Fraction {
-  Fraction { numerator: @combine(@first.draws, @later.draws), denominator: @denominator }
-}
-
-// Returns the chance of each number of misses just after the draw that clears this stage.
-fn Stage.misses_at_end(self) -> Spread {
-  var later = List<Nat>(), weights = List.filled(@runs.ways.size, Nat.zero())
-  @runs.follow(@runs.no_misses(), (_, reached) => later.push(reached))
-  @runs.follow(@start, (misses, reached) => {
-    draws = @combine(reached, later[misses])
-    weights[0] = weights[0].add(draws.mul(@runs.ways[misses].hit_win))
-    if misses + 1 < weights.size { weights[misses + 1] = draws.mul(@runs.ways[misses].miss_win) }
-  })
-
-  Spread.checked(weights, @denominator.mul(@runs.total))
-    else panic("a stage is cleared exactly once")
-}
-
-// Each of `ways` is out of `total`. `scale` has a factor of `total` for each miss that a run can
-// have, which keeps every weight whole.
-type Runs { ways: List<Outcomes>, total: Positive, scale: Nat }
-
-// The weights of a run's draws, and of its ending in a hit that doesn't win.
-data RunTotals { draws: Nat, restart: Nat }
-
-fn Runs.no_misses(self) -> Spread { Spread.certain(0, @ways.size) }
-
-// Passes on the chance that a run makes a draw after each number of misses, out of
-// `start.total * scale`. For a slow rise, a list of them all would take gigabytes.
-fn Runs.follow(self, start: Spread, visit: fn(Size, Nat)) {
-  var carried = Nat.zero()
-  for misses, weight in start.weights {
-    reached = carried.add(weight.mul(@scale))
-    visit(misses, reached)
-    carried = divide_exactly(reached.mul(@ways[misses].miss_loss), @total)
+  Fractions {
+    numerators: earlier.numerators.map(length => length.mul(factor)) + [last],
+    denominator: earlier.denominator.mul(factor),
   }
 }
 
-fn Runs.totals(self, start: Spread) -> RunTotals {
-  var draws = Nat.zero(), restart = Nat.zero()
-  @follow(start, (misses, reached) => {
-    draws = draws.add(reached)
-    restart = restart.add(reached.mul(@ways[misses].hit_loss))
-  })
+// A run is expected to make `draws[i] / scale` draws while it has `i` wins, and it ends with that
+// many with the chance `ends[i] / scale`.
+data Run { draws: List<Nat>, ends: List<Nat>, scale: Positive }
 
-  RunTotals { draws, restart }
+// Leaves out what happens once a run has `count` wins.
+fn Run.follow(schedule: Schedule, rate: Rate, count: Size) -> Run {
+  total = schedule.total.mul(rate.total)
+  zeros = List.filled(min(count, schedule.longest_wait() + 1), Nat.zero())
+
+  // A factor of `total` for each draw that a run can have keeps every weight whole.
+  var run = Run { draws: zeros, ends: zeros, scale: total.pow(schedule.longest_wait()) }
+  var reached = copy zeros
+  reached[0] = run.scale
+  for misses in 0..schedule.longest_wait() {
+    for wins, weight in reached { run.draws[wins] = run.draws[wins].add(weight) }
+    parts = replace(edit reached, zeros).map(weight => divide_exactly(weight, total))
+    ways = stages.outcomes(schedule.chance(misses), rate)
+    pass_on(parts, ways.hit_win, ways.hit_loss, edit run.ends)
+    pass_on(parts, ways.miss_win, ways.miss_loss, edit reached)
+  }
+
+  run
+}
+
+// `parts` and `next` have a weight for each number of wins, before a draw and after it.
+fn pass_on(parts: [Nat], win: Nat, no_win: Nat, edit next: [Nat]) {
+  for wins, weight in parts {
+    if weight.is_zero() { continue }
+    next[wins] = next[wins].add(weight.mul(no_win))
+    if wins + 1 < next.size { next[wins + 1] = next[wins + 1].add(weight.mul(win)) }
+  }
 }

@@ -30,6 +30,13 @@ test "the misses carry over from one stage to the next" {
   expect waits(guarantee(whole(0), 3), [rate, rate, rate]) == [whole(1), whole(2), whole(4)]
 }
 
+test "a last stage may have a share of the others' rate" {
+  // Draws 1 and 2 clear two stages, and then draws 4, 5, 7, 8 and so on each have half a chance.
+  rate = Rate(whole(0), whole(1))
+  (full, half) = (rate.times(ratio(2, 2)), rate.times(ratio(1, 2)))
+  expect waits(guarantee(whole(0), 3), [full, full, half]) == [whole(1), whole(2), ratio(16, 3)]
+}
+
 test "a prize that can't be won has no expected draws" {
   expect waits(guarantee(ratio(1, 2), 3), [Rate(whole(0), whole(0))]) is none
   expect waits(guarantee(ratio(1, 2), 1), [Rate(whole(0), whole(1))]) is none
