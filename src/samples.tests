@@ -1,5 +1,7 @@
 // Boxes for the tests of several modules.
 import ./catalog { Catalog, Entry, File, Name, Pity, PrizeBox, Rise }
+import ./fraction { Chance }
+import ./schedule { Schedule }
 
 // One draw gives a sword or a shield with 5% each, a hat or a cape with 10% and 20%, or else gold.
 const hero_tables = `
@@ -49,6 +51,10 @@ pub fn item_names(prizes: Catalog) -> List<Text> {
   }
 
   names
+}
+
+pub fn guarantee(base: Chance, at: Int) -> Schedule {
+  Schedule.of(Pity { inner: "rare", rise: none, guaranteed_at: at }, base)
 }
 
 pub type Small = Int where 0 <= it <= 3

@@ -170,13 +170,17 @@ fn Schedule.rising(base: Chance, step: Fraction, after: Size, guaranteed_at: Dra
     if hits.size >= after { hit = hit.add(increase) }
     if guaranteed_at == hits.size + 1 or hit.compare(total) >= 0 { break }
     hits.push(hit)
-    if hits.size == max_wait {
-      fail Invalid { message: "the wait for a guarantee is over {max_wait.with_commas()} draws" }
-    }
+    check_wait(hits.size + 1)
   }
 
   hits.push(total)
   Schedule { hits, total, base }
+}
+
+pub fn check_wait(draws: Int) {
+  if draws > max_wait {
+    fail Invalid { message: "the wait for a guarantee is over {max_wait.with_commas()} draws" }
+  }
 }
 
 pub fn Schedule.longest_wait(self) -> Size {

@@ -1,0 +1,104 @@
+// A box's two counts together. A hit that doesn't come through the featured table is a *loss*. A
+// box with no featured table is treated as one whose every hit is featured.
+//
+// Both counts make one *position*: the losses times the pity's wait, plus the misses. That's how
+// much of the wait for a featured prize is behind the player.
+import big { Nat }
+import ./fraction { Positive }
+import ./schedule { Schedule }
+
+// The ways that a draw can go for the counts.
+pub type Roll = featured | loss | miss
+
+// The toss is a schedule too. It counts losses where the pity's counts misses.
+pub type Banner {
+  pub readonly schedule: Schedule,
+  pub readonly toss: Schedule,
+  pub readonly longest_wait: Size,
+}
+  claim @longest_wait == @schedule.hits.size * @toss.hits.size
+
+  // This sets the time and the memory of everything that follows it.
+  claim 1 <= @longest_wait <= 10_000
+
+pub fn Banner.of(take pity: Schedule, take toss: Schedule) -> Banner {
+  claim fails == old (pity.hits.size * toss.hits.size > 10_000)
+  claim if succeeds { result.schedule == old pity and result.toss == old toss }
+
+  longest_wait = pity.longest_wait() * toss.longest_wait()
+  schedule.check_wait(longest_wait)
+  Banner { schedule: pity, toss, longest_wait }
+}
+
+pub spec fn Banner.misses(self, position: Int) -> Int { position % @schedule.hits.size }
+
+pub spec fn Banner.losses(self, position: Int) -> Int { position / @schedule.hits.size }
+
+// Whether the draw from this position has any chance of going this way.
+pub spec fn Banner.allows(self, position: Int, roll: Roll) -> Bool {
+  0 <= position < @longest_wait
+    and @schedule.allows(@misses(position), roll is not :miss)
+    and (roll is :miss or @toss.allows(@losses(position), roll is :featured))
+}
+
+pub spec fn Banner.after(self, position: Int, roll: Roll) -> Int {
+  match roll {
+    :featured => 0
+    :loss => (@losses(position) + 1) * @schedule.hits.size
+    :miss => position + 1
+  }
+}
+
+pub fn Banner.next(self, position: Size, roll: Roll) -> Size {
+  claim result == @after(position, roll)
+
+  // Every hit clears the misses. A featured prize clears the losses, and a miss leaves them alone.
+  claim if @allows(position, roll) {
+    @misses(result) == (if roll is :miss { @misses(position) + 1 } else { 0 })
+      and @losses(result) == match roll {
+        :featured => 0
+        :loss => @losses(position) + 1
+        :miss => @losses(position)
+      }
+  }
+
+  wait = @schedule.longest_wait()
+  match roll {
+    :featured => 0
+    :loss => (position / wait + 1) * wait
+    :miss => position + 1
+  }
+}
+
+// A weight for each roll.
+pub data ByRoll { featured: Nat, loss: Nat, miss: Nat }
+
+pub fn ByRoll.on(self, roll: Roll) -> read Nat {
+  match roll {
+    :featured => @featured
+    :loss => @loss
+    :miss => @miss
+  }
+}
+
+pub fn ByRoll.sum(self) -> Nat { @featured.add(@loss).add(@miss) }
+
+pub fn Banner.total(self) -> Positive { @schedule.total.mul(@toss.total) }
+
+// Returns the chance of each roll from this position, out of `total()`.
+pub fn Banner.rolls(self, position: Size) -> ByRoll {
+  require position < @longest_wait
+
+  // They add up to exactly one, and just those that can happen have a chance.
+  claim result.featured.value() + result.loss.value() + result.miss.value()
+    == @schedule.total.value() * @toss.total.value()
+  claim every roll: Roll { (result.on(roll).value() > 0) == @allows(position, roll) }
+
+  hit = @schedule.chance(position % @schedule.longest_wait())
+  toss = @toss.chance(position / @schedule.longest_wait())
+  ByRoll {
+    featured: hit.numerator.mul(toss.numerator),
+    loss: hit.numerator.mul(fraction.opposite(toss).numerator),
+    miss: fraction.opposite(hit).numerator.mul(toss.denominator),
+  }
+}
