@@ -83,6 +83,10 @@ pub fn ByRoll.on(self, roll: Roll) -> read Nat {
 
 pub fn ByRoll.sum(self) -> Nat { @featured.add(@loss).add(@miss) }
 
+pub fn ByRoll.times(self, factor: Nat) -> ByRoll {
+  ByRoll { featured: @featured.mul(factor), loss: @loss.mul(factor), miss: @miss.mul(factor) }
+}
+
 pub fn Banner.total(self) -> Positive { @schedule.total.mul(@toss.total) }
 
 // Returns the chance of each roll from this position, out of `total()`.

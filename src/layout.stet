@@ -1,5 +1,6 @@
 // A box with its nesting taken out by the older module's flattening. Only the tables that have a
 // rule are kept apart.
+import ./banner { Banner }
 import ./catalog { Catalog, Draws, Invalid, PrizeBox }
 import ./fraction { Chance, Positive, impossible }
 import ./kinds
@@ -21,10 +22,10 @@ pub data Source { name: Text, rate: Rate, items: Shares }
 // A box that has been accepted. No item is in two sources.
 pub type Layout {
   pub readonly box: PrizeBox,
-  pub readonly schedule: Schedule,
+  pub readonly banner: Banner,
   pub readonly sources: List<Source>,
 }
-  claim @schedule.follows(@box.pity) and catalog.are_few_enough(@box.draws)
+  claim @banner.schedule.follows(@box.pity) and catalog.are_few_enough(@box.draws)
 
 // Python's answer can't be right, so nothing is published.
 pub data WrongAnswer { message: Text }
@@ -50,7 +51,9 @@ pub fn Layout.of(prizes: Catalog, box: PrizeBox) -> Layout {
   if box.pity is some(pity) {
     rates = rates_with_pity(top, flatten(prizes, pity.inner, protected), pity.inner)
   } else {
-    for at, name in top.names { rates[name] = Rate(top.spread.chance(at), impossible) }
+    for at, name in top.names {
+      rates[name] = Rate(top.spread.chance(at), impossible, impossible)
+    }
   }
 
   var sources = List<Source>()
@@ -81,7 +84,7 @@ pub fn Layout.of(prizes: Catalog, box: PrizeBox) -> Layout {
     }
   }
 
-  Layout { box, schedule, sources }
+  Layout { box, banner: Banner.of(schedule, Schedule.always()), sources }
 }
 
 // Returns the items that a draw from this table can give.
@@ -114,13 +117,16 @@ fn Shares.chance_of(self, name: Str) -> Chance {
 fn rates_with_pity(top: Shares, inside: Shares, pity_table: Str) -> Map<Text, Rate> {
   miss = fraction.opposite(top.chance_of(pity_table))
   var rates = Map<Text, Rate>()
-  for at, name in inside.names { rates[name] = Rate(inside.spread.chance(at), impossible) }
+  for at, name in inside.names {
+    rates[name] = Rate(inside.spread.chance(at), impossible, impossible)
+  }
+
   for at, name in top.names {
     if name == pity_table { continue }
 
     // If the box gives nothing but the pity table, no draw misses.
     on_miss = if miss.is_zero() { impossible } else { top.spread.chance(at).divided_by(miss) }
-    rates[name] = Rate(inside.chance_of(name), on_miss)
+    rates[name] = Rate(inside.chance_of(name), impossible, on_miss)
   }
 
   rates

@@ -11,7 +11,7 @@ fn described(layout: Layout) -> List<Text> {
   layout.sources
     .map(source => {
       rate = source.rate
-      "{source.items.names.join("+")} {rate.on_hit}|{rate.on_miss}/{rate.total}"
+      "{source.items.names.join("+")} {rate.wins.featured}|{rate.wins.miss}/{rate.total}"
     })
     .sorted()
 }
@@ -26,7 +26,7 @@ test "with no rules, each item is its own source" {
 test "a protected table is one source, inside or outside the pity table" {
   layout = layout_with(pity + `, "no_duplicates": ["rare", "looks"]`)
   expect described(layout) == ["gold 0|2/3", "hat+cape 0|1/3", "sword+shield 1|0/1"]
-  expect layout.schedule.chance(0).reduced() == ratio(1, 10)
+  expect layout.banner.schedule.chance(0).reduced() == ratio(1, 10)
 }
 
 test "an item can be on both sides of the pity table" {

@@ -36,7 +36,7 @@ fn rules(odds: Odds) -> List<Phrase> {
     if rule is :guarantee(group, draws) {
       odds.box.pity is some(pity)
         and group == pity.inner
-        and is_longest_wait(draws, pity, odds.schedule.base)
+        and is_longest_wait(draws, pity, odds.banner.schedule.base)
     }
   }
 
@@ -44,7 +44,7 @@ fn rules(odds: Odds) -> List<Phrase> {
   var found = List<Phrase>()
   for name, items in odds.contents { found.push(:holds(name, items.join(", "))) }
   if box.pity is some(pity) {
-    found.push(:guarantee(pity.inner, odds.schedule.longest_wait()))
+    found.push(:guarantee(pity.inner, odds.banner.schedule.longest_wait()))
     found.push(:count_restarts(pity.inner))
   }
 
@@ -65,10 +65,10 @@ fn Notice.rule_list(self) -> Text { rules(@odds).map(rule => "- {@line(rule)}").
 // Neighboring draws with the very same chance share a row.
 fn Notice.schedule_table(self, name: Str) -> Text {
   var rows: List<List<Text>> = [[@say(:draw_column), @say(:chance_column)]], first = 1
-  for run in @odds.schedule.hits.chunks_by(hit => hit) {
+  for run in @odds.banner.schedule.hits.chunks_by(hit => hit) {
     last = first + run.size - 1
     draws = if first == last { "{first}" } else { "{first}-{last}" }
-    rows.push([draws, @chance(@odds.schedule.chance(first - 1))])
+    rows.push([draws, @chance(@odds.banner.schedule.chance(first - 1))])
     first = last + 1
   }
 
@@ -87,7 +87,7 @@ fn Notice.on_draw_row(self, item: Size) -> List<Text> {
   // **No hidden prize on a draw.** A cell says zero only if that draw can't give the item.
   claim every at, draws in @odds.box.draws {
     if says_zero(result[at + 1]) {
-      not @odds.items[item].target.can_come_on(@odds.schedule, draws)
+      not @odds.items[item].target.can_come_on(@odds.banner, draws)
     }
   }
 
@@ -95,7 +95,7 @@ fn Notice.on_draw_row(self, item: Size) -> List<Text> {
   claim every at, draws in @odds.box.draws {
     every index, other in @odds.items {
       if says_guaranteed(result[at + 1]) and index != item {
-        not other.target.can_come_on(@odds.schedule, draws)
+        not other.target.can_come_on(@odds.banner, draws)
       }
     }
   }
@@ -112,22 +112,22 @@ fn Notice.within_table(self) -> Text {
 }
 
 fn Notice.within_row(self, label: Str, prize: Prize) -> List<Text> {
-  proved require prize.is_honest(@odds.schedule, @odds.box.draws)
+  proved require prize.is_honest(@odds.banner, @odds.box.draws)
   claim result.size == @odds.box.draws.size + 2 and result[0] == label
 
   // **No false promise.** A cell says guaranteed only if no run of that many draws can fail.
   claim every at, draws in @odds.box.draws {
-    if says_guaranteed(result[at + 1]) { not prize.target.can_end(@odds.schedule, draws, false) }
+    if says_guaranteed(result[at + 1]) { not prize.target.can_end(@odds.banner, draws, false) }
   }
 
   // **No hidden prize.** It says zero only if no such run can win.
   claim every at, draws in @odds.box.draws {
-    if says_zero(result[at + 1]) { not prize.target.can_end(@odds.schedule, draws, true) }
+    if says_zero(result[at + 1]) { not prize.target.can_end(@odds.banner, draws, true) }
   }
 
   // The expected draws promise nothing, and say never only if no run of any length can win.
   claim not says_guaranteed(result[result.size - 1])
-  claim if says_never(result[result.size - 1]) { not prize.target.can_be_won(@odds.schedule) }
+  claim if says_never(result[result.size - 1]) { not prize.target.can_be_won(@odds.banner) }
 
   [Text(label)]
     + prize.within.map(chance => @chance(chance))

@@ -1,9 +1,9 @@
 // A box's exact odds, for a player who starts with no misses.
+import ./banner { Banner }
 import ./catalog { Catalog, DrawCounts, Draws, PrizeBox }
 import ./fraction { Chance, Fraction, Fractions, Positive, certain, impossible }
 import ./layout { Layout, Source }
 import ./route { Route }
-import ./schedule { Schedule }
 import ./spread { Spread }
 import ./stages { Progress, Rate, Stages }
 import ./target { Target }
@@ -15,36 +15,36 @@ pub data Prize { name: Text, target: Target, within: List<Chance>, expected_draw
 
 // **No false promise, and no hidden prize.** A chance is one only if no run of that many draws can
 // fail, and zero only if none can win. A prize that some run wins has its expected draws.
-pub spec fn Prize.is_honest(self, schedule: Schedule, draw_counts: [Draws]) -> Bool {
+pub spec fn Prize.is_honest(self, banner: Banner, draw_counts: [Draws]) -> Bool {
   @within.size == draw_counts.size
-    and (every at, draws in draw_counts { @target.is_honest_within(schedule, draws, @within[at]) })
-    and if @target.can_be_won(schedule) { @expected_draws is not none }
+    and (every at, draws in draw_counts { @target.is_honest_within(banner, draws, @within[at]) })
+    and if @target.can_be_won(banner) { @expected_draws is not none }
 }
 
 pub type Odds {
   pub readonly box: PrizeBox,
-  pub readonly schedule: Schedule,
+  pub readonly banner: Banner,
   pub readonly items: List<Prize>,
   pub readonly pity_table: Prize?,  // winning anything through the pity table
   pub readonly on_draw: List<Spread>,  // for each draw count, each item's chance on that very draw
   pub readonly contents: Map<Text, List<Text>>,  // the items of each table that has a rule
 }
   claim catalog.are_few_enough(@box.draws)
-  claim @schedule.follows(@box.pity)
-  claim every item in @items { item.is_honest(@schedule, @box.draws) }
-  claim if @pity_table is some(prize) { prize.is_honest(@schedule, @box.draws) }
+  claim @banner.schedule.follows(@box.pity)
+  claim every item in @items { item.is_honest(@banner, @box.draws) }
+  claim if @pity_table is some(prize) { prize.is_honest(@banner, @box.draws) }
 
   // Each published draw has a chance for every item, which is above zero if it can give that item.
   claim @on_draw.size == @box.draws.size
   claim every at, spread in @on_draw {
     spread.weights.size == @items.size and every index, item in @items {
-      if item.target.can_come_on(@schedule, @box.draws[at]) { spread.allows(index) }
+      if item.target.can_come_on(@banner, @box.draws[at]) { spread.allows(index) }
     }
   }
 
 pub fn Odds.of(prizes: Catalog, laid_out: Layout) -> Odds {
   claim if succeeds {
-    result.box == laid_out.box and result.schedule == laid_out.schedule
+    result.box == laid_out.box and result.banner == laid_out.banner
   }
 
   // Each item's target is the one that its source gives it.
@@ -62,11 +62,11 @@ pub fn Odds.of(prizes: Catalog, laid_out: Layout) -> Odds {
       and if result.pity_table is some(prize) { is_any_hit(prize.target) }
   }
 
-  Layout { box, schedule, sources } = laid_out
-  var solver = Solver { schedule, draw_counts: box.draws }, found = Map<Text, Figures>()
+  Layout { box, banner, sources } = laid_out
+  var solver = Solver { banner, draw_counts: box.draws }, found = Map<Text, Figures>()
   for source in sources {
     invariant every name, figures in found {
-      figures.is_honest(schedule, box.draws)
+      figures.is_honest(banner, box.draws)
         and any from in sources { is_target_in(from, box.owned, name, figures.target) }
     }
 
@@ -83,7 +83,7 @@ pub fn Odds.of(prizes: Catalog, laid_out: Layout) -> Odds {
   pity_table = box.pity.map(pity => solver.solve(any_hit()).prize(pity.inner))
   var contents = Map<Text, List<Text>>()
   for name in box.tables_with_rules() { contents[name] = layout.items_in(prizes, name) }
-  Odds { box, schedule, items, pity_table, on_draw, contents }
+  Odds { box, banner, items, pity_table, on_draw, contents }
 }
 
 // Returns each item's chance on the draw at this position among the draw counts.
@@ -111,8 +111,9 @@ pub fn Odds.chances_on_draw(self, item: Size) -> List<Chance> {
 }
 
 spec fn is_any_hit(target: Target) -> Bool {
-  target.rate.on_hit.value() == target.rate.total.value()
-    and target.rate.on_miss.value() == 0
+  target.rate.wins.featured.value() == target.rate.total.value()
+    and target.rate.wins.loss.value() == target.rate.total.value()
+    and target.rate.wins.miss.value() == 0
     and target.share.numerator.value() == target.share.denominator.value()
     and not target.is_owned
     and target.others_missing == 0
@@ -122,7 +123,7 @@ fn any_hit() -> Route {
   claim is_any_hit(result.target)
 
   target = Target {
-    rate: Rate(certain, impossible),
+    rate: Rate(certain, certain, impossible),
     share: certain,
     is_owned: false,
     others_missing: 0,
@@ -155,14 +156,14 @@ data Figures {
   expected_draws: Fraction?,
 }
 
-spec fn Figures.is_honest(self, schedule: Schedule, draw_counts: [Draws]) -> Bool {
+spec fn Figures.is_honest(self, banner: Banner, draw_counts: [Draws]) -> Bool {
   @within.size == draw_counts.size
     and @on_draw.size == draw_counts.size
-    and (every at, draws in draw_counts { @target.is_honest_within(schedule, draws, @within[at]) })
+    and (every at, draws in draw_counts { @target.is_honest_within(banner, draws, @within[at]) })
     and (every at, draws in draw_counts {
-      if @target.can_come_on(schedule, draws) { @on_draw[at].numerator.value() > 0 }
+      if @target.can_come_on(banner, draws) { @on_draw[at].numerator.value() > 0 }
     })
-    and if @target.can_be_won(schedule) { @expected_draws is not none }
+    and if @target.can_be_won(banner) { @expected_draws is not none }
 }
 
 fn Figures.prize(self, name: Str) -> Prize {
@@ -172,31 +173,25 @@ fn Figures.prize(self, name: Str) -> Prize {
 data Timeline { progress: List<Progress>, expected_draws: Fractions? }
 
 // Most items share their stages with others, and a timeline is the slow part, so each is kept.
-type Solver {
-  schedule: Schedule,
-  draw_counts: DrawCounts,
-  timelines: Map<Stages, Timeline> = Map(),
-}
+type Solver { banner: Banner, draw_counts: DrawCounts, timelines: Map<Stages, Timeline> = Map() }
   claim catalog.are_few_enough(@draw_counts)
 
   // A timeline is kept under the stages that it's for.
   claim every all, timeline in @timelines {
     timeline.progress.size == @draw_counts.size
-      and (every at, draws in @draw_counts {
-        timeline.progress[at].is_honest(@schedule, all, draws)
-      })
+      and (every at, draws in @draw_counts { timeline.progress[at].is_honest(@banner, all, draws) })
       and (timeline.expected_draws is not none)
-        == every rate in all { waiting.can_clear(@schedule, rate) }
+        == every rate in all { waiting.can_clear(@banner, rate) }
   }
 
 fn Solver.solve(edit self, route: Route) -> Figures {
-  claim @schedule == old @schedule and @draw_counts == old @draw_counts
-  claim result.target == route.target and result.is_honest(@schedule, @draw_counts)
+  claim @banner == old @banner and @draw_counts == old @draw_counts
+  claim result.target == route.target and result.is_honest(@banner, @draw_counts)
 
   if not @timelines.has(route.stages) {
     @timelines[route.stages] = Timeline {
-      progress: stages.progress(@schedule, route.stages, @draw_counts),
-      expected_draws: waiting.expected_draws(@schedule, route.stages),
+      progress: stages.progress(@banner, route.stages, @draw_counts),
+      expected_draws: waiting.expected_draws(@banner, route.stages),
     }
   }
 
@@ -211,10 +206,10 @@ fn Solver.solve(edit self, route: Route) -> Figures {
 
 // Returns the figures of each of the source's items, in its order.
 fn Solver.solve_source(edit self, source: Source, owned: [Text]) -> List<Figures> {
-  claim @schedule == old @schedule and @draw_counts == old @draw_counts
+  claim @banner == old @banner and @draw_counts == old @draw_counts
   claim result.size == source.items.names.size
   claim every at, figures in result {
-    is_target_at(source, owned, at, figures.target) and figures.is_honest(@schedule, @draw_counts)
+    is_target_at(source, owned, at, figures.target) and figures.is_honest(@banner, @draw_counts)
   }
 
   missing = layout.missing_weights(source, owned)
@@ -223,13 +218,12 @@ fn Solver.solve_source(edit self, source: Source, owned: [Text]) -> List<Figures
   var solved = Map<Target, Figures>(), found = List<Figures>()
   for at, name in source.items.names {
     invariant every target, figures in solved {
-      figures.target == target and figures.is_honest(@schedule, @draw_counts)
+      figures.target == target and figures.is_honest(@banner, @draw_counts)
     }
 
     invariant found.size == at
     invariant every done, figures in found {
-      is_target_at(source, owned, done, figures.target)
-        and figures.is_honest(@schedule, @draw_counts)
+      is_target_at(source, owned, done, figures.target) and figures.is_honest(@banner, @draw_counts)
     }
 
     (share, is_owned) = (source.items.spread.chance(at), owned.has(name))

@@ -1,9 +1,9 @@
 // Turns the wait for one prize into stages, and the progress through them back into its chances.
 part proofs/route
 
+import ./banner { Banner, Roll }
 import ./fraction { Chance, Fraction, Fractions, Positive, certain, impossible }
 import ./pick_order
-import ./schedule { Schedule }
 import ./spread { Spread }
 import ./stages { Progress, Rate, Stages, Turn, can_go, can_reach, can_win }
 import ./target { Draw, Player, Target }
@@ -34,7 +34,7 @@ pub fn Route.to(target: Target, missing: [Positive]) -> Route {
   if share.is_zero() {
     return Route {
       target,
-      stages: [Rate(impossible, impossible)],
+      stages: [Rate(impossible, impossible, impossible)],
       first_at: Spread.certain(0, 1),
       again: certain,
     }
@@ -64,19 +64,19 @@ pub fn Route.to(target: Target, missing: [Positive]) -> Route {
 
 // Returns the chance of having won the prize by the draw that this progress is for.
 pub fn Route.within(self, progress: Progress) -> Chance {
-  claim every schedule: Schedule {
+  claim every banner: Banner {
     every draws: Int {
-      if progress.is_honest(schedule, @stages, draws) {
-        @target.is_honest_within(schedule, draws, result)
+      if progress.is_honest(banner, @stages, draws) {
+        @target.is_honest_within(banner, draws, result)
       }
     }
   }
 
   chance = @first_at.average(progress.cleared)
-  prove every schedule: Schedule {
+  prove every banner: Banner {
     every run: List<Draw> {
-      if progress.is_honest(schedule, @stages, run.size) and @target.is_possible(schedule, run) {
-        if @target.player_after(run).has_won {
+      if progress.is_honest(banner, @stages, run.size) and @target.is_possible(banner, run) {
+        if @target.player_after(banner, run).has_won {
           chance.numerator.value() > 0
         } else {
           chance.numerator.value() < chance.denominator.value()
@@ -84,7 +84,7 @@ pub fn Route.within(self, progress: Progress) -> Chance {
       }
     }
   } by {
-    run_is_reached(@target, schedule, @stages, run)
+    run_is_reached(@target, banner, @stages, run)
   }
 
   chance
@@ -92,31 +92,31 @@ pub fn Route.within(self, progress: Progress) -> Chance {
 
 // Returns the chance that this very draw gives the prize.
 pub fn Route.on_draw(self, progress: Progress) -> Fraction {
-  claim every schedule: Schedule {
+  claim every banner: Banner {
     every draws: Int {
-      if progress.is_honest(schedule, @stages, draws) and @target.can_come_on(schedule, draws) {
+      if progress.is_honest(banner, @stages, draws) and @target.can_come_on(banner, draws) {
         result.numerator.value() > 0
       }
     }
   }
 
   chance = @first_at.average(progress.clearing).plus(progress.extra_win.times(@again))
-  prove every schedule: Schedule {
+  prove every banner: Banner {
     every run: List<Draw> {
-      if progress.is_honest(schedule, @stages, run.size)
-          and @target.is_possible(schedule, run)
+      if progress.is_honest(banner, @stages, run.size)
+          and @target.is_possible(banner, run)
           and run.last() is some(last)
           and last.gift is :the_prize {
         chance.numerator.value() > 0
       }
     }
   } by {
-    run_is_reached(@target, schedule, @stages, run[..run.size - 1])
+    run_is_reached(@target, banner, @stages, run[..run.size - 1])
     draw_is_a_turn(
       @target,
-      schedule,
+      banner,
       @stages,
-      @target.player_after(run[..run.size - 1]),
+      @target.player_after(banner, run[..run.size - 1]),
       run[run.size - 1],
     )
   }
@@ -126,21 +126,21 @@ pub fn Route.on_draw(self, progress: Progress) -> Fraction {
 
 // `until_cleared` has the expected draws for each stage, or is none if one can't be cleared.
 pub fn Route.expected_draws(self, until_cleared: Fractions?) -> Fraction? {
-  claim every schedule: Schedule {
-    if @target.can_be_won(schedule)
-        and (until_cleared is not none) == every rate in @stages { can_clear(schedule, rate) } {
+  claim every banner: Banner {
+    if @target.can_be_won(banner)
+        and (until_cleared is not none) == every rate in @stages { can_clear(banner, rate) } {
       result is not none
     }
   }
 
-  prove every schedule: Schedule {
+  prove every banner: Banner {
     every run: List<Draw> {
-      if @target.is_possible(schedule, run) and @target.player_after(run).has_won {
-        every rate in @stages { can_clear(schedule, rate) }
+      if @target.is_possible(banner, run) and @target.player_after(banner, run).has_won {
+        every rate in @stages { can_clear(banner, rate) }
       }
     }
   } by {
-    a_win_clears(@target, schedule, @stages, run)
+    a_win_clears(@target, banner, @stages, run)
   }
 
   until_cleared.map(draws => @first_at.average(draws))

@@ -1,4 +1,5 @@
 // Boxes for the tests of several modules.
+import ./banner { Banner }
 import ./catalog { Catalog, Entry, File, Name, Pity, PrizeBox, Rise }
 import ./fraction { Chance }
 import ./schedule { Schedule }
@@ -56,6 +57,8 @@ pub fn item_names(prizes: Catalog) -> List<Text> {
 pub fn guarantee(base: Chance, at: Int) -> Schedule {
   Schedule.of(Pity { inner: "rare", rise: none, guaranteed_at: at }, base)
 }
+
+pub fn without_toss(take schedule: Schedule) -> Banner { Banner.of(schedule, Schedule.always()) }
 
 pub type Small = Int where 0 <= it <= 3
 

@@ -1,247 +1,250 @@
 // Follows a player through a list of stages, draw by draw. A draw that *wins* clears a stage. An
 // ordinary item has one stage, and a protected table has one for each item that's still missing.
 import big { Nat }
+import ./banner { Banner, ByRoll, Roll }
 import ./catalog { DrawCounts }
 import ./fraction { Chance, Fraction, Fractions, Positive, subtract }
-import ./schedule { Schedule }
 import ./spread { Chain, Move, Spread, leads_to }
 
-// The chance that a draw wins, out of `total`, if it hits the pity table and if it misses.
-pub data Rate { on_hit: Nat, on_miss: Nat, total: Positive }
-  where on_hit.compare(total) <= 0 and on_miss.compare(total) <= 0
+// The chance that a draw wins, out of `total`, for each way that it can roll.
+pub data Rate { wins: ByRoll, total: Positive }
+  where wins.featured.compare(total) <= 0
+    and wins.loss.compare(total) <= 0
+    and wins.miss.compare(total) <= 0
 
-// Whether a draw that hits, or one that misses, has any chance of winning, or of losing.
-pub spec fn Rate.allows(self, is_hit: Bool, is_win: Bool) -> Bool {
-  wins = if is_hit { @on_hit.value() } else { @on_miss.value() }
+// Whether a draw with this roll has any chance of winning, or of not winning.
+pub spec fn Rate.allows(self, roll: Roll, is_win: Bool) -> Bool {
+  wins = @wins.on(roll).value()
   if is_win { wins > 0 } else { wins < @total.value() }
 }
 
-pub fn Rate.new(on_hit: Chance, on_miss: Chance) -> Rate {
-  claim fraction.is_same(result.on_hit, result.total, on_hit)
-  claim fraction.is_same(result.on_miss, result.total, on_miss)
+pub fn Rate.new(on_featured: Chance, on_loss: Chance, on_miss: Chance) -> Rate {
+  claim fraction.is_same(result.wins.featured, result.total, on_featured)
+  claim fraction.is_same(result.wins.loss, result.total, on_loss)
+  claim fraction.is_same(result.wins.miss, result.total, on_miss)
 
-  common = Fractions.of([on_hit.reduced(), on_miss.reduced()])
-  Rate { on_hit: common.numerators[0], on_miss: common.numerators[1], total: common.denominator }
+  Fractions { numerators, denominator } =
+    Fractions.of([on_featured.reduced(), on_loss.reduced(), on_miss.reduced()])
+  Rate {
+    wins: ByRoll { featured: numerators[0], loss: numerators[1], miss: numerators[2] },
+    total: denominator,
+  }
 }
 
 // Returns the rate of winning and then passing a test with this chance.
 pub fn Rate.times(self, chance: Chance) -> Rate {
-  claim every is_hit: Bool {
-    result.allows(is_hit, true) == (@allows(is_hit, true) and chance.numerator.value() > 0)
-      and result.allows(is_hit, false)
-        == (@allows(is_hit, false) or chance.numerator.value() < chance.denominator.value())
+  claim every roll: Roll {
+    result.allows(roll, true) == (@allows(roll, true) and chance.numerator.value() > 0)
+      and result.allows(roll, false)
+        == (@allows(roll, false) or chance.numerator.value() < chance.denominator.value())
   }
 
-  Rate {
-    on_hit: @on_hit.mul(chance.numerator),
-    on_miss: @on_miss.mul(chance.numerator),
-    total: @total.mul(chance.denominator),
-  }
+  Rate { wins: @wins.times(chance.numerator), total: @total.mul(chance.denominator) }
 }
 
 // Returns the chance that `whole` was multiplied by to make this rate.
 pub fn Rate.share_of(self, whole: Rate) -> Chance {
-  require @total == whole.total and @on_hit.mul(whole.on_miss) == @on_miss.mul(whole.on_hit)
+  require @total == whole.total and @wins.times(whole.wins.sum()) == whole.wins.times(@wins.sum())
 
-  Fraction {
-    numerator: @on_hit.add(@on_miss),
-    denominator: whole.on_hit.add(whole.on_miss),
-  }.reduced()
+  Fraction { numerator: @wins.sum(), denominator: whole.wins.sum() }.reduced()
 }
 
 // The rates share their total, so that every draw has the same denominator.
 pub type Stages = List<Rate> where it.size > 0 and it.all(rate => rate.total == it[0].total)
 
-// The four ways that a draw can go, as weights.
-pub data Outcomes { hit_win: Nat, hit_loss: Nat, miss_win: Nat, miss_loss: Nat }
+// The two ways that a draw with one roll can go, as weights.
+pub data Outcomes { win: Nat, no_win: Nat }
 
-pub fn outcomes(hit: Chance, rate: Rate) -> Outcomes {
-  // They add up to exactly one.
-  claim result.hit_win.value()
-      + result.hit_loss.value()
-      + result.miss_win.value()
-      + result.miss_loss.value()
-    == hit.denominator.value() * rate.total.value()
+// `rolls` has the weight of each roll.
+pub fn outcomes(rolls: ByRoll, rate: Rate, roll: Roll) -> Outcomes {
+  // They add up to exactly the roll's chance.
+  claim result.win.value() + result.no_win.value() == rolls.on(roll).value() * rate.total.value()
 
-  // A draw that can't miss doesn't.
-  claim if hit.is_one() {
-    result.miss_win.value() == 0 and result.miss_loss.value() == 0
-  }
+  // Each way has a chance if both of its halves do, and otherwise has none.
+  spec can_roll = rolls.on(roll).value() > 0
+  claim (result.win.value() > 0) == (can_roll and rate.allows(roll, true))
+  claim (result.no_win.value() > 0) == (can_roll and rate.allows(roll, false))
 
-  // Each way has a chance if both of its halves do.
-  spec can_hit = hit.numerator.value() > 0
-  spec can_miss = hit.numerator.value() < hit.denominator.value()
-  claim (result.hit_win.value() > 0) == (can_hit and rate.allows(true, true))
-  claim (result.hit_loss.value() > 0) == (can_hit and rate.allows(true, false))
-  claim (result.miss_win.value() > 0) == (can_miss and rate.allows(false, true))
-  claim (result.miss_loss.value() > 0) == (can_miss and rate.allows(false, false))
-
-  miss = fraction.opposite(hit)
   Outcomes {
-    hit_win: hit.numerator.mul(rate.on_hit),
-    hit_loss: hit.numerator.mul(subtract(rate.total, rate.on_hit)),
-    miss_win: miss.numerator.mul(rate.on_miss),
-    miss_loss: miss.numerator.mul(subtract(rate.total, rate.on_miss)),
+    win: rolls.on(roll).mul(rate.wins.on(roll)),
+    no_win: rolls.on(roll).mul(subtract(rate.total, rate.wins.on(roll))),
   }
 }
 
 // A player who has cleared every stage goes on drawing at the last one's rate.
 fn rate_after(stages: Stages, cleared: Size) -> read Rate { stages[min(cleared, stages.size - 1)] }
 
-// Whether the next draw can go this way, after this many stages cleared and misses in a row.
+// Whether the next draw can go this way, from this position and with this many stages cleared.
 pub spec fn can_go(
-  schedule: Schedule,
+  banner: Banner,
   stages: Stages,
   cleared: Int,
-  misses: Int,
+  position: Int,
   turn: Turn,
 ) -> Bool {
   0 <= cleared <= stages.size
-    and schedule.allows(misses, turn.is_hit)
-    and stages[min(cleared, stages.size - 1)].allows(turn.is_hit, turn.is_win)
+    and banner.allows(position, turn.roll)
+    and stages[min(cleared, stages.size - 1)].allows(turn.roll, turn.is_win)
 }
 
-pub spec data Turn { is_hit: Bool, is_win: Bool }
+pub spec data Turn { roll: Roll, is_win: Bool }
 
 pub spec fn Turn.cleared(self, before: Int, stages: Stages) -> Int {
   if @is_win { min(before + 1, stages.size) } else { before }
 }
 
-pub spec fn Turn.misses(self, before: Int) -> Int {
-  if @is_hit { 0 } else { before + 1 }
-}
-
-// Whether some run of this many draws ends with these stages cleared and misses in a row.
+// Whether some run of this many draws ends at this position, with these stages cleared.
 pub spec fn can_reach(
-  schedule: Schedule,
+  banner: Banner,
   stages: Stages,
   draws: Int,
   cleared: Int,
-  misses: Int,
+  position: Int,
 ) -> Bool {
   decreases draws
 
-  if draws <= 0 { return cleared == 0 and misses == 0 }
+  if draws <= 0 { return cleared == 0 and position == 0 }
   any was_cleared in 0..=stages.size {
-    any missed in 0..schedule.hits.size {
+    any was_at in 0..banner.longest_wait {
       any turn: Turn {
-        can_reach(schedule, stages, draws - 1, was_cleared, missed)
-          and can_go(schedule, stages, was_cleared, missed, turn)
+        can_reach(banner, stages, draws - 1, was_cleared, was_at)
+          and can_go(banner, stages, was_cleared, was_at, turn)
           and cleared == turn.cleared(was_cleared, stages)
-          and misses == turn.misses(missed)
+          and position == banner.after(was_at, turn.roll)
       }
     }
   }
 }
 
-// The state `cleared * width + misses` stands for a number of stages cleared and of misses in a
-// row.
-spec fn state_of(schedule: Schedule, cleared: Int, misses: Int) -> Int {
-  cleared * schedule.hits.size + misses
+// The state `cleared * width + position` stands for a number of stages cleared and a position.
+spec fn state_of(banner: Banner, cleared: Int, position: Int) -> Int {
+  cleared * banner.longest_wait + position
 }
 
 // Whether there's a move for every way that the next draw can go.
 spec fn has_every_turn(
   moves: [Move],
-  schedule: Schedule,
+  banner: Banner,
   stages: Stages,
   cleared: Int,
-  misses: Int,
+  position: Int,
 ) -> Bool {
   every turn: Turn {
-    if can_go(schedule, stages, cleared, misses, turn) {
-      leads_to(moves, state_of(schedule, turn.cleared(cleared, stages), turn.misses(misses)))
+    if can_go(banner, stages, cleared, position, turn) {
+      leads_to(
+        moves,
+        state_of(banner, turn.cleared(cleared, stages), banner.after(position, turn.roll)),
+      )
     }
   }
 }
 
-spec fn is_complete(chain: Chain, schedule: Schedule, stages: Stages) -> Bool {
-  chain.moves.size == state_of(schedule, stages.size + 1, 0) and every cleared in 0..=stages.size {
-    every misses in 0..schedule.hits.size {
-      chain.moves.get(state_of(schedule, cleared, misses)) is some(moves)
-        and has_every_turn(moves, schedule, stages, cleared, misses)
+spec fn is_complete(chain: Chain, banner: Banner, stages: Stages) -> Bool {
+  chain.moves.size == state_of(banner, stages.size + 1, 0) and every cleared in 0..=stages.size {
+    every position in 0..banner.longest_wait {
+      chain.moves.get(state_of(banner, cleared, position)) is some(moves)
+        and has_every_turn(moves, banner, stages, cleared, position)
     }
   }
 }
 
-fn moves_from(schedule: Schedule, stages: Stages, cleared: Size, misses: Size) -> List<Move> {
-  claim result.sum(move => move.weight.value()) == schedule.total.value() * stages[0].total.value()
-  claim has_every_turn(result, schedule, stages, cleared, misses)
+fn moves_from(banner: Banner, stages: Stages, cleared: Size, position: Size) -> List<Move> {
+  claim result.sum(move => move.weight.value()) == banner.total().value() * stages[0].total.value()
+  claim has_every_turn(result, banner, stages, cleared, position)
 
-  width = schedule.longest_wait()
-  same = cleared * width
-  next = min(cleared + 1, stages.size) * width
-  ways = outcomes(schedule.chance(misses), rate_after(stages, cleared))
-  var moves: List<Move> = [
-    Move { to: next, weight: ways.hit_win },
-    Move { to: same, weight: ways.hit_loss },
+  rolls = banner.rolls(position)
+  moves_on(banner, stages, cleared, position, rolls, :featured)
+    + moves_on(banner, stages, cleared, position, rolls, :loss)
+    + moves_on(banner, stages, cleared, position, rolls, :miss)
+}
+
+fn moves_on(
+  banner: Banner,
+  stages: Stages,
+  cleared: Size,
+  position: Size,
+  rolls: ByRoll,
+  roll: Roll,
+) -> List<Move> {
+  claim result.sum(move => move.weight.value()) == rolls.on(roll).value() * stages[0].total.value()
+  claim every turn: Turn {
+    if turn.roll == roll
+        and rolls.on(roll).value() > 0
+        and can_go(banner, stages, cleared, position, turn) {
+      leads_to(
+        result,
+        state_of(banner, turn.cleared(cleared, stages), banner.after(position, roll)),
+      )
+    }
+  }
+
+  if rolls.on(roll).is_zero() { return [] }
+  ways = outcomes(rolls, rate_after(stages, cleared), roll)
+  next = banner.next(position, roll)
+  [
+    Move { to: min(cleared + 1, stages.size) * banner.longest_wait + next, weight: ways.win },
+    Move { to: cleared * banner.longest_wait + next, weight: ways.no_win },
   ]
-
-  if misses + 1 < width {
-    moves.push(Move { to: next + misses + 1, weight: ways.miss_win })
-    moves.push(Move { to: same + misses + 1, weight: ways.miss_loss })
-  }
-
-  moves
 }
 
-fn chain_of(schedule: Schedule, stages: Stages) -> Chain {
-  claim is_complete(result, schedule, stages)
+fn chain_of(banner: Banner, stages: Stages) -> Chain {
+  claim is_complete(result, banner, stages)
 
-  width = schedule.longest_wait()
-  var chain = Chain(schedule.total.mul(stages[0].total))
+  width = banner.longest_wait
+  var chain = Chain(banner.total().mul(stages[0].total))
   for state in 0..(stages.size + 1) * width {
     invariant chain.moves.size == state
     invariant every done in 0..state {
-      has_every_turn(chain.moves[done], schedule, stages, done / width, done % width)
+      has_every_turn(chain.moves[done], banner, stages, done / width, done % width)
     }
 
-    chain.add_state(moves_from(schedule, stages, state / width, state % width))
+    chain.add_state(moves_from(banner, stages, state / width, state % width))
   }
 
   prove every cleared in 0..=stages.size {
-    every misses in 0..width {
-      chain.moves.get(state_of(schedule, cleared, misses)) is some(moves)
-        and has_every_turn(moves, schedule, stages, cleared, misses)
+    every position in 0..width {
+      chain.moves.get(state_of(banner, cleared, position)) is some(moves)
+        and has_every_turn(moves, banner, stages, cleared, position)
     }
   } by {
-    state_is_numbered(schedule, stages, cleared, misses)
+    state_is_numbered(banner, stages, cleared, position)
   }
 
   chain
 }
 
-proof fn state_is_numbered(schedule: Schedule, stages: Stages, cleared: Int, misses: Int) {
-  require 0 <= cleared <= stages.size, 0 <= misses < schedule.hits.size
+proof fn state_is_numbered(banner: Banner, stages: Stages, cleared: Int, position: Int) {
+  require 0 <= cleared <= stages.size, 0 <= position < banner.longest_wait
 
-  spec state = state_of(schedule, cleared, misses)
-  claim 0 <= state < state_of(schedule, stages.size + 1, 0)
-  claim state / schedule.hits.size == cleared and state % schedule.hits.size == misses
+  spec state = state_of(banner, cleared, position)
+  claim 0 <= state < state_of(banner, stages.size + 1, 0)
+  claim state / banner.longest_wait == cleared and state % banner.longest_wait == position
 }
 
 // Whether every state that this many draws can reach has a chance above zero.
-spec fn covers(states: Spread, schedule: Schedule, stages: Stages, draws: Int) -> Bool {
-  states.weights.size == state_of(schedule, stages.size + 1, 0)
-    and every cleared in 0..=stages.size {
-      every misses in 0..schedule.hits.size {
-        if can_reach(schedule, stages, draws, cleared, misses) {
-          states.allows(state_of(schedule, cleared, misses))
-        }
+spec fn covers(states: Spread, banner: Banner, stages: Stages, draws: Int) -> Bool {
+  states.weights.size == state_of(banner, stages.size + 1, 0) and every cleared in 0..=stages.size {
+    every position in 0..banner.longest_wait {
+      if can_reach(banner, stages, draws, cleared, position) {
+        states.allows(state_of(banner, cleared, position))
       }
     }
+  }
 }
 
-fn draw(states: Spread, chain: Chain, schedule: Schedule, stages: Stages, made: Size) -> Spread {
-  proved require is_complete(chain, schedule, stages) and covers(states, schedule, stages, made)
-  claim covers(result, schedule, stages, made + 1)
+fn draw(states: Spread, chain: Chain, banner: Banner, stages: Stages, made: Size) -> Spread {
+  proved require is_complete(chain, banner, stages) and covers(states, banner, stages, made)
+  claim covers(result, banner, stages, made + 1)
 
   next = states.after(chain)
   prove every cleared in 0..=stages.size {
-    every misses in 0..schedule.hits.size {
+    every position in 0..banner.longest_wait {
       every turn: Turn {
-        if can_reach(schedule, stages, made, cleared, misses)
-            and can_go(schedule, stages, cleared, misses, turn) {
-          next.allows(state_of(schedule, turn.cleared(cleared, stages), turn.misses(misses)))
+        if can_reach(banner, stages, made, cleared, position)
+            and can_go(banner, stages, cleared, position, turn) {
+          next.allows(
+            state_of(banner, turn.cleared(cleared, stages), banner.after(position, turn.roll))
+          )
         }
       }
     }
@@ -271,53 +274,54 @@ pub spec fn Progress.allows_win(self, cleared: Int) -> Bool {
 }
 
 // Whether they leave room for all that can happen in this many draws.
-pub spec fn Progress.is_honest(self, schedule: Schedule, stages: Stages, draws: Int) -> Bool {
+pub spec fn Progress.is_honest(self, banner: Banner, stages: Stages, draws: Int) -> Bool {
   @cleared.numerators.size == stages.size
     and @clearing.numerators.size == stages.size
     and (every weight in @cleared.numerators { weight.value() <= @cleared.denominator.value() })
     and (every cleared in 0..=stages.size {
-      every misses in 0..schedule.hits.size {
-        if can_reach(schedule, stages, draws, cleared, misses) { @allows_end(cleared) }
+      every position in 0..banner.longest_wait {
+        if can_reach(banner, stages, draws, cleared, position) { @allows_end(cleared) }
       }
     })
     and every cleared in 0..=stages.size {
-      every misses in 0..schedule.hits.size {
-        if can_reach(schedule, stages, draws - 1, cleared, misses)
-            and can_win(schedule, stages, cleared, misses) {
+      every position in 0..banner.longest_wait {
+        if can_reach(banner, stages, draws - 1, cleared, position)
+            and can_win(banner, stages, cleared, position) {
           @allows_win(cleared)
         }
       }
     }
 }
 
-pub spec fn can_win(schedule: Schedule, stages: Stages, cleared: Int, misses: Int) -> Bool {
-  can_go(schedule, stages, cleared, misses, Turn { is_hit: true, is_win: true })
-    or can_go(schedule, stages, cleared, misses, Turn { is_hit: false, is_win: true })
+pub spec fn can_win(banner: Banner, stages: Stages, cleared: Int, position: Int) -> Bool {
+  any roll: Roll {
+    can_go(banner, stages, cleared, position, Turn { roll, is_win: true })
+  }
 }
 
 // Returns the progress at each of these draws.
-pub fn progress(schedule: Schedule, stages: Stages, draw_counts: DrawCounts) -> List<Progress> {
+pub fn progress(banner: Banner, stages: Stages, draw_counts: DrawCounts) -> List<Progress> {
   proved require catalog.are_few_enough(draw_counts)
   claim result.size == draw_counts.size
-  claim every at, draws in draw_counts { result[at].is_honest(schedule, stages, draws) }
+  claim every at, draws in draw_counts { result[at].is_honest(banner, stages, draws) }
 
-  chain = chain_of(schedule, stages)
+  chain = chain_of(banner, stages)
   var states = Spread.certain(0, chain.moves.size), made: Size = 0, found = List<Progress>()
   for at, draws in draw_counts {
-    invariant covers(states, schedule, stages, made)
+    invariant covers(states, banner, stages, made)
     invariant made == if at == 0 { 0 } else { draw_counts[at - 1] }
     invariant found.size == at
 
     // Each progress so far is for its own draw count.
-    invariant every done in 0..at { found[done].is_honest(schedule, stages, draw_counts[done]) }
+    invariant every done in 0..at { found[done].is_honest(banner, stages, draw_counts[done]) }
 
     while made < draws - 1 {
-      states = draw(states, chain, schedule, stages, made)
+      states = draw(states, chain, banner, stages, made)
       made += 1
     }
 
-    next = draw(states, chain, schedule, stages, made)
-    found.push(progress_between(states, next, schedule, stages))
+    next = draw(states, chain, banner, stages, made)
+    found.push(progress_between(states, next, banner, stages))
     states = next
     made += 1
   }
@@ -326,15 +330,15 @@ pub fn progress(schedule: Schedule, stages: Stages, draw_counts: DrawCounts) -> 
 }
 
 // `before` and `after` have the chance of each state on either side of one draw.
-fn progress_between(before: Spread, after: Spread, schedule: Schedule, stages: Stages) -> Progress {
+fn progress_between(before: Spread, after: Spread, banner: Banner, stages: Stages) -> Progress {
   claim every draws: Int {
-    if covers(before, schedule, stages, draws - 1) and covers(after, schedule, stages, draws) {
-      result.is_honest(schedule, stages, draws)
+    if covers(before, banner, stages, draws - 1) and covers(after, banner, stages, draws) {
+      result.is_honest(banner, stages, draws)
     }
   }
 
-  wins = List.filled_by(stages.size + 1, cleared => next_win(schedule, stages, before, cleared))
-  past = List.filled_by(stages.size, stage => weight_past(schedule, after, stage))
+  wins = List.filled_by(stages.size + 1, cleared => next_win(banner, stages, before, cleared))
+  past = List.filled_by(stages.size, stage => weight_past(banner, after, stage))
   Progress {
     cleared: Fractions { numerators: past, denominator: after.total },
     clearing: Fractions { numerators: wins[..stages.size], denominator: after.total },
@@ -343,41 +347,49 @@ fn progress_between(before: Spread, after: Spread, schedule: Schedule, stages: S
 }
 
 // Returns the weight of having cleared this stage.
-fn weight_past(schedule: Schedule, states: Spread, stage: Size) -> Nat {
+fn weight_past(banner: Banner, states: Spread, stage: Size) -> Nat {
   claim result.value() <= states.total.value()
   claim every cleared: Size {
-    every misses in 0..schedule.hits.size {
-      if states.allows(state_of(schedule, cleared, misses)) {
+    every position in 0..banner.longest_wait {
+      if states.allows(state_of(banner, cleared, position)) {
         if stage < cleared { result.value() > 0 } else { result.value() < states.total.value() }
       }
     }
   }
 
-  states.weight_from((stage + 1) * schedule.longest_wait())
+  states.weight_from((stage + 1) * banner.longest_wait)
 }
 
 // Returns the weight of having cleared this many stages and then winning the next draw.
-fn next_win(schedule: Schedule, stages: Stages, states: Spread, cleared: Size) -> Nat {
-  claim every misses in 0..schedule.hits.size {
-    if states.allows(state_of(schedule, cleared, misses))
-        and can_win(schedule, stages, cleared, misses) {
+fn next_win(banner: Banner, stages: Stages, states: Spread, cleared: Size) -> Nat {
+  claim every position in 0..banner.longest_wait {
+    if states.allows(state_of(banner, cleared, position))
+        and can_win(banner, stages, cleared, position) {
       result.value() > 0
     }
   }
 
   var weight = Nat.zero()
-  for misses in 0..schedule.longest_wait() {
-    invariant every done in 0..misses {
-      if states.allows(state_of(schedule, cleared, done))
-          and can_win(schedule, stages, cleared, done) {
+  for position in 0..banner.longest_wait {
+    invariant every done in 0..position {
+      if states.allows(state_of(banner, cleared, done)) and can_win(banner, stages, cleared, done) {
         weight.value() > 0
       }
     }
 
-    ways = outcomes(schedule.chance(misses), rate_after(stages, cleared))
-    state = states.weights[cleared * schedule.longest_wait() + misses]
-    weight = weight.add(state.mul(ways.hit_win.add(ways.miss_win)))
+    state = states.weights[cleared * banner.longest_wait + position]
+    if state.is_zero() { continue }
+    weight = weight.add(state.mul(win_weight(banner.rolls(position), rate_after(stages, cleared))))
   }
 
   weight
+}
+
+fn win_weight(rolls: ByRoll, rate: Rate) -> Nat {
+  claim every roll: Roll {
+    if rolls.on(roll).value() > 0 and rate.allows(roll, true) { result.value() > 0 }
+  }
+
+  on_hit = rolls.featured.mul(rate.wins.featured).add(rolls.loss.mul(rate.wins.loss))
+  on_hit.add(rolls.miss.mul(rate.wins.miss))
 }

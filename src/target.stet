@@ -1,8 +1,8 @@
 // The game as it looks to a player who wants one prize: which runs of draws can happen, and which
 // of them win it. This says only what's possible, and works out no chance. The claims on the exact
 // odds are about these runs.
+import ./banner { Banner, Roll }
 import ./fraction { Chance, Fraction }
-import ./schedule { Schedule }
 import ./stages { Rate }
 
 // A prize, and how it stands before the first draw.
@@ -14,18 +14,18 @@ pub data Target {
 }
 
 pub spec type Gift = the_prize | from_same_source | from_elsewhere
-pub spec data Draw { is_hit: Bool, gift: Gift }
-pub spec data Player { misses: Int, has_won: Bool, others_missing: Int }
+pub spec data Draw { roll: Roll, gift: Gift }
+pub spec data Player { position: Int, has_won: Bool, others_missing: Int }
 
-pub spec fn Target.player_after(self, run: [Draw]) -> Player {
+pub spec fn Target.player_after(self, banner: Banner, run: [Draw]) -> Player {
   claim 0 <= result.others_missing <= @others_missing
   claim result.has_won == any draw in run { draw.gift is :the_prize }
 
   last = run.last()
-    else return Player { misses: 0, has_won: false, others_missing: @others_missing }
-  player = @player_after(run[..run.size - 1])
+    else return Player { position: 0, has_won: false, others_missing: @others_missing }
+  player = @player_after(banner, run[..run.size - 1])
   Player {
-    misses: if last.is_hit { 0 } else { player.misses + 1 },
+    position: banner.after(player.position, last.roll),
     has_won: player.has_won or last.gift is :the_prize,
     others_missing: max(
       player.others_missing - if last.gift is :from_same_source { 1 } else { 0 },
@@ -36,11 +36,11 @@ pub spec fn Target.player_after(self, run: [Draw]) -> Player {
 
 // Whether the player's next draw can go this way. A source gives nothing that's owned until it has
 // nothing else to give.
-pub spec fn Target.allows(self, schedule: Schedule, player: Player, draw: Draw) -> Bool {
+pub spec fn Target.allows(self, banner: Banner, player: Player, draw: Draw) -> Bool {
   is_missing = @share.numerator.value() > 0 and not @is_owned and not player.has_won
   owns_all = not is_missing and player.others_missing == 0
-  schedule.allows(player.misses, draw.is_hit)
-    and @rate.allows(draw.is_hit, draw.gift is not :from_elsewhere)
+  banner.allows(player.position, draw.roll)
+    and @rate.allows(draw.roll, draw.gift is not :from_elsewhere)
     and match draw.gift {
       :the_prize => is_missing or (owns_all and @share.numerator.value() > 0)
       :from_same_source => player.others_missing > 0
@@ -49,61 +49,65 @@ pub spec fn Target.allows(self, schedule: Schedule, player: Player, draw: Draw) 
     }
 }
 
-pub spec fn Target.is_possible(self, schedule: Schedule, run: [Draw]) -> Bool {
+pub spec fn Target.is_possible(self, banner: Banner, run: [Draw]) -> Bool {
   last = run.last() else return true
   earlier = run[..run.size - 1]
-  @is_possible(schedule, earlier) and @allows(schedule, @player_after(earlier), last)
+  @is_possible(banner, earlier) and @allows(banner, @player_after(banner, earlier), last)
 }
 
 // A claim about every possible run would say nothing if there were none.
-pub proof fn a_player_can_always_draw(target: Target, schedule: Schedule, run: [Draw]) {
-  require target.is_possible(schedule, run)
-  claim any draw: Draw { target.is_possible(schedule, run + [draw]) }
+pub proof fn a_player_can_always_draw(target: Target, banner: Banner, run: [Draw]) {
+  require target.is_possible(banner, run)
+  claim any draw: Draw { target.is_possible(banner, run + [draw]) }
 
-  player = target.player_after(run)
-  is_hit = schedule.allows(player.misses, true)
-  gift: Gift = if target.rate.allows(is_hit, false) {
+  player = target.player_after(banner, run)
+  roll: Roll = if banner.allows(player.position, :miss) {
+    :miss
+  } else if banner.allows(player.position, :loss) {
+    :loss
+  } else {
+    :featured
+  }
+
+  gift: Gift = if target.rate.allows(roll, false) {
     :from_elsewhere
-  } else if target.allows(schedule, player, Draw { is_hit, gift: :the_prize }) {
+  } else if target.allows(banner, player, Draw { roll, gift: :the_prize }) {
     :the_prize
   } else {
     :from_same_source
   }
 
-  prove target.is_possible(schedule, run + [Draw { is_hit, gift }])
+  prove target.is_possible(banner, run + [Draw { roll, gift }])
 }
 
 // Whether some run of this many draws wins the prize, or with `has_won` false, fails to.
-pub spec fn Target.can_end(self, schedule: Schedule, draws: Int, has_won: Bool) -> Bool {
+pub spec fn Target.can_end(self, banner: Banner, draws: Int, has_won: Bool) -> Bool {
   any run: List<Draw> {
-    run.size == draws and @is_possible(schedule, run) and @player_after(run).has_won == has_won
+    run.size == draws
+      and @is_possible(banner, run)
+      and @player_after(banner, run).has_won == has_won
   }
 }
 
 // Whether this is an honest chance of winning the prize within so many draws.
-pub spec fn Target.is_honest_within(
-  self,
-  schedule: Schedule,
-  draws: Int,
-  chance: Fraction,
-) -> Bool {
-  (if @can_end(schedule, draws, true) { chance.numerator.value() > 0 })
-    and if @can_end(schedule, draws, false) {
-      chance.numerator.value() < chance.denominator.value()
-    }
+pub spec fn Target.is_honest_within(self, banner: Banner, draws: Int, chance: Fraction) -> Bool {
+  (if @can_end(banner, draws, true) { chance.numerator.value() > 0 })
+    and if @can_end(banner, draws, false) { chance.numerator.value() < chance.denominator.value() }
 }
 
 // Whether the draw with this number can give the prize.
-pub spec fn Target.can_come_on(self, schedule: Schedule, draws: Int) -> Bool {
+pub spec fn Target.can_come_on(self, banner: Banner, draws: Int) -> Bool {
   any run: List<Draw> {
     run.size == draws
-      and @is_possible(schedule, run)
+      and @is_possible(banner, run)
       and run.last() is some(last)
       and last.gift is :the_prize
   }
 }
 
 // Whether any run can, however long.
-pub spec fn Target.can_be_won(self, schedule: Schedule) -> Bool {
-  any run: List<Draw> { @is_possible(schedule, run) and @player_after(run).has_won }
+pub spec fn Target.can_be_won(self, banner: Banner) -> Bool {
+  any run: List<Draw> {
+    @is_possible(banner, run) and @player_after(banner, run).has_won
+  }
 }

@@ -1,38 +1,38 @@
 // The expected number of draws to clear each stage.
 //
 // No number of draws is enough for most prizes, so this doesn't add up draw by draw. It splits the
-// draws into *runs*, each of which ends when the count starts again. The runs are all alike, so one
-// of them says how each stage's draws follow from those of the stages before it.
+// draws into *runs*, each of which ends when both counts start again. The runs are all alike, so
+// one of them says how each stage's draws follow from those of the stages before it.
 import big { Nat }
+import ./banner { Banner, Roll }
 import ./fraction { Chance, Fraction, Fractions, Positive, divide_exactly, subtract }
-import ./schedule { Schedule }
-import ./stages { Rate, Stages }
+import ./stages { Outcomes, Rate, Stages, outcomes }
 
-// A player who keeps missing reaches a hit in the end, and the first draw can miss unless it's the
-// last.
-pub fn can_clear(schedule: Schedule, rate: Rate) -> Bool {
-  claim result == any misses in 0..schedule.hits.size {
-    any is_hit: Bool {
-      schedule.allows(misses, is_hit) and rate.allows(is_hit, true)
-    }
+// A player who keeps missing and losing reaches a featured prize in the end. The first draw can
+// miss, and the first toss can be lost, unless it's the last.
+pub fn can_clear(banner: Banner, rate: Rate) -> Bool {
+  claim result == any position in 0..banner.longest_wait {
+    any roll: Roll { banner.allows(position, roll) and rate.allows(roll, true) }
   }
 
-  not rate.on_hit.is_zero() or (schedule.longest_wait() > 1 and not rate.on_miss.is_zero())
+  not rate.wins.featured.is_zero()
+    or (banner.toss.longest_wait() > 1 and not rate.wins.loss.is_zero())
+    or (banner.schedule.longest_wait() > 1 and not rate.wins.miss.is_zero())
 }
 
 // For each stage, returns the expected draws from the start until it's cleared. Returns none if
 // some stage can't be cleared. The stages have one rate, but the last may have just a share of it.
-pub fn expected_draws(schedule: Schedule, all: Stages) -> Fractions? {
+pub fn expected_draws(banner: Banner, all: Stages) -> Fractions? {
   require all[..all.size - 1].all(rate => rate == all[0])
-  claim (result is not none) == every rate in all { can_clear(schedule, rate) }
+  claim (result is not none) == every rate in all { can_clear(banner, rate) }
 
-  if not all.all(rate => can_clear(schedule, rate)) { return none }
+  if not all.all(rate => can_clear(banner, rate)) { return none }
   last = all[all.size - 1]
   var elapsed = if last == all[0] {
-    lengths(schedule, last, all.size)
+    lengths(banner, last, all.size)
   } else {
-    earlier = lengths(schedule, all[0], all.size - 1)
-    with_slower_stage(earlier, lengths(schedule, last, 1), last.share_of(all[0]))
+    earlier = lengths(banner, all[0], all.size - 1)
+    with_slower_stage(earlier, lengths(banner, last, 1), last.share_of(all[0]))
   }
 
   for at in 1..all.size {
@@ -43,8 +43,8 @@ pub fn expected_draws(schedule: Schedule, all: Stages) -> Fractions? {
 }
 
 // Returns the draws that each of this many stages is expected to take, if all have this rate.
-fn lengths(schedule: Schedule, rate: Rate, count: Size) -> Fractions {
-  run = Run.follow(schedule, rate, count)
+fn lengths(banner: Banner, rate: Rate, count: Size) -> Fractions {
+  run = Run.follow(banner, rate, count)
 
   // Each stage makes the denominator longer by `escape`, the weight of a run that has a win.
   var ends = Fractions { numerators: run.ends, denominator: run.scale }
@@ -89,30 +89,34 @@ fn with_slower_stage(earlier: Fractions, alone: Fractions, share: Chance) -> Fra
 data Run { draws: List<Nat>, ends: List<Nat>, scale: Positive }
 
 // Leaves out what happens once a run has `count` wins.
-fn Run.follow(schedule: Schedule, rate: Rate, count: Size) -> Run {
-  total = schedule.total.mul(rate.total)
-  zeros = List.filled(min(count, schedule.longest_wait() + 1), Nat.zero())
+fn Run.follow(banner: Banner, rate: Rate, count: Size) -> Run {
+  total = banner.total().mul(rate.total)
+  zeros = List.filled(min(count, banner.longest_wait + 1), Nat.zero())
 
   // A factor of `total` for each draw that a run can have keeps every weight whole.
-  var run = Run { draws: zeros, ends: zeros, scale: total.pow(schedule.longest_wait()) }
-  var reached = copy zeros
+  var run = Run { draws: zeros, ends: zeros, scale: total.pow(banner.longest_wait) }
+  var reached = copy zeros, lost = copy zeros
   reached[0] = run.scale
-  for misses in 0..schedule.longest_wait() {
+  for position in 0..banner.longest_wait {
     for wins, weight in reached { run.draws[wins] = run.draws[wins].add(weight) }
     parts = replace(edit reached, zeros).map(weight => divide_exactly(weight, total))
-    ways = stages.outcomes(schedule.chance(misses), rate)
-    pass_on(parts, ways.hit_win, ways.hit_loss, edit run.ends)
-    pass_on(parts, ways.miss_win, ways.miss_loss, edit reached)
+    rolls = banner.rolls(position)
+    pass_on(parts, outcomes(rolls, rate, :featured), edit run.ends)
+    pass_on(parts, outcomes(rolls, rate, :loss), edit lost)
+    pass_on(parts, outcomes(rolls, rate, :miss), edit reached)
+
+    // This draw couldn't miss, so only the losses since the last such draw lead on from it.
+    if banner.next(position, :loss) == position + 1 { reached = replace(edit lost, zeros) }
   }
 
   run
 }
 
 // `parts` and `next` have a weight for each number of wins, before a draw and after it.
-fn pass_on(parts: [Nat], win: Nat, no_win: Nat, edit next: [Nat]) {
+fn pass_on(parts: [Nat], ways: Outcomes, edit next: [Nat]) {
   for wins, weight in parts {
     if weight.is_zero() { continue }
-    next[wins] = next[wins].add(weight.mul(no_win))
-    if wins + 1 < next.size { next[wins + 1] = next[wins + 1].add(weight.mul(win)) }
+    next[wins] = next[wins].add(weight.mul(ways.no_win))
+    if wins + 1 < next.size { next[wins + 1] = next[wins + 1].add(weight.mul(ways.win)) }
   }
 }

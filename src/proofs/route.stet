@@ -5,16 +5,16 @@ part of route
 spec fn stages_fit(target: Target, all: [Rate]) -> Bool {
   share = target.share
   if share.numerator.value() == 0 {
-    return all.size == 1 and all[0].allows(true, false) and all[0].allows(false, false)
+    return all.size == 1 and every roll: Roll { all[0].allows(roll, false) }
   }
 
   all.size == target.others_missing + 1 and every stage, rate in all {
-    every is_hit: Bool {
+    every roll: Roll {
       is_shared = target.is_owned
         and stage == target.others_missing
         and share.numerator.value() < share.denominator.value()
-      rate.allows(is_hit, true) == target.rate.allows(is_hit, true)
-        and rate.allows(is_hit, false) == (target.rate.allows(is_hit, false) or is_shared)
+      rate.allows(roll, true) == target.rate.allows(roll, true)
+        and rate.allows(roll, false) == (target.rate.allows(roll, false) or is_shared)
     }
   }
 }
@@ -33,62 +33,56 @@ spec fn turn_of(target: Target, player: Player, draw: Draw) -> Turn {
     :from_elsewhere => false
   }
 
-  Turn { is_hit: draw.is_hit, is_win }
+  Turn { roll: draw.roll, is_win }
 }
 
-spec fn can_stand(target: Target, schedule: Schedule, player: Player) -> Bool {
-  0 <= player.misses < schedule.hits.size
+spec fn can_stand(target: Target, banner: Banner, player: Player) -> Bool {
+  0 <= player.position < banner.longest_wait
     and 0 <= player.others_missing <= target.others_missing
     and if player.has_won {
       target.share.numerator.value() > 0 and (player.others_missing == 0 or not target.is_owned)
     }
 }
 
-proof fn draw_is_a_turn(
-  target: Target,
-  schedule: Schedule,
-  all: Stages,
-  player: Player,
-  draw: Draw,
-) {
+proof fn draw_is_a_turn(target: Target, banner: Banner, all: Stages, player: Player, draw: Draw) {
   require stages_fit(target, all),
-    can_stand(target, schedule, player),
-    target.allows(schedule, player, draw)
+    can_stand(target, banner, player),
+    target.allows(banner, player, draw)
   claim can_go(
-    schedule,
+    banner,
     all,
     cleared_by(target, player),
-    player.misses,
+    player.position,
     turn_of(target, player, draw),
   )
 }
 
-proof fn run_is_reached(target: Target, schedule: Schedule, all: Stages, run: [Draw]) {
-  require stages_fit(target, all), target.is_possible(schedule, run)
+proof fn run_is_reached(target: Target, banner: Banner, all: Stages, run: [Draw]) {
+  require stages_fit(target, all), target.is_possible(banner, run)
 
-  spec player = target.player_after(run)
-  claim can_stand(target, schedule, player)
-  claim can_reach(schedule, all, run.size, cleared_by(target, player), player.misses)
+  spec player = target.player_after(banner, run)
+  claim can_stand(target, banner, player)
+  claim can_reach(banner, all, run.size, cleared_by(target, player), player.position)
 
   if run.last() is some(last) {
     earlier = run[..run.size - 1]
-    before = target.player_after(earlier)
-    run_is_reached(target, schedule, all, earlier)
-    draw_is_a_turn(target, schedule, all, before, last)
+    before = target.player_after(banner, earlier)
+    run_is_reached(target, banner, all, earlier)
+    draw_is_a_turn(target, banner, all, before, last)
 
     // That turn leaves the stages just where the draw leaves the player.
     turn = turn_of(target, before, last)
     prove cleared_by(target, player) == turn.cleared(cleared_by(target, before), all)
-      and player.misses == turn.misses(before.misses)
+      and player.position == banner.after(before.position, turn.roll)
   }
 }
 
-proof fn a_win_clears(target: Target, schedule: Schedule, all: Stages, run: [Draw]) {
+proof fn a_win_clears(target: Target, banner: Banner, all: Stages, run: [Draw]) {
   require stages_fit(target, all),
-    target.is_possible(schedule, run),
-    target.player_after(run).has_won
-  claim every rate in all { can_clear(schedule, rate) }
+    target.is_possible(banner, run),
+    target.player_after(banner, run).has_won
+  claim every rate in all { can_clear(banner, rate) }
 
   earlier = run[..run.size - 1]
-  if target.player_after(earlier).has_won { a_win_clears(target, schedule, all, earlier) }
+  if target.player_after(banner, earlier).has_won { a_win_clears(target, banner, all, earlier) }
 }
