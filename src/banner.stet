@@ -4,6 +4,7 @@
 // Both counts make one *position*: the losses times the pity's wait, plus the misses. That's how
 // much of the wait for a featured prize is behind the player.
 import big { Nat }
+import ./catalog { PrizeBox }
 import ./fraction { Positive }
 import ./schedule { Schedule }
 
@@ -28,6 +29,10 @@ pub fn Banner.of(take pity: Schedule, take toss: Schedule) -> Banner {
   longest_wait = pity.longest_wait() * toss.longest_wait()
   schedule.check_wait(longest_wait)
   Banner { schedule: pity, toss, longest_wait }
+}
+
+pub spec fn Banner.follows(self, box: PrizeBox) -> Bool {
+  @schedule.follows(box.pity) and @toss.follows_toss(box.featured())
 }
 
 pub spec fn Banner.misses(self, position: Int) -> Int { position % @schedule.hits.size }

@@ -76,8 +76,14 @@ pub type Percent = Decimal(16)
 pub data Rise { after: Size, percent: Percent }
   where 0 < percent <= 100, "percent must be above 0 and at most 100"
 
+// A table below the pity table. After one fewer than `guaranteed_at` of the pity table's prizes in
+// a row have come from elsewhere, the next comes from this one.
+pub data Featured { inner: Name, guaranteed_at: Draws }
+
+pub Featured is Json { inner as "table" }
+
 // Makes a nested table likelier the longer it has been missed.
-pub data Pity { inner: Name, rise: Rise?, guaranteed_at: Draws? }
+pub data Pity { inner: Name, rise: Rise?, guaranteed_at: Draws?, featured: Featured? = none }
   where rise is not none or guaranteed_at is not none, "must have a rise or guaranteed_at"
 
 pub Pity is Json { inner as "table" }
@@ -94,9 +100,12 @@ pub data PrizeBox {
 
 pub PrizeBox is Json { root as "table" }
 
+pub fn PrizeBox.featured(self) -> Featured? { @pity?.featured }
+
 pub fn PrizeBox.tables_with_rules(self) -> List<Text> {
   var names = List<Text>()
   if @pity is some(pity) { names.push(pity.inner) }
+  if @featured() is some(featured) { names.push(featured.inner) }
   for name in @no_duplicates { names.push(name) }
   names
 }

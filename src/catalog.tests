@@ -121,6 +121,20 @@ test "a pity names a table, and does something" {
     .contains("percent")
 }
 
+fn refusal_of_featured(featured: Str) -> Text {
+  refusal_of_pity(`{"table": "all", "guaranteed_at": 9, "featured": ` + featured + "}")
+}
+
+test "a featured table has a name, and a guarantee of at least 1" {
+  expect refusal_of_featured(`{"table": "rare", "guaranteed_at": 1}`) == "accepted"
+  expect refusal_of_featured(`{"table": "x", "guaranteed_at": 1}`) == `there's no table named "x"`
+  expect refusal_of_featured(`{"guaranteed_at": 1}`).contains("table")
+  expect refusal_of_featured(`{"table": "rare"}`).contains("guaranteed_at")
+  expect refusal_of_featured(`{"table": "rare", "guaranteed_at": 0}`).contains("at least 1")
+  expect refusal_of_featured(`{"table": "rare", "guaranteed_at": 1, "rise": 1}`)
+    .contains("isn't allowed")
+}
+
 test "a damaged file is read or refused, without a panic" (position: u16, new_byte: u8?) {
   var source = copy valid.bytes
   at = Int(position) % source.size

@@ -1,8 +1,9 @@
 // A box with its nesting taken out by the older module's flattening. Only the tables that have a
 // rule are kept apart.
+import big { Nat }
 import ./banner { Banner }
-import ./catalog { Catalog, Draws, Invalid, PrizeBox }
-import ./fraction { Chance, Positive, impossible }
+import ./catalog { Catalog, Draws, Invalid, Name, PrizeBox }
+import ./fraction { Chance, Fraction, Positive, certain, impossible }
 import ./kinds
 import ./old_odds { OldOdds }
 import ./schedule { Schedule }
@@ -25,7 +26,7 @@ pub type Layout {
   pub readonly banner: Banner,
   pub readonly sources: List<Source>,
 }
-  claim @banner.schedule.follows(@box.pity) and catalog.are_few_enough(@box.draws)
+  claim @banner.follows(@box) and catalog.are_few_enough(@box.draws)
 
 // Python's answer can't be right, so nothing is published.
 pub data WrongAnswer { message: Text }
@@ -40,24 +41,19 @@ pub fn Layout.of(prizes: Catalog, box: PrizeBox) -> Layout {
   }
 
   for name in box.tables_with_rules() {
-    if not flatten(prizes, box.root, [name]).names.has(name) {
+    if box.pity is some(pity) and pity.featured?.inner == name {
+      check_is_only_inside(prizes, box.root, pity.inner, name)
+    } else if not flatten(prizes, box.root, [name]).names.has(name) {
       refuse("the table \"{name}\" isn't in this box")
     }
   }
 
   protected = box.no_duplicates.map(name => Text(name))
-  top = flatten(prizes, box.root, box.tables_with_rules())
-  var rates = Map<Text, Rate>()
-  if box.pity is some(pity) {
-    rates = rates_with_pity(top, flatten(prizes, pity.inner, protected), pity.inner)
-  } else {
-    for at, name in top.names {
-      rates[name] = Rate(top.spread.chance(at), impossible, impossible)
-    }
-  }
-
+  hit = Fork.of(prizes, box, box.root, box.pity?.inner)
+  won_toss = Fork.of(prizes, box, hit.inner, box.featured()?.inner)
+  on_featured = flatten(prizes, won_toss.inner, protected).by_name()
   var sources = List<Source>()
-  for name, rate in rates {
+  for name, rate in rates_of(on_featured, won_toss.otherwise, hit.otherwise) {
     items = if protected.has(name) {
       protected_items(prizes, box, name)
     } else {
@@ -71,12 +67,15 @@ pub fn Layout.of(prizes: Catalog, box: PrizeBox) -> Layout {
 
   // The limits come last, so that a box with another mistake is told of that one.
   check_draw_counts(box.draws)
-  schedule = if box.pity is some(pity) {
-    Schedule.of(pity, top.chance_of(pity.inner))
+  schedule = if box.pity is some(pity) { Schedule.of(pity, hit.chance) } else { Schedule.always() }
+
+  toss = if box.featured() is some(featured) {
+    Schedule.of_toss(featured, won_toss.chance)
   } else {
     Schedule.always()
   }
 
+  banner = Banner.of(schedule, toss)
   for name in Set.of(protected) {
     source = sources.first_where(source => source.name == name) else panic("it's in the box")
     if kinds.are_over(missing_weights(source, box.owned), max_kinds) {
@@ -84,7 +83,7 @@ pub fn Layout.of(prizes: Catalog, box: PrizeBox) -> Layout {
     }
   }
 
-  Layout { box, banner: Banner.of(schedule, Schedule.always()), sources }
+  Layout { box, banner, sources }
 }
 
 // Returns the items that a draw from this table can give.
@@ -108,28 +107,59 @@ fn flatten(prizes: Catalog, root: Str, closed: [Text]) -> Shares {
   Shares { names: shares.map(share => share.name), spread }
 }
 
-fn Shares.chance_of(self, name: Str) -> Chance {
-  at = @names.find_where(each_name => each_name == name) else return impossible
-  @spread.chance(at)
+// Shares by name. The total is zero only if every weight is.
+data Chances { weights: Map<Text, Nat>, total: Nat }
+
+fn Shares.by_name(self) -> Chances {
+  var weights = Map<Text, Nat>()
+  for at, name in @names { weights[name] = @spread.weights[at] }
+  Chances { weights, total: @spread.total }
 }
 
-// A hit is shared as in `inside`, and a miss among the rest of `top`.
-fn rates_with_pity(top: Shares, inside: Shares, pity_table: Str) -> Map<Text, Rate> {
-  miss = fraction.opposite(top.chance_of(pity_table))
-  var rates = Map<Text, Rate>()
-  for at, name in inside.names {
-    rates[name] = Rate(inside.spread.chance(at), impossible, impossible)
+fn Chances.of(self, name: Str) -> Chance {
+  weight = @weights.get(name) else return impossible
+  if weight.is_zero() { impossible } else { Fraction { numerator: weight, denominator: @total } }
+}
+
+// A draw from some table goes on to the table `inner` with this chance. One that doesn't is shared
+// as in `otherwise`.
+data Fork { inner: Text, chance: Chance, otherwise: Chances }
+
+// If no rule names a table below `outer`, every draw goes on from `outer` itself.
+fn Fork.of(prizes: Catalog, box: PrizeBox, outer: Str, named: Name?) -> Fork {
+  inner = named else return Fork {
+    inner: outer,
+    chance: certain,
+    otherwise: Chances { weights: Map(), total: Nat.zero() },
   }
 
-  for at, name in top.names {
-    if name == pity_table { continue }
+  closed = box.no_duplicates.map(name => Text(name)) + [Text(inner)]
+  var otherwise = flatten(prizes, outer, closed).by_name()
+  chance = otherwise.of(inner).reduced()
 
-    // If the box gives nothing but the pity table, no draw misses.
-    on_miss = if miss.is_zero() { impossible } else { top.spread.chance(at).divided_by(miss) }
-    rates[name] = Rate(inside.chance_of(name), impossible, on_miss)
+  // It's only absent if a protected table hides it, which is refused later.
+  if otherwise.weights.get(inner) is some(weight) {
+    otherwise.total = fraction.subtract(otherwise.total, weight)
+  }
+
+  otherwise.weights.retain((name, _) => name != inner)
+  Fork { inner, chance, otherwise }
+}
+
+fn rates_of(on_featured: Chances, on_loss: Chances, on_miss: Chances) -> Map<Text, Rate> {
+  var rates = Map<Text, Rate>()
+  for name in Set.of(on_featured.weights.keys() + on_loss.weights.keys() + on_miss.weights.keys()) {
+    rates[name] = Rate(on_featured.of(name), on_loss.of(name), on_miss.of(name))
   }
 
   rates
+}
+
+fn check_is_only_inside(prizes: Catalog, root: Str, pity_table: Str, featured: Str) {
+  is_below = featured != pity_table and old_odds.tables_of(prizes, pity_table).has(featured)
+  if not is_below or old_odds.tables_of(prizes, root, [pity_table]).has(featured) {
+    refuse("the featured table \"{featured}\" must be only inside the pity table")
+  }
 }
 
 // A rule inside a protected table would compete with it for the same items, in a way that only the

@@ -112,3 +112,46 @@ test "300,000 kinds are accepted, and 300,001 aren't" {
   expect refusal_of_table(three_weights([49, 59, 99])) is none
   expect refusal_of_table(three_weights([12, 46, 490])) == too_varied
 }
+
+const banner_tables = `
+  "all": [{"table": "rare", "weight": 1}, {"table": "looks", "weight": 3}, {"item": "gold", "weight": 0}],
+  "rare": [{"table": "event", "weight": 1}, {"item": "knight", "weight": 1}],
+  "event": [{"table": "pickup", "weight": 1}],
+  "pickup": [{"item": "dragon", "weight": 1}],
+  "looks": [{"item": "hat", "weight": 1}, {"item": "cape", "weight": 0}],
+  "unused": [{"item": "crown", "weight": 1}]
+  `
+
+fn banner_with(featured: Str, protected: Str, tables: Str = banner_tables) -> Layout {
+  rules = `"draws": [1], "no_duplicates": ["PROTECTED"], `
+    + pity.replace("}", `, "featured": {"table": "FEATURED", "guaranteed_at": 2}}`)
+  prizes = catalog.read(
+    samples.one_box(tables, rules.replace("FEATURED", featured).replace("PROTECTED", protected))
+  )
+  Layout.of(prizes, prizes.boxes[0])
+}
+
+test "a featured table has to be below the pity table" {
+  name = each("all", "rare", "looks", "unused")
+  expect banner_with(name, each(name, "pickup")) fails Invalid {
+    message: "the featured table \"{name}\" must be only inside the pity table",
+  }
+}
+
+test "the box can't reach it from outside too, even at weight 0" {
+  tables = banner_tables.replace(
+    each(`"item": "gold"`, `"item": "cape"`),
+    each(`"table": "pickup"`, `"table": "event"`),
+  )
+  expect banner_with("pickup", "looks", tables) fails Invalid {
+    message: `the featured table "pickup" must be only inside the pity table`,
+  }
+}
+
+test "it may be protected, but a table that contains it may not" {
+  expect banner_with("pickup", "pickup") succeeds
+  name = each("rare", "event")
+  expect banner_with("pickup", name) fails Invalid {
+    message: "the protected table \"{name}\" contains \"pickup\", which has a rule of its own",
+  }
+}

@@ -1,7 +1,7 @@
 // A slow, plain model of the game. It walks the nested tables for every state that a player can be
 // in, and uses neither the Python nor any of the program's arithmetic.
 import big { Integer }
-import ./catalog { Catalog, PrizeBox }
+import ./catalog { Catalog, Pity, PrizeBox }
 
 // In lowest terms, so `==` compares values.
 pub data Ratio { top: Integer, bottom: Integer }
@@ -48,18 +48,23 @@ pub fn Ratio.percent(self, places: Int, guaranteed: Str) -> Text {
 }
 
 // `owned` is sorted, and has only the items of protected tables.
-data State { misses: Int, owned: List<Text> }
+data State { misses: Int, losses: Int, owned: List<Text> }
 
 // One way down through the tables to an item.
-data Way { item: Text, chance: Ratio, is_hit: Bool, is_protected: Bool }
+data Way {
+  item: Text,
+  chance: Ratio,
+  is_hit: Bool = false,
+  is_featured: Bool = false,
+  is_protected: Bool = false,
+}
 
 pub type Game { prizes: Catalog, box: PrizeBox }
 
 pub fn Game.new(prizes: Catalog) -> Game { Game { prizes, box: prizes.boxes[0] } }
 
 fn Game.ways(self, name: Text, owned: [Text]) -> List<Way> {
-  entries = @prizes.tables.get(name)
-    else return [Way { item: name, chance: of(1), is_hit: false, is_protected: false }]
+  entries = @prizes.tables.get(name) else return [Way { item: name, chance: of(1) }]
 
   var ways = List<Way>()
   total = entries.sum(entry => entry.weight)
@@ -80,6 +85,10 @@ fn Game.ways(self, name: Text, owned: [Text]) -> List<Way> {
     for edit way in ways { way.is_hit = true }
   }
 
+  if @box.pity?.featured?.inner == name {
+    for edit way in ways { way.is_featured = true }
+  }
+
   ways
 }
 
@@ -94,6 +103,15 @@ fn rescaled(ways: [Way], total: Ratio) -> List<Way> {
   ways.map(way => Way { ..way, chance: way.chance.mul(factor) })
 }
 
+// Returns every way that a draw through the pity table can go.
+fn Game.wins(self, pity: Pity, state: State) -> List<Way> {
+  if pity.featured is some(featured) and state.losses == featured.guaranteed_at - 1 {
+    return @ways(featured.inner, state.owned).map(way => Way { ..way, is_hit: true })
+  }
+
+  @ways(pity.inner, state.owned)
+}
+
 // Returns every way that the next draw can go.
 fn Game.draw(self, state: State) -> List<Way> {
   plain = @ways(@box.root, state.owned)
@@ -103,21 +121,24 @@ fn Game.draw(self, state: State) -> List<Way> {
     hit = hit.add(of(rise.percent.units, 10.pow(18)).mul(of(state.misses - rise.after + 1)))
   }
 
-  hits = @ways(pity.inner, state.owned)
+  hits = @wins(pity, state)
   if pity.guaranteed_at == state.misses + 1 or hit.rest().top.sign() <= 0 { return hits }
   misses = rescaled(plain.filter(way => not way.is_hit), hit.rest())
   if hit == of(0) { misses } else { rescaled(hits, hit) + misses }
 }
 
 fn Game.start(self) -> State {
-  State { misses: 0, owned: @box.owned.map(name => "{name}").sorted() }
+  State { misses: 0, losses: 0, owned: @box.owned.map(name => "{name}").sorted() }
 }
 
 fn Game.after(self, state: State, way: Way) -> State {
   var owned = copy state.owned
   if way.is_protected { owned.push_unique(way.item) }
   misses = if way.is_hit or @box.pity is none { 0 } else { state.misses + 1 }
-  State { misses, owned: owned.sorted() }
+  var losses = state.losses
+  if way.is_hit and @box.pity?.featured is not none { losses += 1 }
+  if way.is_featured { losses = 0 }
+  State { misses, losses, owned: owned.sorted() }
 }
 
 fn add_to(edit chances: Map<State, Ratio>, state: State, chance: Ratio) {

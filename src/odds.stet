@@ -30,7 +30,7 @@ pub type Odds {
   pub readonly contents: Map<Text, List<Text>>,  // the items of each table that has a rule
 }
   claim catalog.are_few_enough(@box.draws)
-  claim @banner.schedule.follows(@box.pity)
+  claim @banner.follows(@box)
   claim every item in @items { item.is_honest(@banner, @box.draws) }
   claim if @pity_table is some(prize) { prize.is_honest(@banner, @box.draws) }
 

@@ -1,7 +1,7 @@
 import ./catalog { Pity }
 import ./fraction { ratio, whole }
 import ./model { Game, Ratio }
-import ./samples { Nest, Sketch }
+import ./samples { Nest, Pickup, Sketch }
 
 fn odds_with(fields: Str) -> Odds {
   prizes = samples.catalog_with(fields)
@@ -91,6 +91,23 @@ test "so is every figure of a box with all the rules at once" {
   )
 }
 
+test "and of a banner with all the rules at once" {
+  set_time_limit(120s)
+  expect_same_as_model(
+    Sketch {
+      weights: [1, 3, 2, 1, 2, 1, 1, 1, 3, 1, 2, 0],
+      shares_prizes: each(true, false),
+      protects_rare: true,
+      protects_gems: true,
+      protects_looks: true,
+      owns: [true, false, each(true, false), false],
+      guarantee: 2,
+      rises_after: 1,
+      pickup: Pickup { weights: [2, 3, 1, 1], guaranteed_at: each(2, 3) },
+    }.catalog()
+  )
+}
+
 test "so is every figure when a rule covers the whole box" {
   rules = each(
     `"no_duplicates": ["all"], "owned": ["gold"]`,
@@ -125,8 +142,16 @@ fn names_what_it_lacks(prizes: Catalog) -> Bool {
     or box.owned.any(name => not in_box.has(name))
 }
 
+// This one is in README.md.
+fn misplaces_featured(prizes: Catalog) -> Bool {
+  box = prizes.boxes[0]
+  pity = box.pity else return false
+  name = pity.featured?.inner else return false
+  not below(prizes, pity.inner).has(name) or below(prizes, box.root, closed: pity.inner).has(name)
+}
+
 fn expect_refused_or_same_as_model(prizes: Catalog) {
-  if has_ambiguous_protection(prizes) or names_what_it_lacks(prizes) {
+  if has_ambiguous_protection(prizes) or names_what_it_lacks(prizes) or misplaces_featured(prizes) {
     expect Layout.of(prizes, prizes.boxes[0]) fails catalog.Invalid { .. }
   } else {
     expect_same_as_model(prizes)
@@ -152,4 +177,22 @@ test "whichever tables the rules name, they're accepted only if they fit the box
   box.no_duplicates = names.filter(_ => each(true, false))
   if each(true, false) { box.owned = ["sword"] }
   expect_refused_or_same_as_model(prizes)
+}
+
+test "a featured table may be at any depth, with a protected table anywhere that fits" {
+  set_time_limit(120s)
+  (pity_table, featured) = each((0, 1), (0, 3), (1, 2), (1, 3))
+  expect_refused_or_same_as_model(
+    Nest {
+      weights: [[2, 1], [1, each(0, 2)], [3, 1], [1, 2]],
+      shortcuts: [each(none, (3, 1)), each(none, (3, 1)), none, none],
+      shared_item: (0, 2),
+      pity_table,
+      featured: (featured, 3),
+      guarantee: 1,
+      rises_after: none,
+      protected: (each(none, 1, 2, 3), none),
+      owns: [false, false, false, true],
+    }.catalog()
+  )
 }

@@ -1,6 +1,6 @@
 // Boxes for the tests of several modules.
 import ./banner { Banner }
-import ./catalog { Catalog, Entry, File, Name, Pity, PrizeBox, Rise }
+import ./catalog { Catalog, Entry, Featured, File, Name, Pity, PrizeBox, Rise }
 import ./fraction { Chance }
 import ./schedule { Schedule }
 
@@ -62,16 +62,23 @@ pub fn without_toss(take schedule: Schedule) -> Banner { Banner.of(schedule, Sch
 
 pub type Small = Int where 0 <= it <= 3
 
+type Wins = Int where 1 <= it <= 3
+
+// The choices for a featured table, "pickup". It takes the place of the gems in "rare", and holds
+// them and a dragon.
+pub data Pickup { weights: [Small; 4], guaranteed_at: Wins }
+
 // The choices for a generated box.
 pub data Sketch {
   weights: [Small; 12],
-  shares_prizes: Bool,  // whether gold and the gems are both inside and outside "rare"
-  protects_rare: Bool,
+  shares_prizes: Bool,  // whether gold and the gems are both inside and outside "rare" and "pickup"
+  protects_rare: Bool,  // or "pickup", if there is one
   protects_gems: Bool,
   protects_looks: Bool,
   owns: [Bool; 4],
   guarantee: Small?,
   rises_after: Small?,
+  pickup: Pickup? = none,
 }
 
 fn item(name: Name, weight: Int) -> Entry { Entry { item: name, inner: none, weight } }
@@ -88,14 +95,25 @@ fn drawable(take entries: List<Entry>) -> List<Entry> {
 
 pub fn Sketch.catalog(self) -> Catalog {
   w = @weights
+  below_rare: Name = if @pickup is none { "gems" } else { "pickup" }
   var all: List<Entry> = [inner("rare", w[0]), inner("looks", w[1]), item("gold", w[2])]
-  var rare: List<Entry> = [item("sword", w[3]), inner("gems", w[4])]
+  var rare: List<Entry> = [item("sword", w[3]), inner(below_rare, w[4])]
   if @shares_prizes {
     all.push(inner("gems", w[5]))
     rare.push(item("gold", w[6]))
   }
 
   var tables = Map<Name, List<Entry>>()
+  if @pickup is some(Pickup { weights, .. }) {
+    var pickup: List<Entry> = [item("dragon", weights[0]), inner("gems", weights[1])]
+    if @shares_prizes {
+      pickup.push(item("gold", weights[2]))
+      rare.push(inner("gems", weights[3]))
+    }
+
+    tables["pickup"] = drawable(pickup)
+  }
+
   tables["all"] = drawable(all)
   tables["rare"] = drawable(rare)
   tables["gems"] = drawable([item("ruby", w[7]), item("pearl", w[8])])
@@ -104,7 +122,7 @@ pub fn Sketch.catalog(self) -> Catalog {
   var box = PrizeBox { id: "a", name: "A", root: "all", draws: [1, 2, 3, 6], pity: none }
   if @protects_looks { box.no_duplicates.push("looks") }
   if @protects_rare and not @shares_prizes {
-    box.no_duplicates.push("rare")
+    box.no_duplicates.push(if @pickup is none { "rare" } else { "pickup" })
   } else if @protects_gems {
     box.no_duplicates.push("gems")
   }
@@ -119,6 +137,10 @@ pub fn Sketch.catalog(self) -> Catalog {
       inner: "rare",
       rise: @rises_after.map(after => Rise { after, percent: 37.5 }),
       guaranteed_at: @guarantee.map(misses => misses + 1),
+      featured: @pickup.map(pickup => Featured {
+        inner: "pickup",
+        guaranteed_at: pickup.guaranteed_at,
+      }),
     }
   }
 
@@ -134,6 +156,7 @@ pub data Nest {
   shortcuts: [(Level, Small)?; 4],
   shared_item: (Level, Level)?,
   pity_table: Level?,
+  featured: (Level, Wins)?,
   guarantee: Small,
   rises_after: Small?,
   protected: (Level?, Level?),
@@ -161,6 +184,7 @@ pub fn Nest.catalog(self) -> Catalog {
     inner: names[level],
     rise: @rises_after.map(after => Rise { after, percent: 20 }),
     guaranteed_at: @guarantee + 1,
+    featured: @featured.map(((at, guaranteed_at)) => Featured { inner: names[at], guaranteed_at }),
   })
 
   Catalog.of(File { tables, boxes: [box] })

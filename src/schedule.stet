@@ -1,7 +1,7 @@
 // How the chance of a box's pity table grows while it's missed. A draw that comes through that
 // table is a *hit*, and starts the count of misses again.
 import big { Nat }
-import ./catalog { Draws, Invalid, Percent, Pity }
+import ./catalog { Draws, Featured, Invalid, Percent, Pity }
 import ./fraction { Chance, Fraction, Positive }
 
 const max_wait = 10_000
@@ -106,6 +106,26 @@ pub fn Schedule.of(pity: Pity, base: Chance) -> Schedule {
   }
 
   schedule
+}
+
+// The most hits that the file lets a featured prize take, if `base` is its share of them by weight.
+pub spec fn wins_needed(featured: Featured, base: Fraction) -> Int {
+  if base.numerator.value() == base.denominator.value() { 1 } else { featured.guaranteed_at }
+}
+
+// Whether each toss goes by the weights, until the one that the file makes certain.
+pub spec fn Schedule.follows_toss(self, featured: Featured?) -> Bool {
+  rule = featured else return @hits.size == 1
+  @hits.size == wins_needed(rule, @base)
+    and every losses in 0..@hits.size - 1 { fraction.is_same(@hits[losses], @total, @base) }
+}
+
+// Returns the chance that a hit is featured, after each number of losses in a row.
+pub fn Schedule.of_toss(featured: Featured, base: Chance) -> Schedule {
+  claim if succeeds { result.base == base and result.follows_toss(featured) }
+  claim fails == (wins_needed(featured, base) > 10_000)
+
+  Schedule.rising(base, fraction.whole(0), 0, featured.guaranteed_at)
 }
 
 // A chance that has risen this many times is the same in the file's units as in the step's.
