@@ -59,7 +59,7 @@ fn is_rounding_of(steps: Nat, exact: Fraction, scale: Nat) -> Bool {
 
 pub data Figure { published: Text, exact: Text, fault: Fault? }
 
-// The lists have a figure for each draw count. The pity table's row has none in `on_draw`, since
+// The lists have a figure for each draw count. A table's row has none in `on_draw`, since
 // its items have theirs.
 pub data Row { name: Text, on_draw: List<Figure>, within: List<Figure>, expected_draws: Figure }
 
@@ -87,10 +87,12 @@ spec fn Row.is_fair(self) -> Bool {
     and @expected_draws.fault is none
 }
 
-pub data Comparison { odds: Odds, items: List<Row>, pity_table: Row? }
+pub data Comparison { odds: Odds, items: List<Row>, pity_table: Row?, featured_table: Row? }
 
 pub spec fn Comparison.is_fair(self) -> Bool {
-  (every row in @items { row.is_fair() }) and if @pity_table is some(row) { row.is_fair() }
+  (every row in @items { row.is_fair() })
+    and (if @pity_table is some(row) { row.is_fair() })
+    and if @featured_table is some(row) { row.is_fair() }
 }
 
 pub fn Comparison.of(prizes: Catalog, laid_out: Layout) -> Comparison {
@@ -108,7 +110,9 @@ pub fn Comparison.of(prizes: Catalog, laid_out: Layout) -> Comparison {
   odds = Odds.of(prizes, laid_out)
   of_items = old_lines(prizes, box, [])
   of_pity_table = odds.pity_table.map(prize => old_lines(prizes, box, [prize.name])) else Map()
-  comparison = compare(odds, of_items, of_pity_table, prizes.places)
+  of_featured_table =
+    odds.featured_table.map(prize => old_lines(prizes, box, [prize.name])) else Map()
+  comparison = compare(odds, of_items, of_pity_table, of_featured_table, prizes.places)
   if box.pity is none and box.no_duplicates.is_empty() and comparison.faults().has(:wrong) {
     fail WrongAnswer { message: "the two versions disagree, though every draw is independent" }
   }
@@ -120,6 +124,7 @@ fn compare(
   odds: Odds,
   of_items: OldNotice,
   of_pity_table: OldNotice,
+  of_featured_table: OldNotice,
   places: Places,
 ) -> Comparison {
   claim if succeeds { result.odds == odds }
@@ -129,7 +134,11 @@ fn compare(
     result.is_fair()
       == ((every at, item in odds.items {
         is_fair_line(of_items, item, odds.chances_on_draw(at), places)
-      }) and if odds.pity_table is some(prize) { is_fair_line(of_pity_table, prize, [], places) })
+      })
+        and (if odds.pity_table is some(prize) { is_fair_line(of_pity_table, prize, [], places) })
+        and if odds.featured_table is some(prize) {
+          is_fair_line(of_featured_table, prize, [], places)
+        })
   }
 
   var items = List<Row>()
@@ -144,7 +153,8 @@ fn compare(
   }
 
   pity_table = odds.pity_table.map(prize => row_for(prize, [], of_pity_table, places))
-  Comparison { odds, items, pity_table }
+  featured_table = odds.featured_table.map(prize => row_for(prize, [], of_featured_table, places))
+  Comparison { odds, items, pity_table, featured_table }
 }
 
 fn old_lines(prizes: Catalog, box: PrizeBox, closed: [Text]) -> OldNotice {
@@ -205,10 +215,13 @@ pub fn Comparison.faults(self) -> List<Fault> {
   claim result.is_empty() == @is_fair()
   claim every fault: Fault {
     result.has(fault)
-      == ((any row in @items { row.has(fault) }) or (@pity_table is some(row) and row.has(fault)))
+      == ((any row in @items { row.has(fault) })
+        or (@pity_table is some(row) and row.has(fault))
+        or (@featured_table is some(row) and row.has(fault)))
   }
 
   var faults = @items.flat_map(row => row.faults())
   if @pity_table is some(row) { faults.append(row.faults()) }
+  if @featured_table is some(row) { faults.append(row.faults()) }
   faults
 }

@@ -84,8 +84,26 @@ test "one wrong figure is enough, wherever it is" {
     else => line.expected_draws = none
   }
 
-  expect compare(Odds.of(prizes, Layout.of(prizes, box)), of_items, of_pity_table, 2).faults()
+  expect compare(Odds.of(prizes, Layout.of(prizes, box)), of_items, of_pity_table, Map(), 2)
+      .faults()
     == [:wrong]
+}
+
+test "so is one in the featured table's row" {
+  // Every draw hits, and the featured guarantee is too far off to change a displayed figure.
+  featured = `"featured": {"table": "rare", "guaranteed_at": 200}`
+  prizes = samples.catalog_with(
+    `"draws": [1], "pity": {"table": "all", "guaranteed_at": 9, ` + featured + "}"
+  )
+  expect compared(prizes).faults() == []
+
+  box = prizes.boxes[0]
+  var of_featured_table = old_lines(prizes, box, ["rare"])
+  edit line = of_featured_table.get("rare") else panic("it's in the box")
+  if each(true, false) { line.within[0] = steps(1001) } else { line.expected_draws = none }
+  odds = Odds.of(prizes, Layout.of(prizes, box))
+  (of_items, of_pity_table) = (old_lines(prizes, box, []), old_lines(prizes, box, ["all"]))
+  expect compare(odds, of_items, of_pity_table, of_featured_table, 2).faults() == [:wrong]
 }
 
 // Otherwise each box would cost as much as the whole file.

@@ -145,9 +145,11 @@ fn add_to(edit chances: Map<State, Ratio>, state: State, chance: Ratio) {
   chances[state] = (chances.get(state) else of(0)).add(chance)
 }
 
-// A prize is an item's name, or the pity table's.
+// A prize is an item's name, the pity table's or the featured table's.
 fn Game.gives(self, way: Way, prize: Str) -> Bool {
-  way.item == prize or (way.is_hit and @box.pity?.inner == prize)
+  way.item == prize
+    or (way.is_hit and @box.pity?.inner == prize)
+    or (way.is_featured and @box.pity?.featured?.inner == prize)
 }
 
 // Returns the pity table's chance on each draw of a player who keeps missing it.

@@ -107,6 +107,10 @@ fn Notice.within_table(self) -> Text {
   counts = @odds.box.draws.map(count => @say(:within_column(count)))
   var rows: List<List<Text>> = [[@say(:prize_column)] + counts + [@say(:expected_column)]]
   if @odds.pity_table is some(prize) { rows.push(@within_row(@say(:any_from(prize.name)), prize)) }
+  if @odds.featured_table is some(prize) {
+    rows.push(@within_row(@say(:any_from(prize.name)), prize))
+  }
+
   for item in @odds.items { rows.push(@within_row(item.name, item)) }
   @line(:within_heading) + display.table_text(rows)
 }

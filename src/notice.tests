@@ -242,15 +242,15 @@ fn hits_in(section: Str) -> List<Text> {
 
 // These words are written out again, so that a slip in wording.stet isn't in the test too.
 fn expect_notice_of_model(prizes: Catalog, language: Language) {
-  (guaranteed, never_won, any_rare, promise) = match language {
-    :en => ("guaranteed", "never", "Any from [rare]", "is guaranteed within N draw")
-    :ko => ("확정", "획득 불가", "[rare] 중 하나", "- N회 이내에 [rare] 보상을 확정")
+  (guaranteed, never_won, any_from, promise) = match language {
+    :en => ("guaranteed", "never", "Any from [T]", "is guaranteed within N draw")
+    :ko => ("확정", "획득 불가", "[T] 중 하나", "- N회 이내에 [rare] 보상을 확정")
   }
 
   (game, box, places) = (Game(prizes), prizes.boxes[0], prizes.places)
   var on_draw = List<List<Text>>(), within = List<List<Text>>()
-  for name in (if box.pity is none { [] } else { [Text("rare")] }) + samples.item_names(prizes) {
-    if name != "rare" {
+  for name in samples.table_rows(box) + samples.item_names(prizes) {
+    if not prizes.tables.has(name) {
       each_draw = game.by_draw(name, 6, first_only: false)
       on_draw.push([name] + box.draws.map(n => each_draw[n - 1].percent(places, guaranteed)))
     }
@@ -258,7 +258,7 @@ fn expect_notice_of_model(prizes: Catalog, language: Language) {
     so_far = game.within(name, 6)
     wait = game.expected_draws(name).map(draws => model.written(draws.steps(1, places), places))
     within.push(
-      [if name == "rare" { Text(any_rare) } else { name }]
+      [if prizes.tables.has(name) { any_from.replace("T", name) } else { name }]
         + box.draws.map(n => so_far[n - 1].percent(places, guaranteed))
         + [wait else Text(never_won)]
     )

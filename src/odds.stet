@@ -26,6 +26,7 @@ pub type Odds {
   pub readonly banner: Banner,
   pub readonly items: List<Prize>,
   pub readonly pity_table: Prize?,  // winning anything through the pity table
+  pub readonly featured_table: Prize?,  // the same for the featured table
   pub readonly on_draw: List<Spread>,  // for each draw count, each item's chance on that very draw
   pub readonly contents: Map<Text, List<Text>>,  // the items of each table that has a rule
 }
@@ -33,6 +34,7 @@ pub type Odds {
   claim @banner.follows(@box)
   claim every item in @items { item.is_honest(@banner, @box.draws) }
   claim if @pity_table is some(prize) { prize.is_honest(@banner, @box.draws) }
+  claim if @featured_table is some(prize) { prize.is_honest(@banner, @box.draws) }
 
   // Each published draw has a chance for every item, which is above zero if it can give that item.
   claim @on_draw.size == @box.draws.size
@@ -59,7 +61,13 @@ pub fn Odds.of(prizes: Catalog, laid_out: Layout) -> Odds {
   // Every hit wins the pity table, and nothing else does.
   claim if succeeds {
     result.pity_table?.name == laid_out.box.pity?.inner
-      and if result.pity_table is some(prize) { is_any_hit(prize.target) }
+      and if result.pity_table is some(prize) { prize.target.is_any_hit(counts_loss: true) }
+  }
+
+  // Every hit but a loss wins the featured table, and nothing else does.
+  claim if succeeds {
+    result.featured_table?.name == laid_out.box.featured()?.inner
+      and if result.featured_table is some(prize) { prize.target.is_any_hit(counts_loss: false) }
   }
 
   Layout { box, banner, sources } = laid_out
@@ -80,10 +88,12 @@ pub fn Odds.of(prizes: Catalog, laid_out: Layout) -> Odds {
   items = List.filled_by(names.size, at => in_order[at].prize(names[at]))
   on_draw = List.filled_by(box.draws.size, at => one_draw(in_order, at))
 
-  pity_table = box.pity.map(pity => solver.solve(any_hit()).prize(pity.inner))
+  pity_table = box.pity.map(pity => solver.solve(any_hit(counts_loss: true)).prize(pity.inner))
+  featured_table =
+    box.featured().map(featured => solver.solve(any_hit(counts_loss: false)).prize(featured.inner))
   var contents = Map<Text, List<Text>>()
   for name in box.tables_with_rules() { contents[name] = layout.items_in(prizes, name) }
-  Odds { box, banner, items, pity_table, on_draw, contents }
+  Odds { box, banner, items, pity_table, featured_table, on_draw, contents }
 }
 
 // Returns each item's chance on the draw at this position among the draw counts.
@@ -110,20 +120,11 @@ pub fn Odds.chances_on_draw(self, item: Size) -> List<Chance> {
   @on_draw.map(spread => spread.chance(item))
 }
 
-spec fn is_any_hit(target: Target) -> Bool {
-  target.rate.wins.featured.value() == target.rate.total.value()
-    and target.rate.wins.loss.value() == target.rate.total.value()
-    and target.rate.wins.miss.value() == 0
-    and target.share.numerator.value() == target.share.denominator.value()
-    and not target.is_owned
-    and target.others_missing == 0
-}
-
-fn any_hit() -> Route {
-  claim is_any_hit(result.target)
+fn any_hit(counts_loss: Bool) -> Route {
+  claim result.target.is_any_hit(counts_loss)
 
   target = Target {
-    rate: Rate(certain, certain, impossible),
+    rate: Rate(certain, if counts_loss { certain } else { impossible }, impossible),
     share: certain,
     is_owned: false,
     others_missing: 0,

@@ -54,6 +54,7 @@ fn expect_same_as_model(prizes: Catalog) {
   expect odds.items.map(item => item.name)
     == samples.item_names(prizes).filter(name => in_box.has(name))
   expect odds.pity_table?.name == prizes.boxes[0].pity?.inner
+  expect odds.featured_table?.name == prizes.boxes[0].pity?.featured?.inner
 
   for at, item in odds.items {
     on_draw = game.by_draw(item.name, most, first_only: false)
@@ -62,6 +63,7 @@ fn expect_same_as_model(prizes: Catalog) {
 
   var all = copy odds.items
   if odds.pity_table is some(prize) { all.push(prize) }
+  if odds.featured_table is some(prize) { all.push(prize) }
   for prize in all {
     within = game.within(prize.name, most)
     expect prize.within.map(chance => chance.in_model()) == draws.map(n => within[n - 1])

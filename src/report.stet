@@ -23,6 +23,7 @@ fn box_section(compared: Comparison) -> Text {
     ["Prize"] + draws.map(count => "Within {count}") + ["Expected draws"],
   ]
   if compared.pity_table is some(row) { within.push(within_row("Any from {row.name}", row)) }
+  if compared.featured_table is some(row) { within.push(within_row("Any from {row.name}", row)) }
   for row in compared.items {
     on_draw.push([row.name] + row.on_draw.map(figure => cell(figure)))
     within.push(within_row(row.name, row))

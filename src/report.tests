@@ -90,14 +90,14 @@ fn chance_fault(published: Ratio, exact: Ratio, places: Int) -> Fault? {
 fn faults_in_model(prizes: Catalog) -> List<Fault> {
   (game, box, places) = (Game(prizes), prizes.boxes[0], prizes.places)
   var faults = List<Fault?>()
-  for name in samples.item_names(prizes) + if box.pity is none { [] } else { [Text("rare")] } {
+  for name in samples.item_names(prizes) + samples.table_rows(box) {
     var without_rules = copy prizes
     without_rules.boxes[0] = PrizeBox { ..box, pity: none, no_duplicates: [] }
-    if name == "rare" { _ = without_rules.tables.swap_remove(name) }
+    if prizes.tables.has(name) { _ = without_rules.tables.swap_remove(name) }
     plain = Game(without_rules)
 
     var pairs: List<(List<Ratio>, List<Ratio>)> = [(plain.within(name, 6), game.within(name, 6))]
-    if name != "rare" {
+    if not prizes.tables.has(name) {
       pairs.push((plain.by_draw(name, 6, false), game.by_draw(name, 6, false)))
     }
 

@@ -54,6 +54,11 @@ pub fn item_names(prizes: Catalog) -> List<Text> {
   names
 }
 
+// Returns the tables that have an "Any from" row.
+pub fn table_rows(box: PrizeBox) -> List<Text> {
+  [box.pity?.inner, box.pity?.featured?.inner].filter_map(row => row.map(name => Text(name)))
+}
+
 pub fn guarantee(base: Chance, at: Int) -> Schedule {
   Schedule.of(Pity { inner: "rare", rise: none, guaranteed_at: at }, base)
 }

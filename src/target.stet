@@ -13,6 +13,17 @@ pub data Target {
   others_missing: Size,  // how many of the source's other items can be won, and aren't owned
 }
 
+// Whether it's the prize of an "Any from" row: the pity table's if a loss counts, or else the
+// featured table's.
+pub spec fn Target.is_any_hit(self, counts_loss: Bool) -> Bool {
+  @rate.wins.featured.value() == @rate.total.value()
+    and @rate.wins.loss.value() == (if counts_loss { @rate.total.value() } else { 0 })
+    and @rate.wins.miss.value() == 0
+    and @share.numerator.value() == @share.denominator.value()
+    and not @is_owned
+    and @others_missing == 0
+}
+
 pub spec type Gift = the_prize | from_same_source | from_elsewhere
 pub spec data Draw { roll: Roll, gift: Gift }
 pub spec data Player { position: Int, has_won: Bool, others_missing: Int }
