@@ -86,15 +86,19 @@ pub fn Layout.of(prizes: Catalog, box: PrizeBox) -> Layout {
   Layout { box, banner, sources }
 }
 
-// Returns the items that a draw from this table can give.
-pub fn items_in(prizes: Catalog, name: Str) -> List<Text> {
-  shares = flatten(prizes, name, [])
-  var items = List<Text>()
-  for at, item in shares.names {
-    if not shares.spread.chance(at).is_zero() { items.push(item) }
+// Returns the items that a draw from this table can give. The pity table gives those of the
+// featured table whatever its weight.
+pub fn items_in(prizes: Catalog, box: PrizeBox, name: Str) -> List<Text> {
+  var tables: List<Text> = [name], items = Set<Text>()
+  if box.pity?.inner == name and box.featured() is some(featured) { tables.push(featured.inner) }
+  for root in tables {
+    shares = flatten(prizes, root, [])
+    for at, item in shares.names {
+      if not shares.spread.chance(at).is_zero() { items.add(item) }
+    }
   }
 
-  prizes.in_file_order(items)
+  prizes.in_file_order(items.keys())
 }
 
 fn refuse(take message: Text) { fail Invalid { message } }

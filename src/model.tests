@@ -162,6 +162,36 @@ pub fn Game.hits_while_missing(self) -> List<Ratio> {
   hits
 }
 
+// Returns the featured table's chance on each win of a player who keeps losing.
+pub fn Game.tosses_while_losing(self, pity: Pity) -> List<Ratio> {
+  var tosses = List<Ratio>()
+  while tosses.last() != of(1) {
+    wins = @wins(pity, State { ..@start(), losses: tosses.size })
+    tosses.push(total_of(wins.filter(way => way.is_featured)))
+  }
+
+  tosses
+}
+
+// Returns the draws that the unluckiest player needs for a guaranteed prize, with both counts at
+// zero.
+pub fn Game.longest_wait(self, prize: Str) -> Int {
+  var waiting = Set.of([State { ..@start(), misses: 0, losses: 0 }]), draws = 0
+  while not waiting.is_empty() {
+    var next = Set<State>()
+    for state in waiting {
+      for way in @draw(state) {
+        if not @gives(way, prize) { next.add(@after(state, way)) }
+      }
+    }
+
+    waiting = next
+    draws += 1
+  }
+
+  draws
+}
+
 // Returns the chance that each draw gives the prize, or with `first_only`, gives it first.
 pub fn Game.by_draw(self, prize: Str, draws: Int, first_only: Bool) -> List<Ratio> {
   var states = Map.of_pairs([(@start(), of(1))]), found = List<Ratio>()

@@ -3,7 +3,7 @@ import ./catalog { Places }
 import ./display { says_zero }
 import ./fraction { Chance }
 import ./odds { Odds, Prize }
-import ./schedule { is_longest_wait }
+import ./schedule { Schedule, is_longest_wait, wins_needed }
 import ./wording { Language, Phrase, says_guaranteed, says_never }
 
 type Notice { odds: read Odds, places: Places, language: Language }
@@ -11,7 +11,16 @@ type Notice { odds: read Odds, places: Places, language: Language }
 pub fn text(odds: Odds, places: Places, language: Language) -> Text {
   notice = Notice { odds, places, language }
   var sections: List<Text> = [notice.line(:title(odds.box.name)), notice.rule_list()]
-  if odds.box.pity is some(pity) { sections.push(notice.schedule_table(pity.inner)) }
+  if odds.box.pity is some(pity) {
+    sections.push(
+      notice.schedule_table(:schedule_heading(pity.inner), :draw_column, odds.banner.schedule)
+    )
+    if pity.featured is some(featured) {
+      heading = Phrase.toss_heading(pity.inner, featured.inner)
+      sections.push(notice.schedule_table(heading, :win_column, odds.banner.toss))
+    }
+  }
+
   sections.push(notice.on_draw_table())
   sections.push(notice.within_table())
   sections.push(notice.line(:rounding))
@@ -24,19 +33,34 @@ fn Notice.line(self, phrase: Phrase) -> Text { "{@say(phrase)}\n" }
 
 fn Notice.chance(self, chance: Chance) -> Text { display.chance_text(chance, @places, @language) }
 
+spec fn promises(rule: Phrase, name: [u8], wait: Int) -> Bool {
+  rule is :guarantee(group, draws) and group == name and draws == wait
+}
+
 fn rules(odds: Odds) -> List<Phrase> {
   // Draws are called independent only in a box that has no rule.
   claim result.any(rule => rule is :independent)
     == (odds.box.pity is none and odds.box.no_duplicates.is_empty())
 
   // **The guarantee is the file's.** It's stated if the box has one, and it names the box's pity
-  // table and the first draw that the file makes certain.
-  claim result.any(rule => rule is :guarantee(_, _)) == (odds.box.pity is not none)
+  // table and the first draw that the file makes certain. A featured table's is stated too, and is
+  // that wait times the wins needed. There's no other.
+  spec wait = odds.banner.schedule.hits.size
+  claim if odds.box.pity is some(pity) {
+    is_longest_wait(wait, pity, odds.banner.schedule.base)
+      and any rule in result { promises(rule, pity.inner, wait) }
+  }
+
+  claim if odds.box.featured() is some(featured) {
+    odds.banner.longest_wait == wait * wins_needed(featured, odds.banner.toss.base)
+      and any rule in result { promises(rule, featured.inner, odds.banner.longest_wait) }
+  }
+
   claim every rule in result {
-    if rule is :guarantee(group, draws) {
-      odds.box.pity is some(pity)
-        and group == pity.inner
-        and is_longest_wait(draws, pity, odds.banner.schedule.base)
+    if rule is :guarantee(_, _) {
+      (odds.box.pity is some(pity) and promises(rule, pity.inner, wait))
+        or (odds.box.featured() is some(featured)
+          and promises(rule, featured.inner, odds.banner.longest_wait))
     }
   }
 
@@ -46,6 +70,10 @@ fn rules(odds: Odds) -> List<Phrase> {
   if box.pity is some(pity) {
     found.push(:guarantee(pity.inner, odds.banner.schedule.longest_wait()))
     found.push(:count_restarts(pity.inner))
+    if pity.featured is some(featured) {
+      found.push(:guarantee(featured.inner, odds.banner.longest_wait))
+      found.push(:losses(pity.inner, featured.inner))
+    }
   }
 
   for name in Set.of(box.no_duplicates) { found.push(:no_duplicates(name)) }
@@ -62,17 +90,17 @@ fn rules(odds: Odds) -> List<Phrase> {
 
 fn Notice.rule_list(self) -> Text { rules(@odds).map(rule => "- {@line(rule)}").join("") }
 
-// Neighboring draws with the very same chance share a row.
-fn Notice.schedule_table(self, name: Str) -> Text {
-  var rows: List<List<Text>> = [[@say(:draw_column), @say(:chance_column)]], first = 1
-  for run in @odds.banner.schedule.hits.chunks_by(hit => hit) {
+// Neighbors with the very same chance share a row.
+fn Notice.schedule_table(self, heading: Phrase, column: Phrase, chances: Schedule) -> Text {
+  var rows: List<List<Text>> = [[@say(column), @say(:chance_column)]], first = 1
+  for run in chances.hits.chunks_by(hit => hit) {
     last = first + run.size - 1
-    draws = if first == last { "{first}" } else { "{first}-{last}" }
-    rows.push([draws, @chance(@odds.banner.schedule.chance(first - 1))])
+    counts = if first == last { "{first}" } else { "{first}-{last}" }
+    rows.push([counts, @chance(chances.chance(first - 1))])
     first = last + 1
   }
 
-  @line(:schedule_heading(name)) + display.table_text(rows)
+  @line(heading) + display.table_text(rows)
 }
 
 fn Notice.on_draw_table(self) -> Text {

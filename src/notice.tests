@@ -89,6 +89,80 @@ test "so does a Korean notice, here with a hat that can't be won" {
     """
 }
 
+const banner_tables = `
+  "all": [{"table": "legend", "weight": 1}, {"item": "gold", "weight": 1}],
+  "legend": [{"table": "pickup", "weight": 1}, {"item": "knight", "weight": 1}],
+  "pickup": [{"item": "dragon", "weight": 1}]
+  `
+
+const banner_rules = `
+  "draws": [1, 6],
+  "pity": {
+    "table": "legend", "guaranteed_at": 2, "featured": {"table": "pickup", "guaranteed_at": 3}
+  }
+  `
+
+test "a banner's notice gives the featured table's guarantee, and the chance of each toss" {
+  expect notice_of(catalog.read(samples.one_box(banner_tables, banner_rules))).starts_with("""
+    Box: prize odds
+
+    - [legend] holds knight, dragon.
+    - [pickup] holds dragon.
+    - A prize from [legend] is guaranteed within 2 draws.
+    - The count starts at zero, and again whenever a prize comes from [legend].
+    - A prize from [pickup] is guaranteed within 6 draws.
+    - A prize from [legend] that doesn't come from [pickup] counts as a loss, and only a prize that comes from [pickup] clears the losses.
+
+    Chance of a prize from [legend], counting draws since the last one
+    Draw      Chance
+    1         50.00%
+    2     guaranteed
+
+    Chance that a prize from [legend] is from [pickup], counting wins since the last one
+    Win      Chance
+    1-2      50.00%
+    3    guaranteed
+
+    Chance that a given draw gives each prize
+    """)
+}
+
+test "so does its Korean notice" {
+  expect notice_of(catalog.read(samples.one_box(banner_tables, banner_rules)), :ko).starts_with("""
+    Box 확률 정보
+
+    - [legend] 구성품: knight, dragon
+    - [pickup] 구성품: dragon
+    - 2회 이내에 [legend] 보상을 확정 획득합니다.
+    - 누적 횟수는 0에서 시작하며, [legend]에서 보상을 얻을 때마다 초기화됩니다.
+    - 6회 이내에 [pickup] 보상을 확정 획득합니다.
+    - [legend] 보상이 [pickup]에서 나오지 않으면 실패 1회로 누적되며, 실패 횟수는 [pickup]에서 보상을 얻을 때만 초기화됩니다.
+
+    [legend] 보상의 회차별 확률 (마지막 획득 이후)
+    회차    확률
+    1     50.00%
+    2       확정
+
+    [legend] 보상이 [pickup]에서 나올 당첨 회차별 확률 (마지막 [pickup] 획득 이후)
+    당첨 회차    확률
+    1-2        50.00%
+    3            확정
+
+    해당 회차에 각 보상이 나올 확률
+    """)
+}
+
+test "the pity table holds the featured items, even if their table's weight is 0" {
+  tables = banner_tables
+    .replace(`"pickup", "weight": 1`, `"pickup", "weight": 0`)
+    .replace(
+      `{"item": "dragon"`,
+      `{"item": "egg", "weight": 0}, {"item": "knight", "weight": 1}, {"item": "dragon"`,
+    )
+  expect notice_of(catalog.read(samples.one_box(tables, banner_rules)))
+    .contains("- [legend] holds knight, dragon.\n- [pickup] holds knight, dragon.\n")
+}
+
 // Returns the sentences below the title, for a box with these rules.
 fn rules_with(rules: Str, language: Language) -> List<Text> {
   notice_of(samples.catalog_with(`"draws": [1], ` + rules), language)
@@ -228,7 +302,7 @@ fn cells_of(section: Str) -> List<List<Text>> {
   })
 }
 
-// Returns the chance that the pity table's section gives for each draw, in order.
+// Returns the chance that a section gives for each draw or each win, in order.
 fn hits_in(section: Str) -> List<Text> {
   var hits = List<Text>()
   for row in cells_of(section) {
@@ -243,8 +317,8 @@ fn hits_in(section: Str) -> List<Text> {
 // These words are written out again, so that a slip in wording.stet isn't in the test too.
 fn expect_notice_of_model(prizes: Catalog, language: Language) {
   (guaranteed, never_won, any_from, promise) = match language {
-    :en => ("guaranteed", "never", "Any from [T]", "is guaranteed within N draw")
-    :ko => ("확정", "획득 불가", "[T] 중 하나", "- N회 이내에 [rare] 보상을 확정")
+    :en => ("guaranteed", "never", "Any from [T]", "[T] is guaranteed within N draw")
+    :ko => ("확정", "획득 불가", "[T] 중 하나", "- N회 이내에 [T] 보상을 확정")
   }
 
   (game, box, places) = (Game(prizes), prizes.boxes[0], prizes.places)
@@ -266,13 +340,20 @@ fn expect_notice_of_model(prizes: Catalog, language: Language) {
 
   notice = notice_of(prizes, language)
   sections = notice.split_text("\n\n")
-  expect sections.size == if box.pity is none { 5 } else { 6 }
+  expect sections.size == 5 + samples.table_rows(box).size
   expect cells_of(sections[sections.size - 3]) == on_draw
   expect cells_of(sections[sections.size - 2]) == within
   if box.pity is not none {
     hits = game.hits_while_missing()
     expect hits_in(sections[2]) == hits.map(hit => hit.percent(places, guaranteed))
-    expect sections[1].contains(promise.replace("N", "{hits.size}"))
+    expect sections[1].contains(promise.replace("N", "{hits.size}").replace("T", "rare"))
+  }
+
+  if box.pity is some(pity) and pity.featured is not none {
+    tosses = game.tosses_while_losing(pity)
+    expect hits_in(sections[3]) == tosses.map(toss => toss.percent(places, guaranteed))
+    wait = game.longest_wait("pickup")
+    expect sections[1].contains(promise.replace("N", "{wait}").replace("T", "pickup"))
   }
 }
 

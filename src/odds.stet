@@ -92,7 +92,7 @@ pub fn Odds.of(prizes: Catalog, laid_out: Layout) -> Odds {
   featured_table =
     box.featured().map(featured => solver.solve(any_hit(counts_loss: false)).prize(featured.inner))
   var contents = Map<Text, List<Text>>()
-  for name in box.tables_with_rules() { contents[name] = layout.items_in(prizes, name) }
+  for name in box.tables_with_rules() { contents[name] = layout.items_in(prizes, box, name) }
   Odds { box, banner, items, pity_table, featured_table, on_draw, contents }
 }
 

@@ -7,14 +7,17 @@ pub type Phrase =
   | holds(group: Text, items: Text)
   | guarantee(group: Text, draws: Int)
   | count_restarts(group: Text)
+  | losses(group: Text, featured: Text)
   | no_duplicates(group: Text)
   | independent
   | owns_nothing
   | owns(items: Text)
   | schedule_heading(group: Text)
+  | toss_heading(group: Text, featured: Text)
   | on_draw_heading
   | within_heading
   | draw_column
+  | win_column
   | chance_column
   | prize_column
   | on_draw_column(draw: Int)
@@ -65,15 +68,21 @@ fn english(phrase: Phrase) -> Text {
       "A prize from [{group}] is guaranteed within {draws.with_noun("draw", "draws")}."
     :count_restarts(group) =>
       "The count starts at zero, and again whenever a prize comes from [{group}]."
+    :losses(group, featured) =>
+      "A prize from [{group}] that doesn't come from [{featured}] counts as a loss, "
+        + "and only a prize that comes from [{featured}] clears the losses."
     :no_duplicates(group) => "[{group}] gives no item that you own, until you own all of its items."
     :independent => "Every draw is independent."
     :owns_nothing => "These odds are for a player who starts with no items."
     :owns(items) => "These odds are for a player who starts with only {items}."
     :schedule_heading(group) =>
       "Chance of a prize from [{group}], counting draws since the last one"
+    :toss_heading(group, featured) =>
+      "Chance that a prize from [{group}] is from [{featured}], counting wins since the last one"
     :on_draw_heading => "Chance that a given draw gives each prize"
     :within_heading => "Chance of winning each prize at least once"
     :draw_column => "Draw"
+    :win_column => "Win"
     :chance_column => "Chance"
     :prize_column => "Prize"
     :on_draw_column(draw) => "Draw {draw}"
@@ -94,14 +103,20 @@ fn korean(phrase: Phrase) -> Text {
     :guarantee(group, draws) => "{draws.with_commas()}회 이내에 [{group}] 보상을 확정 획득합니다."
     :count_restarts(group) =>
       "누적 횟수는 0에서 시작하며, [{group}]에서 보상을 얻을 때마다 초기화됩니다."
+    :losses(group, featured) =>
+      "[{group}] 보상이 [{featured}]에서 나오지 않으면 실패 1회로 누적되며, "
+        + "실패 횟수는 [{featured}]에서 보상을 얻을 때만 초기화됩니다."
     :no_duplicates(group) => "[{group}] 구성품을 모두 모을 때까지 보유한 아이템은 나오지 않습니다."
     :independent => "모든 뽑기는 독립 시행입니다."
     :owns_nothing => "보유한 아이템이 없는 이용자 기준입니다."
     :owns(items) => "다음 아이템만 보유한 이용자 기준입니다: {items}"
     :schedule_heading(group) => "[{group}] 보상의 회차별 확률 (마지막 획득 이후)"
+    :toss_heading(group, featured) =>
+      "[{group}] 보상이 [{featured}]에서 나올 당첨 회차별 확률 (마지막 [{featured}] 획득 이후)"
     :on_draw_heading => "해당 회차에 각 보상이 나올 확률"
     :within_heading => "각 보상을 한 번 이상 획득할 확률"
     :draw_column => "회차"
+    :win_column => "당첨 회차"
     :chance_column => "확률"
     :prize_column => "보상"
     :on_draw_column(draw) => "{draw}회차"
