@@ -4,7 +4,7 @@
 // Both counts make one *position*: the losses times the pity's wait, plus the misses. That's how
 // much of the wait for a featured prize is behind the player.
 import big { Nat }
-import ./catalog { PrizeBox }
+import ./catalog { Invalid, PrizeBox, Start }
 import ./fraction { Positive }
 import ./schedule { Schedule }
 
@@ -16,8 +16,10 @@ pub type Banner {
   pub readonly schedule: Schedule,
   pub readonly toss: Schedule,
   pub readonly longest_wait: Size,
+  pub readonly start: Size,  // the position before the first draw
 }
   claim @longest_wait == @schedule.hits.size * @toss.hits.size
+  claim @start < @longest_wait
 
   // This sets the time and the memory of everything that follows it.
   claim 1 <= @longest_wait <= 10_000
@@ -28,11 +30,27 @@ pub fn Banner.of(take pity: Schedule, take toss: Schedule) -> Banner {
 
   longest_wait = pity.longest_wait() * toss.longest_wait()
   schedule.check_wait(longest_wait)
-  Banner { schedule: pity, toss, longest_wait }
+  Banner { schedule: pity, toss, longest_wait, start: 0 }
+}
+
+pub fn Banner.start_at(edit self, start: Start) {
+  claim @schedule == old @schedule and @toss == old @toss
+  claim succeeds == (start.misses < @schedule.hits.size and start.losses < @toss.hits.size)
+  claim if succeeds { @starts_with(start) }
+
+  if start.misses >= @schedule.longest_wait() or start.losses >= @toss.longest_wait() {
+    fail Invalid { message: "no player can have that start" }
+  }
+
+  @start = start.losses * @schedule.longest_wait() + start.misses
+}
+
+pub spec fn Banner.starts_with(self, start: Start) -> Bool {
+  @misses(@start) == start.misses and @losses(@start) == start.losses
 }
 
 pub spec fn Banner.follows(self, box: PrizeBox) -> Bool {
-  @schedule.follows(box.pity) and @toss.follows_toss(box.featured())
+  @schedule.follows(box.pity) and @toss.follows_toss(box.featured()) and @starts_with(box.start)
 }
 
 pub spec fn Banner.misses(self, position: Int) -> Int { position % @schedule.hits.size }

@@ -88,6 +88,11 @@ pub data Pity { inner: Name, rise: Rise?, guaranteed_at: Draws?, featured: Featu
 
 pub Pity is Json { inner as "table" }
 
+pub type Count = Int where it >= 0
+
+// The misses and the losses in a row that a player brings from an earlier banner.
+pub data Start { misses: Count = 0, losses: Count = 0 }
+
 pub data PrizeBox {
   id: BoxId,
   name: Name,
@@ -96,6 +101,7 @@ pub data PrizeBox {
   pity: Pity?,
   no_duplicates: List<Name> = [],  // the tables with duplicate protection
   owned: List<Name> = [],          // the items that the player has before the first draw
+  start: Start = Start {},
 }
 
 pub PrizeBox is Json { root as "table" }

@@ -135,6 +135,14 @@ test "a featured table has a name, and a guarantee of at least 1" {
     .contains("isn't allowed")
 }
 
+test "a start's counts are whole, at least 0, and 0 by default" {
+  expect read(valid).boxes[1].start == Start { misses: 0, losses: 0 }
+  expect read(valid.replace("[5]", `[5], "start": {"losses": 2}`)).boxes[1].start
+    == Start { misses: 0, losses: 2 }
+  field = each("misses", "losses", "wins")
+  expect refusal("[5]", "[5], \"start\": \{\"{field}\": {each("-1", "0.5")}}").contains("start")
+}
+
 test "a damaged file is read or refused, without a panic" (position: u16, new_byte: u8?) {
   var source = copy valid.bytes
   at = Int(position) % source.size

@@ -44,7 +44,14 @@ test "without rules, both versions agree to the displayed precision" (
   places: Places,
 ) {
   var prizes = Catalog { ..sketch.catalog(), places }
-  prizes.boxes[0] = PrizeBox { ..prizes.boxes[0], pity: none, no_duplicates: [], draws: [1, 2, 50] }
+  prizes.boxes[0] = PrizeBox {
+    ..prizes.boxes[0],
+    pity: none,
+    no_duplicates: [],
+    start: catalog.Start {},
+    draws: [1, 2, 50],
+  }
+
   edit looks = prizes.tables.get("looks") else panic("a sketch has looks")
   for at, weight in weights { looks[at].weight += weight }
   expect not compared(prizes).faults().has(:wrong)

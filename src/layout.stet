@@ -65,7 +65,7 @@ pub fn Layout.of(prizes: Catalog, box: PrizeBox) -> Layout {
 
   check_sources_are_apart(sources)
 
-  // The limits come last, so that a box with another mistake is told of that one.
+  // Only the start is checked after the limits, so a box with another mistake is told of that one.
   check_draw_counts(box.draws)
   schedule = if box.pity is some(pity) { Schedule.of(pity, hit.chance) } else { Schedule.always() }
 
@@ -75,7 +75,7 @@ pub fn Layout.of(prizes: Catalog, box: PrizeBox) -> Layout {
     Schedule.always()
   }
 
-  banner = Banner.of(schedule, toss)
+  var banner = Banner.of(schedule, toss)
   for name in Set.of(protected) {
     source = sources.first_where(source => source.name == name) else panic("it's in the box")
     if kinds.are_over(missing_weights(source, box.owned), max_kinds) {
@@ -83,6 +83,7 @@ pub fn Layout.of(prizes: Catalog, box: PrizeBox) -> Layout {
     }
   }
 
+  banner.start_at(box.start)
   Layout { box, banner, sources }
 }
 

@@ -698,3 +698,140 @@ test "a featured table that's also outside the pity table is refused" with scena
 
   expect_refused(source, `box: the featured table "pickup" must be only inside the pity table`)
 }
+
+test "the new figures count from the start, and the old ones ignore it" with scenarios {
+  source = `
+    {
+      "tables": {
+        "all": [{"table": "rare", "weight": 1}, {"item": "gold", "weight": 3}],
+        "rare": [{"table": "pickup", "weight": 1}, {"item": "knight", "weight": 1}],
+        "pickup": [{"item": "dragon", "weight": 1}]
+      },
+      "boxes": [
+        {
+          "id": "due", "name": "Box", "table": "all", "draws": [1, 2],
+          "pity": {
+            "table": "rare", "guaranteed_at": 5,
+            "featured": {"table": "pickup", "guaranteed_at": 2}
+          },
+          "start": {"misses": 4, "losses": 1}
+        },
+        {
+          "id": "half-way", "name": "Box", "table": "all", "draws": [1, 6, 7],
+          "pity": {
+            "table": "rare", "guaranteed_at": 5,
+            "featured": {"table": "pickup", "guaranteed_at": 2}
+          },
+          "start": {"misses": 3}
+        },
+        {
+          "id": "plain", "name": "Box", "table": "all", "draws": [1, 2],
+          "pity": {"table": "rare", "guaranteed_at": 5, "rise": {"after": 2, "percent": 10}},
+          "start": {"misses": 3}
+        }
+      ]
+    }
+    `
+
+  report = """
+    due (Box)
+
+    Prize              On draw 1  On draw 2
+    gold         75.00% -> 0.00%     75.00%
+    knight       12.50% -> 0.00%     12.50%
+    dragon  12.50% -> guaranteed     12.50%
+
+    Prize                        Within 1              Within 2  Expected draws
+    Any from rare    25.00% -> guaranteed  43.75% -> guaranteed    4.00 -> 1.00
+    Any from pickup  12.50% -> guaranteed  23.44% -> guaranteed    8.00 -> 1.00
+    gold                  75.00% -> 0.00%      93.75% -> 75.00%    1.33 -> 2.33
+    knight                12.50% -> 0.00%      23.44% -> 12.50%    8.00 -> 7.10
+    dragon           12.50% -> guaranteed  23.44% -> guaranteed    8.00 -> 1.00
+
+    half-way (Box)
+
+    Prize   On draw 1         On draw 6         On draw 7
+    gold       75.00%  75.00% -> 69.07%  75.00% -> 55.72%
+    knight     12.50%   12.50% -> 9.36%  12.50% -> 13.24%
+    dragon     12.50%  12.50% -> 21.58%  12.50% -> 31.04%
+
+    Prize            Within 1              Within 6              Within 7  Expected draws
+    Any from rare      25.00%  82.20% -> guaranteed  86.65% -> guaranteed    4.00 -> 1.75
+    Any from pickup    12.50%      55.12% -> 88.13%  60.73% -> guaranteed    8.00 -> 3.28
+    gold               75.00%                99.98%                99.99%            1.33
+    knight             12.50%      55.12% -> 73.09%      60.73% -> 81.09%    8.00 -> 4.80
+    dragon             12.50%      55.12% -> 88.13%  60.73% -> guaranteed    8.00 -> 3.28
+
+    plain (Box)
+
+    Prize          On draw 1         On draw 2
+    gold    75.00% -> 55.00%  75.00% -> 33.75%
+    knight  12.50% -> 22.50%  12.50% -> 33.13%
+    dragon  12.50% -> 22.50%  12.50% -> 33.13%
+
+    Prize                  Within 1              Within 2  Expected draws
+    Any from rare  25.00% -> 45.00%  43.75% -> guaranteed    4.00 -> 1.55
+    gold           75.00% -> 55.00%      93.75% -> 88.75%    1.33 -> 1.60
+    knight         12.50% -> 22.50%      23.44% -> 52.81%    8.00 -> 4.43
+    dragon         12.50% -> 22.50%      23.44% -> 52.81%    8.00 -> 4.43
+
+    Notices that need correcting: 3 of 3
+      due (Box): 18 wrong figures
+      half-way (Box): 18 wrong figures
+      plain (Box): 18 wrong figures
+
+    """
+
+  expect_report(source, report)
+}
+
+test "a start beyond the draw that a rise makes certain is refused" with scenarios {
+  source = `
+    {
+      "tables": {
+        "all": [{"table": "rare", "weight": 1}, {"item": "gold", "weight": 3}],
+        "rare": [{"table": "pickup", "weight": 1}, {"item": "knight", "weight": 1}],
+        "pickup": [{"item": "dragon", "weight": 1}]
+      },
+      "boxes": [
+        {
+          "id": "box", "name": "Box", "table": "all", "draws": [1],
+          "pity": {
+            "table": "rare", "guaranteed_at": 90, "rise": {"after": 2, "percent": 25},
+            "featured": {"table": "pickup", "guaranteed_at": 2}
+          },
+          "start": {"misses": 5}
+        }
+      ]
+    }
+    `
+
+  expect_refused(source, "box: no player can have that start")
+}
+
+test "without its rule, a starting count has to be 0" with scenarios {
+  fields = each(
+    `"start": {"misses": 1}`,
+    `"start": {"losses": 1}`,
+    `"start": {"losses": 1}, "pity": {"table": "rare", "guaranteed_at": 9}`,
+    `"start": {"misses": 9223372036854775807, "losses": 9223372036854775807}`,
+  )
+
+  expect_refused(
+    one_box(rare_or_gold, `"draws": [1], ` + fields),
+    "box: no player can have that start",
+  )
+}
+
+test "a start of zeros changes nothing" with scenarios {
+  start = each(`"start": {}`, `"start": {"misses": 0, "losses": 0}`)
+  expect_report(coins.replace("[2]", "[2], {start}"), coins_report)
+}
+
+test "a start is only refused after the last of the limits" with scenarios {
+  fields = `"draws": [1], "no_duplicates": ["rare"], "start": {"misses": 1}`
+  expect_refused(
+    one_box(half_rare + table_of("rare", doubling(19)), fields),
+    `box: the protected table "rare" has too many different weights`,
+  )
+}

@@ -1,7 +1,7 @@
 // A slow, plain model of the game. It walks the nested tables for every state that a player can be
 // in, and uses neither the Python nor any of the program's arithmetic.
 import big { Integer }
-import ./catalog { Catalog, Pity, PrizeBox }
+import ./catalog { Catalog, Pity, PrizeBox, Start }
 
 // In lowest terms, so `==` compares values.
 pub data Ratio { top: Integer, bottom: Integer }
@@ -128,7 +128,11 @@ fn Game.draw(self, state: State) -> List<Way> {
 }
 
 fn Game.start(self) -> State {
-  State { misses: 0, losses: 0, owned: @box.owned.map(name => "{name}").sorted() }
+  State {
+    misses: @box.start.misses,
+    losses: @box.start.losses,
+    owned: @box.owned.map(name => "{name}").sorted(),
+  }
 }
 
 fn Game.after(self, state: State, way: Way) -> State {
@@ -171,6 +175,13 @@ pub fn Game.tosses_while_losing(self, pity: Pity) -> List<Ratio> {
   }
 
   tosses
+}
+
+// Returns the highest counts that a player can have.
+pub fn Game.highest_counts(self) -> Start {
+  pity = @box.pity else return Start {}
+  losses = if pity.featured is none { 0 } else { @tosses_while_losing(pity).size - 1 }
+  Start { misses: @hits_while_missing().size - 1, losses }
 }
 
 // Returns the draws that the unluckiest player needs for a guaranteed prize, with both counts at

@@ -1,4 +1,4 @@
-// A box's exact odds, for a player who starts with no misses.
+// A box's exact odds, for a player who has the box's starting counts.
 import ./banner { Banner }
 import ./catalog { Catalog, DrawCounts, Draws, PrizeBox }
 import ./fraction { Chance, Fraction, Fractions, Positive, certain, impossible }

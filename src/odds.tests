@@ -1,7 +1,7 @@
-import ./catalog { Pity }
+import ./catalog { Pity, Start }
 import ./fraction { ratio, whole }
 import ./model { Game, Ratio }
-import ./samples { Nest, Pickup, Sketch }
+import ./samples { Nest, Pickup, Sketch, Small }
 
 fn odds_with(fields: Str) -> Odds {
   prizes = samples.catalog_with(fields)
@@ -106,6 +106,7 @@ test "and of a banner with all the rules at once" {
       guarantee: 2,
       rises_after: 1,
       pickup: Pickup { weights: [2, 3, 1, 1], guaranteed_at: each(2, 3) },
+      start: each((0, 0), (1, 1)),
     }.catalog()
   )
 }
@@ -197,4 +198,21 @@ test "a featured table may be at any depth, with a protected table anywhere that
       owns: [false, false, false, true],
     }.catalog()
   )
+}
+
+test "a start is refused just when no player can have it" (
+  sketch: Sketch,
+  misses: Small,
+  losses: Small,
+) {
+  var prizes = sketch.catalog()
+  most = Game(prizes).highest_counts()
+  prizes.boxes[0].start = Start { misses, losses }
+  if misses <= most.misses and losses <= most.losses {
+    expect Layout.of(prizes, prizes.boxes[0]) succeeds
+  } else {
+    expect Layout.of(prizes, prizes.boxes[0]) fails catalog.Invalid {
+      message: "no player can have that start",
+    }
+  }
 }

@@ -1,7 +1,8 @@
 // Boxes for the tests of several modules.
 import ./banner { Banner }
-import ./catalog { Catalog, Entry, Featured, File, Name, Pity, PrizeBox, Rise }
+import ./catalog { Catalog, Entry, Featured, File, Name, Pity, PrizeBox, Rise, Start }
 import ./fraction { Chance }
+import ./model { Game }
 import ./schedule { Schedule }
 
 // One draw gives a sword or a shield with 5% each, a hat or a cape with 10% and 20%, or else gold.
@@ -84,6 +85,7 @@ pub data Sketch {
   guarantee: Small?,
   rises_after: Small?,
   pickup: Pickup? = none,
+  start: (Small, Small) = (0, 0),
 }
 
 fn item(name: Name, weight: Int) -> Entry { Entry { item: name, inner: none, weight } }
@@ -96,6 +98,17 @@ fn drawable(take entries: List<Entry>) -> List<Entry> {
   }
 
   entries
+}
+
+// Gives the box as much of these counts as a player can have, since more would be refused.
+fn started(take prizes: Catalog, misses: Small, losses: Small) -> Catalog {
+  most = Game(prizes).highest_counts()
+  prizes.boxes[0].start = Start {
+    misses: min(misses, most.misses),
+    losses: min(losses, most.losses),
+  }
+
+  prizes
 }
 
 pub fn Sketch.catalog(self) -> Catalog {
@@ -149,7 +162,7 @@ pub fn Sketch.catalog(self) -> Catalog {
     }
   }
 
-  Catalog.of(File { tables, boxes: [box] })
+  started(Catalog.of(File { tables, boxes: [box] }), @start.0, @start.1)
 }
 
 pub type Level = Int where 0 <= it <= 3
@@ -166,6 +179,7 @@ pub data Nest {
   rises_after: Small?,
   protected: (Level?, Level?),
   owns: [Bool; 4],
+  start: (Small, Small) = (0, 0),
 }
 
 pub fn Nest.catalog(self) -> Catalog {
@@ -192,5 +206,5 @@ pub fn Nest.catalog(self) -> Catalog {
     featured: @featured.map(((at, guaranteed_at)) => Featured { inner: names[at], guaranteed_at }),
   })
 
-  Catalog.of(File { tables, boxes: [box] })
+  started(Catalog.of(File { tables, boxes: [box] }), @start.0, @start.1)
 }

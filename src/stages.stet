@@ -103,7 +103,7 @@ pub spec fn can_reach(
 ) -> Bool {
   decreases draws
 
-  if draws <= 0 { return cleared == 0 and position == 0 }
+  if draws <= 0 { return cleared == 0 and position == banner.start }
   any was_cleared in 0..=stages.size {
     any was_at in 0..banner.longest_wait {
       any turn: Turn {
@@ -306,7 +306,9 @@ pub fn progress(banner: Banner, stages: Stages, draw_counts: DrawCounts) -> List
   claim every at, draws in draw_counts { result[at].is_honest(banner, stages, draws) }
 
   chain = chain_of(banner, stages)
-  var states = Spread.certain(0, chain.moves.size), made: Size = 0, found = List<Progress>()
+  var states = Spread.certain(banner.start, chain.moves.size)
+  var made: Size = 0
+  var found = List<Progress>()
   for at, draws in draw_counts {
     invariant covers(states, banner, stages, made)
     invariant made == if at == 0 { 0 } else { draw_counts[at - 1] }

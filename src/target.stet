@@ -33,7 +33,7 @@ pub spec fn Target.player_after(self, banner: Banner, run: [Draw]) -> Player {
   claim result.has_won == any draw in run { draw.gift is :the_prize }
 
   last = run.last()
-    else return Player { position: 0, has_won: false, others_missing: @others_missing }
+    else return Player { position: banner.start, has_won: false, others_missing: @others_missing }
   player = @player_after(banner, run[..run.size - 1])
   Player {
     position: banner.after(player.position, last.roll),

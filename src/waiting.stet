@@ -1,8 +1,8 @@
 // The expected number of draws to clear each stage.
 //
 // No number of draws is enough for most prizes, so this doesn't add up draw by draw. It splits the
-// draws into *runs*, each of which ends when both counts start again. The runs are all alike, so
-// one of them says how each stage's draws follow from those of the stages before it.
+// draws into *runs*, each of which ends when both counts start again. All the runs after the first
+// are alike, so one of them says how each stage's draws follow from those of the stages before it.
 import big { Nat }
 import ./banner { Banner, Roll }
 import ./fraction { Chance, Fraction, Fractions, Positive, divide_exactly, subtract }
@@ -44,27 +44,38 @@ pub fn expected_draws(banner: Banner, all: Stages) -> Fractions? {
 
 // Returns the draws that each of this many stages is expected to take, if all have this rate.
 fn lengths(banner: Banner, rate: Rate, count: Size) -> Fractions {
-  run = Run.follow(banner, rate, count)
+  later = Run.follow(banner, rate, 0, count)
+  first = if banner.start == 0 { copy later } else { Run.follow(banner, rate, banner.start, count) }
 
-  // Each stage makes the denominator longer by `escape`, the weight of a run that has a win.
-  var ends = Fractions { numerators: run.ends, denominator: run.scale }
+  // Each stage makes the denominator longer by `escape`, the weight of a later run that has a win.
+  var ends = Fractions { numerators: later.ends, denominator: later.scale }
   if count > 1 { ends = ends.reduced() }
   escape = subtract(ends.denominator, ends.numerators[0])
   escapes = escape.pow(count)
 
-  // If a run ends with some wins, the runs after it have that many fewer stages to go.
+  // These are the draws of all the later runs. If a run ends with some wins, the runs after it have
+  // that many fewer stages to go.
   var draws = List<Nat>()
   for stage in 0..count {
-    var sum = Nat.zero()
-    if run.draws.get(stage) is some(own) { sum = own.mul(ends.denominator).mul(escapes) }
-    for wins in 1..min(stage + 1, run.ends.size) {
-      sum = sum.add(ends.numerators[wins].mul(draws[stage - wins]))
-    }
-
-    draws.push(divide_exactly(sum, escape))
+    second_run = sum_of_products(first.ends, later.draws, stage).mul(ends.denominator).mul(escapes)
+    draws.push(
+      divide_exactly(second_run.add(sum_of_products(ends.numerators, draws, stage)), escape)
+    )
   }
 
-  Fractions { numerators: draws, denominator: run.scale.mul(escapes) }
+  factor = later.scale.mul(escapes)
+  for stage, own in first.draws { draws[stage] = draws[stage].add(own.mul(factor)) }
+  Fractions { numerators: draws, denominator: first.scale.mul(factor) }
+}
+
+// Adds up `ends[i] * draws[j]` wherever `i + j` is `stage`.
+fn sum_of_products(ends: [Nat], draws: [Nat], stage: Size) -> Nat {
+  var sum = Nat.zero()
+  for wins, weight in ends {
+    if draws.get(stage - wins) is some(after) { sum = sum.add(weight.mul(after)) }
+  }
+
+  sum
 }
 
 // Adds the length of a last stage, which only `share` of the wins clear. `alone` is its length if
@@ -89,7 +100,7 @@ fn with_slower_stage(earlier: Fractions, alone: Fractions, share: Chance) -> Fra
 data Run { draws: List<Nat>, ends: List<Nat>, scale: Positive }
 
 // Leaves out what happens once a run has `count` wins.
-fn Run.follow(banner: Banner, rate: Rate, count: Size) -> Run {
+fn Run.follow(banner: Banner, rate: Rate, start: Size, count: Size) -> Run {
   total = banner.total().mul(rate.total)
   zeros = List.filled(min(count, banner.longest_wait + 1), Nat.zero())
 
@@ -97,7 +108,7 @@ fn Run.follow(banner: Banner, rate: Rate, count: Size) -> Run {
   var run = Run { draws: zeros, ends: zeros, scale: total.pow(banner.longest_wait) }
   var reached = copy zeros, lost = copy zeros
   reached[0] = run.scale
-  for position in 0..banner.longest_wait {
+  for position in start..banner.longest_wait {
     for wins, weight in reached { run.draws[wins] = run.draws[wins].add(weight) }
     parts = replace(edit reached, zeros).map(weight => divide_exactly(weight, total))
     rolls = banner.rolls(position)
