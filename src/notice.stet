@@ -1,5 +1,5 @@
 // What a player reads. It's made from the exact odds alone.
-import ./catalog { Places }
+import ./catalog { Places, Start }
 import ./display { says_zero }
 import ./fraction { Chance }
 import ./odds { Odds, Prize }
@@ -68,12 +68,20 @@ fn rules(odds: Odds) -> List<Phrase> {
   var found = List<Phrase>()
   for name, items in odds.contents { found.push(:holds(name, items.join(", "))) }
   if box.pity is some(pity) {
+    Start { misses, losses } = box.start
+    is_carried_over = misses > 0 or losses > 0
     found.push(:guarantee(pity.inner, odds.banner.schedule.longest_wait()))
-    found.push(:count_restarts(pity.inner))
+    found.push(
+      if is_carried_over { :count_clears(pity.inner) } else { :count_restarts(pity.inner) }
+    )
     if pity.featured is some(featured) {
       found.push(:guarantee(featured.inner, odds.banner.longest_wait))
       found.push(:losses(pity.inner, featured.inner))
     }
+
+    if misses > 0 { found.push(:starting_misses(pity.inner, misses)) }
+    if losses > 0 { found.push(:starting_losses(losses)) }
+    if is_carried_over { found.push(:guarantees_from_zero) }
   }
 
   for name in Set.of(box.no_duplicates) { found.push(:no_duplicates(name)) }

@@ -163,6 +163,46 @@ test "the pity table holds the featured items, even if their table's weight is 0
     .contains("- [legend] holds knight, dragon.\n- [pickup] holds knight, dragon.\n")
 }
 
+fn banner_sections(start: Str, language: Language) -> List<Text> {
+  prizes = catalog.read(samples.one_box(banner_tables, banner_rules + `, "start": ` + start))
+  notice_of(prizes, language).split_text("\n\n").map(section => Text(section))
+}
+
+test "a notice gives the starting counts, and its guarantees and their tables count from zero" {
+  start = `{"misses": 1, "losses": 2}`
+  (english, korean) = (banner_sections(start, :en), banner_sections(start, :ko))
+  expect english[1].lines()[2..5] == [
+    "- A prize from [legend] is guaranteed within 2 draws.",
+    "- The count goes back to zero whenever a prize comes from [legend].",
+    "- A prize from [pickup] is guaranteed within 6 draws.",
+  ]
+
+  expect english[1].lines()[6..] == [
+    "- These odds are for a player who has already made 1 draw without a prize from [legend].",
+    "- These odds are for a player who already has 2 losses in a row.",
+    "- Each guarantee above is the full wait, so this player's is shorter.",
+  ]
+
+  expect korean[1].lines()[3] == "- 누적 횟수는 [legend]에서 보상을 얻을 때마다 초기화됩니다."
+  expect korean[1].lines()[6..] == [
+    "- [legend] 보상 없이 이미 1회를 연속으로 뽑은 이용자 기준입니다.",
+    "- 실패가 이미 2회 누적된 이용자 기준입니다.",
+    "- 위의 보장 횟수는 누적이 없을 때의 값이므로, 이 이용자의 남은 횟수는 더 적습니다.",
+  ]
+
+  expect english[2..4] == banner_sections(`{}`, :en)[2..4]
+  expect korean[2..4] == banner_sections(`{}`, :ko)[2..4]
+}
+
+test "it gives only the counts above 0, and says that it starts at zero only if there are none" {
+  (misses, losses) = (each(0, 1), each(0, 1))
+  rules = banner_sections("\{\"misses\": {misses}, \"losses\": {losses}}", :en)[1]
+  expect rules.contains("has already made") == (misses > 0)
+  expect rules.contains("already has") == (losses > 0)
+  expect rules.contains("starts at zero") == (misses + losses == 0)
+  expect rules.contains("is shorter") == (misses + losses > 0)
+}
+
 // Returns the sentences below the title, for a box with these rules.
 fn rules_with(rules: Str, language: Language) -> List<Text> {
   notice_of(samples.catalog_with(`"draws": [1], ` + rules), language)

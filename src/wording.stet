@@ -7,7 +7,11 @@ pub type Phrase =
   | holds(group: Text, items: Text)
   | guarantee(group: Text, draws: Int)
   | count_restarts(group: Text)
+  | count_clears(group: Text)
   | losses(group: Text, featured: Text)
+  | starting_misses(group: Text, misses: Int)
+  | starting_losses(losses: Int)
+  | guarantees_from_zero
   | no_duplicates(group: Text)
   | independent
   | owns_nothing
@@ -68,9 +72,15 @@ fn english(phrase: Phrase) -> Text {
       "A prize from [{group}] is guaranteed within {draws.with_noun("draw", "draws")}."
     :count_restarts(group) =>
       "The count starts at zero, and again whenever a prize comes from [{group}]."
+    :count_clears(group) => "The count goes back to zero whenever a prize comes from [{group}]."
     :losses(group, featured) =>
       "A prize from [{group}] that doesn't come from [{featured}] counts as a loss, "
         + "and only a prize that comes from [{featured}] clears the losses."
+    :starting_misses(group, misses) => "These odds are for a player who has already made {misses.with_noun("draw", "draws in a row")} "
+      + "without a prize from [{group}]."
+    :starting_losses(losses) =>
+      "These odds are for a player who already has {losses.with_noun("loss", "losses in a row")}."
+    :guarantees_from_zero => "Each guarantee above is the full wait, so this player's is shorter."
     :no_duplicates(group) => "[{group}] gives no item that you own, until you own all of its items."
     :independent => "Every draw is independent."
     :owns_nothing => "These odds are for a player who starts with no items."
@@ -103,9 +113,15 @@ fn korean(phrase: Phrase) -> Text {
     :guarantee(group, draws) => "{draws.with_commas()}회 이내에 [{group}] 보상을 확정 획득합니다."
     :count_restarts(group) =>
       "누적 횟수는 0에서 시작하며, [{group}]에서 보상을 얻을 때마다 초기화됩니다."
+    :count_clears(group) => "누적 횟수는 [{group}]에서 보상을 얻을 때마다 초기화됩니다."
     :losses(group, featured) =>
       "[{group}] 보상이 [{featured}]에서 나오지 않으면 실패 1회로 누적되며, "
         + "실패 횟수는 [{featured}]에서 보상을 얻을 때만 초기화됩니다."
+    :starting_misses(group, misses) =>
+      "[{group}] 보상 없이 이미 {misses.with_commas()}회를 연속으로 뽑은 이용자 기준입니다."
+    :starting_losses(losses) => "실패가 이미 {losses.with_commas()}회 누적된 이용자 기준입니다."
+    :guarantees_from_zero =>
+      "위의 보장 횟수는 누적이 없을 때의 값이므로, 이 이용자의 남은 횟수는 더 적습니다."
     :no_duplicates(group) => "[{group}] 구성품을 모두 모을 때까지 보유한 아이템은 나오지 않습니다."
     :independent => "모든 뽑기는 독립 시행입니다."
     :owns_nothing => "보유한 아이템이 없는 이용자 기준입니다."
