@@ -180,14 +180,14 @@ test "a notice gives the starting counts, and its guarantees and their tables co
   expect english[1].lines()[6..] == [
     "- These odds are for a player who has already made 1 draw without a prize from [legend].",
     "- These odds are for a player who already has 2 losses in a row.",
-    "- Each guarantee above is the full wait, so this player's is shorter.",
+    "- Each guarantee above is the full wait, so this player's may be shorter.",
   ]
 
   expect korean[1].lines()[3] == "- 누적 횟수는 [legend]에서 보상을 얻을 때마다 초기화됩니다."
   expect korean[1].lines()[6..] == [
     "- [legend] 보상 없이 이미 1회를 연속으로 뽑은 이용자 기준입니다.",
     "- 실패가 이미 2회 누적된 이용자 기준입니다.",
-    "- 위의 보장 횟수는 누적이 없을 때의 값이므로, 이 이용자의 남은 횟수는 더 적습니다.",
+    "- 위의 보장 횟수는 누적이 없을 때의 값이므로, 이 이용자의 남은 횟수는 더 적을 수 있습니다.",
   ]
 
   expect english[2..4] == banner_sections(`{}`, :en)[2..4]
@@ -200,7 +200,7 @@ test "it gives only the counts above 0, and says that it starts at zero only if 
   expect rules.contains("has already made") == (misses > 0)
   expect rules.contains("already has") == (losses > 0)
   expect rules.contains("starts at zero") == (misses + losses == 0)
-  expect rules.contains("is shorter") == (misses + losses > 0)
+  expect rules.contains("may be shorter") == (misses + losses > 0)
 }
 
 // Returns the sentences below the title, for a box with these rules.

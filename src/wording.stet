@@ -80,7 +80,8 @@ fn english(phrase: Phrase) -> Text {
       + "without a prize from [{group}]."
     :starting_losses(losses) =>
       "These odds are for a player who already has {losses.with_noun("loss", "losses in a row")}."
-    :guarantees_from_zero => "Each guarantee above is the full wait, so this player's is shorter."
+    :guarantees_from_zero =>
+      "Each guarantee above is the full wait, so this player's may be shorter."
     :no_duplicates(group) => "[{group}] gives no item that you own, until you own all of its items."
     :independent => "Every draw is independent."
     :owns_nothing => "These odds are for a player who starts with no items."
@@ -121,7 +122,7 @@ fn korean(phrase: Phrase) -> Text {
       "[{group}] 보상 없이 이미 {misses.with_commas()}회를 연속으로 뽑은 이용자 기준입니다."
     :starting_losses(losses) => "실패가 이미 {losses.with_commas()}회 누적된 이용자 기준입니다."
     :guarantees_from_zero =>
-      "위의 보장 횟수는 누적이 없을 때의 값이므로, 이 이용자의 남은 횟수는 더 적습니다."
+      "위의 보장 횟수는 누적이 없을 때의 값이므로, 이 이용자의 남은 횟수는 더 적을 수 있습니다."
     :no_duplicates(group) => "[{group}] 구성품을 모두 모을 때까지 보유한 아이템은 나오지 않습니다."
     :independent => "모든 뽑기는 독립 시행입니다."
     :owns_nothing => "보유한 아이템이 없는 이용자 기준입니다."
