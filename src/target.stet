@@ -122,3 +122,49 @@ pub spec fn Target.can_be_won(self, banner: Banner) -> Bool {
     @is_possible(banner, run) and @player_after(banner, run).has_won
   }
 }
+
+// **Nobody waits longer.** In any run, from any start, a stretch of draws with no featured prize is
+// shorter than the featured wait.
+pub proof fn nobody_waits_longer(target: Target, banner: Banner, run: [Draw], since: Int) {
+  require target.is_possible(banner, run),
+    0 <= since <= run.size,
+    every at in since..run.size { run[at].roll is not :featured }
+  claim run.size - since <= target.player_after(banner, run).position < banner.longest_wait
+
+  if run.size > 0 {
+    nobody_waits_longer(target, banner, run[..run.size - 1], min(since, run.size - 1))
+  }
+}
+
+// The prize of the featured table's row comes within what the start has left of that wait.
+pub proof fn the_wait_is_enough(target: Target, banner: Banner, run: [Draw]) {
+  require target.is_any_hit(counts_loss: false), target.is_possible(banner, run)
+
+  spec player = target.player_after(banner, run)
+  claim player.has_won or banner.start + run.size <= player.position < banner.longest_wait
+
+  if run.size > 0 { the_wait_is_enough(target, banner, run[..run.size - 1]) }
+}
+
+// The run of a player who starts from zero, misses whenever they can, and loses every toss.
+spec fn unluckiest_run(banner: Banner, draws: Int) -> [Draw] {
+  decreases draws
+
+  if draws <= 0 { return [] }
+  roll: Roll = if banner.allows(draws - 1, :miss) { :miss } else { :loss }
+  unluckiest_run(banner, draws - 1) + [Draw { roll, gift: :from_elsewhere }]
+}
+
+// **No shorter wait could be promised.** From zero, any fewer draws can fail to give a featured
+// prize.
+pub proof fn no_wait_is_shorter(target: Target, banner: Banner, draws: Int) {
+  require target.is_any_hit(counts_loss: false), banner.start == 0, 0 <= draws < banner.longest_wait
+  decreases draws
+
+  spec run = unluckiest_run(banner, draws)
+  spec player = target.player_after(banner, run)
+  claim run.size == draws and target.is_possible(banner, run)
+  claim not player.has_won and player.position == draws
+
+  if draws > 0 { no_wait_is_shorter(target, banner, draws - 1) }
+}
