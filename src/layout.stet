@@ -68,7 +68,6 @@ pub fn Layout.of(prizes: Catalog, box: PrizeBox) -> Layout {
   // Only the start is checked after the limits, so a box with another mistake is told of that one.
   check_draw_counts(box.draws)
   schedule = if box.pity is some(pity) { Schedule.of(pity, hit.chance) } else { Schedule.always() }
-
   toss = if box.featured() is some(featured) {
     Schedule.of_toss(featured, won_toss.chance)
   } else {
@@ -112,17 +111,21 @@ fn flatten(prizes: Catalog, root: Str, closed: [Text]) -> Shares {
   Shares { names: shares.map(share => share.name), spread }
 }
 
-// Shares by name. The total is zero only if every weight is.
-data Chances { weights: Map<Text, Nat>, total: Nat }
+// A name's chance is its outcome's weight over `total`, which is zero only if all of those are.
+// Weights can be very long, so they stay in their spread.
+data Chances { outcomes: Map<Text, Size>, spread: Spread, total: Nat }
 
-fn Shares.by_name(self) -> Chances {
-  var weights = Map<Text, Nat>()
-  for at, name in @names { weights[name] = @spread.weights[at] }
-  Chances { weights, total: @spread.total }
+fn Shares.by_name(take self) -> Chances {
+  Shares { names, spread } = take self
+  var outcomes = Map<Text, Size>()
+  for at, name in names { outcomes[name] = at }
+  total = copy spread.total
+  Chances { outcomes, spread, total }
 }
 
 fn Chances.of(self, name: Str) -> Chance {
-  weight = @weights.get(name) else return impossible
+  at = @outcomes.get(name) else return impossible
+  weight = @spread.weights[at]
   if weight.is_zero() { impossible } else { Fraction { numerator: weight, denominator: @total } }
 }
 
@@ -132,28 +135,20 @@ data Fork { inner: Text, chance: Chance, otherwise: Chances }
 
 // If no rule names a table below `outer`, every draw goes on from `outer` itself.
 fn Fork.of(prizes: Catalog, box: PrizeBox, outer: Str, named: Name?) -> Fork {
-  inner = named else return Fork {
-    inner: outer,
-    chance: certain,
-    otherwise: Chances { weights: Map(), total: Nat.zero() },
-  }
-
-  closed = box.no_duplicates.map(name => Text(name)) + [Text(inner)]
+  inner = named.map(name => Text(name)) else Text(outer)
+  closed = box.no_duplicates.map(name => Text(name)) + [inner]
   var otherwise = flatten(prizes, outer, closed).by_name()
-  chance = otherwise.of(inner).reduced()
-
-  // It's only absent if a protected table hides it, which is refused later.
-  if otherwise.weights.get(inner) is some(weight) {
-    otherwise.total = fraction.subtract(otherwise.total, weight)
-  }
-
-  otherwise.weights.retain((name, _) => name != inner)
-  Fork { inner, chance, otherwise }
+  chance = otherwise.of(inner)
+  otherwise.outcomes.retain((name, _) => name != inner)
+  otherwise.total = fraction.subtract(otherwise.total, chance.numerator)
+  Fork { inner, chance: chance.reduced(), otherwise }
 }
 
 fn rates_of(on_featured: Chances, on_loss: Chances, on_miss: Chances) -> Map<Text, Rate> {
   var rates = Map<Text, Rate>()
-  for name in Set.of(on_featured.weights.keys() + on_loss.weights.keys() + on_miss.weights.keys()) {
+  for name in Set.of(
+    on_featured.outcomes.keys() + on_loss.outcomes.keys() + on_miss.outcomes.keys()
+  ) {
     rates[name] = Rate(on_featured.of(name), on_loss.of(name), on_miss.of(name))
   }
 
