@@ -46,6 +46,11 @@ for rule in [
 ]:
     expect_refused("the wait for a guarantee is over 10,000 draws", one_item, pity={"table": "rare", **rule})
 
+toss = {"rare": [{"table": "pickup", "weight": 1}, *items([1])], "pickup": items([1], "p")}
+for wait, wins in [(1, 2**63 - 1), (10_000, 10_000), (2**63 - 1, 2**63 - 1)]:
+    pity = {"table": "rare", "guaranteed_at": wait, "featured": {"table": "pickup", "guaranteed_at": wins}}
+    expect_refused("the wait for a guarantee is over 10,000 draws", toss, pity=pity, start={"losses": 2**63 - 1})
+
 nested = {f"t{at}": items(large(3), f"t{at}-") for at in range(1000)}
 for tables in [
     {"rare": items(large(40))},
@@ -58,3 +63,8 @@ for tables in [
 
 ended = run(one_item, draws=[100_000])
 assert ended.returncode == 0 and ended.stdout.count("100.00% -> >99.99%") == 2, ended
+
+pity = {"table": "rare", "guaranteed_at": 100, "featured": {"table": "pickup", "guaranteed_at": 100}}
+ended = run(toss, pity=pity, start={"misses": 90, "losses": 99})
+assert ended.returncode == 0 and "94.37% -> guaranteed" in ended.stdout, ended
+assert "[pickup] is guaranteed within 10,000 draws." in Path("out/box.txt").read_text()
