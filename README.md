@@ -3,8 +3,8 @@
 `prize-odds` checks a game's published reward odds. The older Python module,
 `legacy/prize_tables.py`, flattens nested prize tables and treats every draw as independent. This
 command keeps its flattening, and works out the odds again in exact fractions, with rising chances,
-guarantees and duplicate protection. It prints both versions' figures, lists the notices that need
-correcting, and writes new ones.
+guarantees, featured prizes and duplicate protection. It prints both versions' figures, lists the
+notices that need correcting, and writes new ones.
 
 ## Running it
 Building needs Python 3.11 or later and a C compiler. The program needs the folder `main.foreign`
@@ -43,16 +43,63 @@ against the game's server before you publish a notice.**
 | `id`, `name`, `table` | The notice's file name, its title, and the table that's drawn from. |
 | `draws` | The draw counts to publish, in rising order. |
 | `pity` | Optional. A nested `table`, with `guaranteed_at`, `rise` or both. With `"guaranteed_at": 90`, the draw after 89 misses in a row comes from that table. With `"rise": {"after": 85, "percent": 6}`, the 86th and each later draw add 6 points to its chance. |
+| `pity.featured` | Optional. A `table` at any depth below the pity table, which the box can't reach from outside it, and its `guaranteed_at`, of 1 or more. |
+| `start` | Optional. The `misses` and `losses` in a row that the player carries over. Each is 0 by default. |
 | `no_duplicates` | Optional. The tables that give no owned item until all their items are owned. |
 | `owned` | Optional. The items that the player has before the first draw. |
+
+## A pickup banner
+In `examples/banner.json`, half of the legends are the featured dragon, and after a lost toss the
+next one always is. The player carries over 70 misses and a lost toss.
+
+    {
+      "tables": {
+        "all": [{"table": "legend", "weight": 6}, {"item": "gold", "weight": 994}],
+        "legend": [{"table": "pickup", "weight": 1}, {"table": "standard", "weight": 1}],
+        "pickup": [{"item": "dragon", "weight": 1}],
+        "standard": [{"item": "knight", "weight": 1}, {"item": "archer", "weight": 1}]
+      },
+      "boxes": [
+        {
+          "id": "banner",
+          "name": "Dragon Banner",
+          "table": "all",
+          "draws": [1, 10, 20],
+          "pity": {
+            "table": "legend",
+            "rise": {"after": 73, "percent": 6},
+            "guaranteed_at": 90,
+            "featured": {"table": "pickup", "guaranteed_at": 2}
+          },
+          "start": {"misses": 70, "losses": 1}
+        }
+      ]
+    }
+
+A *win* is a draw through the pity table, and a *loss* is a win that doesn't come through the
+featured table. After the featured `guaranteed_at` − 1 losses in a row, the next win comes from that
+table, even at weight 0. Every win clears the misses, and only a featured one clears the losses.
+
+The *wins needed* are that `guaranteed_at`, or 1 if the featured table has all of the pity table's
+chance. The *featured wait* is that times the pity's wait, so this notice says `A prize from [pickup]
+is guaranteed within 180 draws.` The guarantees and their two tables of chances count from zero. The
+other new figures count from `start`, and the old ones ignore it.
+
+    Prize                  Within 1           Within 10             Within 20    Expected draws
+    Any from legend           0.60%     5.84% -> 87.57%  11.34% -> guaranteed    166.67 -> 7.62
+    Any from pickup  0.30% -> 0.60%     2.96% -> 87.57%   5.83% -> guaranteed    333.33 -> 7.62
+
+A start is refused unless its misses are below the pity's wait and its losses are below the wins
+needed. Without its rule, a count has to be 0.
 
 ## Limits
 A box beyond one of these is a mistake in the file. The message gives its id and the first limit that
 it breaks, and for tables the first in `no_duplicates`.
 
 - **Draw counts.** None may be above 100,000.
-- **The wait.** The first draw that the pity makes certain must be the 10,000th or earlier. A large
-  `guaranteed_at` or `after` is fine if something else ends the wait in time.
+- **The wait.** The first draw that the pity makes certain must be the 10,000th or earlier, and the
+  featured wait may be at most 10,000 too. A large `guaranteed_at` or `after` is fine if something
+  else ends the wait in time.
 - **Protected tables.** Take the table's items that the player doesn't own and that have a chance
   above 0 in it, and every set of those, the empty one too. Two sets are of one *kind* if they have
   as many items and the same total chance. A table may have at most 300,000 kinds. So 18 missing
@@ -60,13 +107,21 @@ it breaks, and for tables the first in `no_duplicates`.
 
 Every box is checked before any odds are worked out, so a refusal costs little more than reading the
 file and flattening its boxes. That grows with the file, and in memory with the square of the number
-of nested tables in one box, if their totals are all different.
+of nested tables in one box, if their totals are all different. So refusing thousands of nested
+tables can take hundreds of megabytes. Refusing a protected table also takes more memory if its
+weights are very long and were crafted to share a remainder by 10^30 + 57.
 
 **A box inside the limits can still be slow,** because exact fractions get long. A box of 340 items
 with a guarantee at 90 and two protected tables takes about a second for 300 draws, and ten for 900.
 Time grows with the square of the draw count and of the longest wait for a guarantee, and faster
 when both are large. In a tiny box, 100,000 draws take 13 s. With a guarantee at 10,000, 100 draws
 take under a second, and 3,000 take 9 s.
+
+A banner of 100 items of three weights, with protected tables and a featured wait of 180, takes 1 to
+5 s for 360 draws. Each weight that the player owns in a large protected table adds about as much
+again, so with all three owned it takes up to 20 s. A tiny banner with a featured wait of 4 takes
+36 s for 100,000 draws. With one of 10,000, 100 draws take under a second, and 3,000 take a minute
+or more.
 
 **A protected table whose weights are large and different is only practical up to about 16 items.**
 Each further item takes about three times as long. What counts is how many different totals the
@@ -96,27 +151,35 @@ numbers are those of the rules in NOTES.md.
   prize. Its expected draws say never only if no run of any length can.
 - **The guarantee is the file's (2).** The pity table's chance on each draw is its base chance with
   the file's `percent`, `after` and `guaranteed_at` applied. A notice's rules have "guaranteed
-  within N draws" exactly when the box has a pity, and N is the first draw that the file makes
-  certain. They call the draws independent exactly when the box has no rule.
+  within N draws" exactly when the box has a pity, and for the pity table N is the first draw that
+  the file makes certain. They call the draws independent exactly when the box has no rule.
+- **The toss and the start are the file's.** The featured table has its base chance on each win
+  until the last of the wins needed, which is certain. Each draw changes the misses and the losses
+  as described above, and the runs of draws in these proofs begin at the file's `start`.
+- **The featured wait (9).** A notice's rules guarantee the featured table within the pity's wait
+  times the wins needed. From any start, no run has that many draws in a row without a featured
+  prize. From zero, any fewer draws can fail to give one.
 - **Rounding (5).** The digits of a chance or of expected draws are the nearest to the fraction that
   was worked out. A chance gets `<` or `>` instead if rounding would make it 0% or 100%.
 - **The right notices are listed (6).** A box is picked for the list exactly when one of the old
   figures that it's compared with isn't the new one correctly rounded, or says 0% or 100% when that
-  isn't exactly so. That covers every item, the pity table, every draw count and the expected draws.
-  Every box in the file is compared, to the file's `places`.
+  isn't exactly so. That covers every item, the pity table, the featured table, every draw count and
+  the expected draws. Every box in the file is compared, to the file's `places`.
 - **The limits on draws and on the wait.** No odds are worked out for a draw count over 100,000, or
-  for a wait of over 10,000 draws. Each of those two checks refuses exactly what's beyond its limit.
+  for a wait or a featured wait of over 10,000 draws. Each of those checks refuses exactly what's
+  beyond its limit, and the check of a start refuses exactly the counts that are too high.
 - **A refusal doesn't wait for other boxes' odds (7).** None are worked out until every box has been
   through the checks of its rules and limits.
 - **Only notices are written,** and only once every box has been accepted. No file is removed.
 
 The proofs stop at these places. What lies beyond each is only tested.
-- They start from the flattened box: the pity table's base chance, and each item's or protected
-  table's chance on a hit and on a miss. Getting those from the nested tables isn't proved, and nor
-  is it that every item gets a row. `src/target.stet` says which runs of draws can happen.
+- They start from the flattened box: the base chances of the pity table and the featured table, and
+  each item's or protected table's chance on a featured win, a loss and a miss. Getting those from
+  the nested tables isn't proved, and nor is it that every item gets a row. `src/target.stet` says
+  which runs of draws can happen.
 - They end at a row's cells, the opening of the guarantee's sentence, and the list of boxes. The
-  headings, the rest of the wording, the rows of the pity table's own chances, and putting all that
-  together as a notice or a report aren't proved.
+  headings, the rest of the wording, the stated starting counts, the rows of the pity's and the
+  toss's own chances, and putting all that together as a notice or a report aren't proved.
 - They show when a chance can't be zero or one, and not that its fraction is the right one. Nor do
   they show that a certain prize is always called guaranteed, or an impossible one zero.
 
@@ -131,10 +194,10 @@ The run stops, and writes nothing, unless all of these hold.
 
 ## What's only tested
 That the exact chances and expected draws are the right ones for the file (5) is only tested,
-against a plain model that tries every state of small generated boxes (`src/model.tests`). The same
-model checks every figure that a notice prints, in both languages, and the faults that the report
-lists. Scripts run a box of real size, a protected table of 14 large weights, and a file of 1,000
-boxes.
+against a plain model that tries every state of small generated boxes, with and without a toss and a
+start (`src/model.tests`). The same model checks every figure that a notice prints, in both
+languages, and the faults that the report lists. Scripts run a box and a banner of real size, a
+protected table of 14 large weights, and a file of 1,000 boxes.
 
 The limit on a protected table is only tested, against trying every set of small tables, and on
 large ones at the limit. So are the order of the limits, and the time and memory of a refusal (7).
