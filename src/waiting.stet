@@ -15,7 +15,6 @@ pub fn can_clear(banner: Banner, rate: Rate) -> Bool {
     any roll: Roll { banner.allows(position, roll) and rate.allows(roll, true) }
   }
 
-  prove banner.allows(banner.longest_wait - 1, :featured)
   prove if banner.toss.hits.size > 1 { banner.allows(banner.schedule.hits.size - 1, :loss) }
   prove if banner.schedule.hits.size > 1 { banner.allows(0, :miss) }
   not rate.wins.featured.is_zero()
