@@ -1,7 +1,9 @@
 # Notes
 
 ## Open questions
-None.
+- Should `hide_retired` also hide an item that has weight, but that a guarantee on the first draw or
+  the first win keeps from coming? For now it keeps its rows, since nobody set a weight to 0, and
+  its published figures need correcting.
 
 ## Rules that must always hold
 1. The chances of all the outcomes of a draw add up to exactly one.
@@ -18,6 +20,10 @@ None.
    speed.
 9. I never go without a featured prize for longer than the notice says, and no shorter wait could be
    promised from zero.
+10. Every item of a box has its rows or is named as retired, never both, and the report and the
+    notice agree on which.
+11. A prize that I can win is never named as retired.
+12. `hide_retired` changes no figure of a row that stays, and nothing in a box that doesn't have it.
 
 ## Other rules
 - A guarantee counts the draws in a row that missed one nested table. Any prize drawn through that
@@ -49,8 +55,12 @@ None.
   is the same as none. A count that's negative or not whole is refused as the file is read.
 - Winning an owned item means winning it again. Owning an item outside a protected table changes
   nothing.
-- An item with a weight of 0 is shown as 0%, with "never" for its expected draws. A protected table
-  doesn't wait for it.
+- An item is retired if every way to it from the box's table passes a weight of 0, and no guarantee
+  gives it. So a weight of 0 on the pity table or the featured table doesn't retire what still comes
+  from it.
+- Without `hide_retired`, a retired item is shown as 0%, with "never" for its expected draws. A
+  protected table doesn't wait for an item with a weight of 0.
+- A notice names the owned items, retired or not, only if the box has a protected table.
 - Items are listed in the order that the file first names them, even if that's in another box.
 - Listing a protected table or an owned item twice is the same as listing it once.
 - A name has to be printable, in NFC, and have no space at either end. It can't be wholly invisible.
