@@ -102,6 +102,7 @@ pub data PrizeBox {
   no_duplicates: List<Name> = [],  // the tables with duplicate protection
   owned: List<Name> = [],          // the items that the player has before the first draw
   start: Start = Start {},
+  hide_retired: Bool = false,
 }
 
 pub PrizeBox is Json { root as "table" }

@@ -149,3 +149,14 @@ test "a damaged file is read or refused, without a panic" (position: u16, new_by
   if new_byte is some(byte) { source[at] = byte } else { source.truncate(at) }
   _ = read(source) catch _ {}
 }
+
+test "hide_retired is false unless a box says true" {
+  value = each(true, false)
+  boxes = read(valid.replace("[5]", "[5], \"hide_retired\": {value}")).boxes
+  expect boxes.map(box => box.hide_retired) == [false, value]
+}
+
+test "any other value of hide_retired is refused by name" {
+  value = each(`"yes"`, `"true"`, "1", "0", "null", "[]", `{}`)
+  expect refusal("[5]", `[5], "hide_retired": ` + value).contains("hide_retired")
+}

@@ -203,6 +203,18 @@ pub fn Game.longest_wait(self, prize: Str) -> Int {
   draws
 }
 
+// Whether weights of 0 cut off each of the item's entries, and it has stopped coming. A player who
+// owns nothing can be given whatever anyone can, so only the counts have to be tried.
+pub fn Game.is_retired(self, item: Str) -> Bool {
+  var ways = @ways(@box.root, [])
+  most = @highest_counts()
+  for misses in 0..=most.misses {
+    for losses in 0..=most.losses { ways += @draw(State { misses, losses, owned: [] }) }
+  }
+
+  not ways.any(way => way.item == item)
+}
+
 // Returns the chance that each draw gives the prize, or with `first_only`, gives it first.
 pub fn Game.by_draw(self, prize: Str, draws: Int, first_only: Bool) -> List<Ratio> {
   var states = Map.of_pairs([(@start(), of(1))]), found = List<Ratio>()

@@ -29,6 +29,7 @@ pub type Odds {
   pub readonly featured_table: Prize?,  // the same for the featured table
   pub readonly on_draw: List<Spread>,  // for each draw count, each item's chance on that very draw
   pub readonly contents: Map<Text, List<Text>>,  // the items of each table that has a rule
+  pub readonly retired: Set<Text>,  // the items that `hide_retired` leaves with no rows, in order
 }
   claim catalog.are_few_enough(@box.draws)
   claim @banner.follows(@box)
@@ -42,6 +43,13 @@ pub type Odds {
     spread.weights.size == @items.size and every index, item in @items {
       if item.target.can_come_on(@banner, @box.draws[at]) { spread.allows(index) }
     }
+  }
+
+  // **No prize is retired.** An item is named as retired only if the box asks for that, and no run
+  // of any length can win it.
+  claim if not @box.hide_retired { @retired.is_empty() }
+  claim every item in @items {
+    if @retired.has(item.name) { not item.target.can_be_won(@banner) }
   }
 
 pub fn Odds.of(prizes: Catalog, laid_out: Layout) -> Odds {
@@ -93,7 +101,19 @@ pub fn Odds.of(prizes: Catalog, laid_out: Layout) -> Odds {
     box.featured().map(featured => solver.solve(any_hit(counts_loss: false)).prize(featured.inner))
   var contents = Map<Text, List<Text>>()
   for name in box.tables_with_rules() { contents[name] = layout.items_in(prizes, box, name) }
-  Odds { box, banner, items, pity_table, featured_table, on_draw, contents }
+  retired = if box.hide_retired { retired_among(items, prizes, box) } else { Set<Text>() }
+  Odds { box, banner, items, pity_table, featured_table, on_draw, contents, retired }
+}
+
+// Returns the items that have no chance by the weights, and are never won. Neither is enough alone,
+// since a guarantee can give an item of a table with no weight, or shut out one that has weight.
+fn retired_among(items: [Prize], prizes: Catalog, box: PrizeBox) -> Set<Text> {
+  var in_use = Set.of(layout.items_in(prizes, box, box.root))
+  for item in items {
+    if item.expected_draws is not none { in_use.add(item.name) }
+  }
+
+  Set.of(items.map(item => item.name).filter(name => not in_use.has(name)))
 }
 
 // Returns each item's chance on the draw at this position among the draw counts.

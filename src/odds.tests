@@ -53,6 +53,9 @@ fn expect_same_as_model(prizes: Catalog) {
   in_box = below(prizes, prizes.boxes[0].root)
   expect odds.items.map(item => item.name)
     == samples.item_names(prizes).filter(name => in_box.has(name))
+  expect odds.retired.keys() == odds.items
+    .map(item => item.name)
+    .filter(name => { prizes.boxes[0].hide_retired and game.is_retired(name) })
   expect odds.pity_table?.name == prizes.boxes[0].pity?.inner
   expect odds.featured_table?.name == prizes.boxes[0].pity?.featured?.inner
 
@@ -215,4 +218,48 @@ test "a start is refused just when no player can have it" (
       message: "no player can have that start",
     }
   }
+}
+
+test "the retired items are the plain model's" (sketch: Sketch, nest: Nest) {
+  set_time_limit(120s)
+  expect_same_as_model(samples.hiding_retired(sketch.catalog()))
+  expect_refused_or_same_as_model(samples.hiding_retired(nest.catalog()))
+}
+
+// Returns the retired items of a banner with these two guarantees, if each name in `unweighted` has
+// a weight of 0.
+fn retired_with(unweighted: [Str], draws: Int, wins: Int) -> List<Text> {
+  var tables: Text = `
+    "all": [{"table": "event", "weight": 1}, {"item": "gold", "weight": 1}],
+    "event": [{"table": "legend", "weight": 1}, {"item": "kite", "weight": 1}],
+    "legend": [{"table": "pickup", "weight": 1}, {"item": "knight", "weight": 1}],
+    "pickup": [{"item": "dragon", "weight": 1}, {"item": "egg", "weight": 1}]
+    `
+  for name in unweighted {
+    tables = tables.replace(name + `", "weight": 1`, name + `", "weight": 0`)
+  }
+
+  featured = "\{\"table\": \"pickup\", \"guaranteed_at\": {wins}}"
+  pity = "\{\"table\": \"legend\", \"guaranteed_at\": {draws}, \"featured\": {featured}}"
+  prizes =
+    catalog.read(samples.one_box(tables, `"draws": [1], "hide_retired": true, "pity": ` + pity))
+  Odds.of(prizes, Layout.of(prizes, prizes.boxes[0])).retired.keys()
+}
+
+test "an item that a guarantee still gives isn't retired, even after the last published draw" {
+  expect retired_with(["legend"], draws: 5, wins: 2) == []
+  expect retired_with(["pickup"], draws: 5, wins: 2) == []
+  expect retired_with(["event"], draws: 5, wins: 2) == ["kite"]
+  expect retired_with(["event", "legend", "pickup", "egg"], draws: 5, wins: 2) == ["kite", "egg"]
+}
+
+test "an item that a guarantee shuts out is retired only if it has no weight either" {
+  expect retired_with([], draws: 1, wins: 1) == []
+  expect retired_with(["gold"], draws: 1, wins: 1) == ["gold"]
+  expect retired_with(["legend"], draws: 5, wins: 1) == ["knight"]
+}
+
+test "an owned item that waits for the others isn't retired" {
+  odds = odds_with(`"draws": [1], "owned": ["shield"], "hide_retired": true, ` + protected)
+  expect odds.figures("shield")[0] == whole(0) and odds.retired.is_empty()
 }

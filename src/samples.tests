@@ -28,6 +28,11 @@ pub fn file_with(fields: Str) -> Text {
 
 pub fn catalog_with(fields: Str) -> Catalog { catalog.read(file_with(fields)) }
 
+pub fn hiding_retired(take prizes: Catalog) -> Catalog {
+  prizes.boxes[0].hide_retired = true
+  prizes
+}
+
 // Returns a file with these tables, and one box that draws from "all" and has these further fields.
 pub fn one_box(tables: Str, fields: Str) -> Text {
   box = `{"id": "box", "name": "Box", "table": "all", ` + fields + "}"
