@@ -835,3 +835,244 @@ test "a start is only refused after the last of the limits" with scenarios {
     `box: the protected table "rare" has too many different weights`,
   )
 }
+
+test "retired items are named on one line, and don't widen a column" with scenarios {
+  source = `
+    {
+      "tables": {
+        "all": [
+          {"item": "gold", "weight": 3}, {"item": "harvest lantern", "weight": 0},
+          {"item": "potion", "weight": 1}, {"item": "kite", "weight": 0}
+        ]
+      },
+      "boxes": [
+        {"id": "daily", "name": "Daily Box", "table": "all", "draws": [1, 2], "hide_retired": true}
+      ]
+    }
+    `
+
+  report = """
+    daily (Daily Box)
+
+    Prize   On draw 1  On draw 2
+    gold       75.00%     75.00%
+    potion     25.00%     25.00%
+
+    Prize   Within 1  Within 2  Expected draws
+    gold      75.00%    93.75%            1.33
+    potion    25.00%    43.75%            4.00
+
+    Retired: harvest lantern, kite
+
+    Notices that need correcting: 0 of 1
+
+    """
+
+  expect_report(source, report)
+}
+
+test "a table's weight of 0 retires those of its items that have no other entry in use"
+    with scenarios {
+  source = `
+    {
+      "tables": {
+        "spring": [
+          {"item": "kite", "weight": 2}, {"item": "potion", "weight": 1},
+          {"item": "부채", "weight": 1}
+        ],
+        "all": [
+          {"item": "gold", "weight": 4}, {"item": "lantern", "weight": 0},
+          {"table": "spring", "weight": 0}, {"item": "potion", "weight": 1}
+        ]
+      },
+      "boxes": [
+        {"id": "daily", "name": "Daily Box", "table": "all", "draws": [1, 3], "hide_retired": true}
+      ]
+    }
+    `
+
+  report = """
+    daily (Daily Box)
+
+    Prize   On draw 1  On draw 3
+    potion     20.00%     20.00%
+    gold       80.00%     80.00%
+
+    Prize   Within 1  Within 3  Expected draws
+    potion    20.00%    48.80%            5.00
+    gold      80.00%    99.20%            1.25
+
+    Retired: kite, 부채, lantern
+
+    Notices that need correcting: 0 of 1
+
+    """
+
+  expect_report(source, report)
+}
+
+test "each box has its own retired items, though they share tables" with scenarios {
+  source = `
+    {
+      "places": 1,
+      "tables": {
+        "now": [
+          {"item": "gold", "weight": 1}, {"item": "gem", "weight": 1},
+          {"table": "spring", "weight": 0}
+        ],
+        "rerun": [{"item": "gold", "weight": 3}, {"table": "spring", "weight": 1}],
+        "spring": [{"item": "kite", "weight": 1}, {"item": "lantern", "weight": 0}]
+      },
+      "boxes": [
+        {"id": "now", "name": "Now Box", "table": "now", "draws": [1], "hide_retired": true},
+        {"id": "rerun", "name": "Rerun Box", "table": "rerun", "draws": [1], "hide_retired": true},
+        {"id": "audit", "name": "Audit Box", "table": "now", "draws": [1], "hide_retired": false}
+      ]
+    }
+    `
+
+  report = """
+    now (Now Box)
+
+    Prize  On draw 1
+    gold       50.0%
+    gem        50.0%
+
+    Prize  Within 1  Expected draws
+    gold      50.0%             2.0
+    gem       50.0%             2.0
+
+    Retired: kite, lantern
+
+    rerun (Rerun Box)
+
+    Prize  On draw 1
+    gold       75.0%
+    kite       25.0%
+
+    Prize  Within 1  Expected draws
+    gold      75.0%             1.3
+    kite      25.0%             4.0
+
+    Retired: lantern
+
+    audit (Audit Box)
+
+    Prize    On draw 1
+    gold         50.0%
+    gem          50.0%
+    kite          0.0%
+    lantern       0.0%
+
+    Prize    Within 1  Expected draws
+    gold        50.0%             2.0
+    gem         50.0%             2.0
+    kite         0.0%           never
+    lantern      0.0%           never
+
+    Notices that need correcting: 0 of 3
+
+    """
+
+  expect_report(source, report)
+}
+
+test "a box with no retired item has no line for them" with scenarios {
+  source = `
+    {
+      "tables": {
+        "all": [{"item": "gold", "weight": 3}, {"item": "potion", "weight": 1}]
+      },
+      "boxes": [
+        {"id": "daily", "name": "Daily Box", "table": "all", "draws": [1], "hide_retired": true}
+      ]
+    }
+    `
+
+  report = """
+    daily (Daily Box)
+
+    Prize   On draw 1
+    gold       75.00%
+    potion     25.00%
+
+    Prize   Within 1  Expected draws
+    gold      75.00%            1.33
+    potion    25.00%            4.00
+
+    Notices that need correcting: 0 of 1
+
+    """
+
+  expect_report(source, report)
+}
+
+test "a banner keeps its \"Any from\" rows, and its player may own a retired item" with scenarios {
+  source = `
+    {
+      "tables": {
+        "all": [{"table": "legend", "weight": 1}, {"item": "gold", "weight": 3}],
+        "legend": [{"table": "pickup", "weight": 1}, {"table": "standard", "weight": 1}],
+        "pickup": [{"item": "dragon", "weight": 1}, {"item": "phoenix", "weight": 0}],
+        "standard": [
+          {"item": "knight", "weight": 1}, {"item": "archer", "weight": 1},
+          {"item": "monk", "weight": 0}
+        ]
+      },
+      "boxes": [
+        {
+          "id": "banner", "name": "Banner Box", "table": "all", "draws": [1, 4],
+          "pity": {
+            "table": "legend", "guaranteed_at": 2,
+            "featured": {"table": "pickup", "guaranteed_at": 2}
+          },
+          "no_duplicates": ["standard"], "owned": ["monk", "knight"], "hide_retired": true
+        }
+      ]
+    }
+    `
+
+  report = """
+    banner (Banner Box)
+
+    Prize         On draw 1         On draw 4
+    gold             75.00%  75.00% -> 29.30%
+    dragon           12.50%  12.50% -> 51.25%
+    knight   6.25% -> 0.00%    6.25% -> 1.81%
+    archer  6.25% -> 12.50%   6.25% -> 17.65%
+
+    Prize                   Within 1              Within 4  Expected draws
+    Any from legend           25.00%  68.36% -> guaranteed    4.00 -> 1.75
+    Any from pickup           12.50%  41.38% -> guaranteed    8.00 -> 2.63
+    gold                      75.00%                99.61%            1.33
+    dragon                    12.50%  41.38% -> guaranteed    8.00 -> 2.63
+    knight            6.25% -> 0.00%       22.75% -> 2.00%  16.00 -> 14.00
+    archer           6.25% -> 12.50%      22.75% -> 76.98%   16.00 -> 3.50
+
+    Retired: phoenix, monk
+
+    Notices that need correcting: 1 of 1
+      banner (Banner Box): 18 wrong figures
+
+    """
+
+  expect_report(source, report)
+}
+
+test "a hide_retired that isn't true or false is refused" with scenarios {
+  source = `
+    {
+      "tables": {
+        "all": [{"item": "gold", "weight": 3}, {"item": "kite", "weight": 0}]
+      },
+      "boxes": [
+        {"id": "daily", "name": "Daily Box", "table": "all", "draws": [1], "hide_retired": "yes"}
+      ]
+    }
+    `
+
+  with_file(source, () => {
+    found = run_command("in.json")
+    expect found.exit_code == 1 and found.stdout == "" and found.stderr.contains("hide_retired")
+  })
+}

@@ -128,6 +128,19 @@ fn one_draw(items: [Figures], at: Size) -> Spread {
   Spread.of(items.map(item => item.on_draw[at])) else panic("a draw gives one item")
 }
 
+// Returns the positions of the items that have rows, in both the report and the notice.
+pub fn Odds.items_with_rows(self) -> List<Size> {
+  // **Rows or retired,** and never both.
+  claim every at, item in @items { result.has(at) != @retired.has(item.name) }
+
+  var found = List<Size>()
+  for at, item in @items {
+    if not @retired.has(item.name) { found.push(at) }
+  }
+
+  found
+}
+
 // Returns the chance that the draw at each count gives this item.
 pub fn Odds.chances_on_draw(self, item: Size) -> List<Chance> {
   require item < @items.size

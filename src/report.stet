@@ -24,12 +24,18 @@ fn box_section(compared: Comparison) -> Text {
   ]
   if compared.pity_table is some(row) { within.push(within_row("Any from {row.name}", row)) }
   if compared.featured_table is some(row) { within.push(within_row("Any from {row.name}", row)) }
-  for row in compared.items {
+  for item in compared.odds.items_with_rows() {
+    row = compared.items[item]
     on_draw.push([row.name] + row.on_draw.map(figure => cell(figure)))
     within.push(within_row(row.name, row))
   }
 
   "{title(compared)}\n\n{display.table_text(on_draw)}\n{display.table_text(within)}\n"
+    + retired_line(compared.odds.retired.keys())
+}
+
+fn retired_line(names: [Text]) -> Text {
+  if names.is_empty() { "" } else { "Retired: {names.join(", ")}\n\n" }
 }
 
 table description(fault: Fault) -> (Str, Str) {

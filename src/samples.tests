@@ -60,6 +60,11 @@ pub fn item_names(prizes: Catalog) -> List<Text> {
   names
 }
 
+// Returns each line's words, so that two tables compare equal whatever their columns' widths.
+pub fn words_by_line(text: Str) -> List<List<Text>> {
+  text.lines().map(line => line.words().map(word => Text(word)))
+}
+
 // Returns the tables that have an "Any from" row.
 pub fn table_rows(box: PrizeBox) -> List<Text> {
   [box.pity?.inner, box.pity?.featured?.inner].filter_map(row => row.map(name => Text(name)))
