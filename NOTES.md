@@ -48,7 +48,8 @@
   through that table, and only then counts for "Any from". The same goes for the featured table and
   the losses.
 - A "holds" line goes by its table's own weights, and the pity table's adds the featured table's
-  items. So it still lists the others if a featured `guaranteed_at` of 1 keeps them from coming.
+  items. So it still lists the others if a featured `guaranteed_at` of 1 keeps them from coming,
+  and it still lists an item that's retired by a weight of 0 above that table.
 - A featured table that's the pity table itself, or isn't in the box at all, is refused as not being
   only inside the pity table. A name that's no table in the file is refused as any other is.
 - A notice says that the count starts at zero only if both starting counts are 0. A `start` of zeros

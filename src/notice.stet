@@ -64,6 +64,9 @@ fn rules(odds: Odds) -> List<Phrase> {
     }
   }
 
+  // They end by naming the retired items, just if there are any.
+  claim (result.last() is some(:retired(_))) == not odds.retired.is_empty()
+
   box = odds.box
   var found = List<Phrase>()
   for name, items in odds.contents { found.push(:holds(name, items.join(", "))) }
@@ -93,6 +96,7 @@ fn rules(odds: Odds) -> List<Phrase> {
     found.push(:owns(Set.of(box.owned).keys().join(", ")))
   }
 
+  if not odds.retired.is_empty() { found.push(:retired(odds.retired.keys().join(", "))) }
   found
 }
 
@@ -113,7 +117,7 @@ fn Notice.schedule_table(self, heading: Phrase, column: Phrase, chances: Schedul
 
 fn Notice.on_draw_table(self) -> Text {
   counts = @odds.box.draws.map(count => @say(:on_draw_column(count)))
-  rows = List.filled_by(@odds.items.size, item => @on_draw_row(item))
+  rows = @odds.items_with_rows().map(item => @on_draw_row(item))
   @line(:on_draw_heading) + display.table_text([[@say(:prize_column)] + counts] + rows)
 }
 
@@ -147,7 +151,11 @@ fn Notice.within_table(self) -> Text {
     rows.push(@within_row(@say(:any_from(prize.name)), prize))
   }
 
-  for item in @odds.items { rows.push(@within_row(item.name, item)) }
+  for at in @odds.items_with_rows() {
+    item = @odds.items[at]
+    rows.push(@within_row(item.name, item))
+  }
+
   @line(:within_heading) + display.table_text(rows)
 }
 

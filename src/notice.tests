@@ -403,3 +403,67 @@ test "every printed figure is the plain model's, rounded once" (sketch: Sketch, 
     expect_notice_of_model(Catalog { ..sketch.catalog(), places }, language)
   }
 }
+
+const retired_tables = `
+  "all": [
+    {"item": "gold", "weight": 1}, {"item": "harvest lantern", "weight": 0},
+    {"table": "spring", "weight": 0}
+  ],
+  "spring": [{"item": "kite", "weight": 1}]
+  `
+
+fn notice_hiding_retired(fields: Str, language: Language = :en) -> Text {
+  source = samples.one_box(retired_tables, `"hide_retired": true, ` + fields)
+  notice_of(catalog.read(source), language)
+}
+
+test "retired items are named in the last rule, and don't widen a column" {
+  expect notice_hiding_retired(`"draws": [1]`) == """
+    Box: prize odds
+
+    - Every draw is independent.
+    - No longer available: harvest lantern, kite.
+
+    Chance that a given draw gives each prize
+    Prize      Draw 1
+    gold   guaranteed
+
+    Chance of winning each prize at least once
+    Prize      1 draw  Expected draws
+    gold   guaranteed            1.00
+
+    Figures are rounded, so a column may not add up to exactly 100%.
+
+    """
+}
+
+test "the other rules still name a retired item that's owned, or whose table is retired" {
+  found = notice_hiding_retired(`"draws": [1], "no_duplicates": ["spring"], "owned": ["kite"]`)
+  expect found.split_text("\n\n")[1].lines() == [
+    "- [spring] holds kite.",
+    "- [spring] gives no item that you own, until you own all of its items.",
+    "- These odds are for a player who starts with only kite.",
+    "- No longer available: harvest lantern, kite.",
+  ]
+}
+
+test "hide_retired swaps the retired items' rows for one rule, and changes nothing else" (
+  sketch: Sketch,
+) {
+  set_time_limit(120s)
+  prizes = sketch.catalog()
+  retired = samples.item_names(prizes).filter(name => Game(prizes).is_retired(name))
+  for language in Language.all {
+    var sections = notice_of(prizes, language).split_text("\n\n").map(section => Text(section))
+    if not retired.is_empty() {
+      sections[1] += match language {
+        :en => "\n- No longer available: {retired.join(", ")}."
+        :ko => "\n- 더 이상 획득할 수 없는 아이템: {retired.join(", ")}"
+      }
+    }
+
+    expect samples.words_by_line(notice_of(samples.hiding_retired(prizes), language))
+      == samples.words_by_line(sections.join("\n\n"))
+        .filter(words => words.is_empty() or not retired.has(words[0]))
+  }
+}

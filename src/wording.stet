@@ -16,6 +16,7 @@ pub type Phrase =
   | independent
   | owns_nothing
   | owns(items: Text)
+  | retired(items: Text)
   | schedule_heading(group: Text)
   | toss_heading(group: Text, featured: Text)
   | on_draw_heading
@@ -86,6 +87,7 @@ fn english(phrase: Phrase) -> Text {
     :independent => "Every draw is independent."
     :owns_nothing => "These odds are for a player who starts with no items."
     :owns(items) => "These odds are for a player who starts with only {items}."
+    :retired(items) => "No longer available: {items}."
     :schedule_heading(group) =>
       "Chance of a prize from [{group}], counting draws since the last one"
     :toss_heading(group, featured) =>
@@ -127,6 +129,7 @@ fn korean(phrase: Phrase) -> Text {
     :independent => "모든 뽑기는 독립 시행입니다."
     :owns_nothing => "보유한 아이템이 없는 이용자 기준입니다."
     :owns(items) => "다음 아이템만 보유한 이용자 기준입니다: {items}"
+    :retired(items) => "더 이상 획득할 수 없는 아이템: {items}"
     :schedule_heading(group) => "[{group}] 보상의 회차별 확률 (마지막 획득 이후)"
     :toss_heading(group, featured) =>
       "[{group}] 보상이 [{featured}]에서 나올 당첨 회차별 확률 (마지막 [{featured}] 획득 이후)"
