@@ -108,8 +108,16 @@ pub fn Odds.of(prizes: Catalog, laid_out: Layout) -> Odds {
 // Returns the items that have no chance by the weights, and are never won. Neither is enough alone,
 // since a guarantee can give an item of a table with no weight, or shut out one that has weight.
 fn retired_among(items: [Prize], prizes: Catalog, box: PrizeBox) -> Set<Text> {
+  claim if succeeds {
+    every item in items {
+      if result.has(item.name) { item.expected_draws is none }
+    }
+  }
+
   var in_use = Set.of(layout.items_in(prizes, box, box.root))
-  for item in items {
+  for at, item in items {
+    invariant every done in items[..at] { done.expected_draws is none or in_use.has(done.name) }
+
     if item.expected_draws is not none { in_use.add(item.name) }
   }
 
