@@ -47,6 +47,17 @@ against the game's server before you publish a notice.**
 | `start` | Optional. The `misses` and `losses` in a row that the player carries over. Each is 0 by default. |
 | `no_duplicates` | Optional. The tables that give no owned item until all their items are owned. |
 | `owned` | Optional. The items that the player has before the first draw. |
+| `hide_retired` | Optional. With `true`, the box's retired items are named on one line, and have no rows. The default is `false`. |
+
+## Retired items
+To retire an item, set its weight to 0, or the weight of a table that holds it. In a box with
+`"hide_retired": true`, it then has no rows. The box's section of the report ends with a line such
+as `Retired: lantern, kite`, and the notice's rules end with `- No longer available: lantern, kite.`
+The other rows keep their figures, and the "Any from" rows always stay.
+
+Each box is judged alone. An item isn't retired if another of its entries in the box is still in
+use, or if a guarantee still gives it, as one does from a pity table or a featured table whose
+weight is 0. `owned` may name a retired item.
 
 ## A pickup banner
 In `examples/banner.json`, half of the legends are the featured dragon, and after a lost toss the
@@ -159,6 +170,10 @@ numbers are those of the rules in NOTES.md.
 - **The featured wait (9).** A notice's rules guarantee the featured table within the pity's wait
   times the wins needed. From any start, no run has that many draws in a row without a featured
   prize. From zero, any fewer draws can fail to give one.
+- **No prize is retired (10, 11).** An item is picked as retired only if its box has `hide_retired`
+  and no run of any length can win it. Just the other items are picked to have rows. A notice's
+  rules end with the one on retired items exactly when some were picked. That the right ones are
+  picked among those that can't be won is only tested.
 - **Rounding (5).** The digits of a chance or of expected draws are the nearest to the fraction that
   was worked out. A chance gets `<` or `>` instead if rounding would make it 0% or 100%.
 - **The right notices are listed (6).** A box is picked for the list exactly when one of the old
@@ -198,6 +213,9 @@ against a plain model that tries every state of small generated boxes, with and 
 start (`src/model.tests`). The same model checks every figure that a notice prints, in both
 languages, and the faults that the report lists. Scripts run a box and a banner of real size, a
 protected table of 14 large weights, and a file of 1,000 boxes.
+
+That model also says which items are retired. On generated boxes, `hide_retired` has to swap just
+their rows for the line that names them, in the report and in both languages' notices (10, 12).
 
 The limit on a protected table is only tested, against trying every set of small tables, and on
 large ones at the limit. So are the order of the limits, and the time and memory of a refusal (7).
