@@ -212,7 +212,7 @@ That the exact chances and expected draws are the right ones for the file (5) is
 against a plain model that tries every state of small generated boxes, with and without a toss and a
 start (`src/model.tests`). The same model checks every figure that a notice prints, in both
 languages, and the faults that the report lists. Scripts run a box and a banner of real size, a
-protected table of 14 large weights, and a file of 1,000 boxes.
+protected table of 14 large weights, a box with 25,000 retired items, and a file of 1,000 boxes.
 
 That model also says which items are retired. On generated boxes, `hide_retired` has to swap just
 their rows for the line that names them, in the report and in both languages' notices (10, 12).
