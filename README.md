@@ -151,15 +151,16 @@ protected table of different weights, with a guarantee at 90 and draws 1, 10 and
 
 ## What's proved
 These are about the Stet code, for calls that return. Nothing is proved about the Python. The
-numbers are those of the rules in NOTES.md.
+numbers are those of the rules in NOTES.md. In this section, a *run* is a series of draws that can
+happen to a player.
 
 - **The chances add up to one (1).** From every state a player can be in, the chances of a draw's
   outcomes add up to exactly one, so the calculation never loses or invents any from draw to draw.
-- **No false promise (2).** In either language, a notice's cell for winning a prize within N draws
-  says guaranteed only if no run of N draws can miss that prize. Its cell for one draw says so only
-  if that draw can give none of the other listed items. A new chance is never written as 100%.
-- **No hidden prize (3).** Those cells show zero only if no such run, or that draw, can give the
-  prize. Its expected draws say never only if no run of any length can.
+- **No false promise (2).** In either language, a prize's row in a notice says guaranteed within N
+  draws only if no run of N draws can miss it. It says guaranteed on one draw only if that draw can
+  give none of the other items. A new chance is never written as 100%.
+- **No hidden prize (3).** That row shows a chance of zero only if those draws can't give the prize.
+  Its expected draws say "never" only if no run of any length can win it.
 - **The guarantee is the file's (2).** The pity table's chance on each draw is its base chance with
   the file's `percent`, `after` and `guaranteed_at` applied. A notice's rules have "guaranteed
   within N draws" exactly when the box has a pity, and for the pity table N is the first draw that
@@ -170,12 +171,12 @@ numbers are those of the rules in NOTES.md.
 - **The featured wait (9).** A notice's rules guarantee the featured table within the pity's wait
   times the wins needed. From any start, no run has that many draws in a row without a featured
   prize. From zero, any fewer draws can fail to give one.
-- **No prize is retired (10, 11).** An item is picked as retired only if its box has `hide_retired`
-  and no run of any length can win it. Just the other items are picked to have rows. A notice's
-  rules end with the one on retired items exactly when some were picked. That the right ones are
-  picked among those that can't be won is only tested.
-- **Rounding (5).** The digits of a chance or of expected draws are the nearest to the fraction that
-  was worked out. A chance gets `<` or `>` instead if rounding would make it 0% or 100%.
+- **A prize that can be won isn't retired (10, 11).** An item counts as retired only if its box has
+  `hide_retired` and no run can win it. Every other item is chosen to have rows, and no retired one
+  is. A notice has its "No longer available" line exactly when some item is retired. The names on
+  that line are only tested, and so is which of the items that can't be won count as retired.
+- **Rounding (5).** Turning a fraction into digits gives the nearest figure. A chance gets `<` or `>`
+  instead if rounding would make it 0% or 100%.
 - **The right notices are listed (6).** A box is picked for the list exactly when one of the old
   figures that it's compared with isn't the new one correctly rounded, or says 0% or 100% when that
   isn't exactly so. That covers every item, the pity table, the featured table, every draw count and
@@ -185,18 +186,21 @@ numbers are those of the rules in NOTES.md.
   beyond its limit, and the check of a start refuses exactly the counts that are too high.
 - **A refusal doesn't wait for other boxes' odds (7).** None are worked out until every box has been
   through the checks of its rules and limits.
-- **Only notices are written,** and only once every box has been accepted. No file is removed.
+- **Only notices are written,** and only once every box has been accepted. No file is removed. That
+  each notice goes to its own box's file is only tested.
 
 The proofs stop at these places. What lies beyond each is only tested.
 - They start from the flattened box: the base chances of the pity table and the featured table, and
   each item's or protected table's chance on a featured win, a loss and a miss. Getting those from
   the nested tables isn't proved, and nor is it that every item gets a row. `src/target.stet` says
   which runs of draws can happen.
-- They end at a row's cells, the opening of the guarantee's sentence, and the list of boxes. The
-  headings, the rest of the wording, the stated starting counts, the rows of the pity's and the
-  toss's own chances, and putting all that together as a notice or a report aren't proved.
-- They show when a chance can't be zero or one, and not that its fraction is the right one. Nor do
-  they show that a certain prize is always called guaranteed, or an impossible one zero.
+- They don't show that a printed chance or expected number of draws is the right number: that the
+  fraction is right, that it's in the right cell, or that it has the file's `places`. Of a prize's
+  figures, they only show that "guaranteed", zero and "never" are true where a notice says them.
+  They don't show that every certain prize is called guaranteed, or every impossible one zero.
+- They don't cover putting a notice or the report together, such as which rows are printed and
+  whether the two agree. Nor do they cover the headings, the stated starting counts, the two tables
+  of the pity's and the toss's own chances, or any wording but the opening of a guarantee.
 
 ## What's checked on every run
 The run stops, and writes nothing, unless all of these hold.
