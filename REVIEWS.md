@@ -65,3 +65,59 @@ Each of these was seen, and may be as intended.
   item that the player has. It does only if the box has a protected table.
 - **Is a minute acceptable for 100,000 independent draws?** A box with no rules and 20 different
   weights out of a million took 75 s. The old module gives its figures in under 2 s.
+
+## 2027-01-07, at c92ce68
+This looked where the review above didn't. No wrong figure was found. There are two more bugs, both
+about time and memory. The code hasn't changed, so the three above are still open.
+
+### What was tried
+- 5,228 accepted random boxes, against another model in Python. They had `places` of 0 to 3 and 18,
+  weights up to 2^63 − 1, weights chosen for rounding ties, rises that end within 10^-15 of 100%, and
+  percents with exponents. It agreed on every prize's row, the pity's and the toss's own tables, the
+  counts of faults and the lining up of columns. Two thirds of the notices were Korean.
+- Forms of the options, paths that aren't UTF-8, ids of up to 252 letters, closed streams, an empty
+  environment, stray Python modules, and the program run through a link or without `main.foreign`.
+- SIGINT, SIGTERM and SIGKILL while 200 notices were being replaced, 30 times. Every notice stayed
+  whole, and the next run cleared up. Replacing the input during a run changed nothing. Killing Python
+  during a call stopped the run with 101, and nothing was written.
+- 400,000 items in one table, tables nested 1,000 deep, 2,000 equal items in a protected table, and
+  1,000 boxes that share one table.
+
+### Bugs, worst first
+1. **Refusing a small file takes 1.9 GB, if many boxes share a large table.**
+
+       tables = {"all": [{"item": f"c{k}", "weight": 1 + k % 3} for k in range(5000)]}
+       boxes = [{"id": f"b{k}", "name": "B", "table": "all", "draws": [1, 10]} for k in range(1000)]
+       boxes[-1]["draws"] = [100001]
+
+   Rule 7 in NOTES.md says that it's refused within seconds and in little memory. Neither of its
+   exceptions applies, since there's no nested table and no long weight. The file has 222 KB, and the
+   right message came after 40 s and 1.9 GB. With 2,000 items it took 19 s and 780 MB, against 0.1 s
+   and 15 MB for the bad box alone. After 999 boxes of two items with a guarantee at 10,000, it took
+   390 MB.
+
+2. **A box of 600 items with no rules takes over two minutes and 1.6 GB for 10,000 draws.**
+
+       tables = {f"t{k}": [{"item": f"i{k}_{i}", "weight": 7**(20 * k + i + 6) % 99991}
+                           for i in range(20)] for k in range(30)}
+       tables["all"] = [{"table": f"t{k}", "weight": 1} for k in range(30)]
+       box = {"id": "b", "name": "B", "table": "all", "draws": [1, 10, 100, 10000]}
+
+   Seconds would do: the old module works out the same figures, in exact fractions, in 4 s. It took
+   147 s. With 100 tables of 10 such items, 3,000 draws took 92 s and 2.2 GB, against the old module's
+   1 s, and 1,000 draws took 18 s and 820 MB. This is the last question above, but at draw counts that
+   a notice could well have. README.md warns that a box can be slow, but not of gigabytes.
+
+### For the owner to decide
+Each of these was seen, and may be as intended.
+- **Should a notice say that an item can come from outside the table that "holds" it?** With gem both
+  inside and outside the pity table, it says `[leg] holds gem, dragon.`, and gives `Any from [leg]`
+  10.00% but gem 95.00%. NOTES.md has the rule, but a player isn't told which gems restart the count.
+- **Should `start` have to agree with `owned`?** Where every loss gives an item of a protected table,
+  a start of one loss with nothing owned is accepted. The notice is then for a player who "already has
+  1 loss" and "starts with no items", though a real one would own an item and have other odds.
+- **Should a run that stops partway leave old and new notices together?** It does after a signal. An
+  id of 252 letters is accepted too, and stops the run with 3 once the earlier notices are written.
+- **Is a long wait worth minutes for a single draw?** With a guarantee at 10,000, `"draws": [1]` and a
+  protected table of 100 equal items outside the pity table, a box took 66 s. With 200 items it was
+  stopped after 250 s, and with 1,000 after 150 s, at 3 GB.
