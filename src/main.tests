@@ -1076,3 +1076,114 @@ test "a hide_retired that isn't true or false is refused" with scenarios {
     expect found.exit_code == 1 and found.stdout == "" and found.stderr.contains("hide_retired")
   })
 }
+
+// Returns the lines of the box's rules, in its notice in this language.
+fn rules_in(source: Str, id: Str, language: Language) -> List<Text> {
+  var rules = List<Text>()
+  with_file(source, () => {
+    expect run_command("in.json --out out --language {language.name}").exit_code == 0
+    notice = read_file("out/{id}.txt") else panic("it was written")
+    rules = notice.split_text("\n\n")[1].lines().map(line => Text(line))
+  })
+
+  rules
+}
+
+test "a notice doesn't mention a protected table whose items are all retired" with scenarios {
+  source = `
+    {
+      "tables": {
+        "all": [
+          {"table": "spring", "weight": 0}, {"table": "summer", "weight": 1},
+          {"item": "gold", "weight": 3}
+        ],
+        "spring": [{"item": "kite", "weight": 1}, {"item": "fan", "weight": 1}],
+        "summer": [{"item": "shell", "weight": 1}, {"item": "hat", "weight": 1}]
+      },
+      "boxes": [
+        {
+          "id": "daily", "name": "Daily Box", "table": "all", "draws": [1, 2],
+          "no_duplicates": ["spring", "summer"], "owned": ["kite"], "hide_retired": true
+        }
+      ]
+    }
+    `
+
+  report = """
+    daily (Daily Box)
+
+    Prize  On draw 1  On draw 2
+    gold      75.00%     75.00%
+    shell     12.50%     12.50%
+    hat       12.50%     12.50%
+
+    Prize  Within 1          Within 2  Expected draws
+    gold     75.00%            93.75%            1.33
+    shell    12.50%  23.44% -> 25.00%    8.00 -> 6.00
+    hat      12.50%  23.44% -> 25.00%    8.00 -> 6.00
+
+    Retired: kite, fan
+
+    Notices that need correcting: 1 of 1
+      daily (Daily Box): 4 wrong figures
+
+    """
+
+  expect_report(source, report)
+  expect rules_in(source, "daily", :en) == [
+    "- [summer] holds shell, hat.",
+    "- [summer] gives no item that you own, until you own all of its items.",
+    "- These odds are for a player who starts with only kite.",
+    "- No longer available: kite, fan.",
+  ]
+
+  expect rules_in(source, "daily", :ko) == [
+    "- [summer] 구성품: shell, hat",
+    "- [summer] 구성품을 모두 모을 때까지 보유한 아이템은 나오지 않습니다.",
+    "- 다음 아이템만 보유한 이용자 기준입니다: kite",
+    "- 더 이상 획득할 수 없는 아이템: kite, fan",
+  ]
+}
+
+test "a pity table isn't said to hold its retired item" with scenarios {
+  source = `
+    {
+      "tables": {
+        "all": [{"table": "legend", "weight": 0}, {"item": "gold", "weight": 1}],
+        "legend": [{"item": "knight", "weight": 1}, {"table": "pickup", "weight": 1}],
+        "pickup": [{"item": "dragon", "weight": 1}]
+      },
+      "boxes": [
+        {
+          "id": "banner", "name": "Banner Box", "table": "all", "draws": [1, 3],
+          "pity": {"table": "legend", "guaranteed_at": 3, "featured": {"table": "pickup", "guaranteed_at": 1}},
+          "hide_retired": true
+        }
+      ]
+    }
+    `
+
+  report = """
+    banner (Banner Box)
+
+    Prize    On draw 1            On draw 3
+    gold    guaranteed     100.00% -> 0.00%
+    dragon       0.00%  0.00% -> guaranteed
+
+    Prize              Within 1             Within 3  Expected draws
+    Any from legend       0.00%  0.00% -> guaranteed   never -> 3.00
+    Any from pickup       0.00%  0.00% -> guaranteed   never -> 3.00
+    gold             guaranteed           guaranteed            1.00
+    dragon                0.00%  0.00% -> guaranteed   never -> 3.00
+
+    Retired: knight
+
+    Notices that need correcting: 1 of 1
+      banner (Banner Box): 8 wrong figures
+
+    """
+
+  expect_report(source, report)
+  expect rules_in(source, "banner", :en)[0] == "- [legend] holds dragon."
+  expect rules_in(source, "banner", :ko)[0] == "- [legend] 구성품: dragon"
+}
