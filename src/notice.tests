@@ -437,17 +437,40 @@ test "retired items are named in the last rule, and don't widen a column" {
     """
 }
 
-test "the other rules still name a retired item that's owned, or whose table is retired" {
+test "a retired item is still named as owned, though its protected table has no rule" {
   found = notice_hiding_retired(`"draws": [1], "no_duplicates": ["spring"], "owned": ["kite"]`)
   expect found.split_text("\n\n")[1].lines() == [
-    "- [spring] holds kite.",
-    "- [spring] gives no item that you own, until you own all of its items.",
     "- These odds are for a player who starts with only kite.",
     "- No longer available: harvest lantern, kite.",
   ]
 }
 
-test "hide_retired swaps the retired items' rows for one rule, and changes nothing else" (
+// Returns what hide_retired should make of a notice's rules, if these items are retired.
+fn rules_without(rules: Str, retired: [Text], language: Language) -> Text {
+  (holds, unavailable, end) = match language {
+    :en => ("] holds ", "- No longer available: ", ".")
+    :ko => ("] 구성품: ", "- 더 이상 획득할 수 없는 아이템: ", "")
+  }
+
+  var kept = List<Text>(), emptied = List<Text>()
+  for line in rules.lines() {
+    if line.cut_text(holds) is (group, some(items)) {
+      left = items.trim_suffix(end).split_text(", ").filter(item => not retired.has(item))
+      if left.is_empty() {
+        emptied.push("{group}] ")
+      } else {
+        kept.push("{group}{holds}{left.join(", ")}{end}")
+      }
+    } else if not emptied.any(group => line.starts_with(group)) {
+      kept.push(line)
+    }
+  }
+
+  if not retired.is_empty() { kept.push("{unavailable}{retired.join(", ")}{end}") }
+  kept.join("\n")
+}
+
+test "hide_retired names the retired items in one rule, and takes them out of the rows and tables" (
   sketch: Sketch,
 ) {
   set_time_limit(120s)
@@ -455,13 +478,7 @@ test "hide_retired swaps the retired items' rows for one rule, and changes nothi
   retired = samples.item_names(prizes).filter(name => Game(prizes).is_retired(name))
   for language in Language.all {
     var sections = notice_of(prizes, language).split_text("\n\n").map(section => Text(section))
-    if not retired.is_empty() {
-      sections[1] += match language {
-        :en => "\n- No longer available: {retired.join(", ")}."
-        :ko => "\n- 더 이상 획득할 수 없는 아이템: {retired.join(", ")}"
-      }
-    }
-
+    sections[1] = rules_without(sections[1], retired, language)
     expect samples.words_by_line(notice_of(samples.hiding_retired(prizes), language))
       == samples.words_by_line(sections.join("\n\n"))
         .filter(words => words.is_empty() or not retired.has(words[0]))

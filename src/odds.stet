@@ -52,6 +52,11 @@ pub type Odds {
     if @retired.has(item.name) { not item.target.can_be_won(@banner) }
   }
 
+  // **Nothing retired is on offer.** No table is said to hold a retired item.
+  claim every _, names in @contents {
+    every name in names { not @retired.has(name) }
+  }
+
 pub fn Odds.of(prizes: Catalog, laid_out: Layout) -> Odds {
   claim if succeeds {
     result.box == laid_out.box and result.banner == laid_out.banner
