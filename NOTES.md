@@ -1,9 +1,7 @@
 # Notes
 
 ## Open questions
-- Should `hide_retired` also hide an item that has weight, but that a guarantee on the first draw or
-  the first win keeps from coming? For now it keeps its rows, since nobody set a weight to 0, and
-  its published figures need correcting.
+None.
 
 ## Rules that must always hold
 1. The chances of all the outcomes of a draw add up to exactly one.
@@ -24,6 +22,7 @@
     notice agree on which.
 11. A prize that I can win is never named as retired.
 12. `hide_retired` changes no figure of a row that stays, and nothing in a box that doesn't have it.
+13. No notice says that a table holds an item that it names as retired.
 
 ## Other rules
 - A guarantee counts the draws in a row that missed one nested table. Any prize drawn through that
@@ -48,8 +47,8 @@
   through that table, and only then counts for "Any from". The same goes for the featured table and
   the losses.
 - A "holds" line goes by its table's own weights, and the pity table's adds the featured table's
-  items. So it still lists the others if a featured `guaranteed_at` of 1 keeps them from coming,
-  and it still lists an item that's retired by a weight of 0 above that table.
+  items. So it still lists the others if a featured `guaranteed_at` of 1 keeps them from coming.
+  Without `hide_retired`, it also lists an item that's retired by a weight of 0 above that table.
 - A featured table that's the pity table itself, or isn't in the box at all, is refused as not being
   only inside the pity table. A name that's no table in the file is refused as any other is.
 - A notice says that the count starts at zero only if both starting counts are 0. A `start` of zeros
@@ -58,10 +57,11 @@
   nothing.
 - An item is retired if every way to it from the box's table passes a weight of 0, and no guarantee
   gives it. So a weight of 0 on the pity table or the featured table doesn't retire what still comes
-  from it.
+  from it. An item that has weight isn't retired, even if a guarantee shuts it out.
 - Without `hide_retired`, a retired item is shown as 0%, with "never" for its expected draws. A
   protected table doesn't wait for an item with a weight of 0.
-- A notice names the owned items, retired or not, only if the box has a protected table.
+- A notice names the owned items, retired or not, only if the box has a protected table. One whose
+  items are all retired counts, so that notice doesn't call the draws independent either.
 - Items are listed in the order that the file first names them, even if that's in another box.
 - Listing a protected table or an owned item twice is the same as listing it once.
 - A name has to be printable, in NFC, and have no space at either end. It can't be wholly invisible.

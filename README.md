@@ -53,7 +53,8 @@ against the game's server before you publish a notice.**
 To retire an item, set its weight to 0, or the weight of a table that holds it. In a box with
 `"hide_retired": true`, it then has no rows. The box's section of the report ends with a line such
 as `Retired: lantern, kite`, and the notice's rules end with `- No longer available: lantern, kite.`
-The other rows keep their figures, and the "Any from" rows always stay.
+The other rows keep their figures, and the "Any from" rows always stay. No table is said to hold a
+retired item, and a protected table whose items are all retired isn't mentioned at all.
 
 Each box is judged alone. An item isn't retired if another of its entries in the box is still in
 use, or if a guarantee still gives it, as one does from a pity table or a featured table whose

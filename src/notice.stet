@@ -87,7 +87,10 @@ fn rules(odds: Odds) -> List<Phrase> {
     if is_carried_over { found.push(:guarantees_from_zero) }
   }
 
-  for name in Set.of(box.no_duplicates) { found.push(:no_duplicates(name)) }
+  for name in Set.of(box.no_duplicates) {
+    if odds.contents.has(name) { found.push(:no_duplicates(name)) }
+  }
+
   if box.no_duplicates.is_empty() {
     if box.pity is none { found.push(:independent) }
   } else if box.owned.is_empty() {

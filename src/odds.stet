@@ -28,7 +28,7 @@ pub type Odds {
   pub readonly pity_table: Prize?,  // winning anything through the pity table
   pub readonly featured_table: Prize?,  // the same for the featured table
   pub readonly on_draw: List<Spread>,  // for each draw count, each item's chance on that very draw
-  pub readonly contents: Map<Text, List<Text>>,  // the items of each table that has a rule
+  pub readonly contents: Map<Text, List<Text>>,  // the items on offer in each table with a rule
   pub readonly retired: Set<Text>,  // the items that `hide_retired` leaves with no rows, in order
 }
   claim catalog.are_few_enough(@box.draws)
@@ -104,9 +104,8 @@ pub fn Odds.of(prizes: Catalog, laid_out: Layout) -> Odds {
   pity_table = box.pity.map(pity => solver.solve(any_hit(counts_loss: true)).prize(pity.inner))
   featured_table =
     box.featured().map(featured => solver.solve(any_hit(counts_loss: false)).prize(featured.inner))
-  var contents = Map<Text, List<Text>>()
-  for name in box.tables_with_rules() { contents[name] = layout.items_in(prizes, box, name) }
   retired = if box.hide_retired { retired_among(items, prizes, box) } else { Set<Text>() }
+  contents = contents_without(retired, prizes, box)
   Odds { box, banner, items, pity_table, featured_table, on_draw, contents, retired }
 }
 
@@ -127,6 +126,17 @@ fn retired_among(items: [Prize], prizes: Catalog, box: PrizeBox) -> Set<Text> {
   }
 
   Set.of(items.map(item => item.name).filter(name => not in_use.has(name)))
+}
+
+// A table whose items are all retired is left out.
+fn contents_without(retired: Set<Text>, prizes: Catalog, box: PrizeBox) -> Map<Text, List<Text>> {
+  var contents = Map<Text, List<Text>>()
+  for name in box.tables_with_rules() {
+    on_offer = layout.items_in(prizes, box, name).filter(item => not retired.has(item))
+    if not on_offer.is_empty() { contents[name] = on_offer }
+  }
+
+  contents
 }
 
 // Returns each item's chance on the draw at this position among the draw counts.
