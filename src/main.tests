@@ -1187,3 +1187,93 @@ test "a pity table isn't said to hold its retired item" with scenarios {
   expect rules_in(source, "banner", :en)[0] == "- [legend] holds dragon."
   expect rules_in(source, "banner", :ko)[0] == "- [legend] 구성품: dragon"
 }
+
+test "a retired name is quoted if it has a comma or begins with a quote" with scenarios {
+  source = `
+    {
+      "tables": {
+        "all": [
+          {"item": "Aria", "weight": 1}, {"item": "Aria, Blade Dancer", "weight": 0},
+          {"item": "1,000 gold", "weight": 3}, {"item": "\"Lucky\" Coin", "weight": 0},
+          {"item": "The \"Big\" One", "weight": 0}, {"item": "Bo, \"the Bold\"", "weight": 0}
+        ]
+      },
+      "boxes": [
+        {
+          "id": "heroes", "name": "Heroes, Season 2", "table": "all", "draws": [1],
+          "hide_retired": true
+        }
+      ]
+    }
+    `
+
+  report = """
+    heroes (Heroes, Season 2)
+
+    Prize       On draw 1
+    Aria           25.00%
+    1,000 gold     75.00%
+
+    Prize       Within 1  Expected draws
+    Aria          25.00%            4.00
+    1,000 gold    75.00%            1.33
+
+    Retired: "Aria, Blade Dancer", \"""Lucky"" Coin", The "Big" One, "Bo, ""the Bold\"""
+
+    Notices that need correcting: 0 of 1
+
+    """
+
+  expect_report(source, report)
+  names = `"Aria, Blade Dancer", """Lucky"" Coin", The "Big" One, "Bo, ""the Bold"""`
+  expect rules_in(source, "heroes", :en)[1] == "- No longer available: {names}."
+  expect rules_in(source, "heroes", :ko)[1] == "- 더 이상 획득할 수 없는 아이템: {names}"
+}
+
+test "so is a name that's held or owned, even if it's alone" with scenarios {
+  source = `
+    {
+      "tables": {
+        "all": [{"table": "heroes", "weight": 1}, {"item": "gold", "weight": 1}],
+        "heroes": [{"item": "Aria", "weight": 1}, {"item": "Aria, Blade Dancer", "weight": 1}]
+      },
+      "boxes": [
+        {
+          "id": "heroes", "name": "Hero Box", "table": "all", "draws": [1, 2],
+          "no_duplicates": ["heroes"], "owned": ["Aria, Blade Dancer"]
+        }
+      ]
+    }
+    `
+
+  report = """
+    heroes (Hero Box)
+
+    Prize                      On draw 1         On draw 2
+    gold                          50.00%            50.00%
+    Aria                25.00% -> 50.00%  25.00% -> 37.50%
+    Aria, Blade Dancer   25.00% -> 0.00%  25.00% -> 12.50%
+
+    Prize                       Within 1          Within 2  Expected draws
+    gold                          50.00%            75.00%            2.00
+    Aria                25.00% -> 50.00%  43.75% -> 75.00%    4.00 -> 2.00
+    Aria, Blade Dancer   25.00% -> 0.00%  43.75% -> 12.50%    4.00 -> 6.00
+
+    Notices that need correcting: 1 of 1
+      heroes (Hero Box): 10 wrong figures
+
+    """
+
+  expect_report(source, report)
+  expect rules_in(source, "heroes", :en) == [
+    `- [heroes] holds Aria, "Aria, Blade Dancer".`,
+    "- [heroes] gives no item that you own, until you own all of its items.",
+    `- These odds are for a player who starts with only "Aria, Blade Dancer".`,
+  ]
+
+  expect rules_in(source, "heroes", :ko) == [
+    `- [heroes] 구성품: Aria, "Aria, Blade Dancer"`,
+    "- [heroes] 구성품을 모두 모을 때까지 보유한 아이템은 나오지 않습니다.",
+    `- 다음 아이템만 보유한 이용자 기준입니다: "Aria, Blade Dancer"`,
+  ]
+}
