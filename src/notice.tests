@@ -1,6 +1,8 @@
-import ./catalog { Catalog }
+import ./catalog { Catalog, Entry, File, Name, PrizeBox }
+import ./comparison { Comparison }
 import ./layout { Layout }
 import ./model { Game }
+import ./report
 import ./samples { Sketch, Small }
 
 fn notice_of(prizes: Catalog, language: Language = :en) -> Text {
@@ -483,4 +485,69 @@ test "hide_retired names the retired items in one rule, and takes them out of th
       == samples.words_by_line(sections.join("\n\n"))
         .filter(words => words.is_empty() or not retired.has(words[0]))
   }
+}
+
+table Piece | text: Str {
+  word      | "Aria"
+  comma     | ","
+  separator | ", B"
+  quote     | `"`
+  period    | "."
+}
+
+type Pieces = List<Piece> where 1 <= it.size <= 4
+type Spellings = List<Pieces> where 2 <= it.size <= 6
+
+// Reads a list as a player would. A comma ends a name, except between quotes that open that name.
+fn names_in(list: Str) -> List<Text> {
+  var names = List<Text>(), rest = list
+  loop {
+    var name = ""
+    if rest.starts_with(`"`) {
+      while rest.strip_prefix(`"`) is some(opened) {
+        (inside, some(after)) = opened.cut('"') else panic("a quote is closed")
+        name += if after.starts_with(`"`) { inside + `"` } else { Text(inside) }
+        rest = after
+      }
+    } else {
+      name = rest.cut(',').0
+      rest = rest[name.size..]
+    }
+
+    names.push(name)
+    if rest.is_empty() { return names }
+    rest = rest.strip_prefix(", ") else panic("a name ends at a separator")
+  }
+}
+
+fn names_between(text: Str, opening: Str, closing: Str) -> List<Text> {
+  names_in((text.cut_text(opening).1 else panic("it has that line")).cut_text(closing).0)
+}
+
+test "every list of items reads back as just those items" (spellings: Spellings, in_use: Small) {
+  names = Set.of(spellings.map(pieces => Name(pieces.map(piece => piece.text).join("")))).keys()
+  if names.size < 2 { return }
+  split = min(in_use + 1, names.size - 1)
+  entries = List.filled_by(names.size, at => {
+    Entry { item: names[at], inner: none, weight: if at < split { 1 } else { 0 } }
+  })
+
+  var box = PrizeBox { id: "a", name: "A", root: "all", draws: [1], pity: none }
+  box = PrizeBox { ..box, no_duplicates: ["all"], owned: names[1..], hide_retired: true }
+  prizes = Catalog.of(File { tables: Map.of_pairs([(Name("all"), entries)]), boxes: [box] })
+  all = names.map(name => Text(name))
+  (held, owned, retired) = (all[..split], all[1..], all[split..])
+
+  english = notice_of(prizes, :en)
+  expect names_between(english, "] holds ", ".\n") == held
+  expect names_between(english, "starts with only ", ".\n") == owned
+  expect names_between(english, "No longer available: ", ".\n") == retired
+
+  korean = notice_of(prizes, :ko)
+  expect names_between(korean, "구성품: ", "\n") == held
+  expect names_between(korean, "기준입니다: ", "\n") == owned
+  expect names_between(korean, "없는 아이템: ", "\n") == retired
+
+  printed = report.text([Comparison.of(prizes, Layout.of(prizes, box))])
+  expect names_between(printed, "Retired: ", "\n") == retired
 }
