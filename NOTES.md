@@ -1,7 +1,8 @@
 # Notes
 
 ## Open questions
-None.
+- Should a name be quoted for a mark that only looks like a comma or a quote, such as `，` or `“`?
+  For now only the plain `,` and `"` count, since only those ever separate or enclose names.
 
 ## Rules that must always hold
 1. The chances of all the outcomes of a draw add up to exactly one.
@@ -23,6 +24,7 @@ None.
 11. A prize that I can win is never named as retired.
 12. `hide_retired` changes no figure of a row that stays, and nothing in a box that doesn't have it.
 13. No notice says that a table holds an item that it names as retired.
+14. Every list of items can be read in only one way.
 
 ## Other rules
 - A guarantee counts the draws in a row that missed one nested table. Any prize drawn through that

@@ -25,7 +25,9 @@ draws, and its expected draws. A figure that needs correcting is shown as `old -
       dragon (Dragon Box): 24 wrong figures, 3 uncertain wins shown as 100%
       lottery (Lottery): 3 possible wins shown as 0%, 4 uncertain wins shown as 100%
 
-`--out` writes `ID.txt` for every box, in English (`en`, the default) or Korean (`ko`).
+`--out` writes `ID.txt` for every box, in English (`en`, the default) or Korean (`ko`). In a list
+of held, owned or retired items, a name that has a comma or begins with `"` goes in double quotes,
+and each `"` in it is doubled, as in `- [heroes] holds Aria, "Aria, Blade Dancer".`
 
 The exit code is 0 whether or not anything needs correcting. It's 1 for a mistake in the file, 2 for
 a wrong option or a file that can't be read, 3 if output couldn't be written, and 4 if Python's

@@ -69,7 +69,7 @@ fn rules(odds: Odds) -> List<Phrase> {
 
   box = odds.box
   var found = List<Phrase>()
-  for name, items in odds.contents { found.push(:holds(name, items.join(", "))) }
+  for name, items in odds.contents { found.push(:holds(name, items)) }
   if box.pity is some(pity) {
     Start { misses, losses } = box.start
     is_carried_over = misses > 0 or losses > 0
@@ -96,10 +96,10 @@ fn rules(odds: Odds) -> List<Phrase> {
   } else if box.owned.is_empty() {
     found.push(:owns_nothing)
   } else {
-    found.push(:owns(Set.of(box.owned).keys().join(", ")))
+    found.push(:owns(Set.of(box.owned.map(name => Text(name))).keys()))
   }
 
-  if not odds.retired.is_empty() { found.push(:retired(odds.retired.keys().join(", "))) }
+  if not odds.retired.is_empty() { found.push(:retired(odds.retired.keys())) }
   found
 }
 

@@ -1,6 +1,7 @@
 // What the operator reads: each box's figures, and then the notices that need correcting.
 import ./comparison { Comparison, Fault, Figure, Row }
 import ./display
+import ./wording
 
 pub fn text(comparisons: [Comparison]) -> Text {
   comparisons.map(compared => box_section(compared)).join("") + summary(comparisons)
@@ -35,7 +36,7 @@ fn box_section(compared: Comparison) -> Text {
 }
 
 fn retired_line(names: [Text]) -> Text {
-  if names.is_empty() { "" } else { "Retired: {names.join(", ")}\n\n" }
+  if names.is_empty() { "" } else { "Retired: {wording.item_list(names)}\n\n" }
 }
 
 table description(fault: Fault) -> (Str, Str) {

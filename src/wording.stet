@@ -4,7 +4,7 @@ pub type Language = en | ko
 
 pub type Phrase =
   | title(box: Text)
-  | holds(group: Text, items: Text)
+  | holds(group: Text, items: List<Text>)
   | guarantee(group: Text, draws: Int)
   | count_restarts(group: Text)
   | count_clears(group: Text)
@@ -15,8 +15,8 @@ pub type Phrase =
   | no_duplicates(group: Text)
   | independent
   | owns_nothing
-  | owns(items: Text)
-  | retired(items: Text)
+  | owns(items: List<Text>)
+  | retired(items: List<Text>)
   | schedule_heading(group: Text)
   | toss_heading(group: Text, featured: Text)
   | on_draw_heading
@@ -65,10 +65,20 @@ pub fn Language.say(self, phrase: Phrase) -> Text {
   }
 }
 
+// Joins names so that they can be read in only one way.
+pub fn item_list(names: [Text]) -> Text {
+  names
+    .map(name => {
+      needs_quotes = name.has(',') or name.starts_with(`"`)
+      if needs_quotes { `"` + name.replace(`"`, `""`) + `"` } else { name }
+    })
+    .join(", ")
+}
+
 fn english(phrase: Phrase) -> Text {
   match phrase {
     :title(box) => "{box}: prize odds"
-    :holds(group, items) => "[{group}] holds {items}."
+    :holds(group, items) => "[{group}] holds {item_list(items)}."
     :guarantee(group, draws) =>
       "A prize from [{group}] is guaranteed within {draws.with_noun("draw", "draws")}."
     :count_restarts(group) =>
@@ -86,8 +96,8 @@ fn english(phrase: Phrase) -> Text {
     :no_duplicates(group) => "[{group}] gives no item that you own, until you own all of its items."
     :independent => "Every draw is independent."
     :owns_nothing => "These odds are for a player who starts with no items."
-    :owns(items) => "These odds are for a player who starts with only {items}."
-    :retired(items) => "No longer available: {items}."
+    :owns(items) => "These odds are for a player who starts with only {item_list(items)}."
+    :retired(items) => "No longer available: {item_list(items)}."
     :schedule_heading(group) =>
       "Chance of a prize from [{group}], counting draws since the last one"
     :toss_heading(group, featured) =>
@@ -112,7 +122,7 @@ fn english(phrase: Phrase) -> Text {
 fn korean(phrase: Phrase) -> Text {
   match phrase {
     :title(box) => "{box} 확률 정보"
-    :holds(group, items) => "[{group}] 구성품: {items}"
+    :holds(group, items) => "[{group}] 구성품: {item_list(items)}"
     :guarantee(group, draws) => "{draws.with_commas()}회 이내에 [{group}] 보상을 확정 획득합니다."
     :count_restarts(group) =>
       "누적 횟수는 0에서 시작하며, [{group}]에서 보상을 얻을 때마다 초기화됩니다."
@@ -128,8 +138,8 @@ fn korean(phrase: Phrase) -> Text {
     :no_duplicates(group) => "[{group}] 구성품을 모두 모을 때까지 보유한 아이템은 나오지 않습니다."
     :independent => "모든 뽑기는 독립 시행입니다."
     :owns_nothing => "보유한 아이템이 없는 이용자 기준입니다."
-    :owns(items) => "다음 아이템만 보유한 이용자 기준입니다: {items}"
-    :retired(items) => "더 이상 획득할 수 없는 아이템: {items}"
+    :owns(items) => "다음 아이템만 보유한 이용자 기준입니다: {item_list(items)}"
+    :retired(items) => "더 이상 획득할 수 없는 아이템: {item_list(items)}"
     :schedule_heading(group) => "[{group}] 보상의 회차별 확률 (마지막 획득 이후)"
     :toss_heading(group, featured) =>
       "[{group}] 보상이 [{featured}]에서 나올 당첨 회차별 확률 (마지막 [{featured}] 획득 이후)"
