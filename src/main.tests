@@ -1277,3 +1277,22 @@ test "so is a name that's held or owned, even if it's alone" with scenarios {
     `- 다음 아이템만 보유한 이용자 기준입니다: "Aria, Blade Dancer"`,
   ]
 }
+
+test "an item that's also outside its protected table is told of before a draw count"
+    with scenarios {
+  source = `
+    {
+      "tables": {
+        "all": [{"table": "spring", "weight": 1}, {"item": "kite", "weight": 1}],
+        "spring": [{"item": "kite", "weight": 1}, {"item": "fan", "weight": 1}]
+      },
+      "boxes": [
+        {
+          "id": "b", "name": "B", "table": "all", "draws": [100001], "no_duplicates": ["spring"]
+        }
+      ]
+    }
+    `
+
+  expect_refused(source, `b: "kite" is in a protected table, and also outside that table`)
+}
