@@ -3,7 +3,7 @@ import server/scenarios {
   CommandResult, check_all_or_nothing, check_concurrent, read_file, run_command, write_file,
 }
 import ./old_odds { OldOdds }
-import ./samples { one_box, table_of }
+import ./samples { Sketch, one_box, table_of }
 
 const coins = `
   {
@@ -395,6 +395,22 @@ test "a box beyond a limit is refused without waiting for a slow one before it" 
     ),
     "last: a draw count is over 100,000",
   )
+}
+
+// A flattening takes time and memory for each of a box's items, so a refusal can't afford any.
+test "a box beyond a limit is refused before any box is flattened" (earlier: Sketch, wait: Bool) {
+  var prizes = earlier.catalog()
+  var last = PrizeBox { ..prizes.boxes[0], id: "last" }
+  if wait {
+    last.pity = catalog.Pity { inner: "looks", rise: none, guaranteed_at: 10_001 }
+    (prizes.tables.get("all") else panic("a sketch has it"))[2].weight = 1
+  } else {
+    last.draws = [100_001]
+  }
+
+  prizes.boxes.push(last)
+  expect compare_all(prizes) fails :invalid(_)
+  expect OldOdds.flatten never called
 }
 
 fn expect_report(source: Str, report: Str) {
