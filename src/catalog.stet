@@ -1,4 +1,5 @@
 // The operator's file: nested prize tables, and the boxes that draw from them.
+import graph { Graph }
 import json { Json }
 import unicode
 
@@ -121,15 +122,20 @@ pub data File { places: Places = 2, tables: Map<Name, List<Entry>>, boxes: List<
 
 pub File is Json
 
+// A table or an item. The tables are numbered first, and each kind is in the file's order.
+pub type Node = u32
+
 // `item_order` numbers the items as the file first names them, so that no box has to go through
-// the whole file.
+// the whole file. `nesting` has an edge for each entry of a table, in order.
 pub data Catalog {
   places: Places,
   tables: Map<Name, List<Entry>>,
   boxes: List<PrizeBox>,
   item_order: Map<Text, Size>,
+  nesting: Graph,
 }
 
+// Every table that an entry names has to be in the file.
 pub fn Catalog.of(take file: File) -> Catalog {
   File { places, tables, boxes } = take file
   var item_order = Map<Text, Size>()
@@ -141,7 +147,21 @@ pub fn Catalog.of(take file: File) -> Catalog {
     }
   }
 
-  Catalog { places, tables, boxes, item_order }
+  var catalog = Catalog { places, tables, boxes, item_order, nesting: Graph.new() }
+  catalog.nesting = Graph.filled_by(
+    catalog.tables.size + catalog.item_order.size,
+    (edit edges, at) => {
+      if at >= catalog.tables.size { return }
+      for entry in catalog.tables.value_at(at) { edges.add(catalog.node(entry.name())) }
+    },
+  )
+
+  catalog
+}
+
+pub fn Catalog.node(self, name: Str) -> Node {
+  if @tables.position(name) is some(at) { return Node(at) }
+  Node(@tables.size + (@item_order.get(name) else panic("it's a table or an item of the file")))
 }
 
 // The file can't be used, and the message tells its author why.
@@ -149,18 +169,18 @@ pub data Invalid { message: Text }
 
 pub fn read(source: [u8]) -> Catalog {
   file = json.decode_strict<File>(source) catch e { fail Invalid { message: e.public_message() } }
-  catalog = Catalog.of(file)
-  for _, entries in catalog.tables {
+  for _, entries in file.tables {
     for entry in entries {
-      if entry.inner is some(name) { catalog.check_table(name) }
+      if entry.inner is some(name) { check_table(file.tables, name) }
 
       // The Python module tells tables from items by their names alone.
-      if entry.item is some(name) and catalog.tables.has(name) {
+      if entry.item is some(name) and file.tables.has(name) {
         fail Invalid { message: "\"{name}\" is both an item and a table" }
       }
     }
   }
 
+  catalog = Catalog.of(file)
   check_names_look_different(
     catalog.tables.keys().map(name => Text(name)) + catalog.item_order.keys()
   )
@@ -172,8 +192,8 @@ pub fn read(source: [u8]) -> Catalog {
     }
 
     ids.add(box.id)
-    catalog.check_table(box.root)
-    for name in box.tables_with_rules() { catalog.check_table(name) }
+    check_table(catalog.tables, box.root)
+    for name in box.tables_with_rules() { check_table(catalog.tables, name) }
   }
 
   catalog
@@ -190,8 +210,8 @@ fn check_names_look_different(names: [Text]) {
   }
 }
 
-fn Catalog.check_table(self, name: Str) {
-  if not @tables.has(name) {
+fn check_table(tables: Map<Name, List<Entry>>, name: Str) {
+  if not tables.has(name) {
     fail Invalid { message: "there's no table named \"{name}\"" }
   }
 }
