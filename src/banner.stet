@@ -5,7 +5,7 @@
 // much of the wait for a featured prize is behind the player.
 import big { Nat }
 import ./catalog { Invalid, PrizeBox, Start }
-import ./fraction { Positive }
+import ./fraction { Chance, Positive }
 import ./schedule { Schedule }
 
 // The ways that a draw can go for the counts.
@@ -31,6 +31,19 @@ pub fn Banner.of(take pity: Schedule, take toss: Schedule) -> Banner {
   longest_wait = pity.longest_wait() * toss.longest_wait()
   schedule.check_wait(longest_wait)
   Banner { schedule: pity, toss, longest_wait, start: 0 }
+}
+
+// `hit` and `toss` are the chances that the weights give the pity table and, within it, the
+// featured table. Each only counts if the box has that rule.
+pub fn Banner.for_box(box: PrizeBox, hit: Chance, toss: Chance) -> Banner {
+  claim if succeeds {
+    result.schedule.follows(box.pity) and result.toss.follows_toss(box.featured())
+  }
+
+  Banner.of(
+    if box.pity is some(pity) { Schedule.of(pity, hit) } else { Schedule.always() },
+    if box.featured() is some(rule) { Schedule.of_toss(rule, toss) } else { Schedule.always() },
+  )
 }
 
 pub fn Banner.start_at(edit self, start: Start) {

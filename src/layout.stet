@@ -2,16 +2,12 @@
 // rule are kept apart.
 import big { Nat }
 import ./banner { Banner }
-import ./catalog { Catalog, Draws, Invalid, Name, PrizeBox }
+import ./catalog { Catalog, Name, PrizeBox }
+import ./checks
 import ./fraction { Chance, Fraction, Positive, certain, impossible }
-import ./kinds
 import ./old_odds { OldOdds }
-import ./schedule { Schedule }
 import ./spread { Spread }
 import ./stages { Rate }
-
-const max_draws = 100_000
-const max_kinds = 300_000
 
 // How one draw from a table is shared among its prizes.
 pub data Shares { names: List<Text>, spread: Spread } where names.size == spread.weights.size
@@ -34,28 +30,15 @@ pub data WrongAnswer { message: Text }
 pub fn Layout.of(prizes: Catalog, box: PrizeBox) -> Layout {
   claim if succeeds { result.box == box }
 
-  // Closing a table could hide a cycle through it, so the whole box is flattened first.
-  everything = flatten(prizes, box.root, [])
-  for name in box.owned {
-    if not everything.names.has(name) { refuse("the owned item \"{name}\" isn't in this box") }
-  }
-
-  for name in box.tables_with_rules() {
-    if box.pity is some(pity) and pity.featured?.inner == name {
-      check_is_only_inside(prizes, box.root, pity.inner, name)
-    } else if not flatten(prizes, box.root, [name]).names.has(name) {
-      refuse("the table \"{name}\" isn't in this box")
-    }
-  }
-
-  protected = box.no_duplicates.map(name => Text(name))
+  checks.accept(prizes, box)
+  protected = Set.of(box.no_duplicates.map(name => Text(name)))
   hit = Fork.of(prizes, box, box.root, box.pity?.inner)
   won_toss = Fork.of(prizes, box, hit.inner, box.featured()?.inner)
-  on_featured = flatten(prizes, won_toss.inner, protected).by_name()
+  on_featured = flatten(prizes, won_toss.inner, protected.keys()).by_name()
   var sources = List<Source>()
   for name, rate in rates_of(on_featured, won_toss.otherwise, hit.otherwise) {
     items = if protected.has(name) {
-      protected_items(prizes, box, name)
+      flatten(prizes, name, [])
     } else {
       Shares { names: [name], spread: Spread.certain(0, 1) }
     }
@@ -63,25 +46,7 @@ pub fn Layout.of(prizes: Catalog, box: PrizeBox) -> Layout {
     sources.push(Source { name, rate, items })
   }
 
-  check_sources_are_apart(sources)
-
-  // Only the start is checked after the limits, so a box with another mistake is told of that one.
-  check_draw_counts(box.draws)
-  schedule = if box.pity is some(pity) { Schedule.of(pity, hit.chance) } else { Schedule.always() }
-  toss = if box.featured() is some(featured) {
-    Schedule.of_toss(featured, won_toss.chance)
-  } else {
-    Schedule.always()
-  }
-
-  var banner = Banner.of(schedule, toss)
-  for name in Set.of(protected) {
-    source = sources.first_where(source => source.name == name) else panic("it's in the box")
-    if kinds.are_over(missing_weights(source, box.owned), max_kinds) {
-      refuse("the protected table \"{name}\" has too many different weights")
-    }
-  }
-
+  var banner = Banner.for_box(box, hit.chance, won_toss.chance)
   banner.start_at(box.start)
   Layout { box, banner, sources }
 }
@@ -100,8 +65,6 @@ pub fn items_in(prizes: Catalog, box: PrizeBox, name: Str) -> List<Text> {
 
   prizes.in_file_order(items.keys())
 }
-
-fn refuse(take message: Text) { fail Invalid { message } }
 
 // Flattens everything below `root`, except that each table in `closed` stays one prize.
 fn flatten(prizes: Catalog, root: Str, closed: [Text]) -> Shares {
@@ -153,46 +116,6 @@ fn rates_of(on_featured: Chances, on_loss: Chances, on_miss: Chances) -> Map<Tex
   }
 
   rates
-}
-
-fn check_is_only_inside(prizes: Catalog, root: Str, pity_table: Str, featured: Str) {
-  is_below = featured != pity_table and old_odds.tables_of(prizes, pity_table).has(featured)
-  if not is_below or old_odds.tables_of(prizes, root, [pity_table]).has(featured) {
-    refuse("the featured table \"{featured}\" must be only inside the pity table")
-  }
-}
-
-// A rule inside a protected table would compete with it for the same items, in a way that only the
-// game's server knows.
-fn protected_items(prizes: Catalog, box: PrizeBox, name: Str) -> Shares {
-  others = box.tables_with_rules().filter(other => other != name)
-  items = flatten(prizes, name, others)
-  if others.first_where(other => items.names.has(other)) is some(inner) {
-    refuse("the protected table \"{name}\" contains \"{inner}\", which has a rule of its own")
-  }
-
-  items
-}
-
-fn check_sources_are_apart(sources: [Source]) {
-  var seen = Set<Text>()
-  for source in sources {
-    for name in source.items.names {
-      if seen.has(name) {
-        refuse("\"{name}\" is in a protected table, and also outside that table")
-      }
-
-      seen.add(name)
-    }
-  }
-}
-
-fn check_draw_counts(counts: [Draws]) {
-  claim succeeds == catalog.are_few_enough(counts)
-
-  if counts.any(count => count > max_draws) {
-    refuse("a draw count is over {max_draws.with_commas()}")
-  }
 }
 
 pub spec fn is_missing(source: Source, owned: [Text], at: Int) -> Bool {

@@ -1,3 +1,4 @@
+import ./catalog { Invalid }
 import ./fraction { ratio }
 import ./old_odds { Share }
 import ./samples

@@ -6,6 +6,7 @@ import cli
 import io
 import system
 import ./catalog { Catalog, Invalid, Places, PrizeBox }
+import ./checks
 import ./comparison { Comparison }
 import ./layout { Layout, WrongAnswer }
 import ./notice
@@ -42,14 +43,18 @@ fn compare_all(prizes: Catalog) -> List<Comparison> {
     }
   }
 
-  // **A refusal doesn't wait.** No odds are worked out until every box has been accepted.
-  claim before Odds.of(_, _) {
-    every box in prizes.boxes { Layout.of(prizes, box) returned _ }
+  // **A refusal doesn't wait.** No box is laid out, and no odds are worked out, until every box has
+  // been accepted.
+  claim before Layout.of(_, _) {
+    every box in prizes.boxes { checks.accept(prizes, box) returned _ }
   }
 
-  layouts = prizes.boxes.map(box => for_box(box, () => Layout.of(prizes, box)))
-  prove every at, laid_out in layouts { laid_out.box == prizes.boxes[at] }
-  layouts.map(laid_out => for_box(laid_out.box, () => Comparison.of(prizes, laid_out)))
+  claim before Odds.of(_, _) {
+    every box in prizes.boxes { checks.accept(prizes, box) returned _ }
+  }
+
+  for box in prizes.boxes { for_box(box, () => checks.accept(prizes, box)) }
+  prizes.boxes.map(box => for_box(box, () => Comparison.of(prizes, Layout.of(prizes, box))))
 }
 
 // Puts the box's id in the message if the work fails.

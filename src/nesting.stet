@@ -5,6 +5,13 @@ import big { Integer, Nat }
 import ./catalog { Catalog, Node }
 import ./fraction { Chance, Fraction, Fractions }
 
+// Returns whether `root` leads to each node, whatever the weights, without entering `closed`.
+pub fn reached(prizes: Catalog, root: Node, closed: Node? = none) -> List<Bool> {
+  require root < prizes.nesting.node_count
+
+  prizes.nesting.reached_along([root], (outer, _) => closed != Node(outer))
+}
+
 // Returns the tables that `root` leads to, whatever their weights. Each comes after all that it
 // contains, unless there's a cycle.
 pub fn innermost_first(prizes: Catalog, root: Node) -> List<Node> {

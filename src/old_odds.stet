@@ -23,8 +23,11 @@ pub port OldOdds {
 // so that each counts as one prize.
 pub fn tables_of(source: Catalog, root: Str, closed: [Text] = []) -> Tables {
   var tables = Tables(), waiting: List<Text> = [root]
+  left_out = Set.of(closed)
   while waiting.pop() is some(name) {
-    if source.tables.get(name) is some(entries) and not closed.has(name) and not tables.has(name) {
+    if source.tables.get(name) is some(entries)
+        and not left_out.has(name)
+        and not tables.has(name) {
       tables[name] = entries.map(entry => (entry.name(), entry.weight))
       for entry in entries {
         if entry.inner is some(inner) { waiting.push(inner) }
