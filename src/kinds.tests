@@ -61,3 +61,24 @@ test "long weights are counted exactly, even if their remainders are alike" (few
   long = positive(weights).map(weight => Positive(weight.mul(scale).add(added)))
   expect_kinds(long, plain_count(weights))
 }
+
+type Shift = Int where 110 <= it <= 130
+
+test "so are weights whose totals only just fit in an i128, or only just don't" (
+  few: Few,
+  shift: Shift,
+) {
+  weights = few.map(weight => Int(weight))
+  expect_kinds(positive(weights).map(weight => Positive(weight.shl(shift))), plain_count(weights))
+}
+
+type Copies = Int where 1 <= it <= 40
+
+test "any number of items may share a weight" (ones: Copies, twos: Copies) {
+  // Each set has some number of both, and its size and its total say which.
+  weights = List.filled(ones, 1) + List.filled(twos, 2)
+  counts = Counts.of_pairs([(positive([1])[0], ones), (positive([2])[0], twos)])
+  above_all = Nat.from_u64(u64(weights.sum() + 1))
+  expect short_sums_are_over(counts, above_all, (ones + 1) * (twos + 1) - 1)
+  expect not short_sums_are_over(counts, above_all, (ones + 1) * (twos + 1))
+}

@@ -1,7 +1,7 @@
 #!/usr/bin/env python3
 """Runs the built program, $PROGRAM, on large files whose last box has a draw count of 100,001.
 
-Each is refused in a second or two, and in under 100 MB. The bounds allow for a slower machine.
+Each is refused in a few seconds at most, and in under 100 MB. The bounds allow for a slower machine.
 """
 
 import itertools
@@ -39,7 +39,9 @@ groups = {f"g{at}": items(f"g{at}", [1] * 20) for at in range(250)}
 shared_tables = [
     {"shared": items("g0", [1] * 5000)},
     {"shared": inner(groups), **groups},
-    {"shared": items("g0", [*range(1, 61), 10**6, 10**8, 10**10])},  # It has 288,408 kinds of set.
+    # These two have nearly as many kinds of set as a protected table may.
+    {"shared": items("g0", [*range(1, 61), 10**6, 10**8, 10**10])},
+    {"shared": items("g0", range(15, 1215, 10))},
 ]
 rules = [
     lambda at: {"owned": [f"g0-{at % 20}"]},
