@@ -10,7 +10,12 @@ import ./old_odds { OldOdds }
 const max_draws = 100_000
 const max_kinds = 300_000
 
-pub fn accept(prizes: Catalog, box: PrizeBox) {
+// One of these serves all the boxes of a file.
+pub type Checker { limit: kinds.Limit }
+
+pub fn Checker.new() -> Checker { Checker { limit: kinds.Limit(max_kinds) } }
+
+pub fn Checker.accept(edit self, prizes: Catalog, box: PrizeBox) {
   claim if succeeds { catalog.are_few_enough(box.draws) }
 
   root = prizes.node(box.root)
@@ -28,7 +33,7 @@ pub fn accept(prizes: Catalog, box: PrizeBox) {
   hit = box.pity.map(_ => nesting.chance_of(prizes, root, pity_table))
   toss = box.featured().map(rule => nesting.chance_of(prizes, pity_table, prizes.node(rule.inner)))
   var banner = Banner.for_box(box, hit else certain, toss else certain)
-  check_kinds(prizes, box)
+  check_kinds(prizes, box, edit @limit)
   banner.start_at(box.start)
 }
 
@@ -141,12 +146,12 @@ fn check_draw_counts(counts: [Draws]) {
   }
 }
 
-fn check_kinds(prizes: Catalog, box: PrizeBox) {
+fn check_kinds(prizes: Catalog, box: PrizeBox, edit limit: kinds.Limit) {
   owned = Set.of(box.owned.map(name => prizes.node(name)))
   for name in Set.of(box.no_duplicates) {
     missing = nesting.item_weights(prizes, prizes.node(name))
       .filter_map((item, weight) => if owned.has(item) { none } else { Positive.of(weight) })
-    if kinds.are_over(missing, max_kinds) {
+    if limit.is_broken_by(missing) {
       refuse("the protected table \"{name}\" has too many different weights")
     }
   }

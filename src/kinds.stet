@@ -6,12 +6,25 @@ import ./fraction { Positive }
 // This is 10^30 + 57. No table's total is likely to be a multiple of it.
 const prime: Positive = Nat.from_u64(10).pow(30).add(Nat.from_u64(57))
 
-// Whether the sets of these items, the empty one too, are of more than `limit` kinds.
-pub fn are_over(weights: [Positive], limit: Int) -> Bool {
+// Many boxes may protect one table, so the weights that have passed aren't counted again.
+pub type Limit { most: Int, passed: Set<List<(Positive, Int)>> }
+
+pub fn Limit.new(most: Int) -> Limit { Limit { most, passed: Set() } }
+
+// Whether the sets of these items, the empty one too, are of too many kinds.
+pub fn Limit.is_broken_by(edit self, weights: [Positive]) -> Bool {
   var counts = Counts()
   for weight in weights { counts.increment(weight) }
-  if not choices_are_over(counts, limit) { return false }
+  if not choices_are_over(counts, @most) { return false }
 
+  tally = counts.map((weight, count) => (weight, count))
+  if @passed.has(tally) { return false }
+  if are_over(weights, counts, @most) { return true }
+  @passed.add(tally)
+  false
+}
+
+fn are_over(weights: [Positive], counts: Counts, limit: Int) -> Bool {
   above_all = fraction.sum_of(weights).add(fraction.one())
   if Nat.from_u64(u64(weights.size + 1)).mul(above_all).bit_length() <= 127 {
     return short_sums_are_over(counts, above_all, limit)

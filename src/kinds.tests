@@ -22,9 +22,14 @@ fn plain_count(weights: [Int]) -> Int {
   seen.size
 }
 
+fn breaks(weights: [Positive], most: Int) -> Bool {
+  var limit = Limit(most)
+  limit.is_broken_by(weights)
+}
+
 fn expect_kinds(weights: [Positive], count: Int) {
-  expect not are_over(weights, count)
-  expect count == 1 or are_over(weights, count - 1)
+  expect not breaks(weights, count)
+  expect count == 1 or breaks(weights, count - 1)
 }
 
 type SmallWeight = Int where 1 <= it <= 12
@@ -33,6 +38,14 @@ type Few = List<SmallWeight> where it.size <= 10
 test "it agrees with trying every set" (few: Few) {
   weights = few.map(weight => Int(weight))
   expect_kinds(positive(weights), plain_count(weights))
+}
+
+test "a table's answer doesn't depend on the tables before it" (tables: List<Few>, most: u8) {
+  var limit = Limit(Int(most) + 1)
+  for few in tables + tables {
+    weights = few.map(weight => Int(weight))
+    expect limit.is_broken_by(positive(weights)) == (plain_count(weights) > Int(most) + 1)
+  }
 }
 
 test "many items of one weight are counted in one pass" {
@@ -45,7 +58,7 @@ type Digits = Int where 0 <= it <= 10_000
 test "counting takes little memory, however long the weights are" (digits: Digits) {
   unit = Nat.from_u64(10).pow(digits)
   weights = List.filled_by(20, at => Positive(unit.shl(at)))
-  expect tasks.isolated(limits: tasks.Limits { memory: 4 << 20 }, () => are_over(weights, 10_000))
+  expect tasks.isolated(limits: tasks.Limits { memory: 4 << 20 }, () => breaks(weights, 10_000))
 }
 
 // Scaling every weight, or adding the same to each, keeps each set's kind.

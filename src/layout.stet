@@ -3,7 +3,7 @@
 import big { Nat }
 import ./banner { Banner }
 import ./catalog { Catalog, Name, PrizeBox }
-import ./checks
+import ./checks { Checker }
 import ./fraction { Chance, Fraction, Positive, certain, impossible }
 import ./old_odds { OldOdds }
 import ./spread { Spread }
@@ -30,7 +30,9 @@ pub data WrongAnswer { message: Text }
 pub fn Layout.of(prizes: Catalog, box: PrizeBox) -> Layout {
   claim if succeeds { result.box == box }
 
-  checks.accept(prizes, box)
+  var checker = Checker()
+  checker.accept(prizes, box)
+
   protected = Set.of(box.no_duplicates.map(name => Text(name)))
   hit = Fork.of(prizes, box, box.root, box.pity?.inner)
   won_toss = Fork.of(prizes, box, hit.inner, box.featured()?.inner)

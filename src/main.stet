@@ -6,7 +6,7 @@ import cli
 import io
 import system
 import ./catalog { Catalog, Invalid, Places, PrizeBox }
-import ./checks
+import ./checks { Checker }
 import ./comparison { Comparison }
 import ./layout { Layout, WrongAnswer }
 import ./notice
@@ -46,14 +46,15 @@ fn compare_all(prizes: Catalog) -> List<Comparison> {
   // **A refusal doesn't wait.** No box is laid out, and no odds are worked out, until every box has
   // been accepted.
   claim before Layout.of(_, _) {
-    every box in prizes.boxes { checks.accept(prizes, box) returned _ }
+    every box in prizes.boxes { Checker.accept(_, prizes, box) returned _ }
   }
 
   claim before Odds.of(_, _) {
-    every box in prizes.boxes { checks.accept(prizes, box) returned _ }
+    every box in prizes.boxes { Checker.accept(_, prizes, box) returned _ }
   }
 
-  for box in prizes.boxes { for_box(box, () => checks.accept(prizes, box)) }
+  var checker = Checker()
+  for box in prizes.boxes { for_box(box, () => checker.accept(prizes, box)) }
   prizes.boxes.map(box => for_box(box, () => Comparison.of(prizes, Layout.of(prizes, box))))
 }
 

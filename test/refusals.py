@@ -39,9 +39,10 @@ groups = {f"g{at}": items(f"g{at}", [1] * 20) for at in range(250)}
 shared_tables = [
     {"shared": items("g0", [1] * 5000)},
     {"shared": inner(groups), **groups},
-    # These two have nearly as many kinds of set as a protected table may.
+    # These have nearly as many kinds of set as a protected table may.
     {"shared": items("g0", [*range(1, 61), 10**6, 10**8, 10**10])},
     {"shared": items("g0", range(15, 1215, 10))},
+    {"shared": items("g0", [3, *range(10, 950, 10)])},
 ]
 rules = [
     lambda at: {"owned": [f"g0-{at % 20}"]},
