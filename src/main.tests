@@ -1312,3 +1312,137 @@ test "an item that's also outside its protected table is told of before a draw c
 
   expect_refused(source, `b: "kite" is in a protected table, and also outside that table`)
 }
+
+// Working out the order of spring's items would take minutes.
+test "a retired protected table takes no time" with scenarios {
+  source = `
+    {
+      "tables": {
+        "all": [{"table": "spring", "weight": 0}, {"item": "gold", "weight": 1}],
+        "spring": [
+          {"item": "s0", "weight": 17658}, {"item": "s1", "weight": 23615},
+          {"item": "s2", "weight": 65314}, {"item": "s3", "weight": 57234},
+          {"item": "s4", "weight": 674}, {"item": "s5", "weight": 4718},
+          {"item": "s6", "weight": 33026}, {"item": "s7", "weight": 31200},
+          {"item": "s8", "weight": 18418}, {"item": "s9", "weight": 28935},
+          {"item": "s10", "weight": 2563}, {"item": "s11", "weight": 17941},
+          {"item": "s12", "weight": 25596}, {"item": "s13", "weight": 79181},
+          {"item": "s14", "weight": 54312}, {"item": "s15", "weight": 80211},
+          {"item": "s16", "weight": 61522}, {"item": "s17", "weight": 30690}
+        ]
+      },
+      "boxes": [
+        {
+          "id": "b", "name": "B", "table": "all", "draws": [1, 10, 100],
+          "no_duplicates": ["spring"], "hide_retired": true
+        }
+      ]
+    }
+    `
+
+  report = """
+    b (B)
+
+    Prize   On draw 1  On draw 10  On draw 100
+    gold   guaranteed  guaranteed   guaranteed
+
+    Prize    Within 1   Within 10  Within 100  Expected draws
+    gold   guaranteed  guaranteed  guaranteed            1.00
+
+    Retired: s0, s1, s2, s3, s4, s5, s6, s7, s8, s9, s10, s11, s12, s13, s14, s15, s16, s17
+
+    Notices that need correcting: 0 of 1
+
+    """
+
+  expect_report(source, report)
+}
+
+test "nor does it without hide_retired, beside a protected table that a guarantee gives"
+    with scenarios {
+  source = `
+    {
+      "tables": {
+        "all": [
+          {"table": "spring", "weight": 0}, {"table": "legend", "weight": 0},
+          {"item": "gold", "weight": 1}
+        ],
+        "legend": [{"item": "dragon", "weight": 1}, {"item": "knight", "weight": 3}],
+        "spring": [
+          {"item": "s0", "weight": 17658}, {"item": "s1", "weight": 23615},
+          {"item": "s2", "weight": 65314}, {"item": "s3", "weight": 57234},
+          {"item": "s4", "weight": 674}, {"item": "s5", "weight": 4718},
+          {"item": "s6", "weight": 33026}, {"item": "s7", "weight": 31200},
+          {"item": "s8", "weight": 18418}, {"item": "s9", "weight": 28935},
+          {"item": "s10", "weight": 2563}, {"item": "s11", "weight": 17941},
+          {"item": "s12", "weight": 25596}, {"item": "s13", "weight": 79181},
+          {"item": "s14", "weight": 54312}, {"item": "s15", "weight": 80211},
+          {"item": "s16", "weight": 61522}, {"item": "s17", "weight": 30690}
+        ]
+      },
+      "boxes": [
+        {
+          "id": "b", "name": "B", "table": "all", "draws": [1, 4],
+          "pity": {"table": "legend", "guaranteed_at": 2}, "no_duplicates": ["spring", "legend"]
+        }
+      ]
+    }
+    `
+
+  report = """
+    b (B)
+
+    Prize    On draw 1         On draw 4
+    gold    guaranteed  100.00% -> 0.00%
+    dragon       0.00%   0.00% -> 75.00%
+    knight       0.00%   0.00% -> 25.00%
+    s0           0.00%             0.00%
+    s1           0.00%             0.00%
+    s2           0.00%             0.00%
+    s3           0.00%             0.00%
+    s4           0.00%             0.00%
+    s5           0.00%             0.00%
+    s6           0.00%             0.00%
+    s7           0.00%             0.00%
+    s8           0.00%             0.00%
+    s9           0.00%             0.00%
+    s10          0.00%             0.00%
+    s11          0.00%             0.00%
+    s12          0.00%             0.00%
+    s13          0.00%             0.00%
+    s14          0.00%             0.00%
+    s15          0.00%             0.00%
+    s16          0.00%             0.00%
+    s17          0.00%             0.00%
+
+    Prize              Within 1             Within 4  Expected draws
+    Any from legend       0.00%  0.00% -> guaranteed   never -> 2.00
+    gold             guaranteed           guaranteed            1.00
+    dragon                0.00%  0.00% -> guaranteed   never -> 3.50
+    knight                0.00%  0.00% -> guaranteed   never -> 2.50
+    s0                    0.00%                0.00%           never
+    s1                    0.00%                0.00%           never
+    s2                    0.00%                0.00%           never
+    s3                    0.00%                0.00%           never
+    s4                    0.00%                0.00%           never
+    s5                    0.00%                0.00%           never
+    s6                    0.00%                0.00%           never
+    s7                    0.00%                0.00%           never
+    s8                    0.00%                0.00%           never
+    s9                    0.00%                0.00%           never
+    s10                   0.00%                0.00%           never
+    s11                   0.00%                0.00%           never
+    s12                   0.00%                0.00%           never
+    s13                   0.00%                0.00%           never
+    s14                   0.00%                0.00%           never
+    s15                   0.00%                0.00%           never
+    s16                   0.00%                0.00%           never
+    s17                   0.00%                0.00%           never
+
+    Notices that need correcting: 1 of 1
+      b (B): 9 wrong figures
+
+    """
+
+  expect_report(source, report)
+}

@@ -1,5 +1,5 @@
 #!/usr/bin/env python3
-"""Runs the built program, $PROGRAM, on a box of 50,000 items, half of which are retired."""
+"""Runs the built program, $PROGRAM, on large boxes with retired items."""
 
 import json
 import os
@@ -7,6 +7,7 @@ import re
 import subprocess
 from pathlib import Path
 
+# Half of 50,000 items are retired.
 names = [f"item{at}" for at in range(50_000)]
 entries = [{"item": name, "weight": at % 2} for at, name in enumerate(names)]
 box = {"id": "old", "name": "Old", "table": "all", "draws": [1, 10], "hide_retired": True}
@@ -20,3 +21,24 @@ assert f"\n\nRetired: {retired}\n\n" in report
 assert f"\n- No longer available: {retired}.\n\n" in notice
 for text in report, notice:
     assert re.findall(r"^item\d+", text, re.MULTILINE) == in_use * 2
+
+
+def report_of(tables, **fields):
+    box = {"id": "box", "name": "Box", "table": "all", "draws": [1, 10, 100], **fields}
+    Path("in.json").write_text(json.dumps({"tables": tables, "boxes": [box]}))
+    return subprocess.run(command, check=True, stdout=subprocess.PIPE, text=True, timeout=10).stdout
+
+
+def items(prefix, weights):
+    return [{"item": f"{prefix}-{at}", "weight": weight} for at, weight in enumerate(weights)]
+
+
+def expect_no_effect(tables, idle, live=(), **fields):
+    """Protecting the `idle` tables takes little time, and changes no figure."""
+    assert report_of(tables, no_duplicates=[*live, *idle], **fields) == report_of(tables, no_duplicates=live, **fields)
+
+
+seasons = {f"s{at}": items(f"s{at}", [1] * 125) for at in range(200)}
+root = [{"table": name, "weight": int(name in ["s0", "s1"])} for name in seasons]
+for hide_retired in True, False:
+    expect_no_effect({"all": root, **seasons}, list(seasons)[2:], ["s0", "s1"], hide_retired=hide_retired)
