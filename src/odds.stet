@@ -269,6 +269,9 @@ fn Solver.solve_source(edit self, source: Source, owned: [Text]) -> List<Figures
     is_target_at(source, owned, at, figures.target) and figures.is_honest(@banner, @draw_counts)
   }
 
+  // A route costs time for every missing item, so there's none for a source that gives nothing.
+  claim before Route.to(_, _) { waiting.can_clear(old @banner, source.rate) }
+
   missing = layout.missing_weights(source, owned)
 
   // Items of one weight have the same target, unless only some of them are owned.

@@ -1,11 +1,15 @@
 #!/usr/bin/env python3
 """Runs the built program, $PROGRAM, on large boxes with retired items."""
 
+import itertools
 import json
 import os
+import random
 import re
 import subprocess
 from pathlib import Path
+
+random.seed(1)
 
 # Half of 50,000 items are retired.
 names = [f"item{at}" for at in range(50_000)]
@@ -42,3 +46,25 @@ seasons = {f"s{at}": items(f"s{at}", [1] * 125) for at in range(200)}
 root = [{"table": name, "weight": int(name in ["s0", "s1"])} for name in seasons]
 for hide_retired in True, False:
     expect_no_effect({"all": root, **seasons}, list(seasons)[2:], ["s0", "s1"], hide_retired=hide_retired)
+
+# These are the ways for a table to give nothing, with the rule that each needs.
+gold, legend = items("gold", [1]), items("legend", [1, 3])
+spring = lambda weight: [{"table": "spring", "weight": weight}]
+rare = [{"table": "rare", "weight": 1}]
+pickup = [{"table": "pickup", "weight": 1}]
+featured = lambda wins: {"table": "rare", "guaranteed_at": 3, "featured": {"table": "pickup", "guaranteed_at": wins}}
+ways = [
+    ({"all": gold + spring(0)}, None),
+    ({"all": gold + [{"table": "past", "weight": 0}], "past": spring(1)}, None),
+    ({"all": gold + rare, "rare": legend + spring(0)}, {"table": "rare", "guaranteed_at": 900}),
+    ({"all": spring(1) + rare, "rare": legend}, {"table": "rare", "guaranteed_at": 1}),
+    ({"all": spring(1) + rare, "rare": legend}, {"table": "rare", "rise": {"after": 0, "percent": 50}}),
+    ({"all": gold + rare, "rare": spring(1) + pickup, "pickup": legend}, featured(1)),
+    ({"all": gold + rare, "rare": pickup, "pickup": legend + spring(0)}, featured(2)),
+]
+slow_weights = [[pow(7, at + 6, 99_991) for at in range(18)], range(1, 121), [1] * 3000]
+for (tables, pity), weights in itertools.product(ways, slow_weights):
+    fields = {"pity": pity} if pity else {}
+    owned = random.sample([f"spring-{at}" for at in range(18)], random.randrange(2))
+    tables = {**tables, "spring": items("spring", weights)}
+    expect_no_effect(tables, ["spring"], owned=owned, hide_retired=random.random() < 0.5, **fields)
