@@ -6,6 +6,7 @@ import ./layout { Layout, Source }
 import ./route { Route }
 import ./spread { Spread }
 import ./stages { Progress, Rate, Stages }
+import ./steady
 import ./target { Target }
 import ./waiting
 
@@ -101,9 +102,9 @@ pub fn Odds.of(prizes: Catalog, laid_out: Layout) -> Odds {
   items = List.filled_by(names.size, at => in_order[at].prize(names[at]))
   on_draw = List.filled_by(box.draws.size, at => one_draw(in_order, at))
 
-  pity_table = box.pity.map(pity => solver.solve(any_hit(counts_loss: true)).prize(pity.inner))
+  pity_table = box.pity.map(pity => solver.solve_any_hit(counts_loss: true).prize(pity.inner))
   featured_table =
-    box.featured().map(featured => solver.solve(any_hit(counts_loss: false)).prize(featured.inner))
+    box.featured().map(featured => solver.solve_any_hit(counts_loss: false).prize(featured.inner))
   retired = if box.hide_retired { retired_among(items, prizes, box) } else { Set<Text>() }
   contents = contents_without(retired, prizes, box)
   Odds { box, banner, items, pity_table, featured_table, on_draw, contents, retired }
@@ -176,19 +177,6 @@ pub fn Odds.chances_on_draw(self, item: Size) -> List<Chance> {
   @on_draw.map(spread => spread.chance(item))
 }
 
-fn any_hit(counts_loss: Bool) -> Route {
-  claim result.target.is_any_hit(counts_loss)
-
-  target = Target {
-    rate: Rate(certain, if counts_loss { certain } else { impossible }, impossible),
-    share: certain,
-    is_owned: false,
-    others_missing: 0,
-  }
-
-  Route.to(target, [certain.numerator])
-}
-
 spec fn is_target_at(source: Source, owned: [Text], at: Int, target: Target) -> Bool {
   target.rate == source.rate
     and source.items.spread.weights.get(at) == target.share.numerator
@@ -241,7 +229,23 @@ type Solver { banner: Banner, draw_counts: DrawCounts, timelines: Map<Stages, Ti
         == every rate in all { waiting.can_clear(@banner, rate) }
   }
 
-fn Solver.solve(edit self, route: Route) -> Figures {
+// `missing` has the weights of the source's items that the player can win and doesn't own.
+fn Solver.solve(edit self, target: Target, missing: [Positive]) -> Figures {
+  proved require missing.size
+    == target.others_missing + if target.is_owned or target.share.is_zero() { 0 } else { 1 }
+  claim @banner == old @banner and @draw_counts == old @draw_counts
+  claim result.target == target and result.is_honest(@banner, @draw_counts)
+
+  chance = steady.chance_of(@banner, target) else return @follow(Route.to(target, missing))
+  Figures {
+    target,
+    on_draw: List.filled(@draw_counts.size, chance),
+    within: @draw_counts.map(draws => steady.within(chance, draws)),
+    expected_draws: steady.expected_draws(chance),
+  }
+}
+
+fn Solver.follow(edit self, route: Route) -> Figures {
   claim @banner == old @banner and @draw_counts == old @draw_counts
   claim result.target == route.target and result.is_honest(@banner, @draw_counts)
 
@@ -259,6 +263,20 @@ fn Solver.solve(edit self, route: Route) -> Figures {
     within: timeline.progress.map(at => route.within(at)),
     expected_draws: route.expected_draws(timeline.expected_draws),
   }
+}
+
+fn Solver.solve_any_hit(edit self, counts_loss: Bool) -> Figures {
+  claim @banner == old @banner and @draw_counts == old @draw_counts
+  claim result.target.is_any_hit(counts_loss) and result.is_honest(@banner, @draw_counts)
+
+  target = Target {
+    rate: Rate(certain, if counts_loss { certain } else { impossible }, impossible),
+    share: certain,
+    is_owned: false,
+    others_missing: 0,
+  }
+
+  @solve(target, [certain.numerator])
 }
 
 // Returns the figures of each of the source's items, in its order.
@@ -289,7 +307,7 @@ fn Solver.solve_source(edit self, source: Source, owned: [Text]) -> List<Figures
     (share, is_owned) = (source.items.spread.chance(at), owned.has(name))
     others_missing = if is_owned or share.is_zero() { missing.size } else { missing.size - 1 }
     wanted = Target { rate: copy source.rate, share, is_owned, others_missing }
-    found.push(solved.get_or_insert_by(wanted, () => @solve(Route.to(wanted, missing))))
+    found.push(solved.get_or_insert_by(wanted, () => @solve(wanted, missing)))
   }
 
   found

@@ -2,7 +2,7 @@
 part proofs/route
 
 import ./banner { Banner, Roll }
-import ./fraction { Chance, Fraction, Fractions, Positive, certain, impossible }
+import ./fraction { Chance, Fraction, Fractions, Positive, certain }
 import ./pick_order
 import ./spread { Spread }
 import ./stages { Progress, Rate, Stages, Turn, can_go, can_reach, can_win }
@@ -20,26 +20,17 @@ pub type Route {
   claim @first_at.weights.size == @stages.size and @first_at.allows(@stages.size - 1)
   claim @again.numerator.value() > 0
   claim stages_fit(@target, @stages)
-  claim if @target.share.numerator.value() > 0 and not @target.is_owned {
+  claim if not @target.is_owned {
     every stage in 0..@stages.size { @first_at.allows(stage) }
   }
 
 // `missing` has the weights of the source's items that the player can win and doesn't own.
 pub fn Route.to(target: Target, missing: [Positive]) -> Route {
-  proved require missing.size
-    == target.others_missing + if target.is_owned or target.share.is_zero() { 0 } else { 1 }
+  proved require not target.share.is_zero()
+  proved require missing.size == target.others_missing + if target.is_owned { 0 } else { 1 }
   claim result.target == target
 
   Target { rate, share, .. } = target
-  if share.is_zero() {
-    return Route {
-      target,
-      stages: [Rate(impossible, impossible, impossible)],
-      first_at: Spread.certain(0, 1),
-      again: certain,
-    }
-  }
-
   if target.is_owned {
     // It can't come until every missing item has. Those stages are put over the last one's total.
     unchanged = Fraction { numerator: share.denominator, denominator: share.denominator }

@@ -4,32 +4,28 @@ part of route
 // Whether each stage can be won and lost whenever the player's draw can.
 spec fn stages_fit(target: Target, all: [Rate]) -> Bool {
   share = target.share
-  if share.numerator.value() == 0 {
-    return all.size == 1 and every roll: Roll { all[0].allows(roll, false) }
-  }
-
-  all.size == target.others_missing + 1 and every stage, rate in all {
-    every roll: Roll {
-      is_shared = target.is_owned
-        and stage == target.others_missing
-        and share.numerator.value() < share.denominator.value()
-      rate.allows(roll, true) == target.rate.allows(roll, true)
-        and rate.allows(roll, false) == (target.rate.allows(roll, false) or is_shared)
+  share.numerator.value() > 0
+    and all.size == target.others_missing + 1
+    and every stage, rate in all {
+      every roll: Roll {
+        is_shared = target.is_owned
+          and stage == target.others_missing
+          and share.numerator.value() < share.denominator.value()
+        rate.allows(roll, true) == target.rate.allows(roll, true)
+          and rate.allows(roll, false) == (target.rate.allows(roll, false) or is_shared)
+      }
     }
-  }
 }
 
 // A stage is cleared by each missing item, and by the prize itself.
 spec fn cleared_by(target: Target, player: Player) -> Int {
-  if target.share.numerator.value() == 0 { return 0 }
   target.others_missing - player.others_missing + if player.has_won { 1 } else { 0 }
 }
 
 spec fn turn_of(target: Target, player: Player, draw: Draw) -> Turn {
   is_win = match draw.gift {
     :the_prize => true
-    :from_same_source =>
-      target.share.numerator.value() > 0 and (player.others_missing > 0 or not target.is_owned)
+    :from_same_source => player.others_missing > 0 or not target.is_owned
     :from_elsewhere => false
   }
 
@@ -39,9 +35,7 @@ spec fn turn_of(target: Target, player: Player, draw: Draw) -> Turn {
 spec fn can_stand(target: Target, banner: Banner, player: Player) -> Bool {
   0 <= player.position < banner.longest_wait
     and 0 <= player.others_missing <= target.others_missing
-    and if player.has_won {
-      target.share.numerator.value() > 0 and (player.others_missing == 0 or not target.is_owned)
-    }
+    and if player.has_won { player.others_missing == 0 or not target.is_owned }
 }
 
 proof fn draw_is_a_turn(target: Target, banner: Banner, all: Stages, player: Player, draw: Draw) {
