@@ -1,0 +1,32 @@
+#!/usr/bin/env python3
+"""Runs the built program, $PROGRAM, on large boxes whose draws are independent.
+
+Each takes a few seconds, and under 150 MB. The bounds allow for a slower machine. A run on a box
+with no rules only succeeds if every figure is the older module's, which is exactly rounded too.
+"""
+
+import json
+import os
+import resource
+import subprocess
+from pathlib import Path
+
+
+def groups(count, size):
+    tables = {
+        f"t{group}": [{"item": f"i{group}_{at}", "weight": pow(7, size * group + at + 6, 99_991)} for at in range(size)]
+        for group in range(count)
+    }
+    return {"all": [{"table": name, "weight": 1} for name in tables], **tables}
+
+
+def expect_quick(tables, draws, **fields):
+    box = {"id": "box", "name": "Box", "table": "all", "draws": draws, **fields}
+    Path("in.json").write_text(json.dumps({"places": 6, "tables": tables, "boxes": [box]}))
+    command = [os.environ["PROGRAM"], "in.json", "--out", "out"]
+    report = subprocess.run(command, check=True, stdout=subprocess.PIPE, text=True, timeout=45).stdout
+    assert "wrong figure" not in report
+    assert resource.getrusage(resource.RUSAGE_CHILDREN).ru_maxrss < 200_000, "it took over 200 MB"
+
+
+expect_quick(groups(30, 20), [1, 10, 100, 10_000])
