@@ -263,3 +263,17 @@ test "an owned item that waits for the others isn't retired" {
   odds = odds_with(`"draws": [1], "owned": ["shield"], "hide_retired": true, ` + protected)
   expect odds.figures("shield")[0] == whole(0) and odds.retired.is_empty()
 }
+
+type Later = Int where 2 <= it <= 300
+
+// Each item's chance on a draw is put over the denominator of all the others', so one that grew
+// with the draws would cost that length for every pair of items.
+test "without rules, a later draw's chances are the very numbers of the first's" (
+  sketch: Sketch,
+  later: Later,
+) {
+  prizes = sketch.catalog()
+  box = PrizeBox { id: "a", name: "A", root: "all", draws: [1, later], pity: none }
+  odds = Odds.of(prizes, Layout.of(prizes, box))
+  expect odds.on_draw[1].weights == odds.on_draw[0].weights
+}

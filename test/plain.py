@@ -30,3 +30,13 @@ def expect_quick(tables, draws, **fields):
 
 
 expect_quick(groups(30, 20), [1, 10, 100, 10_000])
+
+# Nor may any other mix of items, tables and draws be slow.
+for count, size, draws in [(100, 10, 3000), (1, 20, 100_000), (1000, 2, 1000), (1, 10_000, 100)]:
+    expect_quick(groups(count, size), [1, draws])
+
+# A protected table that gives nothing leaves the draws independent.
+tables = groups(30, 20)
+tables["all"][0]["weight"] = 0
+tables["t0"] = tables["t0"][:18]
+expect_quick(tables, [10_000], no_duplicates=["t0"])
