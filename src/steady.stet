@@ -31,26 +31,47 @@ pub fn chance_of(banner: Banner, target: Target) -> Chance? {
     target.share.numerator.value() > 0 and can_clear(banner, target.rate)
   }
 
-  prove every run: List<Draw> {
-    if target.is_possible(banner, run) and is_out_of_reach(banner, target) {
-      allows(impossible, run)
-    }
-  } by {
-    is_never_given(banner, target, run)
+  chance = if is_out_of_reach(banner, target) {
+    impossible
+  } else if is_under_no_rule(banner, target) {
+    Fraction { numerator: target.rate.wins.featured, denominator: target.rate.total }
+  } else {
+    return none
   }
 
-  if is_out_of_reach(banner, target) { impossible } else { none }
+  prove every run: List<Draw> {
+    if target.is_possible(banner, run) { allows(chance, run) }
+  } by {
+    each_draw_is_allowed(chance, banner, target, run)
+  }
+
+  chance
 }
 
 fn is_out_of_reach(banner: Banner, target: Target) -> Bool {
   target.share.is_zero() or not can_clear(banner, target.rate)
 }
 
-proof fn is_never_given(banner: Banner, target: Target, run: [Draw]) {
-  require target.is_possible(banner, run), is_out_of_reach(banner, target)
-  claim every draw in run { draw.gift is not :the_prize }
+// With a wait of one draw, every roll is featured. A source of one item has no duplicates to avoid.
+fn is_under_no_rule(banner: Banner, target: Target) -> Bool {
+  banner.longest_wait == 1 and target.share.is_one() and target.others_missing == 0
+}
 
-  if run.size > 0 { is_never_given(banner, target, run[..run.size - 1]) }
+proof fn each_draw_is_allowed(chance: Fraction, banner: Banner, target: Target, run: [Draw]) {
+  require target.is_possible(banner, run)
+  require if is_out_of_reach(banner, target) {
+    chance.is_zero()
+  } else {
+    is_under_no_rule(banner, target)
+      and chance.numerator == target.rate.wins.featured
+      and chance.denominator == target.rate.total
+  }
+
+  claim allows(chance, run)
+
+  if run.size > 0 {
+    each_draw_is_allowed(chance, banner, target, run[..run.size - 1])
+  }
 }
 
 // Returns the chance of winning at least once in this many draws.
