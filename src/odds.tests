@@ -277,3 +277,13 @@ test "without rules, a later draw's chances are the very numbers of the first's"
   odds = Odds.of(prizes, Layout.of(prizes, box))
   expect odds.on_draw[1].weights == odds.on_draw[0].weights
 }
+
+// A timeline is kept by its rates, and takes nearly all of a small box's time.
+test "a pity table's only item shares the table's timeline" {
+  tables = `"all": [{"table": "rare", "weight": 6}, {"item": "gold", "weight": 994}], `
+    + samples.table_of("rare", [1])
+  rules = `"draws": [1], "pity": {"table": "rare", "guaranteed_at": 90}`
+  prizes = catalog.read(samples.one_box(tables, rules))
+  odds = Odds.of(prizes, Layout.of(prizes, prizes.boxes[0]))
+  expect odds.pity_table?.target.rate == odds.items[1].target.rate
+}
