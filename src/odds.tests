@@ -1,3 +1,4 @@
+import ./banner { Roll }
 import ./catalog { Pity, Start }
 import ./fraction { ratio, whole }
 import ./model { Game, Ratio }
@@ -286,4 +287,23 @@ test "a pity table's only item shares the table's timeline" {
   prizes = catalog.read(samples.one_box(tables, rules))
   odds = Odds.of(prizes, Layout.of(prizes, prizes.boxes[0]))
   expect odds.pity_table?.target.rate == odds.items[1].target.rate
+}
+
+test "prizes that come on the very same draws have one rate, and so one timeline" (sketch: Sketch) {
+  prizes = sketch.catalog()
+  odds = Odds.of(prizes, Layout.of(prizes, prizes.boxes[0]))
+  most = Game(prizes).highest_counts()
+  var rolls: List<Roll> = [:featured]
+  if most.losses > 0 { rolls.push(:loss) }
+  if most.misses > 0 { rolls.push(:miss) }
+
+  var rates = Map<List<Fraction>, Rate>()
+  for prize in odds.items + [odds.pity_table, odds.featured_table].filter_map(row => row) {
+    rate = prize.target.rate
+    chances = rolls.map(roll => {
+      Fraction { numerator: rate.wins.on(roll), denominator: rate.total }.reduced()
+    })
+
+    expect rates.get_or_insert(chances, rate) == rate
+  }
 }
