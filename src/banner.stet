@@ -123,6 +123,12 @@ pub fn ByRoll.times(self, factor: Nat) -> ByRoll {
   ByRoll { featured: @featured.mul(factor), loss: @loss.mul(factor), miss: @miss.mul(factor) }
 }
 
+// Whether any draw can be a loss.
+pub fn Banner.can_lose(self) -> Bool { @toss.longest_wait() > 1 }
+
+// Whether any can be a miss.
+pub fn Banner.can_miss(self) -> Bool { @schedule.longest_wait() > 1 }
+
 pub fn Banner.total(self) -> Positive { @schedule.total.mul(@toss.total) }
 
 // Returns the chance of each roll from this position, out of `total()`.

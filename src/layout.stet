@@ -36,9 +36,12 @@ pub fn Layout.of(prizes: Catalog, box: PrizeBox) -> Layout {
   protected = Set.of(box.no_duplicates.map(name => Text(name)))
   hit = Fork.of(prizes, box, box.root, box.pity?.inner)
   won_toss = Fork.of(prizes, box, hit.inner, box.featured()?.inner)
+  var banner = Banner.for_box(box, hit.chance, won_toss.chance)
+  banner.start_at(box.start)
+
   on_featured = flatten(prizes, won_toss.inner, protected.keys()).by_name()
   var sources = List<Source>()
-  for name, rate in rates_of(on_featured, won_toss.otherwise, hit.otherwise) {
+  for name, rate in rates_of(banner, on_featured, won_toss.otherwise, hit.otherwise) {
     items = if protected.has(name) {
       flatten(prizes, name, [])
     } else {
@@ -48,8 +51,6 @@ pub fn Layout.of(prizes: Catalog, box: PrizeBox) -> Layout {
     sources.push(Source { name, rate, items })
   }
 
-  var banner = Banner.for_box(box, hit.chance, won_toss.chance)
-  banner.start_at(box.start)
   Layout { box, banner, sources }
 }
 
@@ -109,12 +110,22 @@ fn Fork.of(prizes: Catalog, box: PrizeBox, outer: Str, named: Name?) -> Fork {
   Fork { inner, chance: chance.reduced(), otherwise }
 }
 
-fn rates_of(on_featured: Chances, on_loss: Chances, on_miss: Chances) -> Map<Text, Rate> {
+// A roll that can't happen gets no chance, so prizes that come on the same draws share a timeline.
+fn rates_of(
+  banner: Banner,
+  on_featured: Chances,
+  on_loss: Chances,
+  on_miss: Chances,
+) -> Map<Text, Rate> {
   var rates = Map<Text, Rate>()
   for name in Set.of(
     on_featured.outcomes.keys() + on_loss.outcomes.keys() + on_miss.outcomes.keys()
   ) {
-    rates[name] = Rate(on_featured.of(name), on_loss.of(name), on_miss.of(name))
+    rates[name] = Rate(
+      on_featured.of(name),
+      if banner.can_lose() { on_loss.of(name) } else { impossible },
+      if banner.can_miss() { on_miss.of(name) } else { impossible },
+    )
   }
 
   rates

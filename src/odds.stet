@@ -72,10 +72,12 @@ pub fn Odds.of(prizes: Catalog, laid_out: Layout) -> Odds {
     }
   }
 
-  // Every hit wins the pity table, and nothing else does.
+  // Every hit that can happen wins the pity table, and nothing else does.
   claim if succeeds {
     result.pity_table?.name == laid_out.box.pity?.inner
-      and if result.pity_table is some(prize) { prize.target.is_any_hit(counts_loss: true) }
+      and if result.pity_table is some(prize) {
+        prize.target.is_any_hit(counts_loss: laid_out.banner.toss.hits.size > 1)
+      }
   }
 
   // Every hit but a loss wins the featured table, and nothing else does.
@@ -102,7 +104,8 @@ pub fn Odds.of(prizes: Catalog, laid_out: Layout) -> Odds {
   items = List.filled_by(names.size, at => in_order[at].prize(names[at]))
   on_draw = List.filled_by(box.draws.size, at => one_draw(in_order, at))
 
-  pity_table = box.pity.map(pity => solver.solve_any_hit(counts_loss: true).prize(pity.inner))
+  pity_table =
+    box.pity.map(pity => solver.solve_any_hit(counts_loss: banner.can_lose()).prize(pity.inner))
   featured_table =
     box.featured().map(featured => solver.solve_any_hit(counts_loss: false).prize(featured.inner))
   retired = if box.hide_retired { retired_among(items, prizes, box) } else { Set<Text>() }

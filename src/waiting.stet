@@ -18,8 +18,8 @@ pub fn can_clear(banner: Banner, rate: Rate) -> Bool {
   prove if banner.toss.hits.size > 1 { banner.allows(banner.schedule.hits.size - 1, :loss) }
   prove if banner.schedule.hits.size > 1 { banner.allows(0, :miss) }
   not rate.wins.featured.is_zero()
-    or (banner.toss.longest_wait() > 1 and not rate.wins.loss.is_zero())
-    or (banner.schedule.longest_wait() > 1 and not rate.wins.miss.is_zero())
+    or (banner.can_lose() and not rate.wins.loss.is_zero())
+    or (banner.can_miss() and not rate.wins.miss.is_zero())
 }
 
 // For each stage, returns the expected draws from the start until it's cleared. Returns none if
