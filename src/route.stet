@@ -26,7 +26,7 @@ pub type Route {
 
 // `missing` has the weights of the source's items that the player can win and doesn't own.
 pub fn Route.to(target: Target, missing: [Positive]) -> Route {
-  proved require not target.share.is_zero()
+  require not target.share.is_zero()
   proved require missing.size == target.others_missing + if target.is_owned { 0 } else { 1 }
   claim result.target == target
 
