@@ -53,6 +53,26 @@ test "rules that don't fit the box are refused" {
   }
 }
 
+test "of several ambiguous tables, the one told of is the first that's flattened, the pity's first" {
+  tables = `
+    "all": [{"table": "a", "weight": 1}, {"table": "b", "weight": 1}, {"table": "rare", "weight": 1}],
+    "a": [{"table": "x", "weight": 1}, {"item": "kite", "weight": 1}],
+    "b": [{"table": "y", "weight": 1}, {"item": "kite", "weight": 1}],
+    "rare": [{"table": "c", "weight": 1}], "c": [{"table": "z", "weight": 1}],
+    `
+    + ["x", "y", "z"].map(name => samples.table_of(name, [1])).join(", ")
+  (protected, outer, inner) = each(
+    (`["b", "a", "y", "x"]`, "a", "x"),
+    (`["a", "b", "y"]`, "b", "y"),
+    (`["a", "x", "c", "z"], ` + pity, "c", "z"),
+  )
+
+  prizes = catalog.read(samples.one_box(tables, `"draws": [1], "no_duplicates": ` + protected))
+  expect Layout.of(prizes, prizes.boxes[0]) fails Invalid {
+    message: "the protected table \"{outer}\" contains \"{inner}\", which has a rule of its own",
+  }
+}
+
 test "a cycle through a table with a rule is refused" {
   expect layout_with(
     `"no_duplicates": ["rare"]`,
