@@ -67,6 +67,13 @@ fn rules(odds: Odds) -> List<Phrase> {
   // They end by naming the retired items, just if there are any.
   claim (result.last() is some(:retired(_))) == not odds.retired.is_empty()
 
+  // **Nothing retired is on offer.** No table is said to hold an item that they name as retired.
+  claim every rule in result {
+    if rule is :holds(_, held) and result.last() is some(:retired(gone)) {
+      every name in held { not gone.has(name) }
+    }
+  }
+
   box = odds.box
   var found = List<Phrase>()
   for name, items in odds.contents { found.push(:holds(name, items)) }
