@@ -117,19 +117,28 @@ it breaks, and for tables the first in `no_duplicates`.
 - **Protected tables.** Take the table's items that the player doesn't own and that have a chance
   above 0 in it, and every set of those, the empty one too. Two sets are of one *kind* if they have
   as many items and the same total chance. A table may have at most 300,000 kinds. So 18 missing
-  items always pass, and so do hundreds of equal weight.
+  items always pass, and so do hundreds of equal weight. A retired table has this limit too.
 
-Every box is checked before any odds are worked out, so a refusal costs little more than reading the
-file and flattening its boxes. That grows with the file, and in memory with the square of the number
-of nested tables in one box, if their totals are all different. So refusing thousands of nested
-tables can take hundreds of megabytes. Refusing a protected table also takes more memory if its
-weights are very long and were crafted to share a remainder by 10^30 + 57.
+Every box is checked before any is flattened, so a refusal costs little more than reading the file
+and going through each box's entries. That's about a second at most, and 25 MB, for 1,000 boxes of
+5,000 items, or for one box of 2,000 protected tables. Each different protected table that's near
+its limit can add a tenth of a second. Memory grows with the file, with two exceptions. It grows
+with the square of the number of nested tables in one box, if their totals are all different, so
+refusing thousands of nested tables can take hundreds of megabytes. Refusing a protected table also
+takes more memory if its weights are very long and were crafted to share a remainder by 10^30 + 57.
 
-**A box inside the limits can still be slow,** because exact fractions get long. A box of 340 items
-with a guarantee at 90 and two protected tables takes about a second for 300 draws, and ten for 900.
-Time grows with the square of the draw count and of the longest wait for a guarantee, and faster
-when both are large. In a tiny box, 100,000 draws take 13 s. With a guarantee at 10,000, 100 draws
-take under a second, and 3,000 take 9 s.
+**A box with no rules takes about as long as the older module does.** With 600 items of different
+weights, 10,000 draws take 5 s and 80 MB. Memory grows with the number of items times the sum of the
+draw counts. A protected table that can never give a prize adds little time to any box, whether it's
+retired or a guarantee shuts it out.
+
+**A box with rules can still be slow inside the limits,** because exact fractions get long. A box of
+340 items with a guarantee at 90 and two protected tables takes about a second for 300 draws, and
+ten for 900. Time grows with the square of the draw count and of the longest wait for a guarantee,
+and faster when both are large. In a tiny box with a guarantee at 2, 100,000 draws take 7 s. With a
+guarantee at 10,000, 100 draws take under a second, and 3,000 take 6 to 10 s. **A guarantee at
+10,000 beside a protected table of 100 equal items takes over a minute and 600 MB, even for one
+draw.**
 
 A banner of 100 items of three weights, with protected tables and a featured wait of 180, takes 1 to
 5 s for 360 draws. Each weight that the player owns in a large protected table adds about as much
@@ -178,6 +187,9 @@ happen to a player.
   `hide_retired` and no run can win it. Every other item is chosen to have rows, and no retired one
   is. A notice has its "No longer available" line exactly when some item is retired. The names on
   that line are only tested, and so is which of the items that can't be won count as retired.
+- **Nothing retired is on offer (13).** Among a notice's rules, no table holds an item that they
+  name as retired. That a table holds all its other items is only tested, and so is which tables
+  lose their duplicate rule.
 - **Rounding (5).** Turning a fraction into digits gives the nearest figure. A chance gets `<` or `>`
   instead if rounding would make it 0% or 100%.
 - **The right notices are listed (6).** A box is picked for the list exactly when one of the old
@@ -187,8 +199,8 @@ happen to a player.
 - **The limits on draws and on the wait.** No odds are worked out for a draw count over 100,000, or
   for a wait or a featured wait of over 10,000 draws. Each of those checks refuses exactly what's
   beyond its limit, and the check of a start refuses exactly the counts that are too high.
-- **A refusal doesn't wait for other boxes' odds (7).** None are worked out until every box has been
-  through the checks of its rules and limits.
+- **A refusal doesn't wait for other boxes' odds (7).** No box is laid out, and no odds are worked
+  out, until every box has been through the checks of its rules and limits.
 - **Only notices are written,** and only once every box has been accepted. No file is removed. That
   each notice goes to its own box's file is only tested.
 
@@ -209,8 +221,9 @@ The proofs stop at these places. What lies beyond each is only tested.
 The run stops, and writes nothing, unless all of these hold.
 - Python's flattened chances add up to exactly one.
 - At each published draw, the items' chances add up to exactly one (1).
-- A protected table's missing item has some chance of coming at each position in the order of its
-  items, and those chances add up to exactly one. The proofs of rules 2 and 3 rest on this check.
+- If a protected table can give a prize, each missing item has some chance of coming at each
+  position in the order of its items, and those chances add up to exactly one. The proofs of rules 2
+  and 3 rest on this check.
 - For a box with no pity and no duplicate protection, both versions agree to the displayed
   precision (4). That such a box gets through the check is only tested.
 
@@ -219,13 +232,17 @@ That the exact chances and expected draws are the right ones for the file (5) is
 against a plain model that tries every state of small generated boxes, with and without a toss and a
 start (`src/model.tests`). The same model checks every figure that a notice prints, in both
 languages, and the faults that the report lists. Scripts run a box and a banner of real size, a
-protected table of 14 large weights, a box with 25,000 retired items, and a file of 1,000 boxes.
+protected table of 14 large weights, a box with 25,000 retired items, protected tables that give
+nothing, large boxes with no rules, and a file of 1,000 boxes.
 
 That model also says which items are retired. On generated boxes, `hide_retired` has to swap just
-their rows for the line that names them, in the report and in both languages' notices (10, 12).
+their rows for the line that names them, in the report and in both languages' notices, and take them
+out of what each table holds (10, 12, 13). Lists of generated names, with commas and quotes in them,
+have to read back as the same names (14).
 
 The limit on a protected table is only tested, against trying every set of small tables, and on
 large ones at the limit. So are the order of the limits, and the time and memory of a refusal (7).
+The checks don't flatten a box, and the chances that they use are tested against the older module's.
 
 So is the rest: reading the file, the other reasons to refuse a box, the Python module, which old
 figures are asked of it, the text of the report and the notices, that the input is never replaced,
