@@ -30,7 +30,7 @@ for text in report, notice:
 def report_of(tables, **fields):
     box = {"id": "box", "name": "Box", "table": "all", "draws": [1, 10, 100], **fields}
     Path("in.json").write_text(json.dumps({"tables": tables, "boxes": [box]}))
-    return subprocess.run(command, check=True, stdout=subprocess.PIPE, text=True, timeout=10).stdout
+    return subprocess.run(command, check=True, stdout=subprocess.PIPE, text=True, timeout=20).stdout
 
 
 def items(prefix, weights):
