@@ -15,7 +15,8 @@ that's built beside it.
     tmp/main examples/shop.json --out tmp/notices --language ko
 
 For each box, the report has each prize's chance on a given draw, its chance within that many
-draws, and its expected draws. A figure that needs correcting is shown as `old -> new`.
+draws, and its expected draws. A figure that needs correcting is shown as `old -> new`. A chance that
+would round to 0% or 100%, and isn't exactly that, is shown as `<0.01%` or `>99.99%`.
 
     Prize          Within 1             Within 90            Within 180    Expected draws
     Any from 전설     0.60%  41.82% -> guaranteed  66.15% -> guaranteed   166.67 -> 69.09
@@ -28,6 +29,10 @@ draws, and its expected draws. A figure that needs correcting is shown as `old -
 `--out` writes `ID.txt` for every box, in English (`en`, the default) or Korean (`ko`). In a list
 of held, owned or retired items, a name that has a comma or begins with `"` goes in double quotes,
 and each `"` in it is doubled, as in `- [heroes] holds Aria, "Aria, Blade Dancer".`
+
+If any box is refused, no notice is written. `--out` never replaces the input, and never removes the
+notice of a box that has left the file. If it stops partway, the folder has some new notices and some
+old ones. A very long id can stop it with exit code 3, after earlier notices were written.
 
 The exit code is 0 whether or not anything needs correcting. It's 1 for a mistake in the file, 2 for
 a wrong option or a file that can't be read, 3 if output couldn't be written, and 4 if Python's
@@ -60,7 +65,8 @@ retired item, and a protected table whose items are all retired isn't mentioned 
 
 Each box is judged alone. An item isn't retired if another of its entries in the box is still in
 use, or if a guarantee still gives it, as one does from a pity table or a featured table whose
-weight is 0. `owned` may name a retired item.
+weight is 0. `owned` may name a retired item. Without `hide_retired`, a retired item is shown as 0%,
+with "never" for its expected draws.
 
 ## A pickup banner
 In `examples/banner.json`, half of the legends are the featured dragon, and after a lost toss the
@@ -122,7 +128,8 @@ it breaks, and for tables the first in `no_duplicates`.
 Every box is checked before any is flattened, so a refusal costs little more than reading the file
 and going through each box's entries. That's about a second at most, and 25 MB, for 1,000 boxes of
 5,000 items, or for one box of 2,000 protected tables. Each different protected table that's near
-its limit can add a tenth of a second. Memory grows with the file, with two exceptions. It grows
+its limit can add a tenth of a second. The time grows with boxes times items, so 20,000 of each took
+19 s. Memory grows with the file, with two exceptions. It grows
 with the square of the number of nested tables in one box, if their totals are all different, so
 refusing thousands of nested tables can take hundreds of megabytes. Refusing a protected table also
 takes more memory if its weights are very long and were crafted to share a remainder by 10^30 + 57.
@@ -180,14 +187,14 @@ happen to a player.
 - **The toss and the start are the file's.** The featured table has its base chance on each win
   until the last of the wins needed, which is certain. Each draw changes the misses and the losses
   as described above, and the runs of draws in these proofs begin at the file's `start`.
-- **The featured wait (9).** A notice's rules guarantee the featured table within the pity's wait
+- **The featured wait (8).** A notice's rules guarantee the featured table within the pity's wait
   times the wins needed. From any start, no run has that many draws in a row without a featured
   prize. From zero, any fewer draws can fail to give one.
-- **A prize that can be won isn't retired (10, 11).** An item counts as retired only if its box has
+- **A prize that can be won isn't retired (3, 9).** An item counts as retired only if its box has
   `hide_retired` and no run can win it. Every other item is chosen to have rows, and no retired one
   is. A notice has its "No longer available" line exactly when some item is retired. The names on
   that line are only tested, and so is which of the items that can't be won count as retired.
-- **Nothing retired is on offer (13).** Among a notice's rules, no table holds an item that they
+- **Nothing retired is on offer (9).** Among a notice's rules, no table holds an item that they
   name as retired. That a table holds all its other items is only tested, and so is which tables
   lose their duplicate rule.
 - **Rounding (5).** Turning a fraction into digits gives the nearest figure. A chance gets `<` or `>`
@@ -237,8 +244,8 @@ nothing, large boxes with no rules, and a file of 1,000 boxes.
 
 That model also says which items are retired. On generated boxes, `hide_retired` has to swap just
 their rows for the line that names them, in the report and in both languages' notices, and take them
-out of what each table holds (10, 12, 13). Lists of generated names, with commas and quotes in them,
-have to read back as the same names (14).
+out of what each table holds (9, 10). Lists of generated names, with commas and quotes in them,
+have to read back as the same names (11).
 
 The limit on a protected table is only tested, against trying every set of small tables, and on
 large ones at the limit. So are the order of the limits, and the time and memory of a refusal (7).
