@@ -1,11 +1,8 @@
 import ./fraction { ratio, whole }
+import ./results { comparison_of, odds_of }
 import ./samples { Level, Nest, Sketch }
 
 fn steps(count: u64) -> Nat { Nat.from_u64(count) }
-
-fn compared(prizes: Catalog) -> Comparison {
-  Comparison.of(prizes, Layout.of(prizes, prizes.boxes[0]))
-}
 
 test "each way that a figure can mislead" {
   expect fault_of_chance(steps(3333), ratio(1, 3), 2) is none
@@ -18,8 +15,9 @@ test "each way that a figure can mislead" {
 }
 
 test "a guarantee changes the published figures" {
-  found =
-    compared(samples.catalog_with(`"draws": [1, 2], "pity": {"table": "rare", "guaranteed_at": 2}`))
+  found = comparison_of(
+    samples.catalog_with(`"draws": [1, 2], "pity": {"table": "rare", "guaranteed_at": 2}`)
+  )
   expect found.pity_table == Row {
     name: "rare",
     on_draw: [],
@@ -35,7 +33,7 @@ test "a guarantee changes the published figures" {
 
 test "a guarantee that changes no displayed figure needs no correction" {
   prizes = samples.catalog_with(`"draws": [1, 2], "pity": {"table": "rare", "guaranteed_at": 200}`)
-  expect compared(prizes).faults() == []
+  expect comparison_of(prizes).faults() == []
 }
 
 test "without rules, both versions agree to the displayed precision" (
@@ -54,13 +52,13 @@ test "without rules, both versions agree to the displayed precision" (
 
   edit looks = prizes.tables.get("looks") else panic("a sketch has looks")
   for at, weight in weights { looks[at].weight += weight }
-  expect not compared(prizes).faults().has(:wrong)
+  expect not comparison_of(prizes).faults().has(:wrong)
 }
 
 test "they agree on a figure that's exactly half way" {
   // The sword's chance is 1/800, or 0.125%.
   source = samples.file_with(`"draws": [1]`).replace(`"weight": 6`, `"weight": 396`)
-  found = compared(catalog.read(source))
+  found = comparison_of(catalog.read(source))
   expect found.faults() == [] and found.items[1].within[0].published == "0.13%"
 }
 
@@ -74,7 +72,7 @@ test "an old notice that's incomplete, or disagrees for no reason, is refused" {
   }
 
   OldOdds.notice.answer_next(lines)
-  expect compared(prizes) fails WrongAnswer { .. }
+  expect comparison_of(prizes) fails WrongAnswer { .. }
 }
 
 test "one wrong figure is enough, wherever it is" {
@@ -91,9 +89,7 @@ test "one wrong figure is enough, wherever it is" {
     else => line.expected_draws = none
   }
 
-  expect compare(Odds.of(prizes, Layout.of(prizes, box)), of_items, of_pity_table, Map(), 2)
-      .faults()
-    == [:wrong]
+  expect compare(odds_of(prizes), of_items, of_pity_table, Map(), 2).faults() == [:wrong]
 }
 
 test "so is one in the featured table's row" {
@@ -102,13 +98,13 @@ test "so is one in the featured table's row" {
   prizes = samples.catalog_with(
     `"draws": [1], "pity": {"table": "all", "guaranteed_at": 9, ` + featured + "}"
   )
-  expect compared(prizes).faults() == []
+  expect comparison_of(prizes).faults() == []
 
   box = prizes.boxes[0]
   var of_featured_table = old_lines(prizes, box, ["rare"])
   edit line = of_featured_table.get("rare") else panic("it's in the box")
   if each(true, false) { line.within[0] = steps(1001) } else { line.expected_draws = none }
-  odds = Odds.of(prizes, Layout.of(prizes, box))
+  odds = odds_of(prizes)
   (of_items, of_pity_table) = (old_lines(prizes, box, []), old_lines(prizes, box, ["all"]))
   expect compare(odds, of_items, of_pity_table, of_featured_table, 2).faults() == [:wrong]
 }
@@ -117,7 +113,7 @@ test "so is one in the featured table's row" {
 test "Python is only ever sent the tables that it's asked about" (nest: Nest, root: Level) {
   var prizes = nest.catalog()
   prizes.boxes[0].root = "t{root}"
-  _ = compared(prizes) catch catalog.Invalid(_) {}
+  _ = comparison_of(prizes) catch catalog.Invalid(_) {}
   for call in OldOdds.flatten.calls { expect is_all_below(call.args.tables, call.args.root) }
   for call in OldOdds.notice.calls { expect is_all_below(call.args.tables, call.args.root) }
 }

@@ -1,11 +1,12 @@
 import ./catalog { Invalid }
 import ./fraction { ratio }
 import ./old_odds { Share }
+import ./results { layout_of }
 import ./samples
 
 fn layout_with(rules: Str, from: Str = "gold", to: Str = "gold") -> Layout {
   prizes = catalog.read(samples.file_with(`"draws": [1], ` + rules).replace(from, to))
-  Layout.of(prizes, prizes.boxes[0])
+  layout_of(prizes)
 }
 
 fn described(layout: Layout) -> List<Text> {
@@ -68,7 +69,7 @@ test "of several ambiguous tables, the one told of is the first that's flattened
   )
 
   prizes = catalog.read(samples.one_box(tables, `"draws": [1], "no_duplicates": ` + protected))
-  expect Layout.of(prizes, prizes.boxes[0]) fails Invalid {
+  expect layout_of(prizes) fails Invalid {
     message: "the protected table \"{outer}\" contains \"{inner}\", which has a rule of its own",
   }
 }
@@ -97,7 +98,7 @@ fn refusal_of_table(weights: [Int], owned: [Text] = []) -> Text? {
   )
 
   for name in owned { prizes.boxes[0].owned.push(name) }
-  _ = Layout.of(prizes, prizes.boxes[0]) catch Invalid(e) { return e.message }
+  _ = layout_of(prizes) catch Invalid(e) { return e.message }
   none
 }
 
@@ -149,7 +150,7 @@ fn banner_with(featured: Str, protected: Str, tables: Str = banner_tables) -> La
   prizes = catalog.read(
     samples.one_box(tables, rules.replace("FEATURED", featured).replace("PROTECTED", protected))
   )
-  Layout.of(prizes, prizes.boxes[0])
+  layout_of(prizes)
 }
 
 test "a featured table has to be below the pity table" {

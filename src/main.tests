@@ -3,6 +3,7 @@ import server/scenarios {
   CommandResult, check_all_or_nothing, check_concurrent, read_file, run_command, write_file,
 }
 import ./old_odds { OldOdds }
+import ./results { notice_of }
 import ./samples { Sketch, one_box, table_of }
 
 const coins = `
@@ -127,8 +128,8 @@ test "--out keeps the notice of a box that has left the file" with scenarios {
 
 test "each box's file has its own notice, with the file's places" with scenarios {
   source = coins.replace(`"tables"`, `"places": 3, "tables"`)
-  prizes = catalog.read(source)
-  expected = prizes.boxes.map(box => notice.text(Odds.of(prizes, Layout.of(prizes, box)), 3, :ko))
+  prizes = Catalog { ..catalog.read(coins), places: 3 }
+  expected = prizes.boxes.map(box => notice_of(samples.with_box(prizes, box), :ko))
   with_file(source, () => {
     expect run_command("in.json --out out --language ko").exit_code == 0
     expect read_file("out/plain.txt") == expected[0] and read_file("out/kind.txt") == expected[1]

@@ -1,13 +1,7 @@
 import ./catalog { Catalog, Entry, File, Name, PrizeBox }
-import ./comparison { Comparison }
-import ./layout { Layout }
 import ./model { Game }
-import ./report
+import ./results { notice_of, report_of }
 import ./samples { Sketch, Small }
-
-fn notice_of(prizes: Catalog, language: Language = :en) -> Text {
-  text(Odds.of(prizes, Layout.of(prizes, prizes.boxes[0])), prizes.places, language)
-}
 
 const every_rule = `
   "draws": [1, 4], "no_duplicates": ["rare"], "owned": ["shield"],
@@ -548,6 +542,5 @@ test "every list of items reads back as just those items" (spellings: Spellings,
   expect names_between(korean, "기준입니다: ", "\n") == owned
   expect names_between(korean, "없는 아이템: ", "\n") == retired
 
-  printed = report.text([Comparison.of(prizes, Layout.of(prizes, box))])
-  expect names_between(printed, "Retired: ", "\n") == retired
+  expect names_between(report_of(prizes), "Retired: ", "\n") == retired
 }

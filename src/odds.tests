@@ -2,12 +2,10 @@ import ./banner { Roll }
 import ./catalog { Pity, Start }
 import ./fraction { ratio, whole }
 import ./model { Game, Ratio }
+import ./results { layout_of, odds_of }
 import ./samples { Nest, Pickup, Sketch, Small }
 
-fn odds_with(fields: Str) -> Odds {
-  prizes = samples.catalog_with(fields)
-  Odds.of(prizes, Layout.of(prizes, prizes.boxes[0]))
-}
+fn odds_with(fields: Str) -> Odds { odds_of(samples.catalog_with(fields)) }
 
 // Returns the chance within each draw count, and then the expected draws.
 fn Prize.figures(self) -> List<Fraction> {
@@ -50,7 +48,7 @@ fn expect_same_as_model(prizes: Catalog) {
   game = Game(prizes)
   draws = prizes.boxes[0].draws
   most = draws[draws.size - 1]
-  odds = Odds.of(prizes, Layout.of(prizes, prizes.boxes[0]))
+  odds = odds_of(prizes)
   in_box = below(prizes, prizes.boxes[0].root)
   expect odds.items.map(item => item.name)
     == samples.item_names(prizes).filter(name => in_box.has(name))
@@ -159,7 +157,7 @@ fn misplaces_featured(prizes: Catalog) -> Bool {
 
 fn expect_refused_or_same_as_model(prizes: Catalog) {
   if has_ambiguous_protection(prizes) or names_what_it_lacks(prizes) or misplaces_featured(prizes) {
-    expect Layout.of(prizes, prizes.boxes[0]) fails catalog.Invalid { .. }
+    expect layout_of(prizes) fails catalog.Invalid { .. }
   } else {
     expect_same_as_model(prizes)
   }
@@ -213,11 +211,9 @@ test "a start is refused just when no player can have it" (
   most = Game(prizes).highest_counts()
   prizes.boxes[0].start = Start { misses, losses }
   if misses <= most.misses and losses <= most.losses {
-    expect Layout.of(prizes, prizes.boxes[0]) succeeds
+    expect layout_of(prizes) succeeds
   } else {
-    expect Layout.of(prizes, prizes.boxes[0]) fails catalog.Invalid {
-      message: "no player can have that start",
-    }
+    expect layout_of(prizes) fails catalog.Invalid { message: "no player can have that start" }
   }
 }
 
@@ -244,7 +240,7 @@ fn retired_with(unweighted: [Str], draws: Int, wins: Int) -> List<Text> {
   pity = "\{\"table\": \"legend\", \"guaranteed_at\": {draws}, \"featured\": {featured}}"
   prizes =
     catalog.read(samples.one_box(tables, `"draws": [1], "hide_retired": true, "pity": ` + pity))
-  Odds.of(prizes, Layout.of(prizes, prizes.boxes[0])).retired.keys()
+  odds_of(prizes).retired.keys()
 }
 
 test "an item that a guarantee still gives isn't retired, even after the last published draw" {
@@ -273,9 +269,8 @@ test "without rules, a later draw's chances are the very numbers of the first's"
   sketch: Sketch,
   later: Later,
 ) {
-  prizes = sketch.catalog()
   box = PrizeBox { id: "a", name: "A", root: "all", draws: [1, later], pity: none }
-  odds = Odds.of(prizes, Layout.of(prizes, box))
+  odds = odds_of(samples.with_box(sketch.catalog(), box))
   expect odds.on_draw[1].weights == odds.on_draw[0].weights
 }
 
@@ -285,13 +280,13 @@ test "a pity table's only item shares the table's timeline" {
     + samples.table_of("rare", [1])
   rules = `"draws": [1], "pity": {"table": "rare", "guaranteed_at": 90}`
   prizes = catalog.read(samples.one_box(tables, rules))
-  odds = Odds.of(prizes, Layout.of(prizes, prizes.boxes[0]))
+  odds = odds_of(prizes)
   expect odds.pity_table?.target.rate == odds.items[1].target.rate
 }
 
 test "prizes that come on the very same draws have one rate, and so one timeline" (sketch: Sketch) {
   prizes = sketch.catalog()
-  odds = Odds.of(prizes, Layout.of(prizes, prizes.boxes[0]))
+  odds = odds_of(prizes)
   most = Game(prizes).highest_counts()
   var rolls: List<Roll> = [:featured]
   if most.losses > 0 { rolls.push(:loss) }

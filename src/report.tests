@@ -1,11 +1,7 @@
 import ./catalog { Catalog, Places, PrizeBox }
-import ./layout { Layout }
 import ./model { Game, Ratio }
+import ./results { comparison_of, report_of }
 import ./samples { Sketch }
-
-fn report_of(prizes: Catalog) -> Text {
-  text([Comparison.of(prizes, Layout.of(prizes, prizes.boxes[0]))])
-}
 
 test "each figure is under its own draw count" {
   found = report_of(
@@ -70,7 +66,7 @@ test "the summary names each notice that needs correcting, and no other" (are_fa
   for at, is_faulty in are_faulty {
     var box = PrizeBox { ..prizes.boxes[0], id: "box{at}" }
     if is_faulty { lines.add("  box{at} (Hero Box): 17 wrong figures\n") } else { box.pity = none }
-    comparisons.push(Comparison.of(prizes, Layout.of(prizes, box)))
+    comparisons.push(comparison_of(samples.with_box(prizes, box)))
   }
 
   expect text(comparisons).cut_text("Notices that need correcting: ").1

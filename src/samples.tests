@@ -33,6 +33,11 @@ pub fn hiding_retired(take prizes: Catalog) -> Catalog {
   prizes
 }
 
+pub fn with_box(take prizes: Catalog, take box: PrizeBox) -> Catalog {
+  prizes.boxes = [box]
+  prizes
+}
+
 // Returns a file with these tables, and one box that draws from "all" and has these further fields.
 pub fn one_box(tables: Str, fields: Str) -> Text {
   box = `{"id": "box", "name": "Box", "table": "all", ` + fields + "}"
