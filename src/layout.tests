@@ -56,19 +56,16 @@ test "rules that don't fit the box are refused" {
 
 test "of several ambiguous tables, the one told of is the first that's flattened, the pity's first" {
   tables = `
-    "all": [{"table": "a", "weight": 1}, {"table": "b", "weight": 1}, {"table": "rare", "weight": 1}],
-    "a": [{"table": "x", "weight": 1}, {"item": "kite", "weight": 1}],
-    "b": [{"table": "y", "weight": 1}, {"item": "kite", "weight": 1}],
-    "rare": [{"table": "c", "weight": 1}], "c": [{"table": "z", "weight": 1}],
+    all: a 1 | b 1 | rare 1; a: x 1 | kite 1; b: y 1 | kite 1; rare: c 1; c: z 1;
+    x: x1 1; y: y1 1; z: z1 1
     `
-    + ["x", "y", "z"].map(name => samples.table_of(name, [1])).join(", ")
   (protected, outer, inner) = each(
     (`["b", "a", "y", "x"]`, "a", "x"),
     (`["a", "b", "y"]`, "b", "y"),
     (`["a", "x", "c", "z"], ` + pity, "c", "z"),
   )
 
-  prizes = catalog.read(samples.one_box(tables, `"draws": [1], "no_duplicates": ` + protected))
+  prizes = catalog.read(samples.one_box(tables, [1], [`"no_duplicates": ` + protected]))
   expect layout_of(prizes) fails Invalid {
     message: "the protected table \"{outer}\" contains \"{inner}\", which has a rule of its own",
   }
@@ -93,10 +90,8 @@ test "a draw count may be 100,000" {
 
 // Returns why a box is refused if this is its one table, and is protected.
 fn refusal_of_table(weights: [Int], owned: [Text] = []) -> Text? {
-  var prizes = catalog.read(
-    samples.one_box(samples.table_of("all", weights), `"draws": [1], "no_duplicates": ["all"]`)
-  )
-
+  tables = "all: {samples.numbered("a", weights)}"
+  var prizes = catalog.read(samples.one_box(tables, [1], [`"no_duplicates": ["all"]`]))
   for name in owned { prizes.boxes[0].owned.push(name) }
   _ = layout_of(prizes) catch Invalid(e) { return e.message }
   none
@@ -136,21 +131,17 @@ test "300,000 kinds are accepted, and 300,001 aren't" {
 }
 
 const banner_tables = `
-  "all": [{"table": "rare", "weight": 1}, {"table": "looks", "weight": 3}, {"item": "gold", "weight": 0}],
-  "rare": [{"table": "event", "weight": 1}, {"item": "knight", "weight": 1}],
-  "event": [{"table": "pickup", "weight": 1}],
-  "pickup": [{"item": "dragon", "weight": 1}],
-  "looks": [{"item": "hat", "weight": 1}, {"item": "cape", "weight": 0}],
-  "unused": [{"item": "crown", "weight": 1}]
+  all: rare 1 | looks 3 | gold 0; rare: event 1 | knight 1; event: pickup 1; pickup: dragon 1;
+  looks: hat 1 | cape 0; unused: crown 1
   `
 
 fn banner_with(featured: Str, protected: Str, tables: Str = banner_tables) -> Layout {
-  rules = `"draws": [1], "no_duplicates": ["PROTECTED"], `
-    + pity.replace("}", `, "featured": {"table": "FEATURED", "guaranteed_at": 2}}`)
-  prizes = catalog.read(
-    samples.one_box(tables, rules.replace("FEATURED", featured).replace("PROTECTED", protected))
-  )
-  layout_of(prizes)
+  rules: List<Text> = [
+    "\"no_duplicates\": [\"{protected}\"]",
+    samples.pity_of("rare", 5, featured_at: 2).replace("pickup", featured),
+  ]
+
+  layout_of(catalog.read(samples.one_box(tables, [1], rules)))
 }
 
 test "a featured table has to be below the pity table" {
@@ -161,10 +152,7 @@ test "a featured table has to be below the pity table" {
 }
 
 test "the box can't reach it from outside too, even at weight 0" {
-  tables = banner_tables.replace(
-    each(`"item": "gold"`, `"item": "cape"`),
-    each(`"table": "pickup"`, `"table": "event"`),
-  )
+  tables = banner_tables.replace(each("gold", "cape"), each("pickup", "event"))
   expect banner_with("pickup", "looks", tables) fails Invalid {
     message: `the featured table "pickup" must be only inside the pity table`,
   }

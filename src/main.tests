@@ -2,9 +2,10 @@
 import server/scenarios {
   CommandResult, check_all_or_nothing, check_concurrent, read_file, run_command, write_file,
 }
+import ./catalog { Rise }
 import ./old_odds { OldOdds }
 import ./results { notice_of }
-import ./samples { Sketch, one_box, table_of }
+import ./samples { Sketch, box_of, file_of, numbered, one_box, pity_of, small_banner, with_places }
 
 const coins = `
   {
@@ -185,10 +186,7 @@ test "two runs at once act as if one ran after the other" with scenarios {
   })
 }
 
-const rare_or_gold = `
-  "all": [{"table": "rare", "weight": 6}, {"item": "gold", "weight": 994}],
-  "rare": [{"item": "r1", "weight": 1}]
-  `
+const rare_or_gold = "all: rare 6 | gold 994; rare: r1 1"
 
 fn expect_refused(source: Str, message: Str) {
   with_file(source, () => {
@@ -199,15 +197,10 @@ fn expect_refused(source: Str, message: Str) {
 }
 
 test "a draw count over 100,000 is refused" with scenarios {
-  count = each(100_001, 1_000_000_000, Int.max_value())
   expect_refused(
-    one_box(rare_or_gold, "\"draws\": [1, {count}]"),
+    one_box(rare_or_gold, [1, each(100_001, 1_000_000_000, Int.max_value())]),
     "box: a draw count is over 100,000",
   )
-}
-
-fn box_with_pity(rule: Str) -> Text {
-  one_box(rare_or_gold, `"draws": [1, 4], "pity": {"table": "rare", ` + rule + "}")
 }
 
 test "a wait of over 10,000 draws for a guarantee is refused" with scenarios {
@@ -219,77 +212,74 @@ test "a wait of over 10,000 draws for a guarantee is refused" with scenarios {
     `"rise": {"after": 1000000000, "percent": 6}`,
   )
 
-  expect_refused(box_with_pity(rule), "box: the wait for a guarantee is over 10,000 draws")
+  source = one_box(rare_or_gold, [1, 4], [`"pity": {"table": "rare", ` + rule + "}"])
+  expect_refused(source, "box: the wait for a guarantee is over 10,000 draws")
 }
 
 test "a guarantee at the 10,000th draw is accepted" with scenarios {
   set_time_limit(120s)
-  source = box_with_pity(`"guaranteed_at": 10000`).replace("[1, 4]", "[1, 10]")
-  with_file(source.replace(": 6}", ": 1}").replace("994", "4999"), () => {
-    expect run_command("in.json") == CommandResult {
-      stdout: """
-        box (Box)
+  source = one_box("all: rare 1 | gold 4999; rare: r1 1", [1, 10], [pity_of("rare", 10_000)])
+  report = """
+    box (Box)
 
-        Prize  On draw 1  On draw 10
-        gold      99.98%      99.98%
-        r1         0.02%       0.02%
+    Prize  On draw 1  On draw 10
+    gold      99.98%      99.98%
+    r1         0.02%       0.02%
 
-        Prize          Within 1           Within 10      Expected draws
-        Any from rare     0.02%               0.20%  5000.00 -> 4323.46
-        gold             99.98%  100.00% -> >99.99%                1.00
-        r1                0.02%               0.20%  5000.00 -> 4323.46
+    Prize          Within 1           Within 10      Expected draws
+    Any from rare     0.02%               0.20%  5000.00 -> 4323.46
+    gold             99.98%  100.00% -> >99.99%                1.00
+    r1                0.02%               0.20%  5000.00 -> 4323.46
 
-        Notices that need correcting: 1 of 1
-          box (Box): 2 wrong figures, 1 uncertain win shown as 100%
+    Notices that need correcting: 1 of 1
+      box (Box): 2 wrong figures, 1 uncertain win shown as 100%
 
-        """,
-    }
-  })
+    """
+
+  expect_report(source, report)
 }
 
 test "a far guarantee is fine if a rise ends the wait in time" with scenarios {
-  rule = `"guaranteed_at": 1000000000, "rise": {"after": 2, "percent": 50}`
-  with_file(box_with_pity(rule), () => {
-    expect run_command("in.json") == CommandResult {
-      stdout: """
-        box (Box)
+  pity = pity_of("rare", 1_000_000_000, rise: Rise { after: 2, percent: 50 })
+  report = """
+    box (Box)
 
-        Prize  On draw 1         On draw 4
-        gold      99.40%  99.40% -> 50.59%
-        r1         0.60%   0.60% -> 49.41%
+    Prize  On draw 1         On draw 4
+    gold      99.40%  99.40% -> 50.59%
+    r1         0.60%   0.60% -> 49.41%
 
-        Prize          Within 1             Within 4  Expected draws
-        Any from rare     0.60%  2.38% -> guaranteed  166.67 -> 3.47
-        gold             99.40%   100.00% -> >99.99%            1.01
-        r1                0.60%  2.38% -> guaranteed  166.67 -> 3.47
+    Prize          Within 1             Within 4  Expected draws
+    Any from rare     0.60%  2.38% -> guaranteed  166.67 -> 3.47
+    gold             99.40%   100.00% -> >99.99%            1.01
+    r1                0.60%  2.38% -> guaranteed  166.67 -> 3.47
 
-        Notices that need correcting: 1 of 1
-          box (Box): 6 wrong figures, 1 uncertain win shown as 100%
+    Notices that need correcting: 1 of 1
+      box (Box): 6 wrong figures, 1 uncertain win shown as 100%
 
-        """,
-    }
-  })
+    """
+
+  expect_report(one_box(rare_or_gold, [1, 4], [pity]), report)
 }
 
 // Every set of these has a total of its own.
 fn doubling(count: Size) -> List<Int> { List.filled_by(count, at => 1 << at) }
 
-const half_rare = `"all": [{"table": "rare", "weight": 1}, {"item": "gold", "weight": 1}], `
+// Half of the draws come from "rare", whose items have these weights.
+fn half_rare(weights: [Int]) -> Text { "all: rare 1 | gold 1; rare: {numbered("r", weights)}" }
+
+const protects_rare = `"no_duplicates": ["rare"]`
 
 test "a protected table with too many different weights is refused" with scenarios {
   large = List.filled_by(40, at => 10_000_000 + (at + 20).pow(9) % 990_000_001)
   expect_refused(
-    one_box(
-      half_rare + table_of("rare", each(doubling(19), large)),
-      `"draws": [1, 3], "no_duplicates": ["rare"]`,
-    ),
+    one_box(half_rare(each(doubling(19), large)), [1, 3], [protects_rare]),
     `box: the protected table "rare" has too many different weights`,
   )
 }
 
 test "a box that breaks several limits is told of the first" with scenarios {
-  tables = half_rare.replace("]", `, {"table": "epic", "weight": 0}]`)
-    + "{table_of("rare", doubling(19))}, {table_of("epic", doubling(19))}"
+  tables = "all: rare 1 | gold 1 | epic 0; "
+    + "rare: {numbered("r", doubling(19))}; epic: {numbered("e", doubling(19))}"
   (draws, wait, protected, message) = each(
     (100_001, 10_001, `["rare"]`, "a draw count is over 100,000"),
     (1, 10_001, `["rare"]`, "the wait for a guarantee is over 10,000 draws"),
@@ -297,103 +287,97 @@ test "a box that breaks several limits is told of the first" with scenarios {
     (1, 2, `["epic", "rare"]`, `the protected table "epic" has too many different weights`),
   )
 
-  pity = "\"pity\": \{\"table\": \"rare\", \"guaranteed_at\": {wait}}"
   expect_refused(
-    one_box(tables, "\"draws\": [{draws}], {pity}, \"no_duplicates\": {protected}"),
+    one_box(tables, [draws], [pity_of("rare", wait), `"no_duplicates": ` + protected]),
     "box: {message}",
   )
 }
 
 test "a box with another mistake too is told of that one" with scenarios {
-  rules = `"pity": {"table": "rare", "guaranteed_at": 10001}, "no_duplicates": ["all"]`
   expect_refused(
-    one_box(half_rare + table_of("rare", doubling(19)), `"draws": [100001], ` + rules),
+    one_box(
+      half_rare(doubling(19)),
+      [100_001],
+      [pity_of("rare", 10_001), `"no_duplicates": ["all"]`],
+    ),
     `box: the protected table "all" contains "rare", which has a rule of its own`,
   )
 }
 
 test "owned items don't count toward a table's limit" with scenarios {
   owned = List.filled_by(16, at => "\"r{at + 1}\"").join(", ")
-  fields = `"draws": [1, 3], "no_duplicates": ["rare"], "owned": [` + owned + "]"
-  with_file(one_box(half_rare + table_of("rare", doubling(19)), fields), () => {
-    expect run_command("in.json") == CommandResult {
-      stdout: """
-        box (Box)
+  source = one_box(half_rare(doubling(19)), [1, 3], [protects_rare, "\"owned\": [{owned}]"])
+  report = """
+    box (Box)
 
-        Prize         On draw 1         On draw 3
-        gold             50.00%            50.00%
-        r1                0.00%             0.00%
-        r2                0.00%             0.00%
-        r3                0.00%             0.00%
-        r4                0.00%             0.00%
-        r5                0.00%             0.00%
-        r6                0.00%             0.00%
-        r7       0.01% -> 0.00%    0.01% -> 0.00%
-        r8       0.01% -> 0.00%    0.01% -> 0.00%
-        r9       0.02% -> 0.00%    0.02% -> 0.00%
-        r10      0.05% -> 0.00%    0.05% -> 0.00%
-        r11      0.10% -> 0.00%    0.10% -> 0.00%
-        r12      0.20% -> 0.00%    0.20% -> 0.00%
-        r13      0.39% -> 0.00%    0.39% -> 0.00%
-        r14      0.78% -> 0.00%    0.78% -> 0.00%
-        r15      1.56% -> 0.00%    1.56% -> 0.00%
-        r16      3.13% -> 0.00%    3.13% -> 0.00%
-        r17      6.25% -> 7.14%   6.25% -> 15.60%
-        r18    12.50% -> 14.29%  12.50% -> 17.86%
-        r19    25.00% -> 28.57%  25.00% -> 16.55%
+    Prize         On draw 1         On draw 3
+    gold             50.00%            50.00%
+    r1                0.00%             0.00%
+    r2                0.00%             0.00%
+    r3                0.00%             0.00%
+    r4                0.00%             0.00%
+    r5                0.00%             0.00%
+    r6                0.00%             0.00%
+    r7       0.01% -> 0.00%    0.01% -> 0.00%
+    r8       0.01% -> 0.00%    0.01% -> 0.00%
+    r9       0.02% -> 0.00%    0.02% -> 0.00%
+    r10      0.05% -> 0.00%    0.05% -> 0.00%
+    r11      0.10% -> 0.00%    0.10% -> 0.00%
+    r12      0.20% -> 0.00%    0.20% -> 0.00%
+    r13      0.39% -> 0.00%    0.39% -> 0.00%
+    r14      0.78% -> 0.00%    0.78% -> 0.00%
+    r15      1.56% -> 0.00%    1.56% -> 0.00%
+    r16      3.13% -> 0.00%    3.13% -> 0.00%
+    r17      6.25% -> 7.14%   6.25% -> 15.60%
+    r18    12.50% -> 14.29%  12.50% -> 17.86%
+    r19    25.00% -> 28.57%  25.00% -> 16.55%
 
-        Prize          Within 1          Within 3            Expected draws
-        gold             50.00%            87.50%                      2.00
-        r1                0.00%             0.00%  1048574.00 -> 1048580.00
-        r2                0.00%             0.00%    524287.00 -> 524293.00
-        r3                0.00%             0.00%    262143.50 -> 262149.50
-        r4                0.00%             0.00%    131071.75 -> 131077.75
-        r5                0.00%             0.00%      65535.88 -> 65541.88
-        r6                0.00%    0.01% -> 0.00%      32767.94 -> 32773.94
-        r7       0.01% -> 0.00%    0.02% -> 0.00%      16383.97 -> 16389.97
-        r8       0.01% -> 0.00%    0.04% -> 0.00%        8191.98 -> 8197.98
-        r9       0.02% -> 0.00%    0.07% -> 0.00%        4095.99 -> 4101.99
-        r10      0.05% -> 0.00%    0.15% -> 0.00%        2048.00 -> 2054.00
-        r11      0.10% -> 0.00%    0.29% -> 0.00%        1024.00 -> 1030.00
-        r12      0.20% -> 0.00%    0.58% -> 0.00%          512.00 -> 518.00
-        r13      0.39% -> 0.00%    1.17% -> 0.00%          256.00 -> 262.00
-        r14      0.78% -> 0.00%    2.33% -> 0.00%          128.00 -> 134.00
-        r15      1.56% -> 0.00%    4.61% -> 0.00%            64.00 -> 70.00
-        r16      3.13% -> 0.00%    9.09% -> 0.00%            32.00 -> 38.00
-        r17      6.25% -> 7.14%  17.60% -> 32.50%             16.00 -> 4.93
-        r18    12.50% -> 14.29%  33.01% -> 50.00%              8.00 -> 4.00
-        r19    25.00% -> 28.57%  57.81% -> 67.50%              4.00 -> 3.07
+    Prize          Within 1          Within 3            Expected draws
+    gold             50.00%            87.50%                      2.00
+    r1                0.00%             0.00%  1048574.00 -> 1048580.00
+    r2                0.00%             0.00%    524287.00 -> 524293.00
+    r3                0.00%             0.00%    262143.50 -> 262149.50
+    r4                0.00%             0.00%    131071.75 -> 131077.75
+    r5                0.00%             0.00%      65535.88 -> 65541.88
+    r6                0.00%    0.01% -> 0.00%      32767.94 -> 32773.94
+    r7       0.01% -> 0.00%    0.02% -> 0.00%      16383.97 -> 16389.97
+    r8       0.01% -> 0.00%    0.04% -> 0.00%        8191.98 -> 8197.98
+    r9       0.02% -> 0.00%    0.07% -> 0.00%        4095.99 -> 4101.99
+    r10      0.05% -> 0.00%    0.15% -> 0.00%        2048.00 -> 2054.00
+    r11      0.10% -> 0.00%    0.29% -> 0.00%        1024.00 -> 1030.00
+    r12      0.20% -> 0.00%    0.58% -> 0.00%          512.00 -> 518.00
+    r13      0.39% -> 0.00%    1.17% -> 0.00%          256.00 -> 262.00
+    r14      0.78% -> 0.00%    2.33% -> 0.00%          128.00 -> 134.00
+    r15      1.56% -> 0.00%    4.61% -> 0.00%            64.00 -> 70.00
+    r16      3.13% -> 0.00%    9.09% -> 0.00%            32.00 -> 38.00
+    r17      6.25% -> 7.14%  17.60% -> 32.50%             16.00 -> 4.93
+    r18    12.50% -> 14.29%  33.01% -> 50.00%              8.00 -> 4.00
+    r19    25.00% -> 28.57%  57.81% -> 67.50%              4.00 -> 3.07
 
-        Notices that need correcting: 1 of 1
-          box (Box): 72 wrong figures
+    Notices that need correcting: 1 of 1
+      box (Box): 72 wrong figures
 
-        """,
-    }
-  })
+    """
+
+  expect_report(source, report)
 }
 
 test "many items of one weight are within the limit" with scenarios {
-  table = table_of("rare", List.filled(20, 1_000_003))
-  source = one_box(table, `"draws": [1, 20], "no_duplicates": ["rare"]`).replace("all", "rare")
+  tables = "rare: {numbered("r", List.filled(20, 1_000_003))}"
+  source = file_of(tables, [box_of("box", [1, 20], [protects_rare], root: "rare")])
   names = List.filled_by(20, at => "r{at + 1}".pad_end(5))
   report = ["box (Box)", "", "Prize  On draw 1  On draw 20"]
     + names.map(name => "{name}      5.00%       5.00%")
     + ["", "Prize  Within 1             Within 20  Expected draws"]
     + names.map(name => "{name}     5.00%  64.15% -> guaranteed  20.00 -> 10.50")
     + ["", "Notices that need correcting: 1 of 1", "  box (Box): 40 wrong figures", ""]
-  with_file(source, () => {
-    expect run_command("in.json") == CommandResult { stdout: report.join("\n") }
-  })
+  expect_report(source, report.join("\n"))
 }
 
 test "a box beyond a limit is refused without waiting for a slow one before it" with scenarios {
-  slow = `"draws": [1], "no_duplicates": ["rare"]}, `
-  last = `{"id": "last", "name": "Last", "table": "all", "draws": [100001]`
+  tables = half_rare(List.filled_by(18, at => 1_000_000_007 + 3.pow(at)))
   expect_refused(
-    one_box(
-      half_rare + table_of("rare", List.filled_by(18, at => 1_000_000_007 + 3.pow(at))),
-      slow + last,
-    ),
+    file_of(tables, [box_of("box", [1], [protects_rare]), box_of("last", [100_001])]),
     "last: a draw count is over 100,000",
   )
 }
@@ -421,25 +405,12 @@ fn expect_report(source: Str, report: Str) {
 }
 
 test "a featured prize is guaranteed within 180 draws, and not within 179" with scenarios {
-  source = `
-    {
-      "tables": {
-        "all": [{"table": "legend", "weight": 6}, {"item": "gold", "weight": 994}],
-        "legend": [{"table": "pickup", "weight": 1}, {"table": "standard", "weight": 1}],
-        "pickup": [{"item": "dragon", "weight": 1}],
-        "standard": [{"item": "knight", "weight": 1}, {"item": "archer", "weight": 1}]
-      },
-      "boxes": [
-        {
-          "id": "banner", "name": "Dragon Banner", "table": "all", "draws": [1, 90, 179, 180],
-          "pity": {
-            "table": "legend", "rise": {"after": 73, "percent": 6}, "guaranteed_at": 90,
-            "featured": {"table": "pickup", "guaranteed_at": 2}
-          }
-        }
-      ]
-    }
+  tables = `
+    all: legend 6 | gold 994; legend: pickup 1 | standard 1;
+    pickup: dragon 1; standard: knight 1 | archer 1
     `
+  pity = pity_of("legend", 90, featured_at: 2, rise: Rise { after: 73, percent: 6 })
+  source = file_of(tables, [box_of("banner", [1, 90, 179, 180], [pity], "Dragon Banner")])
 
   report = """
     banner (Dragon Banner)
@@ -467,29 +438,11 @@ test "a featured prize is guaranteed within 180 draws, and not within 179" with 
 }
 
 test "a featured item that comes by another way doesn't clear the losses" with scenarios {
-  source = `
-    {
-      "tables": {
-        "all": [
-          {"table": "rare", "weight": 1},
-          {"item": "gold", "weight": 2},
-          {"item": "ring", "weight": 1}
-        ],
-        "rare": [{"table": "event", "weight": 2}, {"item": "ring", "weight": 1}],
-        "event": [{"table": "pickup", "weight": 1}, {"item": "knight", "weight": 1}],
-        "pickup": [{"item": "dragon", "weight": 3}, {"item": "ring", "weight": 1}]
-      },
-      "boxes": [
-        {
-          "id": "box", "name": "Box", "table": "all", "draws": [1, 5, 6],
-          "pity": {
-            "table": "rare", "guaranteed_at": 2,
-            "featured": {"table": "pickup", "guaranteed_at": 3}
-          }
-        }
-      ]
-    }
+  tables = `
+    all: rare 1 | gold 2 | ring 1; rare: event 2 | ring 1; event: pickup 1 | knight 1;
+    pickup: dragon 3 | ring 1
     `
+  source = one_box(tables, [1, 5, 6], [pity_of("rare", 2, featured_at: 3)])
 
   report = """
     box (Box)
@@ -517,34 +470,12 @@ test "a featured item that comes by another way doesn't clear the losses" with s
 }
 
 test "the featured table and one beside it may both be protected" with scenarios {
-  source = `
-    {
-      "tables": {
-        "all": [
-          {"table": "rare", "weight": 1},
-          {"item": "gold", "weight": 2},
-          {"table": "standard", "weight": 1}
-        ],
-        "rare": [{"table": "pickup", "weight": 1}, {"table": "standard", "weight": 2}],
-        "pickup": [{"item": "dragon", "weight": 1}, {"item": "phoenix", "weight": 3}],
-        "standard": [
-          {"item": "knight", "weight": 1},
-          {"item": "archer", "weight": 2},
-          {"item": "monk", "weight": 4}
-        ]
-      },
-      "boxes": [
-        {
-          "id": "box", "name": "Box", "table": "all", "draws": [1, 4, 8],
-          "pity": {
-            "table": "rare", "guaranteed_at": 2,
-            "featured": {"table": "pickup", "guaranteed_at": 2}
-          },
-          "no_duplicates": ["pickup", "standard"], "owned": ["monk"]
-        }
-      ]
-    }
+  tables = `
+    all: rare 1 | gold 2 | standard 1; rare: pickup 1 | standard 2;
+    pickup: dragon 1 | phoenix 3; standard: knight 1 | archer 2 | monk 4
     `
+  protection = `"no_duplicates": ["pickup", "standard"], "owned": ["monk"]`
+  source = one_box(tables, [1, 4, 8], [pity_of("rare", 2, featured_at: 2), protection])
 
   report = """
     box (Box)
@@ -576,42 +507,15 @@ test "the featured table and one beside it may both be protected" with scenarios
 }
 
 test "a toss may be certain, have no weight, or have all of it" with scenarios {
-  source = `
-    {
-      "tables": {
-        "all": [{"table": "rare", "weight": 1}, {"item": "gold", "weight": 3}],
-        "rare": [{"table": "pickup", "weight": 1}, {"item": "knight", "weight": 1}],
-        "pickup": [{"item": "dragon", "weight": 1}],
-        "all0": [{"table": "rare0", "weight": 1}, {"item": "gold", "weight": 3}],
-        "rare0": [{"table": "pickup", "weight": 0}, {"item": "knight", "weight": 1}],
-        "all1": [{"table": "rare1", "weight": 1}, {"item": "gold", "weight": 3}],
-        "rare1": [{"table": "pickup", "weight": 1}, {"item": "knight", "weight": 0}]
-      },
-      "boxes": [
-        {
-          "id": "always", "name": "Box", "table": "all", "draws": [1, 3],
-          "pity": {
-            "table": "rare", "guaranteed_at": 3,
-            "featured": {"table": "pickup", "guaranteed_at": 1}
-          }
-        },
-        {
-          "id": "no-weight", "name": "Box", "table": "all0", "draws": [1, 2, 6],
-          "pity": {
-            "table": "rare0", "guaranteed_at": 3,
-            "featured": {"table": "pickup", "guaranteed_at": 2}
-          }
-        },
-        {
-          "id": "no-loss", "name": "Box", "table": "all1", "draws": [1, 3],
-          "pity": {
-            "table": "rare1", "guaranteed_at": 3,
-            "featured": {"table": "pickup", "guaranteed_at": 1000000000}
-          }
-        }
-      ]
-    }
+  tables = small_banner + "; " + `
+    all0: rare0 1 | gold 3; rare0: pickup 0 | knight 1;
+    all1: rare1 1 | gold 3; rare1: pickup 1 | knight 0
     `
+  source = file_of(tables, [
+    box_of("always", [1, 3], [pity_of("rare", 3, featured_at: 1)]),
+    box_of("no-weight", [1, 2, 6], [pity_of("rare0", 3, featured_at: 2)], root: "all0"),
+    box_of("no-loss", [1, 3], [pity_of("rare1", 3, featured_at: 1_000_000_000)], root: "all1"),
+  ])
 
   report = """
     always (Box)
@@ -667,88 +571,26 @@ test "a toss may be certain, have no weight, or have all of it" with scenarios {
 }
 
 test "a featured wait of 10,001 draws is refused" with scenarios {
-  source = `
-    {
-      "tables": {
-        "all": [{"table": "rare", "weight": 1}, {"item": "gold", "weight": 3}],
-        "rare": [{"table": "pickup", "weight": 1}, {"item": "knight", "weight": 1}],
-        "pickup": [{"item": "dragon", "weight": 1}]
-      },
-      "boxes": [
-        {
-          "id": "box", "name": "Box", "table": "all", "draws": [1],
-          "pity": {
-            "table": "rare", "guaranteed_at": 73,
-            "featured": {"table": "pickup", "guaranteed_at": 137}
-          }
-        }
-      ]
-    }
-    `
+  source = one_box(small_banner, [1], [pity_of("rare", 73, featured_at: 137)])
 
   expect_refused(source, "box: the wait for a guarantee is over 10,000 draws")
 }
 
 test "a featured table that's also outside the pity table is refused" with scenarios {
-  source = `
-    {
-      "tables": {
-        "all": [
-          {"table": "rare", "weight": 1},
-          {"item": "gold", "weight": 3},
-          {"table": "pickup", "weight": 0}
-        ],
-        "rare": [{"table": "pickup", "weight": 1}, {"item": "knight", "weight": 1}],
-        "pickup": [{"item": "dragon", "weight": 1}]
-      },
-      "boxes": [
-        {
-          "id": "box", "name": "Box", "table": "all", "draws": [1],
-          "pity": {
-            "table": "rare", "guaranteed_at": 5,
-            "featured": {"table": "pickup", "guaranteed_at": 2}
-          }
-        }
-      ]
-    }
-    `
+  tables = small_banner.replace("gold 3", "gold 3 | pickup 0")
+  source = one_box(tables, [1], [pity_of("rare", 5, featured_at: 2)])
 
   expect_refused(source, `box: the featured table "pickup" must be only inside the pity table`)
 }
 
 test "the new figures count from the start, and the old ones ignore it" with scenarios {
-  source = `
-    {
-      "tables": {
-        "all": [{"table": "rare", "weight": 1}, {"item": "gold", "weight": 3}],
-        "rare": [{"table": "pickup", "weight": 1}, {"item": "knight", "weight": 1}],
-        "pickup": [{"item": "dragon", "weight": 1}]
-      },
-      "boxes": [
-        {
-          "id": "due", "name": "Box", "table": "all", "draws": [1, 2],
-          "pity": {
-            "table": "rare", "guaranteed_at": 5,
-            "featured": {"table": "pickup", "guaranteed_at": 2}
-          },
-          "start": {"misses": 4, "losses": 1}
-        },
-        {
-          "id": "half-way", "name": "Box", "table": "all", "draws": [1, 6, 7],
-          "pity": {
-            "table": "rare", "guaranteed_at": 5,
-            "featured": {"table": "pickup", "guaranteed_at": 2}
-          },
-          "start": {"misses": 3}
-        },
-        {
-          "id": "plain", "name": "Box", "table": "all", "draws": [1, 2],
-          "pity": {"table": "rare", "guaranteed_at": 5, "rise": {"after": 2, "percent": 10}},
-          "start": {"misses": 3}
-        }
-      ]
-    }
-    `
+  with_toss = pity_of("rare", 5, featured_at: 2)
+  with_rise = pity_of("rare", 5, rise: Rise { after: 2, percent: 10 })
+  source = file_of(small_banner, [
+    box_of("due", [1, 2], [with_toss, `"start": {"misses": 4, "losses": 1}`]),
+    box_of("half-way", [1, 6, 7], [with_toss, `"start": {"misses": 3}`]),
+    box_of("plain", [1, 2], [with_rise, `"start": {"misses": 3}`]),
+  ])
 
   report = """
     due (Box)
@@ -803,25 +645,8 @@ test "the new figures count from the start, and the old ones ignore it" with sce
 }
 
 test "a start beyond the draw that a rise makes certain is refused" with scenarios {
-  source = `
-    {
-      "tables": {
-        "all": [{"table": "rare", "weight": 1}, {"item": "gold", "weight": 3}],
-        "rare": [{"table": "pickup", "weight": 1}, {"item": "knight", "weight": 1}],
-        "pickup": [{"item": "dragon", "weight": 1}]
-      },
-      "boxes": [
-        {
-          "id": "box", "name": "Box", "table": "all", "draws": [1],
-          "pity": {
-            "table": "rare", "guaranteed_at": 90, "rise": {"after": 2, "percent": 25},
-            "featured": {"table": "pickup", "guaranteed_at": 2}
-          },
-          "start": {"misses": 5}
-        }
-      ]
-    }
-    `
+  pity = pity_of("rare", 90, featured_at: 2, rise: Rise { after: 2, percent: 25 })
+  source = one_box(small_banner, [1], [pity, `"start": {"misses": 5}`])
 
   expect_refused(source, "box: no player can have that start")
 }
@@ -834,10 +659,7 @@ test "without its rule, a starting count has to be 0" with scenarios {
     `"start": {"misses": 9223372036854775807, "losses": 9223372036854775807}`,
   )
 
-  expect_refused(
-    one_box(rare_or_gold, `"draws": [1], ` + fields),
-    "box: no player can have that start",
-  )
+  expect_refused(one_box(rare_or_gold, [1], [fields]), "box: no player can have that start")
 }
 
 test "a start of zeros changes nothing" with scenarios {
@@ -846,27 +668,17 @@ test "a start of zeros changes nothing" with scenarios {
 }
 
 test "a start is only refused after the last of the limits" with scenarios {
-  fields = `"draws": [1], "no_duplicates": ["rare"], "start": {"misses": 1}`
   expect_refused(
-    one_box(half_rare + table_of("rare", doubling(19)), fields),
+    one_box(half_rare(doubling(19)), [1], [protects_rare, `"start": {"misses": 1}`]),
     `box: the protected table "rare" has too many different weights`,
   )
 }
 
+const hide_retired = `"hide_retired": true`
+
 test "retired items are named on one line, and don't widen a column" with scenarios {
-  source = `
-    {
-      "tables": {
-        "all": [
-          {"item": "gold", "weight": 3}, {"item": "harvest lantern", "weight": 0},
-          {"item": "potion", "weight": 1}, {"item": "kite", "weight": 0}
-        ]
-      },
-      "boxes": [
-        {"id": "daily", "name": "Daily Box", "table": "all", "draws": [1, 2], "hide_retired": true}
-      ]
-    }
-    `
+  tables = "all: gold 3 | harvest lantern 0 | potion 1 | kite 0"
+  source = file_of(tables, [box_of("daily", [1, 2], [hide_retired], "Daily Box")])
 
   report = """
     daily (Daily Box)
@@ -890,23 +702,8 @@ test "retired items are named on one line, and don't widen a column" with scenar
 
 test "a table's weight of 0 retires those of its items that have no other entry in use"
     with scenarios {
-  source = `
-    {
-      "tables": {
-        "spring": [
-          {"item": "kite", "weight": 2}, {"item": "potion", "weight": 1},
-          {"item": "부채", "weight": 1}
-        ],
-        "all": [
-          {"item": "gold", "weight": 4}, {"item": "lantern", "weight": 0},
-          {"table": "spring", "weight": 0}, {"item": "potion", "weight": 1}
-        ]
-      },
-      "boxes": [
-        {"id": "daily", "name": "Daily Box", "table": "all", "draws": [1, 3], "hide_retired": true}
-      ]
-    }
-    `
+  tables = "spring: kite 2 | potion 1 | 부채 1; all: gold 4 | lantern 0 | spring 0 | potion 1"
+  source = file_of(tables, [box_of("daily", [1, 3], [hide_retired], "Daily Box")])
 
   report = """
     daily (Daily Box)
@@ -929,24 +726,14 @@ test "a table's weight of 0 retires those of its items that have no other entry 
 }
 
 test "each box has its own retired items, though they share tables" with scenarios {
-  source = `
-    {
-      "places": 1,
-      "tables": {
-        "now": [
-          {"item": "gold", "weight": 1}, {"item": "gem", "weight": 1},
-          {"table": "spring", "weight": 0}
-        ],
-        "rerun": [{"item": "gold", "weight": 3}, {"table": "spring", "weight": 1}],
-        "spring": [{"item": "kite", "weight": 1}, {"item": "lantern", "weight": 0}]
-      },
-      "boxes": [
-        {"id": "now", "name": "Now Box", "table": "now", "draws": [1], "hide_retired": true},
-        {"id": "rerun", "name": "Rerun Box", "table": "rerun", "draws": [1], "hide_retired": true},
-        {"id": "audit", "name": "Audit Box", "table": "now", "draws": [1], "hide_retired": false}
-      ]
-    }
-    `
+  tables = "now: gold 1 | gem 1 | spring 0; rerun: gold 3 | spring 1; spring: kite 1 | lantern 0"
+  boxes: List<Text> = [
+    box_of("now", [1], [hide_retired], "Now Box", root: "now"),
+    box_of("rerun", [1], [hide_retired], "Rerun Box", root: "rerun"),
+    box_of("audit", [1], [`"hide_retired": false`], "Audit Box", root: "now"),
+  ]
+
+  source = with_places(file_of(tables, boxes), 1)
 
   report = """
     now (Now Box)
@@ -995,16 +782,7 @@ test "each box has its own retired items, though they share tables" with scenari
 }
 
 test "a box with no retired item has no line for them" with scenarios {
-  source = `
-    {
-      "tables": {
-        "all": [{"item": "gold", "weight": 3}, {"item": "potion", "weight": 1}]
-      },
-      "boxes": [
-        {"id": "daily", "name": "Daily Box", "table": "all", "draws": [1], "hide_retired": true}
-      ]
-    }
-    `
+  source = file_of("all: gold 3 | potion 1", [box_of("daily", [1], [hide_retired], "Daily Box")])
 
   report = """
     daily (Daily Box)
@@ -1025,29 +803,17 @@ test "a box with no retired item has no line for them" with scenarios {
 }
 
 test "a banner keeps its \"Any from\" rows, and its player may own a retired item" with scenarios {
-  source = `
-    {
-      "tables": {
-        "all": [{"table": "legend", "weight": 1}, {"item": "gold", "weight": 3}],
-        "legend": [{"table": "pickup", "weight": 1}, {"table": "standard", "weight": 1}],
-        "pickup": [{"item": "dragon", "weight": 1}, {"item": "phoenix", "weight": 0}],
-        "standard": [
-          {"item": "knight", "weight": 1}, {"item": "archer", "weight": 1},
-          {"item": "monk", "weight": 0}
-        ]
-      },
-      "boxes": [
-        {
-          "id": "banner", "name": "Banner Box", "table": "all", "draws": [1, 4],
-          "pity": {
-            "table": "legend", "guaranteed_at": 2,
-            "featured": {"table": "pickup", "guaranteed_at": 2}
-          },
-          "no_duplicates": ["standard"], "owned": ["monk", "knight"], "hide_retired": true
-        }
-      ]
-    }
+  tables = `
+    all: legend 1 | gold 3; legend: pickup 1 | standard 1;
+    pickup: dragon 1 | phoenix 0; standard: knight 1 | archer 1 | monk 0
     `
+  rules: List<Text> = [
+    pity_of("legend", 2, featured_at: 2),
+    `"no_duplicates": ["standard"], "owned": ["monk", "knight"]`,
+    hide_retired,
+  ]
+
+  source = file_of(tables, [box_of("banner", [1, 4], rules, "Banner Box")])
 
   report = """
     banner (Banner Box)
@@ -1077,16 +843,7 @@ test "a banner keeps its \"Any from\" rows, and its player may own a retired ite
 }
 
 test "a hide_retired that isn't true or false is refused" with scenarios {
-  source = `
-    {
-      "tables": {
-        "all": [{"item": "gold", "weight": 3}, {"item": "kite", "weight": 0}]
-      },
-      "boxes": [
-        {"id": "daily", "name": "Daily Box", "table": "all", "draws": [1], "hide_retired": "yes"}
-      ]
-    }
-    `
+  source = one_box("all: gold 3 | kite 0", [1], [`"hide_retired": "yes"`])
 
   with_file(source, () => {
     found = run_command("in.json")
@@ -1107,24 +864,9 @@ fn rules_in(source: Str, id: Str, language: Language) -> List<Text> {
 }
 
 test "a notice doesn't mention a protected table whose items are all retired" with scenarios {
-  source = `
-    {
-      "tables": {
-        "all": [
-          {"table": "spring", "weight": 0}, {"table": "summer", "weight": 1},
-          {"item": "gold", "weight": 3}
-        ],
-        "spring": [{"item": "kite", "weight": 1}, {"item": "fan", "weight": 1}],
-        "summer": [{"item": "shell", "weight": 1}, {"item": "hat", "weight": 1}]
-      },
-      "boxes": [
-        {
-          "id": "daily", "name": "Daily Box", "table": "all", "draws": [1, 2],
-          "no_duplicates": ["spring", "summer"], "owned": ["kite"], "hide_retired": true
-        }
-      ]
-    }
-    `
+  tables = "all: spring 0 | summer 1 | gold 3; spring: kite 1 | fan 1; summer: shell 1 | hat 1"
+  protection = `"no_duplicates": ["spring", "summer"], "owned": ["kite"]`
+  source = file_of(tables, [box_of("daily", [1, 2], [protection, hide_retired], "Daily Box")])
 
   report = """
     daily (Daily Box)
@@ -1163,22 +905,9 @@ test "a notice doesn't mention a protected table whose items are all retired" wi
 }
 
 test "a pity table isn't said to hold its retired item" with scenarios {
-  source = `
-    {
-      "tables": {
-        "all": [{"table": "legend", "weight": 0}, {"item": "gold", "weight": 1}],
-        "legend": [{"item": "knight", "weight": 1}, {"table": "pickup", "weight": 1}],
-        "pickup": [{"item": "dragon", "weight": 1}]
-      },
-      "boxes": [
-        {
-          "id": "banner", "name": "Banner Box", "table": "all", "draws": [1, 3],
-          "pity": {"table": "legend", "guaranteed_at": 3, "featured": {"table": "pickup", "guaranteed_at": 1}},
-          "hide_retired": true
-        }
-      ]
-    }
-    `
+  tables = "all: legend 0 | gold 1; legend: knight 1 | pickup 1; pickup: dragon 1"
+  pity = pity_of("legend", 3, featured_at: 1)
+  source = file_of(tables, [box_of("banner", [1, 3], [pity, hide_retired], "Banner Box")])
 
   report = """
     banner (Banner Box)
@@ -1206,23 +935,11 @@ test "a pity table isn't said to hold its retired item" with scenarios {
 }
 
 test "a retired name is quoted if it has a comma or begins with a quote" with scenarios {
-  source = `
-    {
-      "tables": {
-        "all": [
-          {"item": "Aria", "weight": 1}, {"item": "Aria, Blade Dancer", "weight": 0},
-          {"item": "1,000 gold", "weight": 3}, {"item": "\"Lucky\" Coin", "weight": 0},
-          {"item": "The \"Big\" One", "weight": 0}, {"item": "Bo, \"the Bold\"", "weight": 0}
-        ]
-      },
-      "boxes": [
-        {
-          "id": "heroes", "name": "Heroes, Season 2", "table": "all", "draws": [1],
-          "hide_retired": true
-        }
-      ]
-    }
+  tables = `
+    all: Aria 1 | Aria, Blade Dancer 0 | 1,000 gold 3
+      | "Lucky" Coin 0 | The "Big" One 0 | Bo, "the Bold" 0
     `
+  source = file_of(tables, [box_of("heroes", [1], [`"hide_retired": true`], "Heroes, Season 2")])
 
   report = """
     heroes (Heroes, Season 2)
@@ -1248,20 +965,9 @@ test "a retired name is quoted if it has a comma or begins with a quote" with sc
 }
 
 test "so is a name that's held or owned, even if it's alone" with scenarios {
-  source = `
-    {
-      "tables": {
-        "all": [{"table": "heroes", "weight": 1}, {"item": "gold", "weight": 1}],
-        "heroes": [{"item": "Aria", "weight": 1}, {"item": "Aria, Blade Dancer", "weight": 1}]
-      },
-      "boxes": [
-        {
-          "id": "heroes", "name": "Hero Box", "table": "all", "draws": [1, 2],
-          "no_duplicates": ["heroes"], "owned": ["Aria, Blade Dancer"]
-        }
-      ]
-    }
-    `
+  tables = "all: heroes 1 | gold 1; heroes: Aria 1 | Aria, Blade Dancer 1"
+  protection = `"no_duplicates": ["heroes"], "owned": ["Aria, Blade Dancer"]`
+  source = file_of(tables, [box_of("heroes", [1, 2], [protection], "Hero Box")])
 
   report = """
     heroes (Hero Box)
@@ -1297,49 +1003,26 @@ test "so is a name that's held or owned, even if it's alone" with scenarios {
 
 test "an item that's also outside its protected table is told of before a draw count"
     with scenarios {
-  source = `
-    {
-      "tables": {
-        "all": [{"table": "spring", "weight": 1}, {"item": "kite", "weight": 1}],
-        "spring": [{"item": "kite", "weight": 1}, {"item": "fan", "weight": 1}]
-      },
-      "boxes": [
-        {
-          "id": "b", "name": "B", "table": "all", "draws": [100001], "no_duplicates": ["spring"]
-        }
-      ]
-    }
-    `
+  tables = "all: spring 1 | kite 1; spring: kite 1 | fan 1"
+  source = one_box(tables, [100_001], [`"no_duplicates": ["spring"]`])
 
-  expect_refused(source, `b: "kite" is in a protected table, and also outside that table`)
+  expect_refused(source, `box: "kite" is in a protected table, and also outside that table`)
 }
 
-// Working out the order of spring's items would take minutes.
+// Returns large, different weights: the powers of 7 from this one on, as remainders by 99,991.
+fn powers_of_seven(first: Size, count: Size) -> List<Int> {
+  var powers: List<Int> = [1]
+  while powers.size < first + count { powers.push(powers[powers.size - 1] * 7 % 99_991) }
+  powers[first..]
+}
+
+// Working out the order of this table's items would take minutes.
+fn slow_spring() -> Text { "spring: {numbered("s", powers_of_seven(6, 18), first: 0)}" }
+
 test "a retired protected table takes no time" with scenarios {
-  source = `
-    {
-      "tables": {
-        "all": [{"table": "spring", "weight": 0}, {"item": "gold", "weight": 1}],
-        "spring": [
-          {"item": "s0", "weight": 17658}, {"item": "s1", "weight": 23615},
-          {"item": "s2", "weight": 65314}, {"item": "s3", "weight": 57234},
-          {"item": "s4", "weight": 674}, {"item": "s5", "weight": 4718},
-          {"item": "s6", "weight": 33026}, {"item": "s7", "weight": 31200},
-          {"item": "s8", "weight": 18418}, {"item": "s9", "weight": 28935},
-          {"item": "s10", "weight": 2563}, {"item": "s11", "weight": 17941},
-          {"item": "s12", "weight": 25596}, {"item": "s13", "weight": 79181},
-          {"item": "s14", "weight": 54312}, {"item": "s15", "weight": 80211},
-          {"item": "s16", "weight": 61522}, {"item": "s17", "weight": 30690}
-        ]
-      },
-      "boxes": [
-        {
-          "id": "b", "name": "B", "table": "all", "draws": [1, 10, 100],
-          "no_duplicates": ["spring"], "hide_retired": true
-        }
-      ]
-    }
-    `
+  rules = `"no_duplicates": ["spring"], "hide_retired": true`
+  source =
+    file_of("all: spring 0 | gold 1; {slow_spring()}", [box_of("b", [1, 10, 100], [rules], "B")])
 
   report = """
     b (B)
@@ -1361,35 +1044,11 @@ test "a retired protected table takes no time" with scenarios {
 
 test "nor does it without hide_retired, beside a protected table that a guarantee gives"
     with scenarios {
-  source = `
-    {
-      "tables": {
-        "all": [
-          {"table": "spring", "weight": 0}, {"table": "legend", "weight": 0},
-          {"item": "gold", "weight": 1}
-        ],
-        "legend": [{"item": "dragon", "weight": 1}, {"item": "knight", "weight": 3}],
-        "spring": [
-          {"item": "s0", "weight": 17658}, {"item": "s1", "weight": 23615},
-          {"item": "s2", "weight": 65314}, {"item": "s3", "weight": 57234},
-          {"item": "s4", "weight": 674}, {"item": "s5", "weight": 4718},
-          {"item": "s6", "weight": 33026}, {"item": "s7", "weight": 31200},
-          {"item": "s8", "weight": 18418}, {"item": "s9", "weight": 28935},
-          {"item": "s10", "weight": 2563}, {"item": "s11", "weight": 17941},
-          {"item": "s12", "weight": 25596}, {"item": "s13", "weight": 79181},
-          {"item": "s14", "weight": 54312}, {"item": "s15", "weight": 80211},
-          {"item": "s16", "weight": 61522}, {"item": "s17", "weight": 30690}
-        ]
-      },
-      "boxes": [
-        {
-          "id": "b", "name": "B", "table": "all", "draws": [1, 4],
-          "pity": {"table": "legend", "guaranteed_at": 2}, "no_duplicates": ["spring", "legend"]
-        }
-      ]
-    }
-    `
-
+  tables = "all: spring 0 | legend 0 | gold 1; legend: dragon 1 | knight 3; {slow_spring()}"
+  rules: List<Text> = [pity_of("legend", 2), `"no_duplicates": ["spring", "legend"]`]
+  names = List.filled_by(18, at => "s{at}".pad_end(3))
+  on_draw = names.map(name => "{name}          0.00%             0.00%")
+  within = names.map(name => "{name}                   0.00%                0.00%           never")
   report = """
     b (B)
 
@@ -1397,253 +1056,30 @@ test "nor does it without hide_retired, beside a protected table that a guarante
     gold    guaranteed  100.00% -> 0.00%
     dragon       0.00%   0.00% -> 75.00%
     knight       0.00%   0.00% -> 25.00%
-    s0           0.00%             0.00%
-    s1           0.00%             0.00%
-    s2           0.00%             0.00%
-    s3           0.00%             0.00%
-    s4           0.00%             0.00%
-    s5           0.00%             0.00%
-    s6           0.00%             0.00%
-    s7           0.00%             0.00%
-    s8           0.00%             0.00%
-    s9           0.00%             0.00%
-    s10          0.00%             0.00%
-    s11          0.00%             0.00%
-    s12          0.00%             0.00%
-    s13          0.00%             0.00%
-    s14          0.00%             0.00%
-    s15          0.00%             0.00%
-    s16          0.00%             0.00%
-    s17          0.00%             0.00%
+    {on_draw.join("\n")}
 
     Prize              Within 1             Within 4  Expected draws
     Any from legend       0.00%  0.00% -> guaranteed   never -> 2.00
     gold             guaranteed           guaranteed            1.00
     dragon                0.00%  0.00% -> guaranteed   never -> 3.50
     knight                0.00%  0.00% -> guaranteed   never -> 2.50
-    s0                    0.00%                0.00%           never
-    s1                    0.00%                0.00%           never
-    s2                    0.00%                0.00%           never
-    s3                    0.00%                0.00%           never
-    s4                    0.00%                0.00%           never
-    s5                    0.00%                0.00%           never
-    s6                    0.00%                0.00%           never
-    s7                    0.00%                0.00%           never
-    s8                    0.00%                0.00%           never
-    s9                    0.00%                0.00%           never
-    s10                   0.00%                0.00%           never
-    s11                   0.00%                0.00%           never
-    s12                   0.00%                0.00%           never
-    s13                   0.00%                0.00%           never
-    s14                   0.00%                0.00%           never
-    s15                   0.00%                0.00%           never
-    s16                   0.00%                0.00%           never
-    s17                   0.00%                0.00%           never
+    {within.join("\n")}
 
     Notices that need correcting: 1 of 1
       b (B): 9 wrong figures
 
     """
 
-  expect_report(source, report)
+  expect_report(file_of(tables, [box_of("b", [1, 4], rules, "B")]), report)
 }
+
+const no_rules_report: Str = embed "golden/no_rules_report.txt"
 
 test "a box with no rules has exact figures for 10,000 draws" with scenarios {
-  tables = List.filled_by(4, group => {
-    entries = List.filled_by(20, at => {
-      "\{\"item\": \"i{group}_{at}\", \"weight\": {power_of_seven(20 * group + at + 6)}}"
-    })
-
-    "\"t{group}\": [{entries.join(", ")}], "
+  groups = List.filled_by(4, at => {
+    "t{at}: {numbered("i{at}_", powers_of_seven(20 * at + 6, 20), first: 0)}; "
   })
 
-  all = `
-    "all": [
-      {"table": "t0", "weight": 1}, {"table": "t1", "weight": 1}, {"table": "t2", "weight": 1},
-      {"table": "t3", "weight": 1}, {"item": "gold", "weight": 996}
-    ]
-    `
-
-  report = """
-    box (Box)
-
-    Prize        On draw 1    On draw 10000
-    i0_0   0.00% -> <0.01%  0.00% -> <0.01%
-    i0_1   0.00% -> <0.01%  0.00% -> <0.01%
-    i0_2             0.01%            0.01%
-    i0_3             0.01%            0.01%
-    i0_4   0.00% -> <0.01%  0.00% -> <0.01%
-    i0_5   0.00% -> <0.01%  0.00% -> <0.01%
-    i0_6             0.01%            0.01%
-    i0_7   0.00% -> <0.01%  0.00% -> <0.01%
-    i0_8   0.00% -> <0.01%  0.00% -> <0.01%
-    i0_9   0.00% -> <0.01%  0.00% -> <0.01%
-    i0_10  0.00% -> <0.01%  0.00% -> <0.01%
-    i0_11  0.00% -> <0.01%  0.00% -> <0.01%
-    i0_12  0.00% -> <0.01%  0.00% -> <0.01%
-    i0_13            0.01%            0.01%
-    i0_14            0.01%            0.01%
-    i0_15            0.01%            0.01%
-    i0_16            0.01%            0.01%
-    i0_17  0.00% -> <0.01%  0.00% -> <0.01%
-    i0_18  0.00% -> <0.01%  0.00% -> <0.01%
-    i0_19  0.00% -> <0.01%  0.00% -> <0.01%
-    i1_0   0.00% -> <0.01%  0.00% -> <0.01%
-    i1_1             0.01%            0.01%
-    i1_2   0.00% -> <0.01%  0.00% -> <0.01%
-    i1_3             0.01%            0.01%
-    i1_4   0.00% -> <0.01%  0.00% -> <0.01%
-    i1_5             0.01%            0.01%
-    i1_6             0.01%            0.01%
-    i1_7             0.01%            0.01%
-    i1_8   0.00% -> <0.01%  0.00% -> <0.01%
-    i1_9   0.00% -> <0.01%  0.00% -> <0.01%
-    i1_10  0.00% -> <0.01%  0.00% -> <0.01%
-    i1_11            0.01%            0.01%
-    i1_12            0.01%            0.01%
-    i1_13            0.01%            0.01%
-    i1_14  0.00% -> <0.01%  0.00% -> <0.01%
-    i1_15  0.00% -> <0.01%  0.00% -> <0.01%
-    i1_16            0.01%            0.01%
-    i1_17            0.01%            0.01%
-    i1_18            0.01%            0.01%
-    i1_19            0.01%            0.01%
-    i2_0             0.01%            0.01%
-    i2_1   0.00% -> <0.01%  0.00% -> <0.01%
-    i2_2             0.01%            0.01%
-    i2_3             0.01%            0.01%
-    i2_4             0.01%            0.01%
-    i2_5   0.00% -> <0.01%  0.00% -> <0.01%
-    i2_6             0.01%            0.01%
-    i2_7             0.01%            0.01%
-    i2_8             0.01%            0.01%
-    i2_9   0.00% -> <0.01%  0.00% -> <0.01%
-    i2_10  0.00% -> <0.01%  0.00% -> <0.01%
-    i2_11  0.00% -> <0.01%  0.00% -> <0.01%
-    i2_12  0.00% -> <0.01%  0.00% -> <0.01%
-    i2_13  0.00% -> <0.01%  0.00% -> <0.01%
-    i2_14  0.00% -> <0.01%  0.00% -> <0.01%
-    i2_15            0.01%            0.01%
-    i2_16  0.00% -> <0.01%  0.00% -> <0.01%
-    i2_17            0.01%            0.01%
-    i2_18            0.01%            0.01%
-    i2_19            0.01%            0.01%
-    i3_0   0.00% -> <0.01%  0.00% -> <0.01%
-    i3_1             0.01%            0.01%
-    i3_2   0.00% -> <0.01%  0.00% -> <0.01%
-    i3_3             0.01%            0.01%
-    i3_4             0.01%            0.01%
-    i3_5             0.01%            0.01%
-    i3_6   0.00% -> <0.01%  0.00% -> <0.01%
-    i3_7   0.00% -> <0.01%  0.00% -> <0.01%
-    i3_8             0.01%            0.01%
-    i3_9             0.01%            0.01%
-    i3_10  0.00% -> <0.01%  0.00% -> <0.01%
-    i3_11  0.00% -> <0.01%  0.00% -> <0.01%
-    i3_12  0.00% -> <0.01%  0.00% -> <0.01%
-    i3_13  0.00% -> <0.01%  0.00% -> <0.01%
-    i3_14  0.00% -> <0.01%  0.00% -> <0.01%
-    i3_15            0.01%            0.01%
-    i3_16            0.01%            0.01%
-    i3_17  0.00% -> <0.01%  0.00% -> <0.01%
-    i3_18  0.00% -> <0.01%  0.00% -> <0.01%
-    i3_19            0.01%            0.01%
-    gold            99.60%           99.60%
-
-    Prize         Within 1        Within 10000  Expected draws
-    i0_0   0.00% -> <0.01%              23.74%        36901.18
-    i0_1   0.00% -> <0.01%              30.40%        27592.67
-    i0_2             0.01%              63.30%         9976.44
-    i0_3             0.01%              58.46%        11384.86
-    i0_4   0.00% -> <0.01%               1.03%       966767.06
-    i0_5   0.00% -> <0.01%               6.98%       138109.58
-    i0_6             0.01%              39.76%        19729.94
-    i0_7   0.00% -> <0.01%              38.05%        20884.65
-    i0_8   0.00% -> <0.01%              24.62%        35378.49
-    i0_9   0.00% -> <0.01%              35.86%        22519.47
-    i0_10  0.00% -> <0.01%               3.86%       254233.71
-    i0_11  0.00% -> <0.01%              24.07%        36319.10
-    i0_12  0.00% -> <0.01%              32.49%        25457.14
-    i0_13            0.01%              70.34%         8229.26
-    i0_14            0.01%              56.55%        11997.37
-    i0_15            0.01%              70.80%         8123.59
-    i0_16            0.01%              61.10%        10591.35
-    i0_17  0.00% -> <0.01%              37.56%        21231.70
-    i0_18  0.00% -> <0.01%              20.38%        43884.77
-    i0_19  0.00% -> <0.01%               5.87%       165171.36
-    i1_0   0.00% -> <0.01%              19.98%        44858.41
-    i1_1             0.01%              52.92%        13275.23
-    i1_2   0.00% -> <0.01%              34.94%        23262.32
-    i1_3             0.01%              44.44%        17018.11
-    i1_4   0.00% -> <0.01%               7.44%       129280.42
-    i1_5             0.01%              41.81%        18468.63
-    i1_6             0.01%              42.96%        17810.12
-    i1_7             0.01%              50.42%        14252.77
-    i1_8   0.00% -> <0.01%               6.60%       146564.72
-    i1_9   0.00% -> <0.01%              37.97%        20937.82
-    i1_10  0.00% -> <0.01%              10.82%        87335.38
-    i1_11            0.01%              55.14%        12476.48
-    i1_12            0.01%              53.58%        13030.03
-    i1_13            0.01%              41.09%        18899.75
-    i1_14  0.00% -> <0.01%              37.81%        21051.68
-    i1_15  0.00% -> <0.01%               9.19%       103714.42
-    i1_16            0.01%              49.08%        14816.35
-    i1_17            0.01%              49.77%        14522.28
-    i1_18            0.01%              54.36%        12750.79
-    i1_19            0.01%              47.63%        15461.76
-    i2_0             0.01%              43.68%        17419.00
-    i2_1   0.00% -> <0.01%              21.84%        40573.68
-    i2_2             0.01%              54.26%        12784.08
-    i2_3             0.01%              53.25%        13151.16
-    i2_4             0.01%              45.53%        16459.36
-    i2_5   0.00% -> <0.01%              38.17%        20800.22
-    i2_6             0.01%              41.51%        18648.09
-    i2_7             0.01%              60.33%        10815.10
-    i2_8             0.01%              55.70%        12281.51
-    i2_9   0.00% -> <0.01%               4.06%       241418.94
-    i2_10  0.00% -> <0.01%              25.17%        34488.42
-    i2_11  0.00% -> <0.01%              13.38%        69638.25
-    i2_12  0.00% -> <0.01%               6.03%       160872.71
-    i2_13  0.00% -> <0.01%              35.28%        22981.82
-    i2_14  0.00% -> <0.01%              19.49%        46128.60
-    i2_15            0.01%              43.70%        17407.56
-    i2_16  0.00% -> <0.01%              22.05%        40143.57
-    i2_17            0.01%              55.10%        12488.95
-    i2_18            0.01%              58.93%        11238.67
-    i2_19            0.01%              43.47%        17534.80
-    i3_0   0.00% -> <0.01%              21.79%        40679.92
-    i3_1             0.01%              48.66%        14999.76
-    i3_2   0.00% -> <0.01%              36.27%        22200.21
-    i3_3             0.01%              64.83%         9569.60
-    i3_4             0.01%              62.86%        10097.02
-    i3_5             0.01%              45.57%        16439.33
-    i3_6   0.00% -> <0.01%               4.09%       239307.52
-    i3_7   0.00% -> <0.01%              25.36%        34186.79
-    i3_8             0.01%              62.97%        10065.41
-    i3_9             0.01%              46.75%        15871.35
-    i3_10  0.00% -> <0.01%              17.65%        51501.98
-    i3_11  0.00% -> <0.01%              26.30%        32776.41
-    i3_12  0.00% -> <0.01%               2.72%       363175.73
-    i3_13  0.00% -> <0.01%              17.53%        51882.25
-    i3_14  0.00% -> <0.01%              25.56%        33882.74
-    i3_15            0.01%              63.65%         9882.64
-    i3_16            0.01%              53.17%        13180.70
-    i3_17  0.00% -> <0.01%               3.96%       247357.24
-    i3_18  0.00% -> <0.01%              24.65%        35336.75
-    i3_19            0.01%              60.42%        10789.03
-    gold            99.60%  100.00% -> >99.99%            1.00
-
-    Notices that need correcting: 1 of 1
-      box (Box): 123 possible wins shown as 0%, 1 uncertain win shown as 100%
-
-    """
-
-  expect_report(one_box(tables.join("") + all, `"draws": [1, 10000]`), report)
-}
-
-// Returns its remainder by 99,991.
-fn power_of_seven(exponent: Size) -> Int {
-  var power = 1
-  for _ in 0..exponent { power = power * 7 % 99_991 }
-  power
+  tables = groups.join("") + "all: t0 1 | t1 1 | t2 1 | t3 1 | gold 996"
+  expect_report(one_box(tables, [1, 10_000]), no_rules_report)
 }

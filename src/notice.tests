@@ -85,21 +85,16 @@ test "so does a Korean notice, here with a hat that can't be won" {
     """
 }
 
-const banner_tables = `
-  "all": [{"table": "legend", "weight": 1}, {"item": "gold", "weight": 1}],
-  "legend": [{"table": "pickup", "weight": 1}, {"item": "knight", "weight": 1}],
-  "pickup": [{"item": "dragon", "weight": 1}]
-  `
+const even_banner = "all: legend 1 | gold 1; legend: pickup 1 | knight 1; pickup: dragon 1"
 
-const banner_rules = `
-  "draws": [1, 6],
-  "pity": {
-    "table": "legend", "guaranteed_at": 2, "featured": {"table": "pickup", "guaranteed_at": 3}
-  }
-  `
+// Returns the notice of a banner whose guarantees are at 2 draws and at 3 tosses.
+fn banner_notice(language: Language, tables: Str = even_banner, rules: [Text] = []) -> Text {
+  source = samples.one_box(tables, [1, 6], [samples.pity_of("legend", 2, featured_at: 3)] + rules)
+  notice_of(catalog.read(source), language)
+}
 
 test "a banner's notice gives the featured table's guarantee, and the chance of each toss" {
-  expect notice_of(catalog.read(samples.one_box(banner_tables, banner_rules))).starts_with("""
+  expect banner_notice(:en).starts_with("""
     Box: prize odds
 
     - [legend] holds knight, dragon.
@@ -124,7 +119,7 @@ test "a banner's notice gives the featured table's guarantee, and the chance of 
 }
 
 test "so does its Korean notice" {
-  expect notice_of(catalog.read(samples.one_box(banner_tables, banner_rules)), :ko).starts_with("""
+  expect banner_notice(:ko).starts_with("""
     Box 확률 정보
 
     - [legend] 구성품: knight, dragon
@@ -149,19 +144,16 @@ test "so does its Korean notice" {
 }
 
 test "the pity table holds the featured items, even if their table's weight is 0" {
-  tables = banner_tables
-    .replace(`"pickup", "weight": 1`, `"pickup", "weight": 0`)
-    .replace(
-      `{"item": "dragon"`,
-      `{"item": "egg", "weight": 0}, {"item": "knight", "weight": 1}, {"item": "dragon"`,
-    )
-  expect notice_of(catalog.read(samples.one_box(tables, banner_rules)))
+  tables =
+    "all: legend 1 | gold 1; legend: pickup 0 | knight 1; pickup: egg 0 | knight 1 | dragon 1"
+  expect banner_notice(:en, tables)
     .contains("- [legend] holds knight, dragon.\n- [pickup] holds knight, dragon.\n")
 }
 
 fn banner_sections(start: Str, language: Language) -> List<Text> {
-  prizes = catalog.read(samples.one_box(banner_tables, banner_rules + `, "start": ` + start))
-  notice_of(prizes, language).split_text("\n\n").map(section => Text(section))
+  banner_notice(language, rules: [`"start": ` + start])
+    .split_text("\n\n")
+    .map(section => Text(section))
 }
 
 test "a notice gives the starting counts, and its guarantees and their tables count from zero" {
@@ -400,21 +392,13 @@ test "every printed figure is the plain model's, rounded once" (sketch: Sketch, 
   }
 }
 
-const retired_tables = `
-  "all": [
-    {"item": "gold", "weight": 1}, {"item": "harvest lantern", "weight": 0},
-    {"table": "spring", "weight": 0}
-  ],
-  "spring": [{"item": "kite", "weight": 1}]
-  `
-
-fn notice_hiding_retired(fields: Str, language: Language = :en) -> Text {
-  source = samples.one_box(retired_tables, `"hide_retired": true, ` + fields)
-  notice_of(catalog.read(source), language)
+fn notice_hiding_retired(rules: [Text] = []) -> Text {
+  tables = "all: gold 1 | harvest lantern 0 | spring 0; spring: kite 1"
+  notice_of(samples.hiding_retired(catalog.read(samples.one_box(tables, [1], rules))))
 }
 
 test "retired items are named in the last rule, and don't widen a column" {
-  expect notice_hiding_retired(`"draws": [1]`) == """
+  expect notice_hiding_retired() == """
     Box: prize odds
 
     - Every draw is independent.
@@ -434,7 +418,7 @@ test "retired items are named in the last rule, and don't widen a column" {
 }
 
 test "a retired item is still named as owned, though its protected table has no rule" {
-  found = notice_hiding_retired(`"draws": [1], "no_duplicates": ["spring"], "owned": ["kite"]`)
+  found = notice_hiding_retired([`"no_duplicates": ["spring"], "owned": ["kite"]`])
   expect found.split_text("\n\n")[1].lines() == [
     "- These odds are for a player who starts with only kite.",
     "- No longer available: harvest lantern, kite.",

@@ -227,19 +227,12 @@ test "the retired items are the plain model's" (sketch: Sketch, nest: Nest) {
 // a weight of 0.
 fn retired_with(unweighted: [Str], draws: Int, wins: Int) -> List<Text> {
   var tables: Text = `
-    "all": [{"table": "event", "weight": 1}, {"item": "gold", "weight": 1}],
-    "event": [{"table": "legend", "weight": 1}, {"item": "kite", "weight": 1}],
-    "legend": [{"table": "pickup", "weight": 1}, {"item": "knight", "weight": 1}],
-    "pickup": [{"item": "dragon", "weight": 1}, {"item": "egg", "weight": 1}]
+    all: event 1 | gold 1; event: legend 1 | kite 1; legend: pickup 1 | knight 1;
+    pickup: dragon 1 | egg 1
     `
-  for name in unweighted {
-    tables = tables.replace(name + `", "weight": 1`, name + `", "weight": 0`)
-  }
-
-  featured = "\{\"table\": \"pickup\", \"guaranteed_at\": {wins}}"
-  pity = "\{\"table\": \"legend\", \"guaranteed_at\": {draws}, \"featured\": {featured}}"
-  prizes =
-    catalog.read(samples.one_box(tables, `"draws": [1], "hide_retired": true, "pity": ` + pity))
+  for name in unweighted { tables = tables.replace("{name} 1", "{name} 0") }
+  rules: List<Text> = [`"hide_retired": true`, samples.pity_of("legend", draws, featured_at: wins)]
+  prizes = catalog.read(samples.one_box(tables, [1], rules))
   odds_of(prizes).retired.keys()
 }
 
@@ -276,11 +269,8 @@ test "without rules, a later draw's chances are the very numbers of the first's"
 
 // A timeline is kept by its rates, and takes nearly all of a small box's time.
 test "a pity table's only item shares the table's timeline" {
-  tables = `"all": [{"table": "rare", "weight": 6}, {"item": "gold", "weight": 994}], `
-    + samples.table_of("rare", [1])
-  rules = `"draws": [1], "pity": {"table": "rare", "guaranteed_at": 90}`
-  prizes = catalog.read(samples.one_box(tables, rules))
-  odds = odds_of(prizes)
+  source = samples.one_box("all: rare 6 | gold 994; rare: r1 1", [1], [samples.pity_of("rare", 90)])
+  odds = odds_of(catalog.read(source))
   expect odds.pity_table?.target.rate == odds.items[1].target.rate
 }
 

@@ -1,4 +1,5 @@
 // Boxes for the tests of several modules.
+import json
 import ./banner { Banner }
 import ./catalog { Catalog, Entry, Featured, File, Name, Pity, PrizeBox, Rise, Start }
 import ./fraction { Chance }
@@ -38,20 +39,78 @@ pub fn with_box(take prizes: Catalog, take box: PrizeBox) -> Catalog {
   prizes
 }
 
-// Returns a file with these tables, and one box that draws from "all" and has these further fields.
-pub fn one_box(tables: Str, fields: Str) -> Text {
-  box = `{"id": "box", "name": "Box", "table": "all", ` + fields + "}"
-  `{"tables": {` + tables + `}, "boxes": [` + box + "]}"
-}
+// Writes out tables from an outline such as "all: rare 1 | gold 3; rare: gem 1". A name is a table
+// if the outline gives its entries, and otherwise an item.
+fn tables_from(outline: Str) -> Text {
+  var tables = Map<Text, Text>()
+  for table in outline.split(';') {
+    if table.cut(':') is (name, some(entries)) { tables[name.trim()] = entries }
+  }
 
-// Returns a table with an item of each weight. Those of "rare" are named r1, r2 and so on.
-pub fn table_of(name: Str, weights: [Int]) -> Text {
-  entries = List.filled_by(weights.size, at => {
-    "\{\"item\": \"{name[..1]}{at + 1}\", \"weight\": {weights[at]}}"
+  written = tables.map((name, entries) => {
+    listed = entries.split('|').map(entry => {
+      (prize, some(weight)) = entry.trim().cut_last(' ') else panic("an entry has a weight")
+      kind = if tables.has(prize) { "table" } else { "item" }
+      "\{\"{kind}\": {json.encode(Text(prize))}, \"weight\": {weight}}"
+    })
+
+    "\"{name}\": [{listed.join(", ")}]"
   })
 
-  "\"{name}\": [{entries.join(", ")}]"
+  "\{{written.join(", ")}}"
 }
+
+// Returns an outline's entries for an item of each weight, such as "r1 5 | r2 7".
+pub fn numbered(prefix: Str, weights: [Int], first: Int = 1) -> Text {
+  List.filled_by(weights.size, at => "{prefix}{first + at} {weights[at]}").join(" | ")
+}
+
+// Returns a box for `file_of`. Each of the rules is one or more fields, in JSON.
+pub fn box_of(
+  id: Str,
+  draws: [Int],
+  rules: [Text] = [],
+  name: Str = "Box",
+  root: Str = "all",
+) -> Text {
+  fields = "\"id\": \"{id}\", \"name\": \"{name}\", \"table\": \"{root}\", \"draws\": {draws}"
+  "\{{([fields] + rules).join(", ")}}"
+}
+
+pub fn file_of(outline: Str, boxes: [Text]) -> Text {
+  "\{\"tables\": {tables_from(outline)}, \"boxes\": [{boxes.join(", ")}]}"
+}
+
+// Returns a file whose one box has the id "box", and draws from "all".
+pub fn one_box(outline: Str, draws: [Int], rules: [Text] = []) -> Text {
+  file_of(outline, [box_of("box", draws, rules)])
+}
+
+// Returns a box's pity. If it has a `featured_at`, its featured table is "pickup".
+pub fn pity_of(
+  name: Str,
+  guaranteed_at: Int,
+  featured_at: Int? = none,
+  rise: Rise? = none,
+) -> Text {
+  var fields = "\"table\": \"{name}\", \"guaranteed_at\": {guaranteed_at}"
+  if rise is some(Rise { after, percent }) {
+    fields += ", \"rise\": \{\"after\": {after}, \"percent\": {percent}}"
+  }
+
+  if featured_at is some(hits) {
+    fields += ", \"featured\": \{\"table\": \"pickup\", \"guaranteed_at\": {hits}}"
+  }
+
+  "\"pity\": \{{fields}}"
+}
+
+pub fn with_places(source: Str, places: Int) -> Text {
+  source.replace(`"tables"`, "\"places\": {places}, \"tables\"")
+}
+
+// A quarter of the draws come from "rare", and half of those from "pickup".
+pub const small_banner = "all: rare 1 | gold 3; rare: pickup 1 | knight 1; pickup: dragon 1"
 
 // Returns each item once, in the order that the file first names them.
 pub fn item_names(prizes: Catalog) -> List<Text> {
