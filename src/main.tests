@@ -1,4 +1,5 @@
-// These tests run the real main, and the real Python, on a simulated machine.
+// The command itself: its options, exit codes and files. These tests run the real main, and the
+// real Python, on a simulated machine. The helpers let other modules' tests do that too.
 import server/scenarios {
   CommandResult, check_all_or_nothing, check_concurrent, read_file, run_command, write_file,
 }
@@ -6,6 +7,38 @@ import ./catalog { Rise }
 import ./old_odds { OldOdds }
 import ./results { notice_of }
 import ./samples { Sketch, box_of, file_of, numbered, one_box, pity_of, small_banner, with_places }
+
+pub fn with_file(source: Str, scene: fn()) {
+  scenarios.run(main, autostart: false, files: [("in.json", source)], scene)
+}
+
+// Expects this report, and nothing on standard error.
+pub fn expect_report(source: Str, report: Str) {
+  with_file(source, () => {
+    expect run_command("in.json") == CommandResult { stdout: report }
+  })
+}
+
+// Expects this message, with no report and no notice.
+pub fn expect_refused(source: Str, message: Str) {
+  with_file(source, () => {
+    expect run_command("in.json --out out")
+      == CommandResult { exit_code: 1, stderr: "prize-odds: {message}\n" }
+    expect read_file("out/box.txt") is none
+  })
+}
+
+// Returns the lines of the box's rules, in its notice in this language.
+pub fn rules_in(source: Str, id: Str, language: Language) -> List<Text> {
+  var rules = List<Text>()
+  with_file(source, () => {
+    expect run_command("in.json --out out --language {language.name}").exit_code == 0
+    notice = read_file("out/{id}.txt") else panic("it was written")
+    rules = notice.split_text("\n\n")[1].lines().map(line => Text(line))
+  })
+
+  rules
+}
 
 const coins = `
   {
@@ -22,10 +55,6 @@ const coins = `
     ]
   }
   `
-
-fn with_file(source: Str, scene: fn()) {
-  scenarios.run(main, autostart: false, files: [("in.json", source)], scene)
-}
 
 const coins_report = """
   plain (Plain)
@@ -71,25 +100,6 @@ test "a file with no boxes has nothing to correct" with scenarios {
   with_file(`{"tables": {}, "boxes": []}`, () => {
     expect run_command("in.json")
       == CommandResult { stdout: "Notices that need correcting: 0 of 0\n" }
-  })
-}
-
-test "a table that Python refuses is reported" with scenarios {
-  with_file(coins.replace(`"item": "tails"`, `"table": "coin"`), () => {
-    expect run_command("in.json") == CommandResult {
-      exit_code: 1,
-      stderr: "prize-odds: plain: the table \"coin\" contains itself\n",
-    }
-  })
-}
-
-test "a protected pity table that isn't in its box is a mistake in the file" with scenarios {
-  rules = `"pity": {"table": "unused", "guaranteed_at": 2}, "no_duplicates": ["unused"]`
-  with_file(samples.file_with(`"draws": [1], ` + rules), () => {
-    expect run_command("in.json") == CommandResult {
-      exit_code: 1,
-      stderr: "prize-odds: hero: the table \"unused\" isn't in this box\n",
-    }
   })
 }
 
@@ -186,198 +196,11 @@ test "two runs at once act as if one ran after the other" with scenarios {
   })
 }
 
-const rare_or_gold = "all: rare 6 | gold 994; rare: r1 1"
-
-fn expect_refused(source: Str, message: Str) {
-  with_file(source, () => {
-    expect run_command("in.json --out out")
-      == CommandResult { exit_code: 1, stderr: "prize-odds: {message}\n" }
-    expect read_file("out/box.txt") is none
-  })
-}
-
-test "a draw count over 100,000 is refused" with scenarios {
-  expect_refused(
-    one_box(rare_or_gold, [1, each(100_001, 1_000_000_000, Int.max_value())]),
-    "box: a draw count is over 100,000",
-  )
-}
-
-test "a wait of over 10,000 draws for a guarantee is refused" with scenarios {
-  rule = each(
-    `"guaranteed_at": 10001`,
-    `"guaranteed_at": 1000000000`,
-    `"rise": {"after": 9999, "percent": 50}`,
-    `"rise": {"after": 0, "percent": 0.000000001}`,
-    `"rise": {"after": 1000000000, "percent": 6}`,
-  )
-
-  source = one_box(rare_or_gold, [1, 4], [`"pity": {"table": "rare", ` + rule + "}"])
-  expect_refused(source, "box: the wait for a guarantee is over 10,000 draws")
-}
-
-test "a guarantee at the 10,000th draw is accepted" with scenarios {
-  set_time_limit(120s)
-  source = one_box("all: rare 1 | gold 4999; rare: r1 1", [1, 10], [pity_of("rare", 10_000)])
-  report = """
-    box (Box)
-
-    Prize  On draw 1  On draw 10
-    gold      99.98%      99.98%
-    r1         0.02%       0.02%
-
-    Prize          Within 1           Within 10      Expected draws
-    Any from rare     0.02%               0.20%  5000.00 -> 4323.46
-    gold             99.98%  100.00% -> >99.99%                1.00
-    r1                0.02%               0.20%  5000.00 -> 4323.46
-
-    Notices that need correcting: 1 of 1
-      box (Box): 2 wrong figures, 1 uncertain win shown as 100%
-
-    """
-
-  expect_report(source, report)
-}
-
-test "a far guarantee is fine if a rise ends the wait in time" with scenarios {
-  pity = pity_of("rare", 1_000_000_000, rise: Rise { after: 2, percent: 50 })
-  report = """
-    box (Box)
-
-    Prize  On draw 1         On draw 4
-    gold      99.40%  99.40% -> 50.59%
-    r1         0.60%   0.60% -> 49.41%
-
-    Prize          Within 1             Within 4  Expected draws
-    Any from rare     0.60%  2.38% -> guaranteed  166.67 -> 3.47
-    gold             99.40%   100.00% -> >99.99%            1.01
-    r1                0.60%  2.38% -> guaranteed  166.67 -> 3.47
-
-    Notices that need correcting: 1 of 1
-      box (Box): 6 wrong figures, 1 uncertain win shown as 100%
-
-    """
-
-  expect_report(one_box(rare_or_gold, [1, 4], [pity]), report)
-}
-
-// Every set of these has a total of its own.
-fn doubling(count: Size) -> List<Int> { List.filled_by(count, at => 1 << at) }
-
-// Half of the draws come from "rare", whose items have these weights.
-fn half_rare(weights: [Int]) -> Text { "all: rare 1 | gold 1; rare: {numbered("r", weights)}" }
-
-const protects_rare = `"no_duplicates": ["rare"]`
-
-test "a protected table with too many different weights is refused" with scenarios {
-  large = List.filled_by(40, at => 10_000_000 + (at + 20).pow(9) % 990_000_001)
-  expect_refused(
-    one_box(half_rare(each(doubling(19), large)), [1, 3], [protects_rare]),
-    `box: the protected table "rare" has too many different weights`,
-  )
-}
-
-test "a box that breaks several limits is told of the first" with scenarios {
-  tables = "all: rare 1 | gold 1 | epic 0; "
-    + "rare: {numbered("r", doubling(19))}; epic: {numbered("e", doubling(19))}"
-  (draws, wait, protected, message) = each(
-    (100_001, 10_001, `["rare"]`, "a draw count is over 100,000"),
-    (1, 10_001, `["rare"]`, "the wait for a guarantee is over 10,000 draws"),
-    (1, 2, `["rare", "epic"]`, `the protected table "rare" has too many different weights`),
-    (1, 2, `["epic", "rare"]`, `the protected table "epic" has too many different weights`),
-  )
-
-  expect_refused(
-    one_box(tables, [draws], [pity_of("rare", wait), `"no_duplicates": ` + protected]),
-    "box: {message}",
-  )
-}
-
-test "a box with another mistake too is told of that one" with scenarios {
-  expect_refused(
-    one_box(
-      half_rare(doubling(19)),
-      [100_001],
-      [pity_of("rare", 10_001), `"no_duplicates": ["all"]`],
-    ),
-    `box: the protected table "all" contains "rare", which has a rule of its own`,
-  )
-}
-
-test "owned items don't count toward a table's limit" with scenarios {
-  owned = List.filled_by(16, at => "\"r{at + 1}\"").join(", ")
-  source = one_box(half_rare(doubling(19)), [1, 3], [protects_rare, "\"owned\": [{owned}]"])
-  report = """
-    box (Box)
-
-    Prize         On draw 1         On draw 3
-    gold             50.00%            50.00%
-    r1                0.00%             0.00%
-    r2                0.00%             0.00%
-    r3                0.00%             0.00%
-    r4                0.00%             0.00%
-    r5                0.00%             0.00%
-    r6                0.00%             0.00%
-    r7       0.01% -> 0.00%    0.01% -> 0.00%
-    r8       0.01% -> 0.00%    0.01% -> 0.00%
-    r9       0.02% -> 0.00%    0.02% -> 0.00%
-    r10      0.05% -> 0.00%    0.05% -> 0.00%
-    r11      0.10% -> 0.00%    0.10% -> 0.00%
-    r12      0.20% -> 0.00%    0.20% -> 0.00%
-    r13      0.39% -> 0.00%    0.39% -> 0.00%
-    r14      0.78% -> 0.00%    0.78% -> 0.00%
-    r15      1.56% -> 0.00%    1.56% -> 0.00%
-    r16      3.13% -> 0.00%    3.13% -> 0.00%
-    r17      6.25% -> 7.14%   6.25% -> 15.60%
-    r18    12.50% -> 14.29%  12.50% -> 17.86%
-    r19    25.00% -> 28.57%  25.00% -> 16.55%
-
-    Prize          Within 1          Within 3            Expected draws
-    gold             50.00%            87.50%                      2.00
-    r1                0.00%             0.00%  1048574.00 -> 1048580.00
-    r2                0.00%             0.00%    524287.00 -> 524293.00
-    r3                0.00%             0.00%    262143.50 -> 262149.50
-    r4                0.00%             0.00%    131071.75 -> 131077.75
-    r5                0.00%             0.00%      65535.88 -> 65541.88
-    r6                0.00%    0.01% -> 0.00%      32767.94 -> 32773.94
-    r7       0.01% -> 0.00%    0.02% -> 0.00%      16383.97 -> 16389.97
-    r8       0.01% -> 0.00%    0.04% -> 0.00%        8191.98 -> 8197.98
-    r9       0.02% -> 0.00%    0.07% -> 0.00%        4095.99 -> 4101.99
-    r10      0.05% -> 0.00%    0.15% -> 0.00%        2048.00 -> 2054.00
-    r11      0.10% -> 0.00%    0.29% -> 0.00%        1024.00 -> 1030.00
-    r12      0.20% -> 0.00%    0.58% -> 0.00%          512.00 -> 518.00
-    r13      0.39% -> 0.00%    1.17% -> 0.00%          256.00 -> 262.00
-    r14      0.78% -> 0.00%    2.33% -> 0.00%          128.00 -> 134.00
-    r15      1.56% -> 0.00%    4.61% -> 0.00%            64.00 -> 70.00
-    r16      3.13% -> 0.00%    9.09% -> 0.00%            32.00 -> 38.00
-    r17      6.25% -> 7.14%  17.60% -> 32.50%             16.00 -> 4.93
-    r18    12.50% -> 14.29%  33.01% -> 50.00%              8.00 -> 4.00
-    r19    25.00% -> 28.57%  57.81% -> 67.50%              4.00 -> 3.07
-
-    Notices that need correcting: 1 of 1
-      box (Box): 72 wrong figures
-
-    """
-
-  expect_report(source, report)
-}
-
-test "many items of one weight are within the limit" with scenarios {
-  tables = "rare: {numbered("r", List.filled(20, 1_000_003))}"
-  source = file_of(tables, [box_of("box", [1, 20], [protects_rare], root: "rare")])
-  names = List.filled_by(20, at => "r{at + 1}".pad_end(5))
-  report = ["box (Box)", "", "Prize  On draw 1  On draw 20"]
-    + names.map(name => "{name}      5.00%       5.00%")
-    + ["", "Prize  Within 1             Within 20  Expected draws"]
-    + names.map(name => "{name}     5.00%  64.15% -> guaranteed  20.00 -> 10.50")
-    + ["", "Notices that need correcting: 1 of 1", "  box (Box): 40 wrong figures", ""]
-  expect_report(source, report.join("\n"))
-}
-
 test "a box beyond a limit is refused without waiting for a slow one before it" with scenarios {
-  tables = half_rare(List.filled_by(18, at => 1_000_000_007 + 3.pow(at)))
+  slow_items = numbered("r", List.filled_by(18, at => 1_000_000_007 + 3.pow(at)))
+  slow_box = box_of("box", [1], [`"no_duplicates": ["rare"]`])
   expect_refused(
-    file_of(tables, [box_of("box", [1], [protects_rare]), box_of("last", [100_001])]),
+    file_of("all: rare 1 | gold 1; rare: {slow_items}", [slow_box, box_of("last", [100_001])]),
     "last: a draw count is over 100,000",
   )
 }
@@ -396,12 +219,6 @@ test "a box beyond a limit is refused before any box is flattened" (earlier: Ske
   prizes.boxes.push(last)
   expect compare_all(prizes) fails :invalid(_)
   expect OldOdds.flatten never called
-}
-
-fn expect_report(source: Str, report: Str) {
-  with_file(source, () => {
-    expect run_command("in.json") == CommandResult { stdout: report }
-  })
 }
 
 test "a featured prize is guaranteed within 180 draws, and not within 179" with scenarios {
@@ -570,19 +387,6 @@ test "a toss may be certain, have no weight, or have all of it" with scenarios {
   expect_report(source, report)
 }
 
-test "a featured wait of 10,001 draws is refused" with scenarios {
-  source = one_box(small_banner, [1], [pity_of("rare", 73, featured_at: 137)])
-
-  expect_refused(source, "box: the wait for a guarantee is over 10,000 draws")
-}
-
-test "a featured table that's also outside the pity table is refused" with scenarios {
-  tables = small_banner.replace("gold 3", "gold 3 | pickup 0")
-  source = one_box(tables, [1], [pity_of("rare", 5, featured_at: 2)])
-
-  expect_refused(source, `box: the featured table "pickup" must be only inside the pity table`)
-}
-
 test "the new figures count from the start, and the old ones ignore it" with scenarios {
   with_toss = pity_of("rare", 5, featured_at: 2)
   with_rise = pity_of("rare", 5, rise: Rise { after: 2, percent: 10 })
@@ -644,34 +448,9 @@ test "the new figures count from the start, and the old ones ignore it" with sce
   expect_report(source, report)
 }
 
-test "a start beyond the draw that a rise makes certain is refused" with scenarios {
-  pity = pity_of("rare", 90, featured_at: 2, rise: Rise { after: 2, percent: 25 })
-  source = one_box(small_banner, [1], [pity, `"start": {"misses": 5}`])
-
-  expect_refused(source, "box: no player can have that start")
-}
-
-test "without its rule, a starting count has to be 0" with scenarios {
-  fields = each(
-    `"start": {"misses": 1}`,
-    `"start": {"losses": 1}`,
-    `"start": {"losses": 1}, "pity": {"table": "rare", "guaranteed_at": 9}`,
-    `"start": {"misses": 9223372036854775807, "losses": 9223372036854775807}`,
-  )
-
-  expect_refused(one_box(rare_or_gold, [1], [fields]), "box: no player can have that start")
-}
-
 test "a start of zeros changes nothing" with scenarios {
   start = each(`"start": {}`, `"start": {"misses": 0, "losses": 0}`)
   expect_report(coins.replace("[2]", "[2], {start}"), coins_report)
-}
-
-test "a start is only refused after the last of the limits" with scenarios {
-  expect_refused(
-    one_box(half_rare(doubling(19)), [1], [protects_rare, `"start": {"misses": 1}`]),
-    `box: the protected table "rare" has too many different weights`,
-  )
 }
 
 const hide_retired = `"hide_retired": true`
@@ -851,18 +630,6 @@ test "a hide_retired that isn't true or false is refused" with scenarios {
   })
 }
 
-// Returns the lines of the box's rules, in its notice in this language.
-fn rules_in(source: Str, id: Str, language: Language) -> List<Text> {
-  var rules = List<Text>()
-  with_file(source, () => {
-    expect run_command("in.json --out out --language {language.name}").exit_code == 0
-    notice = read_file("out/{id}.txt") else panic("it was written")
-    rules = notice.split_text("\n\n")[1].lines().map(line => Text(line))
-  })
-
-  rules
-}
-
 test "a notice doesn't mention a protected table whose items are all retired" with scenarios {
   tables = "all: spring 0 | summer 1 | gold 3; spring: kite 1 | fan 1; summer: shell 1 | hat 1"
   protection = `"no_duplicates": ["spring", "summer"], "owned": ["kite"]`
@@ -999,14 +766,6 @@ test "so is a name that's held or owned, even if it's alone" with scenarios {
     "- [heroes] 구성품을 모두 모을 때까지 보유한 아이템은 나오지 않습니다.",
     `- 다음 아이템만 보유한 이용자 기준입니다: "Aria, Blade Dancer"`,
   ]
-}
-
-test "an item that's also outside its protected table is told of before a draw count"
-    with scenarios {
-  tables = "all: spring 1 | kite 1; spring: kite 1 | fan 1"
-  source = one_box(tables, [100_001], [`"no_duplicates": ["spring"]`])
-
-  expect_refused(source, `box: "kite" is in a protected table, and also outside that table`)
 }
 
 // Returns large, different weights: the powers of 7 from this one on, as remainders by 99,991.

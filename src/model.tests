@@ -276,3 +276,38 @@ pub fn Game.expected_draws(self, prize: Str) -> Ratio? {
 
   panic("the start has an equation")
 }
+
+// Returns the tables and items below this table, whatever their weights, without entering `closed`.
+pub fn below(prizes: Catalog, name: Str, closed: Str = "") -> List<Text> {
+  entries = prizes.tables.get(name) else return []
+  if name == closed { return [] }
+  entries.flat_map(entry => [entry.name()] + below(prizes, entry.name(), closed))
+}
+
+// These three are the rules for a refusal in NOTES.md and README.md.
+fn has_ambiguous_protection(prizes: Catalog) -> Bool {
+  box = prizes.boxes[0]
+  box.no_duplicates.any(name => below(prizes, name).any(inside => {
+    box.tables_with_rules().has(inside)
+      or (not prizes.tables.has(inside) and below(prizes, box.root, closed: name).has(inside))
+  }))
+}
+
+fn names_what_it_lacks(prizes: Catalog) -> Bool {
+  box = prizes.boxes[0]
+  in_box = [Text(box.root)] + below(prizes, box.root)
+  box.tables_with_rules().any(name => not in_box.has(name))
+    or box.owned.any(name => not in_box.has(name))
+}
+
+fn misplaces_featured(prizes: Catalog) -> Bool {
+  box = prizes.boxes[0]
+  pity = box.pity else return false
+  name = pity.featured?.inner else return false
+  not below(prizes, pity.inner).has(name) or below(prizes, box.root, closed: pity.inner).has(name)
+}
+
+// Whether the box's rules don't fit its tables.
+pub fn is_refused(prizes: Catalog) -> Bool {
+  has_ambiguous_protection(prizes) or names_what_it_lacks(prizes) or misplaces_featured(prizes)
+}

@@ -49,7 +49,7 @@ fn expect_same_as_model(prizes: Catalog) {
   draws = prizes.boxes[0].draws
   most = draws[draws.size - 1]
   odds = odds_of(prizes)
-  in_box = below(prizes, prizes.boxes[0].root)
+  in_box = model.below(prizes, prizes.boxes[0].root)
   expect odds.items.map(item => item.name)
     == samples.item_names(prizes).filter(name => in_box.has(name))
   expect odds.retired.keys() == odds.items
@@ -123,104 +123,27 @@ test "so is every figure when a rule covers the whole box" {
   expect_same_as_model(samples.catalog_with(`"draws": [1, 5, 6], ` + rules))
 }
 
-// Returns the tables and items below this table, whatever their weights, without entering `closed`.
-fn below(prizes: Catalog, name: Str, closed: Str = "") -> List<Text> {
-  entries = prizes.tables.get(name) else return []
-  if name == closed { return [] }
-  entries.flat_map(entry => [entry.name()] + below(prizes, entry.name(), closed))
+// checks.tests has the boxes that are refused.
+pub fn expect_same_unless_refused(prizes: Catalog) {
+  if not model.is_refused(prizes) { expect_same_as_model(prizes) }
 }
 
-// This is the rule in NOTES.md.
-fn has_ambiguous_protection(prizes: Catalog) -> Bool {
-  box = prizes.boxes[0]
-  box.no_duplicates.any(name => below(prizes, name).any(inside => {
-    box.tables_with_rules().has(inside)
-      or (not prizes.tables.has(inside) and below(prizes, box.root, closed: name).has(inside))
-  }))
-}
-
-// So is this.
-fn names_what_it_lacks(prizes: Catalog) -> Bool {
-  box = prizes.boxes[0]
-  in_box = [Text(box.root)] + below(prizes, box.root)
-  box.tables_with_rules().any(name => not in_box.has(name))
-    or box.owned.any(name => not in_box.has(name))
-}
-
-// This one is in README.md.
-fn misplaces_featured(prizes: Catalog) -> Bool {
-  box = prizes.boxes[0]
-  pity = box.pity else return false
-  name = pity.featured?.inner else return false
-  not below(prizes, pity.inner).has(name) or below(prizes, box.root, closed: pity.inner).has(name)
-}
-
-fn expect_refused_or_same_as_model(prizes: Catalog) {
-  if has_ambiguous_protection(prizes) or names_what_it_lacks(prizes) or misplaces_featured(prizes) {
-    expect layout_of(prizes) fails catalog.Invalid { .. }
-  } else {
-    expect_same_as_model(prizes)
-  }
-}
-
-test "however tables nest, a box has the model's figures unless it's ambiguous" (nest: Nest) {
+test "however tables nest, a box that's accepted has the model's figures" (nest: Nest) {
   set_time_limit(120s)
-  expect_refused_or_same_as_model(nest.catalog())
+  expect_same_unless_refused(nest.catalog())
 }
 
-// These tables are above, below and beside each other, and each is the box in turn.
-test "whichever tables the rules name, they're accepted only if they fit the box" {
+test "a box has the model's figures whichever tables its rules name, and at whatever depth" {
   set_time_limit(120s)
-  var prizes = samples.catalog_with(`"draws": [1, 3]`)
-  names = prizes.tables.keys()
-  edit box = prizes.boxes[0]
-  box.root = each(names)
-  if each(true, false) {
-    box.pity = Pity { inner: each(names), rise: none, guaranteed_at: 2 }
-  }
-
-  box.no_duplicates = names.filter(_ => each(true, false))
-  if each(true, false) { box.owned = ["sword"] }
-  expect_refused_or_same_as_model(prizes)
-}
-
-test "a featured table may be at any depth, with a protected table anywhere that fits" {
-  set_time_limit(120s)
-  (pity_table, featured) = each((0, 1), (0, 3), (1, 2), (1, 3))
-  expect_refused_or_same_as_model(
-    Nest {
-      weights: [[2, 1], [1, each(0, 2)], [3, 1], [1, 2]],
-      shortcuts: [each(none, (3, 1)), each(none, (3, 1)), none, none],
-      shared_item: (0, 2),
-      pity_table,
-      featured: (featured, 3),
-      guarantee: 1,
-      rises_after: none,
-      protected: (each(none, 1, 2, 3), none),
-      owns: [false, false, false, true],
-    }.catalog()
+  expect_same_unless_refused(
+    if each(true, false) { samples.each_choice_of_tables() } else { samples.each_depth_of_banner() }
   )
-}
-
-test "a start is refused just when no player can have it" (
-  sketch: Sketch,
-  misses: Small,
-  losses: Small,
-) {
-  var prizes = sketch.catalog()
-  most = Game(prizes).highest_counts()
-  prizes.boxes[0].start = Start { misses, losses }
-  if misses <= most.misses and losses <= most.losses {
-    expect layout_of(prizes) succeeds
-  } else {
-    expect layout_of(prizes) fails catalog.Invalid { message: "no player can have that start" }
-  }
 }
 
 test "the retired items are the plain model's" (sketch: Sketch, nest: Nest) {
   set_time_limit(120s)
   expect_same_as_model(samples.hiding_retired(sketch.catalog()))
-  expect_refused_or_same_as_model(samples.hiding_retired(nest.catalog()))
+  expect_same_unless_refused(samples.hiding_retired(nest.catalog()))
 }
 
 // Returns the retired items of a banner with these two guarantees, if each name in `unweighted` has

@@ -282,3 +282,35 @@ pub fn Nest.catalog(self) -> Catalog {
 
   started(Catalog.of(File { tables, boxes: [box] }), @start.0, @start.1)
 }
+
+// Returns each choice of tables for a box and its rules. They're above, below and beside each
+// other.
+pub fn each_choice_of_tables() -> Catalog {
+  var prizes = catalog_with(`"draws": [1, 3]`)
+  names = prizes.tables.keys()
+  edit box = prizes.boxes[0]
+  box.root = each(names)
+  if each(true, false) {
+    box.pity = Pity { inner: each(names), rise: none, guaranteed_at: 2 }
+  }
+
+  box.no_duplicates = names.filter(_ => each(true, false))
+  if each(true, false) { box.owned = ["sword"] }
+  prizes
+}
+
+// Returns banners with the featured table and a protected table at each depth.
+pub fn each_depth_of_banner() -> Catalog {
+  (pity_table, featured) = each((0, 1), (0, 3), (1, 2), (1, 3))
+  Nest {
+    weights: [[2, 1], [1, each(0, 2)], [3, 1], [1, 2]],
+    shortcuts: [each(none, (3, 1)), each(none, (3, 1)), none, none],
+    shared_item: (0, 2),
+    pity_table,
+    featured: (featured, 3),
+    guarantee: 1,
+    rises_after: none,
+    protected: (each(none, 1, 2, 3), none),
+    owns: [false, false, false, true],
+  }.catalog()
+}
