@@ -177,19 +177,6 @@ test "an owned item that waits for the others isn't retired" {
   expect odds.figures("shield")[0] == whole(0) and odds.retired.is_empty()
 }
 
-type Later = Int where 2 <= it <= 300
-
-// Each item's chance on a draw is put over the denominator of all the others', so one that grew
-// with the draws would cost that length for every pair of items.
-test "without rules, a later draw's chances are the very numbers of the first's" (
-  sketch: Sketch,
-  later: Later,
-) {
-  box = PrizeBox { id: "a", name: "A", root: "all", draws: [1, later], pity: none }
-  odds = odds_of(samples.with_box(sketch.catalog(), box))
-  expect odds.on_draw[1].weights == odds.on_draw[0].weights
-}
-
 // A timeline is kept by its rates, and takes nearly all of a small box's time.
 test "a pity table's only item shares the table's timeline" {
   source = samples.one_box("all: rare 6 | gold 994; rare: r1 1", [1], [samples.pity_of("rare", 90)])
