@@ -1,3 +1,7 @@
+import server/scenarios { run_command }
+import ./main { with_file }
+import ./samples
+
 const valid = `
   {
     "tables": {
@@ -159,4 +163,13 @@ test "hide_retired is false unless a box says true" {
 test "any other value of hide_retired is refused by name" {
   value = each(`"yes"`, `"true"`, "1", "0", "null", "[]", `{}`)
   expect refusal("[5]", `[5], "hide_retired": ` + value).contains("hide_retired")
+}
+
+test "a hide_retired that isn't true or false ends the command with 1" with scenarios {
+  source = samples.one_box("all: gold 3 | kite 0", [1], [`"hide_retired": "yes"`])
+
+  with_file(source, () => {
+    found = run_command("in.json")
+    expect found.exit_code == 1 and found.stdout == "" and found.stderr.contains("hide_retired")
+  })
 }

@@ -1,17 +1,12 @@
 import server/scenarios
 import ./catalog { Invalid, Rise, Start }
-import ./layout { Layout }
+import ./layout { Layout, layout_with }
 import ./main { expect_refused, expect_report }
 import ./model { Game }
 import ./results { layout_of }
 import ./samples { Nest, Sketch, Small, box_of, file_of, numbered, one_box, pity_of, small_banner }
 
 // ## Tables and names
-
-// Lays out the hero's box with these rules, after one replacement in its file.
-fn layout_with(rules: Str, from: Str = "gold", to: Str = "gold") -> Layout {
-  layout_of(catalog.read(samples.file_with(`"draws": [1], ` + rules).replace(from, to)))
-}
 
 test "a table that contains itself is refused in the older module's words" with scenarios {
   source = one_box("all: win 1 | all 3; win: heads 1", [2])

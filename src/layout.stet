@@ -4,7 +4,7 @@ import big { Nat }
 import ./banner { Banner }
 import ./catalog { Catalog, Name, PrizeBox }
 import ./checks { Checker }
-import ./fraction { Chance, Fraction, Positive, certain, impossible }
+import ./fraction { Chance, Fraction, Positive, impossible }
 import ./old_odds { OldOdds }
 import ./spread { Spread }
 import ./stages { Rate }

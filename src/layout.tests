@@ -1,12 +1,12 @@
-import ./catalog { Invalid }
+import ./catalog
 import ./fraction { ratio }
 import ./old_odds { Share }
 import ./results { layout_of }
 import ./samples
 
-fn layout_with(rules: Str, from: Str = "gold", to: Str = "gold") -> Layout {
-  prizes = catalog.read(samples.file_with(`"draws": [1], ` + rules).replace(from, to))
-  layout_of(prizes)
+// Lays out the hero's box with these rules, after one replacement in its file.
+pub fn layout_with(rules: Str, from: Str = "gold", to: Str = "gold") -> Layout {
+  layout_of(catalog.read(samples.file_with(`"draws": [1], ` + rules).replace(from, to)))
 }
 
 fn described(layout: Layout) -> List<Text> {

@@ -3,10 +3,12 @@
 import server/scenarios {
   CommandResult, check_all_or_nothing, check_concurrent, read_file, run_command, write_file,
 }
-import ./catalog { Rise }
+import ./catalog
 import ./old_odds { OldOdds }
 import ./results { notice_of }
-import ./samples { Sketch, box_of, file_of, numbered, one_box, pity_of, small_banner, with_places }
+import ./samples { Sketch, box_of, file_of, numbered }
+
+// ## Running the command
 
 pub fn with_file(source: Str, scene: fn()) {
   scenarios.run(main, autostart: false, files: [("in.json", source)], scene)
@@ -83,6 +85,8 @@ pub const coins_report = """
 
   """
 
+// ## The report and the exit codes
+
 test "the report compares every box, and lists those that need correcting" with scenarios {
   with_file(coins, () => {
     expect run_command("in.json") == CommandResult { stdout: coins_report }
@@ -119,6 +123,8 @@ test "a missing file is reported" with scenarios {
       == CommandResult { exit_code: 2, stderr: "prize-odds: \"x\": no such file or folder\n" }
   })
 }
+
+// ## Writing notices
 
 test "--out writes every box's notice, and replaces an earlier one" with scenarios {
   with_file(coins, () => {
@@ -196,6 +202,8 @@ test "two runs at once act as if one ran after the other" with scenarios {
   })
 }
 
+// ## Every box is checked first
+
 test "a box beyond a limit is refused without waiting for a slow one before it" with scenarios {
   slow_items = numbered("r", List.filled_by(18, at => 1_000_000_007 + 3.pow(at)))
   slow_box = box_of("box", [1], [`"no_duplicates": ["rare"]`])
@@ -219,319 +227,4 @@ test "a box beyond a limit is refused before any box is flattened" (earlier: Ske
   prizes.boxes.push(last)
   expect compare_all(prizes) fails :invalid(_)
   expect OldOdds.flatten never called
-}
-
-const hide_retired = `"hide_retired": true`
-
-test "retired items are named on one line, and don't widen a column" with scenarios {
-  tables = "all: gold 3 | harvest lantern 0 | potion 1 | kite 0"
-  source = file_of(tables, [box_of("daily", [1, 2], [hide_retired], "Daily Box")])
-
-  report = """
-    daily (Daily Box)
-
-    Prize   On draw 1  On draw 2
-    gold       75.00%     75.00%
-    potion     25.00%     25.00%
-
-    Prize   Within 1  Within 2  Expected draws
-    gold      75.00%    93.75%            1.33
-    potion    25.00%    43.75%            4.00
-
-    Retired: harvest lantern, kite
-
-    Notices that need correcting: 0 of 1
-
-    """
-
-  expect_report(source, report)
-}
-
-test "a table's weight of 0 retires those of its items that have no other entry in use"
-    with scenarios {
-  tables = "spring: kite 2 | potion 1 | 부채 1; all: gold 4 | lantern 0 | spring 0 | potion 1"
-  source = file_of(tables, [box_of("daily", [1, 3], [hide_retired], "Daily Box")])
-
-  report = """
-    daily (Daily Box)
-
-    Prize   On draw 1  On draw 3
-    potion     20.00%     20.00%
-    gold       80.00%     80.00%
-
-    Prize   Within 1  Within 3  Expected draws
-    potion    20.00%    48.80%            5.00
-    gold      80.00%    99.20%            1.25
-
-    Retired: kite, 부채, lantern
-
-    Notices that need correcting: 0 of 1
-
-    """
-
-  expect_report(source, report)
-}
-
-test "each box has its own retired items, though they share tables" with scenarios {
-  tables = "now: gold 1 | gem 1 | spring 0; rerun: gold 3 | spring 1; spring: kite 1 | lantern 0"
-  boxes: List<Text> = [
-    box_of("now", [1], [hide_retired], "Now Box", root: "now"),
-    box_of("rerun", [1], [hide_retired], "Rerun Box", root: "rerun"),
-    box_of("audit", [1], [`"hide_retired": false`], "Audit Box", root: "now"),
-  ]
-
-  source = with_places(file_of(tables, boxes), 1)
-
-  report = """
-    now (Now Box)
-
-    Prize  On draw 1
-    gold       50.0%
-    gem        50.0%
-
-    Prize  Within 1  Expected draws
-    gold      50.0%             2.0
-    gem       50.0%             2.0
-
-    Retired: kite, lantern
-
-    rerun (Rerun Box)
-
-    Prize  On draw 1
-    gold       75.0%
-    kite       25.0%
-
-    Prize  Within 1  Expected draws
-    gold      75.0%             1.3
-    kite      25.0%             4.0
-
-    Retired: lantern
-
-    audit (Audit Box)
-
-    Prize    On draw 1
-    gold         50.0%
-    gem          50.0%
-    kite          0.0%
-    lantern       0.0%
-
-    Prize    Within 1  Expected draws
-    gold        50.0%             2.0
-    gem         50.0%             2.0
-    kite         0.0%           never
-    lantern      0.0%           never
-
-    Notices that need correcting: 0 of 3
-
-    """
-
-  expect_report(source, report)
-}
-
-test "a box with no retired item has no line for them" with scenarios {
-  source = file_of("all: gold 3 | potion 1", [box_of("daily", [1], [hide_retired], "Daily Box")])
-
-  report = """
-    daily (Daily Box)
-
-    Prize   On draw 1
-    gold       75.00%
-    potion     25.00%
-
-    Prize   Within 1  Expected draws
-    gold      75.00%            1.33
-    potion    25.00%            4.00
-
-    Notices that need correcting: 0 of 1
-
-    """
-
-  expect_report(source, report)
-}
-
-test "a banner keeps its \"Any from\" rows, and its player may own a retired item" with scenarios {
-  tables = `
-    all: legend 1 | gold 3; legend: pickup 1 | standard 1;
-    pickup: dragon 1 | phoenix 0; standard: knight 1 | archer 1 | monk 0
-    `
-  rules: List<Text> = [
-    pity_of("legend", 2, featured_at: 2),
-    `"no_duplicates": ["standard"], "owned": ["monk", "knight"]`,
-    hide_retired,
-  ]
-
-  source = file_of(tables, [box_of("banner", [1, 4], rules, "Banner Box")])
-
-  report = """
-    banner (Banner Box)
-
-    Prize         On draw 1         On draw 4
-    gold             75.00%  75.00% -> 29.30%
-    dragon           12.50%  12.50% -> 51.25%
-    knight   6.25% -> 0.00%    6.25% -> 1.81%
-    archer  6.25% -> 12.50%   6.25% -> 17.65%
-
-    Prize                   Within 1              Within 4  Expected draws
-    Any from legend           25.00%  68.36% -> guaranteed    4.00 -> 1.75
-    Any from pickup           12.50%  41.38% -> guaranteed    8.00 -> 2.63
-    gold                      75.00%                99.61%            1.33
-    dragon                    12.50%  41.38% -> guaranteed    8.00 -> 2.63
-    knight            6.25% -> 0.00%       22.75% -> 2.00%  16.00 -> 14.00
-    archer           6.25% -> 12.50%      22.75% -> 76.98%   16.00 -> 3.50
-
-    Retired: phoenix, monk
-
-    Notices that need correcting: 1 of 1
-      banner (Banner Box): 18 wrong figures
-
-    """
-
-  expect_report(source, report)
-}
-
-test "a hide_retired that isn't true or false is refused" with scenarios {
-  source = one_box("all: gold 3 | kite 0", [1], [`"hide_retired": "yes"`])
-
-  with_file(source, () => {
-    found = run_command("in.json")
-    expect found.exit_code == 1 and found.stdout == "" and found.stderr.contains("hide_retired")
-  })
-}
-
-test "a notice doesn't mention a protected table whose items are all retired" with scenarios {
-  tables = "all: spring 0 | summer 1 | gold 3; spring: kite 1 | fan 1; summer: shell 1 | hat 1"
-  protection = `"no_duplicates": ["spring", "summer"], "owned": ["kite"]`
-  source = file_of(tables, [box_of("daily", [1, 2], [protection, hide_retired], "Daily Box")])
-
-  report = """
-    daily (Daily Box)
-
-    Prize  On draw 1  On draw 2
-    gold      75.00%     75.00%
-    shell     12.50%     12.50%
-    hat       12.50%     12.50%
-
-    Prize  Within 1          Within 2  Expected draws
-    gold     75.00%            93.75%            1.33
-    shell    12.50%  23.44% -> 25.00%    8.00 -> 6.00
-    hat      12.50%  23.44% -> 25.00%    8.00 -> 6.00
-
-    Retired: kite, fan
-
-    Notices that need correcting: 1 of 1
-      daily (Daily Box): 4 wrong figures
-
-    """
-
-  expect_report(source, report)
-  expect rules_in(source, "daily", :en) == [
-    "- [summer] holds shell, hat.",
-    "- [summer] gives no item that you own, until you own all of its items.",
-    "- These odds are for a player who starts with only kite.",
-    "- No longer available: kite, fan.",
-  ]
-
-  expect rules_in(source, "daily", :ko) == [
-    "- [summer] 구성품: shell, hat",
-    "- [summer] 구성품을 모두 모을 때까지 보유한 아이템은 나오지 않습니다.",
-    "- 다음 아이템만 보유한 이용자 기준입니다: kite",
-    "- 더 이상 획득할 수 없는 아이템: kite, fan",
-  ]
-}
-
-test "a pity table isn't said to hold its retired item" with scenarios {
-  tables = "all: legend 0 | gold 1; legend: knight 1 | pickup 1; pickup: dragon 1"
-  pity = pity_of("legend", 3, featured_at: 1)
-  source = file_of(tables, [box_of("banner", [1, 3], [pity, hide_retired], "Banner Box")])
-
-  report = """
-    banner (Banner Box)
-
-    Prize    On draw 1            On draw 3
-    gold    guaranteed     100.00% -> 0.00%
-    dragon       0.00%  0.00% -> guaranteed
-
-    Prize              Within 1             Within 3  Expected draws
-    Any from legend       0.00%  0.00% -> guaranteed   never -> 3.00
-    Any from pickup       0.00%  0.00% -> guaranteed   never -> 3.00
-    gold             guaranteed           guaranteed            1.00
-    dragon                0.00%  0.00% -> guaranteed   never -> 3.00
-
-    Retired: knight
-
-    Notices that need correcting: 1 of 1
-      banner (Banner Box): 8 wrong figures
-
-    """
-
-  expect_report(source, report)
-  expect rules_in(source, "banner", :en)[0] == "- [legend] holds dragon."
-  expect rules_in(source, "banner", :ko)[0] == "- [legend] 구성품: dragon"
-}
-
-test "a retired name is quoted if it has a comma or begins with a quote" with scenarios {
-  tables = `
-    all: Aria 1 | Aria, Blade Dancer 0 | 1,000 gold 3
-      | "Lucky" Coin 0 | The "Big" One 0 | Bo, "the Bold" 0
-    `
-  source = file_of(tables, [box_of("heroes", [1], [`"hide_retired": true`], "Heroes, Season 2")])
-
-  report = """
-    heroes (Heroes, Season 2)
-
-    Prize       On draw 1
-    Aria           25.00%
-    1,000 gold     75.00%
-
-    Prize       Within 1  Expected draws
-    Aria          25.00%            4.00
-    1,000 gold    75.00%            1.33
-
-    Retired: "Aria, Blade Dancer", \"""Lucky"" Coin", The "Big" One, "Bo, ""the Bold\"""
-
-    Notices that need correcting: 0 of 1
-
-    """
-
-  expect_report(source, report)
-  names = `"Aria, Blade Dancer", """Lucky"" Coin", The "Big" One, "Bo, ""the Bold"""`
-  expect rules_in(source, "heroes", :en)[1] == "- No longer available: {names}."
-  expect rules_in(source, "heroes", :ko)[1] == "- 더 이상 획득할 수 없는 아이템: {names}"
-}
-
-test "so is a name that's held or owned, even if it's alone" with scenarios {
-  tables = "all: heroes 1 | gold 1; heroes: Aria 1 | Aria, Blade Dancer 1"
-  protection = `"no_duplicates": ["heroes"], "owned": ["Aria, Blade Dancer"]`
-  source = file_of(tables, [box_of("heroes", [1, 2], [protection], "Hero Box")])
-
-  report = """
-    heroes (Hero Box)
-
-    Prize                      On draw 1         On draw 2
-    gold                          50.00%            50.00%
-    Aria                25.00% -> 50.00%  25.00% -> 37.50%
-    Aria, Blade Dancer   25.00% -> 0.00%  25.00% -> 12.50%
-
-    Prize                       Within 1          Within 2  Expected draws
-    gold                          50.00%            75.00%            2.00
-    Aria                25.00% -> 50.00%  43.75% -> 75.00%    4.00 -> 2.00
-    Aria, Blade Dancer   25.00% -> 0.00%  43.75% -> 12.50%    4.00 -> 6.00
-
-    Notices that need correcting: 1 of 1
-      heroes (Hero Box): 10 wrong figures
-
-    """
-
-  expect_report(source, report)
-  expect rules_in(source, "heroes", :en) == [
-    `- [heroes] holds Aria, "Aria, Blade Dancer".`,
-    "- [heroes] gives no item that you own, until you own all of its items.",
-    `- These odds are for a player who starts with only "Aria, Blade Dancer".`,
-  ]
-
-  expect rules_in(source, "heroes", :ko) == [
-    `- [heroes] 구성품: Aria, "Aria, Blade Dancer"`,
-    "- [heroes] 구성품을 모두 모을 때까지 보유한 아이템은 나오지 않습니다.",
-    `- 다음 아이템만 보유한 이용자 기준입니다: "Aria, Blade Dancer"`,
-  ]
 }

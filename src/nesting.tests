@@ -1,4 +1,4 @@
-import ./catalog { Entry, File, Name, Weight }
+import ./catalog { Entry, File, Name }
 import ./old_odds { OldOdds }
 import ./samples { Level, Nest }
 

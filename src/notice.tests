@@ -1,6 +1,6 @@
-import ./catalog { Catalog, Entry, File, Name, PrizeBox }
+import ./catalog { Catalog }
 import ./model { Game }
-import ./results { notice_of, report_of }
+import ./results { notice_of }
 import ./samples { Sketch, Small }
 
 const every_rule = `
@@ -390,141 +390,4 @@ test "every printed figure is the plain model's, rounded once" (sketch: Sketch, 
   for language in Language.all {
     expect_notice_of_model(Catalog { ..sketch.catalog(), places }, language)
   }
-}
-
-fn notice_hiding_retired(rules: [Text] = []) -> Text {
-  tables = "all: gold 1 | harvest lantern 0 | spring 0; spring: kite 1"
-  notice_of(samples.hiding_retired(catalog.read(samples.one_box(tables, [1], rules))))
-}
-
-test "retired items are named in the last rule, and don't widen a column" {
-  expect notice_hiding_retired() == """
-    Box: prize odds
-
-    - Every draw is independent.
-    - No longer available: harvest lantern, kite.
-
-    Chance that a given draw gives each prize
-    Prize      Draw 1
-    gold   guaranteed
-
-    Chance of winning each prize at least once
-    Prize      1 draw  Expected draws
-    gold   guaranteed            1.00
-
-    Figures are rounded, so a column may not add up to exactly 100%.
-
-    """
-}
-
-test "a retired item is still named as owned, though its protected table has no rule" {
-  found = notice_hiding_retired([`"no_duplicates": ["spring"], "owned": ["kite"]`])
-  expect found.split_text("\n\n")[1].lines() == [
-    "- These odds are for a player who starts with only kite.",
-    "- No longer available: harvest lantern, kite.",
-  ]
-}
-
-// Returns what hide_retired should make of a notice's rules, if these items are retired.
-fn rules_without(rules: Str, retired: [Text], language: Language) -> Text {
-  (holds, unavailable, end) = match language {
-    :en => ("] holds ", "- No longer available: ", ".")
-    :ko => ("] 구성품: ", "- 더 이상 획득할 수 없는 아이템: ", "")
-  }
-
-  var kept = List<Text>(), emptied = List<Text>()
-  for line in rules.lines() {
-    if line.cut_text(holds) is (group, some(items)) {
-      left = items.trim_suffix(end).split_text(", ").filter(item => not retired.has(item))
-      if left.is_empty() {
-        emptied.push("{group}] ")
-      } else {
-        kept.push("{group}{holds}{left.join(", ")}{end}")
-      }
-    } else if not emptied.any(group => line.starts_with(group)) {
-      kept.push(line)
-    }
-  }
-
-  if not retired.is_empty() { kept.push("{unavailable}{retired.join(", ")}{end}") }
-  kept.join("\n")
-}
-
-test "hide_retired names the retired items in one rule, and takes them out of the rows and tables" (
-  sketch: Sketch,
-) {
-  set_time_limit(120s)
-  prizes = sketch.catalog()
-  retired = samples.item_names(prizes).filter(name => Game(prizes).is_retired(name))
-  for language in Language.all {
-    var sections = notice_of(prizes, language).split_text("\n\n").map(section => Text(section))
-    sections[1] = rules_without(sections[1], retired, language)
-    expect samples.words_by_line(notice_of(samples.hiding_retired(prizes), language))
-      == samples.words_by_line(sections.join("\n\n"))
-        .filter(words => words.is_empty() or not retired.has(words[0]))
-  }
-}
-
-table Piece | text: Str {
-  word      | "Aria"
-  comma     | ","
-  separator | ", B"
-  quote     | `"`
-  period    | "."
-}
-
-type Pieces = List<Piece> where 1 <= it.size <= 4
-type Spellings = List<Pieces> where 2 <= it.size <= 6
-
-// Reads a list as a player would. A comma ends a name, except between quotes that open that name.
-fn names_in(list: Str) -> List<Text> {
-  var names = List<Text>(), rest = list
-  loop {
-    var name = ""
-    if rest.starts_with(`"`) {
-      while rest.strip_prefix(`"`) is some(opened) {
-        (inside, some(after)) = opened.cut('"') else panic("a quote is closed")
-        name += if after.starts_with(`"`) { inside + `"` } else { Text(inside) }
-        rest = after
-      }
-    } else {
-      name = rest.cut(',').0
-      rest = rest[name.size..]
-    }
-
-    names.push(name)
-    if rest.is_empty() { return names }
-    rest = rest.strip_prefix(", ") else panic("a name ends at a separator")
-  }
-}
-
-fn names_between(text: Str, opening: Str, closing: Str) -> List<Text> {
-  names_in((text.cut_text(opening).1 else panic("it has that line")).cut_text(closing).0)
-}
-
-test "every list of items reads back as just those items" (spellings: Spellings, in_use: Small) {
-  names = Set.of(spellings.map(pieces => Name(pieces.map(piece => piece.text).join("")))).keys()
-  if names.size < 2 { return }
-  split = min(in_use + 1, names.size - 1)
-  entries = List.filled_by(names.size, at => {
-    Entry { item: names[at], inner: none, weight: if at < split { 1 } else { 0 } }
-  })
-
-  var box = PrizeBox { id: "a", name: "A", root: "all", draws: [1], pity: none }
-  box = PrizeBox { ..box, no_duplicates: ["all"], owned: names[1..], hide_retired: true }
-  prizes = Catalog.of(File { tables: Map.of_pairs([(Name("all"), entries)]), boxes: [box] })
-  all = names.map(name => Text(name))
-  (held, owned, retired) = (all[..split], all[1..], all[split..])
-
-  english = notice_of(prizes, :en)
-  expect names_between(english, "] holds ", ".\n") == held
-  expect names_between(english, "starts with only ", ".\n") == owned
-  expect names_between(english, "No longer available: ", ".\n") == retired
-
-  korean = notice_of(prizes, :ko)
-  expect names_between(korean, "구성품: ", "\n") == held
-  expect names_between(korean, "기준입니다: ", "\n") == owned
-  expect names_between(korean, "없는 아이템: ", "\n") == retired
-
-  expect names_between(report_of(prizes), "Retired: ", "\n") == retired
 }

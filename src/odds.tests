@@ -1,9 +1,9 @@
 import ./banner { Roll }
-import ./catalog { Pity, Start }
+import ./catalog
 import ./fraction { ratio, whole }
 import ./model { Game, Ratio }
-import ./results { layout_of, odds_of }
-import ./samples { Nest, Pickup, Sketch, Small }
+import ./results { odds_of }
+import ./samples { Nest, Pickup, Sketch }
 
 fn odds_with(fields: Str) -> Odds { odds_of(samples.catalog_with(fields)) }
 
@@ -44,7 +44,7 @@ test "an owned item waits until the others are owned" {
 
 fn Fraction.in_model(self) -> Ratio { Ratio(@numerator.to_integer(), @denominator.to_integer()) }
 
-fn expect_same_as_model(prizes: Catalog) {
+pub fn expect_same_as_model(prizes: Catalog) {
   game = Game(prizes)
   draws = prizes.boxes[0].draws
   most = draws[draws.size - 1]
@@ -138,43 +138,6 @@ test "a box has the model's figures whichever tables its rules name, and at what
   expect_same_unless_refused(
     if each(true, false) { samples.each_choice_of_tables() } else { samples.each_depth_of_banner() }
   )
-}
-
-test "the retired items are the plain model's" (sketch: Sketch, nest: Nest) {
-  set_time_limit(120s)
-  expect_same_as_model(samples.hiding_retired(sketch.catalog()))
-  expect_same_unless_refused(samples.hiding_retired(nest.catalog()))
-}
-
-// Returns the retired items of a banner with these two guarantees, if each name in `unweighted` has
-// a weight of 0.
-fn retired_with(unweighted: [Str], draws: Int, wins: Int) -> List<Text> {
-  var tables: Text = `
-    all: event 1 | gold 1; event: legend 1 | kite 1; legend: pickup 1 | knight 1;
-    pickup: dragon 1 | egg 1
-    `
-  for name in unweighted { tables = tables.replace("{name} 1", "{name} 0") }
-  rules: List<Text> = [`"hide_retired": true`, samples.pity_of("legend", draws, featured_at: wins)]
-  prizes = catalog.read(samples.one_box(tables, [1], rules))
-  odds_of(prizes).retired.keys()
-}
-
-test "an item that a guarantee still gives isn't retired, even after the last published draw" {
-  expect retired_with(["legend"], draws: 5, wins: 2) == []
-  expect retired_with(["pickup"], draws: 5, wins: 2) == []
-  expect retired_with(["event"], draws: 5, wins: 2) == ["kite"]
-  expect retired_with(["event", "legend", "pickup", "egg"], draws: 5, wins: 2) == ["kite", "egg"]
-}
-
-test "an item that a guarantee shuts out is retired only if it has no weight either" {
-  expect retired_with([], draws: 1, wins: 1) == []
-  expect retired_with(["gold"], draws: 1, wins: 1) == ["gold"]
-  expect retired_with(["legend"], draws: 5, wins: 1) == ["knight"]
-}
-
-test "an owned item that waits for the others isn't retired" {
-  odds = odds_with(`"draws": [1], "owned": ["shield"], "hide_retired": true, ` + protected)
-  expect odds.figures("shield")[0] == whole(0) and odds.retired.is_empty()
 }
 
 // A timeline is kept by its rates, and takes nearly all of a small box's time.

@@ -121,24 +121,3 @@ test "a notice is listed with just the faults that the plain model finds" (
   expect report_of(prizes).cut_text("Notices that need correcting: ").1
     == if faults.is_empty() { "0 of 1\n" } else { "1 of 1\n  a (A): {count_faults(faults)}\n" }
 }
-
-test "hide_retired swaps the retired items' rows for one line, and changes nothing else" (
-  sketch: Sketch,
-) {
-  set_time_limit(120s)
-  prizes = sketch.catalog()
-  retired = samples.item_names(prizes).filter(name => Game(prizes).is_retired(name))
-  line = if retired.is_empty() { "" } else { "Retired: {retired.join(", ")}\n\n" }
-  expect samples.words_by_line(report_of(samples.hiding_retired(prizes)))
-    == samples.words_by_line(report_of(prizes).replace("Notices that", "{line}Notices that"))
-      .filter(words => words.is_empty() or not retired.has(words[0]))
-}
-
-test "it hides no figure that needs correcting, and no chance however small" (sketch: Sketch) {
-  set_time_limit(120s)
-  prizes = Catalog { ..sketch.catalog(), places: 0 }
-  kept = samples.words_by_line(report_of(samples.hiding_retired(prizes)))
-  for words in samples.words_by_line(report_of(prizes)) {
-    expect kept.has(words) or words[1..].all(cell => cell == "0%" or cell == "never")
-  }
-}

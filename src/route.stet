@@ -5,7 +5,7 @@ import ./banner { Banner, Roll }
 import ./fraction { Chance, Fraction, Fractions, Positive, certain }
 import ./pick_order
 import ./spread { Spread }
-import ./stages { Progress, Rate, Stages, Turn, can_go, can_reach, can_win }
+import ./stages { Progress, Rate, Stages, Turn, can_go, can_reach }
 import ./target { Draw, Player, Target }
 import ./waiting { can_clear }
 

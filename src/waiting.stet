@@ -5,7 +5,7 @@
 // are alike, so one of them says how each stage's draws follow from those of the stages before it.
 import big { Nat }
 import ./banner { Banner, Roll }
-import ./fraction { Chance, Fraction, Fractions, Positive, divide_exactly, subtract }
+import ./fraction { Chance, Fractions, Positive, divide_exactly, subtract }
 import ./stages { Outcomes, Rate, Stages, outcomes }
 
 // A player who keeps missing and losing reaches a featured prize in the end. The first draw can

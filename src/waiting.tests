@@ -1,4 +1,4 @@
-import ./fraction { ratio, whole }
+import ./fraction { Fraction, ratio, whole }
 import ./samples { guarantee, without_toss }
 import ./schedule { Schedule }
 import ./stages { Rate }
