@@ -160,7 +160,7 @@ test "hide_retired is false unless a box says true" {
   expect boxes.map(box => box.hide_retired) == [false, value]
 }
 
-test "any other value of hide_retired is refused by name" {
+test "a hide_retired that isn't true or false is refused by name" {
   value = each(`"yes"`, `"true"`, "1", "0", "null", "[]", `{}`)
   expect refusal("[5]", `[5], "hide_retired": ` + value).contains("hide_retired")
 }

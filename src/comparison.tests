@@ -55,7 +55,7 @@ test "without rules, both versions agree to the displayed precision" (
   expect not comparison_of(prizes).faults().has(:wrong)
 }
 
-test "they agree on a figure that's exactly half way" {
+test "both versions agree on a figure that's exactly half way" {
   // The sword's chance is 1/800, or 0.125%.
   source = samples.file_with(`"draws": [1]`).replace(`"weight": 6`, `"weight": 396`)
   found = comparison_of(catalog.read(source))
@@ -75,7 +75,7 @@ test "an old notice that's incomplete, or disagrees for no reason, is refused" {
   expect comparison_of(prizes) fails WrongAnswer { .. }
 }
 
-test "one wrong figure is enough, wherever it is" {
+test "one wrong figure is a fault, whichever row and column it's in" {
   // The guarantee is too far off to change a displayed figure.
   prizes = samples.catalog_with(`"draws": [1, 2], "pity": {"table": "rare", "guaranteed_at": 200}`)
   box = prizes.boxes[0]
@@ -92,7 +92,7 @@ test "one wrong figure is enough, wherever it is" {
   expect compare(odds_of(prizes), of_items, of_pity_table, Map(), 2).faults() == [:wrong]
 }
 
-test "so is one in the featured table's row" {
+test "one wrong figure in the featured table's row is a fault" {
   // Every draw hits, and the featured guarantee is too far off to change a displayed figure.
   featured = `"featured": {"table": "rare", "guaranteed_at": 200}`
   prizes = samples.catalog_with(

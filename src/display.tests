@@ -19,7 +19,7 @@ test "only a certain prize is guaranteed" {
   expect chance_text(ratio(199, 200), 0) == ">99%"
 }
 
-test "the text never hides a prize or a failure" (wins: u32, losses: u32, places: Places) {
+test "a written chance never hides a prize or a failure" (wins: u32, losses: u32, places: Places) {
   if wins == 0 and losses == 0 { return }
   text = chance_text(ratio(wins, u64(wins) + losses), places)
   expect (text == "guaranteed") == (losses == 0)

@@ -35,7 +35,7 @@ fn expect_kinds(weights: [Positive], count: Int) {
 type SmallWeight = Int where 1 <= it <= 12
 type Few = List<SmallWeight> where it.size <= 10
 
-test "it agrees with trying every set" (few: Few) {
+test "the count of kinds agrees with trying every set" (few: Few) {
   weights = few.map(weight => Int(weight))
   expect_kinds(positive(weights), plain_count(weights))
 }
@@ -77,7 +77,7 @@ test "long weights are counted exactly, even if their remainders are alike" (few
 
 type Shift = Int where 110 <= it <= 130
 
-test "so are weights whose totals only just fit in an i128, or only just don't" (
+test "weights are counted exactly if their totals only just fit in an i128, or only just don't" (
   few: Few,
   shift: Shift,
 ) {

@@ -8,7 +8,11 @@ fn flattened(prizes: Catalog, root: Str, closed: [Text]) -> Map<Node, Fraction> 
   Map.of(shares, share => (prizes.node(share.name), share.chance))
 }
 
-test "the chances are the older module's" (nest: Nest, root: Level, heavier: [u32; 4]) {
+test "the chances on the file's graph are the older module's" (
+  nest: Nest,
+  root: Level,
+  heavier: [u32; 4],
+) {
   var prizes = nest.catalog()
   for at, factor in heavier {
     for edit entry in prizes.tables.value_at(at) {

@@ -46,7 +46,7 @@ test "a notice gives the rules and the exact figures" {
     """
 }
 
-test "so does a Korean notice, here with a hat that can't be won" {
+test "a Korean notice gives the rules and the exact figures, even of a hat that can't be won" {
   source = samples.file_with(every_rule).replace(`"hat", "weight": 1`, `"hat", "weight": 0`)
   expect notice_of(catalog.read(source), :ko) == """
     Hero Box 확률 정보
@@ -118,7 +118,7 @@ test "a banner's notice gives the featured table's guarantee, and the chance of 
     """)
 }
 
-test "so does its Korean notice" {
+test "a banner's Korean notice gives the featured guarantee, and the chance of each toss" {
   expect banner_notice(:ko).starts_with("""
     Box 확률 정보
 
@@ -182,7 +182,7 @@ test "a notice gives the starting counts, and its guarantees and their tables co
   expect korean[2..4] == banner_sections(`{}`, :ko)[2..4]
 }
 
-test "it gives only the counts above 0, and says that it starts at zero only if there are none" {
+test "a notice gives the counts above 0, and says \"starts at zero\" only if there are none" {
   (misses, losses) = (each(0, 1), each(0, 1))
   rules = banner_sections("\{\"misses\": {misses}, \"losses\": {losses}}", :en)[1]
   expect rules.contains("has already made") == (misses > 0)
@@ -203,7 +203,7 @@ test "a box with no rules says that its draws are independent" {
   expect rules_with(`"owned": ["hat"]`, :ko) == ["모든 뽑기는 독립 시행입니다."]
 }
 
-test "a box with only a guarantee doesn't" {
+test "a box with only a guarantee states it, and doesn't call its draws independent" {
   rules = `"pity": {"table": "looks", "guaranteed_at": 7}`
   expect rules_with(rules, :en) == [
     "[looks] holds hat, cape.",
@@ -212,7 +212,7 @@ test "a box with only a guarantee doesn't" {
   ]
 }
 
-test "nor does a box with only duplicate protection" {
+test "a box with only duplicate protection states it, and doesn't call its draws independent" {
   expect rules_with(`"no_duplicates": ["looks"]`, :en) == [
     "[looks] holds hat, cape.",
     "[looks] gives no item that you own, until you own all of its items.",
@@ -305,7 +305,7 @@ test "a long run of draws isn't a guarantee" {
     and not found.contains("확정")
 }
 
-test "the text says guaranteed or zero exactly when the plain model does" (sketch: Sketch) {
+test "a notice says guaranteed or zero exactly when the plain model does" (sketch: Sketch) {
   set_time_limit(120s)
   prizes = Catalog { ..sketch.catalog(), places: 0 }
   lines = notice_of(prizes).lines().map(line => Text(line))

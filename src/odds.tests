@@ -31,7 +31,7 @@ test "a guarantee of a table isn't a guarantee of one item" {
 
 const protected = `"pity": {"table": "rare", "guaranteed_at": 2}, "no_duplicates": ["rare"]`
 
-test "with duplicate protection, it is" {
+test "with duplicate protection, enough guarantees of a table guarantee each item" {
   odds = odds_with(`"draws": [3, 4], ` + protected)
   expect odds.figures("sword") == [ratio(119, 200), whole(1), ratio(57, 20)]
 }
@@ -79,7 +79,7 @@ test "every figure is exactly the plain model's" (sketch: Sketch) {
 }
 
 // Generated weights are often 0, so this has a box in which everything can happen.
-test "so is every figure of a box with all the rules at once" {
+test "a box with a rise, a guarantee and protected tables has the model's figures" {
   set_time_limit(120s)
   expect_same_as_model(
     Sketch {
@@ -95,7 +95,7 @@ test "so is every figure of a box with all the rules at once" {
   )
 }
 
-test "and of a banner with all the rules at once" {
+test "a banner with all the rules at once has the model's figures" {
   set_time_limit(120s)
   expect_same_as_model(
     Sketch {
@@ -113,7 +113,7 @@ test "and of a banner with all the rules at once" {
   )
 }
 
-test "so is every figure when a rule covers the whole box" {
+test "a box whose rule covers its whole table has the model's figures" {
   rules = each(
     `"no_duplicates": ["all"], "owned": ["gold"]`,
     `"pity": {"table": "all", "guaranteed_at": 3}`,

@@ -29,7 +29,10 @@ fn chance_of_position(weight: u64, others: [u64], at: Int) -> Fraction {
 type SmallWeight = u64 where 1 <= it <= 1000
 type Few = List<SmallWeight> where it.size <= 5
 
-test "it agrees with trying every order" (weight: SmallWeight, few: Few) {
+test "an item's chance at each position agrees with trying every order" (
+  weight: SmallWeight,
+  few: Few,
+) {
   others = few.map(other => u64(other))
   expect chances(weight, others)
     == List.filled_by(others.size + 1, at => chance_of_position(weight, others, at).reduced())
@@ -53,7 +56,7 @@ test "large, different weights don't fill memory" {
 
 type Bits = Int where 1 <= it <= 62
 
-test "nor do weights of any size" (seed: u64, bits: Bits) {
+test "weights of any size don't fill memory" (seed: u64, bits: Bits) {
   set_time_limit(120s)
   var rng = random.new(seed)
   expect_to_fit_in_memory(List.filled_by(12, _ => u64(1 + rng.below(1 << bits))))
