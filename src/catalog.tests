@@ -1,5 +1,5 @@
 import server/scenarios { run_command }
-import ./main { with_file }
+import ./main { expect_refused, with_file }
 import ./samples
 
 const valid = `
@@ -40,6 +40,15 @@ test "names have to mean one thing" {
 test "an invisible character doesn't make a second item, or a name" {
   expect refusal("검", `gold\u200b`) == `"gold" and "gold\u200b" look the same`
   expect refusal("검", "\u{3164}").contains("printable")  // This is the Hangul filler.
+}
+
+test "two items that differ only in an invisible character refuse the file" with scenarios {
+  source = samples.one_box("all: gold 1 | gold\u{200b} 1", [1])
+  expect_refused(source, `"gold" and "gold\u200b" look the same`)
+}
+
+test "a symbol that only looks blank counts as visible" {
+  expect refusal("검", each("\u{2800}", "gold\u{2800}")) == "accepted"
 }
 
 // Whether a file can have these two names, as items or tables.

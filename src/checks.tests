@@ -13,6 +13,11 @@ test "a table that contains itself is refused in the older module's words" with 
   expect_refused(source, `box: the table "all" contains itself`)
 }
 
+test "a cycle is refused even if it passes a weight of 0" with scenarios {
+  source = one_box("all: rare 1 | gold 1; rare: gem 1 | all 0", [1])
+  expect_refused(source, `box: the table "all" contains itself`)
+}
+
 test "a cycle through a table with a rule is refused" {
   expect layout_with(
     `"no_duplicates": ["rare"]`,
@@ -410,6 +415,19 @@ test "a box that breaks limits and has another mistake too is told of that mista
       [pity_of("rare", 10_001), `"no_duplicates": ["all"]`],
     ),
     `box: the protected table "all" contains "rare", which has a rule of its own`,
+  )
+}
+
+test "a retired table with no weight inside is told of before a draw count" with scenarios {
+  source = one_box("all: spring 0 | gold 1; spring: kite 0", [100_001], [`"hide_retired": true`])
+  expect_refused(source, `box: the table "spring" has nothing with a weight above 0`)
+}
+
+test "a protected table that contains the pity table is told of before the wait" with scenarios {
+  tables = "all: event 1 | gold 1; event: rare 1 | kite 1; rare: gem 1"
+  expect_refused(
+    one_box(tables, [1], [pity_of("rare", 10_001), `"no_duplicates": ["event"]`]),
+    `box: the protected table "event" contains "rare", which has a rule of its own`,
   )
 }
 

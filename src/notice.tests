@@ -1,4 +1,6 @@
+import server/scenarios
 import ./catalog { Catalog }
+import ./main { expect_report, rules_in }
 import ./model { Game }
 import ./results { notice_of }
 import ./samples { Sketch, Small }
@@ -201,6 +203,27 @@ fn rules_with(rules: Str, language: Language) -> List<Text> {
 test "a box with no rules says that its draws are independent" {
   expect rules_with(`"owned": ["hat"]`, :en) == ["Every draw is independent."]
   expect rules_with(`"owned": ["hat"]`, :ko) == ["모든 뽑기는 독립 시행입니다."]
+}
+
+test "without a protected table, an owned item changes no figure and isn't stated" with scenarios {
+  source = samples.one_box("all: rare 1 | gold 799; rare: 용의 검 1", [1], [`"owned": ["gold"]`])
+  report = """
+    box (Box)
+
+    Prize    On draw 1
+    gold        99.88%
+    용의 검      0.13%
+
+    Prize    Within 1  Expected draws
+    gold       99.88%            1.00
+    용의 검     0.13%          800.00
+
+    Notices that need correcting: 0 of 1
+
+    """
+
+  expect_report(source, report)
+  expect rules_in(source, "box", :ko) == ["- 모든 뽑기는 독립 시행입니다."]
 }
 
 test "a box with only a guarantee states it, and doesn't call its draws independent" {

@@ -2,7 +2,7 @@ import server/scenarios
 import ./catalog { Catalog, Entry, File, Name, PrizeBox }
 import ./main { expect_report, rules_in }
 import ./results { notice_of, report_of }
-import ./samples { Small, box_of, file_of }
+import ./samples { Small, box_of, file_of, one_box }
 
 test "a retired name is quoted if it has a comma or begins with a quote" with scenarios {
   tables = `
@@ -69,6 +69,28 @@ test "a held or owned name with a comma is quoted, even if it's alone" with scen
     "- [heroes] 구성품을 모두 모을 때까지 보유한 아이템은 나오지 않습니다.",
     `- 다음 아이템만 보유한 이용자 기준입니다: "Aria, Blade Dancer"`,
   ]
+}
+
+test "a name isn't quoted for a mark that only looks like a comma or a quote" with scenarios {
+  tables = "all: gold 3 | gem 1 | gold\u{2800} 0 | Aria，Blade Dancer 0 | “Lucky” Coin 0"
+  report = """
+    box (Box)
+
+    Prize  On draw 1
+    gold      75.00%
+    gem       25.00%
+
+    Prize  Within 1  Expected draws
+    gold     75.00%            1.33
+    gem      25.00%            4.00
+
+    Retired: gold\u{2800}, Aria，Blade Dancer, “Lucky” Coin
+
+    Notices that need correcting: 0 of 1
+
+    """
+
+  expect_report(one_box(tables, [1], [`"hide_retired": true`]), report)
 }
 
 table Piece | text: Str {
