@@ -5,44 +5,26 @@ That takes a few seconds. Most of the items are in one protected table on both s
 table, which is the slowest shape. Their figures are checked in floats, draw by draw.
 """
 
-import json
-import os
-import re
-import subprocess
 from collections import Counter
-from pathlib import Path
+
+from harness import box, items, notice, percent, report_of, within_rows
 
 DRAWS = [1, 109, 110, 360]
 STANDARD = 96
 
-
-def items(prefix, count):
-    return [{"item": f"{prefix}{at}", "weight": [1, 2, 5][at % 3]} for at in range(count)]
-
-
 tables = {
     "all": [{"table": "legend", "weight": 6}, {"table": "standard", "weight": 251}, {"item": "gold", "weight": 743}],
     "legend": [{"table": "pickup", "weight": 1}, {"table": "standard", "weight": 1}],
-    "pickup": items("pickup", 3),
-    "standard": items("standard", STANDARD),
+    "pickup": items("pickup", [1, 2, 5]),
+    "standard": items("standard", [1, 2, 5] * (STANDARD // 3)),
 }
 featured = {"table": "pickup", "guaranteed_at": 2}
-box = {
-    "id": "banner",
-    "name": "Banner",
-    "table": "all",
-    "draws": DRAWS,
-    "pity": {"table": "legend", "rise": {"after": 73, "percent": 6}, "guaranteed_at": 90, "featured": featured},
-    "no_duplicates": ["pickup", "standard"],
-    "start": {"misses": 70},
-}
-Path("in.json").write_text(json.dumps({"places": 6, "tables": tables, "boxes": [box]}))
-subprocess.run([os.environ["PROGRAM"], "in.json", "--out", "out"], check=True, stdout=subprocess.DEVNULL, timeout=60)
+pity = {"table": "legend", "rise": {"after": 73, "percent": 6}, "guaranteed_at": 90, "featured": featured}
+banner = box(draws=DRAWS, pity=pity, no_duplicates=["pickup", "standard"], start={"misses": 70})
+report_of(tables, [banner], places=6, seconds=60)
 
-notice = Path("out/banner.txt").read_text()
-assert "- A prize from [pickup] is guaranteed within 180 draws.\n" in notice
-rows = [re.split(" {2,}", line) for line in notice.split("\n\n")[5].splitlines()[2:]]
-within = {row[0]: row[1:] for row in rows}
+assert "- A prize from [pickup] is guaranteed within 180 draws.\n" in notice()
+within = within_rows()
 assert len(within) == 102
 
 # The start leaves 110 draws of the wait.
@@ -68,5 +50,5 @@ while len(owns) <= 800:
 # for every draw that it's missing before.
 sums = [100 * owns[draws] for draws in DRAWS] + [sum(STANDARD - owned for owned in owns)]
 for at, expected in enumerate(sums):
-    found = sum(float(within[f"standard{item}"][at].rstrip("%")) for item in range(STANDARD))
+    found = sum(percent(within[f"standard{item}"][at]) for item in range(STANDARD))
     assert abs(found - expected) < STANDARD * 0.51e-6, (at, found, expected)

@@ -1,16 +1,7 @@
 #!/usr/bin/env python3
 """Runs the built program, $PROGRAM, on a box of a real game's size: 340 items, over 900 draws."""
 
-import json
-import os
-import re
-import subprocess
-from pathlib import Path
-
-
-def items(prefix, weights):
-    return [{"item": f"{prefix}{at}", "weight": weight} for at, weight in enumerate(weights)]
-
+from harness import box, items, on_draw_rows, percent, report_of, within_rows
 
 tables = {
     "all": [
@@ -22,31 +13,14 @@ tables = {
     "epic": items("epic", [1] * 20 + [2] * 10),
     "common": items("common", [1 + at % 10 for at in range(300)]),
 }
-box = {
-    "id": "large",
-    "name": "Large",
-    "table": "all",
-    "draws": [1, 89, 90, 899, 900],
-    "pity": {"table": "legendary", "rise": {"after": 73, "percent": 6}, "guaranteed_at": 90},
-    "no_duplicates": ["legendary", "epic"],
-}
-Path("in.json").write_text(json.dumps({"places": 4, "tables": tables, "boxes": [box]}))
-subprocess.run([os.environ["PROGRAM"], "in.json", "--out", "out"], check=True, stdout=subprocess.DEVNULL)
-
-
-def rows(section):
-    """Maps each row's name to its cells, leaving out the two heading lines."""
-    cells = [re.split(" {2,}", line) for line in section.splitlines()[2:]]
-    return {row[0]: row[1:] for row in cells}
-
-
-sections = Path("out/large.txt").read_text().split("\n\n")
-on_draw, within = rows(sections[3]), rows(sections[4])
+pity = {"table": "legendary", "rise": {"after": 73, "percent": 6}, "guaranteed_at": 90}
+report_of(tables, [box(draws=[1, 89, 90, 899, 900], pity=pity, no_duplicates=["legendary", "epic"])], places=4)
+on_draw, within = on_draw_rows(), within_rows()
 
 # Each displayed chance is within half a digit of the exact one, and those add up to 100%.
 assert len(on_draw) == 340
 for column in zip(*on_draw.values()):
-    assert abs(sum(float(cell.rstrip("%")) for cell in column) - 100) <= 340 * 0.00005, column
+    assert abs(sum(percent(cell) for cell in column) - 100) <= 340 * 0.00005, column
 
 # The expected wait is the sum of the chances of still waiting.
 waiting, expected = 1, 0

@@ -4,24 +4,17 @@
 That takes a few seconds. It would take minutes if each box went through the whole file.
 """
 
-import json
-import os
-import subprocess
-from pathlib import Path
+from harness import box, items, report_of
 
 BOXES = 1000
 
 tables, boxes = {}, []
 for at in range(BOXES):
     tables[f"all{at}"] = [{"table": f"rare{at}", "weight": 1}, {"item": "gold", "weight": 9}]
-    tables[f"rare{at}"] = [{"item": f"item{at}-{each}", "weight": 1} for each in range(49)]
+    tables[f"rare{at}"] = items(f"item{at}-", [1] * 49)
     pity = {"table": f"rare{at}", "guaranteed_at": 2}
-    boxes.append({"id": f"box{at}", "name": "Box", "table": f"all{at}", "draws": [2], "pity": pity})
+    boxes.append(box(id=f"box{at}", table=f"all{at}", draws=[2], pity=pity))
 
-Path("in.json").write_text(json.dumps({"tables": tables, "boxes": boxes}))
-report = subprocess.run(
-    [os.environ["PROGRAM"], "in.json"], check=True, stdout=subprocess.PIPE, text=True, timeout=60
-).stdout
-
+report = report_of(tables, boxes, notices=False, seconds=60)
 assert f"Notices that need correcting: {BOXES} of {BOXES}\n" in report
 assert report.count("19.00% -> guaranteed") == BOXES

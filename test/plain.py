@@ -5,28 +5,20 @@ Each takes a few seconds, and under 150 MB. The bounds allow for a slower machin
 with no rules only succeeds if every figure is the older module's, which is exactly rounded too.
 """
 
-import json
-import os
-import resource
-import subprocess
-from pathlib import Path
+from harness import box, inner, items, report_of
 
 
 def groups(count, size):
     tables = {
-        f"t{group}": [{"item": f"i{group}_{at}", "weight": pow(7, size * group + at + 6, 99_991)} for at in range(size)]
+        f"t{group}": items(f"i{group}_", [pow(7, size * group + at + 6, 99_991) for at in range(size)])
         for group in range(count)
     }
-    return {"all": [{"table": name, "weight": 1} for name in tables], **tables}
+    return {"all": inner(*tables), **tables}
 
 
 def expect_quick(tables, draws, **fields):
-    box = {"id": "box", "name": "Box", "table": "all", "draws": draws, **fields}
-    Path("in.json").write_text(json.dumps({"places": 6, "tables": tables, "boxes": [box]}))
-    command = [os.environ["PROGRAM"], "in.json", "--out", "out"]
-    report = subprocess.run(command, check=True, stdout=subprocess.PIPE, text=True, timeout=45).stdout
+    report = report_of(tables, [box(draws=draws, **fields)], places=6, seconds=45, megabytes=200)
     assert "wrong figure" not in report
-    assert resource.getrusage(resource.RUSAGE_CHILDREN).ru_maxrss < 200_000, "it took over 200 MB"
 
 
 expect_quick(groups(30, 20), [1, 10, 100, 10_000])

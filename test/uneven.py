@@ -4,29 +4,18 @@
 The figures are checked in floats, by following every set of owned items.
 """
 
-import json
-import os
-import subprocess
 from collections import Counter
-from pathlib import Path
+
+from harness import box, items, percent, report_of, within_rows
 
 WEIGHTS = [1000 + pow(7, at + 20, 99_001) for at in range(14)]
 DRAWS = [1, 10, 100]
 
 tables = {
     "all": [{"table": "rare", "weight": 1}, {"item": "gold", "weight": 19}],
-    "rare": [{"item": f"rare{at}", "weight": weight} for at, weight in enumerate(WEIGHTS)],
+    "rare": items("rare", WEIGHTS),
 }
-box = {
-    "id": "uneven",
-    "name": "Uneven",
-    "table": "all",
-    "draws": DRAWS,
-    "pity": {"table": "rare", "guaranteed_at": 90},
-    "no_duplicates": ["rare"],
-}
-Path("in.json").write_text(json.dumps({"places": 6, "tables": tables, "boxes": [box]}))
-subprocess.run([os.environ["PROGRAM"], "in.json", "--out", "out"], check=True, stdout=subprocess.DEVNULL)
+report_of(tables, [box(draws=DRAWS, pity={"table": "rare", "guaranteed_at": 90}, no_duplicates=["rare"])], places=6)
 
 # owns[hits][item] is the chance of owning the item after that many hits.
 owns, sets = [[0] * len(WEIGHTS)], {frozenset(): 1}
@@ -53,10 +42,9 @@ def within(item, draws):
     return sum(chance * owns[hits][item] for (hits, _), chance in states.items())
 
 
-section = Path("out/uneven.txt").read_text().split("\n\n")[4]
-rows = [line.split() for line in section.splitlines() if line.startswith("rare")]
+rows = [cells for name, cells in within_rows().items() if name.startswith("rare")]
 assert len(rows) == len(WEIGHTS)
 for item, row in enumerate(rows):
-    for draws, cell in zip(DRAWS, row[1:]):
+    for draws, cell in zip(DRAWS, row):
         # A displayed figure is within half a digit, and the rest allows for the floats.
-        assert abs(float(cell.rstrip("%")) - 100 * within(item, draws)) < 0.51e-6, (row, draws)
+        assert abs(percent(cell) - 100 * within(item, draws)) < 0.51e-6, (item, row, draws)
