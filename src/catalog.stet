@@ -164,6 +164,12 @@ pub fn Catalog.node(self, name: Str) -> Node {
   Node(@tables.size + (@item_order.get(name) else panic("it's a table or an item of the file")))
 }
 
+pub fn Catalog.is_table(self, node: Node) -> Bool { node < @tables.size }
+
+pub fn Catalog.name(self, node: Node) -> Text {
+  if @is_table(node) { @tables.key_at(node) } else { @item_order.key_at(node - @tables.size) }
+}
+
 // The file can't be used, and the message tells its author why.
 pub data Invalid { message: Text }
 

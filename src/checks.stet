@@ -1,11 +1,12 @@
 // Every reason to refuse a box, in the order that they're told. Python is only asked to help word a
 // mistake that has been found, so a box that passes costs little, however many of them there are.
+import ./ambiguity
 import ./banner { Banner }
-import ./catalog { Catalog, Draws, Invalid, Node, PrizeBox }
+import ./catalog { Catalog, Draws, Invalid, PrizeBox }
 import ./fraction { Positive, certain }
 import ./kinds
 import ./nesting
-import ./old_odds { OldOdds }
+import ./old_odds
 
 const max_draws = 100_000
 const max_kinds = 300_000
@@ -20,12 +21,11 @@ pub fn Checker.accept(edit self, prizes: Catalog, box: PrizeBox) {
 
   root = prizes.node(box.root)
   if not nesting.can_be_flattened(prizes, root) {
-    _ = names_below(prizes, box.root, [])
-    panic("the older module says what's wrong with such tables")
+    refuse(old_odds.objection_to(prizes, box.root) else panic("it refuses such tables too"))
   }
 
   check_names(prizes, box)
-  if is_ambiguous(prizes, box) { refuse(ambiguity(prizes, box)) }
+  if ambiguity.reason(prizes, box) is some(reason) { refuse(reason) }
 
   // Only the start is checked after the limits, so a box with another mistake is told of that one.
   check_draw_counts(box.draws)
@@ -63,79 +63,6 @@ fn is_only_inside(prizes: Catalog, root: Str, pity_table: Str, featured: Str) ->
   inner != outer
     and nesting.reached(prizes, outer)[inner]
     and not nesting.reached(prizes, prizes.node(root), closed: outer)[inner]
-}
-
-// Whether a protected table contains another table that has a rule, or something that's also
-// outside it. The two would compete for the same items, in a way that only the game's server knows.
-fn is_ambiguous(prizes: Catalog, box: PrizeBox) -> Bool {
-  if box.no_duplicates.is_empty() { return false }
-  protected = Set.of(box.no_duplicates.map(name => prizes.node(name)))
-  with_rules = Set.of(box.tables_with_rules().map(name => prizes.node(name)))
-
-  // The protected table that each table or item is in, if any.
-  root = prizes.node(box.root)
-  var keepers = Map<Node, Node?>()
-  keepers[root] = none
-  for outer in reverse nesting.innermost_first(prizes, root) {
-    keeper: Node? = if protected.has(outer) { outer } else { keepers[outer] }
-    for inner in prizes.nesting.successors(outer) {
-      if keeper is not none and with_rules.has(inner) { return true }
-      if keepers.get_or_insert(inner, keeper) != keeper { return true }
-    }
-  }
-
-  false
-}
-
-// Says why the box is ambiguous. Of several reasons, it gives the first in the older module's
-// order.
-fn ambiguity(prizes: Catalog, box: PrizeBox) -> Text {
-  protected = Set.of(box.no_duplicates.map(name => Text(name)))
-  with_rules = box.tables_with_rules()
-  var has_rule = List.filled(prizes.nesting.node_count, false)
-  for name in with_rules { has_rule[prizes.node(name)] = true }
-  leads_to_rule = prizes.nesting.ancestors(has_rule)
-
-  sources = source_names(prizes, box, protected.keys())
-  for name in sources {
-    contents = prizes.nesting.successors(prizes.node(name))
-    if protected.has(name) and contents.any(inner => leads_to_rule[inner]) {
-      others = with_rules.filter(other => other != name)
-      held = Set.of(names_below(prizes, name, others))
-      inner = others.first_where(other => held.has(other)) else panic("it leads to one")
-      return "the protected table \"{name}\" contains \"{inner}\", which has a rule of its own"
-    }
-  }
-
-  var seen = Set<Text>()
-  for source in sources {
-    for name in if protected.has(source) { names_below(prizes, source, []) } else { [source] } {
-      if seen.has(name) {
-        return "\"{name}\" is in a protected table, and also outside that table"
-      }
-
-      seen.add(name)
-    }
-  }
-
-  panic("the box is ambiguous")
-}
-
-// Returns what the featured table gives, then the pity table and then the rest of the box. Each
-// protected table is one name.
-fn source_names(prizes: Catalog, box: PrizeBox, protected: [Text]) -> Set<Text> {
-  var names = Set<Text>(), closed = copy protected
-  for level in [box.featured()?.inner, box.pity?.inner, box.root] {
-    outer = level else continue
-    names.extend(names_below(prizes, outer, closed))
-    closed.push(outer)
-  }
-
-  names
-}
-
-fn names_below(prizes: Catalog, root: Str, closed: [Text]) -> List<Text> {
-  OldOdds.flatten(old_odds.tables_of(prizes, root, closed), root).map(share => share.name)
 }
 
 fn check_draw_counts(counts: [Draws]) {

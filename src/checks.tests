@@ -67,7 +67,7 @@ const banner_tables = `
   looks: hat 1 | cape 0; unused: crown 1
   `
 
-fn banner_with(featured: Str, protected: Str, tables: Str = banner_tables) -> Layout {
+pub fn banner_with(featured: Str, protected: Str, tables: Str = banner_tables) -> Layout {
   rules: List<Text> = [
     "\"no_duplicates\": [\"{protected}\"]",
     pity_of("rare", 5, featured_at: 2).replace("pickup", featured),
@@ -100,47 +100,6 @@ test "a featured table that's also outside the pity table is refused" with scena
 test "a featured table may be at any depth, with a protected table anywhere that fits" {
   set_time_limit(120s)
   expect_refused_as_in_model(samples.each_depth_of_banner())
-}
-
-// ## Ambiguous protection
-
-test "a protected table's item can't also be outside that table" {
-  expect layout_with(`"no_duplicates": ["rare"]`, "shield", "gold") fails Invalid {
-    message: `"gold" is in a protected table, and also outside that table`,
-  }
-}
-
-test "a protected table can't contain the pity table or another protected table" {
-  rules =
-    each(`"no_duplicates": ["all", "rare"]`, pity_of("rare", 5) + `, "no_duplicates": ["all"]`)
-  expect layout_with(rules) fails Invalid {
-    message: `the protected table "all" contains "rare", which has a rule of its own`,
-  }
-}
-
-test "the featured table may be protected, but a table that contains it may not" {
-  expect banner_with("pickup", "pickup") succeeds
-  name = each("rare", "event")
-  expect banner_with("pickup", name) fails Invalid {
-    message: "the protected table \"{name}\" contains \"pickup\", which has a rule of its own",
-  }
-}
-
-test "of several ambiguous tables, the one told of is the first that's flattened, the pity's first" {
-  tables = `
-    all: a 1 | b 1 | rare 1; a: x 1 | kite 1; b: y 1 | kite 1; rare: c 1; c: z 1;
-    x: x1 1; y: y1 1; z: z1 1
-    `
-  (protected, outer, inner) = each(
-    (`["b", "a", "y", "x"]`, "a", "x"),
-    (`["a", "b", "y"]`, "b", "y"),
-    (`["a", "x", "c", "z"], ` + pity_of("rare", 5), "c", "z"),
-  )
-
-  prizes = catalog.read(one_box(tables, [1], [`"no_duplicates": ` + protected]))
-  expect layout_of(prizes) fails Invalid {
-    message: "the protected table \"{outer}\" contains \"{inner}\", which has a rule of its own",
-  }
 }
 
 // ## Draw counts

@@ -17,7 +17,41 @@ pub fn reached(prizes: Catalog, root: Node, closed: Node? = none) -> List<Bool> 
 pub fn innermost_first(prizes: Catalog, root: Node) -> List<Node> {
   require root < prizes.nesting.node_count
 
-  prizes.nesting.postorder([root]).filter(node => node < prizes.tables.size)
+  prizes.nesting.postorder([root]).filter(node => prizes.is_table(node))
+}
+
+// Returns what a draw from `root` can give, whatever the weights, if each table in `closed` counts
+// as one prize. An item is listed once for each of its entries.
+pub fn prizes_below(prizes: Catalog, root: Node, closed: Set<Node>) -> List<Node> {
+  var found = List<Node>(), tables = Set.of([root]), done = 0
+  while done < tables.size {
+    outer = tables.key_at(done)
+    done += 1
+    if closed.has(outer) {
+      found.push(outer)
+      continue
+    }
+
+    for inner in prizes.nesting.successors(outer) {
+      if prizes.is_table(inner) { tables.add(inner) } else { found.push(inner) }
+    }
+  }
+
+  found
+}
+
+// Returns the tables from `root` down that contain one of the tables in `goals`, at any depth. They
+// are innermost first.
+pub fn tables_above(prizes: Catalog, root: Node, goals: Set<Node>) -> Set<Node> {
+  var above = Set<Node>()
+  for outer in innermost_first(prizes, root) {
+    contents = prizes.nesting.successors(outer)
+    if contents.any(inner => prizes.is_table(inner) and (goals.has(inner) or above.has(inner))) {
+      above.add(outer)
+    }
+  }
+
+  above
 }
 
 // Whether every table that `root` leads to has some weight, and none contains itself.
@@ -25,7 +59,7 @@ pub fn can_be_flattened(prizes: Catalog, root: Node) -> Bool {
   var is_done = List.filled(prizes.tables.size, false)
   for outer in innermost_first(prizes, root) {
     contents = prizes.nesting.successors(outer)
-    if contents.any(inner => inner < is_done.size and not is_done[inner]) { return false }
+    if contents.any(inner => prizes.is_table(inner) and not is_done[inner]) { return false }
     if prizes.tables.value_at(outer).all(entry => entry.weight == 0) { return false }
     is_done[outer] = true
   }
@@ -35,14 +69,7 @@ pub fn can_be_flattened(prizes: Catalog, root: Node) -> Bool {
 
 // Returns the chance that a draw from `root` comes through the table `goal`, which is below it.
 pub fn chance_of(prizes: Catalog, root: Node, goal: Node) -> Chance {
-  var on_the_way = Set.of([goal])
-  for outer in innermost_first(prizes, root) {
-    if prizes.nesting.successors(outer).any(inner => on_the_way.has(inner)) {
-      on_the_way.add(outer)
-    }
-  }
-
-  units = unit_chances(prizes, on_the_way.keys())
+  units = unit_chances(prizes, [goal] + tables_above(prizes, root, Set.of([goal])).keys())
   units[0].times(total_of(prizes, goal)).reduced()
 }
 

@@ -37,3 +37,9 @@ pub fn tables_of(source: Catalog, root: Str, closed: [Text] = []) -> Tables {
 
   tables
 }
+
+// Returns the older module's own words for why it can't flatten `root`, if it can't.
+pub fn objection_to(source: Catalog, root: Str) -> Text? {
+  _ = OldOdds.flatten(tables_of(source, root), root) catch e { return e.message }
+  none
+}
