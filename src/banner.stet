@@ -4,8 +4,8 @@
 // Both counts make one *position*: the losses times the pity's wait, plus the misses. That's how
 // much of the wait for a featured prize is behind the player.
 import big { Nat }
-import ./catalog { Invalid, PrizeBox, Start }
-import ./fraction { Chance, Positive }
+import ./catalog { PrizeBox, Start }
+import ./fraction { Positive }
 import ./schedule { Schedule }
 
 // The ways that a draw can go for the counts.
@@ -24,38 +24,15 @@ pub type Banner {
   // This sets the time and the memory of everything that follows it.
   claim 1 <= @longest_wait <= 10_000
 
-pub fn Banner.of(take pity: Schedule, take toss: Schedule) -> Banner {
-  claim fails == old (pity.hits.size * toss.hits.size > 10_000)
-  claim if succeeds { result.schedule == old pity and result.toss == old toss }
+// checks.stet has refused any box that doesn't meet these.
+pub fn Banner.of(take pity: Schedule, take toss: Schedule, start: Start = Start {}) -> Banner {
+  require pity.hits.size * toss.hits.size <= 10_000
+  require start.misses < pity.hits.size and start.losses < toss.hits.size
+  claim result.schedule == old pity and result.toss == old toss and result.starts_with(start)
 
   longest_wait = pity.longest_wait() * toss.longest_wait()
-  schedule.check_wait(longest_wait)
-  Banner { schedule: pity, toss, longest_wait, start: 0 }
-}
-
-// `hit` and `toss` are the chances that the weights give the pity table and, within it, the
-// featured table. Each only counts if the box has that rule.
-pub fn Banner.for_box(box: PrizeBox, hit: Chance, toss: Chance) -> Banner {
-  claim if succeeds {
-    result.schedule.follows(box.pity) and result.toss.follows_toss(box.featured())
-  }
-
-  Banner.of(
-    if box.pity is some(pity) { Schedule.of(pity, hit) } else { Schedule.always() },
-    if box.featured() is some(rule) { Schedule.of_toss(rule, toss) } else { Schedule.always() },
-  )
-}
-
-pub fn Banner.start_at(edit self, start: Start) {
-  claim @schedule == old @schedule and @toss == old @toss
-  claim succeeds == (start.misses < @schedule.hits.size and start.losses < @toss.hits.size)
-  claim if succeeds { @starts_with(start) }
-
-  if start.misses >= @schedule.longest_wait() or start.losses >= @toss.longest_wait() {
-    fail Invalid { message: "no player can have that start" }
-  }
-
-  @start = start.losses * @schedule.longest_wait() + start.misses
+  position = start.losses * pity.longest_wait() + start.misses
+  Banner { schedule: pity, toss, longest_wait, start: position }
 }
 
 pub spec fn Banner.starts_with(self, start: Start) -> Bool {

@@ -1,6 +1,6 @@
 import server/scenarios
-import ./catalog { Invalid, Rise }
-import ./fraction { ratio, whole }
+import ./catalog { Rise }
+import ./fraction { ratio }
 import ./main { coins, coins_report, expect_report }
 import ./samples { box_of, file_of, guarantee, one_box, pity_of, small_banner }
 
@@ -22,15 +22,6 @@ test "a miss keeps the losses, and the hit after a lost toss is featured" {
     "featured 3 to 0, miss 12 to 3",
     "featured 15 to 0",
   ]
-}
-
-test "the featured wait may be 10,000 draws, and no more" {
-  half = ratio(1, 2)
-  expect Banner.of(guarantee(half, 100), guarantee(half, 100)).longest_wait == 10_000
-  expect Banner.of(guarantee(half, 100), guarantee(whole(1), 101)).longest_wait == 100
-  expect Banner.of(guarantee(half, 73), guarantee(half, 137)) fails Invalid {
-    message: "the wait for a guarantee is over 10,000 draws",
-  }
 }
 
 // ## Reports of a featured table

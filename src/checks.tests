@@ -177,6 +177,16 @@ test "a far guarantee is fine if a rise ends the wait in time" with scenarios {
   expect_report(one_box(rare_or_gold, [1, 4], [pity]), report)
 }
 
+fn featured_wait(tables: Str, draws: Int, hits: Int) -> Int {
+  source = one_box(tables, [1], [pity_of("rare", draws, featured_at: hits)])
+  layout_of(catalog.read(source)).banner.longest_wait
+}
+
+test "a featured wait may be 10,000 draws, and a toss that can't be lost doesn't add to it" {
+  expect featured_wait(small_banner, draws: 100, hits: 100) == 10_000
+  expect featured_wait(small_banner.replace("knight 1", "knight 0"), draws: 100, hits: 101) == 100
+}
+
 test "a featured wait of 10,001 draws is refused" with scenarios {
   source = one_box(small_banner, [1], [pity_of("rare", 73, featured_at: 137)])
 

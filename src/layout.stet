@@ -1,11 +1,11 @@
 // A box with its nesting taken out by the older module's flattening. Only the tables that have a
 // rule are kept apart.
-import big { Nat }
 import ./banner { Banner }
 import ./catalog { Catalog, Name, PrizeBox }
-import ./checks { Checker }
-import ./fraction { Chance, Fraction, Positive, impossible }
+import ./checks { Accepted }
+import ./fraction { Chance, Fraction, Positive, impossible, subtract }
 import ./old_odds { OldOdds }
+import ./schedule { Schedule }
 import ./spread { Spread }
 import ./stages { Rate }
 
@@ -16,7 +16,7 @@ pub data Shares { names: List<Text>, spread: Spread } where names.size == spread
 // protected table that holds nothing else would.
 pub data Source { name: Text, rate: Rate, items: Shares }
 
-// A box that has been accepted. No item is in two sources.
+// No item is in two sources.
 pub type Layout {
   pub readonly box: PrizeBox,
   pub readonly banner: Banner,
@@ -27,21 +27,31 @@ pub type Layout {
 // Python's answer can't be right, so nothing is published.
 pub data WrongAnswer { message: Text }
 
-pub fn Layout.of(prizes: Catalog, box: PrizeBox) -> Layout {
-  claim if succeeds { result.box == box }
+// Every published figure comes from the older module's chances, so the schedules are made from
+// those here. The checks only measured them.
+pub fn Layout.of(prizes: Catalog, accepted: Accepted) -> Layout {
+  claim if succeeds { result.box == accepted.box }
 
-  var checker = Checker()
-  checker.accept(prizes, box)
+  box = accepted.box
+  var pity = Schedule.always(), toss = Schedule.always()
+  var to_pity: Fork? = none, to_featured: Fork? = none
+  if box.pity is some(rule) {
+    hit = Fork.of(prizes, box, box.root, rule.inner)
+    pity = Schedule.of(rule, hit.chance())
+    to_pity = hit
+    if rule.featured is some(featured) {
+      featured_hit = Fork.of(prizes, box, rule.inner, featured.inner)
+      toss = Schedule.of_toss(featured, featured_hit.chance())
+      to_featured = featured_hit
+    }
+  }
 
+  banner = Banner.of(pity, toss, box.start)
   protected = Set.of(box.no_duplicates.map(name => Text(name)))
-  hit = Fork.of(prizes, box, box.root, box.pity?.inner)
-  won_toss = Fork.of(prizes, box, hit.inner, box.featured()?.inner)
-  var banner = Banner.for_box(box, hit.chance, won_toss.chance)
-  banner.start_at(box.start)
-
-  on_featured = flatten(prizes, won_toss.inner, protected.keys()).by_name()
+  innermost = box.featured()?.inner else box.pity?.inner else box.root
+  on_featured = flatten(prizes, innermost, protected.keys())
   var sources = List<Source>()
-  for name, rate in rates_of(banner, on_featured, won_toss.otherwise, hit.otherwise) {
+  for name, rate in rates_of(banner, on_featured, to_featured, to_pity) {
     items = if protected.has(name) {
       flatten(prizes, name, [])
     } else {
@@ -77,54 +87,60 @@ fn flatten(prizes: Catalog, root: Str, closed: [Text]) -> Shares {
   Shares { names: shares.map(share => share.name), spread }
 }
 
-// A name's chance is its outcome's weight over `total`, which is zero only if all of those are.
-// Weights can be very long, so they stay in their spread.
-data Chances { outcomes: Map<Text, Size>, spread: Spread, total: Nat }
+// How a table's draws are shared, if a table with a rule below it counts as one prize. That one is
+// at the position `inner`.
+data Fork { shares: Shares, inner: Size }
 
-fn Shares.by_name(take self) -> Chances {
-  Shares { names, spread } = take self
-  var outcomes = Map<Text, Size>()
-  for at, name in names { outcomes[name] = at }
-  total = copy spread.total
-  Chances { outcomes, spread, total }
+fn Fork.of(prizes: Catalog, box: PrizeBox, outer: Str, inner: Name) -> Fork {
+  shares = flatten(prizes, outer, (box.no_duplicates + [inner]).map(name => Text(name)))
+  position = shares.names.find(inner)
+    else fail WrongAnswer { message: "the flattened chances of \"{outer}\" leave out \"{inner}\"" }
+  Fork { shares, inner: position }
 }
 
-fn Chances.of(self, name: Str) -> Chance {
-  at = @outcomes.get(name) else return impossible
-  weight = @spread.weights[at]
-  if weight.is_zero() { impossible } else { Fraction { numerator: weight, denominator: @total } }
+// Returns the chance that a draw goes on to the inner table.
+fn Fork.chance(self) -> Chance { @shares.spread.chance(@inner).reduced() }
+
+// Returns the chance of the prize at this position, on a draw that doesn't go on.
+fn Fork.chance_otherwise(self, position: Size?) -> Chance {
+  weights = @shares.spread.weights
+  weight = weights[position else return impossible]
+  if weight.is_zero() { return impossible }
+  Fraction { numerator: weight, denominator: subtract(@shares.spread.total, weights[@inner]) }
 }
 
-// A draw from some table goes on to the table `inner` with this chance. One that doesn't is shared
-// as in `otherwise`.
-data Fork { inner: Text, chance: Chance, otherwise: Chances }
+// Where a source is among the shares of each roll. Weights can be very long, so they stay there.
+data Positions { featured: Size? = none, loss: Size? = none, miss: Size? = none }
 
-// If no rule names a table below `outer`, every draw goes on from `outer` itself.
-fn Fork.of(prizes: Catalog, box: PrizeBox, outer: Str, named: Name?) -> Fork {
-  inner = named.map(name => Text(name)) else Text(outer)
-  closed = box.no_duplicates.map(name => Text(name)) + [inner]
-  var otherwise = flatten(prizes, outer, closed).by_name()
-  chance = otherwise.of(inner)
-  otherwise.outcomes.retain((name, _) => name != inner)
-  otherwise.total = fraction.subtract(otherwise.total, chance.numerator)
-  Fork { inner, chance: chance.reduced(), otherwise }
-}
-
-// A roll that can't happen gets no chance, so prizes that come on the same draws share a timeline.
+// A loss is a hit that doesn't go on to the featured table, and a miss is a draw that doesn't go on
+// to the pity table.
 fn rates_of(
   banner: Banner,
-  on_featured: Chances,
-  on_loss: Chances,
-  on_miss: Chances,
+  on_featured: Shares,
+  to_featured: Fork?,
+  to_pity: Fork?,
 ) -> Map<Text, Rate> {
+  var positions = Map<Text, Positions>()
+  for at, name in on_featured.names { positions[name] = Positions { featured: at } }
+  if to_featured is some(fork) {
+    for at, name in fork.shares.names {
+      if at != fork.inner { positions.get_or_insert(name, Positions {}).loss = at }
+    }
+  }
+
+  if to_pity is some(fork) {
+    for at, name in fork.shares.names {
+      if at != fork.inner { positions.get_or_insert(name, Positions {}).miss = at }
+    }
+  }
+
   var rates = Map<Text, Rate>()
-  for name in Set.of(
-    on_featured.outcomes.keys() + on_loss.outcomes.keys() + on_miss.outcomes.keys()
-  ) {
-    rates[name] = Rate(
-      on_featured.of(name),
-      if banner.can_lose() { on_loss.of(name) } else { impossible },
-      if banner.can_miss() { on_miss.of(name) } else { impossible },
+  for name, Positions { featured, loss, miss } in positions {
+    rates[name] = Rate.in_banner(
+      banner,
+      featured.map(at => on_featured.spread.chance(at)) else impossible,
+      to_featured?.chance_otherwise(loss) else impossible,
+      to_pity?.chance_otherwise(miss) else impossible,
     )
   }
 

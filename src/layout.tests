@@ -39,3 +39,8 @@ test "a flattening that doesn't add up to one is refused" {
   OldOdds.flatten.answer_next([Share { name: "gold", chance: ratio(99, 100) }])
   expect layout_with(pity) fails WrongAnswer { .. }
 }
+
+test "a flattening that leaves out the pity table is refused" {
+  OldOdds.flatten.answer_next([Share { name: "gold", chance: ratio(1, 1) }])
+  expect layout_with(pity) fails WrongAnswer { .. }
+}

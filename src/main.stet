@@ -54,8 +54,10 @@ fn compare_all(prizes: Catalog) -> List<Comparison> {
   }
 
   var checker = Checker()
-  for box in prizes.boxes { for_box(box, () => checker.accept(prizes, box)) }
-  prizes.boxes.map(box => for_box(box, () => Comparison.of(prizes, Layout.of(prizes, box))))
+  all = prizes.boxes.map(box => for_box(box, () => checker.accept(prizes, box)))
+  all.map(
+    accepted => for_box(accepted.box, () => Comparison.of(prizes, Layout.of(prizes, accepted)))
+  )
 }
 
 // Puts the box's id in the message if the work fails.

@@ -1,5 +1,6 @@
 // What the program makes of a file's first box, at each step on the way to its notice and report.
 import ./catalog { Catalog }
+import ./checks { Checker }
 import ./comparison { Comparison }
 import ./layout { Layout }
 import ./notice
@@ -7,7 +8,10 @@ import ./odds { Odds }
 import ./report
 import ./wording { Language }
 
-pub fn layout_of(prizes: Catalog) -> Layout { Layout.of(prizes, prizes.boxes[0]) }
+pub fn layout_of(prizes: Catalog) -> Layout {
+  var checker = Checker()
+  Layout.of(prizes, checker.accept(prizes, prizes.boxes[0]))
+}
 
 pub fn odds_of(prizes: Catalog) -> Odds { Odds.of(prizes, layout_of(prizes)) }
 

@@ -3,7 +3,7 @@
 import big { Nat }
 import ./banner { Banner, ByRoll, Roll }
 import ./catalog { DrawCounts }
-import ./fraction { Chance, Fraction, Fractions, Positive, subtract }
+import ./fraction { Chance, Fraction, Fractions, Positive, impossible, subtract }
 import ./spread { Chain, Move, Spread, leads_to }
 
 // The chance that a draw wins, out of `total`, for each way that it can roll.
@@ -29,6 +29,21 @@ pub fn Rate.new(on_featured: Chance, on_loss: Chance, on_miss: Chance) -> Rate {
     wins: ByRoll { featured: numerators[0], loss: numerators[1], miss: numerators[2] },
     total: denominator,
   }
+}
+
+// Gives no chance on a roll that this banner can't have. Prizes that come on the same draws then
+// have equal rates, and so share a timeline.
+pub fn Rate.in_banner(
+  banner: Banner,
+  on_featured: Chance,
+  on_loss: Chance,
+  on_miss: Chance,
+) -> Rate {
+  Rate(
+    on_featured,
+    if banner.can_lose() { on_loss } else { impossible },
+    if banner.can_miss() { on_miss } else { impossible },
+  )
 }
 
 // Returns the rate of winning and then passing a test with this chance.
