@@ -64,23 +64,8 @@ pub fn Layout.of(prizes: Catalog, accepted: Accepted) -> Layout {
   Layout { box, banner, sources }
 }
 
-// Returns the items that a draw from this table can give. The pity table gives those of the
-// featured table whatever its weight.
-pub fn items_in(prizes: Catalog, box: PrizeBox, name: Str) -> List<Text> {
-  var tables: List<Text> = [name], items = Set<Text>()
-  if box.pity?.inner == name and box.featured() is some(featured) { tables.push(featured.inner) }
-  for root in tables {
-    shares = flatten(prizes, root, [])
-    for at, item in shares.names {
-      if not shares.spread.chance(at).is_zero() { items.add(item) }
-    }
-  }
-
-  prizes.in_file_order(items.keys())
-}
-
 // Flattens everything below `root`, except that each table in `closed` stays one prize.
-fn flatten(prizes: Catalog, root: Str, closed: [Text]) -> Shares {
+pub fn flatten(prizes: Catalog, root: Str, closed: [Text]) -> Shares {
   shares = OldOdds.flatten(old_odds.tables_of(prizes, root, closed), root)
   spread = Spread.of(shares.map(share => share.chance))
     else fail WrongAnswer { message: "the flattened chances of \"{root}\" don't add up to one" }

@@ -65,7 +65,7 @@ fn rules(odds: Odds) -> List<Phrase> {
   }
 
   // They end by naming the retired items, just if there are any.
-  claim (result.last() is some(:retired(_))) == not odds.retired.is_empty()
+  claim (result.last() is some(:retired(_))) == not odds.offer.retired.is_empty()
 
   // **Nothing retired is on offer.** No table is said to hold an item that they name as retired.
   claim every rule in result {
@@ -76,7 +76,7 @@ fn rules(odds: Odds) -> List<Phrase> {
 
   box = odds.box
   var found = List<Phrase>()
-  for name, items in odds.contents { found.push(:holds(name, items)) }
+  for name, items in odds.offer.contents { found.push(:holds(name, items)) }
   if box.pity is some(pity) {
     Start { misses, losses } = box.start
     is_carried_over = misses > 0 or losses > 0
@@ -95,7 +95,7 @@ fn rules(odds: Odds) -> List<Phrase> {
   }
 
   for name in Set.of(box.no_duplicates) {
-    if odds.contents.has(name) { found.push(:no_duplicates(name)) }
+    if odds.offer.contents.has(name) { found.push(:no_duplicates(name)) }
   }
 
   if box.no_duplicates.is_empty() {
@@ -106,7 +106,7 @@ fn rules(odds: Odds) -> List<Phrase> {
     found.push(:owns(Set.of(box.owned.map(name => Text(name))).keys()))
   }
 
-  if not odds.retired.is_empty() { found.push(:retired(odds.retired.keys())) }
+  if not odds.offer.retired.is_empty() { found.push(:retired(odds.offer.retired.keys())) }
   found
 }
 

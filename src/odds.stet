@@ -3,6 +3,7 @@ import ./banner { Banner }
 import ./catalog { Catalog, DrawCounts, Draws, PrizeBox }
 import ./fraction { Chance, Fraction, Fractions, Positive, certain, impossible }
 import ./layout { Layout, Source }
+import ./offer { Offer }
 import ./route { Route }
 import ./spread { Spread }
 import ./stages { Progress, Rate, Stages }
@@ -26,11 +27,10 @@ pub type Odds {
   pub readonly box: PrizeBox,
   pub readonly banner: Banner,
   pub readonly items: List<Prize>,
-  pub readonly pity_table: Prize?,  // winning anything through the pity table
+  pub readonly pity_table: Prize?,      // winning anything through the pity table
   pub readonly featured_table: Prize?,  // the same for the featured table
-  pub readonly on_draw: List<Spread>,  // for each draw count, each item's chance on that very draw
-  pub readonly contents: Map<Text, List<Text>>,  // the items on offer in each table with a rule
-  pub readonly retired: Set<Text>,  // the items that `hide_retired` leaves with no rows, in order
+  pub readonly on_draw: List<Spread>,   // for each draw count, each item's chance on that very draw
+  pub readonly offer: Offer,
 }
   claim catalog.are_few_enough(@box.draws)
   claim @banner.follows(@box)
@@ -48,14 +48,9 @@ pub type Odds {
 
   // **No prize is retired.** An item is named as retired only if the box asks for that, and no run
   // of any length can win it.
-  claim if not @box.hide_retired { @retired.is_empty() }
+  claim if not @box.hide_retired { @offer.retired.is_empty() }
   claim every item in @items {
-    if @retired.has(item.name) { not item.target.can_be_won(@banner) }
-  }
-
-  // **Nothing retired is on offer.** No table is said to hold a retired item.
-  claim every _, names in @contents {
-    every name in names { not @retired.has(name) }
+    if @offer.retired.has(item.name) { not item.target.can_be_won(@banner) }
   }
 
 pub fn Odds.of(prizes: Catalog, laid_out: Layout) -> Odds {
@@ -108,39 +103,8 @@ pub fn Odds.of(prizes: Catalog, laid_out: Layout) -> Odds {
     box.pity.map(pity => solver.solve_any_hit(counts_loss: banner.can_lose()).prize(pity.inner))
   featured_table =
     box.featured().map(featured => solver.solve_any_hit(counts_loss: false).prize(featured.inner))
-  retired = if box.hide_retired { retired_among(items, prizes, box) } else { Set<Text>() }
-  contents = contents_without(retired, prizes, box)
-  Odds { box, banner, items, pity_table, featured_table, on_draw, contents, retired }
-}
-
-// Returns the items that have no chance by the weights, and are never won. Neither is enough alone,
-// since a guarantee can give an item of a table with no weight, or shut out one that has weight.
-fn retired_among(items: [Prize], prizes: Catalog, box: PrizeBox) -> Set<Text> {
-  claim if succeeds {
-    every item in items {
-      if result.has(item.name) { item.expected_draws is none }
-    }
-  }
-
-  var in_use = Set.of(layout.items_in(prizes, box, box.root))
-  for at, item in items {
-    invariant every done in items[..at] { done.expected_draws is none or in_use.has(done.name) }
-
-    if item.expected_draws is not none { in_use.add(item.name) }
-  }
-
-  Set.of(items.map(item => item.name).filter(name => not in_use.has(name)))
-}
-
-// A table whose items are all retired is left out.
-fn contents_without(retired: Set<Text>, prizes: Catalog, box: PrizeBox) -> Map<Text, List<Text>> {
-  var contents = Map<Text, List<Text>>()
-  for name in box.tables_with_rules() {
-    on_offer = layout.items_in(prizes, box, name).filter(item => not retired.has(item))
-    if not on_offer.is_empty() { contents[name] = on_offer }
-  }
-
-  contents
+  offer = Offer.of(prizes, box, items)
+  Odds { box, banner, items, pity_table, featured_table, on_draw, offer }
 }
 
 // Returns each item's chance on the draw at this position among the draw counts.
@@ -158,11 +122,11 @@ fn one_draw(items: [Figures], at: Size) -> Spread {
 // Returns the positions of the items that have rows, in both the report and the notice.
 pub fn Odds.items_with_rows(self) -> List<Size> {
   // **Rows or retired,** and never both.
-  claim every at, item in @items { result.has(at) != @retired.has(item.name) }
+  claim every at, item in @items { result.has(at) != @offer.retired.has(item.name) }
 
   var found = List<Size>()
   for at, item in @items {
-    if not @retired.has(item.name) { found.push(at) }
+    if not @offer.retired.has(item.name) { found.push(at) }
   }
 
   found

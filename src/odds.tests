@@ -52,7 +52,7 @@ pub fn expect_same_as_model(prizes: Catalog) {
   in_box = model.below(prizes, prizes.boxes[0].root)
   expect odds.items.map(item => item.name)
     == samples.item_names(prizes).filter(name => in_box.has(name))
-  expect odds.retired.keys() == odds.items
+  expect odds.offer.retired.keys() == odds.items
     .map(item => item.name)
     .filter(name => { prizes.boxes[0].hide_retired and game.is_retired(name) })
   expect odds.pity_table?.name == prizes.boxes[0].pity?.inner

@@ -27,7 +27,7 @@ fn retired_with(unweighted: [Str], draws: Int, wins: Int) -> List<Text> {
   for name in unweighted { tables = tables.replace("{name} 1", "{name} 0") }
   rules: List<Text> = [hide_retired, pity_of("legend", draws, featured_at: wins)]
   prizes = catalog.read(one_box(tables, [1], rules))
-  odds_of(prizes).retired.keys()
+  odds_of(prizes).offer.retired.keys()
 }
 
 test "an item that a guarantee still gives isn't retired, even after the last published draw" {
@@ -47,7 +47,7 @@ test "an owned item that waits for the others isn't retired" {
   rules = `"draws": [1], "no_duplicates": ["rare"], "owned": ["shield"]`
   odds = odds_of(samples.catalog_with("{rules}, {pity_of("rare", 2)}, {hide_retired}"))
   shield = odds.items.first_where(item => item.name == "shield") else panic("it's in the box")
-  expect shield.within[0].is_zero() and odds.retired.is_empty()
+  expect shield.within[0].is_zero() and odds.offer.retired.is_empty()
 }
 
 test "a table's weight of 0 retires those of its items that have no other entry in use"

@@ -32,7 +32,7 @@ fn box_section(compared: Comparison) -> Text {
   }
 
   "{title(compared)}\n\n{display.table_text(on_draw)}\n{display.table_text(within)}\n"
-    + retired_line(compared.odds.retired.keys())
+    + retired_line(compared.odds.offer.retired.keys())
 }
 
 fn retired_line(names: [Text]) -> Text {
