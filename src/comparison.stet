@@ -4,8 +4,9 @@ import ./catalog { Catalog, Places, PrizeBox }
 import ./display { is_nearest }
 import ./fraction { Chance, Fraction }
 import ./layout { Layout, WrongAnswer }
-import ./odds { Odds, Prize }
+import ./odds { Odds }
 import ./old_odds { OldLine, OldOdds }
+import ./prize { Prize }
 
 // Why a published figure misleads. The last two are correctly rounded.
 pub type Fault = wrong | hides_prize | hides_failure

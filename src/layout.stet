@@ -12,6 +12,8 @@ import ./stages { Rate }
 // How one draw from a table is shared among its prizes.
 pub data Shares { names: List<Text>, spread: Spread } where names.size == spread.weights.size
 
+pub fn Shares.only(name: Str) -> Shares { Shares { names: [name], spread: Spread.certain(0, 1) } }
+
 // Where items come from. It's a protected table, or else a single item, which behaves just as a
 // protected table that holds nothing else would.
 pub data Source { name: Text, rate: Rate, items: Shares }
@@ -52,12 +54,7 @@ pub fn Layout.of(prizes: Catalog, accepted: Accepted) -> Layout {
   on_featured = flatten(prizes, innermost, protected.keys())
   var sources = List<Source>()
   for name, rate in rates_of(banner, on_featured, to_featured, to_pity) {
-    items = if protected.has(name) {
-      flatten(prizes, name, [])
-    } else {
-      Shares { names: [name], spread: Spread.certain(0, 1) }
-    }
-
+    items = if protected.has(name) { flatten(prizes, name, []) } else { Shares.only(name) }
     sources.push(Source { name, rate, items })
   }
 

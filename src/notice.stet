@@ -2,7 +2,8 @@
 import ./catalog { Places, Start }
 import ./display { says_zero }
 import ./fraction { Chance }
-import ./odds { Odds, Prize }
+import ./odds { Odds }
+import ./prize { Prize }
 import ./schedule { Schedule, is_longest_wait, wins_needed }
 import ./wording { Language, Phrase, says_guaranteed, says_never }
 

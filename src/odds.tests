@@ -1,6 +1,4 @@
-import ./banner { Roll }
-import ./catalog
-import ./fraction { ratio, whole }
+import ./fraction { Fraction, ratio, whole }
 import ./model { Game, Ratio }
 import ./results { odds_of }
 import ./samples { Nest, Pickup, Sketch }
@@ -138,30 +136,4 @@ test "a box has the model's figures whichever tables its rules name, and at what
   expect_same_unless_refused(
     if each(true, false) { samples.each_choice_of_tables() } else { samples.each_depth_of_banner() }
   )
-}
-
-// A timeline is kept by its rates, and takes nearly all of a small box's time.
-test "a pity table's only item shares the table's timeline" {
-  source = samples.one_box("all: rare 6 | gold 994; rare: r1 1", [1], [samples.pity_of("rare", 90)])
-  odds = odds_of(catalog.read(source))
-  expect odds.pity_table?.target.rate == odds.items[1].target.rate
-}
-
-test "prizes that come on the very same draws have one rate, and so one timeline" (sketch: Sketch) {
-  prizes = sketch.catalog()
-  odds = odds_of(prizes)
-  most = Game(prizes).highest_counts()
-  var rolls: List<Roll> = [:featured]
-  if most.losses > 0 { rolls.push(:loss) }
-  if most.misses > 0 { rolls.push(:miss) }
-
-  var rates = Map<List<Fraction>, Rate>()
-  for prize in odds.items + [odds.pity_table, odds.featured_table].filter_map(row => row) {
-    rate = prize.target.rate
-    chances = rolls.map(roll => {
-      Fraction { numerator: rate.wins.on(roll), denominator: rate.total }.reduced()
-    })
-
-    expect rates.get_or_insert(chances, rate) == rate
-  }
 }

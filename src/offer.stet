@@ -1,7 +1,7 @@
 // Which of a box's items are retired, and which are on offer in each of its tables with a rule.
 import ./catalog { Catalog, PrizeBox }
 import ./layout
-import ./odds { Prize }
+import ./prize { Prize }
 
 pub type Offer {
   pub readonly retired: Set<Text>,  // the items that `hide_retired` leaves with no rows, in order

@@ -13,15 +13,26 @@ pub data Target {
   others_missing: Size,  // how many of the source's other items can be won, and aren't owned
 }
 
-// Whether it's the prize of an "Any from" row: the pity table's if a loss counts, or else the
-// featured table's.
-pub spec fn Target.is_any_hit(self, counts_loss: Bool) -> Bool {
-  @rate.wins.featured.value() == @rate.total.value()
-    and @rate.wins.loss.value() == (if counts_loss { @rate.total.value() } else { 0 })
+// Whether every draw from its source gives it, as with the prize of an "Any from" row.
+pub spec fn Target.is_whole_source(self) -> Bool {
+  @share.numerator.value() == @share.denominator.value() and not @is_owned and @others_missing == 0
+}
+
+// Whether it's the prize of the pity table's row, which every hit gives and no miss does. A banner
+// that can't have a loss gives a loss no chance, as Rate.in_banner explains.
+pub spec fn Target.is_any_hit(self, banner: Banner) -> Bool {
+  @is_whole_source()
+    and @rate.wins.featured.value() == @rate.total.value()
+    and @rate.wins.loss.value() == (if banner.toss.hits.size > 1 { @rate.total.value() } else { 0 })
     and @rate.wins.miss.value() == 0
-    and @share.numerator.value() == @share.denominator.value()
-    and not @is_owned
-    and @others_missing == 0
+}
+
+// Whether it's the prize of the featured table's row, which just the featured hits give.
+pub spec fn Target.is_any_featured(self) -> Bool {
+  @is_whole_source()
+    and @rate.wins.featured.value() == @rate.total.value()
+    and @rate.wins.loss.value() == 0
+    and @rate.wins.miss.value() == 0
 }
 
 pub spec type Gift = the_prize | from_same_source | from_elsewhere
@@ -138,7 +149,7 @@ pub proof fn nobody_waits_longer(target: Target, banner: Banner, run: [Draw], si
 
 // The prize of the featured table's row comes within what the start has left of that wait.
 pub proof fn the_wait_is_enough(target: Target, banner: Banner, run: [Draw]) {
-  require target.is_any_hit(counts_loss: false), target.is_possible(banner, run)
+  require target.is_any_featured(), target.is_possible(banner, run)
 
   spec player = target.player_after(banner, run)
   claim player.has_won or banner.start + run.size <= player.position < banner.longest_wait
@@ -158,7 +169,7 @@ spec fn unluckiest_run(banner: Banner, draws: Int) -> [Draw] {
 // **No shorter wait could be promised.** From zero, any fewer draws can fail to give a featured
 // prize.
 pub proof fn no_wait_is_shorter(target: Target, banner: Banner, draws: Int) {
-  require target.is_any_hit(counts_loss: false), banner.start == 0, 0 <= draws < banner.longest_wait
+  require target.is_any_featured(), banner.start == 0, 0 <= draws < banner.longest_wait
   decreases draws
 
   spec run = unluckiest_run(banner, draws)
