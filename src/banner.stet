@@ -1,5 +1,7 @@
-// A box's two counts together. A hit that doesn't come through the featured table is a *loss*. A
-// box with no featured table is treated as one whose every hit is featured.
+// A box's two counts together. A draw that comes through the pity table is a *hit*, and any other
+// is a *miss*. A hit that doesn't come through the featured table is a *loss*. A box with no pity
+// is treated as one whose every draw hits, and one with no featured table as one that has no
+// losses.
 //
 // Both counts make one *position*: the losses times the pity's wait, plus the misses. That's how
 // much of the wait for a featured prize is behind the player.
@@ -11,28 +13,27 @@ import ./schedule { Schedule }
 // The ways that a draw can go for the counts.
 pub type Roll = featured | loss | miss
 
-// The toss is a schedule too. It counts losses where the pity's counts misses.
 pub type Banner {
-  pub readonly schedule: Schedule,
+  pub readonly pity: Schedule,
   pub readonly toss: Schedule,
-  pub readonly longest_wait: Size,
+  pub readonly featured_wait: Size,
   pub readonly start: Size,  // the position before the first draw
 }
-  claim @longest_wait == @schedule.hits.size * @toss.hits.size
-  claim @start < @longest_wait
+  claim @featured_wait == @pity.weights.size * @toss.weights.size
+  claim @start < @featured_wait
 
   // This sets the time and the memory of everything that follows it.
-  claim 1 <= @longest_wait <= 10_000
+  claim 1 <= @featured_wait <= 10_000
 
 // checks.stet has refused any box that doesn't meet these.
 pub fn Banner.of(take pity: Schedule, take toss: Schedule, start: Start = Start {}) -> Banner {
-  require pity.hits.size * toss.hits.size <= 10_000
-  require start.misses < pity.hits.size and start.losses < toss.hits.size
-  claim result.schedule == old pity and result.toss == old toss and result.starts_with(start)
+  require pity.weights.size * toss.weights.size <= 10_000
+  require start.misses < pity.weights.size and start.losses < toss.weights.size
+  claim result.pity == old pity and result.toss == old toss and result.starts_with(start)
 
-  longest_wait = pity.longest_wait() * toss.longest_wait()
-  position = start.losses * pity.longest_wait() + start.misses
-  Banner { schedule: pity, toss, longest_wait, start: position }
+  featured_wait = pity.tries() * toss.tries()
+  position = start.losses * pity.tries() + start.misses
+  Banner { pity, toss, featured_wait, start: position }
 }
 
 pub spec fn Banner.starts_with(self, start: Start) -> Bool {
@@ -40,24 +41,24 @@ pub spec fn Banner.starts_with(self, start: Start) -> Bool {
 }
 
 pub spec fn Banner.follows(self, box: PrizeBox) -> Bool {
-  @schedule.follows(box.pity) and @toss.follows_toss(box.featured()) and @starts_with(box.start)
+  @pity.follows(box.pity) and @toss.follows_toss(box.featured()) and @starts_with(box.start)
 }
 
-pub spec fn Banner.misses(self, position: Int) -> Int { position % @schedule.hits.size }
+pub spec fn Banner.misses(self, position: Int) -> Int { position % @pity.weights.size }
 
-pub spec fn Banner.losses(self, position: Int) -> Int { position / @schedule.hits.size }
+pub spec fn Banner.losses(self, position: Int) -> Int { position / @pity.weights.size }
 
 // Whether the draw from this position has any chance of going this way.
 pub spec fn Banner.allows(self, position: Int, roll: Roll) -> Bool {
-  0 <= position < @longest_wait
-    and @schedule.allows(@misses(position), roll is not :miss)
+  0 <= position < @featured_wait
+    and @pity.allows(@misses(position), roll is not :miss)
     and (roll is :miss or @toss.allows(@losses(position), roll is :featured))
 }
 
 pub spec fn Banner.after(self, position: Int, roll: Roll) -> Int {
   match roll {
     :featured => 0
-    :loss => (@losses(position) + 1) * @schedule.hits.size
+    :loss => (@losses(position) + 1) * @pity.weights.size
     :miss => position + 1
   }
 }
@@ -75,7 +76,7 @@ pub fn Banner.next(self, position: Size, roll: Roll) -> Size {
       }
   }
 
-  wait = @schedule.longest_wait()
+  wait = @pity.tries()
   match roll {
     :featured => 0
     :loss => (position / wait + 1) * wait
@@ -101,24 +102,24 @@ pub fn ByRoll.times(self, factor: Nat) -> ByRoll {
 }
 
 // Whether any draw can be a loss.
-pub fn Banner.can_lose(self) -> Bool { @toss.longest_wait() > 1 }
+pub fn Banner.can_lose(self) -> Bool { @toss.tries() > 1 }
 
 // Whether any can be a miss.
-pub fn Banner.can_miss(self) -> Bool { @schedule.longest_wait() > 1 }
+pub fn Banner.can_miss(self) -> Bool { @pity.tries() > 1 }
 
-pub fn Banner.total(self) -> Positive { @schedule.total.mul(@toss.total) }
+pub fn Banner.total(self) -> Positive { @pity.total.mul(@toss.total) }
 
 // Returns the chance of each roll from this position, out of `total()`.
 pub fn Banner.rolls(self, position: Size) -> ByRoll {
-  require position < @longest_wait
+  require position < @featured_wait
 
   // They add up to exactly one, and just those that can happen have a chance.
   claim result.featured.value() + result.loss.value() + result.miss.value()
-    == @schedule.total.value() * @toss.total.value()
+    == @pity.total.value() * @toss.total.value()
   claim every roll: Roll { (result.on(roll).value() > 0) == @allows(position, roll) }
 
-  hit = @schedule.chance(position % @schedule.longest_wait())
-  toss = @toss.chance(position / @schedule.longest_wait())
+  hit = @pity.chance(position % @pity.tries())
+  toss = @toss.chance(position / @pity.tries())
   ByRoll {
     featured: hit.numerator.mul(toss.numerator),
     loss: hit.numerator.mul(fraction.opposite(toss).numerator),

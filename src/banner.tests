@@ -6,7 +6,7 @@ import ./samples { box_of, file_of, guarantee, one_box, pity_of, small_banner }
 
 // Returns each position's rolls, as their weights and where they lead.
 fn described(banner: Banner) -> List<Text> {
-  List.filled_by(banner.longest_wait, position => {
+  List.filled_by(banner.featured_wait, position => {
     weights = banner.rolls(position)
     Roll.all
       .filter(roll => not weights.on(roll).is_zero())

@@ -95,9 +95,9 @@ fn schedules_of(prizes: Catalog, box: PrizeBox) -> (Schedule, Schedule) {
 }
 
 fn check_featured_wait(pity: Schedule, toss: Schedule) {
-  claim fails == (pity.hits.size * toss.hits.size > 10_000)
+  claim fails == (pity.weights.size * toss.weights.size > 10_000)
 
-  schedule.check_wait(pity.longest_wait() * toss.longest_wait())
+  schedule.check_wait(pity.tries() * toss.tries())
 }
 
 fn check_kinds(prizes: Catalog, box: PrizeBox, edit limit: kinds.Limit) {
@@ -112,9 +112,9 @@ fn check_kinds(prizes: Catalog, box: PrizeBox, edit limit: kinds.Limit) {
 }
 
 fn check_start(start: Start, pity: Schedule, toss: Schedule) {
-  claim succeeds == (start.misses < pity.hits.size and start.losses < toss.hits.size)
+  claim succeeds == (start.misses < pity.weights.size and start.losses < toss.weights.size)
 
-  if start.misses >= pity.longest_wait() or start.losses >= toss.longest_wait() {
+  if start.misses >= pity.tries() or start.losses >= toss.tries() {
     refuse("no player can have that start")
   }
 }

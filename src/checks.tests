@@ -179,7 +179,7 @@ test "a far guarantee is fine if a rise ends the wait in time" with scenarios {
 
 fn featured_wait(tables: Str, draws: Int, hits: Int) -> Int {
   source = one_box(tables, [1], [pity_of("rare", draws, featured_at: hits)])
-  layout_of(catalog.read(source)).banner.longest_wait
+  layout_of(catalog.read(source)).banner.featured_wait
 }
 
 test "a featured wait may be 10,000 draws, and a toss that can't be lost doesn't add to it" {

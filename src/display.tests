@@ -22,10 +22,14 @@ test "only a certain prize is guaranteed" {
   expect chance_text(ratio(199, 200), 0) == ">99%"
 }
 
-test "a written chance never hides a prize or a failure" (wins: u32, losses: u32, places: Places) {
-  if wins == 0 and losses == 0 { return }
-  text = chance_text(ratio(wins, u64(wins) + losses), places)
-  expect (text == "guaranteed") == (losses == 0)
+test "a written chance never hides a prize or a failure" (
+  wins: u32,
+  failures: u32,
+  places: Places,
+) {
+  if wins == 0 and failures == 0 { return }
+  text = chance_text(ratio(wins, u64(wins) + failures), places)
+  expect (text == "guaranteed") == (failures == 0)
   expect text.bytes.all(byte => byte is '0' | '.' | '%') == (wins == 0)
   expect not text.starts_with("100")
 }

@@ -28,7 +28,7 @@ test "with no rules, each item is its own source" {
 test "a protected table is one source, inside or outside the pity table" {
   layout = layout_with(pity + `, "no_duplicates": ["rare", "looks"]`)
   expect described(layout) == ["gold 0|2/3", "hat+cape 0|1/3", "sword+shield 1|0/1"]
-  expect layout.banner.schedule.chance(0).reduced() == ratio(1, 10)
+  expect layout.banner.pity.chance(0).reduced() == ratio(1, 10)
 }
 
 test "an item can be on both sides of the pity table" {

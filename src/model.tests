@@ -104,7 +104,7 @@ fn rescaled(ways: [Way], total: Ratio) -> List<Way> {
 }
 
 // Returns every way that a draw through the pity table can go.
-fn Game.wins(self, pity: Pity, state: State) -> List<Way> {
+fn Game.hits(self, pity: Pity, state: State) -> List<Way> {
   if pity.featured is some(featured) and state.losses == featured.guaranteed_at - 1 {
     return @ways(featured.inner, state.owned).map(way => Way { ..way, is_hit: true })
   }
@@ -121,7 +121,7 @@ fn Game.draw(self, state: State) -> List<Way> {
     hit = hit.add(of(rise.percent.units, 10.pow(18)).mul(of(state.misses - rise.after + 1)))
   }
 
-  hits = @wins(pity, state)
+  hits = @hits(pity, state)
   if pity.guaranteed_at == state.misses + 1 or hit.rest().top.sign() <= 0 { return hits }
   misses = rescaled(plain.filter(way => not way.is_hit), hit.rest())
   if hit == of(0) { misses } else { rescaled(hits, hit) + misses }
@@ -157,21 +157,23 @@ fn Game.gives(self, way: Way, prize: Str) -> Bool {
 }
 
 // Returns the pity table's chance on each draw of a player who keeps missing it.
-pub fn Game.hits_while_missing(self) -> List<Ratio> {
-  var hits = List<Ratio>()
-  while hits.last() != of(1) {
-    hits.push(total_of(@draw(State { ..@start(), misses: hits.size }).filter(way => way.is_hit)))
+pub fn Game.chances_while_missing(self) -> List<Ratio> {
+  var chances = List<Ratio>()
+  while chances.last() != of(1) {
+    chances.push(
+      total_of(@draw(State { ..@start(), misses: chances.size }).filter(way => way.is_hit))
+    )
   }
 
-  hits
+  chances
 }
 
-// Returns the featured table's chance on each win of a player who keeps losing.
+// Returns the featured table's chance on each hit of a player who keeps losing.
 pub fn Game.tosses_while_losing(self, pity: Pity) -> List<Ratio> {
   var tosses = List<Ratio>()
   while tosses.last() != of(1) {
-    wins = @wins(pity, State { ..@start(), losses: tosses.size })
-    tosses.push(total_of(wins.filter(way => way.is_featured)))
+    hits = @hits(pity, State { ..@start(), losses: tosses.size })
+    tosses.push(total_of(hits.filter(way => way.is_featured)))
   }
 
   tosses
@@ -181,7 +183,7 @@ pub fn Game.tosses_while_losing(self, pity: Pity) -> List<Ratio> {
 pub fn Game.highest_counts(self) -> Start {
   pity = @box.pity else return Start {}
   losses = if pity.featured is none { 0 } else { @tosses_while_losing(pity).size - 1 }
-  Start { misses: @hits_while_missing().size - 1, losses }
+  Start { misses: @chances_while_missing().size - 1, losses }
 }
 
 // Returns the draws that the unluckiest player needs for a guaranteed prize, with both counts at

@@ -4,7 +4,7 @@ import ./display { says_zero }
 import ./fraction { Chance }
 import ./odds { Odds }
 import ./prize { Prize }
-import ./schedule { Schedule, is_longest_wait, wins_needed }
+import ./schedule { Schedule, hits_needed, is_pity_wait }
 import ./wording { Language, Phrase, says_guaranteed, says_never }
 
 type Notice { odds: read Odds, places: Places, language: Language }
@@ -14,11 +14,11 @@ pub fn text(odds: Odds, places: Places, language: Language) -> Text {
   var sections: List<Text> = [notice.line(:title(odds.box.name)), notice.rule_list()]
   if odds.box.pity is some(pity) {
     sections.push(
-      notice.schedule_table(:schedule_heading(pity.inner), :draw_column, odds.banner.schedule)
+      notice.schedule_table(:schedule_heading(pity.inner), :draw_column, odds.banner.pity)
     )
     if pity.featured is some(featured) {
       heading = Phrase.toss_heading(pity.inner, featured.inner)
-      sections.push(notice.schedule_table(heading, :win_column, odds.banner.toss))
+      sections.push(notice.schedule_table(heading, :hit_column, odds.banner.toss))
     }
   }
 
@@ -45,23 +45,23 @@ fn rules(odds: Odds) -> List<Phrase> {
 
   // **The guarantee is the file's.** It's stated if the box has one, and it names the box's pity
   // table and the first draw that the file makes certain. A featured table's is stated too, and is
-  // that wait times the wins needed. There's no other.
-  spec wait = odds.banner.schedule.hits.size
+  // that wait times the hits needed. There's no other.
+  spec wait = odds.banner.pity.weights.size
   claim if odds.box.pity is some(pity) {
-    is_longest_wait(wait, pity, odds.banner.schedule.base)
+    is_pity_wait(wait, pity, odds.banner.pity.base)
       and any rule in result { promises(rule, pity.inner, wait) }
   }
 
   claim if odds.box.featured() is some(featured) {
-    odds.banner.longest_wait == wait * wins_needed(featured, odds.banner.toss.base)
-      and any rule in result { promises(rule, featured.inner, odds.banner.longest_wait) }
+    odds.banner.featured_wait == wait * hits_needed(featured, odds.banner.toss.base)
+      and any rule in result { promises(rule, featured.inner, odds.banner.featured_wait) }
   }
 
   claim every rule in result {
     if rule is :guarantee(_, _) {
       (odds.box.pity is some(pity) and promises(rule, pity.inner, wait))
         or (odds.box.featured() is some(featured)
-          and promises(rule, featured.inner, odds.banner.longest_wait))
+          and promises(rule, featured.inner, odds.banner.featured_wait))
     }
   }
 
@@ -81,12 +81,12 @@ fn rules(odds: Odds) -> List<Phrase> {
   if box.pity is some(pity) {
     Start { misses, losses } = box.start
     is_carried_over = misses > 0 or losses > 0
-    found.push(:guarantee(pity.inner, odds.banner.schedule.longest_wait()))
+    found.push(:guarantee(pity.inner, odds.banner.pity.tries()))
     found.push(
       if is_carried_over { :count_clears(pity.inner) } else { :count_restarts(pity.inner) }
     )
     if pity.featured is some(featured) {
-      found.push(:guarantee(featured.inner, odds.banner.longest_wait))
+      found.push(:guarantee(featured.inner, odds.banner.featured_wait))
       found.push(:losses(pity.inner, featured.inner))
     }
 
@@ -116,8 +116,8 @@ fn Notice.rule_list(self) -> Text { rules(@odds).map(rule => "- {@line(rule)}").
 // Neighbors with the very same chance share a row.
 fn Notice.schedule_table(self, heading: Phrase, column: Phrase, chances: Schedule) -> Text {
   var rows: List<List<Text>> = [[@say(column), @say(:chance_column)]], first = 1
-  for run in chances.hits.chunks_by(hit => hit) {
-    last = first + run.size - 1
+  for alike in chances.weights.chunks_by(weight => weight) {
+    last = first + alike.size - 1
     counts = if first == last { "{first}" } else { "{first}-{last}" }
     rows.push([counts, @chance(chances.chance(first - 1))])
     first = last + 1

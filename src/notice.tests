@@ -89,7 +89,7 @@ test "a Korean notice gives the rules and the exact figures, even of a hat that 
 
 const even_banner = "all: legend 1 | gold 1; legend: pickup 1 | knight 1; pickup: dragon 1"
 
-// Returns the notice of a banner whose guarantees are at 2 draws and at 3 tosses.
+// Returns the notice of a banner whose guarantees are at 2 draws and at 3 hits.
 fn banner_notice(language: Language, tables: Str = even_banner, rules: [Text] = []) -> Text {
   source = samples.one_box(tables, [1, 6], [samples.pity_of("legend", 2, featured_at: 3)] + rules)
   notice_of(catalog.read(source), language)
@@ -353,16 +353,16 @@ fn cells_of(section: Str) -> List<List<Text>> {
   })
 }
 
-// Returns the chance that a section gives for each draw or each win, in order.
-fn hits_in(section: Str) -> List<Text> {
-  var hits = List<Text>()
+// Returns the chance that a section gives for each draw or each hit, in order.
+fn chances_in(section: Str) -> List<Text> {
+  var chances = List<Text>()
   for row in cells_of(section) {
     (first, last) = row[0].cut('-')
-    expect first.to_int() == hits.size + 1
-    hits.grow_to((last else first).to_int() else panic("it's a draw"), row[1])
+    expect first.to_int() == chances.size + 1
+    chances.grow_to((last else first).to_int() else panic("it's a draw"), row[1])
   }
 
-  hits
+  chances
 }
 
 // These words are written out again, so that a slip in wording.stet isn't in the test too.
@@ -395,14 +395,14 @@ fn expect_notice_of_model(prizes: Catalog, language: Language) {
   expect cells_of(sections[sections.size - 3]) == on_draw
   expect cells_of(sections[sections.size - 2]) == within
   if box.pity is not none {
-    hits = game.hits_while_missing()
-    expect hits_in(sections[2]) == hits.map(hit => hit.percent(places, guaranteed))
-    expect sections[1].contains(promise.replace("N", "{hits.size}").replace("T", "rare"))
+    chances = game.chances_while_missing()
+    expect chances_in(sections[2]) == chances.map(chance => chance.percent(places, guaranteed))
+    expect sections[1].contains(promise.replace("N", "{chances.size}").replace("T", "rare"))
   }
 
   if box.pity is some(pity) and pity.featured is not none {
     tosses = game.tosses_while_losing(pity)
-    expect hits_in(sections[3]) == tosses.map(toss => toss.percent(places, guaranteed))
+    expect chances_in(sections[3]) == tosses.map(toss => toss.percent(places, guaranteed))
     wait = game.longest_wait("pickup")
     expect sections[1].contains(promise.replace("N", "{wait}").replace("T", "pickup"))
   }

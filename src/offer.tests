@@ -19,28 +19,28 @@ test "the retired items are the plain model's" (sketch: Sketch, nest: Nest) {
 
 // Returns the retired items of a banner with these two guarantees, if each name in `unweighted` has
 // a weight of 0.
-fn retired_with(unweighted: [Str], draws: Int, wins: Int) -> List<Text> {
+fn retired_with(unweighted: [Str], draws: Int, hits: Int) -> List<Text> {
   var tables: Text = `
     all: event 1 | gold 1; event: legend 1 | kite 1; legend: pickup 1 | knight 1;
     pickup: dragon 1 | egg 1
     `
   for name in unweighted { tables = tables.replace("{name} 1", "{name} 0") }
-  rules: List<Text> = [hide_retired, pity_of("legend", draws, featured_at: wins)]
+  rules: List<Text> = [hide_retired, pity_of("legend", draws, featured_at: hits)]
   prizes = catalog.read(one_box(tables, [1], rules))
   odds_of(prizes).offer.retired.keys()
 }
 
 test "an item that a guarantee still gives isn't retired, even after the last published draw" {
-  expect retired_with(["legend"], draws: 5, wins: 2) == []
-  expect retired_with(["pickup"], draws: 5, wins: 2) == []
-  expect retired_with(["event"], draws: 5, wins: 2) == ["kite"]
-  expect retired_with(["event", "legend", "pickup", "egg"], draws: 5, wins: 2) == ["kite", "egg"]
+  expect retired_with(["legend"], draws: 5, hits: 2) == []
+  expect retired_with(["pickup"], draws: 5, hits: 2) == []
+  expect retired_with(["event"], draws: 5, hits: 2) == ["kite"]
+  expect retired_with(["event", "legend", "pickup", "egg"], draws: 5, hits: 2) == ["kite", "egg"]
 }
 
 test "an item that a guarantee shuts out is retired only if it has no weight either" {
-  expect retired_with([], draws: 1, wins: 1) == []
-  expect retired_with(["gold"], draws: 1, wins: 1) == ["gold"]
-  expect retired_with(["legend"], draws: 5, wins: 1) == ["knight"]
+  expect retired_with([], draws: 1, hits: 1) == []
+  expect retired_with(["gold"], draws: 1, hits: 1) == ["gold"]
+  expect retired_with(["legend"], draws: 5, hits: 1) == ["knight"]
 }
 
 test "an owned item that waits for the others isn't retired" {

@@ -142,11 +142,11 @@ pub fn without_toss(take schedule: Schedule) -> Banner { Banner.of(schedule, Sch
 
 pub type Small = Int where 0 <= it <= 3
 
-type Wins = Int where 1 <= it <= 3
+type Hits = Int where 1 <= it <= 3
 
 // The choices for a featured table, "pickup". It takes the place of the gems in "rare", and holds
 // them and a dragon.
-pub data Pickup { weights: [Small; 4], guaranteed_at: Wins }
+pub data Pickup { weights: [Small; 4], guaranteed_at: Hits }
 
 // The choices for a generated box.
 pub data Sketch {
@@ -248,7 +248,7 @@ pub data Nest {
   shortcuts: [(Level, Small)?; 4],
   shared_item: (Level, Level)?,
   pity_table: Level?,
-  featured: (Level, Wins)?,
+  featured: (Level, Hits)?,
   guarantee: Small,
   rises_after: Small?,
   protected: (Level?, Level?),

@@ -5,7 +5,7 @@ import ./fraction { ratio, whole }
 fn shown(base: Chance, rise: Rise?, guaranteed_at: Draws?) -> Text {
   schedule = Schedule.of(Pity { inner: "rare", rise, guaranteed_at }, base)
   List
-    .filled_by(schedule.longest_wait(), misses => display.chance_text(schedule.chance(misses), 1))
+    .filled_by(schedule.tries(), misses => display.chance_text(schedule.chance(misses), 1))
     .join(" ")
 }
 
@@ -24,7 +24,7 @@ test "a rise ends at 100% or at the guarantee, whichever is first" {
 // Returns none if the pity is refused.
 fn wait(base: Chance, rise: Rise?, guaranteed_at: Draws?) -> Int? {
   schedule = Schedule.of(Pity { inner: "rare", rise, guaranteed_at }, base) catch _ { return none }
-  schedule.longest_wait()
+  schedule.tries()
 }
 
 test wait {

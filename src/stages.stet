@@ -120,7 +120,7 @@ pub spec fn can_reach(
 
   if draws <= 0 { return cleared == 0 and position == banner.start }
   any was_cleared in 0..=stages.size {
-    any was_at in 0..banner.longest_wait {
+    any was_at in 0..banner.featured_wait {
       any turn: Turn {
         can_reach(banner, stages, draws - 1, was_cleared, was_at)
           and can_go(banner, stages, was_cleared, was_at, turn)
@@ -133,7 +133,7 @@ pub spec fn can_reach(
 
 // The state `cleared * width + position` stands for a number of stages cleared and a position.
 spec fn state_of(banner: Banner, cleared: Int, position: Int) -> Int {
-  cleared * banner.longest_wait + position
+  cleared * banner.featured_wait + position
 }
 
 // Whether there's a move for every way that the next draw can go.
@@ -156,7 +156,7 @@ spec fn has_every_turn(
 
 spec fn is_complete(chain: Chain, banner: Banner, stages: Stages) -> Bool {
   chain.moves.size == state_of(banner, stages.size + 1, 0) and every cleared in 0..=stages.size {
-    every position in 0..banner.longest_wait {
+    every position in 0..banner.featured_wait {
       chain.moves.get(state_of(banner, cleared, position)) is some(moves)
         and has_every_turn(moves, banner, stages, cleared, position)
     }
@@ -197,15 +197,15 @@ fn moves_on(
   ways = outcomes(rolls, rate_after(stages, cleared), roll)
   next = banner.next(position, roll)
   [
-    Move { to: min(cleared + 1, stages.size) * banner.longest_wait + next, weight: ways.win },
-    Move { to: cleared * banner.longest_wait + next, weight: ways.no_win },
+    Move { to: min(cleared + 1, stages.size) * banner.featured_wait + next, weight: ways.win },
+    Move { to: cleared * banner.featured_wait + next, weight: ways.no_win },
   ]
 }
 
 fn chain_of(banner: Banner, stages: Stages) -> Chain {
   claim is_complete(result, banner, stages)
 
-  width = banner.longest_wait
+  width = banner.featured_wait
   var chain = Chain(banner.total().mul(stages[0].total))
   for state in 0..(stages.size + 1) * width {
     invariant chain.moves.size == state
@@ -229,17 +229,17 @@ fn chain_of(banner: Banner, stages: Stages) -> Chain {
 }
 
 proof fn state_is_numbered(banner: Banner, stages: Stages, cleared: Int, position: Int) {
-  require 0 <= cleared <= stages.size, 0 <= position < banner.longest_wait
+  require 0 <= cleared <= stages.size, 0 <= position < banner.featured_wait
 
   spec state = state_of(banner, cleared, position)
   claim 0 <= state < state_of(banner, stages.size + 1, 0)
-  claim state / banner.longest_wait == cleared and state % banner.longest_wait == position
+  claim state / banner.featured_wait == cleared and state % banner.featured_wait == position
 }
 
 // Whether every state that this many draws can reach has a chance above zero.
 spec fn covers(states: Spread, banner: Banner, stages: Stages, draws: Int) -> Bool {
   states.weights.size == state_of(banner, stages.size + 1, 0) and every cleared in 0..=stages.size {
-    every position in 0..banner.longest_wait {
+    every position in 0..banner.featured_wait {
       if can_reach(banner, stages, draws, cleared, position) {
         states.allows(state_of(banner, cleared, position))
       }
@@ -253,7 +253,7 @@ fn draw(states: Spread, chain: Chain, banner: Banner, stages: Stages, made: Size
 
   next = states.after(chain)
   prove every cleared in 0..=stages.size {
-    every position in 0..banner.longest_wait {
+    every position in 0..banner.featured_wait {
       every turn: Turn {
         if can_reach(banner, stages, made, cleared, position)
             and can_go(banner, stages, cleared, position, turn) {
@@ -294,12 +294,12 @@ pub spec fn Progress.is_honest(self, banner: Banner, stages: Stages, draws: Int)
     and @clearing.numerators.size == stages.size
     and (every weight in @cleared.numerators { weight.value() <= @cleared.denominator.value() })
     and (every cleared in 0..=stages.size {
-      every position in 0..banner.longest_wait {
+      every position in 0..banner.featured_wait {
         if can_reach(banner, stages, draws, cleared, position) { @allows_end(cleared) }
       }
     })
     and every cleared in 0..=stages.size {
-      every position in 0..banner.longest_wait {
+      every position in 0..banner.featured_wait {
         if can_reach(banner, stages, draws - 1, cleared, position)
             and can_win(banner, stages, cleared, position) {
           @allows_win(cleared)
@@ -367,19 +367,19 @@ fn progress_between(before: Spread, after: Spread, banner: Banner, stages: Stage
 fn weight_past(banner: Banner, states: Spread, stage: Size) -> Nat {
   claim result.value() <= states.total.value()
   claim every cleared: Size {
-    every position in 0..banner.longest_wait {
+    every position in 0..banner.featured_wait {
       if states.allows(state_of(banner, cleared, position)) {
         if stage < cleared { result.value() > 0 } else { result.value() < states.total.value() }
       }
     }
   }
 
-  states.weight_from((stage + 1) * banner.longest_wait)
+  states.weight_from((stage + 1) * banner.featured_wait)
 }
 
 // Returns the weight of having cleared this many stages and then winning the next draw.
 fn next_win(banner: Banner, stages: Stages, states: Spread, cleared: Size) -> Nat {
-  claim every position in 0..banner.longest_wait {
+  claim every position in 0..banner.featured_wait {
     if states.allows(state_of(banner, cleared, position))
         and can_win(banner, stages, cleared, position) {
       result.value() > 0
@@ -387,14 +387,14 @@ fn next_win(banner: Banner, stages: Stages, states: Spread, cleared: Size) -> Na
   }
 
   var weight = Nat.zero()
-  for position in 0..banner.longest_wait {
+  for position in 0..banner.featured_wait {
     invariant every done in 0..position {
       if states.allows(state_of(banner, cleared, done)) and can_win(banner, stages, cleared, done) {
         weight.value() > 0
       }
     }
 
-    state = states.weights[cleared * banner.longest_wait + position]
+    state = states.weights[cleared * banner.featured_wait + position]
     if state.is_zero() { continue }
     weight = weight.add(state.mul(win_weight(banner.rolls(position), rate_after(stages, cleared))))
   }

@@ -54,7 +54,7 @@ fn is_out_of_reach(banner: Banner, target: Target) -> Bool {
 
 // With a wait of one draw, every roll is featured. A source of one item has no duplicates to avoid.
 fn is_under_no_rule(banner: Banner, target: Target) -> Bool {
-  banner.longest_wait == 1 and target.share.is_one() and target.others_missing == 0
+  banner.featured_wait == 1 and target.share.is_one() and target.others_missing == 0
 }
 
 proof fn each_draw_is_allowed(chance: Fraction, banner: Banner, target: Target, run: [Draw]) {

@@ -23,7 +23,8 @@ pub spec fn Target.is_whole_source(self) -> Bool {
 pub spec fn Target.is_any_hit(self, banner: Banner) -> Bool {
   @is_whole_source()
     and @rate.wins.featured.value() == @rate.total.value()
-    and @rate.wins.loss.value() == (if banner.toss.hits.size > 1 { @rate.total.value() } else { 0 })
+    and @rate.wins.loss.value()
+      == (if banner.toss.weights.size > 1 { @rate.total.value() } else { 0 })
     and @rate.wins.miss.value() == 0
 }
 
@@ -140,7 +141,7 @@ pub proof fn nobody_waits_longer(target: Target, banner: Banner, run: [Draw], si
   require target.is_possible(banner, run),
     0 <= since <= run.size,
     every at in since..run.size { run[at].roll is not :featured }
-  claim run.size - since <= target.player_after(banner, run).position < banner.longest_wait
+  claim run.size - since <= target.player_after(banner, run).position < banner.featured_wait
 
   if run.size > 0 {
     nobody_waits_longer(target, banner, run[..run.size - 1], min(since, run.size - 1))
@@ -152,7 +153,7 @@ pub proof fn the_wait_is_enough(target: Target, banner: Banner, run: [Draw]) {
   require target.is_any_featured(), target.is_possible(banner, run)
 
   spec player = target.player_after(banner, run)
-  claim player.has_won or banner.start + run.size <= player.position < banner.longest_wait
+  claim player.has_won or banner.start + run.size <= player.position < banner.featured_wait
 
   if run.size > 0 { the_wait_is_enough(target, banner, run[..run.size - 1]) }
 }
@@ -169,7 +170,7 @@ spec fn unluckiest_run(banner: Banner, draws: Int) -> [Draw] {
 // **No shorter wait could be promised.** From zero, any fewer draws can fail to give a featured
 // prize.
 pub proof fn no_wait_is_shorter(target: Target, banner: Banner, draws: Int) {
-  require target.is_any_featured(), banner.start == 0, 0 <= draws < banner.longest_wait
+  require target.is_any_featured(), banner.start == 0, 0 <= draws < banner.featured_wait
   decreases draws
 
   spec run = unluckiest_run(banner, draws)

@@ -11,12 +11,12 @@ import ./stages { Outcomes, Rate, Stages, outcomes }
 // A player who keeps missing and losing reaches a featured prize in the end. The first draw can
 // miss, and the first toss can be lost, unless it's the last.
 pub fn can_clear(banner: Banner, rate: Rate) -> Bool {
-  claim result == any position in 0..banner.longest_wait {
+  claim result == any position in 0..banner.featured_wait {
     any roll: Roll { banner.allows(position, roll) and rate.allows(roll, true) }
   }
 
-  prove if banner.toss.hits.size > 1 { banner.allows(banner.schedule.hits.size - 1, :loss) }
-  prove if banner.schedule.hits.size > 1 { banner.allows(0, :miss) }
+  prove if banner.toss.weights.size > 1 { banner.allows(banner.pity.weights.size - 1, :loss) }
+  prove if banner.pity.weights.size > 1 { banner.allows(0, :miss) }
   not rate.wins.featured.is_zero()
     or (banner.can_lose() and not rate.wins.loss.is_zero())
     or (banner.can_miss() and not rate.wins.miss.is_zero())
@@ -104,13 +104,13 @@ data Run { draws: List<Nat>, ends: List<Nat>, scale: Positive }
 // Leaves out what happens once a run has `count` wins.
 fn Run.follow(banner: Banner, rate: Rate, start: Size, count: Size) -> Run {
   total = banner.total().mul(rate.total)
-  zeros = List.filled(min(count, banner.longest_wait + 1), Nat.zero())
+  zeros = List.filled(min(count, banner.featured_wait + 1), Nat.zero())
 
   // A factor of `total` for each draw that a run can have keeps every weight whole.
-  var run = Run { draws: zeros, ends: zeros, scale: total.pow(banner.longest_wait) }
+  var run = Run { draws: zeros, ends: zeros, scale: total.pow(banner.featured_wait) }
   var reached = copy zeros, lost = copy zeros
   reached[0] = run.scale
-  for position in start..banner.longest_wait {
+  for position in start..banner.featured_wait {
     for wins, weight in reached { run.draws[wins] = run.draws[wins].add(weight) }
     parts = replace(edit reached, zeros).map(weight => divide_exactly(weight, total))
     rolls = banner.rolls(position)

@@ -1,4 +1,4 @@
-// Every phrase of a notice, in each language.
+// Every phrase of a notice, in each language. Under `toss_heading`, a notice calls a hit a "win".
 
 pub type Language = en | ko
 
@@ -22,7 +22,7 @@ pub type Phrase =
   | on_draw_heading
   | within_heading
   | draw_column
-  | win_column
+  | hit_column
   | chance_column
   | prize_column
   | on_draw_column(draw: Int)
@@ -105,7 +105,7 @@ fn english(phrase: Phrase) -> Text {
     :on_draw_heading => "Chance that a given draw gives each prize"
     :within_heading => "Chance of winning each prize at least once"
     :draw_column => "Draw"
-    :win_column => "Win"
+    :hit_column => "Win"
     :chance_column => "Chance"
     :prize_column => "Prize"
     :on_draw_column(draw) => "Draw {draw}"
@@ -146,7 +146,7 @@ fn korean(phrase: Phrase) -> Text {
     :on_draw_heading => "해당 회차에 각 보상이 나올 확률"
     :within_heading => "각 보상을 한 번 이상 획득할 확률"
     :draw_column => "회차"
-    :win_column => "당첨 회차"
+    :hit_column => "당첨 회차"
     :chance_column => "확률"
     :prize_column => "보상"
     :on_draw_column(draw) => "{draw}회차"

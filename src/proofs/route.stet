@@ -33,7 +33,7 @@ spec fn turn_of(target: Target, player: Player, draw: Draw) -> Turn {
 }
 
 spec fn can_stand(target: Target, banner: Banner, player: Player) -> Bool {
-  0 <= player.position < banner.longest_wait
+  0 <= player.position < banner.featured_wait
     and 0 <= player.others_missing <= target.others_missing
     and if player.has_won { player.others_missing == 0 or not target.is_owned }
 }
