@@ -13,7 +13,7 @@ fn described(layout: Layout) -> List<Text> {
   layout.sources
     .map(source => {
       rate = source.rate
-      "{source.items.names.join("+")} {rate.wins.featured}|{rate.wins.miss}/{rate.total}"
+      "{source.items.names.join("+")} {rate.weights.featured}|{rate.weights.miss}/{rate.total}"
     })
     .sorted()
 }

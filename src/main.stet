@@ -93,7 +93,7 @@ fn save_notices(
 
 fn notice_path(folder: Path, compared: Comparison) -> Path { "{folder}/{compared.odds.box.id}.txt" }
 
-fn run(options: Options) {
+fn carry_out(options: Options) {
   source = io.read(options.file.path()) catch e { fail Failure.read_failed("{e}") }
   prizes = catalog.read(source) catch e { fail Failure.invalid(e.message) }
   comparisons = compare_all(prizes)
@@ -121,7 +121,7 @@ fn report_error(exit_code: u8, message: Str) -> u8 {
 
 fn main() -> u8 {
   options = cli.read<Options>("prize-odds") catch e { return cli.report(e) }
-  run(options) catch failure {
+  carry_out(options) catch failure {
     return match failure {
       :invalid(message) => report_error(1, message)
       :read_failed(message) => report_error(2, message)

@@ -107,7 +107,7 @@ test "a file with no boxes has nothing to correct" with scenarios {
   })
 }
 
-test "a wrong answer from Python stops the run" with scenarios {
+test "a wrong answer from Python stops the command" with scenarios {
   with_file(coins, () => {
     OldOdds.flatten.answer_next([])
     expect run_command("in.json") == CommandResult {
@@ -195,7 +195,7 @@ test "whatever fails, a notice is the old one or the whole new one" with scenari
   })
 }
 
-test "two runs at once act as if one ran after the other" with scenarios {
+test "two commands at once act as if one ran after the other" with scenarios {
   with_file(samples.file_with(`"draws": [1]`), () => {
     write_file("other.json", samples.file_with(`"draws": [2]`))
     check_concurrent("in.json --out out", "other.json --out out")

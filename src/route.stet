@@ -10,7 +10,7 @@ import ./target { Draw, Player, Target }
 import ./waiting { can_clear }
 
 // How a prize is won. It first comes as one of `stages` is cleared, and `first_at` has the chance
-// of each. After the last stage, a win gives it with the chance `again`.
+// of each. After the last stage, an advance gives it with the chance `again`.
 pub type Route {
   pub readonly target: Target,
   pub readonly stages: Stages,
@@ -91,7 +91,7 @@ pub fn Route.on_draw(self, progress: Progress) -> Fraction {
     }
   }
 
-  chance = @first_at.average(progress.clearing).plus(progress.extra_win.times(@again))
+  chance = @first_at.average(progress.clearing).plus(progress.extra_advance.times(@again))
   prove every banner: Banner {
     every run: List<Draw> {
       if progress.is_honest(banner, @stages, run.size)

@@ -22,7 +22,7 @@ test "prizes that come on the very same draws have one rate, and so one timeline
   for prize in odds.items + [odds.pity_table, odds.featured_table].filter_map(row => row) {
     rate = prize.target.rate
     chances = rolls.map(roll => {
-      Fraction { numerator: rate.wins.on(roll), denominator: rate.total }.reduced()
+      Fraction { numerator: rate.weights.on(roll), denominator: rate.total }.reduced()
     })
 
     expect rates.get_or_insert(chances, rate) == rate

@@ -1,32 +1,34 @@
-// Follows a player through a list of stages, draw by draw. A draw that *wins* clears a stage. An
-// ordinary item has one stage, and a protected table has one for each item that's still missing.
+// Follows a player through a list of stages, draw by draw. An ordinary item has one stage, and a
+// protected table has one for each item that's still missing. A draw that comes at its stage's rate
+// is an
+// *advance*, and clears that stage if one is left. Which advance wins a prize is up to route.stet.
 import big { Nat }
 import ./banner { Banner, ByRoll, Roll }
 import ./catalog { DrawCounts }
 import ./fraction { Chance, Fraction, Fractions, Positive, impossible, subtract }
 import ./spread { Chain, Move, Spread, leads_to }
 
-// The chance that a draw wins, out of `total`, for each way that it can roll.
-pub data Rate { wins: ByRoll, total: Positive }
-  where wins.featured.compare(total) <= 0
-    and wins.loss.compare(total) <= 0
-    and wins.miss.compare(total) <= 0
+// The chance that a draw advances, out of `total`, for each way that it can roll.
+pub data Rate { weights: ByRoll, total: Positive }
+  where weights.featured.compare(total) <= 0
+    and weights.loss.compare(total) <= 0
+    and weights.miss.compare(total) <= 0
 
-// Whether a draw with this roll has any chance of winning, or of not winning.
-pub spec fn Rate.allows(self, roll: Roll, is_win: Bool) -> Bool {
-  wins = @wins.on(roll).value()
-  if is_win { wins > 0 } else { wins < @total.value() }
+// Whether a draw with this roll has any chance of advancing, or of not advancing.
+pub spec fn Rate.allows(self, roll: Roll, is_advance: Bool) -> Bool {
+  weights = @weights.on(roll).value()
+  if is_advance { weights > 0 } else { weights < @total.value() }
 }
 
 pub fn Rate.new(on_featured: Chance, on_loss: Chance, on_miss: Chance) -> Rate {
-  claim fraction.is_same(result.wins.featured, result.total, on_featured)
-  claim fraction.is_same(result.wins.loss, result.total, on_loss)
-  claim fraction.is_same(result.wins.miss, result.total, on_miss)
+  claim fraction.is_same(result.weights.featured, result.total, on_featured)
+  claim fraction.is_same(result.weights.loss, result.total, on_loss)
+  claim fraction.is_same(result.weights.miss, result.total, on_miss)
 
   Fractions { numerators, denominator } =
     Fractions.of([on_featured.reduced(), on_loss.reduced(), on_miss.reduced()])
   Rate {
-    wins: ByRoll { featured: numerators[0], loss: numerators[1], miss: numerators[2] },
+    weights: ByRoll { featured: numerators[0], loss: numerators[1], miss: numerators[2] },
     total: denominator,
   }
 }
@@ -46,7 +48,7 @@ pub fn Rate.in_banner(
   )
 }
 
-// Returns the rate of winning and then passing a test with this chance.
+// Returns the rate of advancing and then passing a test with this chance.
 pub fn Rate.times(self, chance: Chance) -> Rate {
   claim every roll: Roll {
     result.allows(roll, true) == (@allows(roll, true) and chance.numerator.value() > 0)
@@ -54,35 +56,36 @@ pub fn Rate.times(self, chance: Chance) -> Rate {
         == (@allows(roll, false) or chance.numerator.value() < chance.denominator.value())
   }
 
-  Rate { wins: @wins.times(chance.numerator), total: @total.mul(chance.denominator) }
+  Rate { weights: @weights.times(chance.numerator), total: @total.mul(chance.denominator) }
 }
 
 // Returns the chance that `whole` was multiplied by to make this rate.
 pub fn Rate.share_of(self, whole: Rate) -> Chance {
-  require @total == whole.total and @wins.times(whole.wins.sum()) == whole.wins.times(@wins.sum())
+  require @total == whole.total
+    and @weights.times(whole.weights.sum()) == whole.weights.times(@weights.sum())
 
-  Fraction { numerator: @wins.sum(), denominator: whole.wins.sum() }.reduced()
+  Fraction { numerator: @weights.sum(), denominator: whole.weights.sum() }.reduced()
 }
 
 // The rates share their total, so that every draw has the same denominator.
 pub type Stages = List<Rate> where it.size > 0 and it.all(rate => rate.total == it[0].total)
 
 // The two ways that a draw with one roll can go, as weights.
-pub data Outcomes { win: Nat, no_win: Nat }
+pub data Outcomes { advance: Nat, stay: Nat }
 
 // `rolls` has the weight of each roll.
 pub fn outcomes(rolls: ByRoll, rate: Rate, roll: Roll) -> Outcomes {
   // They add up to exactly the roll's chance.
-  claim result.win.value() + result.no_win.value() == rolls.on(roll).value() * rate.total.value()
+  claim result.advance.value() + result.stay.value() == rolls.on(roll).value() * rate.total.value()
 
   // Each way has a chance if both of its halves do, and otherwise has none.
   spec can_roll = rolls.on(roll).value() > 0
-  claim (result.win.value() > 0) == (can_roll and rate.allows(roll, true))
-  claim (result.no_win.value() > 0) == (can_roll and rate.allows(roll, false))
+  claim (result.advance.value() > 0) == (can_roll and rate.allows(roll, true))
+  claim (result.stay.value() > 0) == (can_roll and rate.allows(roll, false))
 
   Outcomes {
-    win: rolls.on(roll).mul(rate.wins.on(roll)),
-    no_win: rolls.on(roll).mul(subtract(rate.total, rate.wins.on(roll))),
+    advance: rolls.on(roll).mul(rate.weights.on(roll)),
+    stay: rolls.on(roll).mul(subtract(rate.total, rate.weights.on(roll))),
   }
 }
 
@@ -99,13 +102,13 @@ pub spec fn can_go(
 ) -> Bool {
   0 <= cleared <= stages.size
     and banner.allows(position, turn.roll)
-    and stages[min(cleared, stages.size - 1)].allows(turn.roll, turn.is_win)
+    and stages[min(cleared, stages.size - 1)].allows(turn.roll, turn.is_advance)
 }
 
-pub spec data Turn { roll: Roll, is_win: Bool }
+pub spec data Turn { roll: Roll, is_advance: Bool }
 
 pub spec fn Turn.cleared(self, before: Int, stages: Stages) -> Int {
-  if @is_win { min(before + 1, stages.size) } else { before }
+  if @is_advance { min(before + 1, stages.size) } else { before }
 }
 
 // Whether some run of this many draws ends at this position, with these stages cleared.
@@ -197,8 +200,8 @@ fn moves_on(
   ways = outcomes(rolls, rate_after(stages, cleared), roll)
   next = banner.next(position, roll)
   [
-    Move { to: min(cleared + 1, stages.size) * banner.featured_wait + next, weight: ways.win },
-    Move { to: cleared * banner.featured_wait + next, weight: ways.no_win },
+    Move { to: min(cleared + 1, stages.size) * banner.featured_wait + next, weight: ways.advance },
+    Move { to: cleared * banner.featured_wait + next, weight: ways.stay },
   ]
 }
 
@@ -270,9 +273,9 @@ fn draw(states: Spread, chain: Chain, banner: Banner, stages: Stages, made: Size
 
 // How things stand at one draw.
 pub data Progress {
-  cleared: Fractions,   // For each stage, the chance that it's cleared by the end of this draw.
-  clearing: Fractions,  // For each stage, the chance that this very draw clears it.
-  extra_win: Chance,    // The chance that this draw wins after every stage was cleared.
+  cleared: Fractions,     // For each stage, the chance that it's cleared by the end of this draw.
+  clearing: Fractions,    // For each stage, the chance that this very draw clears it.
+  extra_advance: Chance,  // The chance that this draw advances after every stage was cleared.
 }
 
 // Whether these chances leave room for a run that ends with this many stages cleared: none of those
@@ -283,9 +286,9 @@ pub spec fn Progress.allows_end(self, cleared: Int) -> Bool {
   }
 }
 
-// Whether they leave room for this draw to win, with this many stages cleared before it.
-pub spec fn Progress.allows_win(self, cleared: Int) -> Bool {
-  (@clearing.numerators.get(cleared) else @extra_win.numerator).value() > 0
+// Whether they leave room for this draw to advance, with this many stages cleared before it.
+pub spec fn Progress.allows_advance(self, cleared: Int) -> Bool {
+  (@clearing.numerators.get(cleared) else @extra_advance.numerator).value() > 0
 }
 
 // Whether they leave room for all that can happen in this many draws.
@@ -301,16 +304,16 @@ pub spec fn Progress.is_honest(self, banner: Banner, stages: Stages, draws: Int)
     and every cleared in 0..=stages.size {
       every position in 0..banner.featured_wait {
         if can_reach(banner, stages, draws - 1, cleared, position)
-            and can_win(banner, stages, cleared, position) {
-          @allows_win(cleared)
+            and can_advance(banner, stages, cleared, position) {
+          @allows_advance(cleared)
         }
       }
     }
 }
 
-pub spec fn can_win(banner: Banner, stages: Stages, cleared: Int, position: Int) -> Bool {
+pub spec fn can_advance(banner: Banner, stages: Stages, cleared: Int, position: Int) -> Bool {
   any roll: Roll {
-    can_go(banner, stages, cleared, position, Turn { roll, is_win: true })
+    can_go(banner, stages, cleared, position, Turn { roll, is_advance: true })
   }
 }
 
@@ -354,12 +357,13 @@ fn progress_between(before: Spread, after: Spread, banner: Banner, stages: Stage
     }
   }
 
-  wins = List.filled_by(stages.size + 1, cleared => next_win(banner, stages, before, cleared))
+  advances =
+    List.filled_by(stages.size + 1, cleared => next_advance(banner, stages, before, cleared))
   past = List.filled_by(stages.size, stage => weight_past(banner, after, stage))
   Progress {
     cleared: Fractions { numerators: past, denominator: after.total },
-    clearing: Fractions { numerators: wins[..stages.size], denominator: after.total },
-    extra_win: Fraction { numerator: wins[stages.size], denominator: after.total },
+    clearing: Fractions { numerators: advances[..stages.size], denominator: after.total },
+    extra_advance: Fraction { numerator: advances[stages.size], denominator: after.total },
   }
 }
 
@@ -377,11 +381,11 @@ fn weight_past(banner: Banner, states: Spread, stage: Size) -> Nat {
   states.weight_from((stage + 1) * banner.featured_wait)
 }
 
-// Returns the weight of having cleared this many stages and then winning the next draw.
-fn next_win(banner: Banner, stages: Stages, states: Spread, cleared: Size) -> Nat {
+// Returns the weight of having cleared this many stages and then advancing on the next draw.
+fn next_advance(banner: Banner, stages: Stages, states: Spread, cleared: Size) -> Nat {
   claim every position in 0..banner.featured_wait {
     if states.allows(state_of(banner, cleared, position))
-        and can_win(banner, stages, cleared, position) {
+        and can_advance(banner, stages, cleared, position) {
       result.value() > 0
     }
   }
@@ -389,24 +393,26 @@ fn next_win(banner: Banner, stages: Stages, states: Spread, cleared: Size) -> Na
   var weight = Nat.zero()
   for position in 0..banner.featured_wait {
     invariant every done in 0..position {
-      if states.allows(state_of(banner, cleared, done)) and can_win(banner, stages, cleared, done) {
+      if states.allows(state_of(banner, cleared, done))
+          and can_advance(banner, stages, cleared, done) {
         weight.value() > 0
       }
     }
 
     state = states.weights[cleared * banner.featured_wait + position]
     if state.is_zero() { continue }
-    weight = weight.add(state.mul(win_weight(banner.rolls(position), rate_after(stages, cleared))))
+    weight =
+      weight.add(state.mul(advance_weight(banner.rolls(position), rate_after(stages, cleared))))
   }
 
   weight
 }
 
-fn win_weight(rolls: ByRoll, rate: Rate) -> Nat {
+fn advance_weight(rolls: ByRoll, rate: Rate) -> Nat {
   claim every roll: Roll {
     if rolls.on(roll).value() > 0 and rate.allows(roll, true) { result.value() > 0 }
   }
 
-  on_hit = rolls.featured.mul(rate.wins.featured).add(rolls.loss.mul(rate.wins.loss))
-  on_hit.add(rolls.miss.mul(rate.wins.miss))
+  on_hit = rolls.featured.mul(rate.weights.featured).add(rolls.loss.mul(rate.weights.loss))
+  on_hit.add(rolls.miss.mul(rate.weights.miss))
 }

@@ -14,7 +14,7 @@ test "with no pity, draws are independent" {
     progress(without_toss(Schedule.always()), [rate, rate], [3]) else panic("one was asked for")
   expect in_lowest_terms(at.cleared) == [ratio(19, 27), ratio(7, 27)]
   expect in_lowest_terms(at.clearing) == [ratio(4, 27), ratio(4, 27)]
-  expect at.extra_win.reduced() == ratio(1, 27)
+  expect at.extra_advance.reduced() == ratio(1, 27)
 }
 
 test "a guarantee clears a stage in time, and starts again after each hit" {

@@ -34,7 +34,7 @@ pub fn chance_of(banner: Banner, target: Target) -> Chance? {
   chance = if is_out_of_reach(banner, target) {
     impossible
   } else if is_under_no_rule(banner, target) {
-    Fraction { numerator: target.rate.wins.featured, denominator: target.rate.total }
+    Fraction { numerator: target.rate.weights.featured, denominator: target.rate.total }
   } else {
     return none
   }
@@ -63,7 +63,7 @@ proof fn each_draw_is_allowed(chance: Fraction, banner: Banner, target: Target, 
     chance.is_zero()
   } else {
     is_under_no_rule(banner, target)
-      and chance.numerator == target.rate.wins.featured
+      and chance.numerator == target.rate.weights.featured
       and chance.denominator == target.rate.total
   }
 

@@ -1,6 +1,6 @@
-// The game as it looks to a player who wants one prize: which runs of draws can happen, and which
-// of them win it. This says only what's possible, and works out no chance. The claims on the exact
-// odds are about these runs.
+// The game as it looks to a player who wants one prize. A *run* is a series of draws, and it *wins*
+// if one of them gives that prize. This says only which runs can happen, and works out no chance.
+// The claims on the exact odds are about these runs.
 import ./banner { Banner, Roll }
 import ./fraction { Chance, Fraction }
 import ./stages { Rate }
@@ -22,18 +22,18 @@ pub spec fn Target.is_whole_source(self) -> Bool {
 // that can't have a loss gives a loss no chance, as Rate.in_banner explains.
 pub spec fn Target.is_any_hit(self, banner: Banner) -> Bool {
   @is_whole_source()
-    and @rate.wins.featured.value() == @rate.total.value()
-    and @rate.wins.loss.value()
+    and @rate.weights.featured.value() == @rate.total.value()
+    and @rate.weights.loss.value()
       == (if banner.toss.weights.size > 1 { @rate.total.value() } else { 0 })
-    and @rate.wins.miss.value() == 0
+    and @rate.weights.miss.value() == 0
 }
 
 // Whether it's the prize of the featured table's row, which just the featured hits give.
 pub spec fn Target.is_any_featured(self) -> Bool {
   @is_whole_source()
-    and @rate.wins.featured.value() == @rate.total.value()
-    and @rate.wins.loss.value() == 0
-    and @rate.wins.miss.value() == 0
+    and @rate.weights.featured.value() == @rate.total.value()
+    and @rate.weights.loss.value() == 0
+    and @rate.weights.miss.value() == 0
 }
 
 pub spec type Gift = the_prize | from_same_source | from_elsewhere

@@ -1,7 +1,7 @@
 // The expected number of draws to clear each stage.
 //
 // No number of draws is enough for most prizes, so this doesn't add up draw by draw. It splits the
-// draws into *runs*, each of which ends when both counts start again. All the runs after the first
+// draws into *laps*, each of which ends when both counts start again. All the laps after the first
 // are alike, so one of them says how each stage's draws follow from those of the stages before it.
 import big { Nat }
 import ./banner { Banner, Roll }
@@ -17,9 +17,9 @@ pub fn can_clear(banner: Banner, rate: Rate) -> Bool {
 
   prove if banner.toss.weights.size > 1 { banner.allows(banner.pity.weights.size - 1, :loss) }
   prove if banner.pity.weights.size > 1 { banner.allows(0, :miss) }
-  not rate.wins.featured.is_zero()
-    or (banner.can_lose() and not rate.wins.loss.is_zero())
-    or (banner.can_miss() and not rate.wins.miss.is_zero())
+  not rate.weights.featured.is_zero()
+    or (banner.can_lose() and not rate.weights.loss.is_zero())
+    or (banner.can_miss() and not rate.weights.miss.is_zero())
 }
 
 // For each stage, returns the expected draws from the start until it's cleared. Returns none if
@@ -46,22 +46,23 @@ pub fn expected_draws(banner: Banner, all: Stages) -> Fractions? {
 
 // Returns the draws that each of this many stages is expected to take, if all have this rate.
 fn lengths(banner: Banner, rate: Rate, count: Size) -> Fractions {
-  later = Run.follow(banner, rate, 0, count)
-  first = if banner.start == 0 { copy later } else { Run.follow(banner, rate, banner.start, count) }
+  later = Lap.follow(banner, rate, 0, count)
+  first = if banner.start == 0 { copy later } else { Lap.follow(banner, rate, banner.start, count) }
 
-  // Each stage makes the denominator longer by `escape`, the weight of a later run that has a win.
+  // Each stage makes the denominator longer by `escape`, the weight of a later lap that has an
+  // advance.
   var ends = Fractions { numerators: later.ends, denominator: later.scale }
   if count > 1 { ends = ends.reduced() }
   escape = subtract(ends.denominator, ends.numerators[0])
   escapes = escape.pow(count)
 
-  // These are the draws of all the later runs. If a run ends with some wins, the runs after it have
-  // that many fewer stages to go.
+  // These are the draws of all the later laps. If a lap ends with some advances, the laps after it
+  // have that many fewer stages to go.
   var draws = List<Nat>()
   for stage in 0..count {
-    second_run = sum_of_products(first.ends, later.draws, stage).mul(ends.denominator).mul(escapes)
+    second_lap = sum_of_products(first.ends, later.draws, stage).mul(ends.denominator).mul(escapes)
     draws.push(
-      divide_exactly(second_run.add(sum_of_products(ends.numerators, draws, stage)), escape)
+      divide_exactly(second_lap.add(sum_of_products(ends.numerators, draws, stage)), escape)
     )
   }
 
@@ -73,16 +74,17 @@ fn lengths(banner: Banner, rate: Rate, count: Size) -> Fractions {
 // Adds up `ends[i] * draws[j]` wherever `i + j` is `stage`.
 fn sum_of_products(ends: [Nat], draws: [Nat], stage: Size) -> Nat {
   var sum = Nat.zero()
-  for wins, weight in ends {
-    if draws.get(stage - wins) is some(after) { sum = sum.add(weight.mul(after)) }
+  for advances, weight in ends {
+    if draws.get(stage - advances) is some(after) { sum = sum.add(weight.mul(after)) }
   }
 
   sum
 }
 
-// Adds the length of a last stage, which only `share` of the wins clear. `alone` is its length if
-// it came first. Wherever it came, it would take as long as the stage in that place does, and then,
-// unless that win cleared it, as long as it takes one place later. This solves for the later one.
+// Adds the length of a last stage, which only `share` of the advances clear. `alone` is its length
+// if it came first. Wherever it came, it would take as long as the stage in that place does, and
+// then, unless that advance cleared it, as long as it takes one place later. This solves for the
+// later one.
 fn with_slower_stage(earlier: Fractions, alone: Fractions, share: Chance) -> Fractions {
   rest = fraction.opposite(share)
   var last = alone.numerators[0].mul(earlier.denominator), factor: Nat = alone.denominator
@@ -97,24 +99,24 @@ fn with_slower_stage(earlier: Fractions, alone: Fractions, share: Chance) -> Fra
   }
 }
 
-// A run is expected to make `draws[i] / scale` draws while it has `i` wins, and it ends with that
-// many with the chance `ends[i] / scale`.
-data Run { draws: List<Nat>, ends: List<Nat>, scale: Positive }
+// A lap is expected to make `draws[i] / scale` draws while it has `i` advances, and it ends with
+// that many with the chance `ends[i] / scale`.
+data Lap { draws: List<Nat>, ends: List<Nat>, scale: Positive }
 
-// Leaves out what happens once a run has `count` wins.
-fn Run.follow(banner: Banner, rate: Rate, start: Size, count: Size) -> Run {
+// Leaves out what happens once a lap has `count` advances.
+fn Lap.follow(banner: Banner, rate: Rate, start: Size, count: Size) -> Lap {
   total = banner.total().mul(rate.total)
   zeros = List.filled(min(count, banner.featured_wait + 1), Nat.zero())
 
-  // A factor of `total` for each draw that a run can have keeps every weight whole.
-  var run = Run { draws: zeros, ends: zeros, scale: total.pow(banner.featured_wait) }
+  // A factor of `total` for each draw that a lap can have keeps every weight whole.
+  var lap = Lap { draws: zeros, ends: zeros, scale: total.pow(banner.featured_wait) }
   var reached = copy zeros, lost = copy zeros
-  reached[0] = run.scale
+  reached[0] = lap.scale
   for position in start..banner.featured_wait {
-    for wins, weight in reached { run.draws[wins] = run.draws[wins].add(weight) }
+    for advances, weight in reached { lap.draws[advances] = lap.draws[advances].add(weight) }
     parts = replace(edit reached, zeros).map(weight => divide_exactly(weight, total))
     rolls = banner.rolls(position)
-    pass_on(parts, outcomes(rolls, rate, :featured), edit run.ends)
+    pass_on(parts, outcomes(rolls, rate, :featured), edit lap.ends)
     pass_on(parts, outcomes(rolls, rate, :loss), edit lost)
     pass_on(parts, outcomes(rolls, rate, :miss), edit reached)
 
@@ -122,14 +124,16 @@ fn Run.follow(banner: Banner, rate: Rate, start: Size, count: Size) -> Run {
     if banner.next(position, :loss) == position + 1 { reached = replace(edit lost, zeros) }
   }
 
-  run
+  lap
 }
 
-// `parts` and `next` have a weight for each number of wins, before a draw and after it.
+// `parts` and `next` have a weight for each number of advances, before a draw and after it.
 fn pass_on(parts: [Nat], ways: Outcomes, edit next: [Nat]) {
-  for wins, weight in parts {
+  for advances, weight in parts {
     if weight.is_zero() { continue }
-    next[wins] = next[wins].add(weight.mul(ways.no_win))
-    if wins + 1 < next.size { next[wins + 1] = next[wins + 1].add(weight.mul(ways.win)) }
+    next[advances] = next[advances].add(weight.mul(ways.stay))
+    if advances + 1 < next.size {
+      next[advances + 1] = next[advances + 1].add(weight.mul(ways.advance))
+    }
   }
 }

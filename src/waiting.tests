@@ -24,7 +24,7 @@ test "a guarantee cuts the wait short" {
 }
 
 test "the misses carry over from one stage to the next" {
-  // Every third draw hits, and all the others win.
+  // Every third draw hits, and all the others advance.
   rate = Rate(whole(0), whole(0), whole(1))
   expect waits(without_toss(guarantee(whole(0), 3)), [rate, rate, rate])
     == [whole(1), whole(2), whole(4)]

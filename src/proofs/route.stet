@@ -1,7 +1,7 @@
 // Every run that a player can have is one of the runs that the stages follow.
 part of route
 
-// Whether each stage can be won and lost whenever the player's draw can.
+// Whether a draw at each stage can advance, or fail to, whenever the player's draw can.
 spec fn stages_fit(target: Target, all: [Rate]) -> Bool {
   share = target.share
   share.numerator.value() > 0
@@ -23,13 +23,13 @@ spec fn cleared_by(target: Target, player: Player) -> Int {
 }
 
 spec fn turn_of(target: Target, player: Player, draw: Draw) -> Turn {
-  is_win = match draw.gift {
+  is_advance = match draw.gift {
     :the_prize => true
     :from_same_source => player.others_missing > 0 or not target.is_owned
     :from_elsewhere => false
   }
 
-  Turn { roll: draw.roll, is_win }
+  Turn { roll: draw.roll, is_advance }
 }
 
 spec fn can_stand(target: Target, banner: Banner, player: Player) -> Bool {
