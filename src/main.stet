@@ -6,7 +6,7 @@ import cli
 import io
 import system
 import ./catalog { Catalog, Invalid, Places, PrizeBox }
-import ./checks { Checker }
+import ./checks { Accepted, Checker }
 import ./comparison { Comparison }
 import ./layout { Layout, WrongAnswer }
 import ./notice
@@ -53,11 +53,16 @@ fn compare_all(prizes: Catalog) -> List<Comparison> {
     every box in prizes.boxes { Checker.accept(_, prizes, box) returned _ }
   }
 
-  var checker = Checker()
-  all = prizes.boxes.map(box => for_box(box, () => checker.accept(prizes, box)))
-  all.map(
-    accepted => for_box(accepted.box, () => Comparison.of(prizes, Layout.of(prizes, accepted)))
-  )
+  var checker = Checker(), all = List<Accepted>()
+  for at, box in prizes.boxes {
+    invariant all.size == at and every done in 0..at { all[done].box == prizes.boxes[done] }
+
+    all.push(for_box(box, () => checker.accept(prizes, box)))
+  }
+
+  all.map(accepted => {
+    for_box(accepted.box, () => Comparison.of(prizes, Layout.of(prizes, accepted)))
+  })
 }
 
 // Puts the box's id in the message if the work fails.

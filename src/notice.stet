@@ -107,6 +107,12 @@ fn rules(odds: Odds) -> List<Phrase> {
     found.push(:owns(Set.of(box.owned.map(name => Text(name))).keys()))
   }
 
+  prove every rule in found {
+    if rule is :holds(_, held) {
+      every name in held { not odds.offer.retired.has(name) }
+    }
+  }
+
   if not odds.offer.retired.is_empty() { found.push(:retired(odds.offer.retired.keys())) }
   found
 }

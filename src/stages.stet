@@ -1,7 +1,7 @@
 // Follows a player through a list of stages, draw by draw. An ordinary item has one stage, and a
 // protected table has one for each item that's still missing. A draw that comes at its stage's rate
-// is an
-// *advance*, and clears that stage if one is left. Which advance wins a prize is up to route.stet.
+// is an *advance*, and clears that stage if one is left. Which advance wins a prize is up to
+// route.stet.
 import big { Nat }
 import ./banner { Banner, ByRoll, Roll }
 import ./catalog { DrawCounts }
