@@ -22,18 +22,32 @@ fn first_reason(prizes: Catalog, box: PrizeBox, order: Order) -> Text? {
   sources = sources_of(prizes, box, protected, order)
 
   above_rules = nesting.tables_above(prizes, prizes.node(box.root), with_rules)
-  if sources.first_where(source => protected.has(source) and above_rules.has(source))
-      is some(outer) {
-    (name, inner) = (prizes.name(outer), prizes.name(nearest_rule(prizes, outer, with_rules)))
-    return "the protected table \"{name}\" contains \"{inner}\", which has a rule of its own"
+  for outer in sources {
+    if prizes.is_table(outer) and protected.has(outer) and above_rules.has(outer) {
+      (name, inner) = (prizes.name(outer), prizes.name(nearest_rule(prizes, outer, with_rules)))
+      return "the protected table \"{name}\" contains \"{inner}\", which has a rule of its own"
+    }
   }
 
+  item = try first_shared_item(prizes, sources, protected, order)
+  "\"{prizes.name(item)}\" is in a protected table, and also outside that table"
+}
+
+// Returns the first item that turns up in a second source.
+fn first_shared_item(
+  prizes: Catalog,
+  sources: [Node],
+  protected: Set<Node>,
+  order: Order,
+) -> Node? {
   var source_of = Map<Node, Node>()
+  source_of.reserve(sources.size)
   for source in sources {
-    items = if protected.has(source) { below(prizes, source, Set(), order) } else { [source] }
-    for item in items {
-      if source_of.get_or_insert(item, source) != source {
-        return "\"{prizes.name(item)}\" is in a protected table, and also outside that table"
+    if not prizes.is_table(source) {
+      if source_of.get_or_insert(source, source) != source { return source }
+    } else if protected.has(source) {
+      for item in below(prizes, source, Set(), order) {
+        if source_of.get_or_insert(item, source) != source { return item }
       }
     }
   }
