@@ -38,7 +38,7 @@ pub fn written(steps: Integer, places: Int) -> Text {
   "{units.decimal()}.{steps.sub(units.mul(one)).add(one).decimal()[1..]}"
 }
 
-// Writes a chance as NOTES.md says to, with this word for a certain one.
+// Writes a chance as README.md says to, with this word for a certain one.
 pub fn Ratio.percent(self, places: Int, guaranteed: Str) -> Text {
   if self == of(1) { return guaranteed }
   steps = @steps(100, places)
