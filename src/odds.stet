@@ -7,7 +7,6 @@ import ./offer { Offer }
 import ./prize { Prize }
 import ./solver { Solution, Solver, is_target_in }
 import ./spread { Spread }
-import ./target
 
 pub type Odds {
   pub readonly box: PrizeBox,
